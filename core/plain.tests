@@ -1,0 +1,59 @@
+// Slow, obvious versions of what the package does. They call none of its code.
+
+// Lists every way to divide the total among the outcomes, in the order of their indexes: the last
+// outcome's share falls from the total to 0, and for each of those the others go the same way.
+pub fn arrangements(outcomes: Int, total: u32) -> List<List<u32>> {
+  if outcomes == 1 { return [[total]] }
+
+  var all = List<List<u32>>()
+  for rest in 0..=total {
+    for others in arrangements(outcomes - 1, u32(rest)) { all.push(others + [u32(total - rest)]) }
+  }
+
+  all
+}
+
+// The Kullback-Leibler divergence in bits. It's infinite if a possible outcome has no share.
+pub fn loss(weights: [F64], shares: [u32]) -> F64 {
+  var sum = 0.0, bits = 0.0
+  for weight in weights { sum += weight }
+  for i, weight in weights {
+    p = weight / sum
+    q = F64(shares[i]) / F64(shares.sum())
+    if p > 0.0 { bits += p * (p / q).log2() }
+  }
+
+  bits
+}
+
+pub fn least_loss(weights: [F64], total: u32) -> F64 {
+  losses = arrangements(weights.size, total).map(shares => loss(weights, shares))
+  losses.min() else panic("every total has an arrangement")
+}
+
+// Gives each possible outcome a share, and then each other share to the outcome that it helps most.
+pub fn greedy_shares(weights: [F64], total: u32) -> List<u32> {
+  var shares = weights.map(weight => if weight > 0.0 { u32(1) } else { u32(0) })
+  while shares.sum() < total {
+    gains = List.filled_by(weights.size, i => {
+      if shares[i] == 0 { 0.0 } else { weights[i] * (F64(shares[i] + 1) / F64(shares[i])).ln() }
+    })
+
+    shares[gains.find_max_by(gain => gain) else panic("there are no outcomes")] += 1
+  }
+
+  shares
+}
+
+// The three promises at the end of SPEC.md.
+pub fn keeps_promises(weights: [F64], total: u32, shares: [u32]) -> Bool {
+  if shares.size != weights.size or shares.sum() != total { return false }
+  for i, weight in weights {
+    if (weight > 0.0) != (shares[i] > 0) { return false }
+    for j, other in weights {
+      if weight > other and shares[i] < shares[j] { return false }
+    }
+  }
+
+  true
+}

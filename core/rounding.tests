@@ -1,0 +1,64 @@
+import random
+import ./plain
+import ./samples
+
+fn loaded(weights: [F64]) -> Distribution {
+  var source = Distribution.new(weights.size)
+  source.load(weights)
+  source
+}
+
+fn Rounder.shares_of(self, weights: [F64], total: u32) -> List<u32> {
+  var shares = List.filled(weights.size, u32(0))
+  @place(loaded(weights), total, edit shares)
+  shares
+}
+
+fn rounded(weights: [F64], total: u32) -> List<u32> { Rounder.new(total).shares_of(weights, total) }
+
+test rounded {
+  [0.5, 0.25, 0.25], 8          => [4, 2, 2]
+  [1.0], 5                      => [5]
+  [0.0, 1.0, -0.0], 1           => [0, 1, 0]
+  [0.999, 0.0, 0.001], 16       => [15, 0, 1]
+  [0.97, 0.01, 0.01, 0.01], 4   => [1, 1, 1, 1]
+  [1.7e308, 1.7e308, 5e-324], 9 => [4, 4, 1]
+  [5e-324, 1.5e-323], 8         => [2, 6]
+}
+
+test "a tie goes to the earlier outcome, unless the later is likelier by even one bit" {
+  expect rounded([1.0, 1.0, 1.0], 4) == [2, 1, 1]
+  expect rounded([1.0, 1.0, 1.0], 5) == [2, 2, 1]
+  expect rounded([1.0, 1.0, 1.0000000000000002], 4) == [1, 1, 2]
+}
+
+test "the nearest whole numbers aren't always the best" {
+  expect rounded([0.853, 0.147], 10) == [8, 2]
+}
+
+test "no arrangement of a small total loses less" (seed: Int) {
+  var rng = random.new(seed)
+  weights = samples.skewed(edit rng, 1 + rng.below(5))
+  total = u32(weights.size + rng.below(9))
+  expect plain.loss(weights, rounded(weights, total)) <= plain.least_loss(weights, total) + 1e-12
+}
+
+test "the loss is that of placing one share at a time" (seed: Int) {
+  var rng = random.new(seed)
+  weights = samples.skewed(edit rng, 1 + rng.below(24))
+  total = u32(weights.size + rng.below(600))
+  shares = rounded(weights, total)
+  expected = plain.loss(weights, plain.greedy_shares(weights, total))
+  expect plain.keeps_promises(weights, total, shares)
+  expect plain.loss(weights, shares).is_near(expected, 1e-12)
+  expect Rounder.new(total).loss(loaded(weights), total, shares).is_near(expected, 2e-12)
+}
+
+test "huge, tiny and nearly equal weights keep the promises" (seed: Int) {
+  var rng = random.new(seed)
+  rounder = Rounder.new(80)
+  weights = samples.awkward(edit rng, 1 + rng.below(12))
+  for total in weights.count(weight => weight > 0.0)..=80 {
+    expect plain.keeps_promises(weights, u32(total), rounder.shares_of(weights, u32(total)))
+  }
+}

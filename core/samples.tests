@@ -1,0 +1,29 @@
+// Random tables for the tests. Each has at least one possible outcome.
+
+import random
+
+// Weights that are spread over up to six orders of magnitude, with some zeros and some ties.
+pub fn skewed(edit rng: random.Rng, outcomes: Int) -> List<F64> {
+  spread = 14.0 * rng.float()
+  var weights = List.filled_by(outcomes, _ => match rng.below(6) {
+    0 => 0.0
+    1 => 0.125
+    else => (-spread * rng.float()).exp()
+  })
+
+  weights[rng.below(outcomes)] = 1.0
+  weights
+}
+
+// Weights from the ends of a float's range, and ones that differ only in their last bits.
+pub fn awkward(edit rng: random.Rng, outcomes: Int) -> List<F64> {
+  bases = [0.0, 1e-310, 1e-300, 1e-9, 0.1, 1.0 / 3.0, 0.9999999999999998, 1e300, 1.7e308]
+  common = bases[rng.below(bases.size)]
+  var weights = List.filled_by(outcomes, _ => {
+    base = if rng.below(3) == 0 { bases[rng.below(bases.size)] } else { common }
+    F64.from_bits(base.bits() + u64(rng.below(4)))
+  })
+
+  weights[rng.below(outcomes)] = F64.from_bits(common.bits() + 1)
+  weights
+}
