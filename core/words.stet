@@ -1,0 +1,49 @@
+// Arithmetic on numbers that are held in 64-bit words, lowest first. Unlike big.Nat's, it works in
+// place, so that ranking a table doesn't allocate.
+
+// The sum has to fit.
+pub fn add(edit sum: [u64], addend: [u64]) {
+  require sum.size == addend.size
+
+  var carry = u64(0)
+  for i, word in addend {
+    partial = sum[i] +% word
+    sum[i] = partial +% carry
+    carry = u64((partial < word) | (sum[i] < partial))
+  }
+
+  if carry != 0 { panic("the sum doesn't fit in its words") }
+}
+
+// The difference can't be negative.
+pub fn subtract(edit rest: [u64], part: [u64]) {
+  require rest.size == part.size
+
+  var borrow = u64(0)
+  for i, word in part {
+    before = rest[i]
+    partial = before -% word
+    rest[i] = partial -% borrow
+    borrow = u64((before < word) | (partial < borrow))
+  }
+
+  if borrow != 0 { panic("the difference is negative") }
+}
+
+pub fn is_less(a: [u64], b: [u64]) -> Bool {
+  require a.size == b.size
+
+  for i in reverse 0..a.size {
+    if a[i] != b[i] { return a[i] < b[i] }
+  }
+
+  false
+}
+
+// Copies a number into words that have room for it, and clears those that it doesn't need.
+pub fn assign(edit to: [u64], from: [u64]) {
+  require from.size <= to.size
+
+  to[..from.size].copy_from(from)
+  to[from.size..].fill(0)
+}
