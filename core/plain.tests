@@ -1,5 +1,7 @@
 // Slow, obvious versions of what the package does. They call none of its code.
 
+import big { Nat }
+
 // Lists every way to divide the total among the outcomes, in the order of their indexes: the last
 // outcome's share falls from the total to 0, and for each of those the others go the same way.
 pub fn arrangements(outcomes: Int, total: u32) -> List<List<u32>> {
@@ -11,6 +13,25 @@ pub fn arrangements(outcomes: Int, total: u32) -> List<List<u32>> {
   }
 
   all
+}
+
+pub fn binomial(n: Int, k: Int) -> Nat {
+  if k > n { return Nat.zero() }
+
+  var ways = Nat.from_u64(1)
+  for i in 1..=k {
+    product = ways.mul(Nat.from_u64(u64(n - k + i)))
+    ways = (product.div_rem(Nat.from_u64(u64(i))) else panic("i isn't 0")).quotient
+  }
+
+  ways
+}
+
+// Draws the shares as stars with bars between them, and ranks the set of the bars' positions.
+pub fn rank(shares: [u32]) -> Nat {
+  var sum = Nat.zero()
+  for bar in 1..shares.size { sum = sum.add(binomial(shares[..bar].sum() + bar - 1, bar)) }
+  sum
 }
 
 // The Kullback-Leibler divergence in bits. It's infinite if a possible outcome has no share.

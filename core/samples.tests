@@ -27,3 +27,16 @@ pub fn awkward(edit rng: random.Rng, outcomes: Int) -> List<F64> {
   weights[rng.below(outcomes)] = F64.from_bits(common.bits() + 1)
   weights
 }
+
+// Deals out a total in runs of random lengths, so that some shares are large and others are 0.
+pub fn shares(edit rng: random.Rng, outcomes: Int, total: u32) -> List<u32> {
+  var dealt = List.filled(outcomes, u32(0)), left = total
+  longest = 1 + rng.below(total)
+  while left > 0 {
+    run = u32(1 + rng.below(min(longest, left)))
+    dealt[rng.below(outcomes)] += run
+    left -= run
+  }
+
+  dealt
+}
