@@ -69,6 +69,8 @@ pub fn Rounder.new(largest_total: u32) -> Rounder {
   }
 }
 
+pub fn Rounder.bytes_needed(largest_total: u32) -> Int { 16 * (Int(largest_total) + 1) }
+
 // Writes the shares of the total that lose the least.
 pub fn Rounder.place(self, source: Distribution, total: u32, edit shares: [u32]) {
   require shares.size == source.weights.size, source.possible_outcomes() <= total

@@ -1,0 +1,77 @@
+import random
+import ./core/plain
+import ./core/samples
+
+test "a bad setup is refused" {
+  expect Codec.new(each(0, -1), [8], 0.1) fails :no_outcomes
+  expect Codec.new(3, [], 0.1) fails :no_totals
+  expect Codec.new(3, [8, 0], 0.1) fails :bad_total(0)
+  expect Codec.new(3, [8, 1 << 32], 0.1) fails :bad_total(4_294_967_296)
+  expect Codec.new(3, [8], each(-0.1, F64.nan())) fails :bad_loss_limit
+  expect Codec.new(3, [4_000_000_000], 0.1) fails :counts_too_large
+  expect Codec.new(Int.max_value(), [8], 0.1) fails :counts_too_large
+  expect Codec.new(3, [1000], 0.1, max_memory: each(1000, Int.min_value())) fails :counts_too_large
+}
+
+expect Codec.new(3, [64, 8, 64, 16], 0.1).totals == [8, 16, 64]
+
+test "a bad table is refused" {
+  codec = Codec.new(3, [2], 1.0)
+  expect codec.round([]) fails :wrong_size(0)
+  expect codec.round([0.5, 0.5]) fails :wrong_size(2)
+  expect codec.round([0.5, each(-1e-300, F64.nan(), F64.infinity()), 0.0]) fails :bad_chance(1)
+  expect codec.round([0.0, -0.0, 0.0]) fails :nothing_possible
+  expect codec.round([0.9, 0.1, 1e-30]) fails :too_many_possible
+  expect codec.round_lossy([0.9, 0.1, 1e-30]) fails :too_many_possible
+}
+
+test "an exact fit meets a limit of 0, even if a larger total doesn't" {
+  codec = Codec.new(3, [8, 10, 16], 0.0)
+  expect codec.round([0.7, 0.2, 0.1]) == Rounded { total: 10, shares: [7, 2, 1], loss: 0.0 }
+  expect codec.round([700.0, 200.0, 100.0]).shares == [7, 2, 1]
+}
+
+test "a table that misses the limit is only rounded on request" {
+  codec = Codec.new(2, [2, 3, 4], 1e-6)
+  expect codec.round([0.66, 0.34]) fails :too_lossy(_)
+
+  closest = codec.round_lossy([0.66, 0.34])
+  expect closest.total == 3 and closest.shares == [2, 1]
+  expect closest.loss.is_near(0.000144, 1e-6)
+}
+
+test "the total is the smallest at which any arrangement meets the limit" (seed: Int) {
+  var rng = random.new(seed)
+  limit = (-7.0 * rng.float()).exp()
+  codec = Codec.new(1 + rng.below(4), [1, 2, 3, 5, 8, 9, 14], limit)
+  chances = samples.skewed(edit rng, codec.outcomes())
+  losses = codec.totals.map(total => plain.least_loss(chances, total))
+
+  rounded = codec.round_lossy(chances)
+  expect plain.keeps_promises(chances, rounded.total, rounded.shares)
+  expect rounded.loss.is_near(plain.loss(chances, rounded.shares), 2e-12)
+  if losses.find_where(loss => loss <= limit) is some(level) {
+    expect codec.round(chances) == rounded
+    expect rounded.total == codec.totals[level] and rounded.loss.is_near(losses[level], 2e-12)
+  } else {
+    expect codec.round(chances) fails :too_lossy(_)
+    expect losses.all(loss => rounded.loss <= loss + 2e-12)
+  }
+}
+
+test "a limit that equals a total's loss is met by it, and one bit less isn't" (seed: Int) {
+  var rng = random.new(seed)
+  outcomes = 2 + rng.below(10)
+  total = outcomes + rng.below(100)
+  chances = if rng.below(2) == 0 {
+    samples.skewed(edit rng, outcomes)
+  } else {
+    samples.awkward(edit rng, outcomes)
+  }
+
+  loss = Codec.new(outcomes, [total], F64.infinity()).round(chances).loss
+  expect Codec.new(outcomes, [total, 200], loss).round(chances).total == total
+  if loss > 0.0 {
+    expect Codec.new(outcomes, [total], loss.nextafter(0.0)).round(chances) fails :too_lossy(_)
+  }
+}
