@@ -2,6 +2,7 @@
 
 pub module
 
+import big { Nat }
 import ./core/ranking { Ranker }
 import ./core/rounding { Distribution, Rounder }
 
@@ -27,6 +28,7 @@ pub type BadTable =
   | nothing_possible
   | too_many_possible  // Even the largest total can't give each possible outcome a share.
   | too_lossy(F64)     // The least that any offered total loses.
+  | total_not_offered  // Shares that the caller chose don't add up to an offered total.
 
 BadTable is Shown {
   fn text(self) -> Text {
@@ -36,9 +38,21 @@ BadTable is Shown {
       :nothing_possible => "no outcome is possible"
       :too_many_possible => "there are more possible outcomes than the largest total has shares"
       :too_lossy(loss) => "no offered total meets the loss limit, and the best loses {loss} bits"
+      :total_not_offered => "the shares don't add up to an offered total"
     }
   }
 }
+
+pub type BadIndex {}
+
+BadIndex is Shown {
+  fn text(self) -> Text { "no table has that index" }
+}
+
+// A table as it's unpacked. Its shares add up to its total.
+pub data Table { total: u32, shares: List<u32> }
+
+pub fn Table.chances(self) -> List<F64> { @shares.map(share => F64(share) / F64(@total)) }
 
 // A table of whole-number shares, and the information in bits that was lost in rounding to them.
 pub data Rounded { total: u32, shares: List<u32>, loss: F64 }
@@ -50,7 +64,14 @@ pub type Codec {
   pub readonly max_loss: F64,
   rounder: Rounder,
   ranker: Ranker,
+
+  // A level is the position of a total among those that are offered.
+  levels: List<Level>,
 }
+
+// The arrangements of one total have the indexes from `first` up to `end`, in the order of their
+// ranks.
+data Level { first: Nat, end: Nat }
 
 // max_loss is in bits of Kullback-Leibler divergence. max_memory limits the precomputed counts, in
 // bytes, so that a mistyped total is refused and doesn't fill the machine's memory.
@@ -70,7 +91,19 @@ pub fn Codec.new(outcomes: Int, totals: [Int], max_loss: F64, max_memory: Int = 
   size = Size.of(outcomes) else fail :counts_too_large
   memory_left = max_memory.checked_sub(Rounder.bytes_needed(largest)) else fail :counts_too_large
   ranker = Ranker.new(size, largest, memory_left) else fail :counts_too_large
-  Codec { totals: offered, max_loss, rounder: Rounder.new(largest), ranker }
+  levels = levels_of(offered, ranker)
+  Codec { totals: offered, max_loss, rounder: Rounder.new(largest), ranker, levels }
+}
+
+fn levels_of(totals: [u32], ranker: Ranker) -> List<Level> {
+  var levels = List<Level>(), first = Nat.zero()
+  for total in totals {
+    end = first.add(ranker.arrangements(total))
+    levels.push(Level { first, end })
+    first = end
+  }
+
+  levels
 }
 
 pub fn Codec.outcomes(self) -> Size { @ranker.outcomes() }
@@ -89,7 +122,42 @@ pub fn Codec.round_lossy(self, chances: [F64]) -> Rounded fails BadTable {
   Rounded { total: @totals[fit.level], shares, loss: fit.loss }
 }
 
-// A level is the position of a total among those that are offered.
+// Rounds a table as `round` does, and returns its index. The index alone says which total was used,
+// and smaller totals have smaller indexes.
+pub fn Codec.pack(self, chances: [F64]) -> Nat fails BadTable {
+  @pack_shares(@round(chances).shares)
+}
+
+// Returns the index of shares that are already whole.
+pub fn Codec.pack_shares(self, shares: [u32]) -> Nat fails BadTable {
+  level = @level_of(shares)
+  var rank = List.filled(@ranker.width(), u64(0))
+  @ranker.rank(shares, edit rank)
+  @levels[level].first.add(Nat.from_limbs(rank))
+}
+
+// The index has to come from a codec with the same outcomes and totals, or it means another table.
+pub fn Codec.unpack(self, index: Nat) -> Table fails BadIndex {
+  level = @levels.partition_point(each => each.end.compare(index) <= 0)
+  if level == @levels.size { fail BadIndex {} }
+
+  offset =
+    index.checked_sub(@levels[level].first) else panic("each level starts where the last ended")
+  var rank = copy offset.limbs, shares = List.filled(@outcomes(), u32(0))
+  rank.grow_to(@ranker.width(), 0)
+  @ranker.unrank(@totals[level], edit rank, edit shares)
+  Table { total: @totals[level], shares }
+}
+
+// Every number below this is the index of exactly one table.
+pub fn Codec.index_count(self) -> Nat { @levels[@levels.size - 1].end }
+
+fn Codec.level_of(self, shares: [u32]) -> Size fails BadTable {
+  if shares.size != @outcomes() { fail :wrong_size(shares.size) }
+  sum = shares.sum(share => i128(share))
+  @totals.find_where(total => total == sum) else fail :total_not_offered
+}
+
 data Fit { level: Size, loss: F64 }
 
 // Writes the shares for the smallest total that meets the limit, or else for the one that loses

@@ -75,3 +75,61 @@ test "a limit that equals a total's loss is met by it, and one bit less isn't" (
     expect Codec.new(outcomes, [total], loss.nextafter(0.0)).round(chances) fails :too_lossy(_)
   }
 }
+
+// Stored indexes depend on this order, so it can never change.
+test "the indexes, worked by hand" {
+  codec = Codec.new(3, [1, 2], 0.0)
+  tables: List<List<u32>> = [
+    [0, 0, 1],
+    [0, 1, 0],
+    [1, 0, 0],
+    [0, 0, 2],
+    [0, 1, 1],
+    [1, 0, 1],
+    [0, 2, 0],
+    [1, 1, 0],
+    [2, 0, 0],
+  ]
+  expect codec.index_count() == Nat.from_u64(9)
+  for index, shares in tables {
+    expect codec.pack_shares(shares) == Nat.from_u64(u64(index))
+    expect codec.unpack(Nat.from_u64(u64(index))) == Table { total: u32(shares.sum()), shares }
+  }
+
+  expect codec.unpack(Nat.from_u64(9)) fails BadIndex {}
+  expect codec.unpack(Nat.from_limbs([0, 1])) fails BadIndex {}
+}
+
+test "shares have to fit the codec" {
+  codec = Codec.new(2, [4], 0.0)
+  expect codec.pack_shares([4]) fails :wrong_size(1)
+  expect codec.pack_shares([2, 1]) fails :total_not_offered
+  expect codec.pack_shares([u32.max_value(), 5]) fails :total_not_offered
+}
+
+expect Table { total: 8, shares: [6, 0, 2] }.chances() == [0.75, 0.0, 0.25]
+
+test "an unpacked table is the rounded one, and keeps the promises" (seed: Int) {
+  var rng = random.new(seed)
+  codec = Codec.new(1 + rng.below(30), [4, 32, 100, 300], 0.2)
+  for chances in [
+    samples.skewed(edit rng, codec.outcomes()),
+    samples.awkward(edit rng, codec.outcomes()),
+  ] {
+    unpacked = codec.unpack(codec.pack(chances))
+    expect unpacked.shares == codec.round(chances).shares
+    expect plain.keeps_promises(chances, unpacked.total, unpacked.shares)
+  }
+}
+
+test "any floats are either refused or keep the promises" (chances: [F64; 3]) {
+  codec = Codec.new(3, [2, 7, 50], 0.1)
+  if chances.any(chance => chance < 0.0 or not chance.is_finite()) {
+    expect codec.pack(chances) fails :bad_chance(_)
+  } else if chances.all(chance => chance == 0.0) {
+    expect codec.pack(chances) fails :nothing_possible
+  } else {
+    unpacked = codec.unpack(codec.pack(chances))
+    expect plain.keeps_promises(chances, unpacked.total, unpacked.shares)
+  }
+}
