@@ -1,0 +1,47 @@
+// A growing list of bits, lowest first. Unlike cursor/low_bits's writer, it can be read anywhere
+// while it's still being written.
+
+pub type Width = Int where 0 <= it <= 64
+
+// The bits past the end are zeros, and there's a spare word, so every field takes the same two
+// loads.
+pub type BitList { words: List<u64>, pub readonly size: Size }
+
+pub fn BitList.new() -> BitList { BitList { words: [0, 0], size: 0 } }
+
+pub fn BitList.push(edit self, value: u64, width: Width) {
+  require value.bit_width() <= width
+
+  (word, shift) = (@size / 64, @size % 64)
+  @words[word] |= value <<% shift
+  if shift + width >= 64 {
+    @words[word + 1] = (value >> 1) >> (63 - shift)
+    @words.push(0)
+  }
+
+  @size += width
+}
+
+// Appends a number that may take several words.
+pub fn BitList.push_wide(edit self, number: [u64], width: Size) {
+  for i in 0..width.ceil_div(64) { @push(number[i], min(width - 64 * i, 64)) }
+}
+
+// Returns the 64 bits that start at a position.
+pub fn BitList.peek(self, at: Size) -> u64 {
+  (word, shift) = (at / 64, at % 64)
+  (@words[word] >> shift) | ((@words[word + 1] <<% 1) <<% (63 - shift))
+}
+
+pub fn BitList.get(self, at: Size, width: Width) -> u64 { @peek(at) & mask(width) }
+
+// Reads a number that may take several words, and clears the words that it doesn't need.
+pub fn BitList.get_wide(self, at: Size, width: Size, edit number: [u64]) {
+  for i in 0..number.size {
+    number[i] = if 64 * i < width { @get(at + 64 * i, min(width - 64 * i, 64)) } else { 0 }
+  }
+}
+
+pub fn mask(width: Width) -> u64 {
+  if width == 64 { u64.max_value() } else { (u64(1) << width) - 1 }
+}

@@ -1,0 +1,31 @@
+test "a field of every width reads back at every offset, and leaves its neighbors alone" {
+  for offset in 0..=64 {
+    for width in 0..=64 {
+      var bits = BitList.new()
+      bits.push(0, offset)
+      bits.push(mask(width), width)
+      bits.push(0, 64)
+      expect bits.get(offset, width).count_ones() == width
+      expect bits.get(0, offset) == 0 and bits.get(offset + width, 64) == 0
+    }
+  }
+}
+
+test "it agrees with a list of single bits" (fields: List<(u64, Width)>) {
+  var bits = BitList.new(), model = List<u64>()
+  for (value, width) in fields {
+    bits.push(value & mask(width), width)
+    for bit in 0..width { model.push((value >> bit) & 1) }
+  }
+
+  expect List.filled_by(bits.size, at => bits.get(at, 1)) == model
+}
+
+test "a wide number reads back" (low: u64, high: u8) {
+  var bits = BitList.new(), number = [u64(7); 3]
+  bits.push(1, 5)
+  bits.push_wide([low, u64(high), 0], 72)
+  bits.push(u64.max_value(), 64)
+  bits.get_wide(5, 72, edit number)
+  expect number == [low, u64(high), 0]
+}
