@@ -2,7 +2,10 @@
 
 pub module
 
+part rows
+
 import big { Nat }
+import ./core/rank_list { RankList }
 import ./core/ranking { Ranker }
 import ./core/rounding { Distribution, Rounder }
 
@@ -112,12 +115,12 @@ pub fn Codec.outcomes(self) -> Size { @ranker.outcomes() }
 // proportion to their sum, so they can also be counts or percentages.
 pub fn Codec.round(self, chances: [F64]) -> Rounded fails BadTable {
   rounded = @round_lossy(chances)
-  if rounded.loss <= @max_loss { rounded } else { fail :too_lossy(rounded.loss) }
+  if @allows(rounded.loss) { rounded } else { fail :too_lossy(rounded.loss) }
 }
 
 // This is like `round`, but if no total meets the limit, it uses the one that loses least.
 pub fn Codec.round_lossy(self, chances: [F64]) -> Rounded fails BadTable {
-  var source = Distribution.new(@outcomes()), shares = List.filled(@outcomes(), u32(0))
+  var source = Distribution.new(@outcomes()), shares = @blank_shares()
   fit = @fit(chances, edit source, edit shares)
   Rounded { total: @totals[fit.level], shares, loss: fit.loss }
 }
@@ -131,7 +134,7 @@ pub fn Codec.pack(self, chances: [F64]) -> Nat fails BadTable {
 // Returns the index of shares that are already whole.
 pub fn Codec.pack_shares(self, shares: [u32]) -> Nat fails BadTable {
   level = @level_of(shares)
-  var rank = List.filled(@ranker.width(), u64(0))
+  var rank = @blank_rank()
   @ranker.rank(shares, edit rank)
   @levels[level].first.add(Nat.from_limbs(rank))
 }
@@ -143,7 +146,7 @@ pub fn Codec.unpack(self, index: Nat) -> Table fails BadIndex {
 
   offset =
     index.checked_sub(@levels[level].first) else panic("each level starts where the last ended")
-  var rank = copy offset.limbs, shares = List.filled(@outcomes(), u32(0))
+  var rank = copy offset.limbs, shares = @blank_shares()
   rank.grow_to(@ranker.width(), 0)
   @ranker.unrank(@totals[level], edit rank, edit shares)
   Table { total: @totals[level], shares }
@@ -151,6 +154,12 @@ pub fn Codec.unpack(self, index: Nat) -> Table fails BadIndex {
 
 // Every number below this is the index of exactly one table.
 pub fn Codec.index_count(self) -> Nat { @levels[@levels.size - 1].end }
+
+fn Codec.blank_shares(self) -> List<u32> { List.filled(@outcomes(), u32(0)) }
+
+fn Codec.blank_rank(self) -> List<u64> { List.filled(@ranker.width(), u64(0)) }
+
+fn Codec.allows(self, loss: F64) -> Bool { loss <= @max_loss }
 
 fn Codec.level_of(self, shares: [u32]) -> Size fails BadTable {
   if shares.size != @outcomes() { fail :wrong_size(shares.size) }
@@ -179,7 +188,7 @@ fn Codec.fit(self, chances: [F64], edit source: Distribution, edit shares: [u32]
     if total < possible { continue }
     @rounder.place(source, total, edit shares)
     loss = @rounder.loss(source, total, shares)
-    if loss <= @max_loss { return Fit { level, loss } }
+    if @allows(loss) { return Fit { level, loss } }
     if closest is some(other) and other.loss <= loss { continue }
     closest = Fit { level, loss }
   }

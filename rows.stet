@@ -1,0 +1,73 @@
+// Keeps many tables, packed end to end.
+
+part of fewbits
+
+// A growing list of tables. Each takes only the bits that its own total needs.
+pub type Rows {
+  pub readonly codec: Codec,
+  ranks: RankList,
+
+  // Scratch space, so that adding a table doesn't allocate.
+  source: Distribution,
+  shares: List<u32>,
+  rank: List<u64>,
+}
+
+pub fn Rows.new(take codec: Codec) -> Rows {
+  ranks = RankList.new(codec.rank_widths())
+  source = Distribution.new(codec.outcomes())
+  shares = codec.blank_shares()
+  rank = codec.blank_rank()
+  Rows { codec, ranks, source, shares, rank }
+}
+
+pub fn Rows.size(self) -> Size { @ranks.size }
+
+// The bits that the packed tables take between them.
+pub fn Rows.bit_size(self) -> Int { @ranks.bit_size() }
+
+// Rounds a table as `Codec.round` does, and adds it as the last row.
+pub fn Rows.push(edit self, chances: [F64]) fails BadTable {
+  fit = @codec.fit(chances, edit @source, edit @shares)
+  if not @codec.allows(fit.loss) { fail :too_lossy(fit.loss) }
+  @codec.ranker.rank(@shares, edit @rank)
+  @ranks.push(fit.level, @rank)
+}
+
+// Adds shares that are already whole, such as those from `Codec.round_lossy`.
+pub fn Rows.push_shares(edit self, shares: [u32]) fails BadTable {
+  level = @codec.level_of(shares)
+  @codec.ranker.rank(shares, edit @rank)
+  @ranks.push(level, @rank)
+}
+
+pub fn Rows.get(self, row: Int) -> Table? {
+  if not (0 <= row < @ranks.size) { return none }
+
+  var rank = @codec.blank_rank(), shares = @codec.blank_shares()
+  total = @codec.totals[@ranks.get(row, edit rank)]
+  @codec.ranker.unrank(total, edit rank, edit shares)
+  Table { total, shares }
+}
+
+// Visits each row's number and table in order, and stops if `visit` fails. It's faster than calling
+// `get` for each.
+pub fn Rows.each<E>(self, visit: fn(Size, Table) fails E) fails E {
+  var rank = @codec.blank_rank(), start: Size = 0
+  var unpacked = Table { total: 0, shares: @codec.blank_shares() }
+  for row in 0..@ranks.size {
+    unpacked.total = @codec.totals[@ranks.read_next(row, edit start, edit rank)]
+    @codec.ranker.unrank(unpacked.total, edit rank, edit unpacked.shares)
+    visit(row, unpacked)
+  }
+}
+
+// A rank takes a bit even if its total has just one arrangement, so that a few saved bytes can't
+// stand for any number of rows.
+fn Codec.rank_widths(self) -> List<Size> {
+  @totals.map(total => {
+    last = @ranker.arrangements(total).checked_sub(Nat.from_u64(1))
+      else panic("every total has an arrangement")
+    Size(max(last.bit_length(), 1))
+  })
+}

@@ -1,0 +1,57 @@
+import random
+import ./core/plain
+import ./core/samples
+
+fn Rows.tables(self) -> List<Table> {
+  var tables = List<Table>()
+  @each((row, unpacked) => {
+    expect row == tables.size
+    tables.push(unpacked)
+  })
+
+  tables
+}
+
+test "rows agree with a plain list of rounded tables" (seed: Int) {
+  var rng = random.new(seed)
+  codec = Codec.new(1 + rng.below(30), [3, 16, 40, 90, 250], 0.05)
+  var rows = Rows.new(codec), model = List<Table>()
+  for _ in 0..rng.below(70) {
+    chances = samples.skewed(edit rng, codec.outcomes())
+    rounded = codec.round_lossy(chances)
+    if rounded.loss <= 0.05 {
+      rows.push(chances)
+    } else {
+      expect rows.push(chances) fails :too_lossy(_)
+      rows.push_shares(rounded.shares)
+    }
+
+    model.push(Table { total: rounded.total, shares: rounded.shares })
+    expect rows.get(model.size - 1) is some(last)
+      and plain.keeps_promises(chances, last.total, last.shares)
+  }
+
+  expect rows.size() == model.size and rows.tables() == model
+  for row, expected in model { expect rows.get(row) == expected }
+  expect rows.get(-1) is none and rows.get(model.size) is none
+}
+
+test "a row takes the bits of its own total, and a refused one takes none" {
+  var rows = Rows.new(Codec.new(2, [3, 1000], 0.0))
+  rows.push([1.0, 2.0])
+  expect rows.bit_size() == 1 + 2
+
+  expect rows.push([1.0, F64.nan()]) fails :bad_chance(1)
+  expect rows.push_shares([1, 1]) fails :total_not_offered
+  rows.push([0.999, 0.001])
+  expect rows.bit_size() == 3 + 1 + 10
+  expect rows.tables().map(unpacked => unpacked.shares) == [[1, 2], [999, 1]]
+}
+
+type Enough { row: Int }
+
+test "a visit that fails stops the others" {
+  var rows = Rows.new(Codec.new(1, [1], 0.0))
+  for _ in 0..3 { rows.push([1.0]) }
+  expect rows.each((row, _) => if row >= 1 { fail Enough { row } }) fails Enough { row: 1 }
+}
