@@ -2,9 +2,11 @@
 
 pub module
 
-part rows
+part rows, saving
 
 import big { Nat }
+import crc
+import cursor
 import ./core/rank_list { RankList }
 import ./core/ranking { Ranker }
 import ./core/rounding { Distribution, Rounder }

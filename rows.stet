@@ -14,7 +14,11 @@ pub type Rows {
 }
 
 pub fn Rows.new(take codec: Codec) -> Rows {
-  ranks = RankList.new(codec.rank_widths())
+  ranks = RankList.new(codec.arrangements())
+  Rows.holding(codec, ranks)
+}
+
+fn Rows.holding(take codec: Codec, take ranks: RankList) -> Rows {
   source = Distribution.new(codec.outcomes())
   shares = codec.blank_shares()
   rank = codec.blank_rank()
@@ -62,12 +66,4 @@ pub fn Rows.each<E>(self, visit: fn(Size, Table) fails E) fails E {
   }
 }
 
-// A rank takes a bit even if its total has just one arrangement, so that a few saved bytes can't
-// stand for any number of rows.
-fn Codec.rank_widths(self) -> List<Size> {
-  @totals.map(total => {
-    last = @ranker.arrangements(total).checked_sub(Nat.from_u64(1))
-      else panic("every total has an arrangement")
-    Size(max(last.bit_length(), 1))
-  })
-}
+fn Codec.arrangements(self) -> List<Nat> { @totals.map(total => @ranker.arrangements(total)) }

@@ -1,6 +1,8 @@
 // A growing list of bits, lowest first. Unlike cursor/low_bits's writer, it can be read anywhere
 // while it's still being written.
 
+import cursor
+
 pub type Width = Int where 0 <= it <= 64
 
 // The bits past the end are zeros, and there's a spare word, so every field takes the same two
@@ -44,4 +46,23 @@ pub fn BitList.get_wide(self, at: Size, width: Size, edit number: [u64]) {
 
 pub fn mask(width: Width) -> u64 {
   if width == 64 { u64.max_value() } else { (u64(1) << width) - 1 }
+}
+
+// Writes the number of bits, and then the words that hold them.
+pub fn BitList.write(self, edit output: List<u8>) {
+  output.put_le64(u64(@size))
+  output.put_le64s(@words[..@size.ceil_div(64)], word => word)
+}
+
+// Reads what `write` wrote, or returns none if the input isn't that.
+pub fn BitList.parse(edit input: cursor.Cursor) -> BitList? {
+  size = try Size.of(input.le64() catch _ { return none })
+  bytes = input.bytes(8 * size.ceil_div(64)) catch _ { return none }
+  var words = bytes.load_le64s(word => word)
+  words.reserve_exact(2)
+  words.grow_to(size / 64 + 2, 0)
+
+  // A stray bit past the end would become part of the next field that's pushed.
+  if (words[size / 64] >> (size % 64)) != 0 { return none }
+  BitList { words, size }
 }

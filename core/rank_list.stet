@@ -4,7 +4,10 @@
 // where its block starts, and to add up the widths of the few levels before it, which are in one
 // word.
 
+import big { Nat }
+import cursor
 import ./bit_list { BitList, Width, mask }
+import ./words
 
 const max_block_shift = 5
 
@@ -22,9 +25,11 @@ pub type RankList {
   block_shift: Int where 0 <= it <= max_block_shift,
 }
 
-pub fn RankList.new(take widths: List<Size>) -> RankList {
-  require widths.size >= 1
+// Each level has a count, which its ranks are below.
+pub fn RankList.new(counts: [Nat]) -> RankList {
+  require counts.size >= 1
 
+  widths = counts.map(rank_width)
   level_width = u64(widths.size - 1).bit_width()
   var block_shift = max_block_shift
   while (level_width << block_shift) > 64 { block_shift -= 1 }
@@ -39,10 +44,21 @@ pub fn RankList.new(take widths: List<Size>) -> RankList {
   }
 }
 
+// A rank takes a bit even if it can only be 0, so that a few saved bytes can't stand for any number
+// of rows.
+fn rank_width(count: Nat) -> Size {
+  last = count.checked_sub(Nat.from_u64(1)) else panic("a level has no ranks")
+  max(last.bit_length(), 1)
+}
+
 pub fn RankList.push(edit self, level: Size, rank: [u64]) {
-  if (@size >> @block_shift) == @block_starts.size { @block_starts.push(@ranks.size) }
+  @count_row(@ranks.size)
   @ranks.push_wide(rank, @widths[level])
   @levels.push(u64(level), @level_width)
+}
+
+fn RankList.count_row(edit self, start: Size) {
+  if (@size >> @block_shift) == @block_starts.size { @block_starts.push(start) }
   @size += 1
 }
 
@@ -59,10 +75,14 @@ pub fn RankList.get(self, row: Size, edit rank: [u64]) -> Size {
 // This is like `get`, for a caller that goes through the rows in order. `start` is 0 for the first
 // row, and is moved on for the next.
 pub fn RankList.read_next(self, row: Size, edit start: Size, edit rank: [u64]) -> Size {
-  level = Size(@levels.get(row * @level_width, @level_width))
+  level = @level_of(row)
   @ranks.get_wide(start, @widths[level], edit rank)
   start += @widths[level]
   level
+}
+
+fn RankList.level_of(self, row: Size) -> Size {
+  Size(@levels.get(row * @level_width, @level_width))
 }
 
 fn RankList.start_of(self, row: Size) -> Size {
@@ -75,4 +95,36 @@ fn RankList.start_of(self, row: Size) -> Size {
   }
 
   start
+}
+
+pub fn RankList.write(self, edit output: List<u8>) {
+  output.put_le64(u64(@size))
+  @levels.write(edit output)
+  @ranks.write(edit output)
+}
+
+// Reads what `write` wrote for the same counts, or returns none if the input isn't that. Every row
+// is checked here, so that reading one later can't fail.
+pub fn RankList.parse(counts: [Nat], edit input: cursor.Cursor) -> RankList? {
+  var list = RankList.new(counts)
+  size = try Size.of(input.le64() catch _ { return none })
+  list.levels = try BitList.parse(edit input)
+  list.ranks = try BitList.parse(edit input)
+  if list.levels.size != size * list.level_width { return none }
+
+  var start: Size = 0, rank = List<u64>()
+  for row in 0..size {
+    level = list.level_of(row)
+    if level >= counts.size or list.widths[level] > list.ranks.size - start { return none }
+
+    count = counts[level].limbs
+    rank.grow_to(count.size, 0)
+    list.ranks.get_wide(start, list.widths[level], edit rank[..count.size])
+    if not words.is_less(rank[..count.size], count) { return none }
+
+    list.count_row(start)
+    start += list.widths[level]
+  }
+
+  if start == list.ranks.size { list } else { none }
 }

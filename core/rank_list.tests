@@ -6,7 +6,8 @@ test "every row reads back, in order and alone, however many levels there are" {
   var rng = random.new(level_count)
   widths = List.filled_by(level_count, _ => Size(1 + rng.below(128)))
 
-  var list = RankList.new(widths), model = List<(Size, [u64; 2])>()
+  var list = RankList.new(widths.map(width => Nat.from_u64(1).shl(width)))
+  var model = List<(Size, [u64; 2])>()
   for _ in 0..200 {
     level = Size(rng.below(level_count))
     noise = u64(rng.below(Int.max_value())) *% 0x9e37_79b9_7f4a_7c15
