@@ -1,0 +1,91 @@
+// Times the package on made-up delivery tables, and checks the spec's promises on every one of
+// them. Its one argument is the number of tables of each size.
+
+import fewbits { Codec, Rows, Table }
+import random
+
+type BadArgument {}
+type BrokenPromise { outcomes: Int, row: Int }
+
+BadArgument is Shown {
+  fn text(self) -> Text { "expected one argument, the number of tables" }
+}
+
+BrokenPromise is Shown {
+  fn text(self) -> Text {
+    "row {@row} of the tables of {@outcomes} outcomes breaks a promise"
+  }
+}
+
+fn main() {
+  [argument] = Env.args() else fail BadArgument {}
+  count = argument.to_int() else fail BadArgument {}
+  if count < 1 { fail BadArgument {} }
+
+  measure(Codec.new(4, [16, 64, 256, 1024], 0.01), count)
+  measure(Codec.new(8, [16, 64, 256, 1024], 0.01), count)
+  measure(Codec.new(24, [64, 256, 1024, 4096], 0.01), count)
+}
+
+fn measure(codec: Codec, count: Int) {
+  outcomes = codec.outcomes()
+  var rng = random.new(1), rows = Rows.new(codec)
+  chances = made_up_tables(edit rng, outcomes, count)
+  picks = List.filled_by(count, _ => rng.below(count))
+
+  Console.print("{count} tables of {outcomes} outcomes")
+  timed("push", count, () => {
+    for row in 0..count { rows.push(chances.chunk(row, outcomes)) }
+  })
+
+  bytes = rows.to_bytes()
+  timed("from_bytes", count, () => { rows = Rows.from_bytes(codec, bytes) })
+
+  // The sum is printed, so that the compiler can't drop the work.
+  var delivered = 0
+  timed("each", count, () => rows.each((_, unpacked) => { delivered += unpacked.shares[0] }))
+  timed("random get", count, () => {
+    for row in picks {
+      delivered += (rows.get(row) else panic("a row is missing")).shares[0]
+    }
+  })
+
+  rows.each((row, unpacked) => {
+    if not keeps_promises(chances.chunk(row, outcomes), unpacked) {
+      fail BrokenPromise { outcomes, row }
+    }
+  })
+
+  bits = 8.0 * F64(bytes.size) / F64(count)
+  Console.print(
+    "  {bits.to_fixed(1)} bits a table, {delivered} shares delivered, every promise kept"
+  )
+}
+
+fn timed<E>(name: Str, count: Int, work: fn() fails E) fails E {
+  start = Clock.monotonic()
+  work()
+  nanoseconds = (Clock.monotonic() - start).float_seconds() * 1e9 / F64(count)
+  Console.print("  {name.pad_end(10)} {nanoseconds.to_fixed(1).pad_start(7)} ns a table")
+}
+
+// Most mail is delivered. A fifth of the other outcomes are impossible, and the rest are from 5 to
+// 100,000 times rarer than delivery.
+fn made_up_tables(edit rng: random.Rng, outcomes: Int, count: Int) -> List<F64> {
+  List.filled_by(count * outcomes, i => {
+    if i % outcomes == 0 { return 1.0 }
+    if rng.below(5) == 0 { 0.0 } else { 0.2 * (-9.9 * rng.float()).exp() }
+  })
+}
+
+fn keeps_promises(chances: [F64], unpacked: Table) -> Bool {
+  shares = unpacked.shares
+  for i, chance in chances {
+    if (chance > 0.0) != (shares[i] > 0) { return false }
+    for j, other in chances {
+      if (chance > other) & (shares[i] < shares[j]) { return false }
+    }
+  }
+
+  shares.sum() == unpacked.total
+}
