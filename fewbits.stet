@@ -54,10 +54,8 @@ BadIndex is Shown {
   fn text(self) -> Text { "no table has that index" }
 }
 
-// A table as it's unpacked. Its shares add up to its total.
-pub data Table { total: u32, shares: List<u32> }
-
-pub fn Table.chances(self) -> List<F64> { @shares.map(share => F64(share) / F64(@total)) }
+// A table as it's unpacked: its `total`, the `shares` that add up to that, and their `chances()`.
+pub type Table = ranking.Table
 
 // A table of whole-number shares, and the information in bits that was lost in rounding to them.
 pub data Rounded { total: u32, shares: List<u32>, loss: F64 }
@@ -148,14 +146,19 @@ pub fn Codec.unpack(self, index: Nat) -> Table fails BadIndex {
 
   offset =
     index.checked_sub(@levels[level].first) else panic("each level starts where the last ended")
-  var rank = copy offset.limbs, shares = @blank_shares()
+  var rank = copy offset.limbs
   rank.grow_to(@ranker.width(), 0)
-  @ranker.unrank(@totals[level], edit rank, edit shares)
-  Table { total: @totals[level], shares }
+  @table_at(level, edit rank)
 }
 
 // Every number below this is the index of exactly one table.
 pub fn Codec.index_count(self) -> Nat { @levels[@levels.size - 1].end }
+
+fn Codec.table_at(self, level: Size, edit rank: [u64]) -> Table {
+  var tables = [Table { total: @totals[level], shares: @blank_shares() }]
+  @ranker.unrank(edit rank, edit tables)
+  Table { total: tables[0].total, shares: tables[0].shares.take() }
+}
 
 fn Codec.blank_shares(self) -> List<u32> { List.filled(@outcomes(), u32(0)) }
 

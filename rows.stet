@@ -2,6 +2,9 @@
 
 part of fewbits
 
+// How many rows are unpacked together.
+const batch_size = 64
+
 // A growing list of tables. Each takes only the bits that its own total needs.
 pub type Rows {
   pub readonly codec: Codec,
@@ -48,21 +51,27 @@ pub fn Rows.push_shares(edit self, shares: [u32]) fails BadTable {
 pub fn Rows.get(self, row: Int) -> Table? {
   if not (0 <= row < @ranks.size) { return none }
 
-  var rank = @codec.blank_rank(), shares = @codec.blank_shares()
-  total = @codec.totals[@ranks.get(row, edit rank)]
-  @codec.ranker.unrank(total, edit rank, edit shares)
-  Table { total, shares }
+  var rank = @codec.blank_rank()
+  level = @ranks.get(row, edit rank)
+  @codec.table_at(level, edit rank)
 }
 
 // Visits each row's number and table in order, and stops if `visit` fails. It's faster than calling
 // `get` for each.
 pub fn Rows.each<E>(self, visit: fn(Size, Table) fails E) fails E {
-  var rank = @codec.blank_rank(), start: Size = 0
-  var unpacked = Table { total: 0, shares: @codec.blank_shares() }
-  for row in 0..@ranks.size {
-    unpacked.total = @codec.totals[@ranks.read_next(row, edit start, edit rank)]
-    @codec.ranker.unrank(unpacked.total, edit rank, edit unpacked.shares)
-    visit(row, unpacked)
+  width = @codec.ranker.width()
+  var batch =
+    List.filled(min(batch_size, @size()), Table { total: 0, shares: @codec.blank_shares() })
+  var ranks = List.filled(batch.size * width, u64(0)), start: Size = 0
+  for first in 0..@size() by batch_size {
+    batch.truncate(@size() - first)
+    for i, edit unpacked in batch {
+      level = @ranks.read_next(first + i, edit start, edit ranks.chunk(i, width))
+      unpacked.total = @codec.totals[level]
+    }
+
+    @codec.ranker.unrank(edit ranks[..batch.size * width], edit batch)
+    for i, unpacked in batch { visit(first + i, unpacked) }
   }
 }
 

@@ -8,6 +8,11 @@ import big { Nat }
 import ./counts { Column }
 import ./words
 
+// A table as it's unpacked. Its shares add up to its total.
+pub data Table { total: u32, shares: List<u32> }
+
+pub fn Table.chances(self) -> List<F64> { @shares.map(share => F64(share) / F64(@total)) }
+
 // There's a column for each k from 0, and so one for each outcome.
 pub type Ranker { columns: List<Column> } where columns.size >= 1
 
@@ -25,10 +30,9 @@ pub fn Ranker.new(outcomes: Size, largest_total: u32, max_bytes: Int) -> Ranker?
 fn column_widths(outcomes: Size, largest_total: u32, max_bytes: Int) -> List<Size>? {
   var widths = List<Size>(), last_count = Nat.from_u64(1), bytes = i128(0)
   for k in 1..=outcomes {
-    width = last_count.limbs.size
-    bytes += i128(width) * 8 * (Int(largest_total) + 2)
+    bytes += Column.bytes_needed(k - 1, largest_total, last_count.bit_length())
     if bytes > max_bytes { return none }
-    widths.push(width)
+    widths.push(last_count.limbs.size)
 
     product = last_count.mul(Nat.from_u64(u64(largest_total + k)))
     last_count = (product.div_rem(Nat.from_u64(u64(k))) else panic("k isn't 0")).quotient
@@ -61,19 +65,44 @@ pub fn Ranker.rank(self, shares: [u32], edit rank: [u64]) {
   }
 }
 
-// Writes the shares that have a rank, which has to be less than the total's arrangements. The
-// rank's words are used as scratch space.
-pub fn Ranker.unrank(self, total: u32, edit rank: [u64], edit shares: [u32]) {
-  require shares.size == @outcomes(), rank.size == @width()
+// Gives each table the shares of its total that have its rank, which has to be less than that
+// total's arrangements. The ranks are laid end to end, and are used up.
+//
+// Each step for a table has to wait for the one before. So the tables take each step together,
+// which lets the processor overlap them, and keeps one column in the cache.
+pub simd fn Ranker.unrank(self, edit ranks: [u64], edit tables: [Table]) {
+  require ranks.size == tables.size * @width()
 
-  var left = total
-  for k in reverse 1..shares.size {
+  stride = @width()
+  for edit each in tables { each.shares[0] = each.total }
+  for k in reverse 1..@outcomes() {
+    // Each common width gets its own unrolled copy of the loop.
     column = @columns[k]
-    held = u32(column.find(rank[..column.width]))
-    words.subtract(edit rank[..column.width], column.count(held))
-    shares[k] = left - held
-    left = held
+    match column.width {
+      1 => split_off(k, column, 1, stride, edit ranks, edit tables)
+      2 => split_off(k, column, 2, stride, edit ranks, edit tables)
+      3 => split_off(k, column, 3, stride, edit ranks, edit tables)
+      4 => split_off(k, column, 4, stride, edit ranks, edit tables)
+      else => split_off(k, column, column.width, stride, edit ranks, edit tables)
+    }
   }
+}
 
-  shares[0] = left
+// A table's first outcome holds the shares that haven't been given out. This gives outcome k its
+// own.
+inline fn split_off(
+  k: Size,
+  column: Column,
+  width: Size,
+  stride: Size,
+  edit ranks: [u64],
+  edit tables: [Table],
+) {
+  var start = 0
+  for edit each in tables {
+    held = column.deduct(edit ranks[start..start + width])
+    each.shares[k] = each.shares[0] - held
+    each.shares[0] = held
+    start += stride
+  }
 }

@@ -13,10 +13,11 @@ fn Ranker.rank_of(self, shares: [u32]) -> Nat {
 }
 
 fn Ranker.shares_at(self, total: u32, rank: Nat) -> List<u32> {
-  var scratch = List.filled(@width(), u64(0)), shares = List.filled(@outcomes(), u32(7))
+  var scratch = List.filled(@width(), u64(0))
+  var tables = [Table { total, shares: List.filled(@outcomes(), u32(7)) }]
   words.assign(edit scratch, rank.limbs)
-  @unrank(total, edit scratch, edit shares)
-  shares
+  @unrank(edit scratch, edit tables)
+  tables[0].shares
 }
 
 test "every small arrangement is ranked by its place in the list of all" {

@@ -16,7 +16,7 @@ pub fn add(edit sum: [u64], addend: [u64]) {
 }
 
 // The difference can't be negative.
-pub fn subtract(edit rest: [u64], part: [u64]) {
+pub inline fn subtract(edit rest: [u64], part: [u64]) {
   require rest.size == part.size
 
   var borrow = u64(0)
@@ -30,14 +30,13 @@ pub fn subtract(edit rest: [u64], part: [u64]) {
   if borrow != 0 { panic("the difference is negative") }
 }
 
-pub fn is_less(a: [u64], b: [u64]) -> Bool {
+// This has no early exit, since a search's comparisons are too hard to predict.
+pub inline fn is_less(a: [u64], b: [u64]) -> Bool {
   require a.size == b.size
 
-  for i in reverse 0..a.size {
-    if a[i] != b[i] { return a[i] < b[i] }
-  }
-
-  false
+  var borrow = u64(0)
+  for i, word in b { borrow = u64((a[i] < word) | (a[i] -% word < borrow)) }
+  borrow != 0
 }
 
 // Copies a number into words that have room for it, and clears those that it doesn't need.
