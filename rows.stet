@@ -5,6 +5,12 @@ part of fewbits
 // How many rows are unpacked together.
 const batch_size = 64
 
+pub data MissingRow { row: Int }
+
+MissingRow is Shown {
+  fn text(self) -> Text { "there's no row {@row}" }
+}
+
 // A growing list of tables. Each takes only the bits that its own total needs.
 pub type Rows {
   pub readonly codec: Codec,
@@ -48,8 +54,10 @@ pub fn Rows.push_shares(edit self, shares: [u32]) fails BadTable {
   @ranks.push(level, @rank)
 }
 
+fn Rows.has(self, row: Int) -> Bool { 0 <= row < @size() }
+
 pub fn Rows.get(self, row: Int) -> Table? {
-  if not (0 <= row < @ranks.size) { return none }
+  if not @has(row) { return none }
 
   var rank = @codec.blank_rank()
   level = @ranks.get(row, edit rank)
@@ -59,20 +67,56 @@ pub fn Rows.get(self, row: Int) -> Table? {
 // Visits each row's number and table in order, and stops if `visit` fails. It's faster than calling
 // `get` for each.
 pub fn Rows.each<E>(self, visit: fn(Size, Table) fails E) fails E {
-  width = @codec.ranker.width()
-  var batch =
-    List.filled(min(batch_size, @size()), Table { total: 0, shares: @codec.blank_shares() })
-  var ranks = List.filled(batch.size * width, u64(0)), start: Size = 0
+  var batch = Batch.new(@codec, @size()), start: Size = 0
   for first in 0..@size() by batch_size {
-    batch.truncate(@size() - first)
-    for i, edit unpacked in batch {
-      level = @ranks.read_next(first + i, edit start, edit ranks.chunk(i, width))
-      unpacked.total = @codec.totals[level]
-    }
-
-    @codec.ranker.unrank(edit ranks[..batch.size * width], edit batch)
-    for i, unpacked in batch { visit(first + i, unpacked) }
+    batch.unpack(
+      @codec,
+      @size() - first,
+      (i, edit rank) => @ranks.read_next(first + i, edit start, edit rank),
+    )
+    for i, unpacked in batch.tables { visit(first + i, unpacked) }
   }
+}
+
+// This is like `each`, for just the rows that are listed, in the order given. If one of them
+// doesn't exist, it fails before it visits any.
+pub fn Rows.each_of<E>(self, wanted: [Int], visit: fn(Size, Table) fails E) fails MissingRow | E {
+  if wanted.first_where(row => not @has(row)) is some(row) { fail MissingRow { row } }
+
+  var batch = Batch.new(@codec, wanted.size), starts = [Size(0); batch_size]
+  for group in wanted.chunks(batch_size) {
+    @ranks.locate(group, edit starts[..group.size])
+    batch.unpack(
+      @codec,
+      group.size,
+      (i, edit rank) => @ranks.read_next(group[i], edit starts[i], edit rank),
+    )
+    for i, unpacked in batch.tables { visit(group[i], unpacked) }
+  }
+}
+
+// Room to unpack some rows together.
+type Batch { tables: List<Table>, ranks: List<u64> }
+
+fn Batch.new(codec: Codec, rows: Size) -> Batch {
+  size = min(rows, batch_size)
+  Batch {
+    tables: List.filled(size, Table { total: 0, shares: codec.blank_shares() }),
+    ranks: codec.blank_rank().repeat(size),
+  }
+}
+
+// Unpacks as many of the rows that are left as there's room for. `fetch` writes one's rank and
+// returns its level.
+fn Batch.unpack(edit self, codec: Codec, rows_left: Size, fetch: fn(Size, edit [u64]) -> Size) {
+  width = codec.ranker.width()
+  @tables.truncate(rows_left)
+  @ranks.truncate(@tables.size * width)
+  for i, edit unpacked in @tables {
+    unpacked.total = codec.totals[fetch(i, edit @ranks.chunk(i, width))]
+  }
+
+  codec.ranker.unrank(edit @ranks, edit @tables)
 }
 
 fn Codec.arrangements(self) -> List<Nat> { @totals.map(total => @ranker.arrangements(total)) }

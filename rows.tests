@@ -48,6 +48,37 @@ test "a row takes the bits of its own total, and a refused one takes none" {
   expect rows.tables().map(unpacked => unpacked.shares) == [[1, 2], [999, 1]]
 }
 
+test "rows come back in any order, at the edges of a batch" {
+  var rng = random.new(3)
+  codec = Codec.new(each(5, 40), [4, 30, 200], 0.0)
+  size = each(1, 63, 64, 65, 128, 150)
+  model = List.filled_by(
+    size,
+    _ => samples.shares(edit rng, codec.outcomes(), codec.totals[rng.below(3)]),
+  )
+  var rows = Rows.new(codec)
+  for shares in model { rows.push_shares(shares) }
+  expect rows.tables().map(unpacked => unpacked.shares) == model
+
+  wanted = List.filled_by(size, _ => rng.below(size))
+  var visited = List<Int>()
+  rows.each_of(wanted, (row, unpacked) => {
+    expect unpacked.shares == model[row] and unpacked.total == model[row].sum()
+    visited.push(row)
+  })
+
+  expect visited == wanted
+}
+
+test "no row is visited if one is missing" {
+  var rows = Rows.new(Codec.new(1, [1], 0.0)), visits = 0
+  rows.push([1.0])
+  rows.each_of([], (_, _) => { visits += 1 })
+  expect rows.each_of([0, 1], (_, _) => { visits += 1 }) fails MissingRow { row: 1 }
+  expect rows.each_of([0, -1], (_, _) => { visits += 1 }) fails MissingRow { row: -1 }
+  expect visits == 0
+}
+
 type Enough { row: Int }
 
 test "a visit that fails stops the others" {

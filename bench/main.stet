@@ -44,7 +44,11 @@ fn measure(codec: Codec, count: Int) {
   // The sum is printed, so that the compiler can't drop the work.
   var delivered = 0
   timed("each", count, () => rows.each((_, unpacked) => { delivered += unpacked.shares[0] }))
-  timed("random get", count, () => {
+  timed("each_of", count, () => rows.each_of(picks, (_, unpacked) => {
+    delivered += unpacked.shares[0]
+  }))
+
+  timed("get", count, () => {
     for row in picks {
       delivered += (rows.get(row) else panic("a row is missing")).shares[0]
     }

@@ -35,6 +35,8 @@ pub fn BitList.peek(self, at: Size) -> u64 {
   (@words[word] >> shift) | ((@words[word + 1] <<% 1) <<% (63 - shift))
 }
 
+pub fn BitList.prefetch(self, at: Size) { @words.prefetch(at / 64) }
+
 pub fn BitList.get(self, at: Size, width: Width) -> u64 { @peek(at) & mask(width) }
 
 // Reads a number that may take several words, and clears the words that it doesn't need.

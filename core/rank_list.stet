@@ -81,6 +81,22 @@ pub fn RankList.read_next(self, row: Size, edit start: Size, edit rank: [u64]) -
   level
 }
 
+// Finds where each row starts, for `read_next`. Scattered rows each miss the cache twice, and this
+// lets those waits overlap.
+pub fn RankList.locate(self, rows: [Int], edit starts: [Size]) {
+  require starts.size == rows.size
+
+  for row in rows {
+    @block_starts.prefetch(row >> @block_shift)
+    @levels.prefetch(row * @level_width)
+  }
+
+  for i, row in rows {
+    starts[i] = @start_of(row)
+    @ranks.prefetch(starts[i])
+  }
+}
+
 fn RankList.level_of(self, row: Size) -> Size {
   Size(@levels.get(row * @level_width, @level_width))
 }
