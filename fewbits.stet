@@ -183,22 +183,37 @@ fn Codec.fit(self, chances: [F64], edit source: Distribution, edit shares: [u32]
     if not (0.0 <= chance <= F64.max_value()) { fail :bad_chance(i) }
   }
 
-  possible = chances.count(chance => chance > 0.0)
-  if possible == 0 { fail :nothing_possible }
   source.load(chances)
+  if source.possible_outcomes == 0 { fail :nothing_possible }
 
   // A larger total can lose more than a smaller one, so a binary search wouldn't do.
-  var closest: Fit? = none
   for level, total in @totals {
-    if total < possible { continue }
-    @rounder.place(source, total, edit shares)
-    loss = @rounder.loss(source, total, shares)
-    if @allows(loss) { return Fit { level, loss } }
-    if closest is some(other) and other.loss <= loss { continue }
-    closest = Fit { level, loss }
+    if total < source.possible_outcomes or not @allows(@rounder.loss_floor(source, total)) {
+      continue
+    }
+
+    fit = @fit_at(level, source, edit shares)
+    if @allows(fit.loss) { return fit }
   }
 
-  fit = closest else fail :too_many_possible
-  @rounder.place(source, @totals[fit.level], edit shares)
-  fit
+  @closest_fit(source, edit shares)
+}
+
+fn Codec.closest_fit(self, source: Distribution, edit shares: [u32]) -> Fit fails BadTable {
+  var closest: Fit? = none
+  for level, total in @totals {
+    if total < source.possible_outcomes { continue }
+    fit = @fit_at(level, source, edit shares)
+    if closest is some(other) and other.loss <= fit.loss { continue }
+    closest = fit
+  }
+
+  best = closest else fail :too_many_possible
+  @fit_at(best.level, source, edit shares)
+}
+
+fn Codec.fit_at(self, level: Size, source: Distribution, edit shares: [u32]) -> Fit {
+  total = @totals[level]
+  @rounder.place(source, total, edit shares)
+  Fit { level, loss: @rounder.loss(source, total, shares) }
 }

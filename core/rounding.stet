@@ -8,6 +8,9 @@
 // A loss below this many bits can't be told from float error, and counts as none.
 const negligible_loss = 1e-12
 
+// This keeps the logarithm of a chance of 0 finite, and is far too small to change a loss.
+const tiny_chance = 1e-300
+
 const log2_e = 1.4426950408889634
 
 // One table, prepared for rounding to several totals. It can be loaded again without allocating.
@@ -19,11 +22,24 @@ pub type Distribution {
   // The weights scaled to add up to 1, and p * log2(p) for each of those.
   chances: List<F64>,
   log_terms: List<F64>,
-} where chances.size == weights.size and log_terms.size == weights.size
+
+  // 1 for each possible outcome and 0 for the others, so that sums over them need no branch.
+  least_shares: List<F64>,
+  pub readonly possible_outcomes: Size,
+}
+  where chances.size == weights.size
+    and log_terms.size == weights.size
+    and least_shares.size == weights.size
 
 pub fn Distribution.new(outcomes: Size) -> Distribution {
   zeros = List.filled(outcomes, 0.0)
-  Distribution { weights: zeros, chances: zeros, log_terms: zeros }
+  Distribution {
+    weights: zeros,
+    chances: zeros,
+    log_terms: zeros,
+    least_shares: zeros,
+    possible_outcomes: 0,
+  }
 }
 
 // The weights have to be finite and not negative, and one has to be above zero.
@@ -31,6 +47,7 @@ pub fn Distribution.load(edit self, weights: [F64]) {
   require weights.size == @weights.size
 
   @weights.copy_from(weights)
+  @possible_outcomes = weights.count(weight => weight > 0.0)
 
   // Dividing by the largest first keeps the sum and its inverse finite.
   var largest = 0.0, sum = 0.0
@@ -47,11 +64,10 @@ pub fn Distribution.load(edit self, weights: [F64]) {
   for i in 0..weights.size {
     chance = @chances[i] * scale
     @chances[i] = chance
-    @log_terms[i] = if chance > 0.0 { chance * chance.log2() } else { 0.0 }
+    @log_terms[i] = chance * (chance + tiny_chance).log2()
+    @least_shares[i] = F64(Int(weights[i] > 0.0))
   }
 }
-
-pub fn Distribution.possible_outcomes(self) -> Size { @weights.count(weight => weight > 0.0) }
 
 // Holds the logarithms that rounding needs, for each number of shares up to the largest total.
 pub type Rounder {
@@ -73,12 +89,12 @@ pub fn Rounder.bytes_needed(largest_total: u32) -> Int { 16 * (Int(largest_total
 
 // Writes the shares of the total that lose the least.
 pub fn Rounder.place(self, source: Distribution, total: u32, edit shares: [u32]) {
-  require shares.size == source.weights.size, source.possible_outcomes() <= total
+  require shares.size == source.weights.size, source.possible_outcomes <= total
 
   scale = source.shares_per_chance(total)
   var placed = 0
   for i, chance in source.chances {
-    shares[i] = if source.weights[i] > 0.0 { @nearest_share(chance * scale, total) } else { 0 }
+    shares[i] = @nearest_share(chance * scale, total) * u32(source.weights[i] > 0.0)
     placed += shares[i]
   }
 
@@ -106,15 +122,33 @@ pub fn Rounder.loss(self, source: Distribution, total: u32, shares: [u32]) -> F6
   if loss < negligible_loss { 0.0 } else { loss }
 }
 
+// Returns a loss that no shares of the total can get below, in much less time than placing them
+// takes.
+//
+// Since p and q both add up to 1, the loss is also the sum of p * log2(p / q) + (q - p) * log2(e).
+// No term of that is negative, and each grows as q moves away from p. So an outcome that's too rare
+// for a whole share costs at least what it does with one.
+pub fn Rounder.loss_floor(self, source: Distribution, total: u32) -> F64 {
+  (log_total, one_share) = (@logs[total], 1.0 / F64(total))
+
+  // Starting below zero leaves room for float error, here and in `loss`.
+  var floor = -1e-9
+  for i, chance in source.chances {
+    excess = source.least_shares[i] * one_share - chance
+    term = source.log_terms[i] + chance * log_total + excess * log2_e
+    floor += term * F64(Int(excess > 0.0))
+  }
+
+  floor
+}
+
 // Each outcome that's too rare for a whole share gets one anyway, so the others divide the rest.
 fn Distribution.shares_per_chance(self, total: u32) -> F64 {
   var shares_left = F64(total), chance_left = 0.0
   for i, chance in @chances {
-    if chance * F64(total) >= 1.0 {
-      chance_left += chance
-    } else if @weights[i] > 0.0 {
-      shares_left -= 1.0
-    }
+    rare = F64(Int(chance * F64(total) < 1.0))
+    chance_left += (1.0 - rare) * chance
+    shares_left -= rare * @least_shares[i]
   }
 
   if chance_left > 0.0 { shares_left / chance_left } else { 0.0 }

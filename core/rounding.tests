@@ -62,3 +62,18 @@ test "huge, tiny and nearly equal weights keep the promises" (seed: Int) {
     expect plain.keeps_promises(weights, u32(total), rounder.shares_of(weights, u32(total)))
   }
 }
+
+test "the floor is never above the loss" (seed: Int) {
+  var rng = random.new(seed)
+  rounder = Rounder.new(60)
+  outcomes = 1 + rng.below(12)
+  for weights in [samples.skewed(edit rng, outcomes), samples.awkward(edit rng, outcomes)] {
+    source = loaded(weights)
+    for total in u32(source.possible_outcomes)..=60 {
+      loss = rounder.loss(source, total, rounder.shares_of(weights, total))
+      expect rounder.loss_floor(source, total) <= loss
+    }
+  }
+}
+
+expect Rounder.new(16).loss_floor(loaded([1.0, 1e-9]), 16) > 0.09
