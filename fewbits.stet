@@ -180,11 +180,11 @@ fn Codec.fit(self, chances: [F64], edit source: Distribution, edit shares: [u32]
     fails BadTable {
   if chances.size != @outcomes() { fail :wrong_size(chances.size) }
   for i, chance in chances {
-    if not (0.0 <= chance <= F64.max_value()) { fail :bad_chance(i) }
+    if not rounding.is_weight(chance) { fail :bad_chance(i) }
   }
 
+  if not chances.any(chance => chance > 0.0) { fail :nothing_possible }
   source.load(chances)
-  if source.possible_outcomes == 0 { fail :nothing_possible }
 
   // A larger total can lose more than a smaller one, so a binary search wouldn't do.
   for level, total in @totals {

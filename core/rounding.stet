@@ -5,6 +5,8 @@
 // holds the most valuable shares. `place` takes all the shares that are worth more than an
 // estimated price, and then adds or removes the few by which that misses the total.
 
+import ./promises { keeps_order, keeps_possible, keeps_promises }
+
 // A loss below this many bits can't be told from float error, and counts as none.
 const negligible_loss = 1e-12
 
@@ -30,6 +32,16 @@ pub type Distribution {
   where chances.size == weights.size
     and log_terms.size == weights.size
     and least_shares.size == weights.size
+  claim every weight in @weights { is_weight(weight) }
+  claim @possible_outcomes == @weights.count(weight => weight > 0.0)
+  claim every chance in @chances { 0.0 <= chance <= 1.0 }
+  claim every i, weight in @weights {
+    every j, other in @weights {
+      if weight > other { @chances[i] >= @chances[j] }
+    }
+  }
+
+pub fn is_weight(number: F64) -> Bool { 0.0 <= number <= F64.max_value() }
 
 pub fn Distribution.new(outcomes: Size) -> Distribution {
   zeros = List.filled(outcomes, 0.0)
@@ -42,26 +54,44 @@ pub fn Distribution.new(outcomes: Size) -> Distribution {
   }
 }
 
-// The weights have to be finite and not negative, and one has to be above zero.
 pub fn Distribution.load(edit self, weights: [F64]) {
   require weights.size == @weights.size
+  proved require every weight in weights { is_weight(weight) }
+  proved require any weight in weights { weight > 0.0 }
+
+  claim identical(@weights[..], weights)
 
   @weights.copy_from(weights)
   @possible_outcomes = weights.count(weight => weight > 0.0)
 
   // Dividing by the largest first keeps the sum and its inverse finite.
   var largest = 0.0, sum = 0.0
-  for weight in weights {
+  for i, weight in weights {
+    invariant every j in 0..i { weights[j] <= largest }
+    invariant largest == 0.0 or any j in 0..i { weights[j] == largest }
+
     largest = if weight > largest { weight } else { largest }
   }
 
   for i, weight in weights {
+    invariant every j in 0..i { @chances[j] == weights[j] / largest }
+    invariant sum >= 0.0 and every j in 0..i { @chances[j] <= sum }
+
     @chances[i] = weight / largest
     sum += @chances[i]
   }
 
+  prove any j in 0..weights.size { @chances[j] == 1.0 }
   scale = 1.0 / sum
+  prove 0.0 <= scale <= 1.0
+  prove every weight in weights { 0.0 <= weight / largest * scale <= 1.0 } by {
+    scaled_is_chance(weight, largest, scale)
+  }
+
   for i in 0..weights.size {
+    invariant every j in 0..i { @chances[j] == weights[j] / largest * scale }
+    invariant every j in i..weights.size { @chances[j] == weights[j] / largest }
+
     chance = @chances[i] * scale
     @chances[i] = chance
     @log_terms[i] = chance * (chance + tiny_chance).log2()
@@ -69,19 +99,26 @@ pub fn Distribution.load(edit self, weights: [F64]) {
   }
 }
 
+// No share gains more than one bit, apart from float error.
+type Gain = F64 where 0.0 <= it <= 2.0
+
 // Holds the logarithms that rounding needs, for each number of shares up to the largest total.
 pub type Rounder {
   // log2(s), and what one more share adds to that. Both are 0 for no shares, so that an impossible
   // outcome adds nothing to the loss and gains nothing from a share.
   logs: List<F64>,
-  gains: List<F64>,
+  gains: List<Gain>,
 }
+  claim @gains.size > 0 and @gains[0] == 0.0
 
 pub fn Rounder.new(largest_total: u32) -> Rounder {
   size = Int(largest_total) + 1
   Rounder {
     logs: List.filled_by(size, s => if s == 0 { 0.0 } else { F64(s).log2() }),
-    gains: List.filled_by(size, s => if s == 0 { 0.0 } else { (1.0 / F64(s)).log1p() * log2_e }),
+    gains: List.filled_by(
+      size,
+      s => Gain(if s == 0 { 0.0 } else { (1.0 / F64(s)).log1p() * log2_e }),
+    ),
   }
 }
 
@@ -89,21 +126,52 @@ pub fn Rounder.bytes_needed(largest_total: u32) -> Int { 16 * (Int(largest_total
 
 // Writes the shares of the total that lose the least.
 pub fn Rounder.place(self, source: Distribution, total: u32, edit shares: [u32]) {
-  require shares.size == source.weights.size, source.possible_outcomes <= total
+  require shares.size == source.weights.size, 1 <= source.possible_outcomes <= total < @gains.size
+
+  claim keeps_promises(source.weights, total, shares)
 
   scale = source.shares_per_chance(total)
   var placed = 0
   for i, chance in source.chances {
-    shares[i] = @nearest_share(chance * scale, total) * u32(source.weights[i] > 0.0)
+    invariant placed == shares[..i].sum()
+    invariant every j in 0..i {
+      shares[j]
+        == if source.weights[j] > 0.0 {
+          @nearest_share(source.chances[j] * scale, total)
+        } else {
+          0
+        }
+    }
+
+    shares[i] = u32(@nearest_share(chance * scale, total) * Int(source.weights[i] > 0.0))
     placed += shares[i]
   }
 
+  prove every chance in source.chances {
+    every other in source.chances {
+      if chance >= other {
+        @nearest_share(chance * scale, total) >= @nearest_share(other * scale, total)
+      }
+    }
+  } by {
+    nearest_keeps_order(self, other, chance, scale, total)
+  }
+
   while placed < total {
+    invariant placed == shares.sum()
+    invariant keeps_possible(source.weights, shares)
+    invariant keeps_order(source.weights, shares)
+
     shares[@best_to_raise(source, shares)] += 1
     placed += 1
   }
 
   while placed > total {
+    invariant placed == shares.sum()
+    invariant keeps_possible(source.weights, shares)
+    invariant keeps_order(source.weights, shares)
+
+    proof one_can_spare(source.weights, shares)
     shares[@best_to_lower(source, shares)] -= 1
     placed -= 1
   }
@@ -144,6 +212,8 @@ pub fn Rounder.loss_floor(self, source: Distribution, total: u32) -> F64 {
 
 // Each outcome that's too rare for a whole share gets one anyway, so the others divide the rest.
 fn Distribution.shares_per_chance(self, total: u32) -> F64 {
+  claim 0.0 <= result <= F64.max_value()
+
   var shares_left = F64(total), chance_left = 0.0
   for i, chance in @chances {
     rare = F64(Int(chance * F64(total) < 1.0))
@@ -151,25 +221,59 @@ fn Distribution.shares_per_chance(self, total: u32) -> F64 {
     shares_left -= rare * @least_shares[i]
   }
 
-  if chance_left > 0.0 { shares_left / chance_left } else { 0.0 }
+  // If there are as many outcomes as shares, float error can make them all seem rare.
+  scale = shares_left / chance_left
+  if 0.0 <= scale <= F64.max_value() { scale } else { 0.0 }
 }
 
 // Rounds a possible outcome's ideal share. It goes up from the logarithmic mean of its two
 // neighbors, which is a little under halfway, since a share too few costs more than one too many.
-fn Rounder.nearest_share(self, ideal: F64, total: u32) -> u32 {
+fn Rounder.nearest_share(self, ideal: F64, total: u32) -> Int {
+  require 1 <= total < @gains.size
+
+  claim never panics
+
   below = ideal.to_int_clamped(1, total)
-  u32(below + Int(ideal * @gains[below] > log2_e))
+  below + Int(ideal * @gains[below] > log2_e)
+}
+
+// What an outcome that has some shares gains from one more.
+fn Rounder.gain(self, source: Distribution, outcome: Size, share: u32) -> F64 {
+  claim 0.0 <= result <= 2.0
+  claim if share == 0 { result == 0.0 }
+
+  source.chances[outcome] * @gains[share]
 }
 
 // Finds the outcome that gains most from another share. A tie goes to the likelier outcome, and
 // then to the earlier one.
 fn Rounder.best_to_raise(self, source: Distribution, shares: [u32]) -> Size {
+  proved require keeps_possible(source.weights, shares)
+  proved require every share in shares { share < @gains.size }
+  proved require any weight in source.weights { weight > 0.0 }
+
+  claim result < shares.size and shares[result] > 0
+  claim every i, weight in source.weights {
+    if weight > source.weights[result] { shares[i] != shares[result] }
+  }
+
   var best: Size = 0, best_gain = -1.0
   for i, share in shares {
-    gain = source.chances[i] * @gains[share]
+    invariant best < shares.size
+      and best_gain == if i == 0 { -1.0 } else { @gain(source, best, shares[best]) }
+    invariant every j in 0..i {
+      @gain(source, j, shares[j]) <= best_gain
+        and if source.weights[j] > source.weights[best] { @gain(source, j, shares[j]) < best_gain }
+    }
+
+    gain = @gain(source, i, share)
     if gain > best_gain or (gain == best_gain and source.weights[i] > source.weights[best]) {
       (best, best_gain) = (i, gain)
     }
+  }
+
+  prove every i, weight in source.weights {
+    if weight > source.weights[best] { @gain(source, i, shares[best]) >= best_gain }
   }
 
   best
@@ -178,14 +282,74 @@ fn Rounder.best_to_raise(self, source: Distribution, shares: [u32]) -> Size {
 // Finds the outcome that loses least by giving up a share that isn't its last. A tie goes to the
 // less likely outcome, and then to the later one.
 fn Rounder.best_to_lower(self, source: Distribution, shares: [u32]) -> Size {
+  proved require shares.size == source.weights.size
+  proved require every share in shares { share <= @gains.size }
+  proved require any share in shares { share > 1 }
+
+  claim result < shares.size and shares[result] > 1
+  claim every i, weight in source.weights {
+    if weight < source.weights[result] { shares[i] != shares[result] }
+  }
+
   var best: Size = 0, best_cost = F64.infinity()
   for i, share in shares {
+    invariant best < shares.size
+    invariant if best_cost == F64.infinity() {
+      every j in 0..i { shares[j] <= 1 }
+    } else {
+      shares[best] > 1 and best_cost == @gain(source, best, shares[best] - 1)
+    }
+
+    invariant every j in 0..i {
+      if shares[j] > 1 {
+        @gain(source, j, shares[j] - 1) >= best_cost
+          and if source.weights[j] < source.weights[best] {
+            @gain(source, j, shares[j] - 1) > best_cost
+          }
+      }
+    }
+
     if share <= 1 { continue }
-    cost = source.chances[i] * @gains[share - 1]
+    cost = @gain(source, i, share - 1)
     if cost < best_cost or (cost == best_cost and source.weights[i] <= source.weights[best]) {
       (best, best_cost) = (i, cost)
     }
   }
 
   best
+}
+
+// With more shares than possible outcomes, one of them has a share to spare.
+proof fn one_can_spare(weights: [F64], shares: [u32]) {
+  require keeps_possible(weights, shares)
+  require shares.sum() > weights.count(weight => weight > 0.0)
+
+  claim any share in shares { share > 1 }
+
+  last = shares.size - 1
+  if shares[last] <= 1 { one_can_spare(weights[..last], shares[..last]) }
+}
+
+proof fn scaled_is_chance(weight: F64, largest: F64, scale: F64) {
+  require 0.0 <= weight <= largest, 0.0 < largest <= F64.max_value(), 0.0 <= scale <= 1.0
+
+  claim 0.0 <= weight / largest * scale <= 1.0
+
+  prove 0.0 <= weight / largest <= 1.0
+}
+
+proof fn nearest_keeps_order(rounder: Rounder, low: F64, high: F64, scale: F64, total: u32) {
+  require 0.0 <= low, high <= 1.0, 0.0 <= scale <= F64.max_value(), 1 <= total < rounder.gains.size
+
+  claim if low <= high {
+    rounder.nearest_share(low * scale, total) <= rounder.nearest_share(high * scale, total)
+  }
+
+  if low <= high {
+    prove low * scale <= high * scale
+    prove (low * scale).to_int_clamped(1, total) <= (high * scale).to_int_clamped(1, total)
+    gain = rounder.gains[(low * scale).to_int_clamped(1, total)]
+    prove high * scale <= F64.max_value()
+    prove low * scale * gain <= high * scale * gain
+  }
 }
