@@ -7,6 +7,7 @@ part rows, saving
 import big { Nat }
 import crc
 import cursor
+import ./core/promises { keeps_promises }
 import ./core/rank_list { RankList }
 import ./core/ranking { Ranker }
 import ./core/rounding { Distribution, Rounder }
@@ -114,12 +115,23 @@ pub fn Codec.outcomes(self) -> Size { @ranker.outcomes() }
 // Rounds to the smallest offered total that meets the loss limit. The chances are taken in
 // proportion to their sum, so they can also be counts or percentages.
 pub fn Codec.round(self, chances: [F64]) -> Rounded fails BadTable {
+  claim if succeeds {
+    keeps_promises(chances, result.total, result.shares) and @totals.has(result.total)
+  }
+
+  claim if succeeds { result.loss <= @max_loss }
+
   rounded = @round_lossy(chances)
   if @allows(rounded.loss) { rounded } else { fail :too_lossy(rounded.loss) }
 }
 
 // This is like `round`, but if no total meets the limit, it uses the one that loses least.
 pub fn Codec.round_lossy(self, chances: [F64]) -> Rounded fails BadTable {
+  claim succeeds == @can_round(chances)
+  claim if succeeds {
+    keeps_promises(chances, result.total, result.shares) and @totals.has(result.total)
+  }
+
   var source = Distribution.new(@outcomes()), shares = @blank_shares()
   fit = @fit(chances, edit source, edit shares)
   Rounded { total: @totals[fit.level], shares, loss: fit.loss }
@@ -141,6 +153,8 @@ pub fn Codec.pack_shares(self, shares: [u32]) -> Nat fails BadTable {
 
 // The index has to come from a codec with the same outcomes and totals, or it means another table.
 pub fn Codec.unpack(self, index: Nat) -> Table fails BadIndex {
+  claim if succeeds { @is_whole(result) }
+
   level = @levels.partition_point(each => each.end.compare(index) <= 0)
   if level == @levels.size { fail BadIndex {} }
 
@@ -155,6 +169,8 @@ pub fn Codec.unpack(self, index: Nat) -> Table fails BadIndex {
 pub fn Codec.index_count(self) -> Nat { @levels[@levels.size - 1].end }
 
 fn Codec.table_at(self, level: Size, edit rank: [u64]) -> Table {
+  claim @is_whole(result)
+
   var tables = [Table { total: @totals[level], shares: @blank_shares() }]
   @ranker.unrank(edit rank, edit tables)
   Table { total: tables[0].total, shares: tables[0].shares.take() }
@@ -178,6 +194,9 @@ data Fit { level: Size, loss: F64 }
 // least.
 fn Codec.fit(self, chances: [F64], edit source: Distribution, edit shares: [u32]) -> Fit
     fails BadTable {
+  claim succeeds == @can_round(chances)
+  claim if succeeds { @is_fit(result, chances, shares) }
+
   if chances.size != @outcomes() { fail :wrong_size(chances.size) }
   for i, chance in chances {
     if not rounding.is_weight(chance) { fail :bad_chance(i) }
@@ -200,6 +219,9 @@ fn Codec.fit(self, chances: [F64], edit source: Distribution, edit shares: [u32]
 }
 
 fn Codec.closest_fit(self, source: Distribution, edit shares: [u32]) -> Fit fails BadTable {
+  claim succeeds == any total in @totals { total >= source.possible_outcomes }
+  claim if succeeds { @is_fit(result, source.weights, shares) }
+
   var closest: Fit? = none
   for level, total in @totals {
     if total < source.possible_outcomes { continue }
@@ -213,7 +235,30 @@ fn Codec.closest_fit(self, source: Distribution, edit shares: [u32]) -> Fit fail
 }
 
 fn Codec.fit_at(self, level: Size, source: Distribution, edit shares: [u32]) -> Fit {
+  claim @is_fit(result, source.weights, shares)
+
   total = @totals[level]
   @rounder.place(source, total, edit shares)
   Fit { level, loss: @rounder.loss(source, total, shares) }
+}
+
+// The chances are finite and not negative, some are possible, and a total has a share for each of
+// those.
+spec fn Codec.can_round(self, chances: [F64]) -> Bool {
+  possible = chances.count(chance => chance > 0.0)
+  chances.size == @outcomes()
+    and chances.all(chance => chance.is_finite() and chance >= 0.0)
+    and any total in @totals { 1 <= possible <= total }
+}
+
+spec fn Codec.is_fit(self, fit: Fit, chances: [F64], shares: [u32]) -> Bool {
+  fit.level < @totals.size and keeps_promises(chances, @totals[fit.level], shares)
+}
+
+// The table has a share for each outcome, and they add up exactly to its total, which is an offered
+// one.
+spec fn Codec.is_whole(self, unpacked: Table) -> Bool {
+  unpacked.shares.size == @outcomes()
+    and unpacked.shares.sum() == unpacked.total
+    and @totals.has(unpacked.total)
 }

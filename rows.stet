@@ -41,6 +41,8 @@ pub fn Rows.bit_size(self) -> Int { @ranks.bit_size() }
 
 // Rounds a table as `Codec.round` does, and adds it as the last row.
 pub fn Rows.push(edit self, chances: [F64]) fails BadTable {
+  claim if fails { identical(@ranks, old @ranks) } else { @size() == (old self).size() + 1 }
+
   fit = @codec.fit(chances, edit @source, edit @shares)
   if not @codec.allows(fit.loss) { fail :too_lossy(fit.loss) }
   @codec.ranker.rank(@shares, edit @rank)
@@ -49,6 +51,8 @@ pub fn Rows.push(edit self, chances: [F64]) fails BadTable {
 
 // Adds shares that are already whole, such as those from `Codec.round_lossy`.
 pub fn Rows.push_shares(edit self, shares: [u32]) fails BadTable {
+  claim if fails { identical(@ranks, old @ranks) } else { @size() == (old self).size() + 1 }
+
   level = @codec.level_of(shares)
   @codec.ranker.rank(shares, edit @rank)
   @ranks.push(level, @rank)
@@ -57,6 +61,9 @@ pub fn Rows.push_shares(edit self, shares: [u32]) fails BadTable {
 fn Rows.has(self, row: Int) -> Bool { 0 <= row < @size() }
 
 pub fn Rows.get(self, row: Int) -> Table? {
+  claim (result is not none) == (0 <= row < @size())
+  claim if result is some(unpacked) { @codec.is_whole(unpacked) }
+
   if not @has(row) { return none }
 
   var rank = @codec.blank_rank()
@@ -74,7 +81,7 @@ pub fn Rows.each<E>(self, visit: fn(Size, Table) fails E) fails E {
       @size() - first,
       (i, edit rank) => @ranks.read_next(first + i, edit start, edit rank),
     )
-    for i, unpacked in batch.tables { visit(first + i, unpacked) }
+    for i, unpacked in batch.tables { @hand_over(first + i, unpacked, visit) }
   }
 }
 
@@ -91,8 +98,16 @@ pub fn Rows.each_of<E>(self, wanted: [Int], visit: fn(Size, Table) fails E) fail
       group.size,
       (i, edit rank) => @ranks.read_next(group[i], edit starts[i], edit rank),
     )
-    for i, unpacked in batch.tables { visit(group[i], unpacked) }
+    for i, unpacked in batch.tables { @hand_over(group[i], unpacked, visit) }
   }
+}
+
+// Every visit goes through here, so that only whole tables can reach the caller.
+inline fn Rows.hand_over<E>(self, row: Size, unpacked: Table, visit: fn(Size, Table) fails E)
+    fails E {
+  proved require @codec.is_whole(unpacked)
+
+  visit(row, unpacked)
 }
 
 // Room to unpack some rows together.
@@ -109,10 +124,18 @@ fn Batch.new(codec: Codec, rows: Size) -> Batch {
 // Unpacks as many of the rows that are left as there's room for. `fetch` writes one's rank and
 // returns its level.
 fn Batch.unpack(edit self, codec: Codec, rows_left: Size, fetch: fn(Size, edit [u64]) -> Size) {
+  proved require every each in @tables { each.shares.size == codec.outcomes() }
+
+  claim every each in @tables { codec.is_whole(each) }
+
   width = codec.ranker.width()
   @tables.truncate(rows_left)
   @ranks.truncate(@tables.size * width)
   for i, edit unpacked in @tables {
+    invariant every j, each in @tables {
+      each.shares.size == codec.outcomes() and (j >= i or codec.totals.has(each.total))
+    }
+
     unpacked.total = codec.totals[fetch(i, edit @ranks.chunk(i, width))]
   }
 

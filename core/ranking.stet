@@ -72,10 +72,19 @@ pub fn Ranker.rank(self, shares: [u32], edit rank: [u64]) {
 // which lets the processor overlap them, and keeps one column in the cache.
 pub simd fn Ranker.unrank(self, edit ranks: [u64], edit tables: [Table]) {
   require ranks.size == tables.size * @width()
+  proved require every each in tables { each.shares.size == @outcomes() }
+
+  claim every i, each in tables {
+    has_same_shape(each, (old tables)[i]) and each.shares.sum() == each.total
+  }
 
   stride = @width()
   for edit each in tables { each.shares[0] = each.total }
   for k in reverse 1..@outcomes() {
+    invariant every i, each in tables {
+      has_same_shape(each, (old tables)[i]) and is_given_out_from(k, each)
+    }
+
     // Each common width gets its own unrolled copy of the loop.
     column = @columns[k]
     match column.width {
@@ -98,11 +107,40 @@ inline fn split_off(
   edit ranks: [u64],
   edit tables: [Table],
 ) {
+  proved require every each in tables { 1 <= k and is_given_out_from(k + 1, each) }
+
+  claim every i, each in tables {
+    has_same_shape(each, (old tables)[i]) and is_given_out_from(k, each)
+  }
+
   var start = 0
-  for edit each in tables {
+  for at, edit each in tables {
+    invariant every i, other in tables {
+      has_same_shape(other, (old tables)[i])
+        and is_given_out_from(if i < at { k } else { k + 1 }, other)
+    }
+
     held = column.deduct(edit ranks[start..start + width])
-    each.shares[k] = each.shares[0] - held
-    each.shares[0] = held
+    give_out(k, held, edit each.shares)
     start += stride
   }
+}
+
+inline fn give_out(k: Size, held: u32, edit shares: [u32]) {
+  proved require 1 <= k < shares.size
+
+  claim shares[0] + shares[k..].sum() == (old shares)[0] + (old shares)[k + 1..].sum()
+
+  shares[k] = shares[0] - held
+  shares[0] = held
+  prove shares[k..] == [shares[k]] + (old shares)[k + 1..]
+}
+
+spec fn has_same_shape(a: Table, b: Table) -> Bool {
+  a.total == b.total and a.shares.size == b.shares.size
+}
+
+// The outcomes from k on have their shares, and the first holds all the rest.
+spec fn is_given_out_from(k: Int, partial: Table) -> Bool {
+  1 <= k <= partial.shares.size and partial.shares[0] + partial.shares[k..].sum() == partial.total
 }
