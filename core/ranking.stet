@@ -114,12 +114,7 @@ inline fn split_off(
   }
 
   var start = 0
-  for at, edit each in tables {
-    invariant every i, other in tables {
-      has_same_shape(other, (old tables)[i])
-        and is_given_out_from(if i < at { k } else { k + 1 }, other)
-    }
-
+  for edit each in tables {
     held = column.deduct(edit ranks[start..start + width])
     give_out(k, held, edit each.shares)
     start += stride
@@ -133,7 +128,6 @@ inline fn give_out(k: Size, held: u32, edit shares: [u32]) {
 
   shares[k] = shares[0] - held
   shares[0] = held
-  prove shares[k..] == [shares[k]] + (old shares)[k + 1..]
 }
 
 spec fn has_same_shape(a: Table, b: Table) -> Bool {

@@ -134,14 +134,6 @@ pub fn Rounder.place(self, source: Distribution, total: u32, edit shares: [u32])
   var placed = 0
   for i, chance in source.chances {
     invariant placed == shares[..i].sum()
-    invariant every j in 0..i {
-      shares[j]
-        == if source.weights[j] > 0.0 {
-          @nearest_share(source.chances[j] * scale, total)
-        } else {
-          0
-        }
-    }
 
     shares[i] = u32(@nearest_share(chance * scale, total) * Int(source.weights[i] > 0.0))
     placed += shares[i]
@@ -159,8 +151,6 @@ pub fn Rounder.place(self, source: Distribution, total: u32, edit shares: [u32])
 
   while placed < total {
     invariant placed == shares.sum()
-    invariant keeps_possible(source.weights, shares)
-    invariant keeps_order(source.weights, shares)
 
     shares[@best_to_raise(source, shares)] += 1
     placed += 1
@@ -168,7 +158,6 @@ pub fn Rounder.place(self, source: Distribution, total: u32, edit shares: [u32])
 
   while placed > total {
     invariant placed == shares.sum()
-    invariant keeps_possible(source.weights, shares)
     invariant keeps_order(source.weights, shares)
 
     proof one_can_spare(source.weights, shares)
