@@ -3,6 +3,8 @@ import ./plain
 import ./samples
 
 fn loaded(weights: [F64]) -> Distribution {
+  require weights.all(is_weight), weights.any(weight => weight > 0.0)
+
   var source = Distribution.new(weights.size)
   source.load(weights)
   source
