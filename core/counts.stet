@@ -1,6 +1,5 @@
 // The precomputed counts that arrangements are ranked by.
 
-import hint
 import ./words
 
 // More would let a guide outgrow the cache. Totals over about 2,000 sometimes search further
@@ -42,7 +41,7 @@ fn Column.new(k: Size, width: Size, take counts: List<u64>) -> Column {
 // Returns an upper bound, given the size in bits of the column's last count.
 pub fn Column.bytes_needed(k: Size, largest_total: u32, bits: Size) -> i128 {
   size = Int(largest_total) + 2
-  count_words = i128(size) * bits.ceil_div(64) + size + 2
+  count_words = i128(size) * bits.ceil_div(64)
   buckets = i128(bits + 1) << precision_for(k, size)
   record_bytes = 256
   8 * count_words + 4 * buckets + record_bytes
@@ -91,8 +90,6 @@ pub inline fn Column.deduct(self, edit rank: [u64]) -> u32 {
 
 // Finds the last s whose count is at most the rank, given an earlier one.
 fn Column.search(self, rank: [u64], from: Int) -> u32 {
-  hint.no_inline()
-
   var low = from, high = @size - 1
   while low < high {
     middle = (low + high + 1) / 2
