@@ -44,6 +44,7 @@ const shapes: List<(Size, u32)> = [
   (24, 1024),
   (150, 3),
   (90, 200),
+  (130, 160),
 ]
 
 test "large arrangements are ranked by the formula, and come back" {

@@ -79,3 +79,26 @@ test "the floor is never above the loss" (seed: Int) {
 }
 
 expect Rounder.new(16).loss_floor(loaded([1.0, 1e-9]), 16) > 0.09
+
+// In floats, 49 times 1/49 is less than 1.
+test "outcomes that all seem too rare for a share get one each" {
+  expect rounded(List.filled(49, 1.0), 49) == List.filled(49, u32(1))
+}
+
+test "at a large total, moving any one share loses more" {
+  var rng = random.new(4)
+  rounder = Rounder.new(65_536)
+  for _ in 0..50 {
+    weights = samples.skewed(edit rng, 8)
+    shares = rounder.shares_of(weights, 65_536)
+    for from in 0..8 {
+      if shares[from] == 0 { continue }
+      for to in 0..8 {
+        var moved = copy shares
+        moved[from] -= 1
+        moved[to] += 1
+        expect plain.loss(weights, moved) >= plain.loss(weights, shares) - 1e-15
+      }
+    }
+  }
+}
