@@ -81,22 +81,43 @@ data Level { first: Nat, end: Nat }
 // bytes, so that a mistyped total is refused and doesn't fill the machine's memory.
 pub fn Codec.new(outcomes: Int, totals: [Int], max_loss: F64, max_memory: Int = 1 << 30) -> Codec
     fails BadSetup {
+  claim if succeeds {
+    result.outcomes() == outcomes and result.max_loss == max_loss
+  }
+
+  claim if succeeds {
+    every total: u32 { result.totals.has(total) == totals.has(Int(total)) }
+  }
+
   if outcomes < 1 { fail :no_outcomes }
   if max_loss.is_nan() or max_loss < 0.0 { fail :bad_loss_limit }
 
-  var offered = List<u32>()
-  for total in totals.sorted() {
-    if not (1 <= total <= u32.max_value()) { fail :bad_total(total) }
-    offered.push(u32(total))
-  }
-
-  offered.dedup()
+  offered = checked_totals(totals)
   largest = offered.last() else fail :no_totals
   size = Size.of(outcomes) else fail :counts_too_large
   memory_left = max_memory.checked_sub(Rounder.bytes_needed(largest)) else fail :counts_too_large
   ranker = Ranker.new(size, largest, memory_left) else fail :counts_too_large
   levels = levels_of(offered, ranker)
   Codec { totals: offered, max_loss, rounder: Rounder.new(largest), ranker, levels }
+}
+
+// Returns each total once, smallest first.
+fn checked_totals(totals: [Int]) -> List<u32> fails BadSetup {
+  claim if succeeds {
+    every total: u32 { result.has(total) == totals.has(Int(total)) }
+  }
+
+  var offered = List<u32>()
+  for i, total in totals {
+    invariant every other: u32 { offered.has(other) == totals[..i].has(Int(other)) }
+
+    if not (1 <= total <= u32.max_value()) { fail :bad_total(total) }
+    offered.push(u32(total))
+  }
+
+  offered.sort()
+  offered.dedup()
+  offered
 }
 
 fn levels_of(totals: [u32], ranker: Ranker) -> List<Level> {

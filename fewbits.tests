@@ -14,6 +14,7 @@ test "a bad setup is refused" {
 }
 
 expect Codec.new(3, [64, 8, 64, 16], 0.1).totals == [8, 16, 64]
+expect Codec.new(8, [1024], 0.1, max_memory: 1_000_000).outcomes() == 8
 
 test "a bad table is refused" {
   codec = Codec.new(3, [2], 1.0)
