@@ -1,2 +1,74 @@
 # fewbits
-Rounds lists of probabilities to whole-number shares, and stores each list as one combinatorial index.
+Stores small probability tables in few bits. It rounds a table to whole-number shares of a total, numbers that arrangement among all the possible ones, and keeps only the number. Rare outcomes stay possible.
+
+Add it to a Stet project with `stet add DIR scope/fewbits`, where DIR is this folder.
+
+```stet
+import scope/fewbits { Codec, Rows }
+
+fn main() {
+  // Delivered, delayed, soft bounce and hard bounce. A table may lose up to 0.01 bits.
+  codec = Codec.new(outcomes: 4, totals: [16, 64, 256], max_loss: 0.01)
+
+  // One table as one number.
+  index = codec.pack([0.9, 0.0999, 0.0, 0.0001])
+  unpacked = codec.unpack(index)
+  Console.print("{index} is {unpacked.shares} of {unpacked.total}")  // 2877904 is [230, 25, 0, 1] of 256
+
+  // Many tables, packed end to end.
+  var rows = Rows.new(codec)
+  rows.push([0.75, 0.25, 0.0, 0.0])
+  rows.push([9120.0, 610.0, 255.0, 15.0])  // Counts work too.
+  loaded = Rows.from_bytes(codec, rows.to_bytes())
+  loaded.each((row, found) => Console.print("{row}: {found.chances()}"))
+}
+```
+
+demo/main.stet is a longer example, which `stet build demo/main.stet` builds.
+
+## Calls
+| Call | What it does |
+|-|-|
+| `Codec.new(outcomes, totals, max_loss)` | Precomputes the counts for tables of one size. Make one and keep it. |
+| `codec.round(chances)` | Returns the shares, total and loss for the smallest total that meets the limit. It fails with `:too_lossy` if none does. |
+| `codec.round_lossy(chances)` | The same, but if no total meets the limit it uses the one that loses least. |
+| `codec.pack(chances)`, `pack_shares(shares)` | Returns a table's index, as a `big.Nat`. Its `to_u64()` or `bytes()` suits a database column. |
+| `codec.unpack(index)` | Returns the `Table`, which has `total`, `shares` and `chances()`. |
+| `codec.index_count()` | Says how many indexes there are. |
+| `rows.push(chances)`, `push_shares(shares)` | Adds a row, in the bits that its own total needs. Rows can't be changed or removed. |
+| `rows.get(row)` | Unpacks one row. |
+| `rows.each(visit)`, `each_of(wanted, visit)` | Unpacks all the rows, or a list of them, several times as fast as `get`. |
+| `rows.size()`, `bit_size()` | Count the rows, and their bits. |
+| `rows.to_bytes()`, `Rows.from_bytes(codec, bytes)` | Save and load, with a checksum. saving.stet describes the format. |
+
+An index only has its meaning under the same outcomes and totals, so keep those with your indexes. Saved rows record them, and refuse another codec.
+
+## Choosing totals
+Loss is the Kullback-Leibler divergence of the shares from the probabilities, in bits. A very rare outcome takes a whole share, which costs about 1.44 / total bits. So a limit of 0.01 needs a total of about 150 for each such outcome.
+
+An index can be of any width, and those of up to 64 bits are fastest. The counts take under a megabyte for 8 outcomes at a total of 1,024. `Codec.new` refuses ones that would take over 1 GiB, unless you raise its `max_memory`.
+
+## Size and speed
+These are from bench/main.stet, on five million made-up tables of each size, with a limit of 0.01 bits. Times are for each table, on one core of a shared server, and varied by up to a factor of two between runs.
+
+| Outcomes | Totals | Bits as floats | Bits packed | `push` | `each` | `each_of`, at random | `get`, at random |
+|-:|-|-:|-:|-:|-:|-:|-:|
+| 4 | 16 to 1,024 | 256 | 24 | 220 ns | 26 ns | 100 ns | 550 ns |
+| 8 | 16 to 1,024 | 512 | 56 | 330 ns | 51 ns | 150 ns | 650 ns |
+| 24 | 64 to 4,096 | 1,536 | 166 | 900 ns | 180 ns | 310 ns | 1,600 ns |
+
+In memory, these rows take two bits more each, to find a row by its number.
+
+## What's proved
+These hold for every call that returns.
+- The shares from `round` and `round_lossy` add up to an offered total. A possible outcome has a share, an impossible one has none, and a likelier outcome never has fewer than a less likely one. That covers all floats, however tiny or close together.
+- Every table from `unpack`, `get`, `each` or `each_of` has shares that add up exactly to its total, which is an offered one. `get` finds every row that exists.
+- `round_lossy` accepts exactly the tables that have the right size, only finite chances that aren't negative, and at least one possible outcome but no more than the largest total.
+- The loss that `round` reports is within the limit.
+- A refused table leaves the stored rows as they were.
+
+## What's only tested
+- A stored table comes back with the shares that it was rounded to, and each index stands for one table. So for *decoded* shares, the rules about possible and likelier outcomes rest on tests too. These compare with a list of all small arrangements and a plain formula for large ones, and test/millions.sh checks the rules on six million tables.
+- The loss is measured correctly, no other placing loses less, and the total is the smallest that meets the limit. These are compared with brute force, to within about 1e-12 bits.
+- Bad indexes and damaged bytes are refused.
+- No call panics. Indexes and arithmetic that aren't proved safe are checked at run time.
