@@ -1,0 +1,42 @@
+// Made-up delivery tables, as TICKET.md describes them. Delivery is the first outcome.
+
+import random
+
+// Returns the tables end to end. About half are counts, and the others are probabilities.
+pub fn tables(edit rng: random.Rng, outcomes: Int, count: Int) -> List<F64> {
+  var all = List.filled(count * outcomes, 0.0)
+  for row in 0..count {
+    edit chances = all.chunk(row, outcomes)
+    draw_chances(edit rng, edit chances)
+    if rng.below(2) == 0 { count_messages(edit rng, edit chances) }
+  }
+
+  all
+}
+
+// Delivery has 70 to 99.9 percent. A fifth of the other outcomes are impossible, and the rest are
+// from 5 to 100,000 times rarer than delivery.
+fn draw_chances(edit rng: random.Rng, edit chances: [F64]) {
+  loop {
+    chances[0] = 1.0
+    for edit chance in chances[1..] {
+      chance = if rng.below(5) == 0 { 0.0 } else { 1.0 / spread(edit rng, 5.0, 100_000.0) }
+    }
+
+    sum = chances.sum()
+    for edit chance in chances { chance /= sum }
+    if 0.7 <= chances[0] <= 0.999 { return }
+  }
+}
+
+// Turns chances into the counts of 20 to a million messages. The small ones have zeros and ties.
+fn count_messages(edit rng: random.Rng, edit chances: [F64]) {
+  messages = spread(edit rng, 20.0, 1_000_000.0).floor()
+  for edit chance in chances[1..] { chance = (chance * messages + rng.float()).floor() }
+  chances[0] = max(messages - chances[1..].sum(), 0.0)
+}
+
+// Each order of magnitude is as likely as the others.
+inline fn spread(edit rng: random.Rng, low: F64, high: F64) -> F64 {
+  low * ((high / low).ln() * rng.float()).exp()
+}
