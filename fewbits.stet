@@ -8,6 +8,7 @@ import big { Nat }
 import crc
 import cursor
 import ./core/promises { keeps_promises }
+import ./core/quick { QuickRounder }
 import ./core/rank_list { RankList }
 import ./core/ranking { Ranker }
 import ./core/rounding { Distribution, Rounder }
@@ -67,6 +68,7 @@ pub type Codec {
   pub readonly totals: List<u32>,
   pub readonly max_loss: F64,
   rounder: Rounder,
+  quick: QuickRounder,
   ranker: Ranker,
 
   // A level is the position of a total among those that are offered.
@@ -98,7 +100,8 @@ pub fn Codec.new(outcomes: Int, totals: [Int], max_loss: F64, max_memory: Int = 
   memory_left = max_memory.checked_sub(Rounder.bytes_needed(largest)) else fail :counts_too_large
   ranker = Ranker.new(size, largest, memory_left) else fail :counts_too_large
   levels = levels_of(offered, ranker)
-  Codec { totals: offered, max_loss, rounder: Rounder.new(largest), ranker, levels }
+  quick = QuickRounder.new(size, offered, max_loss)
+  Codec { totals: offered, max_loss, rounder: Rounder.new(largest), quick, ranker, levels }
 }
 
 // Returns each total once, smallest first.
@@ -161,12 +164,17 @@ pub fn Codec.round_lossy(self, chances: [F64]) -> Rounded fails BadTable {
 // Rounds a table as `round` does, and returns its index. The index alone says which total was used,
 // and smaller totals have smaller indexes.
 pub fn Codec.pack(self, chances: [F64]) -> Nat fails BadTable {
-  @pack_shares(@round(chances).shares)
+  var shares = @blank_shares()
+  level = @round_into(chances, edit shares)
+  @index_of(level, shares)
 }
 
 // Returns the index of shares that are already whole.
 pub fn Codec.pack_shares(self, shares: [u32]) -> Nat fails BadTable {
-  level = @level_of(shares)
+  @index_of(@level_of(shares), shares)
+}
+
+fn Codec.index_of(self, level: Size, shares: [u32]) -> Nat {
   var rank = @blank_rank()
   @ranker.rank(shares, edit rank)
   @levels[level].first.add(Nat.from_limbs(rank))
@@ -207,6 +215,19 @@ fn Codec.level_of(self, shares: [u32]) -> Size fails BadTable {
   if shares.size != @outcomes() { fail :wrong_size(shares.size) }
   sum = shares.sum(share => i128(share))
   @totals.find_where(total => total == sum) else fail :total_not_offered
+}
+
+// Writes the shares that `round` gives, and returns their level.
+fn Codec.round_into(self, chances: [F64], edit shares: [u32]) -> Size fails BadTable {
+  require shares.size == @outcomes()
+
+  if chances.size == @outcomes() and @quick.round(chances, edit shares) is some(level) {
+    return level
+  }
+
+  var source = Distribution.new(@outcomes())
+  fit = @fit(chances, edit source, edit shares)
+  if @allows(fit.loss) { fit.level } else { fail :too_lossy(fit.loss) }
 }
 
 data Fit { level: Size, loss: F64 }

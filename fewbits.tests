@@ -134,3 +134,20 @@ test "any floats are either refused or keep the promises" (chances: [F64; 3]) {
     expect plain.keeps_promises(chances, unpacked.total, unpacked.shares)
   }
 }
+
+test "pack gives the index of what round gives, or refuses as it does" (seed: Int) {
+  var rng = random.new(seed)
+  limit = if rng.below(8) == 0 { 0.0 } else { (-8.0 * rng.float()).exp() }
+  codec = Codec.new(1 + rng.below(30), [4, 9, 32, 33, 100, 300], limit)
+  for _ in 0..20 {
+    chances = samples.any_kind(edit rng, codec.outcomes(), codec.totals[rng.below(6)])
+    expect outcome(() => codec.pack(chances))
+      == outcome(() => codec.pack_shares(codec.round(chances).shares))
+  }
+}
+
+type Outcome = packed(Nat) | refused(BadTable)
+
+fn outcome(pack: fn() -> Nat fails BadTable) -> Outcome {
+  :packed(pack() catch problem { return :refused(problem) })
+}

@@ -17,7 +17,6 @@ pub type Rows {
   ranks: RankList,
 
   // Scratch space, so that adding a table doesn't allocate.
-  source: Distribution,
   shares: List<u32>,
   rank: List<u64>,
 }
@@ -28,10 +27,9 @@ pub fn Rows.new(take codec: Codec) -> Rows {
 }
 
 fn Rows.holding(take codec: Codec, take ranks: RankList) -> Rows {
-  source = Distribution.new(codec.outcomes())
   shares = codec.blank_shares()
   rank = codec.blank_rank()
-  Rows { codec, ranks, source, shares, rank }
+  Rows { codec, ranks, shares, rank }
 }
 
 pub fn Rows.size(self) -> Size { @ranks.size }
@@ -43,10 +41,9 @@ pub fn Rows.bit_size(self) -> Int { @ranks.bit_size() }
 pub fn Rows.push(edit self, chances: [F64]) fails BadTable {
   claim if fails { identical(@ranks, old @ranks) } else { @size() == (old self).size() + 1 }
 
-  fit = @codec.fit(chances, edit @source, edit @shares)
-  if not @codec.allows(fit.loss) { fail :too_lossy(fit.loss) }
+  level = @codec.round_into(chances, edit @shares)
   @codec.ranker.rank(@shares, edit @rank)
-  @ranks.push(fit.level, @rank)
+  @ranks.push(level, @rank)
 }
 
 // Adds shares that are already whole, such as those from `Codec.round_lossy`.

@@ -40,3 +40,37 @@ pub fn shares(edit rng: random.Rng, outcomes: Int, total: u32) -> List<u32> {
 
   dealt
 }
+
+// Small counts, which have many ties. Some are then scaled, so that they aren't whole.
+pub fn counts(edit rng: random.Rng, outcomes: Int) -> List<F64> {
+  scale = if rng.below(2) == 0 { 1.0 } else { 1.0 / 37.0 }
+  most = 2 + rng.below(6)
+  var weights = List.filled_by(outcomes, _ => scale * F64(rng.below(most)))
+  weights[rng.below(outcomes)] = scale * F64(1 + rng.below(300))
+  weights
+}
+
+// Weights with which two outcomes gain almost exactly the same from the total's last share.
+pub fn close_call(edit rng: random.Rng, outcomes: Int, total: u32) -> List<F64> {
+  dealt = shares(edit rng, outcomes, total - 1)
+  var weights = dealt.map(share => F64(share))
+  for _ in 0..2 {
+    outcome = rng.below(outcomes)
+    nudge = (rng.float() - 0.5) * (-5.0 - 30.0 * rng.float()).exp()
+    if dealt[outcome] > 0 {
+      weights[outcome] = (1.0 + nudge) / (1.0 / F64(dealt[outcome])).log1p()
+    }
+  }
+
+  weights
+}
+
+// One of the kinds above.
+pub fn any_kind(edit rng: random.Rng, outcomes: Int, total: u32) -> List<F64> {
+  match rng.below(4) {
+    0 => skewed(edit rng, outcomes)
+    1 => awkward(edit rng, outcomes)
+    2 => counts(edit rng, outcomes)
+    else => close_call(edit rng, outcomes, max(total, 2))
+  }
+}
