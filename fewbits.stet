@@ -7,10 +7,12 @@ part rows, saving
 import big { Nat }
 import crc
 import cursor
+import ./core/batch { Batch, batch_size }
 import ./core/promises { keeps_promises }
 import ./core/quick { QuickRounder }
-import ./core/rank_list { RankList }
+import ./core/rank_list { Place, RankList }
 import ./core/ranking { Ranker }
+import ./core/words
 import ./core/rounding { Distribution, Rounder }
 
 // Why a codec can't be made.
@@ -71,13 +73,16 @@ pub type Codec {
   quick: QuickRounder,
   ranker: Ranker,
 
-  // A level is the position of a total among those that are offered.
-  levels: List<Level>,
+  // A level is the position of a total among those that are offered. Its arrangements have the
+  // indexes from its bound up to the next, in the order of their ranks. The bounds are laid end to
+  // end, in as many words each as the last one needs.
+  bounds: List<u64>,
+  index_width: Size,
 }
 
-// The arrangements of one total have the indexes from `first` up to `end`, in the order of their
-// ranks.
-data Level { first: Nat, end: Nat }
+// An index of up to this many words is worked on without allocating, as are this many shares.
+const words_on_stack = 4
+const shares_on_stack = 32
 
 // max_loss is in bits of Kullback-Leibler divergence. max_memory limits the precomputed counts, in
 // bytes, so that a mistyped total is refused and doesn't fill the machine's memory.
@@ -99,9 +104,18 @@ pub fn Codec.new(outcomes: Int, totals: [Int], max_loss: F64, max_memory: Int = 
   size = Size.of(outcomes) else fail :counts_too_large
   memory_left = max_memory.checked_sub(Rounder.bytes_needed(largest)) else fail :counts_too_large
   ranker = Ranker.new(size, largest, memory_left) else fail :counts_too_large
-  levels = levels_of(offered, ranker)
+  bounds = bounds_of(offered, ranker)
+  index_width = bounds[offered.size].limbs.size
   quick = QuickRounder.new(size, offered, max_loss)
-  Codec { totals: offered, max_loss, rounder: Rounder.new(largest), quick, ranker, levels }
+  Codec {
+    totals: offered,
+    max_loss,
+    rounder: Rounder.new(largest),
+    quick,
+    ranker,
+    bounds: bounds.flat_map(bound => bound.low_limbs(index_width)),
+    index_width,
+  }
 }
 
 // Returns each total once, smallest first.
@@ -123,15 +137,10 @@ fn checked_totals(totals: [Int]) -> List<u32> fails BadSetup {
   offered
 }
 
-fn levels_of(totals: [u32], ranker: Ranker) -> List<Level> {
-  var levels = List<Level>(), first = Nat.zero()
-  for total in totals {
-    end = first.add(ranker.arrangements(total))
-    levels.push(Level { first, end })
-    first = end
-  }
-
-  levels
+fn bounds_of(totals: [u32], ranker: Ranker) -> List<Nat> {
+  var bounds: List<Nat> = [Nat.zero()]
+  for level, total in totals { bounds.push(bounds[level].add(ranker.arrangements(total))) }
+  bounds
 }
 
 pub fn Codec.outcomes(self) -> Size { @ranker.outcomes() }
@@ -164,9 +173,10 @@ pub fn Codec.round_lossy(self, chances: [F64]) -> Rounded fails BadTable {
 // Rounds a table as `round` does, and returns its index. The index alone says which total was used,
 // and smaller totals have smaller indexes.
 pub fn Codec.pack(self, chances: [F64]) -> Nat fails BadTable {
-  var shares = @blank_shares()
-  level = @round_into(chances, edit shares)
-  @index_of(level, shares)
+  with_scratch([u32(0); shares_on_stack], @outcomes(), (edit shares) => {
+    level = @round_into(chances, edit shares)
+    @index_of(level, shares)
+  })
 }
 
 // Returns the index of shares that are already whole.
@@ -175,34 +185,58 @@ pub fn Codec.pack_shares(self, shares: [u32]) -> Nat fails BadTable {
 }
 
 fn Codec.index_of(self, level: Size, shares: [u32]) -> Nat {
-  var rank = @blank_rank()
-  @ranker.rank(shares, edit rank)
-  @levels[level].first.add(Nat.from_limbs(rank))
+  with_scratch([u64(0); words_on_stack], @index_width, (edit index) => {
+    @ranker.rank(shares, edit index[..@ranker.width()])
+    words.add(edit index, @bound(level))
+    Nat.from_limbs(index)
+  })
 }
 
 // The index has to come from a codec with the same outcomes and totals, or it means another table.
 pub fn Codec.unpack(self, index: Nat) -> Table fails BadIndex {
-  claim if succeeds { @is_whole(result) }
+  tested claim if succeeds { @is_whole(result) }
 
-  level = @levels.partition_point(each => each.end.compare(index) <= 0)
-  if level == @levels.size { fail BadIndex {} }
+  if index.limbs.size > @index_width { fail BadIndex {} }
 
-  offset =
-    index.checked_sub(@levels[level].first) else panic("each level starts where the last ended")
-  var rank = copy offset.limbs
-  rank.grow_to(@ranker.width(), 0)
-  @table_at(level, edit rank)
+  with_scratch([u64(0); words_on_stack], @index_width, (edit rank) => {
+    for i, limb in index.limbs { rank[i] = limb }
+    if not words.is_less(rank, @bound(@totals.size)) { fail BadIndex {} }
+
+    // This search takes no branch on the index.
+    var level: Size = 0, span = @totals.size
+    while span > 1 {
+      level += (span / 2) * Int(not words.is_less(rank, @bound(level + span / 2)))
+      span -= span / 2
+    }
+
+    words.subtract(edit rank, @bound(level))
+    @table_at(level, i => rank.get(i) else 0)
+  })
 }
 
 // Every number below this is the index of exactly one table.
-pub fn Codec.index_count(self) -> Nat { @levels[@levels.size - 1].end }
+pub fn Codec.index_count(self) -> Nat { Nat.from_limbs(@bound(@totals.size)) }
 
-fn Codec.table_at(self, level: Size, edit rank: [u64]) -> Table {
-  claim @is_whole(result)
+fn Codec.bound(self, level: Size) -> [u64] { @bounds.chunk(level, @index_width) }
 
-  var tables = [Table { total: @totals[level], shares: @blank_shares() }]
-  @ranker.unrank(edit rank, edit tables)
-  Table { total: tables[0].total, shares: tables[0].shares.take() }
+// Lends the first items of an array, or a list that's filled like it if it's too small.
+inline fn with_scratch<T: Plain, n, R, E>(
+  blank: [T; n],
+  size: Size,
+  use: fn(edit [T]) -> R fails E,
+) -> R fails E {
+  var few = copy blank, many = List<T>()
+  if size > n { many.grow_to(size, blank[0]) }
+  edit scratch = if size > n { many[..] } else { few[..size] }
+  use(edit scratch)
+}
+
+inline fn Codec.table_at(self, level: Size, word_at: fn(Size) -> u64) -> Table {
+  tested claim @is_whole(result)
+
+  var shares = @blank_shares()
+  @ranker.unrank(@totals[level], edit shares, word_at)
+  Table { total: @totals[level], shares }
 }
 
 fn Codec.blank_shares(self) -> List<u32> { List.filled(@outcomes(), u32(0)) }

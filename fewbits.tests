@@ -151,3 +151,23 @@ type Outcome = packed(Nat) | refused(BadTable)
 fn outcome(pack: fn() -> Nat fails BadTable) -> Outcome {
   :packed(pack() catch problem { return :refused(problem) })
 }
+
+// With 34 outcomes, each of these totals' ranks fits in one word, but not all of their indexes do.
+test "each total's first and last index, at the edges of a word and of the stack" {
+  (outcomes, totals) = each((34, [31, 32, 33, 34]), (32, [1, 5, 64, 65]), (120, [1, 2, 150, 160]))
+  codec = Codec.new(outcomes, totals, 0.0)
+  var index = Nat.zero()
+  for total in codec.totals {
+    first = List.filled_by(outcomes, i => if i == outcomes - 1 { total } else { 0 })
+    expect codec.pack_shares(first) == index
+      and codec.unpack(index) == Table { total, shares: first }
+
+    index = index.add(plain.binomial(total + outcomes - 1, outcomes - 1))
+    last = index.checked_sub(Nat.from_u64(1)) else panic("a total has an arrangement")
+    expect codec.pack_shares(first.reversed()) == last
+    expect codec.unpack(last) == Table { total, shares: first.reversed() }
+  }
+
+  expect codec.index_count() == index
+  expect codec.unpack(index) fails BadIndex {}
+}

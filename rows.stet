@@ -2,9 +2,6 @@
 
 part of fewbits
 
-// How many rows are unpacked together.
-const batch_size = 64
-
 pub data MissingRow { row: Int }
 
 MissingRow is Shown {
@@ -15,6 +12,9 @@ MissingRow is Shown {
 pub type Rows {
   pub readonly codec: Codec,
   ranks: RankList,
+
+  // Whether `get_narrow` can be used.
+  is_narrow: Bool,
 
   // Scratch space, so that adding a table doesn't allocate.
   shares: List<u32>,
@@ -29,7 +29,8 @@ pub fn Rows.new(take codec: Codec) -> Rows {
 fn Rows.holding(take codec: Codec, take ranks: RankList) -> Rows {
   shares = codec.blank_shares()
   rank = codec.blank_rank()
-  Rows { codec, ranks, shares, rank }
+  is_narrow = codec.ranker.is_narrow() and ranks.has_few_levels()
+  Rows { codec, ranks, is_narrow, shares, rank }
 }
 
 pub fn Rows.size(self) -> Size { @ranks.size }
@@ -59,27 +60,47 @@ fn Rows.has(self, row: Int) -> Bool { 0 <= row < @size() }
 
 pub fn Rows.get(self, row: Int) -> Table? {
   claim (result is not none) == (0 <= row < @size())
-  claim if result is some(unpacked) { @codec.is_whole(unpacked) }
+  tested claim if result is some(unpacked) { @codec.is_whole(unpacked) }
 
   if not @has(row) { return none }
+  if @is_narrow { @get_narrow(row) } else { @get_wide(row) }
+}
 
-  var rank = @codec.blank_rank()
-  level = @ranks.get(row, edit rank)
-  @codec.table_at(level, edit rank)
+// This is `get_wide` in as few instructions as possible. `Ranker.unrank_word` says why that
+// matters.
+simd fn Rows.get_narrow(self, row: Size) -> Table {
+  @ranks.prefetch_near(row)
+  place = @ranks.place_among_few(row)
+  @ranks.prefetch(place)
+  var shares = @codec.blank_shares()
+  total = @codec.totals[place.level]
+  @codec.ranker.unrank_word(total, @ranks.only_word(place), edit shares)
+  Table { total, shares }
+}
+
+fn Rows.get_wide(self, row: Size) -> Table {
+  @ranks.prefetch_near(row)
+  place = @ranks.place_of(row)
+  @codec.table_at(place.level, i => @ranks.word(place, i))
 }
 
 // Visits each row's number and table in order, and stops if `visit` fails. It's faster than calling
 // `get` for each.
 pub fn Rows.each<E>(self, visit: fn(Size, Table) fails E) fails E {
-  var batch = Batch.new(@codec, @size()), start: Size = 0
+  var batch = Batch.new(@codec.ranker, @size())
   for first in 0..@size() by batch_size {
-    batch.unpack(
-      @codec,
-      @size() - first,
-      (i, edit rank) => @ranks.read_next(first + i, edit start, edit rank),
-    )
+    @unpack_run(first, edit batch)
     for i, unpacked in batch.tables { @hand_over(first + i, unpacked, visit) }
   }
+}
+
+simd fn Rows.unpack_run(self, first: Size, edit batch: Batch) {
+  tested claim every each in batch.tables { @codec.is_whole(each) }
+
+  var places = [Place {}; batch_size]
+  size = min(@size() - first, batch_size)
+  @ranks.find_run(first, edit places[..size])
+  @unpack_places(places[..size], edit batch)
 }
 
 // This is like `each`, for just the rows that are listed, in the order given. If one of them
@@ -87,16 +108,28 @@ pub fn Rows.each<E>(self, visit: fn(Size, Table) fails E) fails E {
 pub fn Rows.each_of<E>(self, wanted: [Int], visit: fn(Size, Table) fails E) fails MissingRow | E {
   if wanted.first_where(row => not @has(row)) is some(row) { fail MissingRow { row } }
 
-  var batch = Batch.new(@codec, wanted.size), starts = [Size(0); batch_size]
+  var batch = Batch.new(@codec.ranker, wanted.size)
   for group in wanted.chunks(batch_size) {
-    @ranks.locate(group, edit starts[..group.size])
-    batch.unpack(
-      @codec,
-      group.size,
-      (i, edit rank) => @ranks.read_next(group[i], edit starts[i], edit rank),
-    )
+    @unpack_scattered(group, edit batch)
     for i, unpacked in batch.tables { @hand_over(group[i], unpacked, visit) }
   }
+}
+
+simd fn Rows.unpack_scattered(self, group: [Int], edit batch: Batch) {
+  tested claim every each in batch.tables { @codec.is_whole(each) }
+
+  var places = [Place {}; batch_size]
+  @ranks.find_each(group, edit places[..group.size])
+  @unpack_places(places[..group.size], edit batch)
+}
+
+inline fn Rows.unpack_places(self, places: [Place], edit batch: Batch) {
+  batch.unrank(
+    @codec.ranker,
+    places,
+    place => @codec.totals[place.level],
+    (place, i) => @ranks.word(place, i),
+  )
 }
 
 // Every visit goes through here, so that only whole tables can reach the caller.
@@ -105,38 +138,6 @@ inline fn Rows.hand_over<E>(self, row: Size, unpacked: Table, visit: fn(Size, Ta
   proved require @codec.is_whole(unpacked)
 
   visit(row, unpacked)
-}
-
-// Room to unpack some rows together.
-type Batch { tables: List<Table>, ranks: List<u64> }
-
-fn Batch.new(codec: Codec, rows: Size) -> Batch {
-  size = min(rows, batch_size)
-  Batch {
-    tables: List.filled(size, Table { total: 0, shares: codec.blank_shares() }),
-    ranks: codec.blank_rank().repeat(size),
-  }
-}
-
-// Unpacks as many of the rows that are left as there's room for. `fetch` writes one's rank and
-// returns its level.
-fn Batch.unpack(edit self, codec: Codec, rows_left: Size, fetch: fn(Size, edit [u64]) -> Size) {
-  proved require every each in @tables { each.shares.size == codec.outcomes() }
-
-  claim every each in @tables { codec.is_whole(each) }
-
-  width = codec.ranker.width()
-  @tables.truncate(rows_left)
-  @ranks.truncate(@tables.size * width)
-  for i, edit unpacked in @tables {
-    invariant every j, each in @tables {
-      each.shares.size == codec.outcomes() and (j >= i or codec.totals.has(each.total))
-    }
-
-    unpacked.total = codec.totals[fetch(i, edit @ranks.chunk(i, width))]
-  }
-
-  codec.ranker.unrank(edit @ranks, edit @tables)
 }
 
 fn Codec.arrangements(self) -> List<Nat> { @totals.map(total => @ranker.arrangements(total)) }

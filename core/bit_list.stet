@@ -32,10 +32,13 @@ pub fn BitList.push_wide(edit self, number: [u64], width: Size) {
 // Returns the 64 bits that start at a position.
 pub fn BitList.peek(self, at: Size) -> u64 {
   (word, shift) = (at / 64, at % 64)
-  (@words[word] >> shift) | ((@words[word + 1] <<% 1) <<% (63 - shift))
+
+  // The higher word is read first, so that one guard covers both.
+  high = @words[word + 1]
+  (@words[word] >> shift) | ((high <<% 1) <<% (63 - shift))
 }
 
-pub fn BitList.prefetch(self, at: Size) { @words.prefetch(at / 64) }
+pub fn BitList.prefetch(self, at: Int) { @words.prefetch(at >> 6) }
 
 pub fn BitList.get(self, at: Size, width: Width) -> u64 { @peek(at) & mask(width) }
 

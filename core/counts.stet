@@ -2,11 +2,8 @@
 
 import ./words
 
-// More would let a guide outgrow the cache. Totals over about 2,000 sometimes search further
-// instead.
-const max_precision = 10
-
-type Precision = Int where 0 <= it <= max_precision
+// More would let a guide outgrow the cache. Totals over 4,096 sometimes search further instead.
+const max_precision = 11
 
 // For some number k of outcomes, this holds the number of ways in which they can have fewer than s
 // shares between them, which is the binomial coefficient C(s + k - 1, k). It has that count for
@@ -19,37 +16,79 @@ pub type Column {
   pub readonly width: Size,
   counts: List<u64>,
 
-  // Ranks are put in buckets by their size and leading bits, and the guide has the last s whose
-  // count is in an earlier bucket. The buckets are narrow enough that each has one count at most,
-  // unless max_precision prevents it. So a search is one lookup and one step.
-  guide: List<u32>,
-  precision: Precision,
-}
+  // Ranks are put in octaves by their leading zeros, and then in buckets by their leading bits. For
+  // each bucket, the guide has one more than the last s whose count is in an earlier one, or is 0.
+  // If s can be too large for the guide, it drops some low bits of each first.
+  octaves: List<Octave>,
+  guide: List<Guess>,
+  dropped_bits: Int where 0 <= it <= 17,
+
+  // Whether no bits are dropped and no bucket has two counts, so that a search is one lookup and
+  // one comparison.
+  pub readonly is_direct: Bool,
+} where every guess in guide { guess < counts.size } and octaves.size > 64
+
+// In a direct column, the s that's wanted is this or the one before.
+pub type Guess = u16 where it >= 1
+
+// A rank's bucket is its leading word, shifted right, plus the base.
+data Octave { base: i32, shift: u32 where it < 64 }
+
+// The base is negative where the leading bits alone would be past the octave's place in the guide.
+inline fn Octave.bucket(self, top: Top) -> Int { Int.wrap(top.leading >> @shift) +% Int(@base) }
 
 fn Column.new(k: Size, width: Size, take counts: List<u64>) -> Column {
   size = counts.size / width
-  precision = precision_for(k, size)
-  var guide = List<u32>()
-  guide.reserve_exact(bucket(counts.chunk(size - 1, width), precision) + 1)
-  for s in 1..size {
-    guide.grow_to(bucket(counts.chunk(s, width), precision) + 1, u32(s - 1))
+  dropped_bits = u64((size - 2) / u16.max_value()).bit_width()
+  var octaves = List.filled(64 * width + 1, Octave { base: 0, shift: 0 })
+  var guide: List<Guess> = [1], is_direct = k < 2 or dropped_bits == 0
+
+  // With fewer than two outcomes, there's nothing to search for.
+  var s = if k < 2 { size } else { 1 }
+  for bits in 1..=64 * width {
+    if s == size { break }
+
+    zeros = 64 * width - bits
+    var end = s
+    while end < size and top_of(counts.chunk(end, width)).zeros == zeros { end += 1 }
+
+    // The count after s is 1 + k / s times as large, which says how narrow the buckets have to be.
+    needed = if end - s < 2 { 0 } else { min(u64((end - 3) / k).bit_width(), bits - 1) }
+    precision = min(needed, max_precision)
+    is_direct = is_direct and precision == needed
+
+    first = guide.size
+    leading_bits = if width == 1 { bits } else { 64 }
+    octave = Octave {
+      base: i32(first - (1 << precision)),
+      shift: u32(leading_bits - 1 - precision),
+    }
+
+    octaves[zeros] = octave
+    while s < end {
+      guide.grow_to(octave.bucket(top_of(counts.chunk(s, width))) + 1, guess_for(s, dropped_bits))
+      s += 1
+    }
+
+    if s < size {
+      guide.grow_to(first + (1 << precision), guess_for(s, dropped_bits))
+    }
   }
 
-  Column { k, size, width, counts, guide, precision }
+  guide.shrink_to_fit()
+  Column { k, size, width, counts, octaves, guide, dropped_bits, is_direct }
 }
 
-// Returns an upper bound, given the size in bits of the column's last count.
+fn guess_for(s: Size, dropped_bits: Int) -> Guess { u16(((s - 1) >> dropped_bits) + 1) }
+
+// Estimates a column's memory, given the size in bits of its last count. That's too high for all
+// but tiny columns. It decides which codecs are refused, so it doesn't follow changes to the guide.
 pub fn Column.bytes_needed(k: Size, largest_total: u32, bits: Size) -> i128 {
   size = Int(largest_total) + 2
   count_words = i128(size) * bits.ceil_div(64)
-  buckets = i128(bits + 1) << precision_for(k, size)
+  guide_bytes = i128(4 * (bits + 1)) << min(u64(size / max(k, 1)).bit_width(), 10)
   record_bytes = 256
-  8 * count_words + 4 * buckets + record_bytes
-}
-
-// Each count is more than 1 + k / size times the one before it.
-fn precision_for(k: Size, size: Size) -> Precision {
-  min(u64(size / max(k, 1)).bit_width(), max_precision)
+  8 * count_words + guide_bytes + record_bytes
 }
 
 // With no outcomes there's just one way, which uses no shares.
@@ -74,44 +113,67 @@ pub fn Column.next(self, width: Size) -> Column {
 
 pub fn Column.count(self, s: Int) -> [u64] { @counts[s * @width..(s + 1) * @width] }
 
-// Finds the last s whose count is at most the rank, and subtracts that count from the rank. The
-// rank has to be below the last count. If its size is a constant where this is called, the loops
-// over its words are unrolled.
-pub inline fn Column.deduct(self, edit rank: [u64]) -> u32 {
-  require rank.size == @width
-
-  width = rank.size
-  var s = Int(@guide[bucket(rank, @precision)])
-  s += Int(not words.is_less(rank, @counts.chunk(s + 1, width)))
-  if not words.is_less(rank, @counts.chunk(s + 1, width)) { s = @search(rank, s) }
-  words.subtract(edit rank, @counts.chunk(s, width))
-  u32(s)
+// Adds the count for s to a rank of the column's width.
+pub inline fn Column.add_count(self, s: u32, edit rank: [u64]) {
+  words.add(edit rank, @counts.chunk(s, rank.size))
 }
 
-// Finds the last s whose count is at most the rank, given an earlier one.
-fn Column.search(self, rank: [u64], from: Int) -> u32 {
-  var low = from, high = @size - 1
+// Finds the last s whose count is at most the rank, and subtracts that count from the rank. The
+// rank has to be below the last count, and have the column's width.
+pub fn Column.deduct(self, edit rank: [u64]) -> u32 {
+  bucket = @bucket(top_of(rank), @width)
+  var low = (Int(@guide[bucket]) - 1) << @dropped_bits, high = @size - 2
+  if @guide.get(bucket + 1) is some(next) { high = min(high, Int(next) << @dropped_bits) }
   while low < high {
     middle = (low + high + 1) / 2
     if words.is_less(rank, @count(middle)) { high = middle - 1 } else { low = middle }
   }
 
+  words.subtract(edit rank, @count(low))
   u32(low)
 }
 
-// A bucket is like a float's bits: an exponent, and then the `precision` bits that follow the
-// leading one. So a larger number is never in an earlier bucket.
-inline fn bucket(number: [u64], precision: Precision) -> Int {
-  var leading = number[0], bits_below = 0
-  for i in reverse 1..number.size {
-    if number[i] != 0 {
-      spare = number[i].leading_zeros()
-      leading = (number[i] <<% spare) | ((number[i - 1] >> 1) >> (63 - spare))
-      bits_below = 64 * i - spare
-      break
-    }
+// These two are the halves of `deduct` for a direct column, whose width has to be w.
+pub inline fn Column.guess<w>(self, top: Top) -> Guess { @guide[@bucket(top, w)] }
+
+pub inline fn Column.deduct_near<w>(self, guess: Guess, edit rank: [u64; w]) -> u32 {
+  if w == 1 {
+    // Written this way, it needs no guards.
+    s = Int(guess) - Int(rank[0] < @counts[guess])
+    rank[0] -= @counts[s]
+    return u32(s)
   }
 
-  shift = (leading >> (precision + 1)).bit_width()
-  ((bits_below + shift) << precision) + Int(leading >> shift)
+  s = Int(guess) - Int(words.is_less(rank, @counts.chunk(guess, w)))
+  words.subtract(edit rank, @counts.chunk(s, w))
+  u32(s)
+}
+
+pub inline fn Column.prefetch_near<w>(self, guess: Guess) { @counts.prefetch(w * Int(guess) - 1) }
+
+inline fn Column.bucket(self, top: Top, width: Size) -> Int {
+  @octaves[..64 * width + 1][top.zeros].bucket(top)
+}
+
+// A number's leading zeros, and its leading word. That's the number itself if it has one word, and
+// otherwise the 64 bits from its highest one.
+pub data Top { zeros: Size, leading: u64 }
+
+// This takes no branches, since they'd be too hard to predict.
+pub inline fn top_of(number: [u64]) -> Top {
+  if number.size == 1 {
+    return Top { zeros: number[0].leading_zeros(), leading: number[0] }
+  }
+
+  var high = number[0], low = u64(0), zeros_above: Size = 64 * (number.size - 1)
+  for i in 1..number.size {
+    is_higher = number[i] != 0
+    high = if is_higher { number[i] } else { high }
+    low = if is_higher { number[i - 1] } else { low }
+    zeros_above = if is_higher { 64 * (number.size - 1 - i) } else { zeros_above }
+  }
+
+  zeros = high.leading_zeros()
+  shift = zeros & 63
+  Top { zeros: zeros_above + zeros, leading: (high <<% shift) | ((low >> 1) >> (63 - shift)) }
 }

@@ -6,24 +6,46 @@
 
 import big { Nat }
 import cursor
-import ./bit_list { BitList, Width, mask }
+import ./bit_list { BitList, mask }
 import ./words
 
 const max_block_shift = 5
 
+// Each section of this many rows has a whole number of blocks.
+const section_shift = 8
+const section_size = 1 << section_shift
+
 pub type RankList {
   // The bits that a rank takes at each level, and the bits that a level takes.
   widths: List<Size>,
-  level_width: Width,
+  level_width: Int where 0 <= it <= 56,
+  level_mask: u64,
+  few_widths: FewWidths,
 
   pub readonly size: Size,
-  levels: BitList,
   ranks: BitList,
 
-  // Where the ranks of each block start. A block has 1 << block_shift rows.
-  block_starts: List<Size>,
+  // Where the ranks of each section start. This is small enough to stay in the cache.
+  section_starts: List<Size>,
+
+  // A block has 1 << block_shift rows.
+  blocks: List<Block>,
   block_shift: Int where 0 <= it <= max_block_shift,
 }
+
+// Its rows' levels, and where its ranks start within its section. They're together so that they
+// share a cache miss.
+data Block { levels: u64, offset: u32 }
+
+// With up to four levels, their widths can be added up by counting bits. A width is `base`, plus
+// `low` if its level has the low bit, `high` if it has the high bit, and `both` if it has both.
+data FewWidths { base: Step, low: Step, high: Step, both: Step, low_bits: u64 }
+
+// A width, or a sum of a few of them with either sign.
+type Step = Int where -(1 << 40) <= it <= 1 << 40
+
+// Where a row's rank starts, and its level.
+pub data Place { start: Size = 0, level: Size = 0 }
 
 // Each level has a count, which its ranks are below.
 pub fn RankList.new(counts: [Nat]) -> RankList {
@@ -36,11 +58,26 @@ pub fn RankList.new(counts: [Nat]) -> RankList {
   RankList {
     widths,
     level_width,
+    level_mask: mask(level_width),
+    few_widths: FewWidths.new(widths, level_width),
     size: 0,
-    levels: BitList.new(),
     ranks: BitList.new(),
-    block_starts: [],
+    section_starts: [],
+    blocks: [],
     block_shift,
+  }
+}
+
+fn FewWidths.new(widths: [Size], level_width: Int) -> FewWidths {
+  // No row has a level that's missing, so any width will do for it.
+  (base, first, second, third) =
+    (widths[0], widths.get(1) else 0, widths.get(2) else 0, widths.get(3) else 0)
+  FewWidths {
+    base,
+    low: first - base,
+    high: second - base,
+    both: third - second - first + base,
+    low_bits: if level_width == 2 { 0x5555_5555_5555_5555 } else { u64.max_value() },
   }
 }
 
@@ -51,71 +88,131 @@ fn rank_width(count: Nat) -> Size {
   max(last.bit_length(), 1)
 }
 
-pub fn RankList.push(edit self, level: Size, rank: [u64]) {
-  @count_row(@ranks.size)
+pub inline fn RankList.push(edit self, level: Size, rank: [u64]) {
+  @count_row(@ranks.size, level)
   @ranks.push_wide(rank, @widths[level])
-  @levels.push(u64(level), @level_width)
 }
 
-fn RankList.count_row(edit self, start: Size) {
-  if (@size >> @block_shift) == @block_starts.size { @block_starts.push(start) }
+inline fn RankList.count_row(edit self, start: Size, level: Size) {
+  in_block = @position_in_block(@size)
+  if in_block == 0 { @start_block(start) }
+  @blocks[@blocks.size - 1].levels |= u64(level) << (in_block * @level_width)
   @size += 1
 }
 
-pub fn RankList.bit_size(self) -> Int { @levels.size + @ranks.size }
+fn RankList.start_block(edit self, start: Size) {
+  if @size % section_size == 0 { @section_starts.push(start) }
+  @blocks.push(Block { levels: 0, offset: u32(start - @section_starts[@size / section_size]) })
+}
 
-// Writes a row's rank, and returns its level.
-pub fn RankList.get(self, row: Size, edit rank: [u64]) -> Size {
+inline fn RankList.position_in_block(self, row: Size) -> Size { row & ((1 << @block_shift) - 1) }
+
+pub fn RankList.bit_size(self) -> Int { @size * @level_width + @ranks.size }
+
+// Returns one word of a row's rank, or 0 if the rank has fewer words.
+pub inline fn RankList.word(self, place: Place, i: Size) -> u64 {
+  width = @widths[place.level]
+  skipped = min(64 * i, width)
+  @ranks.get(place.start + skipped, min(width - skipped, 64))
+}
+
+// This is `word` for a rank that has only one, in fewer instructions.
+pub inline fn RankList.only_word(self, place: Place) -> u64 {
+  @ranks.peek(place.start) & (u64.max_value() >> (64 - @widths[place.level]))
+}
+
+pub inline fn RankList.place_of(self, row: Size) -> Place {
   require row < @size
 
-  var start = @start_of(row)
-  @read_next(row, edit start, edit rank)
-}
+  if @has_few_levels() { return @place_among_few(row) }
 
-// This is like `get`, for a caller that goes through the rows in order. `start` is 0 for the first
-// row, and is moved on for the next.
-pub fn RankList.read_next(self, row: Size, edit start: Size, edit rank: [u64]) -> Size {
-  level = @level_of(row)
-  @ranks.get_wide(start, @widths[level], edit rank)
-  start += @widths[level]
-  level
-}
-
-// Finds where each row starts, for `read_next`. Scattered rows each miss the cache twice, and this
-// lets those waits overlap.
-pub fn RankList.locate(self, rows: [Int], edit starts: [Size]) {
-  require starts.size == rows.size
-
-  for row in rows {
-    @block_starts.prefetch(row >> @block_shift)
-    @levels.prefetch(row * @level_width)
-  }
-
-  for i, row in rows {
-    starts[i] = @start_of(row)
-    @ranks.prefetch(starts[i])
-  }
-}
-
-fn RankList.level_of(self, row: Size) -> Size {
-  Size(@levels.get(row * @level_width, @level_width))
-}
-
-fn RankList.start_of(self, row: Size) -> Size {
-  block = row >> @block_shift
-  first_row = block << @block_shift
-  var start = @block_starts[block], levels = @levels.peek(first_row * @level_width)
-  for _ in first_row..row {
-    start += @widths[Int(levels & mask(@level_width))]
+  block = @blocks[row >> @block_shift]
+  var start = @section_starts[row / section_size] + block.offset, levels = block.levels
+  for _ in 0..@position_in_block(row) {
+    start += @widths[Int(levels & @level_mask)]
     levels >>= @level_width
   }
 
-  start
+  Place { start, level: Size(levels & @level_mask) }
+}
+
+pub inline fn RankList.has_few_levels(self) -> Bool { @level_width <= 2 }
+
+// This is `place_of` with no loop, whose end would be too hard to predict.
+pub inline fn RankList.place_among_few(self, row: Size) -> Place {
+  require @has_few_levels()
+
+  block = @blocks[row >> max_block_shift]
+  in_block = row % (1 << max_block_shift)
+  shift = in_block * @level_width
+  before = block.levels & ~(u64.max_value() <<% shift)
+  (lows, highs) = (before & @few_widths.low_bits, before & ~@few_widths.low_bits)
+  widths_before = in_block * @few_widths.base
+    + lows.count_ones() * @few_widths.low
+    + highs.count_ones() * @few_widths.high
+    + (lows & (highs >> 1)).count_ones() * @few_widths.both
+  Place {
+    start: @section_starts[row / section_size] + block.offset + widths_before,
+    level: Size((block.levels >> shift) & @level_mask),
+  }
+}
+
+// Finds the rows from one that starts a block.
+pub inline fn RankList.find_run(self, first: Size, edit places: [Place]) {
+  require @position_in_block(first) == 0, first + places.size <= @size
+
+  var done: Size = 0
+  while done < places.size {
+    block = @blocks[(first + done) >> @block_shift]
+    var start = @section_starts[(first + done) / section_size] + block.offset, levels = block.levels
+    end = min(done + (1 << @block_shift), places.size)
+    for edit place in places[done..end] {
+      place = Place { start, level: Size(levels & @level_mask) }
+      start += @widths[place.level]
+      levels >>= @level_width
+    }
+
+    done = end
+  }
+}
+
+// Finds scattered rows. Each misses the cache twice, and this lets those waits overlap.
+pub inline fn RankList.find_each(self, rows: [Int], edit places: [Place]) {
+  require places.size == rows.size
+
+  for row in rows { @blocks.prefetch(row >> @block_shift) }
+  for i, row in rows {
+    places[i] = @place_of(row)
+    @prefetch(places[i])
+  }
+}
+
+pub inline fn RankList.prefetch(self, place: Place) {
+  @ranks.prefetch(place.start)
+  @ranks.prefetch(place.start + @widths[place.level])
+}
+
+// Starts to fetch a row's rank without waiting for its block, by supposing that its section's rows
+// are all as wide as each other. That's seldom off by more than a few words.
+pub inline fn RankList.prefetch_near(self, row: Size) {
+  section = row / section_size
+  if section + 1 >= @section_starts.size { return }
+
+  start = @section_starts[section]
+  likely =
+    start + (((@section_starts[section + 1] - start) * (row % section_size)) >> section_shift)
+  @ranks.prefetch(likely - 64)
+  @ranks.prefetch(likely + 160)
 }
 
 pub fn RankList.write(self, edit output: List<u8>) {
+  var levels = BitList.new()
+  for i, block in @blocks {
+    levels.push(block.levels, min(@size - (i << @block_shift), 1 << @block_shift) * @level_width)
+  }
+
   output.put_le64(u64(@size))
-  @levels.write(edit output)
+  levels.write(edit output)
   @ranks.write(edit output)
 }
 
@@ -124,13 +221,13 @@ pub fn RankList.write(self, edit output: List<u8>) {
 pub fn RankList.parse(counts: [Nat], edit input: cursor.Cursor) -> RankList? {
   var list = RankList.new(counts)
   size = try Size.of(input.le64() catch _ { return none })
-  list.levels = try BitList.parse(edit input)
+  levels = try BitList.parse(edit input)
   list.ranks = try BitList.parse(edit input)
-  if list.levels.size != size * list.level_width { return none }
+  if levels.size != size * list.level_width { return none }
 
   var start: Size = 0, rank = List<u64>()
   for row in 0..size {
-    level = list.level_of(row)
+    level = Size(levels.get(row * list.level_width, list.level_width))
     if level >= counts.size or list.widths[level] > list.ranks.size - start { return none }
 
     count = counts[level].limbs
@@ -138,7 +235,7 @@ pub fn RankList.parse(counts: [Nat], edit input: cursor.Cursor) -> RankList? {
     list.ranks.get_wide(start, list.widths[level], edit rank[..count.size])
     if not words.is_less(rank[..count.size], count) { return none }
 
-    list.count_row(start)
+    list.count_row(start, level)
     start += list.widths[level]
   }
 

@@ -8,7 +8,7 @@ test "every row reads back, in order and alone, however many levels there are" {
 
   var list = RankList.new(widths.map(width => Nat.from_u64(1).shl(width)))
   var model = List<(Size, [u64; 2])>()
-  for _ in 0..200 {
+  for _ in 0..600 {
     level = Size(rng.below(level_count))
     noise = u64(rng.below(Int.max_value())) *% 0x9e37_79b9_7f4a_7c15
     rank = [noise & mask(min(widths[level], 64)), ~noise & mask(max(widths[level] - 64, 0))]
@@ -16,11 +16,14 @@ test "every row reads back, in order and alone, however many levels there are" {
     model.push((level, rank))
   }
 
-  var found = [u64(0); 2], start: Size = 0
+  var in_order = List.filled(model.size, Place {}), scattered = List.filled(model.size, Place {})
+  list.find_run(0, edit in_order)
+  list.find_each(List.filled_by(model.size, i => model.size - 1 - i), edit scattered)
+  expect scattered.reversed() == in_order
   for row, (level, rank) in model {
-    expect list.get(row, edit found) == level
-    expect found == rank
-    expect list.read_next(row, edit start, edit found) == level
-    expect found == rank
+    place = list.place_of(row)
+    expect place == in_order[row] and place.level == level
+    expect [list.word(place, 0), list.word(place, 1)] == rank and list.word(place, 2) == 0
+    if widths[level] <= 64 { expect list.only_word(place) == rank[0] }
   }
 }

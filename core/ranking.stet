@@ -4,17 +4,28 @@
 // add C(s + k - 1, k) to the rank, for each k that's less than the number of outcomes. Those counts
 // don't depend on the total, so one set of them serves every total up to the largest.
 
+import arrays
 import big { Nat }
-import ./counts { Column }
-import ./words
+import ./counts { Column, top_of }
 
 // A table as it's unpacked. Its shares add up to its total.
 pub data Table { total: u32, shares: List<u32> }
 
 pub fn Table.chances(self) -> List<F64> { @shares.map(share => F64(share) / F64(@total)) }
 
+// Ranks of up to this many words stay in registers, and each width has its own copy of a loop.
+const unrolled_width = 4
+
 // There's a column for each k from 0, and so one for each outcome.
-pub type Ranker { columns: List<Column> } where columns.size >= 1
+pub type Ranker {
+  columns: List<Column>,
+
+  // Columns get wider with k. For each width that's unrolled, this counts those that are no wider.
+  ends: [Size; unrolled_width + 1],
+
+  // Whether every column is direct, and has one of those widths.
+  is_unrolled: Bool,
+} where columns.size >= 1
 
 // Returns none if the counts would take more than max_bytes.
 pub fn Ranker.new(outcomes: Size, largest_total: u32, max_bytes: Int) -> Ranker? {
@@ -23,7 +34,12 @@ pub fn Ranker.new(outcomes: Size, largest_total: u32, max_bytes: Int) -> Ranker?
   widths = try column_widths(outcomes, largest_total, max_bytes)
   var columns: List<Column> = [Column.for_no_outcomes(largest_total)]
   for k in 1..outcomes { columns.push(columns[k - 1].next(widths[k])) }
-  Ranker { columns }
+  is_unrolled = columns.all(column => column.is_direct and column.width <= unrolled_width)
+  Ranker {
+    columns,
+    ends: arrays.filled_by(most => widths.count(width => width <= most)),
+    is_unrolled,
+  }
 }
 
 // Measures each column by its last count, so that ones that are too large are never built.
@@ -51,90 +67,136 @@ pub fn Ranker.arrangements(self, total: u32) -> Nat {
 }
 
 // Writes the rank of the shares among the arrangements of their sum.
-pub fn Ranker.rank(self, shares: [u32], edit rank: [u64]) {
+pub inline fn Ranker.rank(self, shares: [u32], edit rank: [u64]) {
   require shares.size == @outcomes(), rank.size == @width()
 
-  rank.fill(0)
-  var held = 0
-  for k in 1..shares.size {
-    column = @columns[k]
+  var held = u32(0)
+  @rank_by(edit rank, k => {
     held += shares[k - 1]
+    held
+  })
+}
 
-    // The sum so far is a rank of k + 1 outcomes, so it fits in this column's width.
-    words.add(edit rank[..column.width], column.count(held))
+// This is like `rank`. It asks in order how many shares the first k outcomes hold, for each k
+// from 1.
+pub inline fn Ranker.rank_by(self, edit rank: [u64], held_by: fn(Size) -> u32) {
+  require rank.size == @width()
+
+  // The sum up to a column is a rank of k + 1 outcomes, so it fits in that column's width.
+  var one = [u64(0)]
+  for k in 1..@ends[1] { @columns[k].add_count(held_by(k), edit one) }
+  if rank.size == 1 {
+    rank[0] = one[0]
+    return
+  }
+
+  var two = [one[0], 0]
+  for k in @ends[1]..@ends[2] { @columns[k].add_count(held_by(k), edit two) }
+  var three = [two[0], two[1], 0]
+  for k in @ends[2]..@ends[3] { @columns[k].add_count(held_by(k), edit three) }
+  var four = [three[0], three[1], three[2], 0]
+  for k in @ends[3]..@ends[4] { @columns[k].add_count(held_by(k), edit four) }
+  for i in 0..unrolled_width {
+    if i < rank.size { rank[i] = four[i] }
+  }
+
+  if rank.size <= unrolled_width { return }
+
+  rank[unrolled_width..].fill(0)
+  for k in @ends[4]..@outcomes() {
+    @columns[k].add_count(held_by(k), edit rank[..@columns[k].width])
   }
 }
 
-// Gives each table the shares of its total that have its rank, which has to be less than that
-// total's arrangements. The ranks are laid end to end, and are used up.
+// Writes the shares of the total that have a rank, which has to be less than that total's
+// arrangements. `word_at` gives each of the rank's words, and zeros past those.
+pub inline fn Ranker.unrank(self, total: u32, edit shares: [u32], word_at: fn(Size) -> u64) {
+  require shares.size == @outcomes()
+
+  tested claim shares.sum() == total
+
+  if not @is_unrolled {
+    var rank = List.filled_by(@width(), i => word_at(i))
+    @unrank_by_search(total, edit rank, edit shares)
+    return
+  }
+
+  if @ends[1] == @outcomes() {
+    @unrank_word(total, word_at(0), edit shares)
+    return
+  }
+
+  // Each column leaves a rank that fits in the one before it.
+  var four = [word_at(0), word_at(1), word_at(2), word_at(3)], held = total
+  held = @give_out<4>(held, edit four, edit shares)
+  var three = [four[0], four[1], four[2]]
+  held = @give_out<3>(held, edit three, edit shares)
+  var two = [three[0], three[1]]
+  held = @give_out<2>(held, edit two, edit shares)
+  @unrank_word(held, two[0], edit shares[..@ends[1]])
+}
+
+// Whether `unrank_word` can do all of `unrank`.
+pub fn Ranker.is_narrow(self) -> Bool { @is_unrolled and @width() == 1 }
+
+// Unranks the first few outcomes, whose columns are direct and one word wide.
 //
-// Each step for a table has to wait for the one before. So the tables take each step together,
-// which lets the processor overlap them, and keeps one column in the cache.
-pub simd fn Ranker.unrank(self, edit ranks: [u64], edit tables: [Table]) {
-  require ranks.size == tables.size * @width()
-  proved require every each in tables { each.shares.size == @outcomes() }
+// A row that's read at random spends most of its time waiting for memory. The processor only starts
+// on the next row meanwhile if very few instructions are waiting here, so each one counts.
+pub inline fn Ranker.unrank_word(self, total: u32, word: u64, edit shares: [u32]) {
+  require 1 <= shares.size <= @outcomes()
 
-  claim every i, each in tables {
-    has_same_shape(each, (old tables)[i]) and each.shares.sum() == each.total
-  }
+  tested claim shares.sum() == total
 
-  stride = @width()
-  for edit each in tables { each.shares[0] = each.total }
-  for k in reverse 1..@outcomes() {
-    invariant every i, each in tables {
-      has_same_shape(each, (old tables)[i]) and is_given_out_from(k, each)
-    }
-
-    // Each common width gets its own unrolled copy of the loop.
+  var held = total, rank = [word]
+  for k in reverse 2..shares.size {
     column = @columns[k]
-    match column.width {
-      1 => split_off(k, column, 1, stride, edit ranks, edit tables)
-      2 => split_off(k, column, 2, stride, edit ranks, edit tables)
-      3 => split_off(k, column, 3, stride, edit ranks, edit tables)
-      4 => split_off(k, column, 4, stride, edit ranks, edit tables)
-      else => split_off(k, column, column.width, stride, edit ranks, edit tables)
-    }
+    rest = column.deduct_near<1>(column.guess<1>(top_of(rank)), edit rank)
+    shares[k] = held - rest
+    held = rest
+  }
+
+  give_out_last(held, rank[0], edit shares)
+}
+
+// Gives their shares to the outcomes whose columns have the width w. `held` is what those and all
+// the earlier ones hold, and the result is what's left for the earlier ones.
+inline fn Ranker.give_out<w>(self, held: u32, edit rank: [u64; w], edit shares: [u32]) -> u32 {
+  var left = held
+  for k in reverse @ends[w - 1]..@ends[w] {
+    column = @columns[k]
+    guess = column.guess<w>(top_of(rank))
+
+    // Most outcomes have few shares, so the next column's count is likely to be near this one's.
+    @columns[k - 1].prefetch_near<w>(guess)
+    rest = column.deduct_near<w>(guess, edit rank)
+    shares[k] = left - rest
+    left = rest
+  }
+
+  left
+}
+
+// The count for one outcome is s itself, so what's left of the rank is the first outcome's share.
+inline fn give_out_last(held: u32, rank: u64, edit shares: [u32]) {
+  if shares.size == 1 {
+    shares[0] = held
+  } else {
+    first = u32(rank)
+    shares[0] = first
+    shares[1] = held - first
   }
 }
 
-// A table's first outcome holds the shares that haven't been given out. This gives outcome k its
-// own.
-inline fn split_off(
-  k: Size,
-  column: Column,
-  width: Size,
-  stride: Size,
-  edit ranks: [u64],
-  edit tables: [Table],
-) {
-  proved require every each in tables { 1 <= k and is_given_out_from(k + 1, each) }
-
-  claim every i, each in tables {
-    has_same_shape(each, (old tables)[i]) and is_given_out_from(k, each)
+fn Ranker.unrank_by_search(self, total: u32, edit rank: [u64], edit shares: [u32]) {
+  var held = total
+  for k in reverse 2..shares.size {
+    rest = @columns[k].deduct(edit rank[..@columns[k].width])
+    shares[k] = held - rest
+    held = rest
   }
 
-  var start = 0
-  for edit each in tables {
-    held = column.deduct(edit ranks[start..start + width])
-    give_out(k, held, edit each.shares)
-    start += stride
-  }
+  give_out_last(held, rank[0], edit shares)
 }
 
-inline fn give_out(k: Size, held: u32, edit shares: [u32]) {
-  proved require 1 <= k < shares.size
-
-  claim shares[0] + shares[k..].sum() == (old shares)[0] + (old shares)[k + 1..].sum()
-
-  shares[k] = shares[0] - held
-  shares[0] = held
-}
-
-spec fn has_same_shape(a: Table, b: Table) -> Bool {
-  a.total == b.total and a.shares.size == b.shares.size
-}
-
-// The outcomes from k on have their shares, and the first holds all the rest.
-spec fn is_given_out_from(k: Int, partial: Table) -> Bool {
-  1 <= k <= partial.shares.size and partial.shares[0] + partial.shares[k..].sum() == partial.total
-}
+pub inline fn Ranker.column(self, k: Size) -> read Column { @columns[k] }

@@ -1,4 +1,5 @@
 import random
+import ./batch { Batch }
 import ./plain
 import ./samples
 
@@ -12,12 +13,13 @@ fn Ranker.rank_of(self, shares: [u32]) -> Nat {
   Nat.from_limbs(rank)
 }
 
+// Unranks alone and in a batch, which have to agree.
 fn Ranker.shares_at(self, total: u32, rank: Nat) -> List<u32> {
-  var scratch = List.filled(@width(), u64(0))
-  var tables = [Table { total, shares: List.filled(@outcomes(), u32(7)) }]
-  words.assign(edit scratch, rank.limbs)
-  @unrank(edit scratch, edit tables)
-  tables[0].shares
+  var shares = List.filled(@outcomes(), u32(7)), batch = Batch.new(self, 1)
+  @unrank(total, edit shares, i => rank.limbs.get(i) else 0)
+  batch.unrank(self, [rank], _ => total, (each, i) => each.limbs.get(i) else 0)
+  expect batch.tables == [Table { total, shares }]
+  shares
 }
 
 test "every small arrangement is ranked by its place in the list of all" {
@@ -36,6 +38,7 @@ test "every small arrangement is ranked by its place in the list of all" {
 // With 34 outcomes, the totals 33, 34 and 35 need 63, 64 and 65 bits.
 const shapes: List<(Size, u32)> = [
   (3, 70_000),
+  (4, 4097),
   (8, 1024),
   (8, 4096),
   (34, 33),
@@ -43,6 +46,7 @@ const shapes: List<(Size, u32)> = [
   (34, 35),
   (24, 1024),
   (150, 3),
+  (50, 300),
   (90, 200),
   (130, 160),
 ]

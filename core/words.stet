@@ -2,7 +2,7 @@
 // place, so that ranking a table doesn't allocate.
 
 // The sum has to fit.
-pub fn add(edit sum: [u64], addend: [u64]) {
+pub inline fn add(edit sum: [u64], addend: [u64]) {
   require sum.size == addend.size
 
   var carry = u64(0)
@@ -17,6 +17,11 @@ pub fn add(edit sum: [u64], addend: [u64]) {
 
 // The difference can't be negative.
 pub inline fn subtract(edit rest: [u64], part: [u64]) {
+  if subtract_wrapping(edit rest, part) { panic("the difference is negative") }
+}
+
+// Returns whether the difference is negative.
+pub inline fn subtract_wrapping(edit rest: [u64], part: [u64]) -> Bool {
   require rest.size == part.size
 
   var borrow = u64(0)
@@ -27,7 +32,7 @@ pub inline fn subtract(edit rest: [u64], part: [u64]) {
     borrow = u64((before < word) | (partial < borrow))
   }
 
-  if borrow != 0 { panic("the difference is negative") }
+  borrow != 0
 }
 
 // This has no early exit, since a search's comparisons are too hard to predict.
