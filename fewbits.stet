@@ -9,6 +9,7 @@ import crc
 import cursor
 import ./core/batch { Batch, batch_size }
 import ./core/promises { keeps_promises }
+import ./core/queue { Queue }
 import ./core/quick { QuickRounder }
 import ./core/rank_list { Place, RankList }
 import ./core/ranking { Ranker }
@@ -244,6 +245,16 @@ fn Codec.blank_shares(self) -> List<u32> { List.filled(@outcomes(), u32(0)) }
 fn Codec.blank_rank(self) -> List<u64> { List.filled(@ranker.width(), u64(0)) }
 
 fn Codec.allows(self, loss: F64) -> Bool { loss <= @max_loss }
+
+// Whether the largest total meets the limit for every table. Rounding each chance up to a whole
+// number of `spread` shares takes no more than the total, and loses at most log2(total / spread).
+fn Codec.fits_every_table(self) -> Bool {
+  total = Int(@totals[@totals.size - 1])
+  spread = total - @outcomes() + 1
+
+  // The margin is for float error in measuring a loss.
+  spread >= 1 and @allows((F64(total) / F64(spread)).log2() + 1e-9)
+}
 
 fn Codec.level_of(self, shares: [u32]) -> Size fails BadTable {
   if shares.size != @outcomes() { fail :wrong_size(shares.size) }

@@ -8,17 +8,21 @@ MissingRow is Shown {
   fn text(self) -> Text { "there's no row {@row}" }
 }
 
+// Reading a row that's still queued has to round it, so short lists don't queue any.
+const rows_before_queueing = 256
+
 // A growing list of tables. Each takes only the bits that its own total needs.
 pub type Rows {
   pub readonly codec: Codec,
   ranks: RankList,
 
+  // The last few rows, which aren't in `ranks` yet. Rounding tables together is several times as
+  // fast, but they can only wait for that if none can turn out to be too lossy.
+  queue: Queue,
+  can_queue: Bool,
+
   // Whether `get_narrow` can be used.
   is_narrow: Bool,
-
-  // Scratch space, so that adding a table doesn't allocate.
-  shares: List<u32>,
-  rank: List<u64>,
 }
 
 pub fn Rows.new(take codec: Codec) -> Rows {
@@ -27,33 +31,97 @@ pub fn Rows.new(take codec: Codec) -> Rows {
 }
 
 fn Rows.holding(take codec: Codec, take ranks: RankList) -> Rows {
-  shares = codec.blank_shares()
-  rank = codec.blank_rank()
+  can_queue = codec.fits_every_table()
+  queue = Queue.new(if can_queue { codec.outcomes() } else { 0 }, codec.ranker.width())
   is_narrow = codec.ranker.is_narrow() and ranks.has_few_levels()
-  Rows { codec, ranks, is_narrow, shares, rank }
+  Rows { codec, ranks, queue, can_queue, is_narrow }
 }
 
-pub fn Rows.size(self) -> Size { @ranks.size }
+pub fn Rows.size(self) -> Size { @ranks.size + @queue.size }
 
 // The bits that the packed tables take between them.
-pub fn Rows.bit_size(self) -> Int { @ranks.bit_size() }
+pub fn Rows.bit_size(self) -> Int {
+  @ranks.bit_size() + if @queue.size == 0 { 0 } else { @queued_ranks().bit_size() }
+}
 
 // Rounds a table as `Codec.round` does, and adds it as the last row.
 pub fn Rows.push(edit self, chances: [F64]) fails BadTable {
-  claim if fails { identical(@ranks, old @ranks) } else { @size() == (old self).size() + 1 }
+  claim if fails { identical(self, old self) } else { @size() == (old self).size() + 1 }
 
-  level = @codec.round_into(chances, edit @shares)
-  @codec.ranker.rank(@shares, edit @rank)
-  @ranks.push(level, @rank)
+  is_queueing = @can_queue and @ranks.size >= rows_before_queueing
+  if is_queueing and chances.size == @codec.outcomes() and queue.are_usable(chances) {
+    @queue.push(chances)
+    if @queue.is_full() { @codec.pack_queue(edit @queue, edit @ranks) }
+    return
+  }
+
+  @push_alone(chances)
+}
+
+fn Rows.push_alone(edit self, chances: [F64]) fails BadTable {
+  claim if fails { identical(self, old self) } else { @size() == (old self).size() + 1 }
+
+  with_scratch([u32(0); shares_on_stack], @codec.outcomes(), (edit shares) => {
+    level = @codec.round_into(chances, edit shares)
+    @push_rounded(level, shares)
+  })
 }
 
 // Adds shares that are already whole, such as those from `Codec.round_lossy`.
 pub fn Rows.push_shares(edit self, shares: [u32]) fails BadTable {
-  claim if fails { identical(@ranks, old @ranks) } else { @size() == (old self).size() + 1 }
+  claim if fails { identical(self, old self) } else { @size() == (old self).size() + 1 }
 
-  level = @codec.level_of(shares)
-  @codec.ranker.rank(shares, edit @rank)
-  @ranks.push(level, @rank)
+  @push_rounded(@codec.level_of(shares), shares)
+}
+
+fn Rows.push_rounded(edit self, level: Size, shares: [u32]) {
+  claim @size() == (old self).size() + 1
+
+  if @queue.size > 0 { @codec.pack_queue(edit @queue, edit @ranks) }
+  with_scratch([u64(0); words_on_stack], @codec.ranker.width(), (edit rank) => {
+    @codec.ranker.rank(shares, edit rank)
+    @ranks.push(level, rank)
+  })
+}
+
+// Moves the queued tables to the end of a list of ranks.
+simd fn Codec.pack_queue(self, edit waiting: Queue, edit ranks: RankList) {
+  claim waiting.size == 0 and ranks.size == (old ranks).size + (old waiting).size
+
+  levels =
+    waiting.pack(@quick, @ranker, (chances, edit shares) => @round_queued(chances, edit shares))
+
+  // Ranks of one word get a copy of the loop that has no other inside it.
+  if @ranker.width() == 1 {
+    ranks.push_all(levels[..waiting.size], 1, (lane, i) => waiting.word(lane, i))
+  } else {
+    ranks.push_all(levels[..waiting.size], @ranker.width(), (lane, i) => waiting.word(lane, i))
+  }
+
+  waiting.clear()
+}
+
+fn Codec.round_queued(self, chances: [F64], edit shares: [u32]) -> Size {
+  @round_into(chances, edit shares) catch _ { panic("only tables that fit are queued") }
+}
+
+// What the queue will add to `ranks`.
+fn Rows.queued_ranks(self) -> RankList {
+  var ranks = @ranks.without_rows()
+  if @queue.size > 0 {
+    var waiting = copy @queue
+    @codec.pack_queue(edit waiting, edit ranks)
+  }
+
+  ranks
+}
+
+fn Rows.get_queued(self, row: Size) -> Table {
+  tested claim @codec.is_whole(result)
+
+  var shares = @codec.blank_shares()
+  level = @codec.round_queued(@queue.weights_of(row - @ranks.size), edit shares)
+  Table { total: @codec.totals[level], shares }
 }
 
 fn Rows.has(self, row: Int) -> Bool { 0 <= row < @size() }
@@ -63,6 +131,11 @@ pub fn Rows.get(self, row: Int) -> Table? {
   tested claim if result is some(unpacked) { @codec.is_whole(unpacked) }
 
   if not @has(row) { return none }
+  @get_any(row)
+}
+
+inline fn Rows.get_any(self, row: Size) -> Table {
+  if row >= @ranks.size { return @get_queued(row) }
   if @is_narrow { @get_narrow(row) } else { @get_wide(row) }
 }
 
@@ -87,18 +160,20 @@ fn Rows.get_wide(self, row: Size) -> Table {
 // Visits each row's number and table in order, and stops if `visit` fails. It's faster than calling
 // `get` for each.
 pub fn Rows.each<E>(self, visit: fn(Size, Table) fails E) fails E {
-  var batch = Batch.new(@codec.ranker, @size())
-  for first in 0..@size() by batch_size {
+  var batch = Batch.new(@codec.ranker, @ranks.size)
+  for first in 0..@ranks.size by batch_size {
     @unpack_run(first, edit batch)
     for i, unpacked in batch.tables { @hand_over(first + i, unpacked, visit) }
   }
+
+  for row in @ranks.size..@size() { @hand_over(row, @get_queued(row), visit) }
 }
 
 simd fn Rows.unpack_run(self, first: Size, edit batch: Batch) {
   tested claim every each in batch.tables { @codec.is_whole(each) }
 
   var places = [Place {}; batch_size]
-  size = min(@size() - first, batch_size)
+  size = min(@ranks.size - first, batch_size)
   @ranks.find_run(first, edit places[..size])
   @unpack_places(places[..size], edit batch)
 }
@@ -110,6 +185,11 @@ pub fn Rows.each_of<E>(self, wanted: [Int], visit: fn(Size, Table) fails E) fail
 
   var batch = Batch.new(@codec.ranker, wanted.size)
   for group in wanted.chunks(batch_size) {
+    if @queue.size > 0 and group.any(row => row >= @ranks.size) {
+      for row in group { @hand_over(row, @get_any(row), visit) }
+      continue
+    }
+
     @unpack_scattered(group, edit batch)
     for i, unpacked in batch.tables { @hand_over(group[i], unpacked, visit) }
   }

@@ -86,3 +86,83 @@ test "a visit that fails stops the others" {
   for _ in 0..3 { rows.push([1.0]) }
   expect rows.each((row, _) => if row >= 1 { fail Enough { row } }) fails Enough { row: 1 }
 }
+
+// Rows that are long enough for the next push to be queued, if the codec allows that.
+fn long_rows(codec: Codec) -> Rows {
+  var rows = Rows.new(codec), rng = random.new(1)
+  shares = samples.shares(edit rng, codec.outcomes(), codec.totals[0])
+  for _ in 0..rows_before_queueing { rows.push_shares(shares) }
+  rows
+}
+
+test "queued rows read and save like those that were rounded one at a time" (seed: Int) {
+  var rng = random.new(seed)
+  outcomes = 1 + rng.below(12)
+  codec = Codec.new(outcomes, List.filled_by(rng.below(6), _ => 1 + rng.below(99)) + [200], 0.1)
+  var rows = long_rows(codec), plain_rows = copy rows
+  expect rows.can_queue
+  for _ in 0..rng.below(50) {
+    chances = samples.any_kind(edit rng, outcomes, codec.totals[rng.below(codec.totals.size)])
+    shares = codec.round(chances).shares
+    plain_rows.push_shares(shares)
+    if rng.below(20) == 0 { rows.push_shares(shares) } else { rows.push(chances) }
+    expect rows.size() == plain_rows.size() and rows.get(rows.size() - 1)?.shares == shares
+  }
+
+  tables = plain_rows.tables()
+  expect rows.tables() == tables and rows.get(tables.size) is none
+  expect rows.bit_size() == plain_rows.bit_size() and rows.to_bytes() == plain_rows.to_bytes()
+
+  wanted = List.filled_by(70, _ => rng.below(tables.size))
+  var found = List<(Int, Table)>()
+  rows.each_of(wanted, (row, unpacked) => found.push((row, unpacked)))
+  expect found == wanted.map(row => (row, tables[row]))
+}
+
+test "queued rows are ranked at every width" {
+  codec = Codec.new(each(24, 50, 90), [100, 300], 1.0)
+  var rng = random.new(5), rows = long_rows(codec)
+  for _ in 0..20 {
+    chances = samples.skewed(edit rng, codec.outcomes())
+    rows.push(chances)
+    expect rows.get(rows.size() - 1)?.shares == codec.round(chances).shares
+  }
+
+  expect rows.queue.size == 4
+  rng = random.new(5)
+  for row in rows_before_queueing..rows.size() {
+    expect rows.get(row)?.shares == codec.round(samples.skewed(edit rng, codec.outcomes())).shares
+  }
+}
+
+test "a bad table is refused at once, while others are queued" {
+  var rows = long_rows(Codec.new(3, [16, 1024], 0.01))
+  rows.push([1.0, 2.0, 1.0])
+  before = rows.to_bytes()
+  expect rows.queue.size == 1
+  expect rows.push([1.0, 2.0]) fails :wrong_size(2)
+  expect rows.push([5.0, each(-1e-300, F64.nan(), F64.infinity()), 1.0]) fails :bad_chance(1)
+  expect rows.push([0.0, -0.0, 0.0]) fails :nothing_possible
+  expect rows.push_shares([1, 1, 1]) fails :total_not_offered
+  expect rows.to_bytes() == before
+}
+
+// The table that loses most has one outcome that's all but certain, and the others all possible.
+test "rows are only queued if the worst table fits" {
+  (outcomes, total) = (each(2, 8, 24), each(24, 100, 1024))
+  worst = List.filled_by(outcomes, i => if i == 0 { 1.0 } else { 1e-300 })
+  loss = Codec.new(outcomes, [total], F64.infinity()).round(worst).loss
+
+  var too_strict = long_rows(Codec.new(outcomes, [total], loss.nextafter(0.0)))
+  expect too_strict.push(worst) fails :too_lossy(_)
+
+  var rows = long_rows(Codec.new(outcomes, [total], loss + 1e-8))
+  rows.push(worst)
+  expect rows.queue.size == 1
+    and rows.get(rows.size() - 1)?.shares == rows.codec.round(worst).shares
+}
+
+test "more possible outcomes than shares are refused at once, even with no limit" {
+  var rows = long_rows(Codec.new(3, [2], F64.infinity()))
+  expect rows.push([1.0, 1.0, 1.0]) fails :too_many_possible
+}

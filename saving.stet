@@ -32,7 +32,7 @@ BadBytes is Shown {
 
 pub fn Rows.to_bytes(self) -> List<u8> {
   var output = @codec.header()
-  @ranks.write(edit output)
+  @ranks.write_with(@queued_ranks(), edit output)
   output.put_le32(crc.crc32(0, output))
   output
 }

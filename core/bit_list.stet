@@ -5,28 +5,52 @@ import cursor
 
 pub type Width = Int where 0 <= it <= 64
 
-// The bits past the end are zeros, and there's a spare word, so every field takes the same two
-// loads.
+// How many spare words are added at a time.
+const spare_words = 64
+
+// The bits past the end are zeros, and there's at least one spare word, so every field takes the
+// same two loads or stores.
 pub type BitList { words: List<u64>, pub readonly size: Size }
 
 pub fn BitList.new() -> BitList { BitList { words: [0, 0], size: 0 } }
 
-pub fn BitList.push(edit self, value: u64, width: Width) {
-  require value.bit_width() <= width
-
-  (word, shift) = (@size / 64, @size % 64)
-  @words[word] |= value <<% shift
-  if shift + width >= 64 {
-    @words[word + 1] = (value >> 1) >> (63 - shift)
-    @words.push(0)
-  }
-
-  @size += width
-}
+pub fn BitList.push(edit self, value: u64, width: Width) { @push_wide([value], width) }
 
 // Appends a number that may take several words.
 pub fn BitList.push_wide(edit self, number: [u64], width: Size) {
-  for i in 0..width.ceil_div(64) { @push(number[i], min(width - 64 * i, 64)) }
+  @push_all(1, number.size, _ => width, (_, i) => number[i])
+}
+
+// Appends some numbers, each of which has to fit in its width and in `word_count` words. It takes
+// no branch on a width, since those are too hard to predict.
+pub inline fn BitList.push_all(
+  edit self,
+  count: Size,
+  word_count: Size,
+  width_of: fn(Size) -> Size,
+  word_of: fn(Size, Size) -> u64,
+) {
+  needed = @size / 64 + count * word_count + 2
+  if needed > @words.size { @words.grow_to(needed + spare_words, 0) }
+
+  edit words = @words[..]
+  var end = @size, last = words[@size / 64]
+  for number in 0..count {
+    var left = width_of(number)
+    for i in 0..word_count {
+      (value, width, shift) = (word_of(number, i), min(left, 64), end % 64)
+      if value.bit_width() > width { panic("a number is too large for its width") }
+
+      last |= value <<% shift
+      words[end / 64] = last
+      last = if shift + width >= 64 { (value >> 1) >> (63 - shift) } else { last }
+      end += width
+      left -= width
+    }
+  }
+
+  words[end / 64] = last
+  @size = end
 }
 
 // Returns the 64 bits that start at a position.
@@ -53,13 +77,18 @@ pub fn mask(width: Width) -> u64 {
   if width == 64 { u64.max_value() } else { (u64(1) << width) - 1 }
 }
 
-// Writes the number of bits, and then the words that hold them.
-pub fn BitList.write(self, edit output: List<u8>) {
-  output.put_le64(u64(@size))
-  output.put_le64s(@words[..@size.ceil_div(64)], word => word)
+// Writes these bits and then some more as one list: its number of bits, and then its words.
+pub fn BitList.write_with(self, more: BitList, edit output: List<u8>) {
+  var end = BitList.new()
+  end.push(@words[@size / 64], @size % 64)
+  end.push_wide(more.words, more.size)
+
+  output.put_le64(u64(@size + more.size))
+  output.put_le64s(@words[..@size / 64], word => word)
+  output.put_le64s(end.words[..end.size.ceil_div(64)], word => word)
 }
 
-// Reads what `write` wrote, or returns none if the input isn't that.
+// Reads what `write_with` wrote, or returns none if the input isn't that.
 pub fn BitList.parse(edit input: cursor.Cursor) -> BitList? {
   size = try Size.of(input.le64() catch _ { return none })
   bytes = input.bytes(8 * size.ceil_div(64)) catch _ { return none }

@@ -29,3 +29,18 @@ test "a wide number reads back" (low: u64, high: u8) {
   bits.get_wide(5, 72, edit number)
   expect number == [low, u64(high), 0]
 }
+
+test "two lists are written as the one that has all their bits" {
+  (first_width, second_width) = (each(0, 1, 63, 64, 65, 128), each(0, 1, 63, 64, 65, 128))
+  var first = BitList.new(), second = BitList.new(), both = BitList.new()
+  for i in 0..first_width + second_width {
+    edit part = if i < first_width { first } else { second }
+    part.push(u64(i % 3 != 1), 1)
+    both.push(u64(i % 3 != 1), 1)
+  }
+
+  var apart = List<u8>(), together = List<u8>()
+  first.write_with(second, edit apart)
+  both.write_with(BitList.new(), edit together)
+  expect apart == together and apart.size == 8 + 8 * both.size.ceil_div(64)
+}

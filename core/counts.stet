@@ -115,7 +115,11 @@ pub fn Column.count(self, s: Int) -> [u64] { @counts[s * @width..(s + 1) * @widt
 
 // Adds the count for s to a rank of the column's width.
 pub inline fn Column.add_count(self, s: u32, edit rank: [u64]) {
-  words.add(edit rank, @counts.chunk(s, rank.size))
+  if rank.size == 1 {
+    rank[0] += @counts[s]
+  } else {
+    words.add(edit rank, @counts.chunk(s, rank.size))
+  }
 }
 
 // Finds the last s whose count is at most the rank, and subtracts that count from the rank. The

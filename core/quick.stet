@@ -14,7 +14,8 @@ const ln_2 = 0.6931471805599453
 pub type QuickRounder {
   outcomes: Size,
 
-  // The offered totals, in fours. A spare lane has 0.
+  // The offered totals that aren't too large, and the same in fours. A spare lane has 0.
+  totals: List<F32>,
   grouped_totals: List<Vector>,
 
   // A loss below the first surely meets the limit, and one above the second surely doesn't.
@@ -31,6 +32,7 @@ pub fn QuickRounder.new(outcomes: Size, totals: [u32], max_loss: F64) -> QuickRo
   error = placing.loss_error(outcomes, limit)
   QuickRounder {
     outcomes,
+    totals: usable,
     grouped_totals: usable.chunks(lane_count / group)
       .map(some_totals => lanes(k => some_totals.get(k / group) else 0.0)),
     met_below: F32(limit - error),
@@ -114,6 +116,73 @@ inline fn QuickRounder.round_in(
   }
 
   none
+}
+
+// The level that each lane's table was rounded to, and a bit for each lane that's sure of it.
+pub data Levels { levels: [u32; lane_count], sure: u16 }
+
+// Rounds a table in each lane, in a fraction of the time that they'd take alone. There's a vector
+// of weights for each outcome, and `held` gets the shares of each outcome and all those before it.
+pub simd fn QuickRounder.round_together(
+  self,
+  weights: [WideVector],
+  edit slots: [Slot],
+  edit held: [[u32; lane_count]],
+) -> Levels {
+  require weights.size == @outcomes, slots.size == @outcomes, held.size == @outcomes
+
+  possible = placing.load<1>(weights, edit slots)
+  var level = @first_hopeful_levels(possible, slots), sure = u16(0)
+  for _ in 0..@totals.size {
+    total = @totals_at(level)
+    wanted = lanes_where(k => possible[k] <= total[k])
+    placing.place<1>(total, edit slots, k => possible[k] <= total[k])
+    loss = placing.loss<1>(total, slots)
+    best = wanted & ~placing.in_doubt<1>(weights, slots, wanted)
+    sure = best & lanes_where(k => loss[k] < @met_below)
+
+    // The lanes that miss the limit try the next total, while the others get the same answers
+    // again.
+    missed = best & lanes_where(k => loss[k] > @missed_above)
+    if missed == 0 { break }
+    level = lanes(k => if ((missed >> k) & 1) == 1 { level[k] + 1.0 } else { level[k] })
+  }
+
+  var sum = [F32(0); lane_count], levels = [u32(0); lane_count]
+  for i, slot in slots {
+    sum = lanes(k => sum[k] + slot.share[k])
+    for k in 0..lane_count { held[i][k] = whole_number(sum[k]) }
+  }
+
+  for k in 0..lane_count { levels[k] = whole_number(level[k]) }
+  Levels { levels, sure }
+}
+
+// Skips the totals that have too few shares, or whose rare outcomes alone would lose too much. If
+// that's true of a total, it's true of all the smaller ones.
+inline fn QuickRounder.first_hopeful_levels(self, possible: Vector, slots: [Slot]) -> Vector {
+  var level = [F32(0); lane_count]
+  for i in 0..@totals.size - 1 {
+    total = @totals[i]
+    floor = placing.scaled_floor<1>([total; lane_count], slots)
+    skipped =
+      lanes(k => if (possible[k] > total) | (floor[k] > @missed_above * total) { 1.0 } else { 0.0 })
+    level = lanes(k => level[k] + skipped[k])
+    if lanes_where(k => skipped[k] > 0.0) == 0 { break }
+  }
+
+  level
+}
+
+// A lane that has run out of totals gets 0.
+inline fn QuickRounder.totals_at(self, level: Vector) -> Vector {
+  var found = [F32(0); lane_count], position = F32(0)
+  for total in @totals {
+    found = lanes(k => if level[k] == position { total } else { found[k] })
+    position += 1.0
+  }
+
+  found
 }
 
 // A lane that wasn't wanted can hold any float.

@@ -30,6 +30,26 @@ fn expect_same_answer(rounder: Rounder, totals: [u32], limit: F64, weights: [F64
   true
 }
 
+// Rounds a table in each lane, and returns how many of them got an answer.
+fn expect_same_answers(rounder: Rounder, totals: [u32], limit: F64, tables: [List<F64>]) -> Int {
+  outcomes = tables[0].size
+  var weights = List.filled(outcomes, [0.0; lane_count])
+  for lane, each in tables {
+    for i, weight in each { weights[i][lane] = weight }
+  }
+
+  var slots = List.filled(outcomes, Slot.new()), held = List.filled(outcomes, [u32(7); lane_count])
+  found = QuickRounder.new(outcomes, totals, limit).round_together(weights, edit slots, edit held)
+  for lane in 0..lane_count {
+    if ((found.sure >> lane) & 1) == 0 { continue }
+    exact = exact_answer(rounder, totals, limit, tables[lane]) else panic("it should be refused")
+    expect found.levels[lane] == exact.level
+    for i, sums in held { expect sums[lane] == exact.shares[..i + 1].sum() }
+  }
+
+  found.sure.count_ones()
+}
+
 fn random_totals(edit rng: random.Rng) -> List<u32> {
   var totals = List.filled_by(1 + rng.below(10), _ => u32(1 + rng.below(1 << rng.below(11))))
   totals.sort()
@@ -45,6 +65,18 @@ test "any answer is the exact rounder's" (seed: Int) {
     weights = samples.any_kind(edit rng, 1 + rng.below(40), totals[rng.below(totals.size)])
     _ = expect_same_answer(rounder, totals, (-9.0 * rng.float()).exp(), weights)
   }
+}
+
+test "any answer in a lane is the exact rounder's, whatever is in the others" (seed: Int) {
+  var rng = random.new(seed)
+  totals = random_totals(edit rng)
+  outcomes = 1 + rng.below(40)
+  tables = List.filled_by(
+    1 + rng.below(lane_count),
+    _ => samples.any_kind(edit rng, outcomes, totals[rng.below(totals.size)]),
+  )
+  rounder = Rounder.new(totals[totals.size - 1])
+  _ = expect_same_answers(rounder, totals, (-9.0 * rng.float()).exp(), tables)
 }
 
 test "any floats get the exact rounder's answer, or none" (weights: [F64; 3], limit: F64) {
@@ -90,6 +122,25 @@ test "nearly all ordinary tables are answered, with ties or without" {
   }
 
   expect answered >= 190
+}
+
+test "nearly all ordinary lanes are answered" {
+  outcomes = each(1, 8, 24, 40)
+  var rng = random.new(outcomes), answered = 0
+  rounder = Rounder.new(8192)
+  for _ in 0..10 {
+    tables = List.filled_by(lane_count, lane => {
+      if lane % 2 == 0 {
+        samples.skewed(edit rng, outcomes)
+      } else {
+        samples.counts(edit rng, outcomes)
+      }
+    })
+
+    answered += expect_same_answers(rounder, [4, 16, 64, 256, 1024, 8192], 0.01, tables)
+  }
+
+  expect answered >= 150
 }
 
 test "a total that's too large for 32-bit floats is left to the exact rounder" {

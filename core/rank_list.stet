@@ -51,15 +51,21 @@ pub data Place { start: Size = 0, level: Size = 0 }
 pub fn RankList.new(counts: [Nat]) -> RankList {
   require counts.size >= 1
 
-  widths = counts.map(rank_width)
+  RankList.of_widths(counts.map(rank_width))
+}
+
+pub fn RankList.without_rows(self) -> RankList { RankList.of_widths(@widths) }
+
+fn RankList.of_widths(take widths: List<Size>) -> RankList {
   level_width = u64(widths.size - 1).bit_width()
   var block_shift = max_block_shift
   while (level_width << block_shift) > 64 { block_shift -= 1 }
+  few_widths = FewWidths.new(widths, level_width)
   RankList {
     widths,
     level_width,
     level_mask: mask(level_width),
-    few_widths: FewWidths.new(widths, level_width),
+    few_widths,
     size: 0,
     ranks: BitList.new(),
     section_starts: [],
@@ -89,8 +95,37 @@ fn rank_width(count: Nat) -> Size {
 }
 
 pub inline fn RankList.push(edit self, level: Size, rank: [u64]) {
-  @count_row(@ranks.size, level)
-  @ranks.push_wide(rank, @widths[level])
+  @push_all([u32(level)], rank.size, (_, i) => rank[i])
+}
+
+// Adds a row for each level. `word_of` gives any of the first few words of each row's rank, and
+// those have to hold all of it.
+pub inline fn RankList.push_all(
+  edit self,
+  levels: [u32],
+  word_count: Size,
+  word_of: fn(Size, Size) -> u64,
+) {
+  claim @size == old @size + levels.size
+
+  var done: Size = 0
+  while done < levels.size {
+    in_block = @position_in_block(@size)
+    if in_block == 0 { @start_block(@ranks.size) }
+    run = levels[done..min(done + (1 << @block_shift) - in_block, levels.size)]
+
+    var packed = u64(0)
+    for level in reverse run { packed = (packed <<% @level_width) | u64(level) }
+    @blocks[@blocks.size - 1].levels |= packed <<% (in_block * @level_width)
+    @ranks.push_all(
+      run.size,
+      word_count,
+      row => @widths[run[row]],
+      (row, i) => word_of(done + row, i),
+    )
+    @size += run.size
+    done += run.size
+  }
 }
 
 inline fn RankList.count_row(edit self, start: Size, level: Size) {
@@ -205,19 +240,24 @@ pub inline fn RankList.prefetch_near(self, row: Size) {
   @ranks.prefetch(likely + 160)
 }
 
-pub fn RankList.write(self, edit output: List<u8>) {
+// Writes these rows and then some more, as one list.
+pub fn RankList.write_with(self, more: RankList, edit output: List<u8>) {
+  output.put_le64(u64(@size + more.size))
+  @levels().write_with(more.levels(), edit output)
+  @ranks.write_with(more.ranks, edit output)
+}
+
+fn RankList.levels(self) -> BitList {
   var levels = BitList.new()
   for i, block in @blocks {
     levels.push(block.levels, min(@size - (i << @block_shift), 1 << @block_shift) * @level_width)
   }
 
-  output.put_le64(u64(@size))
-  levels.write(edit output)
-  @ranks.write(edit output)
+  levels
 }
 
-// Reads what `write` wrote for the same counts, or returns none if the input isn't that. Every row
-// is checked here, so that reading one later can't fail.
+// Reads what `write_with` wrote for the same counts, or returns none if the input isn't that. Every
+// row is checked here, so that reading one later can't fail.
 pub fn RankList.parse(counts: [Nat], edit input: cursor.Cursor) -> RankList? {
   var list = RankList.new(counts)
   size = try Size.of(input.le64() catch _ { return none })

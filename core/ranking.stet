@@ -70,41 +70,39 @@ pub fn Ranker.arrangements(self, total: u32) -> Nat {
 pub inline fn Ranker.rank(self, shares: [u32], edit rank: [u64]) {
   require shares.size == @outcomes(), rank.size == @width()
 
-  var held = u32(0)
-  @rank_by(edit rank, k => {
-    held += shares[k - 1]
-    held
-  })
-}
-
-// This is like `rank`. It asks in order how many shares the first k outcomes hold, for each k
-// from 1.
-pub inline fn Ranker.rank_by(self, edit rank: [u64], held_by: fn(Size) -> u32) {
-  require rank.size == @width()
-
   // The sum up to a column is a rank of k + 1 outcomes, so it fits in that column's width.
-  var one = [u64(0)]
-  for k in 1..@ends[1] { @columns[k].add_count(held_by(k), edit one) }
+  var held = u32(0), one = [u64(0)]
+  @add_counts(1, @ends[1], shares, edit held, edit one)
   if rank.size == 1 {
     rank[0] = one[0]
     return
   }
 
   var two = [one[0], 0]
-  for k in @ends[1]..@ends[2] { @columns[k].add_count(held_by(k), edit two) }
+  @add_counts(@ends[1], @ends[2], shares, edit held, edit two)
   var three = [two[0], two[1], 0]
-  for k in @ends[2]..@ends[3] { @columns[k].add_count(held_by(k), edit three) }
+  @add_counts(@ends[2], @ends[3], shares, edit held, edit three)
   var four = [three[0], three[1], three[2], 0]
-  for k in @ends[3]..@ends[4] { @columns[k].add_count(held_by(k), edit four) }
-  for i in 0..unrolled_width {
-    if i < rank.size { rank[i] = four[i] }
-  }
-
-  if rank.size <= unrolled_width { return }
-
-  rank[unrolled_width..].fill(0)
+  @add_counts(@ends[3], @ends[4], shares, edit held, edit four)
+  for i, edit word in rank { word = four.get(i) else 0 }
   for k in @ends[4]..@outcomes() {
-    @columns[k].add_count(held_by(k), edit rank[..@columns[k].width])
+    @add_counts(k, k + 1, shares, edit held, edit rank[..@columns[k].width])
+  }
+}
+
+// Adds the counts of some columns that have the rank's width. `held` follows how many shares the
+// outcomes before each of those have.
+inline fn Ranker.add_counts(
+  self,
+  from: Size,
+  to: Size,
+  shares: [u32],
+  edit held: u32,
+  edit rank: [u64],
+) {
+  for k in from..to {
+    held += shares[k - 1]
+    @columns[k].add_count(held, edit rank)
   }
 }
 
