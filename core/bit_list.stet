@@ -66,11 +66,10 @@ pub fn BitList.prefetch(self, at: Int) { @words.prefetch(at >> 6) }
 
 pub fn BitList.get(self, at: Size, width: Width) -> u64 { @peek(at) & mask(width) }
 
-// Reads a number that may take several words, and clears the words that it doesn't need.
-pub fn BitList.get_wide(self, at: Size, width: Size, edit number: [u64]) {
-  for i in 0..number.size {
-    number[i] = if 64 * i < width { @get(at + 64 * i, min(width - 64 * i, 64)) } else { 0 }
-  }
+// Returns one word of a number that may take several, or 0 if it doesn't take that many.
+pub inline fn BitList.word_of(self, at: Size, width: Size, i: Size) -> u64 {
+  skipped = min(64 * i, width)
+  @get(at + skipped, min(width - skipped, 64))
 }
 
 pub fn mask(width: Width) -> u64 {

@@ -22,12 +22,11 @@ test "it agrees with a list of single bits" (fields: List<(u64, Width)>) {
 }
 
 test "a wide number reads back" (low: u64, high: u8) {
-  var bits = BitList.new(), number = [u64(7); 3]
+  var bits = BitList.new()
   bits.push(1, 5)
   bits.push_wide([low, u64(high), 0], 72)
   bits.push(u64.max_value(), 64)
-  bits.get_wide(5, 72, edit number)
-  expect number == [low, u64(high), 0]
+  expect List.filled_by(3, i => bits.word_of(5, 72, i)) == [low, u64(high), 0]
 }
 
 test "two lists are written as the one that has all their bits" {

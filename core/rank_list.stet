@@ -7,7 +7,6 @@
 import big { Nat }
 import cursor
 import ./bit_list { BitList, mask }
-import ./words
 
 const max_block_shift = 5
 
@@ -111,7 +110,7 @@ pub inline fn RankList.push_all(
   var done: Size = 0
   while done < levels.size {
     in_block = @position_in_block(@size)
-    if in_block == 0 { @start_block(@ranks.size) }
+    if in_block == 0 { @start_block(@ranks.size, 0) }
     run = levels[done..min(done + (1 << @block_shift) - in_block, levels.size)]
 
     var packed = u64(0)
@@ -128,16 +127,9 @@ pub inline fn RankList.push_all(
   }
 }
 
-inline fn RankList.count_row(edit self, start: Size, level: Size) {
-  in_block = @position_in_block(@size)
-  if in_block == 0 { @start_block(start) }
-  @blocks[@blocks.size - 1].levels |= u64(level) << (in_block * @level_width)
-  @size += 1
-}
-
-fn RankList.start_block(edit self, start: Size) {
+fn RankList.start_block(edit self, start: Size, levels: u64) {
   if @size % section_size == 0 { @section_starts.push(start) }
-  @blocks.push(Block { levels: 0, offset: u32(start - @section_starts[@size / section_size]) })
+  @blocks.push(Block { levels, offset: u32(start - @section_starts[@size / section_size]) })
 }
 
 inline fn RankList.position_in_block(self, row: Size) -> Size { row & ((1 << @block_shift) - 1) }
@@ -146,9 +138,7 @@ pub fn RankList.bit_size(self) -> Int { @size * @level_width + @ranks.size }
 
 // Returns one word of a row's rank, or 0 if the rank has fewer words.
 pub inline fn RankList.word(self, place: Place, i: Size) -> u64 {
-  width = @widths[place.level]
-  skipped = min(64 * i, width)
-  @ranks.get(place.start + skipped, min(width - skipped, 64))
+  @ranks.word_of(place.start, @widths[place.level], i)
 }
 
 // This is `word` for a rank that has only one, in fewer instructions.
@@ -242,6 +232,8 @@ pub inline fn RankList.prefetch_near(self, row: Size) {
 
 // Writes these rows and then some more, as one list.
 pub fn RankList.write_with(self, more: RankList, edit output: List<u8>) {
+  // Growing by steps would copy the output. This leaves room for the sizes, padding and a checksum.
+  output.reserve_exact((@bit_size() + more.bit_size()) / 8 + 64)
   output.put_le64(u64(@size + more.size))
   @levels().write_with(more.levels(), edit output)
   @ranks.write_with(more.ranks, edit output)
@@ -258,26 +250,69 @@ fn RankList.levels(self) -> BitList {
 
 // Reads what `write_with` wrote for the same counts, or returns none if the input isn't that. Every
 // row is checked here, so that reading one later can't fail.
-pub fn RankList.parse(counts: [Nat], edit input: cursor.Cursor) -> RankList? {
+pub simd fn RankList.parse(counts: [Nat], edit input: cursor.Cursor) -> RankList? {
   var list = RankList.new(counts)
   size = try Size.of(input.le64() catch _ { return none })
   levels = try BitList.parse(edit input)
   list.ranks = try BitList.parse(edit input)
   if levels.size != size * list.level_width { return none }
 
-  var start: Size = 0, rank = List<u64>()
-  for row in 0..size {
-    level = Size(levels.get(row * list.level_width, list.level_width))
-    if level >= counts.size or list.widths[level] > list.ranks.size - start { return none }
+  // Each row takes a bit at least, so this makes no more room than the input can fill.
+  if size > list.ranks.size { return none }
+  list.blocks.reserve_exact(size.ceil_div(1 << list.block_shift))
+  list.section_starts.reserve_exact(size.ceil_div(section_size))
 
-    count = counts[level].limbs
-    rank.grow_to(count.size, 0)
-    list.ranks.get_wide(start, list.widths[level], edit rank[..count.size])
-    if not words.is_less(rank[..count.size], count) { return none }
-
-    list.count_row(start, level)
-    start += list.widths[level]
+  limits = counts.map(Limit.new)
+  var start: Size = 0
+  while list.size < size {
+    rows = min(size - list.size, 1 << list.block_shift)
+    packed = levels.get(list.size * list.level_width, rows * list.level_width)
+    list.start_block(start, packed)
+    start = try list.check_rows(start, rows, packed, limits)
+    list.size += rows
   }
 
   if start == list.ranks.size { list } else { none }
+}
+
+// What a level's ranks have to be below. Its leading bits, up to 64 of them, nearly always settle
+// that: they're the bits of `mask` after `skipped` others, and any below `surely_below` will do.
+data Limit { count: Nat, width: Size, skipped: Size, mask: u64, surely_below: u64 }
+
+fn Limit.new(count: Nat) -> Limit {
+  width = rank_width(count)
+  skipped = max(width - 64, 0)
+  surely_below = count.shr(skipped).to_u64() else u64.max_value()
+  Limit { count, width, skipped, mask: mask(width - skipped), surely_below }
+}
+
+// Returns where some rows end, or none if one of them doesn't stand for a table.
+inline fn RankList.check_rows(
+  self,
+  first_start: Size,
+  rows: Size,
+  packed: u64,
+  limits: [Limit],
+) -> Size? {
+  var start = first_start, levels = packed
+  for _ in 0..rows {
+    limit = try limits.get(Int(levels & @level_mask))
+    if limit.width > @ranks.size - start { return none }
+
+    leading = @ranks.peek(start + limit.skipped) & limit.mask
+    if leading >= limit.surely_below and not @is_below(start, limit) { return none }
+    start += limit.width
+    levels >>= @level_width
+  }
+
+  start
+}
+
+fn RankList.is_below(self, start: Size, limit: Limit) -> Bool {
+  for i, limb in reverse limit.count.limbs {
+    word = @ranks.word_of(start, limit.width, i)
+    if word != limb { return word < limb }
+  }
+
+  false
 }
