@@ -144,7 +144,6 @@ inline fn Rows.get_any(self, row: Size) -> Table {
 simd fn Rows.get_narrow(self, row: Size) -> Table {
   @ranks.prefetch_near(row)
   place = @ranks.place_among_few(row)
-  @ranks.prefetch(place)
   var shares = @codec.blank_shares()
   total = @codec.totals[place.level]
   @codec.ranker.unrank_word(total, @ranks.only_word(place), edit shares)

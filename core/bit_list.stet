@@ -14,13 +14,6 @@ pub type BitList { words: List<u64>, pub readonly size: Size }
 
 pub fn BitList.new() -> BitList { BitList { words: [0, 0], size: 0 } }
 
-pub fn BitList.push(edit self, value: u64, width: Width) { @push_wide([value], width) }
-
-// Appends a number that may take several words.
-pub fn BitList.push_wide(edit self, number: [u64], width: Size) {
-  @push_all(1, number.size, _ => width, (_, i) => number[i])
-}
-
 // Appends some numbers, each of which has to fit in its width and in `word_count` words. It takes
 // no branch on a width, since those are too hard to predict.
 pub inline fn BitList.push_all(
@@ -59,7 +52,14 @@ pub fn BitList.peek(self, at: Size) -> u64 {
 
   // The higher word is read first, so that one guard covers both.
   high = @words[word + 1]
-  (@words[word] >> shift) | ((high <<% 1) <<% (63 - shift))
+  join(@words[word], high, shift)
+}
+
+// Returns the 64 bits of two words that start at a position in the first.
+inline fn join(low: u64, high: u64, shift: Int) -> u64 {
+  require 0 <= shift < 64
+
+  (low >> shift) | ((high <<% 1) <<% (63 - shift))
 }
 
 pub fn BitList.prefetch(self, at: Int) { @words.prefetch(at >> 6) }
@@ -78,24 +78,61 @@ pub fn mask(width: Width) -> u64 {
 
 // Writes these bits and then some more as one list: its number of bits, and then its words.
 pub fn BitList.write_with(self, more: BitList, edit output: List<u8>) {
-  var end = BitList.new()
-  end.push(@words[@size / 64], @size % 64)
-  end.push_wide(more.words, more.size)
-
   output.put_le64(u64(@size + more.size))
   output.put_le64s(@words[..@size / 64], word => word)
-  output.put_le64s(end.words[..end.size.ceil_div(64)], word => word)
+
+  var writer = Writer { word: @words[@size / 64], size: @size % 64 }
+  for i in 0..more.size.ceil_div(64) {
+    writer.push(more.words[i], min(more.size - 64 * i, 64), edit output)
+  }
+
+  writer.finish(edit output)
 }
 
+// Writes bits as words, without keeping them all. It holds those that don't fill a word yet.
+pub type Writer { word: u64, size: Int where 0 <= it < 64 }
+
+pub fn Writer.new() -> Writer { Writer { word: 0, size: 0 } }
+
+pub fn Writer.push(edit self, value: u64, width: Width, edit output: List<u8>) {
+  require value.bit_width() <= width
+
+  @word |= value <<% @size
+  if @size + width >= 64 {
+    output.put_le64(@word)
+    @word = (value >> 1) >> (63 - @size)
+  }
+
+  @size = (@size + width) % 64
+}
+
+pub fn Writer.finish(self, edit output: List<u8>) {
+  if @size > 0 { output.put_le64(@word) }
+}
+
+// A list's bits, where they were written.
+pub type SavedBits { bytes: [u8], pub readonly size: Size }
+
 // Reads what `write_with` wrote, or returns none if the input isn't that.
-pub fn BitList.parse(edit input: cursor.Cursor) -> BitList? {
+pub fn SavedBits.parse(edit input: cursor.Cursor) -> SavedBits? {
   size = try Size.of(input.le64() catch _ { return none })
-  bytes = input.bytes(8 * size.ceil_div(64)) catch _ { return none }
-  var words = bytes.load_le64s(word => word)
-  words.reserve_exact(2)
-  words.grow_to(size / 64 + 2, 0)
+  saved = SavedBits { bytes: input.bytes(8 * size.ceil_div(64)) catch _ { return none }, size }
 
   // A stray bit past the end would become part of the next field that's pushed.
-  if (words[size / 64] >> (size % 64)) != 0 { return none }
-  BitList { words, size }
+  if (saved.word(size / 64) >> (size % 64)) != 0 { return none }
+  saved
+}
+
+// The words past the end are zeros.
+fn SavedBits.word(self, i: Size) -> u64 { @bytes.le64(8 * i) else 0 }
+
+pub fn SavedBits.get(self, at: Size, width: Width) -> u64 {
+  join(@word(at / 64), @word(at / 64 + 1), at % 64) & mask(width)
+}
+
+pub fn SavedBits.list(self) -> BitList {
+  var words = @bytes.load_le64s(word => word)
+  words.reserve_exact(2)
+  words.grow_to(@size / 64 + 2, 0)
+  BitList { words, size: @size }
 }

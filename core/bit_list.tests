@@ -1,3 +1,9 @@
+fn BitList.push(edit self, value: u64, width: Width) { @push_wide([value], width) }
+
+fn BitList.push_wide(edit self, number: [u64], width: Size) {
+  @push_all(1, number.size, _ => width, (_, i) => number[i])
+}
+
 test "a field of every width reads back at every offset, and leaves its neighbors alone" {
   for offset in 0..=64 {
     for width in 0..=64 {
@@ -42,4 +48,10 @@ test "two lists are written as the one that has all their bits" {
   first.write_with(second, edit apart)
   both.write_with(BitList.new(), edit together)
   expect apart == together and apart.size == 8 + 8 * both.size.ceil_div(64)
+
+  var input = cursor.new(apart)
+  saved = SavedBits.parse(edit input) else panic("it was just written")
+  for at in 0..=both.size {
+    expect saved.get(at, 64) == both.get(at, 64) and saved.list().get(at, 64) == both.get(at, 64)
+  }
 }

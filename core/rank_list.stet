@@ -6,7 +6,7 @@
 
 import big { Nat }
 import cursor
-import ./bit_list { BitList, mask }
+import ./bit_list { BitList, SavedBits, Writer, mask }
 
 const max_block_shift = 5
 
@@ -235,17 +235,21 @@ pub fn RankList.write_with(self, more: RankList, edit output: List<u8>) {
   // Growing by steps would copy the output. This leaves room for the sizes, padding and a checksum.
   output.reserve_exact((@bit_size() + more.bit_size()) / 8 + 64)
   output.put_le64(u64(@size + more.size))
-  @levels().write_with(more.levels(), edit output)
+
+  var levels = Writer.new()
+  output.put_le64(u64((@size + more.size) * @level_width))
+  @write_levels(edit levels, edit output)
+  more.write_levels(edit levels, edit output)
+  levels.finish(edit output)
+
   @ranks.write_with(more.ranks, edit output)
 }
 
-fn RankList.levels(self) -> BitList {
-  var levels = BitList.new()
+fn RankList.write_levels(self, edit writer: Writer, edit output: List<u8>) {
   for i, block in @blocks {
-    levels.push(block.levels, min(@size - (i << @block_shift), 1 << @block_shift) * @level_width)
+    rows = min(@size - (i << @block_shift), 1 << @block_shift)
+    writer.push(block.levels, rows * @level_width, edit output)
   }
-
-  levels
 }
 
 // Reads what `write_with` wrote for the same counts, or returns none if the input isn't that. Every
@@ -253,8 +257,8 @@ fn RankList.levels(self) -> BitList {
 pub simd fn RankList.parse(counts: [Nat], edit input: cursor.Cursor) -> RankList? {
   var list = RankList.new(counts)
   size = try Size.of(input.le64() catch _ { return none })
-  levels = try BitList.parse(edit input)
-  list.ranks = try BitList.parse(edit input)
+  levels = try SavedBits.parse(edit input)
+  list.ranks = (try SavedBits.parse(edit input)).list()
   if levels.size != size * list.level_width { return none }
 
   // Each row takes a bit at least, so this makes no more room than the input can fill.
