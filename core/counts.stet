@@ -50,7 +50,7 @@ fn Column.new(k: Size, width: Size, take counts: List<u64>) -> Column {
 
     zeros = 64 * width - bits
     var end = s
-    while end < size and top_of(counts.chunk(end, width)).zeros == zeros { end += 1 }
+    while end < size and top_of_long(counts.chunk(end, width)).zeros == zeros { end += 1 }
 
     // The count after s is 1 + k / s times as large, which says how narrow the buckets have to be.
     needed = if end - s < 2 { 0 } else { min(u64((end - 3) / k).bit_width(), bits - 1) }
@@ -66,7 +66,10 @@ fn Column.new(k: Size, width: Size, take counts: List<u64>) -> Column {
 
     octaves[zeros] = octave
     while s < end {
-      guide.grow_to(octave.bucket(top_of(counts.chunk(s, width))) + 1, guess_for(s, dropped_bits))
+      guide.grow_to(
+        octave.bucket(top_of_long(counts.chunk(s, width))) + 1,
+        guess_for(s, dropped_bits),
+      )
       s += 1
     }
 
@@ -125,7 +128,14 @@ pub inline fn Column.add_count(self, s: u32, edit rank: [u64]) {
 // Finds the last s whose count is at most the rank, and subtracts that count from the rank. The
 // rank has to be below the last count, and have the column's width.
 pub fn Column.deduct(self, edit rank: [u64]) -> u32 {
-  bucket = @bucket(top_of(rank), @width)
+  bucket = @bucket(top_of_long(rank), @width)
+  if @is_direct {
+    guess = Int(@guide[bucket])
+    s = guess - Int(words.is_less_long(rank, @count(guess)))
+    words.subtract(edit rank, @count(s))
+    return u32(s)
+  }
+
   var low = (Int(@guide[bucket]) - 1) << @dropped_bits, high = @size - 2
   if @guide.get(bucket + 1) is some(next) { high = min(high, Int(next) << @dropped_bits) }
   while low < high {
@@ -180,4 +190,14 @@ pub inline fn top_of(number: [u64]) -> Top {
   zeros = high.leading_zeros()
   shift = zeros & 63
   Top { zeros: zeros_above + zeros, leading: (high <<% shift) | ((low >> 1) >> (63 - shift)) }
+}
+
+// This is `top_of` for a number that may have many words, so it only looks as far as it has to.
+inline fn top_of_long(number: [u64]) -> Top {
+  if number.size == 1 { return top_of(number[..1]) }
+
+  var high = number.size - 1
+  while high > 1 and number[high] == 0 { high -= 1 }
+  top = top_of([number[high - 1], number[high]])
+  Top { zeros: 64 * (number.size - 1 - high) + top.zeros, leading: top.leading }
 }

@@ -14,7 +14,7 @@ const ln_2 = 0.6931471805599453
 pub type QuickRounder {
   outcomes: Size,
 
-  // The offered totals that aren't too large, and the same in fours. A spare lane has 0.
+  // The offered totals that are worth trying, and the same in fours. A spare lane has 0.
   totals: List<F32>,
   grouped_totals: List<Vector>,
 
@@ -25,11 +25,12 @@ pub type QuickRounder {
 
 // The totals go smallest first, and max_loss is in bits.
 pub fn QuickRounder.new(outcomes: Size, totals: [u32], max_loss: F64) -> QuickRounder {
-  usable = totals.filter(total => total <= max_total).map(total => F32(total))
-
   // No total can lose 32 bits, so a higher limit is the same as that.
   limit = min(max_loss, 32.0) * ln_2
   error = placing.loss_error(outcomes, limit)
+
+  // No loss surely meets a limit that's within the error of 0, so then no total is worth trying.
+  usable = totals.filter(total => total <= max_total and limit > error).map(total => F32(total))
   QuickRounder {
     outcomes,
     totals: usable,
@@ -43,6 +44,8 @@ pub fn QuickRounder.new(outcomes: Size, totals: [u32], max_loss: F64) -> QuickRo
 // Writes one table's shares and returns the position of their total, if it's sure of those.
 pub simd fn QuickRounder.round(self, weights: [F64], edit shares: [u32]) -> Size? {
   require weights.size == @outcomes, shares.size == @outcomes
+
+  if @totals.is_empty() { return none }
 
   // Each common size gets its own unrolled copy, which doesn't allocate.
   match weights.size {

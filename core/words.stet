@@ -44,6 +44,15 @@ pub inline fn is_less(a: [u64], b: [u64]) -> Bool {
   borrow != 0
 }
 
+// This is `is_less` for numbers that may have many words, so it stops at the first that differs.
+pub inline fn is_less_long(a: [u64], b: [u64]) -> Bool {
+  require a.size == b.size
+
+  var i = a.size
+  while i > 1 and a[i - 1] == b[i - 1] { i -= 1 }
+  i > 0 and a[i - 1] < b[i - 1]
+}
+
 // Copies a number into words that have room for it, and clears those that it doesn't need.
 pub fn assign(edit to: [u64], from: [u64]) {
   require from.size <= to.size

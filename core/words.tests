@@ -9,6 +9,7 @@ fn edge_number(choice: Int) -> List<u64> {
 
 fn expect_same_as_nat(a: [u64], b: [u64]) {
   expect is_less(a, b) == (Nat.from_limbs(a).compare(Nat.from_limbs(b)) < 0)
+  expect is_less_long(a, b) == is_less(a, b)
 
   var number = copy a
   add(edit number, b)
