@@ -9,9 +9,8 @@
 //   4 bytes     the CRC-32 of all that
 //
 // A bit list is its number of bits in 8 bytes, and then the bits, padded with zeros to a multiple
-// of
-// 64. Nearly any bits are some table's rank, so without the checksum most damage would go
-//     unnoticed.
+// of 64. Nearly any bits are some table's rank, so without the checksum most damage would go
+// unnoticed.
 
 part of fewbits
 

@@ -1,5 +1,5 @@
-// Times the package on made-up delivery tables, and checks the spec's promises on every one of
-// them. Its one argument is the number of tables of each size.
+// Times the package on made-up delivery tables, and checks every one of them against the spec's
+// promises and the exact rounder. Its one argument is the number of tables of each size.
 
 import fewbits { Codec, Rows, Table }
 import random
@@ -55,9 +55,11 @@ fn measure(codec: Codec, count: Int) {
   })
 
   rows.each((row, unpacked) => {
-    if not keeps_promises(chances.chunk(row, outcomes), unpacked) {
-      fail BrokenPromise { outcomes, row }
-    }
+    original = chances.chunk(row, outcomes)
+    is_right = keeps_promises(original, unpacked)
+      and unpacked.shares == codec.round(original).shares
+      and codec.unpack(codec.pack(original)) == unpacked
+    if not is_right { fail BrokenPromise { outcomes, row } }
   })
 
   bits = 8.0 * F64(bytes.size) / F64(count)
