@@ -195,7 +195,7 @@ fn Codec.index_of(self, level: Size, shares: [u32]) -> Nat {
 
 // The index has to come from a codec with the same outcomes and totals, or it means another table.
 pub fn Codec.unpack(self, index: Nat) -> Table fails BadIndex {
-  tested claim if succeeds { @is_whole(result) }
+  claim if succeeds { @is_whole(result) }
 
   if index.limbs.size > @index_width { fail BadIndex {} }
 
@@ -233,7 +233,7 @@ inline fn with_scratch<T: Plain, n, R, E>(
 }
 
 inline fn Codec.table_at(self, level: Size, word_at: fn(Size) -> u64) -> Table {
-  tested claim @is_whole(result)
+  claim @is_whole(result)
 
   var shares = @blank_shares()
   @ranker.unrank(@totals[level], edit shares, word_at)
@@ -241,8 +241,6 @@ inline fn Codec.table_at(self, level: Size, word_at: fn(Size) -> u64) -> Table {
 }
 
 fn Codec.blank_shares(self) -> List<u32> { List.filled(@outcomes(), u32(0)) }
-
-fn Codec.blank_rank(self) -> List<u64> { List.filled(@ranker.width(), u64(0)) }
 
 fn Codec.allows(self, loss: F64) -> Bool { loss <= @max_loss }
 

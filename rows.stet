@@ -88,8 +88,9 @@ fn Rows.push_rounded(edit self, level: Size, shares: [u32]) {
 simd fn Codec.pack_queue(self, edit waiting: Queue, edit ranks: RankList) {
   claim waiting.size == 0 and ranks.size == (old ranks).size + (old waiting).size
 
-  levels =
-    waiting.pack(@quick, @ranker, (chances, edit shares) => @round_queued(chances, edit shares))
+  levels = waiting.pack(@quick, @ranker, (chances, edit shares) => {
+    @round_into(chances, edit shares) catch _ { panic("only tables that fit are queued") }
+  })
 
   // Ranks of one word get a copy of the loop that has no other inside it.
   if @ranker.width() == 1 {
@@ -99,10 +100,6 @@ simd fn Codec.pack_queue(self, edit waiting: Queue, edit ranks: RankList) {
   }
 
   waiting.clear()
-}
-
-fn Codec.round_queued(self, chances: [F64], edit shares: [u32]) -> Size {
-  @round_into(chances, edit shares) catch _ { panic("only tables that fit are queued") }
 }
 
 // What the queue will add to `ranks`.
@@ -117,18 +114,18 @@ fn Rows.queued_ranks(self) -> RankList {
 }
 
 fn Rows.get_queued(self, row: Size) -> Table {
-  tested claim @codec.is_whole(result)
+  claim @codec.is_whole(result)
 
-  var shares = @codec.blank_shares()
-  level = @codec.round_queued(@queue.weights_of(row - @ranks.size), edit shares)
-  Table { total: @codec.totals[level], shares }
+  chances = @queue.weights_of(row - @ranks.size)
+  rounded = @codec.round(chances) catch _ { panic("only tables that fit are queued") }
+  Table { total: rounded.total, shares: rounded.shares }
 }
 
 fn Rows.has(self, row: Int) -> Bool { 0 <= row < @size() }
 
 pub fn Rows.get(self, row: Int) -> Table? {
   claim (result is not none) == (0 <= row < @size())
-  tested claim if result is some(unpacked) { @codec.is_whole(unpacked) }
+  claim if result is some(unpacked) { @codec.is_whole(unpacked) }
 
   if not @has(row) { return none }
   @get_any(row)
@@ -169,7 +166,9 @@ pub fn Rows.each<E>(self, visit: fn(Size, Table) fails E) fails E {
 }
 
 simd fn Rows.unpack_run(self, first: Size, edit batch: Batch) {
-  tested claim every each in batch.tables { @codec.is_whole(each) }
+  proved require every each in batch.tables { each.shares.size == @codec.outcomes() }
+
+  claim every each in batch.tables { @codec.is_whole(each) }
 
   var places = [Place {}; batch_size]
   size = min(@ranks.size - first, batch_size)
@@ -195,7 +194,9 @@ pub fn Rows.each_of<E>(self, wanted: [Int], visit: fn(Size, Table) fails E) fail
 }
 
 simd fn Rows.unpack_scattered(self, group: [Int], edit batch: Batch) {
-  tested claim every each in batch.tables { @codec.is_whole(each) }
+  proved require every each in batch.tables { each.shares.size == @codec.outcomes() }
+
+  claim every each in batch.tables { @codec.is_whole(each) }
 
   var places = [Place {}; batch_size]
   @ranks.find_each(group, edit places[..group.size])

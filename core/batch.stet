@@ -44,16 +44,28 @@ pub inline fn Batch.unrank<T>(
   edit self,
   ranker: Ranker,
   items: [T],
-  total_of: fn(T) -> u32,
+  total_of: pure fn(T) -> u32,
   word_of: fn(T, Size) -> u64,
 ) {
   require items.size <= @tables.size
 
-  tested claim every each in @tables { each.shares.sum() == each.total }
+  claim @tables.size == items.size
+  claim every i, each in @tables {
+    each.total == total_of(items[i])
+      and each.shares.size == (old @tables)[i].shares.size
+      and each.shares.sum() == each.total
+  }
 
   @tables.truncate(items.size)
   for i, item in items {
-    @held[(i + 1) * @stride - 1] = total_of(item)
+    invariant @tables.size == items.size and every j, each in @tables {
+      each.shares.size == (old @tables)[j].shares.size
+        and (j >= i or each.total == total_of(items[j]))
+    }
+
+    total = total_of(item)
+    @tables[i].total = total
+    @held[(i + 1) * @stride - 1] = total
     @ranks[0][i] = word_of(item, 0)
   }
 
@@ -162,21 +174,52 @@ fn step_by_search(
   }
 }
 
-// An outcome's share is what the outcomes up to it hold, less what those before it do.
 simd fn fill_tables(all_held: [u32], stride: Size, edit tables: [Table]) {
-  for i, edit each in tables {
-    edit shares = each.shares[..]
-    held = all_held[i * stride..][..shares.size + 1]
-    each.total = held[shares.size]
-
-    var done: Size = 0
-    while done + share_lanes <= shares.size {
-      var some_shares = [u32(0); share_lanes]
-      for k in 0..share_lanes { some_shares[k] = held[done + k + 1] - held[done + k] }
-      for k in 0..share_lanes { shares[done + k] = some_shares[k] }
-      done += share_lanes
-    }
-
-    for k in done..shares.size { shares[k] = held[k + 1] - held[k] }
+  claim every i, each in tables {
+    has_same_shape(each, (old tables)[i]) and each.shares.sum() == each.total
   }
+
+  for i, edit each in tables {
+    held = all_held[i * stride..][..each.shares.size + 1]
+    fill_shares(held, each.total, edit each.shares)
+  }
+}
+
+// An outcome's share is what the outcomes up to it hold, less what those before it do.
+inline fn fill_shares(held: [u32], total: u32, edit shares: [u32]) {
+  require held.size == shares.size + 1, held[shares.size] == total + held[0]
+
+  claim shares.sum() == total
+
+  var done: Size = 0
+  while done + share_lanes <= shares.size {
+    invariant done <= shares.size and every k in 0..done { shares[k] == held[k + 1] - held[k] }
+
+    var some_shares = [u32(0); share_lanes]
+    for k in 0..share_lanes { some_shares[k] = held[done + k + 1] - held[done + k] }
+    for k in 0..share_lanes { shares[done + k] = some_shares[k] }
+    done += share_lanes
+  }
+
+  for k in done..shares.size {
+    invariant every j in 0..k { shares[j] == held[j + 1] - held[j] }
+
+    shares[k] = held[k + 1] - held[k]
+  }
+
+  proof differences_add_up(held, shares)
+}
+
+proof fn differences_add_up(held: [u32], shares: [u32]) {
+  require held.size == shares.size + 1, every k, share in shares { share == held[k + 1] - held[k] }
+
+  claim shares.sum() == held[shares.size] - held[0]
+
+  if shares.size > 0 {
+    differences_add_up(held[..shares.size], shares[..shares.size - 1])
+  }
+}
+
+spec fn has_same_shape(a: Table, b: Table) -> Bool {
+  a.total == b.total and a.shares.size == b.shares.size
 }

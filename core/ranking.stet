@@ -26,6 +26,8 @@ pub type Ranker {
   // Whether every column is direct, and has one of those widths.
   is_unrolled: Bool,
 } where columns.size >= 1
+  claim if @is_unrolled { @ends[unrolled_width] == @columns.size }
+  claim every width in 1..=unrolled_width { @ends[width - 1] <= @ends[width] }
 
 // Returns none if the counts would take more than max_bytes.
 pub fn Ranker.new(outcomes: Size, largest_total: u32, max_bytes: Int) -> Ranker? {
@@ -34,12 +36,9 @@ pub fn Ranker.new(outcomes: Size, largest_total: u32, max_bytes: Int) -> Ranker?
   widths = try column_widths(outcomes, largest_total, max_bytes)
   var columns: List<Column> = [Column.for_no_outcomes(largest_total)]
   for k in 1..outcomes { columns.push(columns[k - 1].next(widths[k])) }
-  is_unrolled = columns.all(column => column.is_direct and column.width <= unrolled_width)
-  Ranker {
-    columns,
-    ends: arrays.filled_by(most => widths.count(width => width <= most)),
-    is_unrolled,
-  }
+  ends: [Size; unrolled_width + 1] = arrays.filled_by(most => widths.count(width => width <= most))
+  is_unrolled = ends[unrolled_width] == columns.size and columns.all(column => column.is_direct)
+  Ranker { columns, ends, is_unrolled }
 }
 
 // Measures each column by its last count, so that ones that are too large are never built.
@@ -111,7 +110,7 @@ inline fn Ranker.add_counts(
 pub inline fn Ranker.unrank(self, total: u32, edit shares: [u32], word_at: fn(Size) -> u64) {
   require shares.size == @outcomes()
 
-  tested claim shares.sum() == total
+  claim shares.sum() == total
 
   if not @is_unrolled {
     var rank = List.filled_by(@width(), i => word_at(i))
@@ -144,10 +143,12 @@ pub fn Ranker.is_narrow(self) -> Bool { @is_unrolled and @width() == 1 }
 pub inline fn Ranker.unrank_word(self, total: u32, word: u64, edit shares: [u32]) {
   require 1 <= shares.size <= @outcomes()
 
-  tested claim shares.sum() == total
+  claim shares.sum() == total
 
   var held = total, rank = [word]
   for k in reverse 2..shares.size {
+    invariant held + shares[min(k, shares.size)..].sum() == total
+
     column = @columns[k]
     rest = column.deduct_near<1>(column.guess<1>(top_of(rank)), edit rank)
     shares[k] = held - rest
@@ -160,8 +161,14 @@ pub inline fn Ranker.unrank_word(self, total: u32, word: u64, edit shares: [u32]
 // Gives their shares to the outcomes whose columns have the width w. `held` is what those and all
 // the earlier ones hold, and the result is what's left for the earlier ones.
 inline fn Ranker.give_out<w>(self, held: u32, edit rank: [u64; w], edit shares: [u32]) -> u32 {
+  proved require @ends[w - 1] <= @ends[w] <= shares.size
+
+  claim result + shares[@ends[w - 1]..].sum() == held + (old shares)[@ends[w]..].sum()
+
   var left = held
   for k in reverse @ends[w - 1]..@ends[w] {
+    invariant left + shares[k..].sum() == held + (old shares)[@ends[w]..].sum()
+
     column = @columns[k]
     guess = column.guess<w>(top_of(rank))
 
@@ -187,8 +194,14 @@ inline fn give_out_last(held: u32, rank: u64, edit shares: [u32]) {
 }
 
 fn Ranker.unrank_by_search(self, total: u32, edit rank: [u64], edit shares: [u32]) {
+  require shares.size == @outcomes()
+
+  claim shares.sum() == total
+
   var held = total
   for k in reverse 2..shares.size {
+    invariant held + shares[min(k, shares.size)..].sum() == total
+
     rest = @columns[k].deduct(edit rank[..@columns[k].width])
     shares[k] = held - rest
     held = rest
