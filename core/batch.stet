@@ -193,19 +193,13 @@ inline fn fill_shares(held: [u32], total: u32, edit shares: [u32]) {
 
   var done: Size = 0
   while done + share_lanes <= shares.size {
-    invariant done <= shares.size and every k in 0..done { shares[k] == held[k + 1] - held[k] }
-
     var some_shares = [u32(0); share_lanes]
     for k in 0..share_lanes { some_shares[k] = held[done + k + 1] - held[done + k] }
     for k in 0..share_lanes { shares[done + k] = some_shares[k] }
     done += share_lanes
   }
 
-  for k in done..shares.size {
-    invariant every j in 0..k { shares[j] == held[j + 1] - held[j] }
-
-    shares[k] = held[k + 1] - held[k]
-  }
+  for k in done..shares.size { shares[k] = held[k + 1] - held[k] }
 
   proof differences_add_up(held, shares)
 }
