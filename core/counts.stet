@@ -32,10 +32,9 @@ pub type Column {
 pub type Guess = u16 where it >= 1
 
 // A rank's bucket is its leading word, shifted right, plus the base.
-data Octave { base: i32, shift: u32 where it < 64 }
+data Octave { base: u32, shift: u32 where it < 64 }
 
-// The base is negative where the leading bits alone would be past the octave's place in the guide.
-inline fn Octave.bucket(self, top: Top) -> Int { Int.wrap(top.leading >> @shift) +% Int(@base) }
+inline fn Octave.bucket(self, top: Top) -> u64 { (top.leading >> @shift) + u64(@base) }
 
 fn Column.new(k: Size, width: Size, take counts: List<u64>) -> Column {
   size = counts.size / width
@@ -57,17 +56,20 @@ fn Column.new(k: Size, width: Size, take counts: List<u64>) -> Column {
     precision = min(needed, max_precision)
     is_direct = is_direct and precision == needed
 
+    // An octave's buckets start no earlier than its leading bit's value, so its base isn't
+    // negative.
+    guide.grow_to(1 << precision, guess_for(s, dropped_bits))
     first = guide.size
     leading_bits = if width == 1 { bits } else { 64 }
     octave = Octave {
-      base: i32(first - (1 << precision)),
+      base: u32(first - (1 << precision)),
       shift: u32(leading_bits - 1 - precision),
     }
 
     octaves[zeros] = octave
     while s < end {
       guide.grow_to(
-        octave.bucket(top_of_long(counts.chunk(s, width))) + 1,
+        Int(octave.bucket(top_of_long(counts.chunk(s, width)))) + 1,
         guess_for(s, dropped_bits),
       )
       s += 1
@@ -151,22 +153,28 @@ pub fn Column.deduct(self, edit rank: [u64]) -> u32 {
 pub inline fn Column.guess<w>(self, top: Top) -> Guess { @guide[@bucket(top, w)] }
 
 pub inline fn Column.deduct_near<w>(self, guess: Guess, edit rank: [u64; w]) -> u32 {
-  if w == 1 {
-    // Written this way, it needs no guards.
-    s = Int(guess) - Int(rank[0] < @counts[guess])
-    rank[0] -= @counts[s]
-    return u32(s)
-  }
+  if w == 1 { return u32(@deduct_word(guess, edit rank[0])) }
 
   s = Int(guess) - Int(words.is_less(rank, @counts.chunk(guess, w)))
   words.subtract(edit rank, @counts.chunk(s, w))
   u32(s)
 }
 
+// This is `deduct_near` for one word, written so that its lookups need no guards.
+pub inline fn Column.deduct_word(self, guess: Guess, edit rank: u64) -> u64 {
+  s = Int(guess) - Int(rank < @counts[guess])
+  rank -= @counts[s]
+  u64(s)
+}
+
 pub inline fn Column.prefetch_near<w>(self, guess: Guess) { @counts.prefetch(w * Int(guess) - 1) }
 
 inline fn Column.bucket(self, top: Top, width: Size) -> Int {
-  @octaves[..64 * width + 1][top.zeros].bucket(top)
+  bucket = @octaves[..64 * width + 1][top.zeros].bucket(top)
+
+  // This one test stands for the guards on both the conversion and the lookup.
+  if bucket >= u64(@guide.size) { panic("a rank is past the last count") }
+  Int(bucket)
 }
 
 // A number's leading zeros, and its leading word. That's the number itself if it has one word, and

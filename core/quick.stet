@@ -29,8 +29,10 @@ pub fn QuickRounder.new(outcomes: Size, totals: [u32], max_loss: F64) -> QuickRo
   limit = min(max_loss, 32.0) * ln_2
   error = placing.loss_error(outcomes, limit)
 
-  // No loss surely meets a limit that's within the error of 0, so then no total is worth trying.
-  usable = totals.filter(total => total <= max_total and limit > error).map(total => F32(total))
+  // No loss surely meets a limit that's within the error of 0, and positions have to be exact as
+  // floats. Otherwise no total is worth trying.
+  is_useful = limit > error and outcomes <= max_total
+  usable = totals.filter(total => is_useful and total <= max_total).map(total => F32(total))
   QuickRounder {
     outcomes,
     totals: usable,

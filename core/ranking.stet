@@ -4,7 +4,6 @@
 // add C(s + k - 1, k) to the rank, for each k that's less than the number of outcomes. Those counts
 // don't depend on the total, so one set of them serves every total up to the largest.
 
-import arrays
 import big { Nat }
 import ./counts { Column, top_of }
 
@@ -36,7 +35,8 @@ pub fn Ranker.new(outcomes: Size, largest_total: u32, max_bytes: Int) -> Ranker?
   widths = try column_widths(outcomes, largest_total, max_bytes)
   var columns: List<Column> = [Column.for_no_outcomes(largest_total)]
   for k in 1..outcomes { columns.push(columns[k - 1].next(widths[k])) }
-  ends: [Size; unrolled_width + 1] = arrays.filled_by(most => widths.count(width => width <= most))
+  var ends = [Size(0); unrolled_width + 1]
+  for most, edit end in ends { end = widths.count(width => width <= most) }
   is_unrolled = ends[unrolled_width] == columns.size and columns.all(column => column.is_direct)
   Ranker { columns, ends, is_unrolled }
 }
@@ -145,17 +145,17 @@ pub inline fn Ranker.unrank_word(self, total: u32, word: u64, edit shares: [u32]
 
   claim shares.sum() == total
 
-  var held = total, rank = [word]
+  var held = u64(total), rank = [word]
   for k in reverse 2..shares.size {
     invariant held + shares[min(k, shares.size)..].sum() == total
 
     column = @columns[k]
-    rest = column.deduct_near<1>(column.guess<1>(top_of(rank)), edit rank)
-    shares[k] = held - rest
+    rest = column.deduct_word(column.guess<1>(top_of(rank)), edit rank[0])
+    shares[k] = u32(held - rest)
     held = rest
   }
 
-  give_out_last(held, rank[0], edit shares)
+  give_out_last(u32(held), rank[0], edit shares)
 }
 
 // Gives their shares to the outcomes whose columns have the width w. `held` is what those and all
@@ -187,9 +187,8 @@ inline fn give_out_last(held: u32, rank: u64, edit shares: [u32]) {
   if shares.size == 1 {
     shares[0] = held
   } else {
-    first = u32(rank)
-    shares[0] = first
-    shares[1] = held - first
+    shares[1] = u32(u64(held) - rank)
+    shares[0] = u32(rank)
   }
 }
 
