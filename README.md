@@ -37,7 +37,7 @@ demo/main.stet is a longer example, which `stet build demo/main.stet` builds.
 | `codec.index_count()` | Says how many indexes there are. |
 | `rows.push(chances)`, `push_shares(shares)` | Adds a row, in the bits that its own total needs. Rows can't be changed or removed. |
 | `rows.get(row)` | Unpacks one row. |
-| `rows.each(visit)`, `each_of(wanted, visit)` | Unpacks all the rows, or a list of them, several times as fast as `get`. |
+| `rows.each(visit)`, `each_of(wanted, visit)` | Unpacks all the rows, or a list of them. On many rows that's much faster than `get`. |
 | `rows.size()`, `bit_size()` | Count the rows, and their bits. |
 | `rows.to_bytes()`, `Rows.from_bytes(codec, bytes)` | Save and load, with a checksum. saving.stet describes the format. |
 
@@ -49,26 +49,32 @@ Loss is the Kullback-Leibler divergence of the shares from the probabilities, in
 An index can be of any width, and those of up to 64 bits are fastest. The counts take under a megabyte for 8 outcomes at a total of 1,024. `Codec.new` refuses ones that would take over 1 GiB, unless you raise its `max_memory`.
 
 ## Size and speed
-These are from bench/main.stet, on five million made-up tables of each size, with a limit of 0.01 bits. Times are for each table, on one core of a shared server, and varied by up to a factor of two between runs.
+These are from bench/main.stet, on five million made-up tables of each size, with a limit of 0.01 bits. Times are for each table, on one core of a shared server with AVX-512, and varied by up to a factor of two between runs.
 
 | Outcomes | Totals | Bits as floats | Bits packed | `push` | `each` | `each_of`, at random | `get`, at random |
 |-:|-|-:|-:|-:|-:|-:|-:|
-| 4 | 16 to 1,024 | 256 | 24 | 220 ns | 26 ns | 100 ns | 550 ns |
-| 8 | 16 to 1,024 | 512 | 56 | 330 ns | 51 ns | 150 ns | 650 ns |
-| 24 | 64 to 4,096 | 1,536 | 166 | 900 ns | 180 ns | 310 ns | 1,600 ns |
+| 4 | 16 to 1,024 | 256 | 24 | 18 ns | 9 ns | 16 ns | 45 ns |
+| 8 | 16 to 1,024 | 512 | 56 | 30 ns | 12 ns | 21 ns | 100 ns |
+| 24 | 64 to 4,096 | 1,536 | 166 | 95 ns | 65 ns | 90 ns | 440 ns |
 
-In memory, these rows take two bits more each, to find a row by its number.
+In memory, these rows take 1.25 bits more each, to find a row by its number.
+
+`push` is fastest when no table can be too lossy, which is when the limit is over log2(T / (T - outcomes + 1)) for the largest total T. After the first 256 rows it then queues tables, and rounds sixteen together. A queued row reads and saves like any other, but it's rounded again each time, so don't call `bit_size` after every `push`.
+
+bench/nightly.stet times a whole night's work on six million tables: storing, saving, loading and looking up. With the arguments `1000 3`, it reports about 1.2 seconds.
 
 ## What's proved
 These hold for every call that returns.
 - The shares from `round` and `round_lossy` add up to an offered total. A possible outcome has a share, an impossible one has none, and a likelier outcome never has fewer than a less likely one. That covers all floats, however tiny or close together.
-- Every table from `unpack`, `get`, `each` or `each_of` has shares that add up exactly to its total, which is an offered one. `get` finds every row that exists.
+- Every table from `unpack`, `get`, `each` or `each_of` has shares that add up exactly to its total, which is an offered one. For `each` and `each_of`, the sum rests on a check that's made on every call. `get` finds every row that exists.
 - `round_lossy` accepts exactly the tables that have the right size, only finite chances that aren't negative, and at least one possible outcome but no more than the largest total.
 - The loss that `round` reports is within the limit.
 - A refused table leaves the stored rows as they were.
 
 ## What's only tested
 - A stored table comes back with the shares that it was rounded to, and each index stands for one table. So for *decoded* shares, the rules about possible and likelier outcomes rest on tests too. These compare with a list of all small arrangements and a plain formula for large ones, and test/millions.sh checks the rules on six million tables.
+- `pack` and `push` give the shares that `round` gives, and refuse the same tables. They round with faster vector code, which leaves close calls to the exact code. The two are compared on generated tables, ties and close calls, and by test/millions.sh. test/nightly.sh compares the saved bytes with those from before there was any vector code.
+- A queued table never turns out to be too lossy.
 - The loss is measured correctly, no other placing loses less, and the total is the smallest that meets the limit. These are compared with brute force, to within about 1e-12 bits.
 - Bad indexes and damaged bytes are refused.
 - No call panics. Indexes and arithmetic that aren't proved safe are checked at run time.
