@@ -17,3 +17,10 @@ pub spec fn keeps_order(chances: [F64], shares: [u32]) -> Bool {
     }
   }
 }
+
+// The chances are finite and not negative, and the shares keep the promises for a level's total.
+pub spec fn is_rounding(chances: [F64], totals: [u32], level: Int, shares: [u32]) -> Bool {
+  (every chance in chances { 0.0 <= chance <= F64.max_value() })
+    and 0 <= level < totals.size
+    and keeps_promises(chances, totals[level], shares)
+}

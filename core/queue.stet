@@ -5,7 +5,7 @@ import ./counts { Column }
 import ./placing { Slot }
 import ./quick { QuickRounder }
 import ./ranking { Ranker }
-import ./vectors { Lane, WideVector, lane_count, lesser }
+import ./vectors { Lane, WideVector, lane_count, lesser, wrapping_sums }
 
 const floats_in_a_line = 8
 
@@ -17,7 +17,7 @@ pub type Queue {
   // These have an item for each outcome, and each table has a lane in all of those.
   weights: List<WideVector>,
   slots: List<Slot>,
-  held: List<[u32; lane_count]>,
+  shares: List<[u32; lane_count]>,
 
   // The first word of each table's rank, then the second of each, and so on.
   ranks: List<[u64; lane_count]>,
@@ -28,7 +28,7 @@ pub fn Queue.new(outcomes: Size, rank_width: Size) -> Queue {
     size: 0,
     weights: List.filled(outcomes, [0.0; lane_count]),
     slots: List.filled(outcomes, Slot.new()),
-    held: List.filled(outcomes, [u32(0); lane_count]),
+    shares: List.filled(outcomes, [u32(0); lane_count]),
     ranks: List.filled(rank_width, [u64(0); lane_count]),
   }
 }
@@ -68,21 +68,18 @@ pub inline fn Queue.pack(
   ranker: Ranker,
   round_alone: fn([F64], edit [u32]) -> Size,
 ) -> [u32; lane_count] {
-  var rounded = rounder.round_together(@weights, edit @slots, edit @held)
+  var rounded = rounder.round_together(@weights, edit @slots, edit @shares)
   var unsure = u64(~rounded.sure) & ((u64(1) << @size) - 1)
   while unsure != 0 {
     lane = masks.first_set_bit(unsure)
-    var shares = List.filled(@weights.size, u32(0)), sum = u32(0)
+    var shares = List.filled(@weights.size, u32(0))
     rounded.levels[lane] = u32(round_alone(@weights_of(lane), edit shares))
-    for k, share in shares {
-      sum += share
-      @held[k][lane] = sum
-    }
+    for k, share in shares { @shares[k][lane] = share }
 
     unsure = masks.clear_first_set_bit(unsure)
   }
 
-  rank_together(ranker, @size, @held, edit @ranks)
+  rank_together(ranker, @size, @shares, edit @ranks)
   rounded.levels
 }
 
@@ -93,23 +90,25 @@ pub inline fn Queue.word(self, lane: Lane, i: Size) -> u64 { @ranks[i][lane] }
 fn rank_together(
   ranker: Ranker,
   size: Count,
-  held: [[u32; lane_count]],
+  shares: [[u32; lane_count]],
   edit ranks: [[u64; lane_count]],
 ) {
   ranks.fill([0; lane_count])
+  var held = [u32(0); lane_count]
   for k in 1..ranker.outcomes() {
+    // Only a lane that has no table can wrap.
+    held = wrapping_sums(held, shares[k - 1])
+
     // Each common width gets its own unrolled copy of the loop.
     column = ranker.column(k)
     match column.width {
-      1 => add_counts<1>(column, size, held[k - 1], edit ranks)
-      2 => add_counts<2>(column, size, held[k - 1], edit ranks)
-      3 => add_counts<3>(column, size, held[k - 1], edit ranks)
-      4 => add_counts<4>(column, size, held[k - 1], edit ranks)
+      1 => add_counts<1>(column, size, held, edit ranks)
+      2 => add_counts<2>(column, size, held, edit ranks)
+      3 => add_counts<3>(column, size, held, edit ranks)
+      4 => add_counts<4>(column, size, held, edit ranks)
       else => {
         var rank = List.filled(column.width, u64(0))
-        for lane in 0..size {
-          add_count(column, held[k - 1][lane], lane, edit ranks, edit rank)
-        }
+        for lane in 0..size { add_count(column, held[lane], lane, edit ranks, edit rank) }
       }
     }
   }

@@ -1,18 +1,29 @@
 // Finds the same total and shares as `Codec.round`, with the vector code of placing.stet.
 //
 // That's less exact, so each answer is checked with a margin for its error. The few tables that are
-// too close to call get no answer, and nor do those that `Codec.round` would refuse.
+// too close to call get no answer, and nor do those that `Codec.round` would refuse. The checks are
+// proved to pass only shares that keep the spec's promises.
 
-import ./placing { Slot, max_total }
-import ./vectors { Vector, WideVector, lane_count, lanes, lanes_where }
+part proofs/quick
+
+import ./placing { Slot, max_total, whole_numbers }
+import ./promises { is_rounding, keeps_order, keeps_possible }
+import ./vectors {
+  Lane, Vector, WideVector, both, has_lane, in_lane, is_set, lane_count, lanes, lanes_where,
+  without, wrapping_sums,
+}
 
 // A table that's rounded alone has this many lanes for each total, so it tries four totals at once.
 const group = 4
 
+// Which of a vector's groups.
+type Position = Int where 0 <= it < lane_count / group
+
 const ln_2 = 0.6931471805599453
 
 pub type QuickRounder {
-  outcomes: Size,
+  pub readonly outcomes: Size,
+  pub readonly offered: List<u32>,
 
   // The offered totals that are worth trying, and the same in fours. A spare lane has 0.
   totals: List<F32>,
@@ -35,6 +46,7 @@ pub fn QuickRounder.new(outcomes: Size, totals: [u32], max_loss: F64) -> QuickRo
   usable = totals.filter(total => is_useful and total <= max_total).map(total => F32(total))
   QuickRounder {
     outcomes,
+    offered: totals,
     totals: usable,
     grouped_totals: usable.chunks(lane_count / group)
       .map(some_totals => lanes(k => some_totals.get(k / group) else 0.0)),
@@ -46,6 +58,9 @@ pub fn QuickRounder.new(outcomes: Size, totals: [u32], max_loss: F64) -> QuickRo
 // Writes one table's shares and returns the position of their total, if it's sure of those.
 pub simd fn QuickRounder.round(self, weights: [F64], edit shares: [u32]) -> Size? {
   require weights.size == @outcomes, shares.size == @outcomes
+
+  claim if result is some(level) { is_rounding(weights, @offered, level, shares) }
+  claim terminates
 
   if @totals.is_empty() { return none }
 
@@ -64,6 +79,9 @@ pub simd fn QuickRounder.round(self, weights: [F64], edit shares: [u32]) -> Size
 
 inline fn QuickRounder.round_on_stack<count>(self, weights: [F64], edit shares: [u32]) -> Size? {
   require shares.size == weights.size
+  proved require weights.size <= group * count
+
+  claim if result is some(level) { is_rounding(weights, @offered, level, shares) }
 
   var spread = [[0.0; lane_count]; count], slots = [Slot.new(); count]
   @round_in(weights, edit spread, edit slots, edit shares)
@@ -77,19 +95,16 @@ inline fn QuickRounder.round_in(
   edit shares: [u32],
 ) -> Size? {
   require shares.size == weights.size, slots.size == spread.size
+  proved require weights.size <= group * slots.size
 
-  // The spare lanes hold impossible outcomes.
-  for i, edit vector in spread {
-    var some_weights = [0.0; group]
-    for k in 0..group {
-      some_weights[k] = if group * i + k < weights.size { weights[group * i + k] } else { 0.0 }
-    }
+  claim if result is some(level) { is_rounding(weights, @offered, level, shares) }
 
-    for k in 0..lane_count { vector[k] = some_weights[k % group] }
-  }
-
-  possible = placing.load<group>(spread, edit slots)
+  spread_out(weights, edit spread)
+  loaded = placing.load<group>(spread, edit slots)
+  possible = loaded.possible
   for turn, total in @grouped_totals {
+    invariant placing.is_priced(spread, loaded.sum, slots)
+
     floor = placing.scaled_floor<group>(total, slots)
     hopeful = lanes(k => {
       if (possible[k] <= total[k]) & (floor[k] <= @missed_above * total[k]) { 1.0 } else { 0.0 }
@@ -106,45 +121,119 @@ inline fn QuickRounder.round_in(
 
     // The smallest total that isn't ruled out has to be a sure one.
     position = open.trailing_zeros() / group
-    met = ~doubted & lanes_where(k => loss[k] < @met_below)
-    if ((met >> (group * position)) & 1) == 0 { return none }
+    lane = group * position
+    is_sure = is_set(without(wanted, doubted), lane) & (loss[lane] < @met_below)
+    if not (is_sure & (possible[lane] < F32.infinity())) { return none }
 
-    for i, slot in slots {
-      var whole = [u32(0); lane_count]
-      for k in 0..lane_count { whole[k] = whole_number(slot.share[k]) }
-      for k in 0..group {
-        if group * i + k < shares.size { shares[group * i + k] = whole[group * position + k] }
-      }
-    }
+    level = turn * (lane_count / group) + position
+    gather(slots, position, edit shares)
+    if not is_complete(weights, @offered[level], shares) { return none }
 
-    return turn * (lane_count / group) + position
+    proof gathered_in_order(weights, spread, loaded.sum, slots, position, shares)
+    return level
   }
 
   none
+}
+
+// Gives each group of lanes a copy of the table. The spare lanes hold impossible outcomes.
+inline fn spread_out(weights: [F64], edit spread: [WideVector]) {
+  claim is_spread(weights, spread)
+
+  for i, edit vector in spread {
+    invariant is_spread(weights, spread[..i])
+
+    vector = repeated_group(weights, i)
+  }
+}
+
+inline fn repeated_group(weights: [F64], i: Size) -> WideVector {
+  claim every k in 0..lane_count {
+    identical(result[k], weights.get(group * i + k % group) else 0.0)
+  }
+
+  var some_weights = [0.0; group], vector = [0.0; lane_count]
+  for k in 0..group {
+    some_weights[k] = if group * i + k < weights.size { weights[group * i + k] } else { 0.0 }
+  }
+
+  for k in 0..lane_count { vector[k] = some_weights[k % group] }
+  vector
+}
+
+// Copies out the shares that are in one group of lanes.
+inline fn gather(slots: [Slot], position: Position, edit shares: [u32]) {
+  proved require shares.size <= group * slots.size
+
+  claim is_gathered(slots, position, shares, shares.size)
+
+  for i, slot in slots {
+    invariant is_gathered(slots, position, shares, min(group * i, shares.size))
+
+    whole = copy slot.whole
+    for k in 0..group {
+      invariant is_gathered(slots, position, shares, min(group * i + k, shares.size))
+
+      if group * i + k < shares.size { shares[group * i + k] = whole[group * position + k] }
+    }
+  }
+}
+
+// Whether the shares add up to the total, and go to just the possible outcomes.
+inline fn is_complete(weights: [F64], total: u32, shares: [u32]) -> Bool {
+  require shares.size == weights.size
+
+  claim result == (shares.sum() == total and keeps_possible(weights, shares))
+
+  var sum = 0
+  for i, share in shares {
+    invariant sum == shares[..i].sum()
+      and sum <= total
+      and keeps_possible(weights[..i], shares[..i])
+
+    sum += share
+    if sum > total or (weights[i] > 0.0) != (share > 0) { return false }
+  }
+
+  sum == total
 }
 
 // The level that each lane's table was rounded to, and a bit for each lane that's sure of it.
 pub data Levels { levels: [u32; lane_count], sure: u16 }
 
 // Rounds a table in each lane, in a fraction of the time that they'd take alone. There's a vector
-// of weights for each outcome, and `held` gets the shares of each outcome and all those before it.
+// of weights for each outcome, and one of shares.
 pub simd fn QuickRounder.round_together(
   self,
   weights: [WideVector],
   edit slots: [Slot],
-  edit held: [[u32; lane_count]],
+  edit shares: [[u32; lane_count]],
 ) -> Levels {
-  require weights.size == @outcomes, slots.size == @outcomes, held.size == @outcomes
+  require weights.size == @outcomes, slots.size == @outcomes, shares.size == @outcomes
 
-  possible = placing.load<1>(weights, edit slots)
+  claim every k in 0..lane_count {
+    if has_lane(result.sure, k) {
+      is_rounding(in_lane(weights, k), @offered, result.levels[k], in_lane(shares, k))
+    }
+  }
+
+  claim terminates
+
+  loaded = placing.load<1>(weights, edit slots)
+  possible = loaded.possible
   var level = @first_hopeful_levels(possible, slots), sure = u16(0)
   for _ in 0..@totals.size {
+    invariant placing.is_priced(weights, loaded.sum, slots)
+    invariant every k in 0..lane_count {
+      if has_lane(sure, k) { placing.is_settled<1>(weights, slots, k) }
+    }
+
     total = @totals_at(level)
     wanted = lanes_where(k => possible[k] <= total[k])
     placing.place<1>(total, edit slots, k => possible[k] <= total[k])
     loss = placing.loss<1>(total, slots)
-    best = wanted & ~placing.in_doubt<1>(weights, slots, wanted)
-    sure = best & lanes_where(k => loss[k] < @met_below)
+    best = without(wanted, placing.in_doubt<1>(weights, slots, wanted))
+    sure = both(best, lanes_where(k => loss[k] < @met_below))
 
     // The lanes that miss the limit try the next total, while the others get the same answers
     // again.
@@ -153,14 +242,76 @@ pub simd fn QuickRounder.round_together(
     level = lanes(k => if ((missed >> k) & 1) == 1 { level[k] + 1.0 } else { level[k] })
   }
 
-  var sum = [F32(0); lane_count], levels = [u32(0); lane_count]
-  for i, slot in slots {
-    sum = lanes(k => sum[k] + slot.share[k])
-    for k in 0..lane_count { held[i][k] = whole_number(sum[k]) }
+  var levels = [u32(0); lane_count]
+  for k, whole in whole_numbers(level) { levels[k] = whole }
+  gather_lanes(slots, edit shares)
+  usable = lanes_where(k => possible[k] < F32.infinity())
+  checked = both(both(sure, usable), @complete_lanes(weights, levels, shares))
+  prove every k in 0..lane_count {
+    if has_lane(checked, k) {
+      is_rounding(in_lane(weights, k), @offered, levels[k], in_lane(shares, k))
+    }
+  } by {
+    lane_in_order(weights, loaded.sum, slots, k, shares)
   }
 
-  for k in 0..lane_count { levels[k] = whole_number(level[k]) }
-  Levels { levels, sure }
+  Levels { levels, sure: checked }
+}
+
+inline fn gather_lanes(slots: [Slot], edit shares: [[u32; lane_count]]) {
+  require shares.size == slots.size
+
+  claim are_gathered(slots, shares)
+
+  for i, slot in slots {
+    invariant are_gathered(slots[..i], shares[..i])
+
+    var vector = [u32(0); lane_count]
+    for k in 0..lane_count { vector[k] = slot.whole[k] }
+    shares[i] = vector
+  }
+}
+
+// This is `is_complete` for a table in each lane.
+inline fn QuickRounder.complete_lanes(
+  self,
+  weights: [WideVector],
+  levels: [u32; lane_count],
+  shares: [[u32; lane_count]],
+) -> u16 {
+  require shares.size == weights.size
+
+  claim every k in 0..lane_count {
+    if has_lane(result, k) {
+      levels[k] < @offered.size
+        and in_lane(shares, k).sum() == @offered[levels[k]]
+        and keeps_possible(in_lane(weights, k), in_lane(shares, k))
+    }
+  }
+
+  var sum = [u32(0); lane_count], good = u16.max_value()
+  for i, share in shares {
+    invariant every k in 0..lane_count {
+      if has_lane(good, k) { is_tally(weights, shares, k, i, sum[k]) }
+    }
+
+    weight = weights[i]
+    next = wrapping_sums(sum, share)
+    no_wraps = lanes_where(k => next[k] >= sum[k])
+    matching = lanes_where(k => (weight[k] > 0.0) == (share[k] > 0))
+    good = both(good, both(no_wraps, matching))
+    prove every k in 0..lane_count {
+      if has_lane(good, k) { is_tally(weights, shares, k, i + 1, next[k]) }
+    } by {
+      tally_grows(weights, shares, k, i, sum[k])
+    }
+
+    sum = next
+  }
+
+  var total = [u32(0); lane_count]
+  for k in 0..lane_count { total[k] = @offered.get(levels[k]) else 0 }
+  both(good, lanes_where(k => (sum[k] == total[k]) & (total[k] > 0)))
 }
 
 // Skips the totals that have too few shares, or whose rare outcomes alone would lose too much. If
@@ -189,6 +340,3 @@ inline fn QuickRounder.totals_at(self, level: Vector) -> Vector {
 
   found
 }
-
-// A lane that wasn't wanted can hold any float.
-inline fn whole_number(share: F32) -> u32 { u32(share.to_int_clamped(0, max_total)) }

@@ -38,13 +38,14 @@ fn expect_same_answers(rounder: Rounder, totals: [u32], limit: F64, tables: [Lis
     for i, weight in each { weights[i][lane] = weight }
   }
 
-  var slots = List.filled(outcomes, Slot.new()), held = List.filled(outcomes, [u32(7); lane_count])
-  found = QuickRounder.new(outcomes, totals, limit).round_together(weights, edit slots, edit held)
+  var slots = List.filled(outcomes, Slot.new())
+  var shares = List.filled(outcomes, [u32(7); lane_count])
+  found = QuickRounder.new(outcomes, totals, limit).round_together(weights, edit slots, edit shares)
   for lane in 0..lane_count {
     if ((found.sure >> lane) & 1) == 0 { continue }
     exact = exact_answer(rounder, totals, limit, tables[lane]) else panic("it should be refused")
     expect found.levels[lane] == exact.level
-    for i, sums in held { expect sums[lane] == exact.shares[..i + 1].sum() }
+    expect shares.map(vector => vector[lane]) == exact.shares
   }
 
   found.sure.count_ones()
@@ -148,4 +149,26 @@ test "a total that's too large for 32-bit floats is left to the exact rounder" {
   quick = QuickRounder.new(2, [4, 1 << 30], 0.001)
   expect quick.round([3.0, 1.0], edit shares) == 0 and shares == [3, 1]
   expect quick.round([9.0, 1.0], edit shares) is none
+}
+
+// Near 1e-41, the inverse of a sum is too large for a 32-bit float.
+test "weights of every size get the exact rounder's answer, or none" {
+  var rng = random.new(6)
+  rounder = Rounder.new(300)
+  for exponent in -50..=40 {
+    scale = F64(10).powi(exponent)
+    tables = List.filled_by(4, _ => samples.skewed(edit rng, 6).map(weight => weight * scale))
+    _ = expect_same_answers(rounder, [8, 300], 0.05, tables)
+    for weights in tables { _ = expect_same_answer(rounder, [8, 300], 0.05, weights) }
+  }
+}
+
+// Every estimate is then off the same way, so these need the most moves.
+test "many equal weights are answered within the limit on moves" {
+  rounder = Rounder.new(200)
+  weights = List.filled(40, 1.0)
+  for total in u32(40)..=200 {
+    expect expect_same_answer(rounder, [total], 1.0, weights)
+    expect expect_same_answers(rounder, [total], 1.0, [weights]) == 1
+  }
 }

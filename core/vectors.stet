@@ -11,13 +11,54 @@ pub type WideVector = [F64; lane_count]
 
 // Makes a vector from the value of each lane.
 pub inline fn lanes(value_of: fn(Lane) -> F32) -> Vector {
+  claim every k in 0..lane_count { identical(result[k], value_of(k)) }
+
   var vector = [F32(0); lane_count]
   for k in 0..lane_count { vector[k] = value_of(k) }
   vector
 }
 
 // Returns a bit for each lane.
-pub inline fn lanes_where(is_true: fn(Lane) -> Bool) -> u16 { masks.bitmask_x16(is_true) }
+pub inline fn lanes_where(is_true: fn(Lane) -> Bool) -> u16 {
+  claim every k in 0..lane_count { has_lane(result, k) == is_true(k) }
+
+  masks.bitmask_x16(is_true)
+}
+
+pub spec fn has_lane(mask: u16, k: Int) -> Bool { has_bit(u64(mask), k) }
+
+pub inline fn is_set(mask: u16, lane: Lane) -> Bool {
+  claim result == has_lane(mask, lane)
+
+  ((mask >> lane) & 1) == 1
+}
+
+pub inline fn both(a: u16, b: u16) -> u16 {
+  claim every k in 0..lane_count { has_lane(result, k) == (has_lane(a, k) and has_lane(b, k)) }
+
+  a & b
+}
+
+pub inline fn without(a: u16, b: u16) -> u16 {
+  claim every k in 0..lane_count {
+    has_lane(result, k) == (has_lane(a, k) and not has_lane(b, k))
+  }
+
+  a & ~b
+}
+
+// What one lane holds in each of some vectors.
+pub spec fn in_lane<T: Plain>(vectors: [[T; lane_count]], k: Lane) -> [T] {
+  vectors.map(vector => vector[k])
+}
+
+pub inline fn wrapping_sums(a: [u32; lane_count], b: [u32; lane_count]) -> [u32; lane_count] {
+  claim every k in 0..lane_count { result[k] == a[k] +% b[k] }
+
+  var sums = [u32(0); lane_count]
+  for k in 0..lane_count { sums[k] = a[k] +% b[k] }
+  sums
+}
 
 // Unlike `min` and `max`, these are one instruction. If either number is NaN, they return b.
 pub inline fn lesser<T: Float + Ordered>(a: T, b: T) -> T {
@@ -30,14 +71,39 @@ pub inline fn greater<T: Float + Ordered>(a: T, b: T) -> T {
 
 // These combine each run of `group` lanes, and give every lane of the run the answer.
 pub inline fn sum_across<group>(vector: Vector) -> Vector {
+  claim every k in 0..lane_count {
+    every other in 0..lane_count {
+      if k / group == other / group {
+        identical(result[k], result[other])
+          and (vector[other].is_finite() or not result[k].is_finite())
+      }
+    }
+  }
+
   across<F32, group>(vector, (a, b) => a + b)
 }
 
 pub inline fn min_across<T: Float + Ordered, group>(vector: [T; lane_count]) -> [T; lane_count] {
+  claim if every k in 0..lane_count { vector[k] <= vector[k] } {
+    every k in 0..lane_count {
+      every other in 0..lane_count {
+        if k / group == other / group { result[k] <= vector[other] }
+      }
+    }
+  }
+
   across<T, group>(vector, (a, b) => lesser(a, b))
 }
 
 pub inline fn max_across<T: Float + Ordered, group>(vector: [T; lane_count]) -> [T; lane_count] {
+  claim if every k in 0..lane_count { vector[k] <= vector[k] } {
+    every k in 0..lane_count {
+      every other in 0..lane_count {
+        if k / group == other / group { result[k] >= vector[other] }
+      }
+    }
+  }
+
   across<T, group>(vector, (a, b) => greater(a, b))
 }
 
@@ -46,6 +112,11 @@ inline fn across<T: Float, group>(
   combine: fn(T, T) -> T,
 ) -> [T; lane_count] {
   require group == 1 or group == 4
+
+  claim every k in 0..lane_count {
+    (near, far) = (combine(vector[k], vector[k ^ 1]), combine(vector[k ^ 2], vector[k ^ 3]))
+    identical(result[k], if group == 1 { vector[k] } else { combine(near, far) })
+  }
 
   if group == 1 { return vector }
 
