@@ -1,6 +1,9 @@
 // The precomputed counts that arrangements are ranked by.
 
-import ./words
+part proofs/counts
+
+import ./numbering { ways }
+import ./words { value }
 
 // More would let a guide outgrow the cache. Totals over 4,096 sometimes search further instead.
 const max_precision = 11
@@ -9,10 +12,10 @@ const max_precision = 11
 // shares between them, which is the binomial coefficient C(s + k - 1, k). It has that count for
 // each s from 0 to one more than the largest total.
 pub type Column {
-  k: Size,
+  pub readonly k: Size,
 
   // How many counts there are, and how many words each of them takes.
-  size: Size,
+  pub readonly size: Size,
   pub readonly width: Size,
   counts: List<u64>,
 
@@ -27,6 +30,7 @@ pub type Column {
   // one comparison.
   pub readonly is_direct: Bool,
 } where every guess in guide { guess < counts.size } and octaves.size > 64
+  claim @size >= 2 and are_counts(@counts, @k, @size, @width)
 
 // In a direct column, the s that's wanted is this or the one before.
 pub type Guess = u16 where it >= 1
@@ -36,8 +40,11 @@ data Octave { base: u32, shift: u32 where it < 64 }
 
 inline fn Octave.bucket(self, top: Top) -> u64 { (top.leading >> @shift) + u64(@base) }
 
-fn Column.new(k: Size, width: Size, take counts: List<u64>) -> Column {
-  size = counts.size / width
+fn Column.new(k: Size, size: Size, width: Size, take counts: List<u64>) -> Column {
+  proved require size >= 2 and are_counts(counts, k, size, width)
+
+  claim result.k == k and result.size == size and result.width == width
+
   dropped_bits = u64((size - 2) / u16.max_value()).bit_width()
   var octaves = List.filled(64 * width + 1, Octave { base: 0, shift: 0 })
   var guide: List<Guess> = [1], is_direct = k < 2 or dropped_bits == 0
@@ -98,28 +105,48 @@ pub fn Column.bytes_needed(k: Size, largest_total: u32, bits: Size) -> i128 {
 
 // With no outcomes there's just one way, which uses no shares.
 pub fn Column.for_no_outcomes(largest_total: u32) -> Column {
+  claim result.k == 0 and result.size == largest_total + 2 and result.width == 1
+
   size = Int(largest_total) + 2
-  Column.new(0, 1, List.filled_by(size, s => u64(s > 0)))
+  Column.new(0, size, 1, List.filled_by(size, s => u64(s > 0)))
 }
 
 // Returns the column for one more outcome, by Pascal's rule. Its counts have to fit in the width.
 pub fn Column.next(self, width: Size) -> Column {
+  require width >= @width
+
+  claim result.k == @k + 1 and result.size == @size and result.width == width
+
   var counts = List.filled(width, u64(0)), sum = List.filled(width, u64(0))
   var addend = List.filled(width, u64(0))
   counts.reserve_exact((@size - 1) * width)
   for s in 1..@size {
+    invariant sum.size == width and addend.size == width and value(sum) == ways(@k + 1, s - 1)
+    invariant are_counts(counts, @k + 1, s, width)
+
     words.assign(edit addend, @count(s))
     words.add(edit sum, addend)
+    proof one_more_count(counts, @k + 1, s, sum)
     counts.extend(sum)
   }
 
-  Column.new(@k + 1, width, counts)
+  Column.new(@k + 1, @size, width, counts)
 }
 
-pub fn Column.count(self, s: Int) -> [u64] { @counts[s * @width..(s + 1) * @width] }
+pub fn Column.count(self, s: Int) -> [u64] {
+  require 0 <= s < @size
+
+  claim result.size == @width and value(result) == ways(@k, s)
+
+  proof @has_count(s)
+  @counts.chunk(s, @width)
+}
 
 // Adds the count for s to a rank of the column's width.
 pub inline fn Column.add_count(self, s: u32, edit rank: [u64]) {
+  claim if s < @size and rank.size == @width { value(rank) == value(old rank) + ways(@k, s) }
+
+  proof if s < @size { @has_count(s) }
   if rank.size == 1 {
     rank[0] += @counts[s]
   } else {
