@@ -8,7 +8,7 @@ import big { Nat }
 import crc
 import cursor
 import ./core/batch { Batch, batch_size }
-import ./core/promises { keeps_promises }
+import ./core/promises { is_rounding, keeps_promises }
 import ./core/queue { Queue }
 import ./core/quick { QuickRounder }
 import ./core/rank_list { Place, RankList }
@@ -80,6 +80,7 @@ pub type Codec {
   bounds: List<u64>,
   index_width: Size,
 }
+  claim @quick.offered == @totals and @quick.outcomes == @ranker.outcomes()
 
 // An index of up to this many words is worked on without allocating, as are this many shares.
 const words_on_stack = 4
@@ -154,6 +155,7 @@ pub fn Codec.round(self, chances: [F64]) -> Rounded fails BadTable {
   }
 
   claim if succeeds { result.loss <= @max_loss }
+  claim succeeds == @meets_limit(chances)
 
   rounded = @round_lossy(chances)
   if @allows(rounded.loss) { rounded } else { fail :too_lossy(rounded.loss) }
@@ -166,8 +168,10 @@ pub fn Codec.round_lossy(self, chances: [F64]) -> Rounded fails BadTable {
     keeps_promises(chances, result.total, result.shares) and @totals.has(result.total)
   }
 
-  var source = Distribution.new(@outcomes()), shares = @blank_shares()
-  fit = @fit(chances, edit source, edit shares)
+  claim if succeeds { (result.loss <= @max_loss) == @meets_limit(chances) }
+
+  var shares = @blank_shares()
+  fit = @fit(chances, edit shares)
   Rounded { total: @totals[fit.level], shares, loss: fit.loss }
 }
 
@@ -255,6 +259,9 @@ fn Codec.fits_every_table(self) -> Bool {
 }
 
 fn Codec.level_of(self, shares: [u32]) -> Size fails BadTable {
+  claim succeeds == @is_arrangement(shares)
+  claim if succeeds { result < @totals.size and shares.sum() == @totals[result] }
+
   if shares.size != @outcomes() { fail :wrong_size(shares.size) }
   sum = shares.sum(share => i128(share))
   @totals.find_where(total => total == sum) else fail :total_not_offered
@@ -264,12 +271,14 @@ fn Codec.level_of(self, shares: [u32]) -> Size fails BadTable {
 fn Codec.round_into(self, chances: [F64], edit shares: [u32]) -> Size fails BadTable {
   require shares.size == @outcomes()
 
+  claim if @meets_limit(chances) { succeeds }
+  claim if succeeds { is_rounding(chances, @totals, result, shares) }
+
   if chances.size == @outcomes() and @quick.round(chances, edit shares) is some(level) {
     return level
   }
 
-  var source = Distribution.new(@outcomes())
-  fit = @fit(chances, edit source, edit shares)
+  fit = @fit(chances, edit shares)
   if @allows(fit.loss) { fit.level } else { fail :too_lossy(fit.loss) }
 }
 
@@ -277,10 +286,10 @@ data Fit { level: Size, loss: F64 }
 
 // Writes the shares for the smallest total that meets the limit, or else for the one that loses
 // least.
-fn Codec.fit(self, chances: [F64], edit source: Distribution, edit shares: [u32]) -> Fit
-    fails BadTable {
+fn Codec.fit(self, chances: [F64], edit shares: [u32]) -> Fit fails BadTable {
   claim succeeds == @can_round(chances)
   claim if succeeds { @is_fit(result, chances, shares) }
+  claim if succeeds { @allows(result.loss) == @meets_limit(chances) }
 
   if chances.size != @outcomes() { fail :wrong_size(chances.size) }
   for i, chance in chances {
@@ -288,7 +297,7 @@ fn Codec.fit(self, chances: [F64], edit source: Distribution, edit shares: [u32]
   }
 
   if not chances.any(chance => chance > 0.0) { fail :nothing_possible }
-  source.load(chances)
+  source = Distribution.of(chances)
 
   // A larger total can lose more than a smaller one, so a binary search wouldn't do.
   for level, total in @totals {
@@ -307,10 +316,22 @@ fn Codec.closest_fit(self, source: Distribution, edit shares: [u32]) -> Fit fail
   claim succeeds == any total in @totals { total >= source.possible_outcomes }
   claim if succeeds { @is_fit(result, source.weights, shares) }
 
+  claim if succeeds {
+    @allows(result.loss) == @is_met_by_first(source, @totals.size)
+  }
+
   var closest: Fit? = none
   for level, total in @totals {
+    invariant not @is_met_by_first(source, level)
+    invariant if closest is some(other) {
+      other.level < level and @totals[other.level] >= source.possible_outcomes
+    }
+
     if total < source.possible_outcomes { continue }
     fit = @fit_at(level, source, edit shares)
+
+    // With this, not even a wrong `loss_floor` could get a good table refused.
+    if @allows(fit.loss) { return fit }
     if closest is some(other) and other.loss <= fit.loss { continue }
     closest = fit
   }
@@ -320,11 +341,42 @@ fn Codec.closest_fit(self, source: Distribution, edit shares: [u32]) -> Fit fail
 }
 
 fn Codec.fit_at(self, level: Size, source: Distribution, edit shares: [u32]) -> Fit {
-  claim @is_fit(result, source.weights, shares)
+  require shares.size == source.weights.size
 
+  claim @is_fit(result, source.weights, shares)
+  claim @loss_at(level, source) is some(loss) and identical(loss, result.loss)
+
+  // This shows a proof that the loss doesn't depend on what the shares were.
+  shares.fill(0)
+  prove shares == List.filled(source.weights.size, u32(0))
   total = @totals[level]
   @rounder.place(source, total, edit shares)
   Fit { level, loss: @rounder.loss(source, total, shares) }
+}
+
+// What the exact rounder's shares of a level's total lose, if it has enough. It's for claims to
+// use.
+fn Codec.loss_at(self, level: Size, source: Distribution) -> F64? {
+  total = @totals[level]
+  if total < source.possible_outcomes { return none }
+
+  var shares = List.filled(source.weights.size, u32(0))
+  @rounder.place(source, total, edit shares)
+  @rounder.loss(source, total, shares)
+}
+
+// The chances can be rounded, and for some offered total the loss is within the limit.
+spec fn Codec.meets_limit(self, chances: [F64]) -> Bool {
+  @can_round(chances) and @is_met_by_first(Distribution.of(chances), @totals.size)
+}
+
+spec fn Codec.is_met_by_first(self, source: Distribution, levels: Size) -> Bool {
+  any level in 0..levels { @loss_at(level, source) is some(loss) and loss <= @max_loss }
+}
+
+// There's a share for each outcome, and they add up to an offered total.
+spec fn Codec.is_arrangement(self, shares: [u32]) -> Bool {
+  shares.size == @outcomes() and any total in @totals { shares.sum() == total }
 }
 
 // The chances are finite and not negative, some are possible, and a total has a share for each of

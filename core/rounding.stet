@@ -99,6 +99,17 @@ pub fn Distribution.load(edit self, weights: [F64]) {
   }
 }
 
+pub fn Distribution.of(weights: [F64]) -> Distribution {
+  proved require every weight in weights { is_weight(weight) }
+  proved require any weight in weights { weight > 0.0 }
+
+  claim identical(result.weights[..], weights)
+
+  var source = Distribution.new(weights.size)
+  source.load(weights)
+  source
+}
+
 // No share gains more than one bit, apart from float error.
 type Gain = F64 where 0.0 <= it <= 2.0
 
