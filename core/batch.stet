@@ -4,7 +4,8 @@
 // which lets the processor overlap them, and keeps one column in the cache. A step is split into
 // short loops for the same reason.
 
-import ./counts { Column, Guess, Top, top_of }
+import ./counts { Column, Guess }
+import ./tops { Top, top_of }
 import ./ranking { Ranker, Table }
 
 pub const batch_size = 64

@@ -3,6 +3,7 @@
 part proofs/counts
 
 import ./numbering { ways }
+import ./tops { Top, top_of_long }
 import ./words { value }
 
 // More would let a guide outgrow the cache. Totals over 4,096 sometimes search further instead.
@@ -202,37 +203,4 @@ inline fn Column.bucket(self, top: Top, width: Size) -> Int {
   // This one test stands for the guards on both the conversion and the lookup.
   if bucket >= u64(@guide.size) { panic("a rank is past the last count") }
   Int(bucket)
-}
-
-// A number's leading zeros, and its leading word. That's the number itself if it has one word, and
-// otherwise the 64 bits from its highest one.
-pub data Top { zeros: Size, leading: u64 }
-
-// This takes no branches, since they'd be too hard to predict.
-pub inline fn top_of(number: [u64]) -> Top {
-  if number.size == 1 {
-    return Top { zeros: number[0].leading_zeros(), leading: number[0] }
-  }
-
-  var high = number[0], low = u64(0), zeros_above: Size = 64 * (number.size - 1)
-  for i in 1..number.size {
-    is_higher = number[i] != 0
-    high = if is_higher { number[i] } else { high }
-    low = if is_higher { number[i - 1] } else { low }
-    zeros_above = if is_higher { 64 * (number.size - 1 - i) } else { zeros_above }
-  }
-
-  zeros = high.leading_zeros()
-  shift = zeros & 63
-  Top { zeros: zeros_above + zeros, leading: (high <<% shift) | ((low >> 1) >> (63 - shift)) }
-}
-
-// This is `top_of` for a number that may have many words, so it only looks as far as it has to.
-inline fn top_of_long(number: [u64]) -> Top {
-  if number.size == 1 { return top_of(number[..1]) }
-
-  var high = number.size - 1
-  while high > 1 and number[high] == 0 { high -= 1 }
-  top = top_of([number[high - 1], number[high]])
-  Top { zeros: 64 * (number.size - 1 - high) + top.zeros, leading: top.leading }
 }

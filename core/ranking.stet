@@ -5,7 +5,8 @@
 // don't depend on the total, so one set of them serves every total up to the largest.
 
 import big { Nat }
-import ./counts { Column, top_of }
+import ./counts { Column }
+import ./tops { top_of }
 
 // A table as it's unpacked. Its shares add up to its total.
 pub data Table { total: u32, shares: List<u32> }
