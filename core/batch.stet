@@ -91,7 +91,7 @@ simd fn find_held(ranker: Ranker, size: Count, edit ranks: [Words], edit held: [
   for k in reverse 2..ranker.outcomes() {
     // Each common width gets its own unrolled copy of the loops.
     column = ranker.column(k)
-    match if column.is_direct { column.width } else { 0 } {
+    match if column.guide.is_direct { column.width } else { 0 } {
       1 => step<1>(column, size, edit ranks, edit held[k..], stride, edit scratch)
       2 => step<2>(column, size, edit ranks, edit held[k..], stride, edit scratch)
       3 => step<3>(column, size, edit ranks, edit held[k..], stride, edit scratch)
@@ -118,12 +118,16 @@ inline fn step<w>(
 
   if w == 1 {
     for i in 0..size {
-      scratch.guesses[i] = column.guess<1>(top_of(rank_at<1>(ranks, i)))
+      scratch.guesses[i] =
+        column.guess<1>(top_of(rank_at<1>(ranks, i)), proof_only(rank_at<1>(ranks, i)))
     }
   } else {
     find_tops<w>(size, ranks, edit scratch)
     for i in 0..size {
-      guess = column.guess<w>(Top { zeros: scratch.zeros[i], leading: scratch.leading[i] })
+      guess = column.guess<w>(
+        Top { zeros: scratch.zeros[i], leading: scratch.leading[i] },
+        proof_only(rank_at<w>(ranks, i)),
+      )
       column.prefetch_near<w>(guess)
       scratch.guesses[i] = guess
     }

@@ -22,7 +22,7 @@ test "a search finds every s from both of its ends" {
     (40, 300, true),
   )
   column = column_for(k, u32(total))
-  expect column.is_direct == is_direct
+  expect column.guide.is_direct == is_direct
   for s in u32(0)..=u32(total) {
     gap = Nat.from_limbs(column.count(s + 1)).checked_sub(Nat.from_limbs(column.count(s)))
     last = gap?.checked_sub(Nat.from_u64(1)) else panic("the counts rise")
@@ -31,5 +31,21 @@ test "a search finds every s from both of its ends" {
       expect column.deduct(edit rank) == s
       expect Nat.from_limbs(rank) == rest
     }
+  }
+}
+
+test "every guide passes its check, at the edges of its precision too" {
+  for total in u32(0)..=40 { expect column_for(12, total).k == 12 }
+  for total in [u32(4095), 4097, 8193, 65_534, 65_535, 65_536] {
+    expect column_for(2, total).size == total + 2
+  }
+}
+
+test "a guide with a guess that would miss is refused" {
+  column = column_for(each(3, 30), 60)
+  for bucket in 0..column.guide.guesses.size {
+    var guide = copy column.guide
+    guide.guesses[bucket] += 1
+    expect not guide.check(column.k, column.size, column.width, column.counts)
   }
 }

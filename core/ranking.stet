@@ -38,7 +38,8 @@ pub fn Ranker.new(outcomes: Size, largest_total: u32, max_bytes: Int) -> Ranker?
   for k in 1..outcomes { columns.push(columns[k - 1].next(widths[k])) }
   var ends = [Size(0); unrolled_width + 1]
   for most, edit end in ends { end = widths.count(width => width <= most) }
-  is_unrolled = ends[unrolled_width] == columns.size and columns.all(column => column.is_direct)
+  is_unrolled =
+    ends[unrolled_width] == columns.size and columns.all(column => column.guide.is_direct)
   Ranker { columns, ends, is_unrolled }
 }
 
@@ -151,7 +152,7 @@ pub inline fn Ranker.unrank_word(self, total: u32, word: u64, edit shares: [u32]
     invariant held + shares[min(k, shares.size)..].sum() == total
 
     column = @columns[k]
-    rest = column.deduct_word(column.guess<1>(top_of(rank)), edit rank[0])
+    rest = column.deduct_word(column.guess<1>(top_of(rank), proof_only(rank)), edit rank[0])
     shares[k] = u32(held - rest)
     held = rest
   }
@@ -171,7 +172,7 @@ inline fn Ranker.give_out<w>(self, held: u32, edit rank: [u64; w], edit shares: 
     invariant left + shares[k..].sum() == held + (old shares)[@ends[w]..].sum()
 
     column = @columns[k]
-    guess = column.guess<w>(top_of(rank))
+    guess = column.guess<w>(top_of(rank), proof_only(rank))
 
     // Most outcomes have few shares, so the next column's count is likely to be near this one's.
     @columns[k - 1].prefetch_near<w>(guess)

@@ -67,11 +67,23 @@ spec fn highest_word(number: [u64], size: Int) -> Int {
   if words.word_at(number, size - 1) != 0 { size - 1 } else { highest_word(number, size - 1) }
 }
 
-pub spec fn is_top(top: Top, number: [u64]) -> Bool {
+pub spec fn zeros_of(number: [u64]) -> Int {
+  claim number.size == 0 or 0 <= result <= 64 * number.size
+
   at = highest_word(number, number.size)
-  (high, low) = (words.word_at(number, at), words.word_at(number, at - 1))
-  top.zeros == 64 * (number.size - 1 - at) + high.leading_zeros()
-    and top.leading == if number.size == 1 { high } else { leading_bits(high, low) }
+  64 * (number.size - 1 - at) + words.word_at(number, at).leading_zeros()
+}
+
+pub spec fn leading_of(number: [u64]) -> u64 {
+  opaque
+
+  at = highest_word(number, number.size)
+  high = words.word_at(number, at)
+  if number.size == 1 { high } else { leading_bits(high, words.word_at(number, at - 1)) }
+}
+
+pub spec fn is_top(top: Top, number: [u64]) -> Bool {
+  top.zeros == zeros_of(number) and top.leading == leading_of(number)
 }
 
 // The range of the leading words of the numbers that have a width and some leading zeros.
@@ -89,11 +101,12 @@ pub fn most_leading(zeros: Size, width: Size) -> u64 {
   }
 }
 
-pub proof fn top_is_in_range(top: Top, number: [u64], width: Size) {
-  require number.size == width, width >= 1, is_top(top, number)
+pub proof fn top_is_in_range(number: [u64], width: Size) {
+  require number.size == width, 1 <= width <= Size.max_items()
 
-  claim top.zeros <= 64 * width
-  claim least_leading(top.zeros, width) <= top.leading <= most_leading(top.zeros, width)
+  spec zeros = zeros_of(number)
+
+  claim least_leading(zeros, width) <= leading_of(number) <= most_leading(zeros, width)
 
   at = highest_word(number, number.size)
   leading_one(number[at], words.word_at(number, at - 1))
@@ -107,10 +120,10 @@ proof fn leading_one(high: u64, low: u64) {
   claim if high != 0 { (u64(1) << 63) >> zeros <= high <= u64.max_value() >> zeros } by bits
 }
 
-pub proof fn tops_keep_order(a: [u64], top_a: Top, b: [u64], top_b: Top) {
-  require a.size == b.size, a.size >= 1, value(a) <= value(b), is_top(top_a, a), is_top(top_b, b)
+pub proof fn tops_keep_order(a: [u64], b: [u64]) {
+  require a.size == b.size, a.size >= 1, value(a) <= value(b)
 
-  claim top_a.zeros > top_b.zeros or (top_a.zeros == top_b.zeros and top_a.leading <= top_b.leading)
+  claim zeros_of(a) > zeros_of(b) or (zeros_of(a) == zeros_of(b) and leading_of(a) <= leading_of(b))
 
   (at_a, at_b) = (highest_word(a, a.size), highest_word(b, b.size))
   (low_a, low_b) = (words.word_at(a, at_a - 1), words.word_at(b, at_b - 1))
