@@ -215,7 +215,7 @@ pub fn Codec.unpack(self, index: Nat) -> Table fails BadIndex {
     }
 
     words.subtract(edit rank, @bound(level))
-    @table_at(level, i => rank.get(i) else 0)
+    @table_at(level, edit rank)
   })
 }
 
@@ -236,11 +236,11 @@ inline fn with_scratch<T: Plain, n, R, E>(
   use(edit scratch)
 }
 
-inline fn Codec.table_at(self, level: Size, word_at: fn(Size) -> u64) -> Table {
+inline fn Codec.table_at(self, level: Size, edit rank: [u64]) -> Table {
   claim @is_whole(result)
 
   var shares = @blank_shares()
-  @ranker.unrank(@totals[level], edit shares, word_at)
+  @ranker.unrank(@totals[level], edit rank, edit shares)
   Table { total: @totals[level], shares }
 }
 

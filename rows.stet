@@ -143,14 +143,17 @@ simd fn Rows.get_narrow(self, row: Size) -> Table {
   place = @ranks.place_among_few(row)
   var shares = @codec.blank_shares()
   total = @codec.totals[place.level]
-  @codec.ranker.unrank_word(total, @ranks.only_word(place), edit shares)
+  @codec.ranker.unrank_narrow(total, @ranks.only_word(place), edit shares)
   Table { total, shares }
 }
 
 fn Rows.get_wide(self, row: Size) -> Table {
   @ranks.prefetch_near(row)
   place = @ranks.place_of(row)
-  @codec.table_at(place.level, i => @ranks.word(place, i))
+  with_scratch([u64(0); words_on_stack], @codec.ranker.width(), (edit rank) => {
+    for i, edit word in rank { word = @ranks.word(place, i) }
+    @codec.table_at(place.level, edit rank)
+  })
 }
 
 // Visits each row's number and table in order, and stops if `visit` fails. It's faster than calling

@@ -4,7 +4,7 @@ part guide, proofs/counts
 
 import ./numbering { ways }
 import ./tops { Top, is_top, top_of_long }
-import ./words { value }
+import ./words { number_in, value }
 
 // For some number k of outcomes, this holds the number of ways in which they can have fewer than s
 // shares between them, which is the binomial coefficient C(s + k - 1, k). It has that count for

@@ -16,7 +16,8 @@ fn Ranker.rank_of(self, shares: [u32]) -> Nat {
 // Unranks alone and in a batch, which have to agree.
 fn Ranker.shares_at(self, total: u32, rank: Nat) -> List<u32> {
   var shares = List.filled(@outcomes(), u32(7)), batch = Batch.new(self, 1)
-  @unrank(total, edit shares, i => rank.limbs.get(i) else 0)
+  var limbs = rank.low_limbs(@width())
+  @unrank(total, edit limbs, edit shares)
   batch.unrank(self, [rank], _ => total, (each, i) => each.limbs.get(i) else 0)
   expect batch.tables == [Table { total, shares }]
   shares

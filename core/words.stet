@@ -131,3 +131,14 @@ pub fn assign(edit to: [u64], from: [u64]) {
   to[from.size..].fill(0)
   proof same_words_same_value(to, from)
 }
+
+// This is `assign` for a few words, of which the number may have more than it needs.
+pub inline fn resize(edit to: [u64], from: [u64]) {
+  proved require value(from) < capacity(to.size)
+
+  claim value(to) == value(from)
+
+  for i, edit word in to { word = from.get(i) else 0 }
+  proof if to.size <= from.size { fits_in_fewer(from, to.size) }
+  proof same_words_same_value(to, from)
+}

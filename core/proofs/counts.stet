@@ -2,16 +2,10 @@
 
 part of counts
 
-// The words of the count for s.
-spec fn count_in(counts: [u64], s: Int, width: Int) -> [u64] {
-  start = s * width
-  if 0 <= start <= start + width <= counts.size { counts[start..start + width] } else { [] }
-}
-
 spec fn are_counts(counts: [u64], k: Int, size: Int, width: Int) -> Bool {
   width >= 1
     and counts.size == size * width
-    and every s in 0..size { value(count_in(counts, s, width)) == ways(k, s) }
+    and every s in 0..size { value(number_in(counts, s, width)) == ways(k, s) }
 }
 
 proof fn one_more_count(counts: [u64], k: Int, size: Int, next: [u64]) {
@@ -19,19 +13,13 @@ proof fn one_more_count(counts: [u64], k: Int, size: Int, next: [u64]) {
 
   claim are_counts(counts + next, k, size + 1, next.size)
 
-  width = next.size
-  prove count_in(counts + next, size, width) == next
-  prove every s in 0..size {
-    count_in(counts + next, s, width) == count_in(counts, s, width)
-  } by {
-    mul_monotonic(s + 1, size, width)
-  }
+  words.one_more_number(counts, size, next)
 }
 
 pub proof fn Column.has_count(self, s: Int) {
   require 0 <= s < @size
 
-  spec count = count_in(@counts, s, @width)
+  spec count = number_in(@counts, s, @width)
 
   claim 0 <= s * @width and s * @width + @width <= @counts.size
   claim count == @counts[s * @width..s * @width + @width] and count.size == @width
@@ -61,7 +49,7 @@ spec fn Guide.has_ordered_octaves(self, fewest_zeros: Size, width: Size) -> Bool
 }
 
 spec fn Guide.is_bucket_of_count(self, bucket: Int, counts: [u64], s: Int, width: Size) -> Bool {
-  count = count_in(counts, s, width)
+  count = number_in(counts, s, width)
   count.size == width
     and bucket < @guesses.size
     and bucket == @bucket_at(tops.zeros_of(count), tops.leading_of(count))
@@ -103,13 +91,13 @@ proof fn Guide.checked_is_right(
   spec size = buckets.size
 
   require size >= 2, are_counts(counts, k, size, width)
-  require is_top(last, count_in(counts, size - 1, width)), @has_ordered_octaves(last.zeros, width)
+  require is_top(last, number_in(counts, size - 1, width)), @has_ordered_octaves(last.zeros, width)
   require every s in 0..size { @is_bucket_of_count(buckets[s], counts, s, width) }
   require every bucket in 0..@guesses.size { @is_wide_enough(bucket, buckets) }
 
   claim @is_right(k, size, width)
 
-  largest = count_in(counts, size - 1, width)
+  largest = number_in(counts, size - 1, width)
   prove @is_bucket_of_count(buckets[size - 1], counts, size - 1, width)
   prove every rank: List<u64> {
     if rank.size == width and value(rank) < ways(k, size - 1) { @leads_to(k, size, rank) }
@@ -121,14 +109,14 @@ proof fn Guide.checked_is_right(
     prove ways(k, low) <= value(rank) by {
       prove @is_bucket_of_count(buckets[low], counts, low, width)
       numbering.ways_grow(k, low, size - 1)
-      @buckets_keep_order(rank, count_in(counts, low, width), largest, width)
+      @buckets_keep_order(rank, number_in(counts, low, width), largest, width)
     }
 
     if high >= size - 2 {
       numbering.ways_grow(k, size - 1, high + 1)
     } else {
       prove @is_bucket_of_count(buckets[high + 1], counts, high + 1, width)
-      @buckets_keep_order(count_in(counts, high + 1, width), rank, largest, width)
+      @buckets_keep_order(number_in(counts, high + 1, width), rank, largest, width)
     }
   }
 

@@ -86,3 +86,20 @@ pub proof fn agrees_with_nat(number: [u64]) {
     big.prefix_value_step(number, rest.size)
   }
 }
+
+// One of some numbers that are laid end to end, in the same number of words each.
+pub spec fn number_in(all: [u64], i: Int, width: Int) -> [u64] {
+  start = i * width
+  if 0 <= start <= start + width <= all.size { all[start..start + width] } else { [] }
+}
+
+pub proof fn one_more_number(all: [u64], count: Int, next: [u64]) {
+  spec width = next.size
+
+  require count >= 0, all.size == count * width
+
+  claim number_in(all + next, count, width) == next
+  claim every i in 0..count { number_in(all + next, i, width) == number_in(all, i, width) } by {
+    mul_monotonic(i + 1, count, width)
+  }
+}
