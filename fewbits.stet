@@ -2,7 +2,7 @@
 
 pub module
 
-part rows, saving
+part rows, saving, meaning, laws, proofs/indexes
 
 import big { Nat }
 import crc
@@ -13,7 +13,8 @@ import ./core/queue { Queue }
 import ./core/quick { QuickRounder }
 import ./core/rank_list { Place, RankList }
 import ./core/ranking { Ranker }
-import ./core/words
+import ./core/numbering { arrangement_count, rank_of, shares_of }
+import ./core/words { value }
 import ./core/rounding { Distribution, Rounder }
 
 // Why a codec can't be made.
@@ -81,6 +82,10 @@ pub type Codec {
   index_width: Size,
 }
   claim @quick.offered == @totals and @quick.outcomes == @ranker.outcomes()
+  claim are_rising(@totals) and @totals.size >= 1
+  claim every total in @totals { total <= @ranker.largest_total() }
+  claim @index_width >= @ranker.width()
+  claim are_bounds(@bounds, @index_width, @ranker.outcomes(), @totals, @totals.size + 1)
 
 // An index of up to this many words is worked on without allocating, as are this many shares.
 const words_on_stack = 4
@@ -107,7 +112,8 @@ pub fn Codec.new(outcomes: Int, totals: [Int], max_loss: F64, max_memory: Int = 
   memory_left = max_memory.checked_sub(Rounder.bytes_needed(largest)) else fail :counts_too_large
   ranker = Ranker.new(size, largest, memory_left) else fail :counts_too_large
   bounds = bounds_of(offered, ranker)
-  index_width = bounds[offered.size].limbs.size
+  index_width = max(bounds[offered.size].limbs.size, ranker.width())
+  proof bounds_fit(bounds, index_width, size, offered)
   quick = QuickRounder.new(size, offered, max_loss)
   Codec {
     totals: offered,
@@ -115,7 +121,7 @@ pub fn Codec.new(outcomes: Int, totals: [Int], max_loss: F64, max_memory: Int = 
     rounder: Rounder.new(largest),
     quick,
     ranker,
-    bounds: bounds.flat_map(bound => bound.low_limbs(index_width)),
+    bounds: words.end_to_end(bounds, index_width),
     index_width,
   }
 }
@@ -125,6 +131,8 @@ fn checked_totals(totals: [Int]) -> List<u32> fails BadSetup {
   claim if succeeds {
     every total: u32 { result.has(total) == totals.has(Int(total)) }
   }
+
+  claim if succeeds { are_rising(result) }
 
   var offered = List<u32>()
   for i, total in totals {
@@ -140,8 +148,21 @@ fn checked_totals(totals: [Int]) -> List<u32> fails BadSetup {
 }
 
 fn bounds_of(totals: [u32], ranker: Ranker) -> List<Nat> {
+  claim result.size == totals.size + 1
+  claim every level, bound in result {
+    bound.value() == first_index(ranker.outcomes(), totals, level)
+  }
+
   var bounds: List<Nat> = [Nat.zero()]
-  for level, total in totals { bounds.push(bounds[level].add(ranker.arrangements(total))) }
+  for level, total in totals {
+    invariant bounds.size == level + 1
+    invariant every i, bound in bounds {
+      bound.value() == first_index(ranker.outcomes(), totals, i)
+    }
+
+    bounds.push(bounds[level].add(ranker.arrangements(total)))
+  }
+
   bounds
 }
 
@@ -178,6 +199,11 @@ pub fn Codec.round_lossy(self, chances: [F64]) -> Rounded fails BadTable {
 // Rounds a table as `round` does, and returns its index. The index alone says which total was used,
 // and smaller totals have smaller indexes.
 pub fn Codec.pack(self, chances: [F64]) -> Nat fails BadTable {
+  claim if @meets_limit(chances) { succeeds }
+  claim if succeeds {
+    @table_of(result.value()) is some(stored) and is_faithful(stored, chances)
+  }
+
   with_scratch([u32(0); shares_on_stack], @outcomes(), (edit shares) => {
     level = @round_into(chances, edit shares)
     @index_of(level, shares)
@@ -186,43 +212,96 @@ pub fn Codec.pack(self, chances: [F64]) -> Nat fails BadTable {
 
 // Returns the index of shares that are already whole.
 pub fn Codec.pack_shares(self, shares: [u32]) -> Nat fails BadTable {
+  claim succeeds == @is_arrangement(shares)
+  claim if succeeds {
+    @table_of(result.value()) is some(stored) and stored.shares == shares
+  }
+
   @index_of(@level_of(shares), shares)
 }
 
 fn Codec.index_of(self, level: Size, shares: [u32]) -> Nat {
+  proved require @is_at_level(level, shares)
+
+  claim @table_of(result.value()) == SpecTable { total: @totals[level], shares }
+
+  proof {
+    numbering.no_repeats(shares, @totals[level])
+    @index_is_in_level(level, rank_of(shares))
+  }
+
   with_scratch([u64(0); words_on_stack], @index_width, (edit index) => {
     @ranker.rank(shares, edit index[..@ranker.width()])
+    proof words.same_words_same_value(index, index[..@ranker.width()])
     words.add(edit index, @bound(level))
+    proof words.agrees_with_nat(index)
     Nat.from_limbs(index)
   })
 }
 
 // The index has to come from a codec with the same outcomes and totals, or it means another table.
 pub fn Codec.unpack(self, index: Nat) -> Table fails BadIndex {
-  claim if succeeds { @is_whole(result) }
+  claim succeeds == (index.value() < @index_count().value())
+  claim if succeeds {
+    @is_whole(result) and @table_of(index.value()) == spec_table(result)
+  }
 
+  claim never panics
+
+  proof words.nat_needs_its_limbs(index, @bound(@totals.size))
   if index.limbs.size > @index_width { fail BadIndex {} }
 
   with_scratch([u64(0); words_on_stack], @index_width, (edit rank) => {
     for i, limb in index.limbs { rank[i] = limb }
+    proof words.same_words_same_value(rank, index.limbs)
     if not words.is_less(rank, @bound(@totals.size)) { fail BadIndex {} }
 
-    // This search takes no branch on the index.
-    var level: Size = 0, span = @totals.size
-    while span > 1 {
-      level += (span / 2) * Int(not words.is_less(rank, @bound(level + span / 2)))
-      span -= span / 2
-    }
-
+    level = @find_level(rank)
     words.subtract(edit rank, @bound(level))
+    proof @index_is_in_level(level, value(rank))
     @table_at(level, edit rank)
   })
 }
 
-// Every number below this is the index of exactly one table.
-pub fn Codec.index_count(self) -> Nat { Nat.from_limbs(@bound(@totals.size)) }
+// This search takes no branch on the index.
+inline fn Codec.find_level(self, index: [u64]) -> Size {
+  proved require index.size == @index_width and value(index) < @first_index(@totals.size)
 
-fn Codec.bound(self, level: Size) -> [u64] { @bounds.chunk(level, @index_width) }
+  claim result < @totals.size and @first_index(result) <= value(index) < @first_index(result + 1)
+  claim never panics
+
+  var level: Size = 0, span = @totals.size
+  while span > 1 {
+    invariant span >= 1 and level + span <= @totals.size
+    invariant @first_index(level) <= value(index) < @first_index(level + span)
+
+    proof indexes_rise(@outcomes(), @totals, level + span / 2, level + span - span / 2)
+    level += (span / 2) * Int(not words.is_less(index, @bound(level + span / 2)))
+    span -= span / 2
+  }
+
+  level
+}
+
+// Every number below this is the index of exactly one table.
+pub fn Codec.index_count(self) -> Nat {
+  claim result.value() == @first_index(@totals.size)
+  claim never panics
+
+  proof words.agrees_with_nat(@bound(@totals.size))
+  Nat.from_limbs(@bound(@totals.size))
+}
+
+fn Codec.bound(self, level: Size) -> [u64] {
+  proved require level <= @totals.size
+
+  claim result.size == @index_width and value(result) == @first_index(level)
+  claim never panics
+
+  proof mul_monotonic(level + 1, @totals.size + 1, @index_width)
+  prove value(words.number_in(@bounds, level, @index_width)) == @first_index(level)
+  @bounds.chunk(level, @index_width)
+}
 
 // Lends the first items of an array, or a list that's filled like it if it's too small.
 inline fn with_scratch<T: Plain, n, R, E>(
@@ -237,8 +316,13 @@ inline fn with_scratch<T: Plain, n, R, E>(
 }
 
 inline fn Codec.table_at(self, level: Size, edit rank: [u64]) -> Table {
-  claim @is_whole(result)
+  proved require level < @totals.size and rank.size >= @ranker.width()
+  proved require value(rank) < arrangement_count(@outcomes(), @totals[level])
 
+  claim @is_whole(result) and spec_table(result) == @ranked_table(level, value(old rank))
+  claim never panics
+
+  proof numbering.no_gaps(@outcomes(), @totals[level], value(rank))
   var shares = @blank_shares()
   @ranker.unrank(@totals[level], edit rank, edit shares)
   Table { total: @totals[level], shares }
@@ -352,50 +436,4 @@ fn Codec.fit_at(self, level: Size, source: Distribution, edit shares: [u32]) -> 
   total = @totals[level]
   @rounder.place(source, total, edit shares)
   Fit { level, loss: @rounder.loss(source, total, shares) }
-}
-
-// What the exact rounder's shares of a level's total lose, if it has enough. It's for claims to
-// use.
-fn Codec.loss_at(self, level: Size, source: Distribution) -> F64? {
-  total = @totals[level]
-  if total < source.possible_outcomes { return none }
-
-  var shares = List.filled(source.weights.size, u32(0))
-  @rounder.place(source, total, edit shares)
-  @rounder.loss(source, total, shares)
-}
-
-// The chances can be rounded, and for some offered total the loss is within the limit.
-spec fn Codec.meets_limit(self, chances: [F64]) -> Bool {
-  @can_round(chances) and @is_met_by_first(Distribution.of(chances), @totals.size)
-}
-
-spec fn Codec.is_met_by_first(self, source: Distribution, levels: Size) -> Bool {
-  any level in 0..levels { @loss_at(level, source) is some(loss) and loss <= @max_loss }
-}
-
-// There's a share for each outcome, and they add up to an offered total.
-spec fn Codec.is_arrangement(self, shares: [u32]) -> Bool {
-  shares.size == @outcomes() and any total in @totals { shares.sum() == total }
-}
-
-// The chances are finite and not negative, some are possible, and a total has a share for each of
-// those.
-spec fn Codec.can_round(self, chances: [F64]) -> Bool {
-  possible = chances.count(chance => chance > 0.0)
-  chances.size == @outcomes()
-    and chances.all(chance => chance.is_finite() and chance >= 0.0)
-    and any total in @totals { 1 <= possible <= total }
-}
-
-spec fn Codec.is_fit(self, fit: Fit, chances: [F64], shares: [u32]) -> Bool {
-  fit.level < @totals.size and keeps_promises(chances, @totals[fit.level], shares)
-}
-
-// The table has a share for each outcome, and they add up exactly to its total, which is an offered
-// one.
-spec fn Codec.is_whole(self, unpacked: Table) -> Bool {
-  unpacked.shares.size == @outcomes()
-    and unpacked.shares.sum() == unpacked.total
-    and @totals.has(unpacked.total)
 }

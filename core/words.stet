@@ -142,3 +142,28 @@ pub inline fn resize(edit to: [u64], from: [u64]) {
   proof if to.size <= from.size { fits_in_fewer(from, to.size) }
   proof same_words_same_value(to, from)
 }
+
+// Lays some numbers end to end, in the same number of words each.
+pub fn end_to_end(numbers: [big.Nat], width: Size) -> List<u64> {
+  proved require every number in numbers { number.value() < capacity(width) }
+
+  claim result.size == numbers.size * width
+  claim every i, number in numbers { value(number_in(result, i, width)) == number.value() }
+
+  var all = List<u64>()
+  for done, number in numbers {
+    invariant all.size == done * width
+    invariant every i in 0..done { value(number_in(all, i, width)) == numbers[i].value() }
+
+    limbs = number.low_limbs(width)
+    proof {
+      agrees_with_nat(limbs)
+      big.reduced_number_fits_limbs(number.value(), number.value(), width)
+      one_more_number(all, done, limbs)
+    }
+
+    all.extend(limbs)
+  }
+
+  all
+}

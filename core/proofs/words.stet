@@ -103,3 +103,14 @@ pub proof fn one_more_number(all: [u64], count: Int, next: [u64]) {
     mul_monotonic(i + 1, count, width)
   }
 }
+
+// A Nat's last limb isn't 0, so it's larger than any number of fewer words.
+pub proof fn nat_needs_its_limbs(nat: big.Nat, other: [u64]) {
+  claim value(nat.limbs) == nat.value()
+  claim if nat.limbs.size > other.size { nat.value() > value(other) }
+
+  agrees_with_nat(nat.limbs)
+  if nat.limbs.size > other.size and nat.value() <= value(other) {
+    fits_in_fewer(nat.limbs, other.size)
+  }
+}

@@ -1,0 +1,95 @@
+// The words that the package's claims are written in. None of this runs.
+
+part of fewbits
+
+// A `Table` that a claim can build.
+spec data SpecTable { total: u32, shares: List<u32> }
+
+spec fn spec_table(unpacked: Table) -> SpecTable {
+  SpecTable { total: unpacked.total, shares: unpacked.shares }
+}
+
+// The chances are finite and not negative, and the table keeps the spec's promises for them.
+spec fn is_faithful(stored: SpecTable, chances: [F64]) -> Bool {
+  (every chance in chances { 0.0 <= chance <= F64.max_value() })
+    and keeps_promises(chances, stored.total, stored.shares)
+}
+
+// What the exact rounder's shares of a level's total lose, if it has enough. It's for claims to
+// use.
+fn Codec.loss_at(self, level: Size, source: Distribution) -> F64? {
+  total = @totals[level]
+  if total < source.possible_outcomes { return none }
+
+  var shares = List.filled(source.weights.size, u32(0))
+  @rounder.place(source, total, edit shares)
+  @rounder.loss(source, total, shares)
+}
+
+// The chances can be rounded, and for some offered total the loss is within the limit.
+spec fn Codec.meets_limit(self, chances: [F64]) -> Bool {
+  @can_round(chances) and @is_met_by_first(Distribution.of(chances), @totals.size)
+}
+
+spec fn Codec.is_met_by_first(self, source: Distribution, levels: Size) -> Bool {
+  any level in 0..levels { @loss_at(level, source) is some(loss) and loss <= @max_loss }
+}
+
+// There's a share for each outcome, and they add up to an offered total.
+spec fn Codec.is_arrangement(self, shares: [u32]) -> Bool {
+  shares.size == @outcomes() and any total in @totals { shares.sum() == total }
+}
+
+// The chances are finite and not negative, some are possible, and a total has a share for each of
+// those.
+spec fn Codec.can_round(self, chances: [F64]) -> Bool {
+  possible = chances.count(chance => chance > 0.0)
+  chances.size == @outcomes()
+    and chances.all(chance => chance.is_finite() and chance >= 0.0)
+    and any total in @totals { 1 <= possible <= total }
+}
+
+spec fn Codec.is_fit(self, fit: Fit, chances: [F64], shares: [u32]) -> Bool {
+  fit.level < @totals.size and keeps_promises(chances, @totals[fit.level], shares)
+}
+
+// The table has a share for each outcome, and they add up exactly to its total, which is an offered
+// one.
+spec fn Codec.is_whole(self, unpacked: Table) -> Bool {
+  unpacked.shares.size == @outcomes()
+    and unpacked.shares.sum() == unpacked.total
+    and @totals.has(unpacked.total)
+}
+
+spec fn Codec.is_at_level(self, level: Int, shares: [u32]) -> Bool {
+  0 <= level < @totals.size and shares.size == @outcomes() and shares.sum() == @totals[level]
+}
+
+// A level's indexes come after those of all the smaller totals.
+spec fn first_index(outcomes: Int, totals: [u32], level: Int) -> Int {
+  decreases max(level, 0)
+
+  claim result >= 0
+
+  total = totals.get(level - 1) else return 0
+  first_index(outcomes, totals, level - 1) + arrangement_count(outcomes, total)
+}
+
+spec fn Codec.first_index(self, level: Int) -> Int { first_index(@outcomes(), @totals, level) }
+
+spec fn Codec.ranked_table(self, level: Int, rank: Int) -> SpecTable {
+  total = @totals.get(level) else 0
+  SpecTable { total, shares: shares_of(@outcomes(), total, rank) }
+}
+
+// The table that an index stands for.
+spec fn Codec.table_of(self, index: Int) -> SpecTable? {
+  opaque
+
+  claim if result is not none { index < @first_index(@totals.size) }
+
+  if index >= @first_index(@totals.size) { return none }
+
+  level = try range_list(0, @totals.size).find_where(each => index < @first_index(each + 1))
+  @ranked_table(level, index - @first_index(level))
+}

@@ -1,0 +1,66 @@
+// Why each index belongs to one level.
+
+part of fewbits
+
+spec fn are_rising(totals: [u32]) -> Bool {
+  every j in 0..totals.size {
+    every i in 0..j { totals[i] < totals[j] }
+  }
+}
+
+spec fn are_bounds(bounds: [u64], width: Int, outcomes: Int, totals: [u32], count: Int) -> Bool {
+  bounds.size == count * width and every level in 0..count {
+    value(words.number_in(bounds, level, width)) == first_index(outcomes, totals, level)
+  }
+}
+
+proof fn indexes_rise(outcomes: Int, totals: [u32], low: Int, high: Int) {
+  require 0 <= low <= high <= totals.size
+  decreases high
+
+  claim first_index(outcomes, totals, low) <= first_index(outcomes, totals, high)
+
+  if low < high { indexes_rise(outcomes, totals, low, high - 1) }
+}
+
+proof fn bounds_fit(bounds: [Nat], width: Int, outcomes: Int, totals: [u32]) {
+  require bounds.size == totals.size + 1, bounds[totals.size].limbs.size <= width
+  require every level, bound in bounds { bound.value() == first_index(outcomes, totals, level) }
+
+  claim every level, bound in bounds { bound.value() < words.capacity(width) } by {
+    indexes_rise(outcomes, totals, level, totals.size)
+  }
+
+  words.agrees_with_nat(bounds[totals.size].limbs)
+  words.capacity_grows(bounds[totals.size].limbs.size, width)
+}
+
+proof fn Codec.index_is_in_level(self, level: Int, rank: Int) {
+  require 0 <= level < @totals.size, 0 <= rank < arrangement_count(@outcomes(), @totals[level])
+
+  spec index = @first_index(level) + rank
+
+  claim @table_of(index) == @ranked_table(level, rank)
+
+  indexes_rise(@outcomes(), @totals, level + 1, @totals.size)
+  prove every earlier in 0..level { @first_index(earlier + 1) <= index } by {
+    indexes_rise(@outcomes(), @totals, earlier + 1, level)
+  }
+
+  unfold @table_of(index)
+}
+
+proof fn Codec.one_index_for_a_table(self, a: Int, b: Int) {
+  require 0 <= a, 0 <= b, @table_of(a) is not none, @table_of(a) == @table_of(b)
+
+  claim a == b
+
+  unfold @table_of(a)
+  unfold @table_of(b)
+  level_a = range_list(0, @totals.size).find_where(each => a < @first_index(each + 1)) else 0
+  level_b = range_list(0, @totals.size).find_where(each => b < @first_index(each + 1)) else 0
+  prove level_a == level_b
+  prove @first_index(level_a) <= a and @first_index(level_a) <= b
+  numbering.no_gaps(@outcomes(), @totals[level_a], a - @first_index(level_a))
+  numbering.no_gaps(@outcomes(), @totals[level_a], b - @first_index(level_a))
+}
