@@ -207,12 +207,8 @@ simd fn Rows.unpack_scattered(self, group: [Int], edit batch: Batch) {
 }
 
 inline fn Rows.unpack_places(self, places: [Place], edit batch: Batch) {
-  batch.unrank(
-    @codec.ranker,
-    places,
-    place => @codec.totals[place.level],
-    (place, i) => @ranks.word(place, i),
-  )
+  batch.load(places, place => @codec.totals[place.level], (place, i) => @ranks.word(place, i))
+  batch.unrank(@codec.ranker)
 }
 
 // Every visit goes through here, so that only whole tables can reach the caller.

@@ -4,6 +4,11 @@
 // which lets the processor overlap them, and keeps one column in the cache. A step is split into
 // short loops for the same reason.
 
+part proofs/batch
+
+import ./lane_words { value_in }
+import ./numbering { held_by, rank_of_first, shares_of }
+import ./words { capacity, value }
 import ./counts { Column, Guess }
 import ./tops { Top, top_of }
 import ./ranking { Ranker, Table }
@@ -17,19 +22,31 @@ const share_lanes = 8
 pub type Count = Int where 0 <= it <= batch_size
 
 // The same word of each rank.
-type Words = [u64; batch_size]
+pub type Words = [u64; batch_size]
 
 pub type Batch {
   pub readonly tables: List<Table>,
-  ranks: List<Words>,
+  pub readonly ranks: List<Words>,
 
   // For each table in turn, how many shares its first k outcomes hold, for each k from 0 to all.
   held: List<u32>,
   stride: Size,
 } where tables.size <= batch_size
+  claim @stride >= 2 and @tables.size * @stride <= @held.size
+  claim every each in @tables { each.shares.size + 1 == @stride }
+  claim every i in 0..@tables.size { held_at(@held, @stride, i, 0) == 0 }
+
+pub spec fn Batch.is_for(self, ranker: Ranker) -> Bool {
+  @stride == ranker.outcomes() + 1 and @ranks.size == ranker.width()
+}
+
+// The rank that was loaded for a table.
+pub spec fn Batch.rank(self, i: Int) -> Int { value_in<batch_size>(@ranks, i) }
 
 // Makes room for some tables, or as many as a batch has.
 pub fn Batch.new(ranker: Ranker, wanted: Size) -> Batch {
+  claim result.is_for(ranker) and result.tables.size == min(wanted, batch_size)
+
   (size, stride) = (min(wanted, batch_size), ranker.outcomes() + 1)
   Batch {
     tables: List.filled(size, Table { total: 0, shares: List.filled(ranker.outcomes(), u32(0)) }),
@@ -39,44 +56,108 @@ pub fn Batch.new(ranker: Ranker, wanted: Size) -> Batch {
   }
 }
 
-// Fills as many tables as there are items, which can't be more than last time. Each gets the shares
-// of its total that have its rank, which has to be less than that total's arrangements.
-pub inline fn Batch.unrank<T>(
+// Takes a total and a rank for each item. There can't be more of them than last time.
+pub inline fn Batch.load<T>(
   edit self,
-  ranker: Ranker,
   items: [T],
   total_of: pure fn(T) -> u32,
-  word_of: fn(T, Size) -> u64,
+  word_of: pure fn(T, Size) -> u64,
 ) {
-  require items.size <= @tables.size
+  require items.size <= @tables.size, @ranks.size >= 1
 
-  claim @tables.size == items.size
-  claim every i, each in @tables {
-    each.total == total_of(items[i])
-      and each.shares.size == (old @tables)[i].shares.size
-      and each.shares.sum() == each.total
+  claim @tables.size == items.size and @ranks.size == old @ranks.size
+  claim every i, item in items { @tables[i].total == total_of(item) }
+  claim every j in 0..@ranks.size {
+    every i, item in items { @ranks[j][i] == word_of(item, j) }
   }
 
   @tables.truncate(items.size)
+  proof mul_monotonic(items.size, (old @tables).size, @stride)
   for i, item in items {
-    invariant @tables.size == items.size and every j, each in @tables {
-      each.shares.size == (old @tables)[j].shares.size
-        and (j >= i or each.total == total_of(items[j]))
+    invariant @tables.size == items.size
+      and every each in @tables { each.shares.size + 1 == @stride }
+    invariant every j in 0..i {
+      @tables[j].total == total_of(items[j]) and @ranks[0][j] == word_of(items[j], 0)
     }
 
-    total = total_of(item)
-    @tables[i].total = total
-    @held[(i + 1) * @stride - 1] = total
+    @tables[i].total = total_of(item)
     @ranks[0][i] = word_of(item, 0)
   }
 
   for j in 1..@ranks.size {
-    edit words = @ranks[j]
-    for i, item in items { words[i] = word_of(item, j) }
+    invariant every done in 0..j {
+      every i, item in items { @ranks[done][i] == word_of(item, done) }
+    }
+
+    load_words(items, j, word_of, edit @ranks[j])
+  }
+}
+
+inline fn load_words<T>(items: [T], j: Size, word_of: pure fn(T, Size) -> u64, edit row: Words) {
+  claim every i, item in items { i < batch_size and row[i] == word_of(item, j) }
+
+  for i, item in items { row[i] = word_of(item, j) }
+}
+
+// Gives each table the shares of its total that have its rank.
+pub inline fn Batch.unrank(edit self, ranker: Ranker) {
+  proved require @is_for(ranker)
+  proved require every i, each in @tables { ranker.can_unrank(each.total, @rank(i)) }
+
+  claim @is_for(ranker) and @tables.size == (old @tables).size
+  claim every i, each in @tables {
+    each.total == (old @tables)[i].total
+      and each.shares == shares_of(ranker.outcomes(), each.total, (old self).rank(i))
   }
 
-  find_held(ranker, items.size, edit @ranks, edit @held)
-  fill_tables(@held, @stride, edit @tables)
+  claim never panics
+
+  spec outcomes = ranker.outcomes()
+  spec wanted =
+    range_list(0, @tables.size).map(i => shares_of(outcomes, @tables[i].total, @rank(i)))
+  prove every i in 0..wanted.size {
+    ranker.can_rank(wanted[i])
+      and held_by(wanted[i], outcomes) == @tables[i].total
+      and rank_of_first(wanted[i], outcomes) == @rank(i)
+  } by {
+    numbering.no_gaps(outcomes, @tables[i].total, @rank(i))
+    numbering.held_is_sum(wanted[i], outcomes)
+  }
+
+  hold_totals(@tables, edit @held, @stride, proof_only(wanted))
+  find_held(ranker, @tables.size, edit @ranks, edit @held, proof_only(wanted))
+  fill_tables(@held, @stride, edit @tables, proof_only(wanted))
+}
+
+inline fn hold_totals(tables: [Table], edit held: [u32], stride: Size, wanted: Wanted) {
+  proved require stride >= 2 and wanted.size == tables.size and tables.size <= batch_size
+  proved require is_held(held, stride, wanted, stride - 1, 0)
+  proved require every i, each in tables { each.total == held_by(wanted[i], stride - 1) }
+
+  claim is_held(held, stride, wanted, stride - 2, 0)
+  claim never panics
+
+  for i, each in tables {
+    invariant is_held(held, stride, wanted, stride - 1, i)
+
+    set_held(edit held, stride, i, stride - 1, each.total, wanted)
+  }
+}
+
+// Notes how many shares the first k outcomes of table i hold.
+inline fn set_held(edit held: [u32], stride: Size, i: Count, k: Size, shares: u32, wanted: Wanted) {
+  proved require i < wanted.size <= batch_size and k < stride and shares == held_by(wanted[i], k)
+  proved require is_held(held, stride, wanted, k, i)
+
+  claim is_held(held, stride, wanted, k, i + 1)
+  claim never panics
+
+  proof {
+    mul_monotonic(i + 1, wanted.size, stride)
+    held_is_apart(held, stride, i, k, shares)
+  }
+
+  held[i * stride + k] = shares
 }
 
 type Scratch {
@@ -85,116 +166,232 @@ type Scratch {
   guesses: [Guess; batch_size] = [1; batch_size],
 }
 
-simd fn find_held(ranker: Ranker, size: Count, edit ranks: [Words], edit held: [u32]) {
-  stride = ranker.outcomes() + 1
+simd fn find_held(
+  ranker: Ranker,
+  size: Count,
+  edit ranks: [Words],
+  edit held: [u32],
+  wanted: Wanted,
+) {
+  proved require size == wanted.size
+    and is_ready(ranker, ranker.outcomes() - 1, ranks, held, wanted)
+
+  claim is_held(held, ranker.outcomes() + 1, wanted, 0, 0)
+  claim never panics
+
   var scratch = Scratch {}
   for k in reverse 2..ranker.outcomes() {
+    invariant is_ready(ranker, min(k, ranker.outcomes()) - 1, ranks, held, wanted)
+
     // Each common width gets its own unrolled copy of the loops.
     column = ranker.column(k)
     match if column.guide.is_direct { column.width } else { 0 } {
-      1 => step<1>(column, size, edit ranks, edit held[k..], stride, edit scratch)
-      2 => step<2>(column, size, edit ranks, edit held[k..], stride, edit scratch)
-      3 => step<3>(column, size, edit ranks, edit held[k..], stride, edit scratch)
-      4 => step<4>(column, size, edit ranks, edit held[k..], stride, edit scratch)
-      else => step_by_search(column, size, edit ranks, edit held[k..], stride)
+      1 => step<1>(ranker, k, size, edit ranks, edit held, edit scratch, wanted)
+      2 => step<2>(ranker, k, size, edit ranks, edit held, edit scratch, wanted)
+      3 => step<3>(ranker, k, size, edit ranks, edit held, edit scratch, wanted)
+      4 => step<4>(ranker, k, size, edit ranks, edit held, edit scratch, wanted)
+      else => step_by_search(ranker, k, size, edit ranks, edit held, wanted)
     }
   }
 
-  // The count for one outcome is s itself, so what's left of a rank is the first outcome's share.
-  if ranker.outcomes() > 1 {
-    for i in 0..size { held[i * stride + 1] = u32(ranks[0][i]) }
+  if ranker.outcomes() > 1 { last_step(ranker, size, ranks, edit held, wanted) }
+}
+
+// The count for one outcome is s itself, so what's left of a rank is the first outcome's share.
+inline fn last_step(ranker: Ranker, size: Count, ranks: [Words], edit held: [u32], wanted: Wanted) {
+  proved require size == wanted.size and is_ready(ranker, 1, ranks, held, wanted)
+
+  claim is_held(held, ranker.outcomes() + 1, wanted, 0, 0)
+  claim never panics
+
+  stride = ranker.outcomes() + 1
+  for i in 0..size {
+    invariant is_held(held, stride, wanted, 1, i)
+
+    proof {
+      ranker.fits_column(wanted[i], 1)
+      numbering.ways_of_one(held_by(wanted[i], 1))
+    }
+
+    set_held(edit held, stride, i, 1, u32(rank_at<1>(ranks, i)[0]), wanted)
   }
 }
 
 inline fn step<w>(
-  column: Column,
+  ranker: Ranker,
+  k: Size,
   size: Count,
   edit ranks: [Words],
   edit held: [u32],
-  stride: Size,
   edit scratch: Scratch,
+  wanted: Wanted,
 ) {
   require ranks.size >= w
+  proved require k >= 2 and size == wanted.size and is_ready(ranker, k, ranks, held, wanted)
+  proved require ranker.column(k).guide.is_direct and ranker.column(k).width == w
 
-  if w == 1 {
-    for i in 0..size {
-      scratch.guesses[i] =
-        column.guess<1>(top_of(rank_at<1>(ranks, i)), proof_only(rank_at<1>(ranks, i)))
-    }
-  } else {
-    find_tops<w>(size, ranks, edit scratch)
-    for i in 0..size {
-      guess = column.guess<w>(
-        Top { zeros: scratch.zeros[i], leading: scratch.leading[i] },
-        proof_only(rank_at<w>(ranks, i)),
-      )
-      column.prefetch_near<w>(guess)
-      scratch.guesses[i] = guess
-    }
+  claim is_ready(ranker, k - 1, ranks, held, wanted)
+  claim never panics
+
+  column = ranker.column(k)
+  stride = ranker.outcomes() + 1
+  prove every i in 0..size { column.has_room_for(value_in<batch_size>(ranks, i)) } by {
+    ranker.fits_column(wanted[i], k)
   }
 
+  guess_all<w>(column, size, ranks, edit scratch)
   for i in 0..size {
+    invariant are_ranks(ranks, wanted, k, i) and is_held(held, stride, wanted, k, i)
+
+    proof ranker.fits_column(wanted[i], k)
     var rank = rank_at<w>(ranks, i)
-    held[i * stride] = column.deduct_near<w>(scratch.guesses[i], edit rank)
-    for j in 0..w { ranks[j][i] = rank[j] }
+    rest = column.deduct_near<w>(scratch.guesses[i], edit rank)
+    proof numbering.only_held_fits(wanted[i], k, rest)
+    set_held(edit held, stride, i, k, rest, wanted)
+    lane_words.store<batch_size>(edit ranks, i, rank)
+  }
+}
+
+inline fn guess_all<w>(column: Column, size: Count, ranks: [Words], edit scratch: Scratch) {
+  require ranks.size >= w
+  proved require column.k >= 2 and column.guide.is_direct and column.width == w
+  proved require every i in 0..size { column.has_room_for(value_in<batch_size>(ranks, i)) }
+
+  claim every i in 0..size {
+    column.is_near(scratch.guesses[i], value_in<batch_size>(ranks, i))
+  }
+
+  claim never panics
+
+  if w > 1 { find_tops<w>(size, ranks, edit scratch) }
+  for i in 0..size {
+    invariant every j in 0..i {
+      column.is_near(scratch.guesses[j], value_in<batch_size>(ranks, j))
+    }
+
+    top = if w == 1 {
+      top_of(rank_at<w>(ranks, i))
+    } else {
+      Top { zeros: scratch.zeros[i], leading: scratch.leading[i] }
+    }
+
+    guess = column.guess<w>(top, proof_only(rank_at<w>(ranks, i)))
+    if w > 1 { column.prefetch_near<w>(guess) }
+    scratch.guesses[i] = guess
   }
 }
 
 simd fn find_tops<w>(size: Count, ranks: [Words], edit scratch: Scratch) {
   require ranks.size >= w
 
+  claim every i in 0..size { scratch.has_top(i, low_words(ranks, i, w)) }
+  claim never panics
+
   for part in 0..size.ceil_div(word_lanes) {
+    invariant every i in 0..word_lanes * part { scratch.has_top(i, low_words(ranks, i, w)) }
+
+    first = word_lanes * part
     var zeros = [Size(0); word_lanes], leading = [u64(0); word_lanes]
     for lane in 0..word_lanes {
-      top = top_of(rank_at<w>(ranks, word_lanes * part + lane))
+      invariant every i in 0..lane {
+        tops.is_top(Top { zeros: zeros[i], leading: leading[i] }, low_words(ranks, first + i, w))
+      }
+
+      top = top_of(rank_at<w>(ranks, first + lane))
       zeros[lane] = top.zeros
       leading[lane] = top.leading
     }
 
     for lane in 0..word_lanes {
-      scratch.zeros[word_lanes * part + lane] = zeros[lane]
-      scratch.leading[word_lanes * part + lane] = leading[lane]
+      invariant every i in 0..first + lane { scratch.has_top(i, low_words(ranks, i, w)) }
+
+      scratch.zeros[first + lane] = zeros[lane]
+      scratch.leading[first + lane] = leading[lane]
     }
   }
 }
 
 inline fn rank_at<w>(ranks: [Words], i: Size) -> [u64; w] {
+  require w <= ranks.size, i < batch_size
+
+  claim result == low_words(ranks, i, w)
+  claim if value_in<batch_size>(ranks, i) < capacity(w) {
+    value(result) == value_in<batch_size>(ranks, i)
+  } by {
+    words.fits_in_fewer(lane_words.words_in<batch_size>(ranks, i), w)
+  }
+
+  claim never panics
+
   var rank = [u64(0); w]
   for j in 0..w { rank[j] = ranks[j][i] }
   rank
 }
 
 fn step_by_search(
-  column: Column,
+  ranker: Ranker,
+  k: Size,
   size: Count,
   edit ranks: [Words],
   edit held: [u32],
-  stride: Size,
+  wanted: Wanted,
 ) {
+  proved require k >= 2 and size == wanted.size and is_ready(ranker, k, ranks, held, wanted)
+
+  claim is_ready(ranker, k - 1, ranks, held, wanted)
+  claim never panics
+
+  column = ranker.column(k)
+  stride = ranker.outcomes() + 1
   var rank = List.filled(column.width, u64(0))
   for i in 0..size {
-    for j, edit word in rank { word = ranks[j][i] }
-    held[i * stride] = column.deduct(edit rank)
-    for j, word in rank { ranks[j][i] = word }
+    invariant are_ranks(ranks, wanted, k, i) and is_held(held, stride, wanted, k, i)
+
+    proof ranker.fits_column(wanted[i], k)
+    lane_words.load<batch_size>(ranks, i, edit rank)
+    rest = column.deduct(edit rank)
+    proof numbering.only_held_fits(wanted[i], k, rest)
+    set_held(edit held, stride, i, k, rest, wanted)
+    lane_words.store<batch_size>(edit ranks, i, rank)
   }
 }
 
-simd fn fill_tables(all_held: [u32], stride: Size, edit tables: [Table]) {
-  claim every i, each in tables {
-    has_same_shape(each, (old tables)[i]) and each.shares.sum() == each.total
+simd fn fill_tables(all_held: [u32], stride: Size, edit tables: [Table], wanted: Wanted) {
+  proved require tables.size == wanted.size and is_held(all_held, stride, wanted, 0, 0)
+  proved require every i, each in tables {
+    each.shares.size + 1 == stride and wanted[i].size + 1 == stride
   }
 
+  claim every i, each in tables {
+    each.total == (old tables)[i].total and each.shares == wanted[i]
+  }
+
+  claim never panics
+
   for i, edit each in tables {
+    invariant every j, other in tables {
+      other.total == (old tables)[j].total
+        and other.shares.size + 1 == stride
+        and (j >= i or other.shares == wanted[j])
+    }
+
+    proof mul_monotonic(i + 1, wanted.size, stride)
     held = all_held[i * stride..][..each.shares.size + 1]
-    fill_shares(held, each.total, edit each.shares)
+    prove every k in 0..stride { held[k] == held_by(wanted[i], k) } by {
+      unfold held_at(all_held, stride, i, k)
+    }
+
+    fill_shares(held, edit each.shares)
   }
 }
 
 // An outcome's share is what the outcomes up to it hold, less what those before it do.
-inline fn fill_shares(held: [u32], total: u32, edit shares: [u32]) {
-  require held.size == shares.size + 1, held[shares.size] == total + held[0]
+inline fn fill_shares(held: [u32], edit shares: [u32]) {
+  require held.size == shares.size + 1
+  proved require every k in 0..shares.size { held[k] <= held[k + 1] }
 
-  claim shares.sum() == total
+  claim every k, share in shares { share == held[k + 1] - held[k] }
+  claim never panics
 
   var done: Size = 0
   while done + share_lanes <= shares.size {
@@ -205,20 +402,4 @@ inline fn fill_shares(held: [u32], total: u32, edit shares: [u32]) {
   }
 
   for k in done..shares.size { shares[k] = held[k + 1] - held[k] }
-
-  proof differences_add_up(held, shares)
-}
-
-proof fn differences_add_up(held: [u32], shares: [u32]) {
-  require held.size == shares.size + 1, every k, share in shares { share == held[k + 1] - held[k] }
-
-  claim shares.sum() == held[shares.size] - held[0]
-
-  if shares.size > 0 {
-    differences_add_up(held[..shares.size], shares[..shares.size - 1])
-  }
-}
-
-spec fn has_same_shape(a: Table, b: Table) -> Bool {
-  a.total == b.total and a.shares.size == b.shares.size
 }

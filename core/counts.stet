@@ -96,6 +96,10 @@ pub spec fn Column.can_deduct(self, rank: [u64]) -> Bool {
   @k >= 2 and rank.size == @width and value(rank) < ways(@k, @size - 1)
 }
 
+pub spec fn Column.has_room_for(self, rank: Int) -> Bool {
+  rank < ways(@k, @size - 1) and rank < words.capacity(@width)
+}
+
 pub spec fn is_deducted(k: Int, rank: Int, s: Int, rest: Int) -> Bool {
   ways(k, s) <= rank < ways(k, s + 1) and rest == rank - ways(k, s)
 }

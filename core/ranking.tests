@@ -18,7 +18,8 @@ fn Ranker.shares_at(self, total: u32, rank: Nat) -> List<u32> {
   var shares = List.filled(@outcomes(), u32(7)), batch = Batch.new(self, 1)
   var limbs = rank.low_limbs(@width())
   @unrank(total, edit limbs, edit shares)
-  batch.unrank(self, [rank], _ => total, (each, i) => each.limbs.get(i) else 0)
+  batch.load([rank], _ => total, (each, i) => each.limbs.get(i) else 0)
+  batch.unrank(self)
   expect batch.tables == [Table { total, shares }]
   shares
 }
