@@ -14,6 +14,7 @@ import ./core/quick { QuickRounder }
 import ./core/rank_list { Place, RankList }
 import ./core/ranking { Ranker }
 import ./core/numbering { arrangement_count, rank_of, shares_of }
+import ./core/vectors { lane_count }
 import ./core/words { value }
 import ./core/rounding { Distribution, Rounder }
 

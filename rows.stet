@@ -80,7 +80,10 @@ fn Rows.push_rounded(edit self, level: Size, shares: [u32]) {
   if @queue.size > 0 { @codec.pack_queue(edit @queue, edit @ranks) }
   with_scratch([u64(0); words_on_stack], @codec.ranker.width(), (edit rank) => {
     @codec.ranker.rank(shares, edit rank)
-    @ranks.push(level, rank)
+    with_scratch([[u64(0)]; words_on_stack], rank.size, (edit lane) => {
+      for i, word in rank { lane[i] = [word] }
+      @ranks.push_all<1>([u32(level)], lane)
+    })
   })
 }
 
@@ -94,9 +97,9 @@ simd fn Codec.pack_queue(self, edit waiting: Queue, edit ranks: RankList) {
 
   // Ranks of one word get a copy of the loop that has no other inside it.
   if @ranker.width() == 1 {
-    ranks.push_all(levels[..waiting.size], 1, (lane, i) => waiting.word(lane, i))
+    ranks.push_all<lane_count>(levels[..waiting.size], waiting.ranks[..1])
   } else {
-    ranks.push_all(levels[..waiting.size], @ranker.width(), (lane, i) => waiting.word(lane, i))
+    ranks.push_all<lane_count>(levels[..waiting.size], waiting.ranks)
   }
 
   waiting.clear()

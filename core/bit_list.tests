@@ -1,7 +1,7 @@
 fn BitList.push(edit self, value: u64, width: Width) { @push_wide([value], width) }
 
 fn BitList.push_wide(edit self, number: [u64], width: Size) {
-  @push_all(1, number.size, _ => width, (_, i) => number[i])
+  @push_all<1>(number.map(word => [word]), 0, [0], [width])
 }
 
 test "a field of every width reads back at every offset, and leaves its neighbors alone" {

@@ -20,7 +20,7 @@ pub type Queue {
   shares: List<[u32; lane_count]>,
 
   // The first word of each table's rank, then the second of each, and so on.
-  ranks: List<[u64; lane_count]>,
+  pub readonly ranks: List<[u64; lane_count]>,
 }
 
 pub fn Queue.new(outcomes: Size, rank_width: Size) -> Queue {
@@ -82,9 +82,6 @@ pub inline fn Queue.pack(
   rank_together(ranker, @size, @shares, edit @ranks)
   rounded.levels
 }
-
-// One word of a table's rank, after `pack`.
-pub inline fn Queue.word(self, lane: Lane, i: Size) -> u64 { @ranks[i][lane] }
 
 // This is `Ranker.rank` for every lane, a column at a time.
 fn rank_together(

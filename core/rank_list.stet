@@ -93,18 +93,8 @@ fn rank_width(count: Nat) -> Size {
   max(last.bit_length(), 1)
 }
 
-pub inline fn RankList.push(edit self, level: Size, rank: [u64]) {
-  @push_all([u32(level)], rank.size, (_, i) => rank[i])
-}
-
-// Adds a row for each level. `word_of` gives any of the first few words of each row's rank, and
-// those have to hold all of it.
-pub inline fn RankList.push_all(
-  edit self,
-  levels: [u32],
-  word_count: Size,
-  word_of: fn(Size, Size) -> u64,
-) {
+// Adds a row for each level, whose rank is in the lane of the same position.
+pub inline fn RankList.push_all<n>(edit self, levels: [u32], ranks: [[u64; n]]) {
   claim @size == old @size + levels.size
 
   var done: Size = 0
@@ -116,12 +106,7 @@ pub inline fn RankList.push_all(
     var packed = u64(0)
     for level in reverse run { packed = (packed <<% @level_width) | u64(level) }
     @blocks[@blocks.size - 1].levels |= packed <<% (in_block * @level_width)
-    @ranks.push_all(
-      run.size,
-      word_count,
-      row => @widths[run[row]],
-      (row, i) => word_of(done + row, i),
-    )
+    @ranks.push_all<n>(ranks, done, run, @widths)
     @size += run.size
     done += run.size
   }

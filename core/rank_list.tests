@@ -12,7 +12,7 @@ test "every row reads back, in order and alone, however many levels there are" {
     level = Size(rng.below(level_count))
     noise = u64(rng.below(Int.max_value())) *% 0x9e37_79b9_7f4a_7c15
     rank = [noise & mask(min(widths[level], 64)), ~noise & mask(max(widths[level] - 64, 0))]
-    list.push(level, rank)
+    list.push_all<1>([u32(level)], [[rank[0]], [rank[1]]])
     model.push((level, rank))
   }
 

@@ -1,0 +1,91 @@
+// What shifts and masks do to bits, and which bits some saved bytes stand for.
+
+part of bit_list
+
+// The words before the last one have their bits, `last` has the rest, and later words are zeros.
+spec fn is_appending(bits: [Bool], all: [u64], last: u64) -> Bool {
+  full = bits.size / 64
+  full < all.size
+    and (every i in 0..full { is_word_at(bits, 64 * i, all[i]) })
+    and is_word_at(bits, 64 * full, last)
+    and every i in full + 1..all.size { all[i] == 0 }
+}
+
+pub proof fn shifted_right(word: u64, shift: Int) {
+  require 0 <= shift < 64
+
+  claim every k in 0..64 { has_bit(word >> shift, k) == has_bit(word, k + shift) }
+}
+
+pub proof fn masked(word: u64, width: Width) {
+  claim every k in 0..64 {
+    has_bit(word & mask(width), k) == (k < width and has_bit(word, k))
+  }
+}
+
+proof fn merged(low: u64, high: u64, shift: Int) {
+  require 0 <= shift < 64
+
+  claim every k in 0..64 {
+    has_bit(low | (high <<% shift), k) == (has_bit(low, k) or has_bit(high, k - shift))
+  }
+
+  claim every k in 0..64 {
+    has_bit((high >> 1) >> (63 - shift), k) == has_bit(high, k + 64 - shift)
+  }
+}
+
+// Adds some bits to a list whose last word starts at `at`, and has `shift` bits so far.
+pub proof fn appended(bits: [Bool], at: Int, last: u64, more: [Bool], word: u64) {
+  spec shift = bits.size - at
+
+  require at >= 0,
+    0 <= shift < 64,
+    more.size <= 64,
+    is_word_at(bits, at, last),
+    is_word_at(more, 0, word)
+
+  claim is_word_at(bits + more, at, last | (word <<% shift))
+  claim is_word_at(bits + more, at + 64, (word >> 1) >> (63 - shift))
+
+  merged(last, word, shift)
+}
+
+pub spec fn word_in(bytes: [u8], i: Int) -> u64 {
+  opaque
+
+  if 0 <= i and 8 * i + 8 <= bytes.size { bytes[8 * i..8 * i + 8].load_le64(0) } else { 0 }
+}
+
+spec fn bits_in(bytes: [u8], size: Int) -> [Bool] {
+  claim result.size == max(size, 0)
+
+  range_list(0, size).map(at => has_bit(word_in(bytes, at / 64), at % 64))
+}
+
+spec fn is_padded(bytes: [u8], size: Int) -> Bool {
+  size >= 0 and word_in(bytes, size / 64) >> (size % 64) == 0
+}
+
+pub spec data ReadBits { bits: List<Bool>, rest: List<u8> }
+
+// The bit list that some bytes start with.
+pub spec fn read_bits(input: [u8]) -> ReadBits? {
+  opaque
+
+  size = Int(word_in(input, 0))
+  end = 8 + 8 * ((size + 63) / 64)
+  if end > input.size or not is_padded(input[8..end], size) { return none }
+  ReadBits { bits: bits_in(input[8..end], size), rest: input[end..] }
+}
+
+proof fn has_saved_word(bytes: [u8], size: Int, i: Int) {
+  require bytes.size == 8 * ((size + 63) / 64), is_padded(bytes, size), i >= 0
+
+  claim is_word_at(bits_in(bytes, size), 64 * i, word_in(bytes, i))
+
+  if i > size / 64 { prove word_in(bytes, i) == 0 }
+  if i == size / 64 {
+    prove every k in size % 64..64 { not has_bit(word_in(bytes, i), k) }
+  }
+}
