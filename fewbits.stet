@@ -11,7 +11,8 @@ import ./core/batch { Batch, batch_size }
 import ./core/promises { is_rounding, keeps_promises }
 import ./core/queue { Queue }
 import ./core/quick { QuickRounder }
-import ./core/rank_list { Place, RankList }
+import ./core/layout { Place }
+import ./core/rank_list { RankList }
 import ./core/ranking { Ranker }
 import ./core/numbering { arrangement_count, rank_of, shares_of }
 import ./core/vectors { lane_count }

@@ -33,11 +33,11 @@ pub fn Rows.new(take codec: Codec) -> Rows {
 fn Rows.holding(take codec: Codec, take ranks: RankList) -> Rows {
   can_queue = codec.fits_every_table()
   queue = Queue.new(if can_queue { codec.outcomes() } else { 0 }, codec.ranker.width())
-  is_narrow = codec.ranker.is_narrow() and ranks.has_few_levels()
+  is_narrow = codec.ranker.is_narrow() and ranks.rows.layout.has_few_levels()
   Rows { codec, ranks, queue, can_queue, is_narrow }
 }
 
-pub fn Rows.size(self) -> Size { @ranks.size + @queue.size }
+pub fn Rows.size(self) -> Size { @ranks.size() + @queue.size }
 
 // The bits that the packed tables take between them.
 pub fn Rows.bit_size(self) -> Int {
@@ -48,7 +48,7 @@ pub fn Rows.bit_size(self) -> Int {
 pub fn Rows.push(edit self, chances: [F64]) fails BadTable {
   claim if fails { identical(self, old self) } else { @size() == (old self).size() + 1 }
 
-  is_queueing = @can_queue and @ranks.size >= rows_before_queueing
+  is_queueing = @can_queue and @ranks.size() >= rows_before_queueing
   if is_queueing and chances.size == @codec.outcomes() and queue.are_usable(chances) {
     @queue.push(chances)
     if @queue.is_full() { @codec.pack_queue(edit @queue, edit @ranks) }
@@ -89,7 +89,7 @@ fn Rows.push_rounded(edit self, level: Size, shares: [u32]) {
 
 // Moves the queued tables to the end of a list of ranks.
 simd fn Codec.pack_queue(self, edit waiting: Queue, edit ranks: RankList) {
-  claim waiting.size == 0 and ranks.size == (old ranks).size + (old waiting).size
+  claim waiting.size == 0 and ranks.size() == (old ranks).size() + (old waiting).size
 
   levels = waiting.pack(@quick, @ranker, (chances, edit shares) => {
     @round_into(chances, edit shares) catch _ { panic("only tables that fit are queued") }
@@ -119,7 +119,7 @@ fn Rows.queued_ranks(self) -> RankList {
 fn Rows.get_queued(self, row: Size) -> Table {
   claim @codec.is_whole(result)
 
-  chances = @queue.weights_of(row - @ranks.size)
+  chances = @queue.weights_of(row - @ranks.size())
   rounded = @codec.round(chances) catch _ { panic("only tables that fit are queued") }
   Table { total: rounded.total, shares: rounded.shares }
 }
@@ -135,7 +135,7 @@ pub fn Rows.get(self, row: Int) -> Table? {
 }
 
 inline fn Rows.get_any(self, row: Size) -> Table {
-  if row >= @ranks.size { return @get_queued(row) }
+  if row >= @ranks.size() { return @get_queued(row) }
   if @is_narrow { @get_narrow(row) } else { @get_wide(row) }
 }
 
@@ -143,18 +143,19 @@ inline fn Rows.get_any(self, row: Size) -> Table {
 // matters.
 simd fn Rows.get_narrow(self, row: Size) -> Table {
   @ranks.prefetch_near(row)
-  place = @ranks.place_among_few(row)
+  place = @ranks.rows.place_among_few(row)
   var shares = @codec.blank_shares()
   total = @codec.totals[place.level]
-  @codec.ranker.unrank_narrow(total, @ranks.only_word(place), edit shares)
+  @codec.ranker.unrank_narrow(total, @ranks.only_word(place, proof_only(row)), edit shares)
   Table { total, shares }
 }
 
 fn Rows.get_wide(self, row: Size) -> Table {
   @ranks.prefetch_near(row)
-  place = @ranks.place_of(row)
+  place = @ranks.rows.place_of(row)
+  noted_row: ProofOnly<Int> = proof_only(row)
   with_scratch([u64(0); words_on_stack], @codec.ranker.width(), (edit rank) => {
-    for i, edit word in rank { word = @ranks.word(place, i) }
+    @ranks.read(place, edit rank, noted_row)
     @codec.table_at(place.level, edit rank)
   })
 }
@@ -162,13 +163,13 @@ fn Rows.get_wide(self, row: Size) -> Table {
 // Visits each row's number and table in order, and stops if `visit` fails. It's faster than calling
 // `get` for each.
 pub fn Rows.each<E>(self, visit: fn(Size, Table) fails E) fails E {
-  var batch = Batch.new(@codec.ranker, @ranks.size)
-  for first in 0..@ranks.size by batch_size {
+  var batch = Batch.new(@codec.ranker, @ranks.size())
+  for first in 0..@ranks.size() by batch_size {
     @unpack_run(first, edit batch)
     for i, unpacked in batch.tables { @hand_over(first + i, unpacked, visit) }
   }
 
-  for row in @ranks.size..@size() { @hand_over(row, @get_queued(row), visit) }
+  for row in @ranks.size()..@size() { @hand_over(row, @get_queued(row), visit) }
 }
 
 simd fn Rows.unpack_run(self, first: Size, edit batch: Batch) {
@@ -177,9 +178,9 @@ simd fn Rows.unpack_run(self, first: Size, edit batch: Batch) {
   claim every each in batch.tables { @codec.is_whole(each) }
 
   var places = [Place {}; batch_size]
-  size = min(@ranks.size - first, batch_size)
-  @ranks.find_run(first, edit places[..size])
-  @unpack_places(places[..size], edit batch)
+  size = min(@ranks.size() - first, batch_size)
+  @ranks.rows.find_run(first, edit places[..size])
+  @unpack_places(places[..size], edit batch, proof_only(range_list(first, first + size)))
 }
 
 // This is like `each`, for just the rows that are listed, in the order given. If one of them
@@ -189,7 +190,7 @@ pub fn Rows.each_of<E>(self, wanted: [Int], visit: fn(Size, Table) fails E) fail
 
   var batch = Batch.new(@codec.ranker, wanted.size)
   for group in wanted.chunks(batch_size) {
-    if @queue.size > 0 and group.any(row => row >= @ranks.size) {
+    if @queue.size > 0 and group.any(row => row >= @ranks.size()) {
       for row in group { @hand_over(row, @get_any(row), visit) }
       continue
     }
@@ -206,11 +207,11 @@ simd fn Rows.unpack_scattered(self, group: [Int], edit batch: Batch) {
 
   var places = [Place {}; batch_size]
   @ranks.find_each(group, edit places[..group.size])
-  @unpack_places(places[..group.size], edit batch)
+  @unpack_places(places[..group.size], edit batch, proof_only(group))
 }
 
-inline fn Rows.unpack_places(self, places: [Place], edit batch: Batch) {
-  batch.load(places, place => @codec.totals[place.level], (place, i) => @ranks.word(place, i))
+inline fn Rows.unpack_places(self, places: [Place], edit batch: Batch, rows: ProofOnly<List<Int>>) {
+  batch.load(@ranks, @codec.totals, places, rows)
   batch.unrank(@codec.ranker)
 }
 

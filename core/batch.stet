@@ -7,6 +7,8 @@
 part proofs/batch
 
 import ./lane_words { value_in }
+import ./layout { Place }
+import ./rank_list { RankList }
 import ./numbering { held_by, rank_of_first, shares_of }
 import ./words { capacity, value }
 import ./counts { Column, Guess }
@@ -56,47 +58,36 @@ pub fn Batch.new(ranker: Ranker, wanted: Size) -> Batch {
   }
 }
 
-// Takes a total and a rank for each item. There can't be more of them than last time.
-pub inline fn Batch.load<T>(
+// Takes the total and the rank of each of some rows. There can't be more of them than last time.
+pub inline fn Batch.load(
   edit self,
-  items: [T],
-  total_of: pure fn(T) -> u32,
-  word_of: pure fn(T, Size) -> u64,
+  list: RankList,
+  totals: [u32],
+  places: [Place],
+  rows: ProofOnly<List<Int>>,
 ) {
-  require items.size <= @tables.size, @ranks.size >= 1
+  require places.size <= @tables.size
+  proved require list.are_places(places, rows) and totals.size == list.widths().size
+  proved require every width in list.widths() { width <= 64 * @ranks.size }
 
-  claim @tables.size == items.size and @ranks.size == old @ranks.size
-  claim every i, item in items { @tables[i].total == total_of(item) }
-  claim every j in 0..@ranks.size {
-    every i, item in items { @ranks[j][i] == word_of(item, j) }
+  claim @tables.size == places.size and @ranks.size == old @ranks.size
+  claim every i in 0..rows.size {
+    @tables[i].total == totals[list.level(rows[i])] and @rank(i) == list.rank(rows[i])
   }
 
-  @tables.truncate(items.size)
-  proof mul_monotonic(items.size, (old @tables).size, @stride)
-  for i, item in items {
-    invariant @tables.size == items.size
+  claim never panics
+
+  @tables.truncate(places.size)
+  proof mul_monotonic(places.size, (old @tables).size, @stride)
+  for i, place in places {
+    invariant @tables.size == places.size
       and every each in @tables { each.shares.size + 1 == @stride }
-    invariant every j in 0..i {
-      @tables[j].total == total_of(items[j]) and @ranks[0][j] == word_of(items[j], 0)
-    }
+    invariant every j in 0..i { @tables[j].total == totals[places[j].level] }
 
-    @tables[i].total = total_of(item)
-    @ranks[0][i] = word_of(item, 0)
+    @tables[i].total = totals[place.level]
   }
 
-  for j in 1..@ranks.size {
-    invariant every done in 0..j {
-      every i, item in items { @ranks[done][i] == word_of(item, done) }
-    }
-
-    load_words(items, j, word_of, edit @ranks[j])
-  }
-}
-
-inline fn load_words<T>(items: [T], j: Size, word_of: pure fn(T, Size) -> u64, edit row: Words) {
-  claim every i, item in items { i < batch_size and row[i] == word_of(item, j) }
-
-  for i, item in items { row[i] = word_of(item, j) }
+  list.read_lanes<batch_size>(places, edit @ranks, rows)
 }
 
 // Gives each table the shares of its total that have its rank.

@@ -1,5 +1,6 @@
 // Numbers and words as lists of bits, lowest first, for claims to use.
 
+import big
 import ./words { capacity, value }
 
 pub spec fn number(bits: [Bool]) -> Int {
@@ -102,14 +103,47 @@ pub proof fn word_has_bits(word: u64, width: Int) {
   words_have_bits([word], width)
 }
 
-pub proof fn word_fits(bits: [Bool], word: u64) {
-  require bits.size <= 64, is_word_at(bits, 0, word)
+pub spec fn word_at(bits: [Bool], at: Int) -> u64 {
+  opaque
 
-  claim word.bit_width() <= bits.size
+  require at >= 0
 
-  word_has_number(bits, word)
-  pow2_is_shift(bits.size)
+  claim is_word_at(bits, at, result)
+
+  some_bits = bits[min(at, bits.size)..min(at + 64, bits.size)]
+  pow2_grows(some_bits.size, 64)
+  pow2_is_shift(64)
+  bits_undo_number(some_bits)
+  word_has_bits(u64(number(some_bits)), some_bits.size)
+  u64(number(some_bits))
 }
+
+pub spec fn words_of(bits: [Bool], size: Int) -> [u64] {
+  claim result.size == max(size, 0) and are_words(bits, result)
+
+  range_list(0, size).map(i => word_at(bits, 64 * max(i, 0)))
+}
+
+pub proof fn only_one_word(bits: [Bool], at: Int, a: u64, b: u64) {
+  require at >= 0, is_word_at(bits, at, a), is_word_at(bits, at, b)
+
+  claim a == b
+
+  some_bits = bits[min(at, bits.size)..min(at + 64, bits.size)]
+  word_has_number(some_bits, a)
+  word_has_number(some_bits, b)
+}
+
+pub proof fn leading_bits_bound(bits: [Bool], skipped: Int, bound: Int) {
+  require 0 <= skipped <= bits.size
+  decreases skipped
+
+  claim if number(bits[skipped..]) < bound { number(bits) < bound * pow2(skipped) }
+
+  if skipped > 0 { leading_bits_bound(bits[1..], skipped - 1, bound) }
+}
+
+pub proof fn power_is_pow2(n: Int) { claim big.power(2, n) == pow2(n) }
 
 pub proof fn capacity_in_bits(size: Int) {
   require size >= 0

@@ -38,6 +38,8 @@ pub inline fn BitList.push_all<n>(
     field(widths, levels, @bits[old @size..], i) == value_in<n>(numbers, first + i)
   }
 
+  claim never panics
+
   needed = @size / 64 + levels.size * numbers.size + 2
   if needed > @words.size { @words.grow_to(needed + spare_words, 0) }
 
@@ -108,6 +110,7 @@ inline fn append_number<n>(
     and is_appending(bits, words, last)
 
   claim end == old end + width and is_appending(bits + more, words, last)
+  claim never panics
 
   proof {
     unfold value_in<n>(numbers, lane)

@@ -1,307 +1,262 @@
-// A growing list of ranks, each of which takes only the bits that its level needs.
-//
-// The levels are kept apart from the ranks, at a fixed width. So to find a row, it's enough to know
-// where its block starts, and to add up the widths of the few levels before it, which are in one
-// word.
+// A growing list of ranks, each of which takes only the bits that its level needs. The levels are
+// kept apart from the ranks.
+
+part saved_ranks
 
 import big { Nat }
 import cursor
+import ./binary
 import ./bit_list { BitList, SavedBits, Writer, mask }
+import ./fields { field, span }
+import ./lane_words { value_in }
+import ./layout { Layout, Levels, Place, max_rank_width }
+import ./level_list { LevelList }
+import ./words { value }
 
-const max_block_shift = 5
-
-// Each section of this many rows has a whole number of blocks.
-const section_shift = 8
-const section_size = 1 << section_shift
-
-pub type RankList {
-  // The bits that a rank takes at each level, and the bits that a level takes.
-  widths: List<Size>,
-  level_width: Int where 0 <= it <= 56,
-  level_mask: u64,
-  few_widths: FewWidths,
-
-  pub readonly size: Size,
-  ranks: BitList,
-
-  // Where the ranks of each section start. This is small enough to stay in the cache.
-  section_starts: List<Size>,
-
-  // A block has 1 << block_shift rows.
-  blocks: List<Block>,
-  block_shift: Int where 0 <= it <= max_block_shift,
-}
-
-// Its rows' levels, and where its ranks start within its section. They're together so that they
-// share a cache miss.
-data Block { levels: u64, offset: u32 }
-
-// With up to four levels, their widths can be added up by counting bits. A width is `base`, plus
-// `low` if its level has the low bit, `high` if it has the high bit, and `both` if it has both.
-data FewWidths { base: Step, low: Step, high: Step, both: Step, low_bits: u64 }
-
-// A width, or a sum of a few of them with either sign.
-type Step = Int where -(1 << 40) <= it <= 1 << 40
-
-// Where a row's rank starts, and its level.
-pub data Place { start: Size = 0, level: Size = 0 }
+pub type RankList { pub readonly rows: LevelList, ranks: BitList }
+  claim @ranks.size == span(@rows.layout.widths, @rows.levels)
 
 // Each level has a count, which its ranks are below.
 pub fn RankList.new(counts: [Nat]) -> RankList {
-  require counts.size >= 1
+  proved require are_counts(counts)
 
-  RankList.of_widths(counts.map(rank_width))
+  claim result.size() == 0 and result.widths() == counts.map(count => width_for(count.value()))
+  claim never panics
+
+  RankList { rows: LevelList.new(layout_for(counts)), ranks: BitList.new() }
 }
 
-pub fn RankList.without_rows(self) -> RankList { RankList.of_widths(@widths) }
-
-fn RankList.of_widths(take widths: List<Size>) -> RankList {
-  level_width = u64(widths.size - 1).bit_width()
-  var block_shift = max_block_shift
-  while (level_width << block_shift) > 64 { block_shift -= 1 }
-  few_widths = FewWidths.new(widths, level_width)
-  RankList {
-    widths,
-    level_width,
-    level_mask: mask(level_width),
-    few_widths,
-    size: 0,
-    ranks: BitList.new(),
-    section_starts: [],
-    blocks: [],
-    block_shift,
+pub spec fn are_counts(counts: [Nat]) -> Bool {
+  1 <= counts.size <= 1 << 32 and every count in counts {
+    count.value() >= 1 and width_for(count.value()) <= max_rank_width
   }
 }
 
-fn FewWidths.new(widths: [Size], level_width: Int) -> FewWidths {
-  // No row has a level that's missing, so any width will do for it.
-  (base, first, second, third) =
-    (widths[0], widths.get(1) else 0, widths.get(2) else 0, widths.get(3) else 0)
-  FewWidths {
-    base,
-    low: first - base,
-    high: second - base,
-    both: third - second - first + base,
-    low_bits: if level_width == 2 { 0x5555_5555_5555_5555 } else { u64.max_value() },
-  }
+pub fn RankList.without_rows(self) -> RankList {
+  claim result.size() == 0 and result.widths() == @widths()
+
+  RankList { rows: LevelList.new(@rows.layout), ranks: BitList.new() }
+}
+
+fn layout_for(counts: [Nat]) -> Layout {
+  proved require are_counts(counts)
+
+  claim result.widths == counts.map(count => width_for(count.value()))
+  claim never panics
+
+  Layout.new(counts.map(count => rank_width(count)))
 }
 
 // A rank takes a bit even if it can only be 0, so that a few saved bytes can't stand for any number
 // of rows.
 fn rank_width(count: Nat) -> Size {
+  require not count.is_zero()
+
+  claim result == width_for(count.value())
+  claim never panics
+
   last = count.checked_sub(Nat.from_u64(1)) else panic("a level has no ranks")
   max(last.bit_length(), 1)
 }
 
+pub spec fn width_for(count: Int) -> Int { max(big.bit_size(count - 1), 1) }
+
+pub inline fn RankList.size(self) -> Size { @rows.size }
+
+pub spec fn RankList.widths(self) -> [Size] { @rows.layout.widths }
+
+pub spec fn RankList.level(self, row: Int) -> Int { @rows.levels.get(row) else 0 }
+
+pub spec fn RankList.rank(self, row: Int) -> Int {
+  field(@widths(), @rows.levels, @ranks.bits, row)
+}
+
+// It has the other's widths, and its rows start with the other's.
+pub spec fn RankList.extends(self, other: RankList) -> Bool {
+  @widths() == other.widths() and @size() >= other.size() and every row in 0..other.size() {
+    @level(row) == other.level(row) and @rank(row) == other.rank(row)
+  }
+}
+
 // Adds a row for each level, whose rank is in the lane of the same position.
 pub inline fn RankList.push_all<n>(edit self, levels: [u32], ranks: [[u64; n]]) {
-  claim @size == old @size + levels.size
+  proved require bit_list.fit_widths<n>(ranks, 0, levels, @widths())
+
+  claim @extends(old self) and @ends_with<n>((old self).size(), levels, ranks, 0)
+  claim never panics
 
   var done: Size = 0
   while done < levels.size {
-    in_block = @position_in_block(@size)
-    if in_block == 0 { @start_block(@ranks.size, 0) }
-    run = levels[done..min(done + (1 << @block_shift) - in_block, levels.size)]
+    invariant done <= levels.size and @extends(old self)
+    invariant @ends_with<n>((old self).size(), levels[..done], ranks, 0)
 
-    var packed = u64(0)
-    for level in reverse run { packed = (packed <<% @level_width) | u64(level) }
-    @blocks[@blocks.size - 1].levels |= packed <<% (in_block * @level_width)
-    @ranks.push_all<n>(ranks, done, run, @widths)
-    @size += run.size
-    done += run.size
-  }
-}
-
-fn RankList.start_block(edit self, start: Size, levels: u64) {
-  if @size % section_size == 0 { @section_starts.push(start) }
-  @blocks.push(Block { levels, offset: u32(start - @section_starts[@size / section_size]) })
-}
-
-inline fn RankList.position_in_block(self, row: Size) -> Size { row & ((1 << @block_shift) - 1) }
-
-pub fn RankList.bit_size(self) -> Int { @size * @level_width + @ranks.size }
-
-// Returns one word of a row's rank, or 0 if the rank has fewer words.
-pub inline fn RankList.word(self, place: Place, i: Size) -> u64 {
-  @ranks.word_of(place.start, @widths[place.level], i)
-}
-
-// This is `word` for a rank that has only one, in fewer instructions.
-pub inline fn RankList.only_word(self, place: Place) -> u64 {
-  @ranks.peek(place.start) & (u64.max_value() >> (64 - @widths[place.level]))
-}
-
-pub inline fn RankList.place_of(self, row: Size) -> Place {
-  require row < @size
-
-  if @has_few_levels() { return @place_among_few(row) }
-
-  block = @blocks[row >> @block_shift]
-  var start = @section_starts[row / section_size] + block.offset, levels = block.levels
-  for _ in 0..@position_in_block(row) {
-    start += @widths[Int(levels & @level_mask)]
-    levels >>= @level_width
-  }
-
-  Place { start, level: Size(levels & @level_mask) }
-}
-
-pub inline fn RankList.has_few_levels(self) -> Bool { @level_width <= 2 }
-
-// This is `place_of` with no loop, whose end would be too hard to predict.
-pub inline fn RankList.place_among_few(self, row: Size) -> Place {
-  require @has_few_levels()
-
-  block = @blocks[row >> max_block_shift]
-  in_block = row % (1 << max_block_shift)
-  shift = in_block * @level_width
-  before = block.levels & ~(u64.max_value() <<% shift)
-  (lows, highs) = (before & @few_widths.low_bits, before & ~@few_widths.low_bits)
-  widths_before = in_block * @few_widths.base
-    + lows.count_ones() * @few_widths.low
-    + highs.count_ones() * @few_widths.high
-    + (lows & (highs >> 1)).count_ones() * @few_widths.both
-  Place {
-    start: @section_starts[row / section_size] + block.offset + widths_before,
-    level: Size((block.levels >> shift) & @level_mask),
-  }
-}
-
-// Finds the rows from one that starts a block.
-pub inline fn RankList.find_run(self, first: Size, edit places: [Place]) {
-  require @position_in_block(first) == 0, first + places.size <= @size
-
-  var done: Size = 0
-  while done < places.size {
-    block = @blocks[(first + done) >> @block_shift]
-    var start = @section_starts[(first + done) / section_size] + block.offset, levels = block.levels
-    end = min(done + (1 << @block_shift), places.size)
-    for edit place in places[done..end] {
-      place = Place { start, level: Size(levels & @level_mask) }
-      start += @widths[place.level]
-      levels >>= @level_width
-    }
-
+    end = min(done + @rows.room(), levels.size)
+    @push_run<n>(levels[done..end], ranks, done)
     done = end
   }
+}
+
+// The rows from `start` on have these levels, and the ranks that are in the lanes from `first` on.
+pub spec fn RankList.ends_with<n>(
+  self,
+  start: Int,
+  levels: [u32],
+  ranks: [[u64; n]],
+  first: Int,
+) -> Bool {
+  @size() == start + levels.size and every row in start..@size() {
+    @level(row) == levels[row - start] and @rank(row) == value_in<n>(ranks, first + row - start)
+  }
+}
+
+inline fn RankList.push_run<n>(edit self, run: [u32], ranks: [[u64; n]], first: Size) {
+  proved require 1 <= run.size <= @rows.room()
+  proved require bit_list.fit_widths<n>(ranks, first, run, @widths())
+
+  claim @extends(old self) and @ends_with<n>((old self).size(), run, ranks, first)
+  claim never panics
+
+  @rows.push_run(@rows.layout.pack(run), run.size, @ranks.size, proof_only(run))
+  @ranks.push_all<n>(ranks, first, run, @rows.layout.widths)
+
+  spec added = @ranks.bits[old @ranks.size..]
+  prove @ranks.bits == old @ranks.bits + added
+  proof fields.fields_join(@rows.layout.widths, old @rows.levels, old @ranks.bits, run, added)
+}
+
+pub fn RankList.bit_size(self) -> Int { @size() * @rows.layout.level_width + @ranks.size }
+
+// Copies out a row's rank, which has to fit.
+pub inline fn RankList.read(self, place: Place, edit rank: [u64], row: ProofOnly<Int>) {
+  proved require @rows.is_place(place, row) and @widths()[place.level] <= 64 * rank.size
+
+  claim value(rank) == @rank(row)
+  claim never panics
+
+  proof @has_bits(place, row)
+  width = @rows.layout.widths[place.level]
+  for i, edit word in rank {
+    invariant binary.are_words(@bits_at(place), rank[..i])
+
+    word = @ranks.word_of(place.start, width, i)
+  }
+
+  proof binary.words_have_number(@bits_at(place), rank)
+}
+
+// This is `read` for a row in each lane.
+pub inline fn RankList.read_lanes<n>(
+  self,
+  places: [Place],
+  edit ranks: [[u64; n]],
+  rows: ProofOnly<List<Int>>,
+) {
+  require places.size <= n
+  proved require @are_places(places, rows) and every width in @widths() { width <= 64 * ranks.size }
+
+  claim every i in 0..places.size { value_in<n>(ranks, i) == @rank(rows[i]) }
+  claim never panics
+
+  // The first words get their own copy of the loop, which has less to work out.
+  @read_words<n>(places, 0, edit ranks[0], rows)
+  for j in 1..ranks.size {
+    invariant every done in 0..j { @are_words<n>(places, done, ranks[done]) }
+
+    @read_words<n>(places, j, edit ranks[j], rows)
+  }
+
+  prove every i in 0..places.size { value_in<n>(ranks, i) == @rank(rows[i]) } by {
+    @has_bits(places[i], rows[i])
+    binary.words_have_number(@bits_at(places[i]), lane_words.words_in<n>(ranks, i))
+  }
+}
+
+inline fn RankList.read_words<n>(
+  self,
+  places: [Place],
+  j: Size,
+  edit lanes: [u64; n],
+  rows: ProofOnly<List<Int>>,
+) {
+  require places.size <= n
+  proved require @are_places(places, rows)
+
+  claim @are_words<n>(places, j, lanes)
+  claim never panics
+
+  for i, place in places {
+    invariant @are_words<n>(places[..i], j, lanes)
+
+    proof @has_bits(place, rows[i])
+    lanes[i] = @ranks.word_of(place.start, @rows.layout.widths[place.level], j)
+  }
+}
+
+// This is `read` for a rank of one word, in fewer instructions.
+pub inline fn RankList.only_word(self, place: Place, row: ProofOnly<Int>) -> u64 {
+  proved require @rows.is_place(place, row) and @widths()[place.level] <= 64
+
+  claim result == @rank(row)
+  claim never panics
+
+  proof @has_bits(place, row)
+  (word, width) = (@ranks.peek(place.start), @rows.layout.widths[place.level])
+  prove u64.max_value() >> (64 - width) == mask(width)
+  proof {
+    bit_list.masked(word, width)
+    binary.word_has_number(@bits_at(place), word & mask(width))
+  }
+
+  word & (u64.max_value() >> (64 - width))
 }
 
 // Finds scattered rows. Each misses the cache twice, and this lets those waits overlap.
 pub inline fn RankList.find_each(self, rows: [Int], edit places: [Place]) {
   require places.size == rows.size
+  proved require every row in rows { 0 <= row < @size() }
 
-  for row in rows { @blocks.prefetch(row >> @block_shift) }
+  claim @are_places(places, rows)
+  claim never panics
+
+  for row in rows { @rows.prefetch(row) }
   for i, row in rows {
-    places[i] = @place_of(row)
-    @prefetch(places[i])
+    invariant every j in 0..i { @rows.is_place(places[j], rows[j]) }
+
+    place = @rows.place_of(row)
+    places[i] = place
+    @ranks.prefetch(place.start)
+    @ranks.prefetch(place.start + @rows.layout.widths[place.level])
   }
 }
 
-pub inline fn RankList.prefetch(self, place: Place) {
-  @ranks.prefetch(place.start)
-  @ranks.prefetch(place.start + @widths[place.level])
-}
-
-// Starts to fetch a row's rank without waiting for its block, by supposing that its section's rows
-// are all as wide as each other. That's seldom off by more than a few words.
+// Starts to fetch a row's rank before it's been found.
 pub inline fn RankList.prefetch_near(self, row: Size) {
-  section = row / section_size
-  if section + 1 >= @section_starts.size { return }
+  claim never panics
 
-  start = @section_starts[section]
-  likely =
-    start + (((@section_starts[section + 1] - start) * (row % section_size)) >> section_shift)
+  likely = @rows.likely_start(row) else return
   @ranks.prefetch(likely - 64)
   @ranks.prefetch(likely + 160)
 }
 
-// Writes these rows and then some more, as one list.
-pub fn RankList.write_with(self, more: RankList, edit output: List<u8>) {
-  // Growing by steps would copy the output. This leaves room for the sizes, padding and a checksum.
-  output.reserve_exact((@bit_size() + more.bit_size()) / 8 + 64)
-  output.put_le64(u64(@size + more.size))
-
-  var levels = Writer.new()
-  output.put_le64(u64((@size + more.size) * @level_width))
-  @write_levels(edit levels, edit output)
-  more.write_levels(edit levels, edit output)
-  levels.finish(edit output)
-
-  @ranks.write_with(more.ranks, edit output)
+pub spec fn RankList.are_places(self, places: [Place], rows: [Int]) -> Bool {
+  places.size == rows.size and every i, place in places { @rows.is_place(place, rows[i]) }
 }
 
-fn RankList.write_levels(self, edit writer: Writer, edit output: List<u8>) {
-  for i, block in @blocks {
-    rows = min(@size - (i << @block_shift), 1 << @block_shift)
-    writer.push(block.levels, rows * @level_width, edit output)
-  }
+spec fn RankList.bits_at(self, place: Place) -> [Bool] {
+  end = place.start + (@widths().get(place.level) else 0)
+  if end <= @ranks.bits.size { @ranks.bits[place.start..end] } else { [] }
 }
 
-// Reads what `write_with` wrote for the same counts, or returns none if the input isn't that. Every
-// row is checked here, so that reading one later can't fail.
-pub simd fn RankList.parse(counts: [Nat], edit input: cursor.Cursor) -> RankList? {
-  var list = RankList.new(counts)
-  size = try Size.of(input.le64() catch _ { return none })
-  levels = try SavedBits.parse(edit input)
-  list.ranks = (try SavedBits.parse(edit input)).list()
-  if levels.size != size * list.level_width { return none }
-
-  // Each row takes a bit at least, so this makes no more room than the input can fill.
-  if size > list.ranks.size { return none }
-  list.blocks.reserve_exact(size.ceil_div(1 << list.block_shift))
-  list.section_starts.reserve_exact(size.ceil_div(section_size))
-
-  limits = counts.map(Limit.new)
-  var start: Size = 0
-  while list.size < size {
-    rows = min(size - list.size, 1 << list.block_shift)
-    packed = levels.get(list.size * list.level_width, rows * list.level_width)
-    list.start_block(start, packed)
-    start = try list.check_rows(start, rows, packed, limits)
-    list.size += rows
-  }
-
-  if start == list.ranks.size { list } else { none }
+spec fn RankList.are_words<n>(self, places: [Place], j: Int, lanes: [u64; n]) -> Bool {
+  places.size <= n
+    and every i, place in places { binary.is_word_at(@bits_at(place), 64 * j, lanes[i]) }
 }
 
-// What a level's ranks have to be below. Its leading bits, up to 64 of them, nearly always settle
-// that: they're the bits of `mask` after `skipped` others, and any below `surely_below` will do.
-data Limit { count: Nat, width: Size, skipped: Size, mask: u64, surely_below: u64 }
+proof fn RankList.has_bits(self, place: Place, row: Int) {
+  require @rows.is_place(place, row)
 
-fn Limit.new(count: Nat) -> Limit {
-  width = rank_width(count)
-  skipped = max(width - 64, 0)
-  surely_below = count.shr(skipped).to_u64() else u64.max_value()
-  Limit { count, width, skipped, mask: mask(width - skipped), surely_below }
-}
+  claim place.level < @widths().size and place.start + @widths()[place.level] <= @ranks.size
+  claim binary.number(@bits_at(place)) == @rank(row)
 
-// Returns where some rows end, or none if one of them doesn't stand for a table.
-inline fn RankList.check_rows(
-  self,
-  first_start: Size,
-  rows: Size,
-  packed: u64,
-  limits: [Limit],
-) -> Size? {
-  var start = first_start, levels = packed
-  for _ in 0..rows {
-    limit = try limits.get(Int(levels & @level_mask))
-    if limit.width > @ranks.size - start { return none }
-
-    leading = @ranks.peek(start + limit.skipped) & limit.mask
-    if leading >= limit.surely_below and not @is_below(start, limit) { return none }
-    start += limit.width
-    levels >>= @level_width
-  }
-
-  start
-}
-
-fn RankList.is_below(self, start: Size, limit: Limit) -> Bool {
-  for i, limb in reverse limit.count.limbs {
-    word = @ranks.word_of(start, limit.width, i)
-    if word != limb { return word < limb }
-  }
-
-  false
+  fields.span_steps(@widths(), @rows.levels, row)
 }

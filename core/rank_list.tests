@@ -17,13 +17,16 @@ test "every row reads back, in order and alone, however many levels there are" {
   }
 
   var in_order = List.filled(model.size, Place {}), scattered = List.filled(model.size, Place {})
-  list.find_run(0, edit in_order)
+  list.rows.find_run(0, edit in_order)
   list.find_each(List.filled_by(model.size, i => model.size - 1 - i), edit scattered)
   expect scattered.reversed() == in_order
   for row, (level, rank) in model {
-    place = list.place_of(row)
+    place = list.rows.place_of(row)
     expect place == in_order[row] and place.level == level
-    expect [list.word(place, 0), list.word(place, 1)] == rank and list.word(place, 2) == 0
-    if widths[level] <= 64 { expect list.only_word(place) == rank[0] }
+
+    var found = [u64(7); 3]
+    list.read(place, edit found, proof_only(row))
+    expect found == [rank[0], rank[1], 0]
+    if widths[level] <= 64 { expect list.only_word(place, proof_only(row)) == rank[0] }
   }
 }

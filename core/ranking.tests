@@ -1,6 +1,7 @@
 import random
 import ./batch { Batch }
 import ./plain
+import ./rank_list { RankList }
 import ./samples
 
 fn ranker_for(outcomes: Size, largest_total: u32) -> Ranker {
@@ -18,7 +19,9 @@ fn Ranker.shares_at(self, total: u32, rank: Nat) -> List<u32> {
   var shares = List.filled(@outcomes(), u32(7)), batch = Batch.new(self, 1)
   var limbs = rank.low_limbs(@width())
   @unrank(total, edit limbs, edit shares)
-  batch.load([rank], _ => total, (each, i) => each.limbs.get(i) else 0)
+  var list = RankList.new([@arrangements(total)])
+  list.push_all<1>([0], rank.low_limbs(@width()).map(limb => [limb]))
+  batch.load(list, [total], [list.rows.place_of(0)], proof_only([0]))
   batch.unrank(self)
   expect batch.tables == [Table { total, shares }]
   shares

@@ -11,10 +11,13 @@ spec fn is_appending(bits: [Bool], all: [u64], last: u64) -> Bool {
     and every i in full + 1..all.size { all[i] == 0 }
 }
 
-pub proof fn shifted_right(word: u64, shift: Int) {
-  require 0 <= shift < 64
+pub proof fn word_split(low: [Bool], high: [Bool], word: u64) {
+  require low.size < 64, low.size + high.size <= 64, is_word_at(low + high, 0, word)
 
-  claim every k in 0..64 { has_bit(word >> shift, k) == has_bit(word, k + shift) }
+  claim is_word_at(low, 0, word & mask(low.size)) and is_word_at(high, 0, word >> low.size)
+
+  masked(word, low.size)
+  prove every k in 0..64 { has_bit(word >> low.size, k) == has_bit(word, k + low.size) }
 }
 
 pub proof fn masked(word: u64, width: Width) {

@@ -1,0 +1,218 @@
+// What the sections and blocks of some levels are.
+
+part of level_list
+
+spec fn section_start(row: Int) -> Int { section_size * (row / section_size) }
+
+spec fn are_sections(starts: [Size], widths: [Size], levels: [u32]) -> Bool {
+  starts.size == (levels.size + section_size - 1) / section_size
+    and every i, start in starts { start == span(widths, levels[..section_size * i]) }
+}
+
+spec fn first_row(shape: Layout, block: Int) -> Int {
+  opaque
+
+  claim if block >= 0 { result >= 0 }
+  claim if block == 0 { result == 0 }
+
+  block * shape.block_size()
+}
+
+spec fn block_count(shape: Layout, rows: Int) -> Int {
+  opaque
+
+  claim if rows == 0 { result == 0 }
+
+  (rows + shape.block_size() - 1) / shape.block_size()
+}
+
+spec fn is_block(block: Block, shape: Layout, levels: [u32], first: Int) -> Bool {
+  0 <= first < levels.size
+    and shape.is_packed(block.levels, levels[first..min(first + shape.block_size(), levels.size)])
+    and span(shape.widths, levels[..section_start(first)]) + block.offset
+      == span(shape.widths, levels[..first])
+}
+
+spec fn are_blocks(blocks: [Block], shape: Layout, levels: [u32]) -> Bool {
+  opaque
+
+  claim if result { blocks.size == block_count(shape, levels.size) }
+
+  blocks.size == block_count(shape, levels.size)
+    and every i, block in blocks { is_block(block, shape, levels, first_row(shape, i)) }
+}
+
+proof fn block_of_row(shape: Layout, row: Int) {
+  require 0 <= row <= 1 << 57
+
+  spec within = row & (shape.block_size() - 1)
+  spec block = row >> shape.block_shift
+
+  claim 0 <= within < shape.block_size()
+      and block >= 0
+      and first_row(shape, block) == row - within
+      and section_start(row - within) == section_start(row)
+      and (within == 0 or row % (1 << max_block_shift) != 0)
+      and block_count(shape, row) == block + Int(within > 0)
+      and row <= block_count(shape, row) << max_block_shift by {
+    cases shape.block_shift
+  }
+}
+
+proof fn run_ends_in_block(shape: Layout, row: Size, count: Size) {
+  spec room = shape.block_size() - (row & (shape.block_size() - 1))
+
+  require 1 <= count <= room
+
+  claim block_count(shape, row + count) == (row >> shape.block_shift) + 1 by {
+    cases shape.block_shift
+  }
+
+  claim count <= section_size - row % section_size by { cases shape.block_shift }
+  claim count < room or (row + count) & (shape.block_size() - 1) == 0 by { cases shape.block_shift }
+}
+
+proof fn block_has_rows(shape: Layout, block: Int, rows: Int) {
+  require block >= 0, rows >= 0
+
+  claim (block < block_count(shape, rows)) == (first_row(shape, block) < rows) by {
+    cases shape.block_shift
+  }
+
+  claim first_row(shape, block + 1) == first_row(shape, block) + shape.block_size()
+}
+
+proof fn sections_grow(starts: [Size], widths: [Size], levels: [u32], run: [u32], start: Size) {
+  require are_sections(starts, widths, levels), start == span(widths, levels)
+
+  spec grown = if levels.size % section_size == 0 { starts + [start] } else { starts }
+
+  claim if 1 <= run.size <= section_size - levels.size % section_size {
+    are_sections(grown, widths, levels + run)
+  }
+
+  prove every i in 0..grown.size {
+    (levels + run)[..section_size * i] == levels[..section_size * i]
+  }
+}
+
+proof fn offset_fits(shape: Layout, levels: [u32]) {
+  require shape.has_levels(levels)
+
+  spec first = section_start(levels.size)
+
+  claim 0 <= span(shape.widths, levels) - span(shape.widths, levels[..first]) <= u32.max_value()
+
+  shape.span_is_limited(levels[first..])
+}
+
+proof fn full_block_stays(block: Block, shape: Layout, levels: [u32], first: Int, run: [u32]) {
+  require is_block(block, shape, levels, first), first + shape.block_size() <= levels.size
+
+  claim is_block(block, shape, levels + run, first)
+
+  prove (levels + run)[first..first + shape.block_size()]
+    == levels[first..first + shape.block_size()]
+  prove (levels + run)[..first] == levels[..first]
+  prove (levels + run)[..section_start(first)] == levels[..section_start(first)]
+}
+
+proof fn full_blocks_stay(blocks: [Block], shape: Layout, levels: [u32], run: [u32]) {
+  require levels.size <= 1 << 56, are_blocks(blocks, shape, levels)
+
+  spec full = levels.size >> shape.block_shift
+
+  claim full <= blocks.size and every i in 0..full {
+    is_block(blocks[i], shape, levels + run, first_row(shape, i))
+  }
+
+  block_of_row(shape, levels.size)
+  unfold are_blocks(blocks, shape, levels)
+  prove every i in 0..full {
+    is_block(blocks[i], shape, levels + run, first_row(shape, i))
+  } by {
+    mul_monotonic(i + 1, full, shape.block_size())
+    prove first_row(shape, i) + shape.block_size() <= first_row(shape, full)
+    full_block_stays(blocks[i], shape, levels, first_row(shape, i), run)
+  }
+}
+
+proof fn one_more_block(blocks: [Block], shape: Layout, levels: [u32], run: [u32], block: Block) {
+  require levels.size <= 1 << 56, are_blocks(blocks, shape, levels)
+  require levels.size & (shape.block_size() - 1) == 0,
+    run.size >= 1,
+    shape.is_packed(block.levels, run)
+  require span(shape.widths, levels[..section_start(levels.size)]) + block.offset
+    == span(shape.widths, levels)
+
+  claim are_blocks(blocks + [block], shape, levels + run)
+
+  all = levels + run
+  block_of_row(shape, levels.size)
+  run_ends_in_block(shape, levels.size, run.size)
+  full_blocks_stay(blocks, shape, levels, run)
+  prove all[levels.size..all.size] == run and all[..levels.size] == levels
+  prove all[..section_start(levels.size)] == levels[..section_start(levels.size)]
+  prove is_block(block, shape, all, levels.size)
+  unfold are_blocks(blocks + [block], shape, all)
+}
+
+proof fn last_block_grows(
+  blocks: [Block],
+  shape: Layout,
+  levels: [u32],
+  run: [u32],
+  packed: u64,
+  within: Size,
+) {
+  require levels.size <= 1 << 56, are_blocks(blocks, shape, levels), blocks.size > 0
+  require within == levels.size & (shape.block_size() - 1),
+    within > 0,
+    within * shape.level_width < 64
+  require 1 <= run.size <= shape.block_size() - within, shape.is_packed(packed, run)
+
+  spec last = blocks[blocks.size - 1]
+  spec grown = Block { ..last, levels: last.levels | (packed <<% (within * shape.level_width)) }
+
+  claim are_blocks(blocks.with_item_at(blocks.size - 1, grown), shape, levels + run)
+
+  (all, first) = (levels + run, levels.size - within)
+  block_of_row(shape, levels.size)
+  run_ends_in_block(shape, levels.size, run.size)
+  full_blocks_stay(blocks, shape, levels, run)
+  prove is_block(last, shape, levels, first) by { unfold are_blocks(blocks, shape, levels) }
+  shape.packed_join(last.levels, levels[first..], packed, run)
+  prove all[first..all.size] == levels[first..] + run and all[..first] == levels[..first]
+  prove all[..section_start(first)] == levels[..section_start(first)]
+  prove is_block(grown, shape, all, first)
+  unfold are_blocks(blocks.with_item_at(blocks.size - 1, grown), shape, all)
+}
+
+// The levels of the block that a row is in.
+spec fn LevelList.block_levels(self, row: Size) -> [u32] {
+  first = row - @position_in_block(row)
+  if 0 <= first <= @size { @levels[first..min(first + @layout.block_size(), @size)] } else { [] }
+}
+
+proof fn LevelList.has_block(self, row: Size) {
+  require row < @size
+
+  spec number = row >> @layout.block_shift
+  spec within = @position_in_block(row)
+  spec run = @block_levels(row)
+
+  claim 0 <= number < @blocks.size and row / section_size < @section_starts.size
+  claim @layout.is_packed(@blocks[number].levels, run) and @layout.has_levels(run)
+  claim within < run.size and run[within] == @levels[row]
+  claim @start_of(@blocks[number], row) + span(@layout.widths, run[..within])
+    == span(@layout.widths, @levels[..row])
+  claim span(@layout.widths, @levels[..row]) <= span(@layout.widths, @levels)
+
+  block_of_row(@layout, row)
+  block_has_rows(@layout, number, @size)
+  prove is_block(@blocks[number], @layout, @levels, row - within) by {
+    unfold are_blocks(@blocks, @layout, @levels)
+  }
+
+  prove @levels[..row] == @levels[..row - within] + run[..within]
+}
