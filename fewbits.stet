@@ -2,11 +2,13 @@
 
 pub module
 
-part rows, saving, meaning, laws, proofs/indexes
+part rows, saving, meaning, laws, proofs/indexes, proofs/rows
 
 import big { Nat }
 import crc
 import cursor
+import masks
+import ./core/lane_words { value_in }
 import ./core/batch { Batch, batch_size }
 import ./core/promises { is_rounding, keeps_promises }
 import ./core/queue { Queue }
@@ -337,6 +339,9 @@ fn Codec.allows(self, loss: F64) -> Bool { loss <= @max_loss }
 // Whether the largest total meets the limit for every table. Rounding each chance up to a whole
 // number of `spread` shares takes no more than the total, and loses at most log2(total / spread).
 fn Codec.fits_every_table(self) -> Bool {
+  claim if result { @has_a_share_for_all() }
+  claim never panics
+
   total = Int(@totals[@totals.size - 1])
   spread = total - @outcomes() + 1
 

@@ -93,3 +93,39 @@ spec fn Codec.table_of(self, index: Int) -> SpecTable? {
   level = try range_list(0, @totals.size).find_where(each => index < @first_index(each + 1))
   @ranked_table(level, index - @first_index(level))
 }
+
+spec fn Codec.table_in(self, ranks: RankList, row: Int) -> SpecTable {
+  @ranked_table(ranks.level(row), ranks.rank(row))
+}
+
+// A row is either packed as a table, or else queued as the chances that it was pushed with.
+spec fn Rows.packed(self, row: Int) -> SpecTable? {
+  if 0 <= row < @ranks.size() { @codec.table_in(@ranks, row) } else { none }
+}
+
+spec fn Rows.is_queued(self, row: Int) -> Bool { 0 <= row - @ranks.size() < @queue.size }
+
+spec fn Rows.queued(self, row: Int) -> [F64] {
+  if @is_queued(row) { @queue.weights_in(row - @ranks.size()) } else { [] }
+}
+
+// The row holds the chances, in either form.
+spec fn Rows.is_row_for(self, row: Int, chances: [F64]) -> Bool {
+  if @packed(row) is some(stored) { return is_faithful(stored, chances) }
+  @is_queued(row) and identical(@queued(row), chances)
+}
+
+// What reading a row may return.
+spec fn Rows.can_give(self, row: Int, unpacked: Table) -> Bool {
+  if not @codec.is_whole(unpacked) { return false }
+  if @packed(row) is some(stored) { return spec_table(unpacked) == stored }
+  @is_queued(row) and is_faithful(spec_table(unpacked), @queued(row))
+}
+
+// The other's packed rows are just the same here, and its queued ones still hold their chances.
+spec fn Rows.keeps_rows_of(self, other: Rows) -> Bool {
+  (every row in 0..other.ranks.size() { @packed(row) == other.packed(row) })
+    and every row in other.ranks.size()..other.ranks.size() + other.queue.size {
+      @is_row_for(row, other.queued(row))
+    }
+}

@@ -42,6 +42,11 @@ pub spec fn Batch.is_for(self, ranker: Ranker) -> Bool {
   @stride == ranker.outcomes() + 1 and @ranks.size == ranker.width()
 }
 
+// It can take some tables, or as many as any batch can.
+pub spec fn Batch.has_room(self, ranker: Ranker, wanted: Int) -> Bool {
+  @is_for(ranker) and @tables.size >= min(wanted, batch_size)
+}
+
 // The rank that was loaded for a table.
 pub spec fn Batch.rank(self, i: Int) -> Int { value_in<batch_size>(@ranks, i) }
 

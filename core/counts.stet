@@ -82,9 +82,13 @@ pub fn Column.count(self, s: Int) -> [u64] {
 
 // Adds the count for s to a rank of the column's width.
 pub inline fn Column.add_count(self, s: u32, edit rank: [u64]) {
-  claim if s < @size and rank.size == @width { value(rank) == value(old rank) + ways(@k, s) }
+  proved require s < @size and rank.size == @width
+  proved require value(rank) + ways(@k, s) < words.capacity(@width)
 
-  proof if s < @size { @has_count(s) }
+  claim value(rank) == value(old rank) + ways(@k, s)
+  claim never panics
+
+  proof @has_count(s)
   if rank.size == 1 {
     rank[0] += @counts[s]
   } else {

@@ -52,6 +52,25 @@ pub spec fn in_lane<T: Plain>(vectors: [[T; lane_count]], k: Lane) -> [T] {
   vectors.map(vector => vector[k])
 }
 
+pub inline fn set_lane<T: Plain>(edit vectors: [[T; lane_count]], lane: Lane, values: [T]) {
+  require values.size == vectors.size
+
+  claim identical(in_lane(vectors, lane), values)
+  claim every k in 0..lane_count {
+    k == lane or identical(in_lane(vectors, k), in_lane(old vectors, k))
+  }
+
+  for i, edit vector in vectors {
+    invariant every j in 0..vectors.size {
+      every k in 0..lane_count {
+        identical(vectors[j][k], if k == lane and j < i { values[j] } else { (old vectors)[j][k] })
+      }
+    }
+
+    vector[lane] = values[i]
+  }
+}
+
 pub inline fn wrapping_sums(a: [u32; lane_count], b: [u32; lane_count]) -> [u32; lane_count] {
   claim every k in 0..lane_count { result[k] == a[k] +% b[k] }
 

@@ -59,3 +59,11 @@ pub proof fn Ranker.fits_column(self, shares: [u32], k: Size) {
   numbering.ways_grow(k, held_by(shares, k + 1) + 1, column.size - 1)
   column.has_count(column.size - 1)
 }
+
+pub proof fn Ranker.count_fits(self, total: u32) {
+  require total <= @largest_total()
+
+  claim arrangement_count(@outcomes(), total) < capacity(@width())
+
+  @columns[@outcomes() - 1].has_count(total + 1)
+}
