@@ -6,8 +6,8 @@ part rows, saving, meaning, laws, proofs/indexes, proofs/rows
 
 import big { Nat }
 import crc
-import cursor
 import masks
+import ./core/fields
 import ./core/lane_words { value_in }
 import ./core/batch { Batch, batch_size }
 import ./core/promises { is_rounding, keeps_promises }
@@ -87,7 +87,7 @@ pub type Codec {
 }
   claim @quick.offered == @totals and @quick.outcomes == @ranker.outcomes()
   claim are_rising(@totals) and @totals.size >= 1
-  claim every total in @totals { total <= @ranker.largest_total() }
+  claim every total in @totals { 1 <= total <= @ranker.largest_total() }
   claim @index_width >= @ranker.width()
   claim are_bounds(@bounds, @index_width, @ranker.outcomes(), @totals, @totals.size + 1)
 
@@ -136,7 +136,7 @@ fn checked_totals(totals: [Int]) -> List<u32> fails BadSetup {
     every total: u32 { result.has(total) == totals.has(Int(total)) }
   }
 
-  claim if succeeds { are_rising(result) }
+  claim if succeeds { are_rising(result) and not result.has(0) }
 
   var offered = List<u32>()
   for i, total in totals {

@@ -22,3 +22,19 @@ pub proof fn pack_shares_undoes_unpack(codec: Codec, index: Nat) {
     packed.equals_by_value(index)
   }
 }
+
+// Saved rows always load, under any loss limit, and are the rows that were saved.
+pub proof fn loading_undoes_saving(rows: Rows, bytes: [u8], codec: Codec) {
+  require rows.to_bytes() returns _, rows.to_bytes() == bytes
+  require codec.outcomes() == rows.codec.outcomes(), codec.totals == rows.codec.totals
+
+  spec loaded = Rows.from_bytes(codec, bytes)
+
+  claim loaded.size() == rows.size() and loaded.keeps_rows_of(rows)
+
+  codec.reads_like(rows.codec, bytes)
+  prove codec.content_of(bytes) is some(content)
+    and rows.is_saved_as(content)
+    and codec.can_load(content)
+  loaded.has_saved_rows(rows)
+}

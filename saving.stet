@@ -30,30 +30,90 @@ BadBytes is Shown {
 }
 
 pub fn Rows.to_bytes(self) -> List<u8> {
+  claim @codec.content_of(result) is some(content) and @is_saved_as(content)
+
   var output = @codec.header()
-  @ranks.write_with(@queued_ranks(), edit output)
+  queued = @queued_ranks()
+  proof @saves_with(queued)
+  @ranks.write_with(queued, edit output)
+  spec checked = output
   output.put_le32(crc.crc32(0, output))
+  prove output[..output.size - 4] == checked
   output
 }
 
 // The codec needs the outcomes and totals that the rows were saved with. Its loss limit may differ,
 // and only applies to rows that are added later.
 pub fn Rows.from_bytes(take codec: Codec, bytes: [u8]) -> Rows fails BadBytes {
+  claim succeeds == (codec.content_of(bytes) is some(content) and codec.can_load(content))
+  claim if succeeds {
+    identical(result.codec, codec)
+      and codec.content_of(bytes) == result.ranks.content()
+      and result.queue.size == 0
+  }
+
+  claim never panics
+  claim terminates
+
   if not bytes.starts_with(signature) { fail :not_rows }
   checked = bytes[..bytes.size - 4]
   if crc.crc32(0, checked) != bytes.load_le32(checked.size) { fail :damaged }
 
   body = checked.strip_prefix(codec.header()) else fail :other_codec
-  var input = cursor.new(body)
-  ranks = RankList.parse(codec.arrangements(), edit input) else fail :damaged
-  if not input.is_at_end() { fail :damaged }
+  counts = codec.arrangements()
+  proof if codec.content_of(bytes) is some(content) { codec.valid_can_load(content, counts) }
+  ranks = RankList.parse(counts, body) else fail :damaged
   Rows.holding(codec, ranks)
 }
 
+// The levels and the ranks' bits that some bytes hold, if they have the format above.
+spec fn Codec.content_of(self, bytes: [u8]) -> rank_list.Content? {
+  if not bytes.starts_with(signature) { return none }
+  checked = bytes[..bytes.size - 4]
+  if crc.crc32(0, checked) != bytes.load_le32(checked.size) { return none }
+
+  body = try checked.strip_prefix(@header())
+  rank_list.read_content(body, u64(@totals.size - 1).bit_width())
+}
+
+// Every row stands for a table, and no bits are left over.
+spec fn Codec.can_load(self, content: rank_list.Content) -> Bool {
+  fields.span(@widths(), content.levels) == content.bits.size
+    and every row, level in content.levels {
+      level < @totals.size
+        and fields.field(@widths(), content.levels, content.bits, row) < @count_at(level)
+    }
+}
+
+spec fn Codec.saved_table(self, content: rank_list.Content, row: Int) -> SpecTable {
+  @ranked_table(
+    content.levels.get(row) else 0,
+    fields.field(@widths(), content.levels, content.bits, row),
+  )
+}
+
+// The packed rows are saved as they are, and the queued ones are rounded faithfully.
+spec fn Rows.is_saved_as(self, content: rank_list.Content) -> Bool {
+  @codec.can_load(content)
+    and content.levels.size == @ranks.size() + @queue.size
+    and every row in 0..content.levels.size {
+      saved = @codec.saved_table(content, row)
+      if @is_queued(row) { is_faithful(saved, @queued(row)) } else { @packed(row) == saved }
+    }
+}
+
 fn Codec.header(self) -> List<u8> {
+  claim result == header_for(@outcomes(), @totals) and result.starts_with(signature)
+  claim never panics
+
+  proof @has_width(@totals.size - 1)
+  header_for(@outcomes(), @totals)
+}
+
+fn header_for(outcomes: Size, totals: [u32]) -> List<u8> {
   var header = copy signature.bytes
-  header.put_le64(u64(@outcomes()))
-  header.put_le32(u32(@totals.size))
-  header.put_le32s(@totals, total => total)
+  header.put_le64(u64(outcomes))
+  header.put_le32(u32(totals.size))
+  header.put_le32s(totals, total => total)
   header
 }

@@ -134,6 +134,16 @@ pub proof fn only_one_word(bits: [Bool], at: Int, a: u64, b: u64) {
   word_has_number(some_bits, b)
 }
 
+pub proof fn only_these_words(bits: [Bool], all: [u64]) {
+  require are_words(bits, all)
+
+  claim all == words_of(bits, all.size)
+
+  prove every i in 0..all.size { all[i] == words_of(bits, all.size)[i] } by {
+    only_one_word(bits, 64 * i, all[i], words_of(bits, all.size)[i])
+  }
+}
+
 pub proof fn leading_bits_bound(bits: [Bool], skipped: Int, bound: Int) {
   require 0 <= skipped <= bits.size
   decreases skipped

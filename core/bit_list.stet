@@ -218,36 +218,99 @@ pub fn mask(width: Width) -> u64 {
 
 // Writes these bits and then some more as one list: its number of bits, and then its words.
 pub fn BitList.write_with(self, more: BitList, edit output: List<u8>) {
-  output.put_le64(u64(@size + more.size))
-  output.put_le64s(@words[..@size / 64], word => word)
+  claim output == old output + saved_bits(@bits + more.bits)
 
-  var writer = Writer { word: @words[@size / 64], size: @size % 64 }
-  for i in 0..more.size.ceil_div(64) {
-    writer.push(more.words[i], min(more.size - 64 * i, 64), edit output)
+  write_word(u64(@size + more.size), edit output)
+  spec start = output
+  write_words(@words[..@size / 64], edit output)
+  proof binary.only_these_words(@bits, @words[..@size / 64])
+
+  var writer = Writer {
+    word: @words[@size / 64],
+    size: @size % 64,
+    start: proof_only(start),
+    bits: @bits,
   }
 
+  writer.push_list(more, edit output)
   writer.finish(edit output)
 }
 
+pub inline fn write_word(word: u64, edit output: List<u8>) {
+  claim output == old output + saved_words([word])
+
+  output.put_le64(word)
+  proof saved_words_are(output[old output.size..], [word])
+}
+
+fn write_words(all: [u64], edit output: List<u8>) {
+  claim output == old output + saved_words(all)
+
+  output.put_le64s(all, word => word)
+  proof saved_words_are(output[old output.size..], all)
+}
+
 // Writes bits as words, without keeping them all. It holds those that don't fill a word yet.
-pub type Writer { word: u64, size: Int where 0 <= it < 64 }
+pub type Writer {
+  word: u64,
+  size: Int where 0 <= it < 64,
 
-pub fn Writer.new() -> Writer { Writer { word: 0, size: 0 } }
+  // What the output was at first, and all the bits since.
+  pub readonly start: ProofOnly<List<u8>>,
+  pub readonly bits: Bits,
+}
+  claim @size == @bits.size % 64 and is_word_at(@bits, 64 * (@bits.size / 64), @word)
 
-pub fn Writer.push(edit self, value: u64, width: Width, edit output: List<u8>) {
-  require value.bit_width() <= width
+pub spec fn Writer.has_written(self, output: [u8]) -> Bool { output == @start + full_words(@bits) }
 
-  @word |= value <<% @size
+pub fn Writer.new(output: [u8]) -> Writer {
+  claim result.start == output and result.bits == [] and result.has_written(output)
+
+  Writer { word: 0, size: 0, start: proof_only(output), bits: proof_only([]) }
+}
+
+pub fn Writer.push(edit self, word: u64, width: Width, edit output: List<u8>, more: Bits) {
+  proved require more.size == width and is_word_at(more, 0, word) and @has_written(output)
+
+  claim @bits == old @bits + more and @has_written(output)
+
+  spec full = @bits.size / 64
+  proof {
+    appended(@bits, 64 * full, @word, more, word)
+    binary.only_these_words(@bits + more, binary.words_of(@bits, full))
+    one_more_word(@bits + more, full, @word | (word <<% @size))
+  }
+
+  @word |= word <<% @size
   if @size + width >= 64 {
-    output.put_le64(@word)
-    @word = (value >> 1) >> (63 - @size)
+    write_word(@word, edit output)
+    @word = (word >> 1) >> (63 - @size)
   }
 
   @size = (@size + width) % 64
+  @bits = proof_only(@bits + more)
+}
+
+fn Writer.push_list(edit self, list: BitList, edit output: List<u8>) {
+  proved require @has_written(output)
+
+  claim @bits == old @bits + list.bits and @has_written(output)
+
+  for i in 0..list.size.ceil_div(64) {
+    invariant @bits == old @bits + list.bits[..min(64 * i, list.size)] and @has_written(output)
+
+    width = min(list.size - 64 * i, 64)
+    @push(list.words[i], width, edit output, proof_only(list.bits[64 * i..64 * i + width]))
+  }
 }
 
 pub fn Writer.finish(self, edit output: List<u8>) {
-  if @size > 0 { output.put_le64(@word) }
+  proved require @has_written(output)
+
+  claim output == @start + saved_words(binary.words_of(@bits, (@bits.size + 63) / 64))
+
+  proof one_more_word(@bits, @bits.size / 64, @word)
+  if @size > 0 { write_word(@word, edit output) }
 }
 
 // A list's bits, where they were written.

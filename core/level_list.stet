@@ -182,8 +182,33 @@ pub inline fn LevelList.likely_start(self, row: Size) -> Int? {
 }
 
 pub fn LevelList.write(self, edit writer: Writer, edit output: List<u8>) {
+  proved require writer.has_written(output)
+
+  claim writer.bits == old writer.bits + layout.level_bits(@levels, @layout.level_width)
+  claim writer.has_written(output)
+
+  width = @layout.level_width
   for i, block in @blocks {
+    spec first = min(first_row(@layout, i), @size)
+
+    invariant writer.bits == old writer.bits + layout.level_bits(@levels[..first], width)
+    invariant writer.has_written(output)
+
+    proof block_has_rows(@layout, i, @size)
     rows = min(@size - (i << @layout.block_shift), @layout.block_size())
-    writer.push(block.levels, rows * @layout.level_width, edit output)
+    spec run = @levels[first..first + rows]
+    proof {
+      prove is_block(block, @layout, @levels, first) by {
+        unfold are_blocks(@blocks, @layout, @levels)
+      }
+
+      prove @levels[..first + rows] == @levels[..first] + run
+      layout.level_bits_join(@levels[..first], run, width)
+      @layout.fits_in_word(rows)
+    }
+
+    writer.push(block.levels, rows * width, edit output, proof_only(layout.level_bits(run, width)))
   }
+
+  proof block_has_rows(@layout, @blocks.size, @size)
 }

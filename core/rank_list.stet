@@ -6,7 +6,7 @@ part saved_ranks
 import big { Nat }
 import cursor
 import ./binary
-import ./bit_list { BitList, SavedBits, Writer, mask }
+import ./bit_list { BitList, SavedBits, Writer, mask, saved_bits, saved_size, write_word }
 import ./fields { field, span }
 import ./lane_words { value_in }
 import ./layout { Layout, Levels, Place, max_rank_width }

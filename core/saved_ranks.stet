@@ -2,38 +2,109 @@
 
 part of rank_list
 
+// All that's saved of some rows: their levels, and their ranks' bits.
+pub spec data Content { levels: List<u32>, bits: List<Bool> }
+
+pub spec fn RankList.content(self) -> Content {
+  Content { levels: @rows.levels, bits: @ranks.bits }
+}
+
+pub spec fn Content.then(self, more: Content) -> Content {
+  Content { levels: @levels + more.levels, bits: @bits + more.bits }
+}
+
+// The rows that some bytes hold, if that's all that they hold.
+pub spec fn read_content(input: [u8], level_width: Size) -> Content? {
+  opaque
+
+  size = Int(bit_list.word_in(input, 0))
+  if input.size < 8 or size > 1 << 56 { return none }
+
+  levels = try bit_list.read_bits(input[8..])
+  ranks = try bit_list.read_bits(levels.rest)
+  if levels.bits.size != size * level_width or ranks.rest.size > 0 { return none }
+  Content { levels: layout.levels_in(levels.bits, level_width, size), bits: ranks.bits }
+}
+
+spec fn Content.bytes(self, level_width: Size) -> [u8] {
+  saved_size(@levels.size) + saved_bits(layout.level_bits(@levels, level_width)) + saved_bits(@bits)
+}
+
+proof fn Content.reads_back(self, level_width: Size) {
+  require @levels.size <= 1 << 56, @bits.size <= u64.max_value()
+  require level_width <= 32, layout.fit_in(@levels, level_width)
+
+  claim read_content(@bytes(level_width), level_width) == self
+
+  level_bits = layout.level_bits(@levels, level_width)
+  lists = saved_bits(level_bits) + saved_bits(@bits)
+  prove @bytes(level_width) == saved_size(@levels.size) + lists
+    and @bytes(level_width)[8..] == lists
+  bit_list.word_reads_back([u64(@levels.size)], 0, lists)
+  bit_list.bits_read_back(level_bits, saved_bits(@bits))
+  bit_list.bits_read_back(@bits, [])
+  layout.levels_undo_bits(@levels, level_width)
+  unfold read_content(@bytes(level_width), level_width)
+}
+
 // Writes these rows and then some more, as one list.
 pub fn RankList.write_with(self, more: RankList, edit output: List<u8>) {
+  proved require more.widths() == @widths()
+
+  spec both = @content().then(more.content())
+
+  claim output.size >= old output.size and output[..old output.size] == old output
+  claim read_content(output[old output.size..], @rows.layout.level_width) == both
+  claim never panics
+
+  width = @rows.layout.level_width
+  proof {
+    @rows.layout.span_is_limited(both.levels)
+    @rows.layout.levels_fit()
+    layout.level_bits_join(@rows.levels, more.rows.levels, width)
+    both.reads_back(width)
+  }
+
   // Growing by steps would copy the output. This leaves room for the sizes, padding and a checksum.
   output.reserve_exact((@bit_size() + more.bit_size()) / 8 + 64)
-  output.put_le64(u64(@size() + more.size()))
+  size = @size() + more.size()
+  write_word(u64(size), edit output)
 
-  var levels = Writer.new()
-  output.put_le64(u64((@size() + more.size()) * @rows.layout.level_width))
+  write_word(u64(size * width), edit output)
+  var levels = Writer.new(output)
   @rows.write(edit levels, edit output)
   more.rows.write(edit levels, edit output)
   levels.finish(edit output)
 
   @ranks.write_with(more.ranks, edit output)
+  prove output[old output.size..] == both.bytes(width)
 }
 
 // Reads what `write_with` wrote for the same counts, or returns none if the input isn't that. Every
 // row is checked here, so that reading one later can't fail.
-pub fn RankList.parse(counts: [Nat], edit input: cursor.Cursor) -> RankList? {
+pub fn RankList.parse(counts: [Nat], bytes: [u8]) -> RankList? {
   proved require are_counts(counts)
 
-  claim if result is some(list) {
-    list.widths() == counts.map(count => width_for(count.value()))
-      and are_below(counts, list.widths(), list.rows.levels, list.ranks.bits, list.size())
-  }
+  spec widths = layout_for(counts).widths
+  spec saved = read_content(bytes, layout_for(counts).level_width)
 
+  claim (result is not none) == (saved is some(content) and content.is_valid(counts, widths))
+  claim if result is some(list) { list.widths() == widths and saved == list.content() }
   claim never panics
 
+  var input = cursor.new(bytes)
   size = try Size.of(input.le64() catch _ { return none })
+  prove size == bit_list.word_in(bytes, 0) and input.rest == bytes[8..]
   levels = try SavedBits.parse(edit input)
   ranks = (try SavedBits.parse(edit input)).list()
+  if not input.is_at_end() { return none }
+
   rows = try checked_levels(counts, size, levels, ranks)
   RankList { rows, ranks }
+}
+
+pub spec fn Content.is_valid(self, counts: [Nat], widths: [Size]) -> Bool {
+  span(widths, @levels) == @bits.size and are_below(counts, widths, @levels, @bits, @levels.size)
 }
 
 // The first few rows have levels that exist, and ranks that are below those levels' counts.

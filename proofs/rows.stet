@@ -7,6 +7,11 @@ spec fn Codec.count_at(self, level: Int) -> Int {
 }
 
 spec fn Codec.widths(self) -> [Int] {
+  claim every level, width in result { 1 <= width <= layout.max_rank_width } by {
+    @ranker.count_fits(@totals[level])
+    rank_list.width_is_enough(@count_at(level), @ranker.width())
+  }
+
   @totals.map(total => rank_list.width_for(arrangement_count(@outcomes(), total)))
 }
 
@@ -53,7 +58,7 @@ proof fn Codec.has_width(self, level: Int) {
   require 0 <= level < @totals.size
   decreases level
 
-  claim level <= @totals[level]
+  claim level < @totals[level]
   claim @count_at(level) <= pow2(@widths()[level]) and @widths()[level] <= 64 * @ranker.width()
 
   if level > 0 { @has_width(level - 1) }
@@ -84,4 +89,53 @@ proof fn Codec.rounding_has_rank(self, chances: [F64], level: Int, shares: [u32]
 
   @has_width(level)
   numbering.no_repeats(shares, @totals[level])
+}
+
+proof fn Codec.valid_can_load(self, content: rank_list.Content, counts: [Nat]) {
+  require counts.size == @totals.size,
+    every level, count in counts { count.value() == @count_at(level) }
+
+  claim content.is_valid(counts, @widths()) == @can_load(content)
+}
+
+proof fn Rows.saves_with(self, queued: RankList) {
+  require @codec.can_read(queued), @codec.are_rows_for(queued, 0, @queue)
+
+  spec content = @ranks.content().then(queued.content())
+
+  claim @is_saved_as(content)
+
+  (first, second) = (@ranks.content(), queued.content())
+  fields.fields_join(@codec.widths(), first.levels, first.bits, second.levels, second.bits)
+  prove every row, level in content.levels {
+    rank = fields.field(@codec.widths(), content.levels, content.bits, row)
+    level < @codec.totals.size
+      and if row < @ranks.size() {
+        level == @ranks.level(row) and rank == @ranks.rank(row)
+      } else {
+        level == queued.level(row - @ranks.size()) and rank == queued.rank(row - @ranks.size())
+      }
+  }
+
+  prove @codec.can_load(content)
+}
+
+proof fn Codec.reads_like(self, other: Codec, bytes: [u8]) {
+  require @outcomes() == other.outcomes(), @totals == other.totals
+
+  claim @widths() == other.widths() and @content_of(bytes) == other.content_of(bytes)
+
+  prove @header() == other.header()
+}
+
+proof fn Rows.has_saved_rows(self, saved: Rows) {
+  require @codec.outcomes() == saved.codec.outcomes(), @codec.totals == saved.codec.totals
+  require saved.is_saved_as(@ranks.content())
+
+  claim @keeps_rows_of(saved)
+
+  prove @codec.widths() == saved.codec.widths()
+  prove every row in 0..@ranks.size() {
+    @packed(row) == saved.codec.saved_table(@ranks.content(), row)
+  }
 }

@@ -92,3 +92,79 @@ proof fn has_saved_word(bytes: [u8], size: Int, i: Int) {
     prove every k in size % 64..64 { not has_bit(word_in(bytes, i), k) }
   }
 }
+
+pub spec fn saved_words(all: [u64]) -> [u8] {
+  opaque
+
+  claim result.size == 8 * all.size
+
+  range_list(0, 8 * all.size).map(at => u8.wrap(all[at / 8] >> (8 * (at % 8))))
+}
+
+pub spec fn saved_size(size: Int) -> [u8] { saved_words([u64(min(max(size, 0), u64.max_value()))]) }
+
+pub spec fn saved_bits(bits: [Bool]) -> [u8] {
+  saved_size(bits.size) + saved_words(binary.words_of(bits, (bits.size + 63) / 64))
+}
+
+pub spec fn full_words(bits: [Bool]) -> [u8] { saved_words(binary.words_of(bits, bits.size / 64)) }
+
+proof fn saved_words_are(bytes: [u8], all: [u64]) {
+  require bytes.size == 8 * all.size, every i, word in all { has_le64(bytes, 8 * i, word) }
+
+  claim bytes == saved_words(all)
+
+  prove every at in 0..bytes.size { bytes[at] == u8.wrap(all[at / 8] >> (8 * (at % 8))) } by {
+    prove has_le64(bytes, 8 * (at / 8), all[at / 8])
+    cases at % 8
+  }
+}
+
+proof fn one_more_word(bits: [Bool], i: Int, word: u64) {
+  require i >= 0, is_word_at(bits, 64 * i, word)
+
+  claim saved_words(binary.words_of(bits, i + 1))
+    == saved_words(binary.words_of(bits, i)) + saved_words([word])
+
+  first = binary.words_of(bits, i)
+  binary.only_these_words(bits, first + [word])
+  prove saved_words(first + [word]) == saved_words(first) + saved_words([word])
+}
+
+pub proof fn word_reads_back(all: [u64], i: Int, rest: [u8]) {
+  require 0 <= i < all.size
+
+  claim word_in(saved_words(all) + rest, i) == all[i]
+
+  bytes = (saved_words(all) + rest)[8 * i..8 * i + 8]
+  prove every k in 0..8 { bytes[k] == u8.wrap(all[i] >> (8 * k)) }
+  prove has_le64(bytes, 0, all[i])
+  prove bytes.load_le64(0) == all[i]
+}
+
+pub proof fn bits_read_back(bits: [Bool], rest: [u8]) {
+  require bits.size <= u64.max_value()
+
+  claim read_bits(saved_bits(bits) + rest) == ReadBits { bits, rest }
+
+  all = binary.words_of(bits, (bits.size + 63) / 64)
+  (body, input) = (saved_words(all), saved_bits(bits) + rest)
+  prove input == saved_size(bits.size) + (body + rest)
+  word_reads_back([u64(bits.size)], 0, body + rest)
+  prove input[8..8 + body.size] == body and input[8 + body.size..] == rest
+  prove every i in 0..all.size { word_in(body, i) == all[i] } by { word_reads_back(all, i, []) }
+  prove every at in 0..bits.size { has_bit(word_in(body, at / 64), at % 64) == bits[at] } by {
+    prove is_word_at(bits, 64 * (at / 64), all[at / 64])
+  }
+
+  prove bits_in(body, bits.size) == bits
+  prove is_padded(body, bits.size) by {
+    if bits.size % 64 > 0 {
+      last = all[bits.size / 64]
+      word_split(bits[64 * (bits.size / 64)..], [], last)
+      binary.word_has_number([], last >> (bits.size % 64))
+    }
+  }
+
+  unfold read_bits(input)
+}

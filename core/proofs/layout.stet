@@ -54,6 +54,21 @@ pub proof fn bits_undo_levels(bits: [Bool], width: Size, count: Int) {
   }
 }
 
+pub proof fn levels_undo_bits(levels: [u32], width: Size) {
+  require fit_in(levels, width)
+
+  claim levels_in(level_bits(levels, width), width, levels.size) == levels
+
+  bits = level_bits(levels, width)
+  unfold levels_in(bits, width, levels.size)
+  if levels.size > 0 {
+    prove bits[..width] == bits_of(levels[0], width)
+      and bits[width..] == level_bits(levels[1..], width)
+    binary.number_undoes_bits(levels[0], width)
+    levels_undo_bits(levels[1..], width)
+  }
+}
+
 pub proof fn run_of_levels(bits: [Bool], width: Size, count: Int, first: Int, rows: Int) {
   require width <= 32, 0 <= first <= first + rows <= count, bits.size == count * width
 

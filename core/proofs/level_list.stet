@@ -79,6 +79,7 @@ proof fn block_has_rows(shape: Layout, block: Int, rows: Int) {
     cases shape.block_shift
   }
 
+  claim first_row(shape, block) == block << shape.block_shift
   claim first_row(shape, block + 1) == first_row(shape, block) + shape.block_size()
 }
 
