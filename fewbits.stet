@@ -87,7 +87,9 @@ pub type Codec {
 }
   claim @quick.offered == @totals and @quick.outcomes == @ranker.outcomes()
   claim are_rising(@totals) and @totals.size >= 1
-  claim every total in @totals { 1 <= total <= @ranker.largest_total() }
+  claim every total in @totals {
+    1 <= total <= @ranker.largest_total() and @rounder.covers(total)
+  }
   claim @index_width >= @ranker.width()
   claim are_bounds(@bounds, @index_width, @ranker.outcomes(), @totals, @totals.size + 1)
 
@@ -181,6 +183,9 @@ pub fn Codec.round(self, chances: [F64]) -> Rounded fails BadTable {
 
   claim if succeeds { result.loss <= @max_loss }
   claim succeeds == @meets_limit(chances)
+  claim never panics
+  claim terminates
+  claim if @can_round(chances) { succeeds or fails :too_lossy(_) }
 
   rounded = @round_lossy(chances)
   if @allows(rounded.loss) { rounded } else { fail :too_lossy(rounded.loss) }
@@ -194,6 +199,8 @@ pub fn Codec.round_lossy(self, chances: [F64]) -> Rounded fails BadTable {
   }
 
   claim if succeeds { (result.loss <= @max_loss) == @meets_limit(chances) }
+  claim never panics
+  claim terminates
 
   var shares = @blank_shares()
   fit = @fit(chances, edit shares)
@@ -208,6 +215,9 @@ pub fn Codec.pack(self, chances: [F64]) -> Nat fails BadTable {
     @table_of(result.value()) is some(stored) and is_faithful(stored, chances)
   }
 
+  claim never panics
+  claim terminates
+
   with_scratch([u32(0); shares_on_stack], @outcomes(), (edit shares) => {
     level = @round_into(chances, edit shares)
     @index_of(level, shares)
@@ -221,6 +231,9 @@ pub fn Codec.pack_shares(self, shares: [u32]) -> Nat fails BadTable {
     @table_of(result.value()) is some(stored) and stored.shares == shares
   }
 
+  claim never panics
+  claim terminates
+
   @index_of(@level_of(shares), shares)
 }
 
@@ -228,6 +241,7 @@ fn Codec.index_of(self, level: Size, shares: [u32]) -> Nat {
   proved require @is_at_level(level, shares)
 
   claim @table_of(result.value()) == SpecTable { total: @totals[level], shares }
+  claim never panics
 
   proof {
     numbering.no_repeats(shares, @totals[level])
@@ -235,12 +249,28 @@ fn Codec.index_of(self, level: Size, shares: [u32]) -> Nat {
   }
 
   with_scratch([u64(0); words_on_stack], @index_width, (edit index) => {
-    @ranker.rank(shares, edit index[..@ranker.width()])
-    proof words.same_words_same_value(index, index[..@ranker.width()])
-    words.add(edit index, @bound(level))
-    proof words.agrees_with_nat(index)
+    @write_index(level, shares, edit index)
     Nat.from_limbs(index)
   })
+}
+
+inline fn Codec.write_index(self, level: Size, shares: [u32], edit index: [u64]) {
+  proved require @is_at_level(level, shares)
+  proved require index.size == @index_width and every word in index { word == 0 }
+
+  claim big.limbs_value(index) == @first_index(level) + rank_of(shares)
+  claim never panics
+
+  proof {
+    numbering.no_repeats(shares, @totals[level])
+    indexes_rise(@outcomes(), @totals, level + 1, @totals.size)
+    prove @first_index(level) + rank_of(shares) < value(@bound(@totals.size))
+  }
+
+  @ranker.rank(shares, edit index[..@ranker.width()])
+  proof words.same_words_same_value(index, index[..@ranker.width()])
+  words.add(edit index, @bound(level))
+  proof words.agrees_with_nat(index)
 }
 
 // The index has to come from a codec with the same outcomes and totals, or it means another table.
@@ -251,6 +281,7 @@ pub fn Codec.unpack(self, index: Nat) -> Table fails BadIndex {
   }
 
   claim never panics
+  claim terminates
 
   proof words.nat_needs_its_limbs(index, @bound(@totals.size))
   if index.limbs.size > @index_width { fail BadIndex {} }
@@ -364,6 +395,8 @@ fn Codec.round_into(self, chances: [F64], edit shares: [u32]) -> Size fails BadT
 
   claim if @meets_limit(chances) { succeeds }
   claim if succeeds { is_rounding(chances, @totals, result, shares) }
+  claim never panics
+  claim if @can_round(chances) { succeeds or fails :too_lossy(_) }
 
   if chances.size == @outcomes() and @quick.round(chances, edit shares) is some(level) {
     return level
@@ -378,9 +411,12 @@ data Fit { level: Size, loss: F64 }
 // Writes the shares for the smallest total that meets the limit, or else for the one that loses
 // least.
 fn Codec.fit(self, chances: [F64], edit shares: [u32]) -> Fit fails BadTable {
+  require shares.size == @outcomes()
+
   claim succeeds == @can_round(chances)
   claim if succeeds { @is_fit(result, chances, shares) }
   claim if succeeds { @allows(result.loss) == @meets_limit(chances) }
+  claim never panics
 
   if chances.size != @outcomes() { fail :wrong_size(chances.size) }
   for i, chance in chances {
@@ -404,12 +440,16 @@ fn Codec.fit(self, chances: [F64], edit shares: [u32]) -> Fit fails BadTable {
 }
 
 fn Codec.closest_fit(self, source: Distribution, edit shares: [u32]) -> Fit fails BadTable {
+  require shares.size == source.weights.size, source.possible_outcomes >= 1
+
   claim succeeds == any total in @totals { total >= source.possible_outcomes }
   claim if succeeds { @is_fit(result, source.weights, shares) }
 
   claim if succeeds {
     @allows(result.loss) == @is_met_by_first(source, @totals.size)
   }
+
+  claim never panics
 
   var closest: Fit? = none
   for level, total in @totals {
@@ -433,9 +473,11 @@ fn Codec.closest_fit(self, source: Distribution, edit shares: [u32]) -> Fit fail
 
 fn Codec.fit_at(self, level: Size, source: Distribution, edit shares: [u32]) -> Fit {
   require shares.size == source.weights.size
+  require level < @totals.size and 1 <= source.possible_outcomes <= @totals[level]
 
   claim @is_fit(result, source.weights, shares)
   claim @loss_at(level, source) is some(loss) and identical(loss, result.loss)
+  claim never panics
 
   // This shows a proof that the loss doesn't depend on what the shares were.
   shares.fill(0)

@@ -3,7 +3,7 @@
 part of fewbits
 
 // A `Table` that a claim can build.
-spec data SpecTable { total: u32, shares: List<u32> }
+internal spec data SpecTable { total: u32, shares: List<u32> }
 
 spec fn spec_table(unpacked: Table) -> SpecTable {
   SpecTable { total: unpacked.total, shares: unpacked.shares }
@@ -99,7 +99,7 @@ spec fn Codec.table_in(self, ranks: RankList, row: Int) -> SpecTable {
 }
 
 // A row is either packed as a table, or else queued as the chances that it was pushed with.
-spec fn Rows.packed(self, row: Int) -> SpecTable? {
+internal spec fn Rows.packed(self, row: Int) -> SpecTable? {
   if 0 <= row < @ranks.size() { @codec.table_in(@ranks, row) } else { none }
 }
 
@@ -110,7 +110,7 @@ spec fn Rows.queued(self, row: Int) -> [F64] {
 }
 
 // The row holds the chances, in either form.
-spec fn Rows.is_row_for(self, row: Int, chances: [F64]) -> Bool {
+internal spec fn Rows.is_row_for(self, row: Int, chances: [F64]) -> Bool {
   if @packed(row) is some(stored) { return is_faithful(stored, chances) }
   @is_queued(row) and identical(@queued(row), chances)
 }
@@ -123,7 +123,7 @@ spec fn Rows.can_give(self, row: Int, unpacked: Table) -> Bool {
 }
 
 // The other's packed rows are just the same here, and its queued ones still hold their chances.
-spec fn Rows.keeps_rows_of(self, other: Rows) -> Bool {
+internal spec fn Rows.keeps_rows_of(self, other: Rows) -> Bool {
   (every row in 0..other.ranks.size() { @packed(row) == other.packed(row) })
     and every row in other.ranks.size()..other.ranks.size() + other.queue.size {
       @is_row_for(row, other.queued(row))

@@ -56,6 +56,9 @@ pub fn Rows.size(self) -> Size { @ranks.size() + @queue.size }
 
 // The bits that the packed tables take between them.
 pub fn Rows.bit_size(self) -> Int {
+  claim never panics except [queued_table_is_too_lossy]
+  claim terminates
+
   @ranks.bit_size() + if @queue.size == 0 { 0 } else { @queued_ranks().bit_size() }
 }
 
@@ -64,6 +67,8 @@ pub fn Rows.push(edit self, chances: [F64]) fails BadTable {
   claim if fails { identical(self, old self) } else { @size() == (old self).size() + 1 }
   claim if @codec.meets_limit(chances) { succeeds }
   claim if succeeds { @is_row_for((old self).size(), chances) }
+  claim never panics except [queued_table_is_too_lossy]
+  claim terminates
 
   is_queueing = @can_queue and @ranks.size() >= rows_before_queueing
   if is_queueing and chances.size == @codec.outcomes() and queue.are_usable(chances) {
@@ -101,6 +106,9 @@ pub fn Rows.push_shares(edit self, shares: [u32]) fails BadTable {
     @packed((old self).size()) is some(stored) and stored.shares == shares
   }
 
+  claim never panics except [queued_table_is_too_lossy]
+  claim terminates
+
   @push_rounded(@codec.level_of(shares), shares)
 }
 
@@ -109,6 +117,7 @@ fn Rows.push_rounded(edit self, level: Size, shares: [u32]) {
 
   claim @has_one_more_than(old self)
   claim @packed((old self).size()) == SpecTable { total: @codec.totals[level], shares }
+  claim never panics except [queued_table_is_too_lossy]
 
   if @queue.size > 0 { @codec.pack_queue(edit @queue, edit @ranks) }
   @codec.pack_row(level, shares, edit @ranks)
@@ -119,6 +128,7 @@ inline fn Codec.pack_row(self, level: Size, shares: [u32], edit ranks: RankList)
 
   claim @can_read(ranks) and ranks.extends(old ranks) and ranks.size() == (old ranks).size() + 1
   claim @table_in(ranks, (old ranks).size()) == SpecTable { total: @totals[level], shares }
+  claim never panics
 
   proof {
     numbering.no_repeats(shares, @totals[level])
@@ -135,6 +145,7 @@ inline fn Codec.rank_in_lane(self, shares: [u32], edit lane: [[u64; 1]]) {
   proved require @ranker.can_rank(shares) and lane.size == @ranker.width()
 
   claim value_in<1>(lane, 0) == rank_of(shares)
+  claim never panics
 
   with_scratch([u64(0); words_on_stack], lane.size, (edit rank) => {
     @ranker.rank(shares, edit rank)
@@ -150,6 +161,7 @@ simd fn Codec.pack_queue(self, edit waiting: Queue, edit ranks: RankList) {
   claim waiting.size == 0 and ranks.size() == (old ranks).size() + (old waiting).size
   claim @can_pack(waiting) and @can_read(ranks) and ranks.extends(old ranks)
   claim @are_rows_for(ranks, (old ranks).size(), old waiting)
+  claim never panics except [queued_table_is_too_lossy]
 
   levels = @round_queue(edit waiting)
   waiting.rank(@ranker)
@@ -193,6 +205,8 @@ fn Codec.round_lane(self, edit waiting: Queue, lane: vectors.Lane) -> u32 {
     k == lane or waiting.shares_in(k) == (old waiting).shares_in(k)
   }
 
+  claim never panics except [queued_table_is_too_lossy]
+
   var shares = @blank_shares()
   level = @round_into(waiting.weights_of(lane), edit shares) catch problem {
     refuse_queued(problem)
@@ -220,6 +234,7 @@ inline fn Codec.push_ranked(self, waiting: Queue, levels: [u32; lane_count], edi
 
   claim @can_read(ranks) and ranks.extends(old ranks)
   claim @are_rows_for(ranks, (old ranks).size(), waiting)
+  claim never panics
 
   prove every lane in 0..waiting.size {
     @is_rank_for(levels[lane], value_in<lane_count>(waiting.ranks, lane), waiting.weights_in(lane))
@@ -239,6 +254,7 @@ inline fn Codec.push_ranked(self, waiting: Queue, levels: [u32; lane_count], edi
 // What the queue will add to `ranks`.
 fn Rows.queued_ranks(self) -> RankList {
   claim @codec.can_read(result) and @codec.are_rows_for(result, 0, @queue)
+  claim never panics except [queued_table_is_too_lossy]
 
   var ranks = @ranks.without_rows()
   if @queue.size > 0 {
@@ -253,6 +269,7 @@ fn Rows.get_queued(self, row: Size) -> Table {
   proved require @ranks.size() <= row < @ranks.size() + @queue.size
 
   claim @can_give(row, result)
+  claim never panics except [queued_table_is_too_lossy]
 
   chances = @queue.weights_of(row - @ranks.size())
   rounded = @codec.round(chances) catch problem { refuse_queued(problem) }
@@ -264,6 +281,8 @@ fn Rows.has(self, row: Int) -> Bool { 0 <= row < @size() }
 pub fn Rows.get(self, row: Int) -> Table? {
   claim (result is not none) == (0 <= row < @size())
   claim if result is some(unpacked) { @can_give(row, unpacked) }
+  claim never panics except [queued_table_is_too_lossy]
+  claim terminates
 
   if not @has(row) { return none }
   @get_any(row)

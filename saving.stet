@@ -31,6 +31,8 @@ BadBytes is Shown {
 
 pub fn Rows.to_bytes(self) -> List<u8> {
   claim @codec.content_of(result) is some(content) and @is_saved_as(content)
+  claim never panics except [queued_table_is_too_lossy]
+  claim terminates
 
   var output = @codec.header()
   queued = @queued_ranks()

@@ -70,6 +70,8 @@ pub inline fn load<group>(weights: [WideVector], edit slots: [Slot]) -> Loaded {
     if result.possible[k] < F32.infinity() { is_usable<group>(weights, result.sum, k) }
   }
 
+  claim never panics
+
   own = load_lanes(weights, edit slots)
   sum = sum_across<group>(own.sum)
   possible = sum_across<group>(own.possible)
@@ -153,6 +155,7 @@ inline fn price_after(shares: F32, offset: F32) -> F32 { shares.mul_add(shares +
 // Nothing is proved about these shares, so they have to be checked.
 pub inline fn place<group>(total: Vector, edit slots: [Slot], is_wanted: fn(Lane) -> Bool) {
   claim has_same_prices(slots, old slots)
+  claim never panics
 
   // Each outcome that's too rare for a whole share gets one anyway, so the others divide the rest.
   var excess = zeros
@@ -288,6 +291,8 @@ pub inline fn in_doubt<group>(weights: [WideVector], slots: [Slot], wanted: u16)
   claim every k in 0..lane_count {
     if has_lane(wanted, k) and not has_lane(result, k) { is_settled<group>(weights, slots, k) }
   }
+
+  claim never panics
 
   prices = edge_prices<group>(slots)
   overlapping = lanes_where(k => prices.dearest[k] >= prices.cheapest[k])

@@ -61,6 +61,7 @@ pub simd fn QuickRounder.round(self, weights: [F64], edit shares: [u32]) -> Size
 
   claim if result is some(level) { is_rounding(weights, @offered, level, shares) }
   claim terminates
+  claim never panics
 
   if @totals.is_empty() { return none }
 
@@ -98,6 +99,7 @@ inline fn QuickRounder.round_in(
   proved require weights.size <= group * slots.size
 
   claim if result is some(level) { is_rounding(weights, @offered, level, shares) }
+  claim never panics
 
   spread_out(weights, edit spread)
   loaded = placing.load<group>(spread, edit slots)
@@ -127,7 +129,7 @@ inline fn QuickRounder.round_in(
 
     level = turn * (lane_count / group) + position
     gather(slots, position, edit shares)
-    if not is_complete(weights, @offered[level], shares) { return none }
+    if not is_complete(weights, try @offered.get(level), shares) { return none }
 
     proof gathered_in_order(weights, spread, loaded.sum, slots, position, shares)
     return level
@@ -218,6 +220,7 @@ pub simd fn QuickRounder.round_together(
   }
 
   claim terminates
+  claim never panics
 
   loaded = placing.load<1>(weights, edit slots)
   possible = loaded.possible

@@ -124,6 +124,7 @@ pub inline fn Ranker.rank(self, shares: [u32], edit rank: [u64]) {
   proved require @can_rank(shares)
 
   claim value(rank) == rank_of(shares)
+  claim never panics
 
   proof @ends_rise()
 
@@ -173,6 +174,7 @@ inline fn Ranker.add_counts(
   proved require held == held_by(shares, from - 1) and value(rank) == rank_of_first(shares, from)
 
   claim held == held_by(shares, to - 1) and value(rank) == rank_of_first(shares, to)
+  claim never panics
 
   for k in from..to {
     invariant held == held_by(shares, k - 1) and value(rank) == rank_of_first(shares, k)

@@ -60,6 +60,7 @@ pub fn Distribution.load(edit self, weights: [F64]) {
   proved require any weight in weights { weight > 0.0 }
 
   claim identical(@weights[..], weights)
+  claim never panics
 
   @weights.copy_from(weights)
   @possible_outcomes = weights.count(weight => weight > 0.0)
@@ -104,6 +105,7 @@ pub fn Distribution.of(weights: [F64]) -> Distribution {
   proved require any weight in weights { weight > 0.0 }
 
   claim identical(result.weights[..], weights)
+  claim never panics
 
   var source = Distribution.new(weights.size)
   source.load(weights)
@@ -120,7 +122,9 @@ pub type Rounder {
   logs: List<F64>,
   gains: List<Gain>,
 }
-  claim @gains.size > 0 and @gains[0] == 0.0
+  claim @gains.size > 0 and @gains[0] == 0.0 and @logs.size == @gains.size
+
+pub spec fn Rounder.covers(self, total: u32) -> Bool { total < @gains.size }
 
 pub fn Rounder.new(largest_total: u32) -> Rounder {
   size = Int(largest_total) + 1
@@ -140,11 +144,12 @@ pub fn Rounder.place(self, source: Distribution, total: u32, edit shares: [u32])
   require shares.size == source.weights.size, 1 <= source.possible_outcomes <= total < @gains.size
 
   claim keeps_promises(source.weights, total, shares)
+  claim never panics
 
   scale = source.shares_per_chance(total)
-  var placed = 0
+  var placed = i128(0)
   for i, chance in source.chances {
-    invariant placed == shares[..i].sum()
+    invariant placed == shares[..i].sum() and placed <= i << 32
 
     shares[i] = u32(@nearest_share(chance * scale, total) * Int(source.weights[i] > 0.0))
     placed += shares[i]
@@ -180,6 +185,9 @@ pub fn Rounder.place(self, source: Distribution, total: u32, edit shares: [u32])
 // Returns the information that the shares lose, in bits.
 pub fn Rounder.loss(self, source: Distribution, total: u32, shares: [u32]) -> F64 {
   require shares.size == source.weights.size
+  proved require @covers(total) and shares.sum() == total
+
+  claim never panics
 
   log_total = @logs[total]
   var loss = 0.0
@@ -197,6 +205,10 @@ pub fn Rounder.loss(self, source: Distribution, total: u32, shares: [u32]) -> F6
 // No term of that is negative, and each grows as q moves away from p. So an outcome that's too rare
 // for a whole share costs at least what it does with one.
 pub fn Rounder.loss_floor(self, source: Distribution, total: u32) -> F64 {
+  proved require @covers(total)
+
+  claim never panics
+
   (log_total, one_share) = (@logs[total], 1.0 / F64(total))
 
   // Starting below zero leaves room for float error, here and in `loss`.
@@ -234,7 +246,7 @@ fn Rounder.nearest_share(self, ideal: F64, total: u32) -> Int {
   claim never panics
 
   below = ideal.to_int_clamped(1, total)
-  below + Int(ideal * @gains[below] > log2_e)
+  min(below + Int(ideal * @gains[below] > log2_e), total)
 }
 
 // What an outcome that has some shares gains from one more.
@@ -256,6 +268,8 @@ fn Rounder.best_to_raise(self, source: Distribution, shares: [u32]) -> Size {
   claim every i, weight in source.weights {
     if weight > source.weights[result] { shares[i] != shares[result] }
   }
+
+  claim never panics
 
   var best: Size = 0, best_gain = -1.0
   for i, share in shares {
@@ -290,6 +304,8 @@ fn Rounder.best_to_lower(self, source: Distribution, shares: [u32]) -> Size {
   claim every i, weight in source.weights {
     if weight < source.weights[result] { shares[i] != shares[result] }
   }
+
+  claim never panics
 
   var best: Size = 0, best_cost = F64.infinity()
   for i, share in shares {

@@ -1,0 +1,78 @@
+// Programs that use the package as a caller would. They're here to be proved, and never run.
+
+import ./core/promises { keeps_promises }
+import ./fewbits { BadBytes, BadTable, Codec, MissingRow, Rows }
+
+pub type Change = push(List<F64>) | push_shares(List<u32>) | save_and_load
+
+// A pushed row reads back with the spec's three promises, whatever is done in between.
+pub fn pushed_row_keeps_promises(
+  edit rows: Rows,
+  chances: [F64],
+  changes: [Change],
+) -> fewbits.Table? fails BadTable {
+  claim if succeeds {
+    result is some(found) and keeps_promises(chances, found.total, found.shares)
+  }
+
+  row = rows.size()
+  rows.push(chances)
+  for change in changes {
+    invariant rows.is_row_for(row, chances)
+
+    apply(edit rows, change)
+  }
+
+  rows.get(row)
+}
+
+// Pushed shares read back as they were, whatever is done in between.
+pub fn pushed_shares_come_back(edit rows: Rows, shares: [u32], changes: [Change]) -> fewbits.Table?
+    fails BadTable {
+  claim if succeeds { result is some(found) and found.shares == shares }
+
+  row = rows.size()
+  rows.push_shares(shares)
+  for change in changes {
+    invariant rows.packed(row) is some(stored) and stored.shares == shares
+
+    apply(edit rows, change)
+  }
+
+  rows.get(row)
+}
+
+fn apply(edit rows: Rows, change: Change) {
+  claim rows.keeps_rows_of(old rows)
+
+  match change {
+    :push(chances) => rows.push(chances) catch _ {}
+    :push_shares(shares) => rows.push_shares(shares) catch _ {}
+    :save_and_load => {
+      bytes = rows.to_bytes()
+      proof fewbits.loading_undoes_saving(rows, bytes, rows.codec)
+      rows = Rows.from_bytes(rows.codec, bytes) catch _ { panic("saved rows load") }
+    }
+  }
+}
+
+// Whatever bytes are loaded, even forged ones with a good checksum, every way to read them is safe.
+pub fn loaded_rows_can_be_read(take codec: Codec, bytes: [u8], wanted: [Int])
+    fails BadBytes | MissingRow {
+  claim never panics
+  claim terminates
+
+  rows = Rows.from_bytes(codec, bytes)
+  for row in wanted { _ = rows.get(row) }
+  rows.each((_, _) => {})
+  rows.each_of(wanted, (_, _) => {})
+}
+
+// The same goes for any rows, apart from the one panic that a queued table could cause.
+pub fn any_rows_can_be_visited(rows: Rows, wanted: [Int]) fails MissingRow {
+  claim never panics except [fewbits.queued_table_is_too_lossy]
+  claim terminates
+
+  rows.each((_, _) => {})
+  rows.each_of(wanted, (_, _) => {})
+}
