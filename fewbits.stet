@@ -109,6 +109,8 @@ pub fn Codec.new(outcomes: Int, totals: [Int], max_loss: F64, max_memory: Int = 
     every total: u32 { result.totals.has(total) == totals.has(Int(total)) }
   }
 
+  claim (succeeds or fails :counts_too_large) == is_good_setup(outcomes, totals, max_loss)
+
   if outcomes < 1 { fail :no_outcomes }
   if max_loss.is_nan() or max_loss < 0.0 { fail :bad_loss_limit }
 
@@ -186,6 +188,7 @@ pub fn Codec.round(self, chances: [F64]) -> Rounded fails BadTable {
   claim never panics
   claim terminates
   claim if @can_round(chances) { succeeds or fails :too_lossy(_) }
+  claim if succeeds { @has_no_smaller_fit(Distribution.of(chances), result.total) }
 
   rounded = @round_lossy(chances)
   if @allows(rounded.loss) { rounded } else { fail :too_lossy(rounded.loss) }
@@ -201,6 +204,7 @@ pub fn Codec.round_lossy(self, chances: [F64]) -> Rounded fails BadTable {
   claim if succeeds { (result.loss <= @max_loss) == @meets_limit(chances) }
   claim never panics
   claim terminates
+  claim if succeeds { @has_no_smaller_fit(Distribution.of(chances), result.total) }
 
   var shares = @blank_shares()
   fit = @fit(chances, edit shares)
@@ -417,6 +421,9 @@ fn Codec.fit(self, chances: [F64], edit shares: [u32]) -> Fit fails BadTable {
   claim if succeeds { @is_fit(result, chances, shares) }
   claim if succeeds { @allows(result.loss) == @meets_limit(chances) }
   claim never panics
+  claim if succeeds {
+    @has_no_smaller_fit(Distribution.of(chances), @totals[result.level])
+  }
 
   if chances.size != @outcomes() { fail :wrong_size(chances.size) }
   for i, chance in chances {
@@ -428,6 +435,8 @@ fn Codec.fit(self, chances: [F64], edit shares: [u32]) -> Fit fails BadTable {
 
   // A larger total can lose more than a smaller one, so a binary search wouldn't do.
   for level, total in @totals {
+    invariant every earlier in 0..level { @is_ruled_out(source, earlier) }
+
     if total < source.possible_outcomes or not @allows(@rounder.loss_floor(source, total)) {
       continue
     }

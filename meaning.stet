@@ -35,6 +35,25 @@ spec fn Codec.is_met_by_first(self, source: Distribution, levels: Size) -> Bool 
   any level in 0..levels { @loss_at(level, source) is some(loss) and loss <= @max_loss }
 }
 
+spec fn Codec.has_no_smaller_fit(self, source: Distribution, chosen: u32) -> Bool {
+  every level, total in @totals { total >= chosen or @is_ruled_out(source, level) }
+}
+
+// The level's total has too few shares, or its loss or the floor under that is over the limit.
+spec fn Codec.is_ruled_out(self, source: Distribution, level: Size) -> Bool {
+  total = @totals.get(level) else return true
+  total < source.possible_outcomes
+    or not (@rounder.loss_floor(source, total) <= @max_loss)
+    or (@loss_at(level, source) is some(loss) and not (loss <= @max_loss))
+}
+
+spec fn is_good_setup(outcomes: Int, totals: [Int], max_loss: F64) -> Bool {
+  outcomes >= 1
+    and max_loss >= 0.0
+    and totals.size >= 1
+    and every total in totals { 1 <= total <= u32.max_value() }
+}
+
 // There's a share for each outcome, and they add up to an offered total.
 spec fn Codec.is_arrangement(self, shares: [u32]) -> Bool {
   shares.size == @outcomes() and any total in @totals { shares.sum() == total }

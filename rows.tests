@@ -162,6 +162,51 @@ test "rows are only queued if the worst table fits" {
     and rows.get(rows.size() - 1)?.shares == rows.codec.round(worst).shares
 }
 
+// The lowest limit at which `fits_every_table` lets rows be queued, whatever its formula is.
+fn strictest_queueing_codec(outcomes: Int, totals: [Int]) -> Codec {
+  var codec = Codec.new(outcomes, totals, 0.0), low = u64(0), high = F64(64).bits()
+  while low < high {
+    middle = low + (high - low) / 2
+    codec.max_loss = F64.from_bits(middle)
+    if codec.fits_every_table() { high = middle } else { low = middle + 1 }
+  }
+
+  Codec.new(outcomes, totals, F64.from_bits(low))
+}
+
+// A few outcomes have nearly all of the chance, so that the others' shares are wasted.
+fn wasteful(edit rng: random.Rng, outcomes: Int) -> List<F64> {
+  (scale, rarity) = ((400.0 * rng.float() - 200.0).exp(), (-10.0 - 40.0 * rng.float()).exp())
+  var weights = List.filled_by(outcomes, _ => scale * rarity * (1.0 + rng.float()))
+  for _ in 0..=rng.below(3) { weights[rng.below(outcomes)] = scale * (1.0 + rng.float()) }
+  weights
+}
+
+test "at the strictest limit that queues, every table is stored as round gives it" (seed: Int) {
+  var rng = random.new(seed)
+  outcomes = 1 + rng.below(12)
+  largest = outcomes + rng.below(1 << rng.below(10))
+  codec = strictest_queueing_codec(outcomes, [1 + rng.below(largest), largest])
+  var rows = long_rows(codec), model = List<List<u32>>()
+  for turn in 0..40 {
+    chances = if turn % 2 == 0 {
+      wasteful(edit rng, outcomes)
+    } else {
+      samples.any_kind(edit rng, outcomes, u32(largest))
+    }
+
+    model.push(codec.round(chances).shares)
+    rows.push(chances)
+  }
+
+  loaded = Rows.from_bytes(codec, rows.to_bytes())
+  expect rows.can_queue
+  for i, shares in model {
+    row = rows_before_queueing + i
+    expect rows.get(row)?.shares == shares and loaded.get(row)?.shares == shares
+  }
+}
+
 test "more possible outcomes than shares are refused at once, even with no limit" {
   var rows = long_rows(Codec.new(3, [2], F64.infinity()))
   expect rows.push([1.0, 1.0, 1.0]) fails :too_many_possible
