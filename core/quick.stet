@@ -185,19 +185,21 @@ inline fn gather(slots: [Slot], position: Position, edit shares: [u32]) {
 inline fn is_complete(weights: [F64], total: u32, shares: [u32]) -> Bool {
   require shares.size == weights.size
 
-  claim result == (shares.sum() == total and keeps_possible(weights, shares))
+  claim if result { shares.sum() == total and keeps_possible(weights, shares) }
 
-  var sum = 0
+  // No more outcomes than this are rounded here, so the sum can't wrap.
+  if shares.size > max_total { return false }
+
+  var sum = u64(0), mismatches = u64(0)
   for i, share in shares {
-    invariant sum == shares[..i].sum()
-      and sum <= total
-      and keeps_possible(weights[..i], shares[..i])
+    invariant sum == shares[..i].sum() and sum <= i << 32
+    invariant mismatches != 0 or keeps_possible(weights[..i], shares[..i])
 
-    sum += share
-    if sum > total or (weights[i] > 0.0) != (share > 0) { return false }
+    sum +%= u64(share)
+    mismatches |= u64(weights[i] > 0.0) ^ u64(share > 0)
   }
 
-  sum == total
+  (sum == u64(total)) & (mismatches == 0)
 }
 
 // The level that each lane's table was rounded to, and a bit for each lane that's sure of it.

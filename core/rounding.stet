@@ -147,9 +147,10 @@ pub fn Rounder.place(self, source: Distribution, total: u32, edit shares: [u32])
   claim never panics
 
   scale = source.shares_per_chance(total)
-  var placed = i128(0)
+  var placed = u64(0)
   for i, chance in source.chances {
-    invariant placed == shares[..i].sum() and placed <= i << 32
+    invariant placed == shares[..i].sum()
+    invariant placed <= source.weights[..i].count(weight => weight > 0.0) << 32
 
     shares[i] = u32(@nearest_share(chance * scale, total) * Int(source.weights[i] > 0.0))
     placed += shares[i]
