@@ -152,8 +152,9 @@ inline fn price_after(shares: F32, offset: F32) -> F32 { shares.mul_add(shares +
 
 // Takes all the shares below an estimated price, and then moves the few by which that misses. A
 // table that `is_wanted` needs a share for each possible outcome, and the others get any numbers.
-// Nothing is proved about these shares, so they have to be checked.
-pub inline fn place<group>(total: Vector, edit slots: [Slot], is_wanted: fn(Lane) -> Bool) {
+// Nothing is proved about these shares, so they have to be checked. It returns the lanes that it
+// didn't finish.
+pub inline fn place<group>(total: Vector, edit slots: [Slot], is_wanted: fn(Lane) -> Bool) -> u16 {
   claim has_same_prices(slots, old slots)
   claim never panics
 
@@ -200,6 +201,8 @@ pub inline fn place<group>(total: Vector, edit slots: [Slot], is_wanted: fn(Lane
 
     slot.whole = whole_numbers(slot.share)
   }
+
+  lanes_where(k => missing[k] != 0.0)
 }
 
 // A lane that wasn't wanted can hold any float.

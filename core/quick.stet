@@ -115,16 +115,16 @@ inline fn QuickRounder.round_in(
     wanted = lanes_where(k => hopeful[k] > 0.0)
     if wanted == 0 { continue }
 
-    placing.place<group>(total, edit slots, k => hopeful[k] > 0.0)
+    unfinished = placing.place<group>(total, edit slots, k => hopeful[k] > 0.0)
     loss = placing.loss<group>(total, slots)
-    doubted = placing.in_doubt<group>(spread, slots, wanted)
-    open = doubted | (wanted & lanes_where(k => loss[k] <= @missed_above))
+    best = without(without(wanted, unfinished), placing.in_doubt<group>(spread, slots, wanted))
+    open = wanted & (~best | lanes_where(k => loss[k] <= @missed_above))
     if open == 0 { continue }
 
     // The smallest total that isn't ruled out has to be a sure one.
     position = open.trailing_zeros() / group
     lane = group * position
-    is_sure = is_set(without(wanted, doubted), lane) & (loss[lane] < @met_below)
+    is_sure = is_set(best, lane) & (loss[lane] < @met_below)
     if not (is_sure & (possible[lane] < F32.infinity())) { return none }
 
     level = turn * (lane_count / group) + position
@@ -235,9 +235,9 @@ pub simd fn QuickRounder.round_together(
 
     total = @totals_at(level)
     wanted = lanes_where(k => possible[k] <= total[k])
-    placing.place<1>(total, edit slots, k => possible[k] <= total[k])
+    unfinished = placing.place<1>(total, edit slots, k => possible[k] <= total[k])
     loss = placing.loss<1>(total, slots)
-    best = without(wanted, placing.in_doubt<1>(weights, slots, wanted))
+    best = without(without(wanted, unfinished), placing.in_doubt<1>(weights, slots, wanted))
     sure = both(best, lanes_where(k => loss[k] < @met_below))
 
     // The lanes that miss the limit try the next total, while the others get the same answers

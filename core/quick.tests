@@ -102,8 +102,10 @@ test "a loss that's close to the limit is never answered wrongly" (seed: Int) {
   loss =
     (exact_answer(rounder, totals, F64.infinity(), weights) else panic("any loss will do")).loss
   for gap in [0.0, 1e-12, 1e-8, 1e-7, 1e-6, 1e-5, 1e-4] {
-    _ = expect_same_answer(rounder, totals, loss + gap, weights)
-    _ = expect_same_answer(rounder, totals, max(loss - gap, 0.0), weights)
+    for limit in [loss + gap, max(loss - gap, 0.0)] {
+      _ = expect_same_answer(rounder, totals, limit, weights)
+      _ = expect_same_answers(rounder, totals, limit, [weights])
+    }
   }
 }
 
