@@ -7,19 +7,19 @@ part rows, saving, meaning, laws, proofs/indexes, proofs/rows
 import big { Nat }
 import crc
 import masks
+import ./core/batch { Batch, batch_size }
 import ./core/fields
 import ./core/lane_words { value_in }
-import ./core/batch { Batch, batch_size }
+import ./core/layout { Place }
+import ./core/numbering { arrangement_count, rank_of, shares_of }
 import ./core/promises { is_rounding, keeps_promises }
 import ./core/queue { Queue }
 import ./core/quick { QuickRounder }
-import ./core/layout { Place }
 import ./core/rank_list { RankList }
 import ./core/ranking { Ranker }
-import ./core/numbering { arrangement_count, rank_of, shares_of }
+import ./core/rounding { Distribution, Rounder }
 import ./core/vectors { lane_count }
 import ./core/words { value }
-import ./core/rounding { Distribution, Rounder }
 
 // Why a codec can't be made.
 pub type BadSetup = no_outcomes | no_totals | bad_total(Int) | bad_loss_limit | counts_too_large

@@ -29,8 +29,8 @@ pub type Rows {
   claim if @is_narrow {
     @codec.ranker.is_narrow() and @ranks.rows.layout.has_few_levels()
   }
-  // No call changes the rows that are already there.
-  claim every pub method { @keeps_rows_of(old self) }
+  // No call changes the codec, or what the rows that are already there stand for.
+  claim every pub method { identical(@codec, old @codec) and @keeps_rows_of(old self) }
 
 pub fn Rows.new(take codec: Codec) -> Rows {
   claim identical(result.codec, codec) and result.size() == 0
@@ -333,8 +333,8 @@ fn Rows.get_wide(self, row: Size) -> Table {
 // Visits each row's number and table in order, and stops if `visit` fails. It's faster than calling
 // `get` for each.
 pub fn Rows.each<E>(self, visit: fn(Size, Table) fails E) fails E {
-  claim before Rows.hand_over(_, row, _, _) { row == Rows.hand_over.calls.size }
-  claim if succeeds { Rows.hand_over.calls.size == @size() }
+  claim before Rows.hand_over(_, row, _, _) { row == Rows.hand_over.calls.size } except [visit]
+  claim if succeeds { Rows.hand_over.calls.size == @size() } except [visit]
 
   var batch = Batch.new(@codec.ranker, @ranks.size()), first: Size = 0
   while first < @ranks.size() {
@@ -376,8 +376,11 @@ simd fn Rows.unpack_run(self, first: Size, edit batch: Batch) {
 // This is like `each`, for just the rows that are listed, in the order given. If one of them
 // doesn't exist, it fails before it visits any.
 pub fn Rows.each_of<E>(self, wanted: [Int], visit: fn(Size, Table) fails E) fails MissingRow | E {
-  claim before Rows.hand_over(_, row, _, _) { wanted.get(Rows.hand_over.calls.size) == Int(row) }
-  claim if succeeds { Rows.hand_over.calls.size == wanted.size }
+  claim before Rows.hand_over(_, row, _, _) {
+    wanted.get(Rows.hand_over.calls.size) == Int(row)
+  } except [visit]
+
+  claim if succeeds { Rows.hand_over.calls.size == wanted.size } except [visit]
   claim (fails MissingRow) == any row in wanted { not (0 <= row < @size()) }
 
   if wanted.first_where(row => not @has(row)) is some(row) { fail MissingRow { row } }

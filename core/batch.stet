@@ -6,14 +6,14 @@
 
 part proofs/batch
 
+import ./counts { Column, Guess }
 import ./lane_words { value_in }
 import ./layout { Place }
-import ./rank_list { RankList }
 import ./numbering { held_by, rank_of_first, shares_of }
-import ./words { capacity, value }
-import ./counts { Column, Guess }
-import ./tops { Top, top_of }
+import ./rank_list { RankList }
 import ./ranking { Ranker, Table }
+import ./tops { Top, top_of }
+import ./words { capacity, value }
 
 pub const batch_size = 64
 

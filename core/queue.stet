@@ -1,15 +1,15 @@
 // Tables that have been accepted, and are waiting until there are enough to round together.
 
+import ./counts { Column }
 import ./lane_words { value_in }
 import ./numbering { held_by, rank_of, rank_of_first, ways }
-import ./promises { is_rounding }
-import ./rounding { is_weight }
-import ./words { capacity }
-import ./counts { Column }
 import ./placing { Slot }
+import ./promises { is_rounding }
 import ./quick { Levels, QuickRounder }
 import ./ranking { Ranker }
+import ./rounding { is_weight }
 import ./vectors { Lane, WideVector, has_lane, in_lane, lane_count, lesser, wrapping_sums }
+import ./words { capacity }
 
 const floats_in_a_line = 8
 

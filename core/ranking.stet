@@ -7,10 +7,10 @@
 part proofs/ranking
 
 import big { Nat }
-import ./numbering { arrangement_count, held_by, rank_of, rank_of_first, shares_of, ways }
-import ./words { capacity, value }
 import ./counts { Column }
+import ./numbering { arrangement_count, held_by, rank_of, rank_of_first, shares_of, ways }
 import ./tops { top_of }
+import ./words { capacity, value }
 
 // A table as it's unpacked. Its shares add up to its total.
 pub data Table { total: u32, shares: List<u32> }

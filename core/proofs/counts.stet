@@ -90,7 +90,7 @@ proof fn Guide.checked_is_right(
 ) {
   spec size = buckets.size
 
-  require size >= 2, are_counts(counts, k, size, width)
+  require 2 <= size <= Size.max_items(), are_counts(counts, k, size, width)
   require is_top(last, number_in(counts, size - 1, width)), @has_ordered_octaves(last.zeros, width)
   require every s in 0..size { @is_bucket_of_count(buckets[s], counts, s, width) }
   require every bucket in 0..@guesses.size { @is_wide_enough(bucket, buckets) }
