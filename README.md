@@ -64,17 +64,37 @@ In memory, these rows take 1.25 bits more each, to find a row by its number.
 bench/nightly.stet times a whole night's work on six million tables: storing, saving, loading and looking up. With the arguments `1000 3`, it reports about 1.2 seconds.
 
 ## What's proved
-These hold for every call that returns.
-- The shares from `round` and `round_lossy` add up to an offered total. A possible outcome has a share, an impossible one has none, and a likelier outcome never has fewer than a less likely one. That covers all floats, however tiny or close together.
-- Every table from `unpack`, `get`, `each` or `each_of` has shares that add up exactly to its total, which is an offered one. For `each` and `each_of`, the sum rests on a check that's made on every call. `get` finds every row that exists.
+The claims are on the calls themselves, and in laws.stet and proved.stet for several calls together. meaning.stet defines their words. A program that imports the package proves some of them again, which takes about a minute the first time.
+
+**The spec's three promises** hold of the shares from `round` and `round_lossy`, of those that `unpack` gives for an index from `pack`, and of those that are read from a row that was added by `push`, after any further pushes, saves and loads. They add up exactly to an offered total. A possible outcome has a share, and an impossible one has none. A likelier outcome never has fewer than a less likely one. That covers all floats, and the vector code too. There each answer is checked, and a table that fails the check goes to the exact rounder.
+
+**Indexes.** `unpack` accepts exactly the numbers below `index_count()`. `pack_shares` accepts exactly the shares that have the right size and an offered total. Each undoes the other.
+
+**Rows.**
+- `push_shares` accepts what `pack_shares` does, and those very shares are read back.
+- A refused table changes nothing. An accepted one adds one row, and the earlier rows keep their shares. For the rows that are still queued, of which there are at most 15, it's only proved that they go on keeping the promises.
+- `get` finds exactly the rows that exist, and every table that's read adds up to its total.
+- `each` and `each_of` pass each row asked for, in order and with its own table, to the one line that calls your visitor. `each_of` fails with `MissingRow` exactly when a row doesn't exist.
+- Saved rows always load under the same outcomes and totals, and are the rows that were saved, with the same exception for queued ones.
+- `from_bytes` accepts exactly the bytes that have the codec's header, a good checksum, a table in every row and nothing left over.
+
+**What's accepted.** Here a loss is what the exact rounder measures of its own shares.
 - `round_lossy` accepts exactly the tables that have the right size, only finite chances that aren't negative, and at least one possible outcome but no more than the largest total.
-- The loss that `round` reports is within the limit.
-- A refused table leaves the stored rows as they were.
+- `round` accepts exactly those of them for which some total's loss is within the limit, and reports such a loss. Each smaller total has too few shares, loses too much, or was skipped by a quick floor under its loss.
+- `pack` and `push` accept all that `round` does, and nothing that `round_lossy` refuses.
+- `Codec.new` refuses every bad setup, and a good one only as too large.
+
+**No panics or endless loops.** `round`, `round_lossy`, `pack`, `pack_shares`, `unpack` and `from_bytes` always end, and never panic. That includes forged bytes with a good checksum, and `get`, `each` and `each_of` on rows that were just loaded. On any other rows those three, the pushes, `bit_size` and `to_bytes` always end too, and could only panic if a queued table turned out to be too lossy. None of this covers your visitor, or running out of memory.
+
+## What's checked at run time
+`Codec.new` checks the guides that it builds to search its counts, and that each count fits its words. It would panic if one didn't. The proofs cover every codec that it returns.
 
 ## What's only tested
-- A stored table comes back with the shares that it was rounded to, and each index stands for one table. So for *decoded* shares, the rules about possible and likelier outcomes rest on tests too. These compare with a list of all small arrangements and a plain formula for large ones, and test/millions.sh checks the rules on six million tables.
-- `pack` and `push` give the shares that `round` gives, and refuse the same tables. They round with faster vector code, which leaves close calls to the exact code. The two are compared on generated tables, ties and close calls, and by test/millions.sh. test/nightly.sh compares the saved bytes with those from before there was any vector code.
-- A queued table never turns out to be too lossy.
-- The loss is measured correctly, no other placing loses less, and the total is the smallest that meets the limit. These are compared with brute force, to within about 1e-12 bits.
-- Bad indexes and damaged bytes are refused.
-- No call panics. Indexes and arithmetic that aren't proved safe are checked at run time.
+Most of these depend on logarithms, which the prover can't follow.
+- The loss is measured correctly, no other placing loses less, and the floor never skips a total that meets the limit. These are compared with brute force, to within about 1e-12 bits.
+- `pack` and `push` give the very total and shares that `round` gives, and refuse what it finds too lossy. So it's also only tested that a stored table meets the loss limit, and that a queued row has the same shares once it's packed or saved. The rounders are compared on generated tables, ties and close calls, and by test/millions.sh. test/nightly.sh compares the saved bytes with those from before there was any vector code.
+- A queued table never turns out to be too lossy. The tests push the worst tables at the strictest limit that allows queueing.
+- The vector code answers nearly all ordinary tables itself.
+- The checksum catches damage, and another codec's rows have another header.
+- `Codec.new` doesn't panic, and accepts setups of ordinary sizes. The values of `bit_size` and `chances()` are right.
+- A program can import the package and prove itself. That's slow/importing.sh, which has to be run by hand from this folder.
