@@ -162,14 +162,7 @@ fn bounds_of(totals: [u32], ranker: Ranker) -> List<Nat> {
   }
 
   var bounds: List<Nat> = [Nat.zero()]
-  for level, total in totals {
-    invariant bounds.size == level + 1
-    invariant every i, bound in bounds {
-      bound.value() == first_index(ranker.outcomes(), totals, i)
-    }
-
-    bounds.push(bounds[level].add(ranker.arrangements(total)))
-  }
+  for level, total in totals { bounds.push(bounds[level].add(ranker.arrangements(total))) }
 
   bounds
 }
@@ -268,7 +261,6 @@ inline fn Codec.write_index(self, level: Size, shares: [u32], edit index: [u64])
   proof {
     numbering.no_repeats(shares, @totals[level])
     indexes_rise(@outcomes(), @totals, level + 1, @totals.size)
-    prove @first_index(level) + rank_of(shares) < value(@bound(@totals.size))
   }
 
   @ranker.rank(shares, edit index[..@ranker.width()])
@@ -337,8 +329,6 @@ fn Codec.bound(self, level: Size) -> [u64] {
   claim result.size == @index_width and value(result) == @first_index(level)
   claim never panics
 
-  proof mul_monotonic(level + 1, @totals.size + 1, @index_width)
-  prove value(words.number_in(@bounds, level, @index_width)) == @first_index(level)
   @bounds.chunk(level, @index_width)
 }
 

@@ -17,7 +17,6 @@ pub proof fn pack_shares_undoes_unpack(codec: Codec, index: Nat) {
   claim if codec.unpack(index) returns unpacked { codec.pack_shares(unpacked.shares) == index } by {
     unpacked = codec.unpack(index)
     packed = codec.pack_shares(unpacked.shares)
-    prove codec.unpack(packed).total == unpacked.total
     codec.one_index_for_a_table(index.value(), packed.value())
     packed.equals_by_value(index)
   }

@@ -178,9 +178,6 @@ inline fn Codec.round_queue(self, edit waiting: Queue) -> [u32; lane_count] {
 
   var rounded = waiting.round(@quick)
   var unsure = u64(~rounded.sure) & ((u64(1) << waiting.size) - 1)
-  prove every k in 0..64 {
-    has_bit(unsure, k) == (k < waiting.size and not vectors.has_lane(rounded.sure, k))
-  }
 
   while unsure != 0 {
     invariant waiting.has_tables_of(old waiting)
@@ -339,7 +336,6 @@ pub fn Rows.each<E>(self, visit: fn(Size, Table) fails E) fails E {
   var batch = Batch.new(@codec.ranker, @ranks.size()), first: Size = 0
   while first < @ranks.size() {
     invariant first <= @ranks.size() and first == Rows.hand_over.calls.size
-    invariant batch.has_room(@codec.ranker, @ranks.size() - first)
     invariant first % batch_size == 0 or first == @ranks.size()
 
     @unpack_run(first, edit batch)
@@ -352,11 +348,7 @@ pub fn Rows.each<E>(self, visit: fn(Size, Table) fails E) fails E {
     first += batch.tables.size
   }
 
-  for row in @ranks.size()..@size() {
-    invariant row == Rows.hand_over.calls.size
-
-    @hand_over(row, @get_queued(row), visit)
-  }
+  for row in @ranks.size()..@size() { @hand_over(row, @get_queued(row), visit) }
 }
 
 simd fn Rows.unpack_run(self, first: Size, edit batch: Batch) {
@@ -388,7 +380,6 @@ pub fn Rows.each_of<E>(self, wanted: [Int], visit: fn(Size, Table) fails E) fail
   var batch = Batch.new(@codec.ranker, wanted.size), done: Size = 0
   while done < wanted.size {
     invariant done <= wanted.size and done == Rows.hand_over.calls.size
-    invariant batch.has_room(@codec.ranker, wanted.size - done)
 
     group = wanted[done..min(done + batch_size, wanted.size)]
     if @queue.size > 0 and group.any(row => row >= @ranks.size()) {

@@ -83,14 +83,7 @@ pub inline fn Batch.load(
   claim never panics
 
   @tables.truncate(places.size)
-  proof mul_monotonic(places.size, (old @tables).size, @stride)
-  for i, place in places {
-    invariant @tables.size == places.size
-      and every each in @tables { each.shares.size + 1 == @stride }
-    invariant every j in 0..i { @tables[j].total == totals[places[j].level] }
-
-    @tables[i].total = totals[place.level]
-  }
+  for i, place in places { @tables[i].total = totals[place.level] }
 
   list.read_lanes<batch_size>(places, edit @ranks, rows)
 }
@@ -134,8 +127,6 @@ inline fn hold_totals(tables: [Table], edit held: [u32], stride: Size, wanted: W
   claim never panics
 
   for i, each in tables {
-    invariant is_held(held, stride, wanted, stride - 1, i)
-
     set_held(edit held, stride, i, stride - 1, each.total, wanted)
   }
 }
@@ -147,11 +138,6 @@ inline fn set_held(edit held: [u32], stride: Size, i: Count, k: Size, shares: u3
 
   claim is_held(held, stride, wanted, k, i + 1)
   claim never panics
-
-  proof {
-    mul_monotonic(i + 1, wanted.size, stride)
-    held_is_apart(held, stride, i, k, shares)
-  }
 
   held[i * stride + k] = shares
 }
@@ -177,6 +163,7 @@ simd fn find_held(
 
   var scratch = Scratch {}
   for k in reverse 2..ranker.outcomes() {
+    // Each rank is now that of its table's first k outcomes, and what more of them hold is known.
     invariant is_ready(ranker, min(k, ranker.outcomes()) - 1, ranks, held, wanted)
 
     // Each common width gets its own unrolled copy of the loops.
@@ -261,10 +248,6 @@ inline fn guess_all<w>(column: Column, size: Count, ranks: [Words], edit scratch
 
   if w > 1 { find_tops<w>(size, ranks, edit scratch) }
   for i in 0..size {
-    invariant every j in 0..i {
-      column.is_near(scratch.guesses[j], value_in<batch_size>(ranks, j))
-    }
-
     top = if w == 1 {
       top_of(rank_at<w>(ranks, i))
     } else {
@@ -284,8 +267,6 @@ simd fn find_tops<w>(size: Count, ranks: [Words], edit scratch: Scratch) {
   claim never panics
 
   for part in 0..size.ceil_div(word_lanes) {
-    invariant every i in 0..word_lanes * part { scratch.has_top(i, low_words(ranks, i, w)) }
-
     first = word_lanes * part
     var zeros = [Size(0); word_lanes], leading = [u64(0); word_lanes]
     for lane in 0..word_lanes {
@@ -299,8 +280,6 @@ simd fn find_tops<w>(size: Count, ranks: [Words], edit scratch: Scratch) {
     }
 
     for lane in 0..word_lanes {
-      invariant every i in 0..first + lane { scratch.has_top(i, low_words(ranks, i, w)) }
-
       scratch.zeros[first + lane] = zeros[lane]
       scratch.leading[first + lane] = leading[lane]
     }
@@ -365,17 +344,7 @@ simd fn fill_tables(all_held: [u32], stride: Size, edit tables: [Table], wanted:
   claim never panics
 
   for i, edit each in tables {
-    invariant every j, other in tables {
-      other.total == (old tables)[j].total
-        and other.shares.size + 1 == stride
-        and (j >= i or other.shares == wanted[j])
-    }
-
-    proof mul_monotonic(i + 1, wanted.size, stride)
     held = all_held[i * stride..][..each.shares.size + 1]
-    prove every k in 0..stride { held[k] == held_by(wanted[i], k) } by {
-      unfold held_at(all_held, stride, i, k)
-    }
 
     fill_shares(held, edit each.shares)
   }

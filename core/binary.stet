@@ -47,13 +47,7 @@ pub proof fn number_undoes_bits(n: Int, width: Int) {
   same_digits(number(bits), n, width)
 }
 
-pub proof fn bits_undo_number(bits: [Bool]) {
-  claim bits_of(number(bits), bits.size) == bits
-
-  prove every at in 0..bits.size { digit(number(bits), at) == bits[at] } by {
-    digit_of_number(bits, at)
-  }
-}
+pub proof fn bits_undo_number(bits: [Bool]) { claim bits_of(number(bits), bits.size) == bits }
 
 pub proof fn words_have_number(bits: [Bool], all: [u64]) {
   require bits.size <= 64 * all.size, are_words(bits, all)
@@ -63,7 +57,6 @@ pub proof fn words_have_number(bits: [Bool], all: [u64]) {
   prove every at in 0..64 * all.size { digit(value(all), at) == digit(number(bits), at) } by {
     digit_of_words(all, at / 64, at % 64)
     digit_of_number(bits, at)
-    prove is_word_at(bits, 64 * (at / 64), all[at / 64])
   }
 
   capacity_in_bits(all.size)
@@ -128,10 +121,6 @@ pub proof fn only_one_word(bits: [Bool], at: Int, a: u64, b: u64) {
   require at >= 0, is_word_at(bits, at, a), is_word_at(bits, at, b)
 
   claim a == b
-
-  some_bits = bits[min(at, bits.size)..min(at + 64, bits.size)]
-  word_has_number(some_bits, a)
-  word_has_number(some_bits, b)
 }
 
 pub proof fn only_these_words(bits: [Bool], all: [u64]) {
@@ -164,7 +153,6 @@ pub proof fn capacity_in_bits(size: Int) {
   if size > 0 {
     capacity_in_bits(size - 1)
     pow2_of_sum(64, 64 * (size - 1))
-    pow2_is_shift(64)
   }
 }
 
@@ -187,7 +175,6 @@ proof fn same_digits(a: Int, b: Int, width: Int) {
   claim a == b
 
   if width > 0 {
-    prove digit(a, 0) == digit(b, 0)
     prove every at in 0..width - 1 { digit(a / 2, at) == digit(b / 2, at) } by {
       prove digit(a, at + 1) == digit(b, at + 1)
     }
@@ -204,8 +191,6 @@ proof fn digit_of_sum(low: Int, width: Int, high: Int, at: Int) {
     == if at < width { digit(low, at) } else { digit(high, at - width) }
 
   if width > 0 {
-    prove pow2(width) * high == 2 * (pow2(width - 1) * high)
-    prove (low + pow2(width) * high) / 2 == low / 2 + pow2(width - 1) * high
     if at > 0 { digit_of_sum(low / 2, width - 1, high, at - 1) }
   }
 }

@@ -43,9 +43,7 @@ pub inline fn BitList.push_all<n>(
   needed = @size / 64 + levels.size * numbers.size + 2
   if needed > @words.size { @words.grow_to(needed + spare_words, 0) }
 
-  prove every i in @size / 64 + 1..@words.size { @words[i] == 0 } by {
-    binary.word_has_number([], @words[i])
-  }
+  prove every i in @size / 64 + 1..@words.size { @words[i] == 0 }
 
   edit words = @words[..]
   var end = @size, last = words[@size / 64]
@@ -53,15 +51,11 @@ pub inline fn BitList.push_all<n>(
   for i, level in levels {
     invariant added.size == span(widths, levels[..i]) and added.size <= 64 * (i * numbers.size)
     invariant end == @size + added.size and is_appending(@bits + added, words, last)
-    invariant every j in 0..i {
-      field(widths, levels[..i], added, j) == value_in<n>(numbers, first + j)
-    }
 
     spec more = bits_of(value_in<n>(numbers, first + i), widths[level])
     proof {
       mul_monotonic(i + 1, levels.size, numbers.size)
       fields.one_more_field(widths, levels, i, added, value_in<n>(numbers, first + i))
-      prove @bits + added + more == @bits + (added + more)
     }
 
     append_number<n>(
@@ -79,7 +73,6 @@ pub inline fn BitList.push_all<n>(
   words[end / 64] = last
   @size = end
   @bits = proof_only(@bits + added)
-  prove @bits[old @size..] == added and levels[..levels.size] == levels
 }
 
 // Each number fits in its level's width, which fits in its words.
@@ -112,20 +105,15 @@ inline fn append_number<n>(
   claim end == old end + width and is_appending(bits + more, words, last)
   claim never panics
 
-  proof {
-    unfold value_in<n>(numbers, lane)
-    binary.words_have_bits(words_in<n>(numbers, lane), width)
-  }
+  proof { binary.words_have_bits(words_in<n>(numbers, lane), width) }
 
   var left = width
   for i, row in numbers {
     invariant left == max(width - 64 * i, 0) and end == bits.size + width - left
-    invariant is_appending(bits + more[..width - left], words, last)
 
     taken = min(left, 64)
     spec done = width - left
     prove is_word_at(more, 64 * i, words_in<n>(numbers, lane)[i])
-    prove bits + more[..done] + more[done..done + taken] == bits + more[..done + taken]
     append_word(
       row[lane],
       taken,
@@ -156,7 +144,6 @@ inline fn append_word(
   claim end == old end + width and is_appending(bits + more, words, last)
 
   shift = end % 64
-  proof appended(bits, 64 * (end / 64), last, more, word)
   last |= word <<% shift
   words[end / 64] = last
   last = if shift + width >= 64 { (word >> 1) >> (63 - shift) } else { last }
@@ -197,7 +184,6 @@ pub fn BitList.get(self, at: Size, width: Width) -> u64 {
   claim is_word_at(@bits[at..min(at + width, @size)], 0, result)
   claim never panics
 
-  proof masked(@peek(at), width)
   @peek(at) & mask(width)
 }
 
@@ -240,14 +226,12 @@ pub inline fn write_word(word: u64, edit output: List<u8>) {
   claim output == old output + saved_words([word])
 
   output.put_le64(word)
-  proof saved_words_are(output[old output.size..], [word])
 }
 
 fn write_words(all: [u64], edit output: List<u8>) {
   claim output == old output + saved_words(all)
 
   output.put_le64s(all, word => word)
-  proof saved_words_are(output[old output.size..], all)
 }
 
 // Writes bits as words, without keeping them all. It holds those that don't fill a word yet.
@@ -276,7 +260,6 @@ pub fn Writer.push(edit self, word: u64, width: Width, edit output: List<u8>, mo
 
   spec full = @bits.size / 64
   proof {
-    appended(@bits, 64 * full, @word, more, word)
     binary.only_these_words(@bits + more, binary.words_of(@bits, full))
     one_more_word(@bits + more, full, @word | (word <<% @size))
   }
@@ -346,14 +329,7 @@ pub fn SavedBits.get(self, at: Size, width: Width) -> u64 {
   claim if at + width <= @size { is_word_at(@bits()[at..at + width], 0, result) }
   claim never panics
 
-  proof {
-    has_saved_word(@bytes, @size, at / 64)
-    has_saved_word(@bytes, @size, at / 64 + 1)
-  }
-
   word = join(saved_word(@bytes, at / 64), saved_word(@bytes, at / 64 + 1), at % 64)
-  prove is_word_at(@bits(), at, word)
-  proof masked(word, width)
   word & mask(width)
 }
 
@@ -366,7 +342,6 @@ pub fn SavedBits.list(self) -> BitList {
   words.grow_to(@size / 64 + 2, 0)
   prove every i in 0..words.size { is_word_at(@bits(), 64 * i, words[i]) } by {
     has_saved_word(@bytes, @size, i)
-    prove words[i] == word_in(@bytes, i)
   }
 
   BitList { words, size: @size, bits: proof_only(@bits()) }

@@ -64,7 +64,6 @@ pub fn Column.next(self, width: Size) -> Column {
 
     words.assign(edit addend, @count(s))
     words.add(edit sum, addend)
-    proof one_more_count(counts, @k + 1, s, sum)
     counts.extend(sum)
   }
 
@@ -76,7 +75,6 @@ pub fn Column.count(self, s: Int) -> [u64] {
 
   claim result.size == @width and value(result) == ways(@k, s)
 
-  proof @has_count(s)
   @counts.chunk(s, @width)
 }
 
@@ -88,7 +86,6 @@ pub inline fn Column.add_count(self, s: u32, edit rank: [u64]) {
   claim value(rank) == value(old rank) + ways(@k, s)
   claim never panics
 
-  proof @has_count(s)
   if rank.size == 1 {
     rank[0] += @counts[s]
   } else {
@@ -176,10 +173,7 @@ pub inline fn Column.deduct_word(self, guess: Guess, edit rank: u64) -> u64 {
   claim is_deducted(@k, old rank, result, rank)
   claim never panics
 
-  proof {
-    @has_count(guess - 1)
-    @has_count(guess)
-  }
+  proof { @has_count(guess - 1) }
 
   s = Int(guess) - Int(rank < @counts[guess])
   rank -= @counts[s]

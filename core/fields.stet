@@ -47,22 +47,10 @@ pub proof fn fields_join(
   claim span(widths, all_levels) == all_bits.size
   claim every i in 0..levels.size {
     field(widths, all_levels, all_bits, i) == field(widths, levels, bits, i)
-  } by {
-    span_steps(widths, levels, i)
-    prove all_levels[..i] == levels[..i]
-    (start, end) = (span(widths, levels[..i]), span(widths, levels[..i + 1]))
-    prove all_bits[start..end] == bits[start..end]
   }
 
   claim every i in levels.size..all_levels.size {
     field(widths, all_levels, all_bits, i) == field(widths, more_levels, more_bits, i - levels.size)
-  } by {
-    j = i - levels.size
-    span_steps(widths, more_levels, j)
-    prove all_levels[..i] == levels + more_levels[..j]
-    (start, end) = (span(widths, more_levels[..j]), span(widths, more_levels[..j + 1]))
-    prove span(widths, all_levels[..i]) == bits.size + start
-    prove all_bits[bits.size + start..bits.size + end] == more_bits[start..end]
   }
 }
 
@@ -79,9 +67,5 @@ pub proof fn one_more_field(widths: [Size], levels: [u32], i: Int, bits: [Bool],
 
   claim field(widths, levels[..i + 1], all_bits, i) == next
 
-  more = binary.bits_of(next, widths[levels[i]])
   binary.number_undoes_bits(next, widths[levels[i]])
-  prove levels[..i + 1] == levels[..i] + [levels[i]]
-  prove field(widths, [levels[i]], more, 0) == next
-  fields_join(widths, levels[..i], bits, [levels[i]], more)
 }

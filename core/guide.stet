@@ -104,11 +104,7 @@ fn Guide.check(self, k: Size, size: Size, width: Size, counts: [u64]) -> Bool {
   claim if result { @is_right(k, size, width) }
 
   var buckets = List.filled(size, 0)
-  for s, edit bucket in buckets {
-    invariant every other in 0..s { @is_bucket_of_count(buckets[other], counts, other, width) }
-
-    bucket = @bucket(top_of_long(counts.chunk(s, width)), width)
-  }
+  for s, edit bucket in buckets { bucket = @bucket(top_of_long(counts.chunk(s, width)), width) }
 
   last = top_of_long(counts.chunk(size - 1, width))
   if not (@are_octaves_in_order(last.zeros, width) and @are_ranges_wide_enough(buckets)) {

@@ -41,16 +41,7 @@ pub inline fn store<n>(edit numbers: [[u64; n]], lane: Size, number: [u64]) {
 
   claim never panics
 
-  for j in 0..number.size {
-    invariant every i in 0..numbers.size {
-      every other in 0..n {
-        numbers[i][other]
-          == if other == lane and i < j { number[i] } else { (old numbers)[i][other] }
-      }
-    }
-
-    numbers[j][lane] = number[j]
-  }
+  for j in 0..number.size { numbers[j][lane] = number[j] }
 
   proof words.fits_in_fewer(words_in<n>(old numbers, lane), number.size)
   proof words.same_words_same_value(words_in<n>(numbers, lane), number)

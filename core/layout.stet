@@ -100,7 +100,6 @@ pub inline fn Layout.pack(self, levels: [u32]) -> u64 {
       @packed_join(level, [level], packed, levels[i + 1..])
     }
 
-    prove [level] + levels[i + 1..] == levels[i..]
     packed = u64(level) | (packed <<% @level_width)
   }
 
@@ -139,7 +138,6 @@ pub inline fn Layout.place_in(self, packed: u64, row: Size, levels: Levels) -> P
   var start: Size = 0, rest = packed
   for i in 0..row {
     invariant start == span(@widths, levels[..i]) and start <= max_rank_width * i
-    invariant @is_packed(rest, levels[i..])
 
     start += @widths[@take_first(edit rest, proof_only(levels[i..]))]
   }
@@ -155,10 +153,7 @@ pub inline fn Layout.place_among_few(self, packed: u64, row: Size, levels: Level
   claim @is_place(result, levels, row)
   claim never panics
 
-  proof {
-    @counting_adds_up(packed, levels, row)
-    @span_is_limited(levels[..row])
-  }
+  proof { @counting_adds_up(packed, levels, row) }
 
   shift = row * @level_width
   proof @packed_split(packed >> shift, levels[row..])

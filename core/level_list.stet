@@ -63,14 +63,12 @@ pub inline fn LevelList.push_run(edit self, packed: u64, count: Size, start: Siz
     block_of_row(@layout, @size)
     block_of_row(@layout, @size + count)
     run_ends_in_block(@layout, @size, count)
-    @layout.fits_in_word(in_block)
     sections_grow(@section_starts, @layout.widths, @levels, run, start)
   }
 
   if in_block == 0 {
     if @size % section_size == 0 { @section_starts.push(start) }
     proof offset_fits(@layout, @levels)
-    prove (@levels + run)[..section_start(@size)] == @levels[..section_start(@size)]
     block = Block { levels: packed, offset: u32(start - @section_starts[@size / section_size]) }
     proof one_more_block(@blocks, @layout, @levels, run, block)
     @blocks.push(block)
@@ -136,7 +134,6 @@ pub inline fn LevelList.find_run(self, first: Size, edit places: [Place]) {
   var done: Size = 0
   while done < places.size {
     invariant done == places.size or @position_in_block(first + done) == 0
-    invariant done <= places.size and every i in 0..done { @is_place(places[i], first + i) }
 
     end = min(done + @layout.block_size(), places.size)
     proof run_ends_in_block(@layout, first + done, end - done)
@@ -159,7 +156,6 @@ inline fn LevelList.find_in_block(self, first: Size, edit places: [Place]) {
   for i, edit place in places {
     invariant start == span(@layout.widths, @levels[..first + i])
       and @layout.is_packed(packed, run[i..])
-    invariant every j in 0..i { @is_place(places[j], first + j) }
 
     proof fields.span_steps(@layout.widths, @levels, first + i)
     place = Place { start, level: @layout.take_first(edit packed, proof_only(run[i..])) }
@@ -192,19 +188,14 @@ pub fn LevelList.write(self, edit writer: Writer, edit output: List<u8>) {
     spec first = min(first_row(@layout, i), @size)
 
     invariant writer.bits == old writer.bits + layout.level_bits(@levels[..first], width)
-    invariant writer.has_written(output)
 
     proof block_has_rows(@layout, i, @size)
     rows = min(@size - (i << @layout.block_shift), @layout.block_size())
     spec run = @levels[first..first + rows]
     proof {
-      prove is_block(block, @layout, @levels, first) by {
-        unfold are_blocks(@blocks, @layout, @levels)
-      }
+      prove is_block(block, @layout, @levels, first)
 
-      prove @levels[..first + rows] == @levels[..first] + run
       layout.level_bits_join(@levels[..first], run, width)
-      @layout.fits_in_word(rows)
     }
 
     writer.push(block.levels, rows * width, edit output, proof_only(layout.level_bits(run, width)))

@@ -66,7 +66,6 @@ pub proof fn no_gaps(outcomes: Int, total: u32, rank: Int) {
 
   claim shares.size == outcomes and shares.sum() == total and rank_of(shares) == rank
 
-  unfold shares_of(outcomes, total, rank)
   if outcomes > 1 {
     rest = last_within(outcomes - 1, total, rank)
     left = rank - ways(outcomes - 1, rest)
@@ -84,7 +83,6 @@ pub proof fn no_repeats(shares: [u32], total: u32) {
   claim rank_of(shares) < arrangement_count(shares.size, total)
   claim shares_of(shares.size, total, rank_of(shares)) == shares
 
-  held_is_sum(shares, shares.size)
   rank_is_below_count(shares, shares.size)
   first_come_back(shares, shares.size, total)
 }
@@ -95,7 +93,6 @@ proof fn first_come_back(shares: [u32], k: Int, held: u32) {
 
   claim shares_of(k, held, rank_of_first(shares, k)) == shares[..k]
 
-  unfold shares_of(k, held, rank_of_first(shares, k))
   if k > 1 {
     rank_is_below_count(shares, k)
     rest = last_within(k - 1, held, rank_of_first(shares, k))

@@ -113,10 +113,7 @@ inline fn set_prices(weights: ProofOnly<List<WideVector>>, sum: Vector, edit slo
   claim is_priced(weights, sum, slots)
 
   scale = lanes(k => 1.0 / sum[k])
-  for i, edit slot in slots {
-    invariant every j in 0..i { slots[j].has_prices(weights[j], sum) }
-    invariant every j in i..slots.size { slots[j].has_weights(weights[j]) }
-
+  for edit slot in slots {
     chance = lanes(k => scaled(slot.chance[k], scale[k], slot.least_share[k]))
     slot.chance = chance
     slot.inverse_square = lanes(k => inverse_square(chance[k]))
@@ -168,8 +165,6 @@ pub inline fn place<group>(total: Vector, edit slots: [Slot], is_wanted: fn(Lane
   excess = sum_across<group>(excess)
   var placed = zeros
   for edit slot in slots {
-    invariant has_same_prices(slots, old slots)
-
     share = lanes(k => {
       ideal = slot.chance[k] * (total[k] - excess[k])
       below = ideal.floor()
@@ -187,8 +182,6 @@ pub inline fn place<group>(total: Vector, edit slots: [Slot], is_wanted: fn(Lane
   // The estimate is off by less than two shares for each outcome, so only float trouble could use
   // up these moves.
   for _ in 0..2 * group * slots.size {
-    invariant has_same_prices(slots, old slots)
-
     if lanes_where(k => missing[k] != 0.0) == 0 { break }
 
     step = lanes(k => greater(lesser(missing[k], 1.0), -1.0))
@@ -196,11 +189,7 @@ pub inline fn place<group>(total: Vector, edit slots: [Slot], is_wanted: fn(Lane
     missing = lanes(k => missing[k] - step[k])
   }
 
-  for edit slot in slots {
-    invariant has_same_prices(slots, old slots)
-
-    slot.whole = whole_numbers(slot.share)
-  }
+  for edit slot in slots { slot.whole = whole_numbers(slot.share) }
 
   lanes_where(k => missing[k] != 0.0)
 }
@@ -219,8 +208,6 @@ inline fn move_one<group>(step: Vector, edit slots: [Slot]) {
 
   var best = infinities
   for edit slot in slots {
-    invariant has_same_prices(slots, old slots)
-
     move_price = lanes(k => {
       others = slot.share[k] + lesser(step[k], 0.0)
       price = price_after(others, usual_offset) * (slot.inverse_square[k] * step[k])
@@ -244,8 +231,6 @@ inline fn move_one<group>(step: Vector, edit slots: [Slot]) {
   chosen = min_across<F32, group>(chosen)
   turn = first_turn
   for edit slot in slots {
-    invariant has_same_prices(slots, old slots)
-
     slot.share =
       lanes(k => if turn[k] == chosen[k] { slot.share[k] + step[k] } else { slot.share[k] })
     turn = lanes(k => turn[k] + F32(group) * step[k])
@@ -382,10 +367,6 @@ inline fn WeightRange.widened(
 
   var range = copy self
   for k in 0..lane_count {
-    invariant every j in 0..k {
-      range.is_widened(self, j, slot.is_close(j, prices), weight[j])
-    }
-
     is_close = slot.is_close(k, prices)
     range.lightest[k] = if is_close { lesser(weight[k], @lightest[k]) } else { @lightest[k] }
     range.heaviest[k] = if is_close { greater(weight[k], @heaviest[k]) } else { @heaviest[k] }

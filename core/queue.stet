@@ -64,10 +64,6 @@ pub inline fn are_usable(weights: [F64]) -> Bool {
       sum >= 0.0 and every j in 0..i { 0.0 <= weights[j] <= sum }
     }
 
-    invariant if sum > 0.0 {
-      any j in 0..i { weights[j] > 0.0 }
-    }
-
     lightest = lesser(weight, lightest)
     sum += weight
   }
@@ -138,9 +134,7 @@ pub fn Queue.rank(edit self, ranker: Ranker) {
   claim never panics
 
   @ranks.fill([0; lane_count])
-  prove every lane in 0..@size { value_in<lane_count>(@ranks, lane) == 0 } by {
-    words.same_words_same_value(lane_words.words_in<lane_count>(@ranks, lane), [])
-  }
+  prove every lane in 0..@size { value_in<lane_count>(@ranks, lane) == 0 }
 
   var held = [u32(0); lane_count]
   for k in 1..ranker.outcomes() {
@@ -232,7 +226,6 @@ inline fn add_counts(
   for lane in 0..size {
     invariant are_added(column, held, ranks, old ranks, lane)
 
-    proof column.has_count(held[lane])
     lane_words.load<lane_count>(ranks, lane, edit rank)
     column.add_count(held[lane], edit rank)
     lane_words.store<lane_count>(edit ranks, lane, rank)

@@ -105,8 +105,6 @@ inline fn QuickRounder.round_in(
   loaded = placing.load<group>(spread, edit slots)
   possible = loaded.possible
   for turn, total in @grouped_totals {
-    invariant placing.is_priced(spread, loaded.sum, slots)
-
     floor = placing.scaled_floor<group>(total, slots)
     hopeful = lanes(k => {
       if (possible[k] <= total[k]) & (floor[k] <= @missed_above * total[k]) { 1.0 } else { 0.0 }
@@ -142,11 +140,7 @@ inline fn QuickRounder.round_in(
 inline fn spread_out(weights: [F64], edit spread: [WideVector]) {
   claim is_spread(weights, spread)
 
-  for i, edit vector in spread {
-    invariant is_spread(weights, spread[..i])
-
-    vector = repeated_group(weights, i)
-  }
+  for i, edit vector in spread { vector = repeated_group(weights, i) }
 }
 
 inline fn repeated_group(weights: [F64], i: Size) -> WideVector {
@@ -170,12 +164,8 @@ inline fn gather(slots: [Slot], position: Position, edit shares: [u32]) {
   claim is_gathered(slots, position, shares, shares.size)
 
   for i, slot in slots {
-    invariant is_gathered(slots, position, shares, min(group * i, shares.size))
-
     whole = copy slot.whole
     for k in 0..group {
-      invariant is_gathered(slots, position, shares, min(group * i + k, shares.size))
-
       if group * i + k < shares.size { shares[group * i + k] = whole[group * position + k] }
     }
   }
@@ -269,8 +259,6 @@ inline fn gather_lanes(slots: [Slot], edit shares: [[u32; lane_count]]) {
   claim are_gathered(slots, shares)
 
   for i, slot in slots {
-    invariant are_gathered(slots[..i], shares[..i])
-
     var vector = [u32(0); lane_count]
     for k in 0..lane_count { vector[k] = slot.whole[k] }
     shares[i] = vector

@@ -87,9 +87,6 @@ pub inline fn RankList.push_all<n>(edit self, levels: [u32], ranks: [[u64; n]]) 
 
   var done: Size = 0
   while done < levels.size {
-    invariant done <= levels.size and @extends(old self)
-    invariant @ends_with<n>((old self).size(), levels[..done], ranks, 0)
-
     end = min(done + @rows.room(), levels.size)
     @push_run<n>(levels[done..end], ranks, done)
     done = end
@@ -120,7 +117,6 @@ inline fn RankList.push_run<n>(edit self, run: [u32], ranks: [[u64; n]], first: 
   @ranks.push_all<n>(ranks, first, run, @rows.layout.widths)
 
   spec added = @ranks.bits[old @ranks.size..]
-  prove @ranks.bits == old @ranks.bits + added
   proof fields.fields_join(@rows.layout.widths, old @rows.levels, old @ranks.bits, run, added)
 }
 
@@ -135,11 +131,7 @@ pub inline fn RankList.read(self, place: Place, edit rank: [u64], row: ProofOnly
 
   proof @has_bits(place, row)
   width = @rows.layout.widths[place.level]
-  for i, edit word in rank {
-    invariant binary.are_words(@bits_at(place), rank[..i])
-
-    word = @ranks.word_of(place.start, width, i)
-  }
+  for i, edit word in rank { word = @ranks.word_of(place.start, width, i) }
 
   proof binary.words_have_number(@bits_at(place), rank)
 }
@@ -159,11 +151,7 @@ pub inline fn RankList.read_lanes<n>(
 
   // The first words get their own copy of the loop, which has less to work out.
   @read_words<n>(places, 0, edit ranks[0], rows)
-  for j in 1..ranks.size {
-    invariant every done in 0..j { @are_words<n>(places, done, ranks[done]) }
-
-    @read_words<n>(places, j, edit ranks[j], rows)
-  }
+  for j in 1..ranks.size { @read_words<n>(places, j, edit ranks[j], rows) }
 
   prove every i in 0..places.size { value_in<n>(ranks, i) == @rank(rows[i]) } by {
     @has_bits(places[i], rows[i])
@@ -185,9 +173,6 @@ inline fn RankList.read_words<n>(
   claim never panics
 
   for i, place in places {
-    invariant @are_words<n>(places[..i], j, lanes)
-
-    proof @has_bits(place, rows[i])
     lanes[i] = @ranks.word_of(place.start, @rows.layout.widths[place.level], j)
   }
 }
@@ -199,13 +184,9 @@ pub inline fn RankList.only_word(self, place: Place, row: ProofOnly<Int>) -> u64
   claim result == @rank(row)
   claim never panics
 
-  proof @has_bits(place, row)
   (word, width) = (@ranks.peek(place.start), @rows.layout.widths[place.level])
   prove u64.max_value() >> (64 - width) == mask(width)
-  proof {
-    bit_list.masked(word, width)
-    binary.word_has_number(@bits_at(place), word & mask(width))
-  }
+  proof { binary.word_has_number(@bits_at(place), word & mask(width)) }
 
   word & (u64.max_value() >> (64 - width))
 }
@@ -257,6 +238,4 @@ proof fn RankList.has_bits(self, place: Place, row: Int) {
 
   claim place.level < @widths().size and place.start + @widths()[place.level] <= @ranks.size
   claim binary.number(@bits_at(place)) == @rank(row)
-
-  fields.span_steps(@widths(), @rows.levels, row)
 }

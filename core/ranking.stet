@@ -126,8 +126,6 @@ pub inline fn Ranker.rank(self, shares: [u32], edit rank: [u64]) {
   claim value(rank) == rank_of(shares)
   claim never panics
 
-  proof @ends_rise()
-
   // The sum up to a column is a rank of k + 1 outcomes, so it fits in that column's width.
   var held = u32(0), one = [u64(0)]
   @add_counts(1, @ends[1], shares, edit held, edit one)
@@ -137,15 +135,11 @@ pub inline fn Ranker.rank(self, shares: [u32], edit rank: [u64]) {
   }
 
   var two = [one[0], 0]
-  proof words.same_words_same_value(one, two)
   @add_counts(@ends[1], @ends[2], shares, edit held, edit two)
   var three = [two[0], two[1], 0]
-  proof words.same_words_same_value(two, three)
   @add_counts(@ends[2], @ends[3], shares, edit held, edit three)
   var four = [three[0], three[1], three[2], 0]
-  proof words.same_words_same_value(three, four)
   @add_counts(@ends[3], @ends[4], shares, edit held, edit four)
-  proof @fits_column(shares, @ends[4] - 1)
   proof words.capacity_grows(@columns[@ends[4] - 1].width, rank.size)
   words.resize(edit rank, four)
   for k in @ends[4]..@outcomes() {
@@ -198,7 +192,6 @@ pub inline fn Ranker.unrank(self, total: u32, edit rank: [u64], edit shares: [u3
     numbering.no_gaps(@outcomes(), total, value(rank))
     numbering.held_is_sum(wanted, @outcomes())
     @fits_column(wanted, @outcomes() - 1)
-    @ends_rise()
   }
 
   if not @is_unrolled {
@@ -213,7 +206,6 @@ pub inline fn Ranker.unrank(self, total: u32, edit rank: [u64], edit shares: [u3
   }
 
   var four = [u64(0); 4]
-  proof words.capacity_grows(@width(), 4)
   words.resize(edit four, rank)
   @unrank_unrolled(total, edit four, edit shares, proof_only(wanted))
 }
@@ -232,15 +224,11 @@ inline fn Ranker.unrank_unrolled(
   claim shares == wanted
   claim never panics
 
-  proof @ends_rise()
   var held = @give_out<4>(total, edit four, edit shares, wanted)
   var three = [four[0], four[1], four[2]]
-  proof words.same_words_same_value(four, three)
   held = @give_out<3>(held, edit three, edit shares, wanted)
   var two = [three[0], three[1]]
-  proof words.same_words_same_value(three, two)
   held = @give_out<2>(held, edit two, edit shares, wanted)
-  proof words.same_words_same_value(two, [two[0]])
   @unrank_word(held, two[0], edit shares[..@ends[1]], wanted)
 }
 
@@ -257,10 +245,7 @@ pub inline fn Ranker.unrank_narrow(self, total: u32, rank: u64, edit shares: [u3
   claim shares == wanted
   claim never panics
 
-  proof {
-    numbering.no_gaps(@outcomes(), total, rank)
-    numbering.held_is_sum(wanted, @outcomes())
-  }
+  proof { numbering.no_gaps(@outcomes(), total, rank) }
 
   @unrank_word(total, rank, edit shares, proof_only(wanted))
 }
@@ -283,7 +268,6 @@ inline fn Ranker.unrank_word(self, total: u32, word: u64, edit shares: [u32], wa
     spec left = min(k, shares.size)
 
     invariant held == held_by(wanted, left) and rank[0] == rank_of_first(wanted, left)
-    invariant held <= total and every j in left..shares.size { shares[j] == wanted[j] }
 
     proof @fits_column(wanted, k)
     column = @columns[k]
@@ -327,11 +311,7 @@ inline fn Ranker.give_out<w>(
     left = rest
   }
 
-  proof {
-    @fits_column(wanted, @ends[w - 1] - 1)
-    words.capacity_grows(@columns[@ends[w - 1] - 1].width, w - 1)
-    words.fits_in_fewer(rank, w - 1)
-  }
+  proof { @fits_column(wanted, @ends[w - 1] - 1) }
 
   left
 }
@@ -348,7 +328,6 @@ inline fn give_out_last(held: u32, rank: u64, edit shares: [u32], wanted: Wanted
   claim never panics
 
   proof numbering.ways_of_one(wanted[0])
-  prove held_by(wanted, 1) == wanted[0]
   if shares.size == 1 {
     shares[0] = held
   } else {

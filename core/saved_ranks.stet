@@ -38,13 +38,10 @@ proof fn Content.reads_back(self, level_width: Size) {
 
   level_bits = layout.level_bits(@levels, level_width)
   lists = saved_bits(level_bits) + saved_bits(@bits)
-  prove @bytes(level_width) == saved_size(@levels.size) + lists
-    and @bytes(level_width)[8..] == lists
   bit_list.word_reads_back([u64(@levels.size)], 0, lists)
   bit_list.bits_read_back(level_bits, saved_bits(@bits))
   bit_list.bits_read_back(@bits, [])
   layout.levels_undo_bits(@levels, level_width)
-  unfold read_content(@bytes(level_width), level_width)
 }
 
 // Writes these rows and then some more, as one list.
@@ -189,10 +186,7 @@ fn Limit.new(count: Nat) -> Limit {
   width = rank_width(count)
   skipped = max(width - 64, 0)
   surely_below = count.shr(skipped).to_u64() else u64.max_value()
-  proof {
-    binary.power_is_pow2(skipped)
-    quotient_bound(count.value(), pow2(skipped), surely_below)
-  }
+  proof { binary.power_is_pow2(skipped) }
 
   Limit { count, width, skipped, mask: mask(width - skipped), surely_below }
 }
@@ -238,9 +232,7 @@ inline fn check_rows(
 
     invariant start == span(shape.widths, at.levels[..row])
       and shape.is_packed(levels, at.levels[row..end])
-    invariant are_below(at.counts, shape.widths, at.levels, ranks.bits, row)
 
-    proof fields.span_steps(shape.widths, at.levels, row)
     limit = try limits.get(shape.take_first(edit levels, proof_only(at.levels[row..end])))
     if limit.width > ranks.size - start { return none }
 
@@ -263,7 +255,6 @@ inline fn Limit.allows(self, ranks: BitList, start: Size) -> Bool {
 
   word = ranks.peek(start + @skipped)
   proof {
-    bit_list.masked(word, @width - @skipped)
     binary.word_has_number(bits[@skipped..], word & @mask)
     binary.leading_bits_bound(bits, @skipped, @surely_below)
   }
@@ -310,8 +301,6 @@ pub proof fn width_is_enough(count: Int, size: Int) {
 
   binary.capacity_in_bits(size)
   binary.power_is_pow2(64 * size)
-  binary.power_is_pow2(big.bit_size(count - 1))
   big.bit_size_upper_bound(count - 1)
   big.bit_size_at_most(count - 1, 64 * size)
-  pow2_grows(big.bit_size(count - 1), width_for(count))
 }

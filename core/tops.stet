@@ -128,7 +128,6 @@ pub proof fn tops_keep_order(a: [u64], b: [u64]) {
   (at_a, at_b) = (highest_word(a, a.size), highest_word(b, b.size))
   (low_a, low_b) = (words.word_at(a, at_a - 1), words.word_at(b, at_b - 1))
   highest_words_keep_order(a, b, a.size)
-  leading_one(b[at_b], low_b)
   if at_a == at_b { pairs_keep_order(a[at_a], low_a, b[at_b], low_b) }
 }
 
@@ -143,11 +142,7 @@ proof fn highest_words_keep_order(a: [u64], b: [u64], size: Int) {
     a[at] < b[at] or (a[at] == b[at] and words.word_at(a, at - 1) <= words.word_at(b, at - 1))
   }
 
-  words.last_word_decides(b[..size], a[..size])
-  if size > 1 and a[size - 1] == b[size - 1] {
-    words.last_word_decides(b[..size - 1], a[..size - 1])
-    highest_words_keep_order(a, b, size - 1)
-  }
+  if size > 1 and a[size - 1] == b[size - 1] { highest_words_keep_order(a, b, size - 1) }
 }
 
 proof fn pairs_keep_order(high_a: u64, low_a: u64, high_b: u64, low_b: u64) {

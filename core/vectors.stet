@@ -60,15 +60,7 @@ pub inline fn set_lane<T: Plain>(edit vectors: [[T; lane_count]], lane: Lane, va
     k == lane or identical(in_lane(vectors, k), in_lane(old vectors, k))
   }
 
-  for i, edit vector in vectors {
-    invariant every j in 0..vectors.size {
-      every k in 0..lane_count {
-        identical(vectors[j][k], if k == lane and j < i { values[j] } else { (old vectors)[j][k] })
-      }
-    }
-
-    vector[lane] = values[i]
-  }
+  for i, edit vector in vectors { vector[lane] = values[i] }
 }
 
 pub inline fn wrapping_sums(a: [u32; lane_count], b: [u32; lane_count]) -> [u32; lane_count] {

@@ -39,14 +39,14 @@ inline fn add_wrapping(edit sum: [u64], addend: [u64]) -> Bool {
   var carry = u64(0)
   for i, word in addend {
     invariant carry <= 1 and every j in i..sum.size { sum[j] == (old sum)[j] }
+
+    // The words so far add up, with the carry as the next one.
     invariant value(sum[..i]) + carried(carry != 0, i) == value((old sum)[..i]) + value(addend[..i])
 
-    spec before = sum
     spec carry_in = carry != 0
     partial = sum[i] +% word
     sum[i] = partial +% carry
     carry = u64((partial < word) | (sum[i] < partial))
-    prove sum[..i] == before[..i]
     proof one_more_word(old sum, addend, sum, i, carry_in, carry != 0)
   }
 
@@ -70,16 +70,16 @@ pub inline fn subtract_wrapping(edit rest: [u64], part: [u64]) -> Bool {
   var borrow = u64(0)
   for i, word in part {
     invariant borrow <= 1 and every j in i..rest.size { rest[j] == (old rest)[j] }
+
+    // Adding the part back would give the old words, and carry the borrow.
     invariant value((old rest)[..i]) + carried(borrow != 0, i)
       == value(rest[..i]) + value(part[..i])
 
-    spec earlier = rest
     spec borrow_in = borrow != 0
     before = rest[i]
     partial = before -% word
     rest[i] = partial -% borrow
     borrow = u64((before < word) | (partial < borrow))
-    prove rest[..i] == earlier[..i]
     proof one_more_word(rest, part, old rest, i, borrow_in, borrow != 0)
   }
 
@@ -96,7 +96,6 @@ pub inline fn is_less(a: [u64], b: [u64]) -> Bool {
   for i, word in b {
     invariant borrow <= 1 and (borrow != 0) == (value(a[..i]) < value(b[..i]))
 
-    proof last_word_decides(a[..i + 1], b[..i + 1])
     borrow = u64((a[i] < word) | (a[i] -% word < borrow))
   }
 
@@ -113,11 +112,9 @@ pub inline fn is_less_long(a: [u64], b: [u64]) -> Bool {
   while i > 1 and a[i - 1] == b[i - 1] {
     invariant (value(a) < value(b)) == (value(a[..i]) < value(b[..i]))
 
-    proof last_word_decides(a[..i], b[..i])
     i -= 1
   }
 
-  proof if i > 0 { last_word_decides(a[..i], b[..i]) }
   i > 0 and a[i - 1] < b[i - 1]
 }
 
@@ -159,7 +156,6 @@ pub fn end_to_end(numbers: [big.Nat], width: Size) -> List<u64> {
     proof {
       agrees_with_nat(limbs)
       big.reduced_number_fits_limbs(number.value(), number.value(), width)
-      one_more_number(all, done, limbs)
     }
 
     all.extend(limbs)

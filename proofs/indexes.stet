@@ -32,7 +32,6 @@ proof fn bounds_fit(bounds: [Nat], width: Int, outcomes: Int, totals: [u32]) {
   }
 
   words.agrees_with_nat(bounds[totals.size].limbs)
-  words.capacity_grows(bounds[totals.size].limbs.size, width)
 }
 
 proof fn Codec.index_is_in_level(self, level: Int, rank: Int) {
@@ -43,11 +42,7 @@ proof fn Codec.index_is_in_level(self, level: Int, rank: Int) {
   claim @table_of(index) == @ranked_table(level, rank)
 
   indexes_rise(@outcomes(), @totals, level + 1, @totals.size)
-  prove every earlier in 0..level { @first_index(earlier + 1) <= index } by {
-    indexes_rise(@outcomes(), @totals, earlier + 1, level)
-  }
-
-  unfold @table_of(index)
+  prove every earlier in 0..level { @first_index(earlier + 1) <= index }
 }
 
 proof fn Codec.one_index_for_a_table(self, a: Int, b: Int) {
@@ -55,8 +50,6 @@ proof fn Codec.one_index_for_a_table(self, a: Int, b: Int) {
 
   claim a == b
 
-  unfold @table_of(a)
-  unfold @table_of(b)
   level_a = range_list(0, @totals.size).find_where(each => a < @first_index(each + 1)) else 0
   level_b = range_list(0, @totals.size).find_where(each => b < @first_index(each + 1)) else 0
   prove level_a == level_b

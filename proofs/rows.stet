@@ -62,7 +62,6 @@ proof fn Codec.has_width(self, level: Int) {
   claim @count_at(level) <= pow2(@widths()[level]) and @widths()[level] <= 64 * @ranker.width()
 
   if level > 0 { @has_width(level - 1) }
-  @ranker.count_fits(@totals[level])
   rank_list.width_is_enough(@count_at(level), @ranker.width())
 }
 
@@ -124,8 +123,6 @@ proof fn Codec.reads_like(self, other: Codec, bytes: [u8]) {
   require @outcomes() == other.outcomes(), @totals == other.totals
 
   claim @widths() == other.widths() and @content_of(bytes) == other.content_of(bytes)
-
-  prove @header() == other.header()
 }
 
 proof fn Rows.has_saved_rows(self, saved: Rows) {
@@ -135,7 +132,4 @@ proof fn Rows.has_saved_rows(self, saved: Rows) {
   claim @keeps_rows_of(saved)
 
   prove @codec.widths() == saved.codec.widths()
-  prove every row in 0..@ranks.size() {
-    @packed(row) == saved.codec.saved_table(@ranks.content(), row)
-  }
 }

@@ -42,22 +42,6 @@ spec fn is_ready(ranker: Ranker, k: Int, ranks: [Words], held: [u32], wanted: [L
     and is_held(held, ranker.outcomes() + 1, wanted, k, 0)
 }
 
-proof fn held_is_apart(held: [u32], stride: Int, i: Int, k: Int, shares: u32) {
-  require 0 <= i, 0 <= k < stride, i * stride + k < held.size
-
-  spec changed = held.with_item_at(i * stride + k, shares)
-
-  claim every other in 0..batch_size {
-    every j in 0..stride {
-      held_at(changed, stride, other, j)
-        == if other == i and j == k { shares } else { held_at(held, stride, other, j) }
-    }
-  } by {
-    index_splits(i, k, stride)
-    index_splits(other, j, stride)
-  }
-}
-
 spec fn Scratch.has_top(self, i: Int, rank: [u64]) -> Bool {
   0 <= i < batch_size and @zeros[i] == tops.zeros_of(rank) and @leading[i] == tops.leading_of(rank)
 }

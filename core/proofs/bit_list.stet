@@ -15,26 +15,11 @@ pub proof fn word_split(low: [Bool], high: [Bool], word: u64) {
   require low.size < 64, low.size + high.size <= 64, is_word_at(low + high, 0, word)
 
   claim is_word_at(low, 0, word & mask(low.size)) and is_word_at(high, 0, word >> low.size)
-
-  masked(word, low.size)
-  prove every k in 0..64 { has_bit(word >> low.size, k) == has_bit(word, k + low.size) }
 }
 
 pub proof fn masked(word: u64, width: Width) {
   claim every k in 0..64 {
     has_bit(word & mask(width), k) == (k < width and has_bit(word, k))
-  }
-}
-
-proof fn merged(low: u64, high: u64, shift: Int) {
-  require 0 <= shift < 64
-
-  claim every k in 0..64 {
-    has_bit(low | (high <<% shift), k) == (has_bit(low, k) or has_bit(high, k - shift))
-  }
-
-  claim every k in 0..64 {
-    has_bit((high >> 1) >> (63 - shift), k) == has_bit(high, k + 64 - shift)
   }
 }
 
@@ -50,8 +35,6 @@ pub proof fn appended(bits: [Bool], at: Int, last: u64, more: [Bool], word: u64)
 
   claim is_word_at(bits + more, at, last | (word <<% shift))
   claim is_word_at(bits + more, at + 64, (word >> 1) >> (63 - shift))
-
-  merged(last, word, shift)
 }
 
 pub spec fn word_in(bytes: [u8], i: Int) -> u64 {
@@ -86,11 +69,6 @@ proof fn has_saved_word(bytes: [u8], size: Int, i: Int) {
   require bytes.size == 8 * ((size + 63) / 64), is_padded(bytes, size), i >= 0
 
   claim is_word_at(bits_in(bytes, size), 64 * i, word_in(bytes, i))
-
-  if i > size / 64 { prove word_in(bytes, i) == 0 }
-  if i == size / 64 {
-    prove every k in size % 64..64 { not has_bit(word_in(bytes, i), k) }
-  }
 }
 
 pub spec fn saved_words(all: [u64]) -> [u8] {
@@ -109,17 +87,6 @@ pub spec fn saved_bits(bits: [Bool]) -> [u8] {
 
 pub spec fn full_words(bits: [Bool]) -> [u8] { saved_words(binary.words_of(bits, bits.size / 64)) }
 
-proof fn saved_words_are(bytes: [u8], all: [u64]) {
-  require bytes.size == 8 * all.size, every i, word in all { has_le64(bytes, 8 * i, word) }
-
-  claim bytes == saved_words(all)
-
-  prove every at in 0..bytes.size { bytes[at] == u8.wrap(all[at / 8] >> (8 * (at % 8))) } by {
-    prove has_le64(bytes, 8 * (at / 8), all[at / 8])
-    cases at % 8
-  }
-}
-
 proof fn one_more_word(bits: [Bool], i: Int, word: u64) {
   require i >= 0, is_word_at(bits, 64 * i, word)
 
@@ -128,7 +95,6 @@ proof fn one_more_word(bits: [Bool], i: Int, word: u64) {
 
   first = binary.words_of(bits, i)
   binary.only_these_words(bits, first + [word])
-  prove saved_words(first + [word]) == saved_words(first) + saved_words([word])
 }
 
 pub proof fn word_reads_back(all: [u64], i: Int, rest: [u8]) {
@@ -138,8 +104,6 @@ pub proof fn word_reads_back(all: [u64], i: Int, rest: [u8]) {
 
   bytes = (saved_words(all) + rest)[8 * i..8 * i + 8]
   prove every k in 0..8 { bytes[k] == u8.wrap(all[i] >> (8 * k)) }
-  prove has_le64(bytes, 0, all[i])
-  prove bytes.load_le64(0) == all[i]
 }
 
 pub proof fn bits_read_back(bits: [Bool], rest: [u8]) {
@@ -149,22 +113,15 @@ pub proof fn bits_read_back(bits: [Bool], rest: [u8]) {
 
   all = binary.words_of(bits, (bits.size + 63) / 64)
   (body, input) = (saved_words(all), saved_bits(bits) + rest)
-  prove input == saved_size(bits.size) + (body + rest)
   word_reads_back([u64(bits.size)], 0, body + rest)
-  prove input[8..8 + body.size] == body and input[8 + body.size..] == rest
   prove every i in 0..all.size { word_in(body, i) == all[i] } by { word_reads_back(all, i, []) }
-  prove every at in 0..bits.size { has_bit(word_in(body, at / 64), at % 64) == bits[at] } by {
-    prove is_word_at(bits, 64 * (at / 64), all[at / 64])
-  }
+  prove every at in 0..bits.size { has_bit(word_in(body, at / 64), at % 64) == bits[at] }
 
   prove bits_in(body, bits.size) == bits
   prove is_padded(body, bits.size) by {
     if bits.size % 64 > 0 {
       last = all[bits.size / 64]
-      word_split(bits[64 * (bits.size / 64)..], [], last)
       binary.word_has_number([], last >> (bits.size % 64))
     }
   }
-
-  unfold read_bits(input)
 }

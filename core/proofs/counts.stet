@@ -8,14 +8,6 @@ spec fn are_counts(counts: [u64], k: Int, size: Int, width: Int) -> Bool {
     and every s in 0..size { value(number_in(counts, s, width)) == ways(k, s) }
 }
 
-proof fn one_more_count(counts: [u64], k: Int, size: Int, next: [u64]) {
-  require size >= 0, are_counts(counts, k, size, next.size), value(next) == ways(k, size)
-
-  claim are_counts(counts + next, k, size + 1, next.size)
-
-  words.one_more_number(counts, size, next)
-}
-
 pub proof fn Column.has_count(self, s: Int) {
   require 0 <= s < @size
 
@@ -25,8 +17,6 @@ pub proof fn Column.has_count(self, s: Int) {
   claim count == @counts[s * @width..s * @width + @width] and count.size == @width
   claim value(count) == ways(@k, s) and ways(@k, s) < words.capacity(@width)
   claim if @width == 1 { @counts[s] == ways(@k, s) }
-
-  mul_monotonic(s + 1, @size, @width)
 }
 
 spec fn Guide.bucket_at(self, zeros: Int, leading: u64) -> Int {
@@ -76,8 +66,6 @@ proof fn Column.finds(self, top: Top, rank: [u64]) {
   require @can_deduct(rank), is_top(top, rank)
 
   claim top.zeros <= 64 * @width < @guide.octaves.size and @guide.leads_to(@k, @size, rank)
-
-  unfold @guide.is_right(@k, @size, @width)
 }
 
 proof fn Guide.checked_is_right(
@@ -104,23 +92,16 @@ proof fn Guide.checked_is_right(
   } by {
     @buckets_keep_order(rank, largest, largest, width)
     bucket = @bucket_at(tops.zeros_of(rank), tops.leading_of(rank))
-    prove @is_wide_enough(bucket, buckets)
     (low, high) = @range(bucket, size)
     prove ways(k, low) <= value(rank) by {
-      prove @is_bucket_of_count(buckets[low], counts, low, width)
       numbering.ways_grow(k, low, size - 1)
       @buckets_keep_order(rank, number_in(counts, low, width), largest, width)
     }
 
-    if high >= size - 2 {
-      numbering.ways_grow(k, size - 1, high + 1)
-    } else {
-      prove @is_bucket_of_count(buckets[high + 1], counts, high + 1, width)
+    if high >= size - 2 {} else {
       @buckets_keep_order(number_in(counts, high + 1, width), rank, largest, width)
     }
   }
-
-  unfold @is_right(k, size, width)
 }
 
 proof fn Guide.buckets_keep_order(self, a: [u64], b: [u64], largest: [u64], width: Size) {
@@ -145,9 +126,7 @@ proof fn Guide.buckets_keep_order(self, a: [u64], b: [u64], largest: [u64], widt
     if many == few {
       @octave_keeps_order(few, tops.leading_of(a), tops.leading_of(b))
     } else {
-      @octave_keeps_order(many, tops.leading_of(a), tops.most_leading(many, width))
       @octaves_keep_order(many, few, width)
-      @octave_keeps_order(few, tops.least_leading(few, width), tops.leading_of(b))
     }
   }
 }
@@ -163,8 +142,6 @@ proof fn Guide.octaves_keep_order(self, many: Size, few: Size, width: Size) {
   decreases many - few
 
   claim @last_bucket(many, width) <= @first_bucket(few, width)
-
-  prove @last_bucket(few + 1, width) <= @first_bucket(few, width)
 
   if few + 1 < many {
     @octaves_keep_order(many, few + 1, width)

@@ -15,10 +15,7 @@ pub spec fn level_bits(levels: [u32], width: Size) -> [Bool] {
 pub proof fn level_bits_join(a: [u32], b: [u32], width: Size) {
   claim level_bits(a + b, width) == level_bits(a, width) + level_bits(b, width)
 
-  if a.size > 0 {
-    prove (a + b)[1..] == a[1..] + b
-    level_bits_join(a[1..], b, width)
-  }
+  if a.size > 0 { level_bits_join(a[1..], b, width) }
 }
 
 // The levels that some bits stand for.
@@ -43,14 +40,10 @@ pub proof fn bits_undo_levels(bits: [Bool], width: Size, count: Int) {
 
   claim level_bits(levels, width) == bits and fit_in(levels, width)
 
-  unfold levels_in(bits, width, count)
   if count > 0 {
-    mul_monotonic(1, count, width)
     pow2_is_shift(width)
     binary.bits_undo_number(bits[..width])
     bits_undo_levels(bits[width..], width, count - 1)
-    prove levels[0] == number(bits[..width])
-      and levels[1..] == levels_in(bits[width..], width, count - 1)
   }
 }
 
@@ -59,11 +52,7 @@ pub proof fn levels_undo_bits(levels: [u32], width: Size) {
 
   claim levels_in(level_bits(levels, width), width, levels.size) == levels
 
-  bits = level_bits(levels, width)
-  unfold levels_in(bits, width, levels.size)
   if levels.size > 0 {
-    prove bits[..width] == bits_of(levels[0], width)
-      and bits[width..] == level_bits(levels[1..], width)
     binary.number_undoes_bits(levels[0], width)
     levels_undo_bits(levels[1..], width)
   }
@@ -77,38 +66,23 @@ pub proof fn run_of_levels(bits: [Bool], width: Size, count: Int, first: Int, ro
   claim 0 <= first * width <= first * width + rows * width <= bits.size and fit_in(run, width)
   claim level_bits(run, width) == bits[first * width..first * width + rows * width]
 
-  levels = levels_in(bits, width, count)
   bits_undo_levels(bits, width, count)
-  prove levels == levels[..first] + run + levels[first + rows..]
-  level_bits_join(levels[..first], run, width)
-  level_bits_join(levels[..first] + run, levels[first + rows..], width)
 }
 
 pub proof fn Layout.fits_in_word(self, rows: Int) {
   require 0 <= rows <= @block_size()
 
   claim 0 <= rows * @level_width <= 64 and (rows == @block_size() or rows * @level_width < 64)
-
-  prove @block_size() * @level_width <= 64 by { cases @block_shift }
-
-  mul_monotonic(rows, @block_size(), @level_width)
-  if rows < @block_size() { mul_monotonic(rows + 1, @block_size(), @level_width) }
 }
 
-pub proof fn Layout.levels_fit(self) {
-  claim @widths.size <= pow2(@level_width)
-
-  pow2_is_shift(@level_width)
-}
+pub proof fn Layout.levels_fit(self) { claim @widths.size <= pow2(@level_width) }
 
 proof fn Layout.one_is_packed(self, level: u32) {
   require level < @widths.size
 
   claim @is_packed(level, [level])
 
-  @levels_fit()
   binary.word_has_bits(level, @level_width)
-  prove level_bits([level], @level_width) == bits_of(level, @level_width)
 }
 
 pub proof fn Layout.packed_join(self, packed: u64, levels: [u32], more_packed: u64, more: [u32]) {
@@ -117,7 +91,6 @@ pub proof fn Layout.packed_join(self, packed: u64, levels: [u32], more_packed: u
 
   claim @is_packed(packed | (more_packed <<% (levels.size * @level_width)), levels + more)
 
-  @fits_in_word(more.size)
   level_bits_join(levels, more, @level_width)
   bit_list.appended(
     level_bits(levels, @level_width),
@@ -134,7 +107,6 @@ proof fn Layout.packed_split(self, packed: u64, levels: [u32]) {
   claim packed & @level_mask == levels[0] and @is_packed(packed >> @level_width, levels[1..])
 
   first = bits_of(levels[0], @level_width)
-  @fits_in_word(levels.size)
   bit_list.word_split(first, level_bits(levels[1..], @level_width), packed)
   binary.word_has_number(first, packed & @level_mask)
   binary.number_undoes_bits(levels[0], @level_width)
@@ -170,7 +142,6 @@ proof fn Layout.counting_adds_up(self, packed: u64, levels: [u32], row: Int) {
     and @is_packed(packed >> shift, levels[row..])
     and @few_widths.sum(row, bits_before(packed, shift)) == span(@widths, levels[..row])
 
-  @fits_in_word(row)
   if row > 0 {
     earlier = (row - 1) * @level_width
     @counting_adds_up(packed, levels, row - 1)
@@ -190,9 +161,7 @@ proof fn FewWidths.one_more_level(self, packed: u64, row: Int, level_width: Int)
   claim @sum(row + 1, bits_before(packed, shift + level_width))
     == @sum(row, bits_before(packed, shift)) + @width_of(level)
 
-  (before, after) = (bits_before(packed, shift), bits_before(packed, shift + level_width))
   counts_grow(packed, row, level_width)
-  @sum_grows(row, before, after, level)
 }
 
 // The second word has one more of each kind of bit that the level has.
@@ -204,12 +173,6 @@ spec fn has_one_more(low_bits: u64, before: u64, after: u64, level: Int) -> Bool
     and more_highs.count_ones() == highs.count_ones() + Int(level >= 2)
     and (more_lows & (more_highs >> 1)).count_ones()
       == (lows & (highs >> 1)).count_ones() + Int(level == 3)
-}
-
-proof fn FewWidths.sum_grows(self, row: Int, before: u64, after: u64, level: Int) {
-  require 0 <= row < 31, has_one_more(@low_bits, before, after, level)
-
-  claim @sum(row + 1, after) == @sum(row, before) + @width_of(level) by { cases level }
 }
 
 proof fn counts_grow(packed: u64, row: Int, level_width: Int) {
@@ -231,15 +194,6 @@ proof fn counts_grow(packed: u64, row: Int, level_width: Int) {
     one_more_bit(before, after, row, level)
   } else if level_width == 2 {
     prove shift == 2 * row
-    low_bits = low_bits_of(2)
-    one_more_bit(before & low_bits, after & low_bits, shift, level & 1)
-    one_more_bit(before & ~low_bits, after & ~low_bits, shift + 1, level >> 1)
-    one_more_bit(
-      (before & low_bits) & ((before & ~low_bits) >> 1),
-      (after & low_bits) & ((after & ~low_bits) >> 1),
-      shift,
-      level & (level >> 1),
-    )
   }
 }
 

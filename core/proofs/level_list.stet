@@ -49,14 +49,12 @@ proof fn block_of_row(shape: Layout, row: Int) {
   spec block = row >> shape.block_shift
 
   claim 0 <= within < shape.block_size()
-      and block >= 0
-      and first_row(shape, block) == row - within
-      and section_start(row - within) == section_start(row)
-      and (within == 0 or row % (1 << max_block_shift) != 0)
-      and block_count(shape, row) == block + Int(within > 0)
-      and row <= block_count(shape, row) << max_block_shift by {
-    cases shape.block_shift
-  }
+    and block >= 0
+    and first_row(shape, block) == row - within
+    and section_start(row - within) == section_start(row)
+    and (within == 0 or row % (1 << max_block_shift) != 0)
+    and block_count(shape, row) == block + Int(within > 0)
+    and row <= block_count(shape, row) << max_block_shift
 }
 
 proof fn run_ends_in_block(shape: Layout, row: Size, count: Size) {
@@ -64,20 +62,16 @@ proof fn run_ends_in_block(shape: Layout, row: Size, count: Size) {
 
   require 1 <= count <= room
 
-  claim block_count(shape, row + count) == (row >> shape.block_shift) + 1 by {
-    cases shape.block_shift
-  }
+  claim block_count(shape, row + count) == (row >> shape.block_shift) + 1
 
-  claim count <= section_size - row % section_size by { cases shape.block_shift }
-  claim count < room or (row + count) & (shape.block_size() - 1) == 0 by { cases shape.block_shift }
+  claim count <= section_size - row % section_size
+  claim count < room or (row + count) & (shape.block_size() - 1) == 0
 }
 
 proof fn block_has_rows(shape: Layout, block: Int, rows: Int) {
   require block >= 0, rows >= 0
 
-  claim (block < block_count(shape, rows)) == (first_row(shape, block) < rows) by {
-    cases shape.block_shift
-  }
+  claim (block < block_count(shape, rows)) == (first_row(shape, block) < rows)
 
   claim first_row(shape, block) == block << shape.block_shift
   claim first_row(shape, block + 1) == first_row(shape, block) + shape.block_size()
@@ -91,10 +85,6 @@ proof fn sections_grow(starts: [Size], widths: [Size], levels: [u32], run: [u32]
   claim if 1 <= run.size <= section_size - levels.size % section_size {
     are_sections(grown, widths, levels + run)
   }
-
-  prove every i in 0..grown.size {
-    (levels + run)[..section_size * i] == levels[..section_size * i]
-  }
 }
 
 proof fn offset_fits(shape: Layout, levels: [u32]) {
@@ -103,19 +93,6 @@ proof fn offset_fits(shape: Layout, levels: [u32]) {
   spec first = section_start(levels.size)
 
   claim 0 <= span(shape.widths, levels) - span(shape.widths, levels[..first]) <= u32.max_value()
-
-  shape.span_is_limited(levels[first..])
-}
-
-proof fn full_block_stays(block: Block, shape: Layout, levels: [u32], first: Int, run: [u32]) {
-  require is_block(block, shape, levels, first), first + shape.block_size() <= levels.size
-
-  claim is_block(block, shape, levels + run, first)
-
-  prove (levels + run)[first..first + shape.block_size()]
-    == levels[first..first + shape.block_size()]
-  prove (levels + run)[..first] == levels[..first]
-  prove (levels + run)[..section_start(first)] == levels[..section_start(first)]
 }
 
 proof fn full_blocks_stay(blocks: [Block], shape: Layout, levels: [u32], run: [u32]) {
@@ -128,14 +105,6 @@ proof fn full_blocks_stay(blocks: [Block], shape: Layout, levels: [u32], run: [u
   }
 
   block_of_row(shape, levels.size)
-  unfold are_blocks(blocks, shape, levels)
-  prove every i in 0..full {
-    is_block(blocks[i], shape, levels + run, first_row(shape, i))
-  } by {
-    mul_monotonic(i + 1, full, shape.block_size())
-    prove first_row(shape, i) + shape.block_size() <= first_row(shape, full)
-    full_block_stays(blocks[i], shape, levels, first_row(shape, i), run)
-  }
 }
 
 proof fn one_more_block(blocks: [Block], shape: Layout, levels: [u32], run: [u32], block: Block) {
@@ -148,14 +117,9 @@ proof fn one_more_block(blocks: [Block], shape: Layout, levels: [u32], run: [u32
 
   claim are_blocks(blocks + [block], shape, levels + run)
 
-  all = levels + run
   block_of_row(shape, levels.size)
   run_ends_in_block(shape, levels.size, run.size)
   full_blocks_stay(blocks, shape, levels, run)
-  prove all[levels.size..all.size] == run and all[..levels.size] == levels
-  prove all[..section_start(levels.size)] == levels[..section_start(levels.size)]
-  prove is_block(block, shape, all, levels.size)
-  unfold are_blocks(blocks + [block], shape, all)
 }
 
 proof fn last_block_grows(
@@ -181,12 +145,7 @@ proof fn last_block_grows(
   block_of_row(shape, levels.size)
   run_ends_in_block(shape, levels.size, run.size)
   full_blocks_stay(blocks, shape, levels, run)
-  prove is_block(last, shape, levels, first) by { unfold are_blocks(blocks, shape, levels) }
   shape.packed_join(last.levels, levels[first..], packed, run)
-  prove all[first..all.size] == levels[first..] + run and all[..first] == levels[..first]
-  prove all[..section_start(first)] == levels[..section_start(first)]
-  prove is_block(grown, shape, all, first)
-  unfold are_blocks(blocks.with_item_at(blocks.size - 1, grown), shape, all)
 }
 
 // The levels of the block that a row is in.
@@ -210,10 +169,7 @@ proof fn LevelList.has_block(self, row: Size) {
   claim span(@layout.widths, @levels[..row]) <= span(@layout.widths, @levels)
 
   block_of_row(@layout, row)
-  block_has_rows(@layout, number, @size)
-  prove is_block(@blocks[number], @layout, @levels, row - within) by {
-    unfold are_blocks(@blocks, @layout, @levels)
-  }
+  prove is_block(@blocks[number], @layout, @levels, row - within)
 
   prove @levels[..row] == @levels[..row - within] + run[..within]
 }

@@ -201,10 +201,6 @@ proof fn earlier_is_cheaper(few: Slot, a: Lane, many: Slot, b: Lane) {
   require 0.0 <= few.inverse_square[a] <= many.inverse_square[b] <= 1e25
 
   claim 0.0 <= few.next_price(a) <= many.last_price(b)
-
-  (low, high) = (i32(few.whole[a]), i32(many.whole[b] - 1))
-  prove 0.0 <= F32(low) <= F32(high) <= 2e6 and 0.0 <= F32(low +% 1) <= F32(high +% 1) <= 2e6
-  prove 0.0 <= exact_price_after(low, least_offset) <= exact_price_after(high, most_offset) <= 1e13
 }
 
 // Among the outcomes in lanes a and b that have a share, a heavier one never has fewer.
@@ -236,8 +232,6 @@ pub proof fn settled_is_in_order<group>(
     }
   } by {
     heavier_is_cheaper(weights[j][b], weights[i][a], sum[k])
-    prove identical(slots[i].inverse_square[a], price_factor(weights[i][a], sum[k]))
-    prove identical(slots[j].inverse_square[b], price_factor(weights[j][b], sum[k]))
     earlier_is_cheaper(slots[i], a, slots[j], b)
   }
 }

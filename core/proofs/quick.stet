@@ -50,8 +50,6 @@ proof fn gathered_in_order(
       first + i % group,
       first + j % group,
     )
-    prove identical(weights[i], spread[i / group][first + i % group])
-    prove identical(weights[j], spread[j / group][first + j % group])
   }
 }
 

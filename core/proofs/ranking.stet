@@ -37,10 +37,6 @@ spec fn Ranker.is_partway(
     and every j in k..shares.size { shares[j] == wanted[j] }
 }
 
-proof fn Ranker.ends_rise(self) {
-  claim min(2, @outcomes()) <= @ends[1] <= @ends[2] <= @ends[3] <= @ends[4] <= @outcomes()
-}
-
 // Column k has a count for the first k outcomes, and room for the rank of one more.
 pub proof fn Ranker.fits_column(self, shares: [u32], k: Size) {
   require @can_rank(shares), k < @outcomes()
@@ -54,16 +50,12 @@ pub proof fn Ranker.fits_column(self, shares: [u32], k: Size) {
     < ways(k, column.size - 1)
     < capacity(column.width)
 
-  numbering.held_is_sum(shares, k + 1)
   numbering.rank_is_below_count(shares, k + 1)
   numbering.ways_grow(k, held_by(shares, k + 1) + 1, column.size - 1)
-  column.has_count(column.size - 1)
 }
 
 pub proof fn Ranker.count_fits(self, total: u32) {
   require total <= @largest_total()
 
   claim arrangement_count(@outcomes(), total) < capacity(@width())
-
-  @columns[@outcomes() - 1].has_count(total + 1)
 }

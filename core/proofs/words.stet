@@ -17,8 +17,6 @@ proof fn one_more_word(a: [u64], b: [u64], sum: [u64], i: Int, carry_in: Bool, c
   require sum[i] + carried(carry_out, 1) == a[i] + b[i] + Int(carry_in)
 
   claim value(sum[..i + 1]) + carried(carry_out, i + 1) == value(a[..i + 1]) + value(b[..i + 1])
-
-  multiply_both_sides(sum[i] + carried(carry_out, 1), a[i] + b[i] + Int(carry_in), capacity(i))
 }
 
 pub proof fn last_word_decides(a: [u64], b: [u64]) {
@@ -28,9 +26,6 @@ pub proof fn last_word_decides(a: [u64], b: [u64]) {
 
   claim (value(a) < value(b))
     == if a[last] == b[last] { value(a[..last]) < value(b[..last]) } else { a[last] < b[last] }
-
-  if a[last] < b[last] { mul_monotonic(a[last] + 1, b[last], capacity(last)) }
-  if b[last] < a[last] { mul_monotonic(b[last] + 1, a[last], capacity(last)) }
 }
 
 pub proof fn capacity_grows(few: Int, many: Int) {
@@ -49,13 +44,9 @@ pub proof fn same_words_same_value(a: [u64], b: [u64]) {
   claim value(a) == value(b)
 
   if a.size > b.size {
-    prove word_at(a, a.size - 1) == 0
     same_words_same_value(a[..a.size - 1], b)
   } else if b.size > a.size {
-    prove word_at(b, b.size - 1) == 0
     same_words_same_value(a, b[..b.size - 1])
-  } else {
-    prove a == b
   }
 }
 
@@ -69,8 +60,6 @@ pub proof fn fits_in_fewer(number: [u64], size: Int) {
   last = number.size - 1
   if size <= last {
     capacity_grows(size, last)
-    if number[last] > 0 { mul_monotonic(1, number[last], capacity(last)) }
-    prove number[last] == 0
     fits_in_fewer(number[..last], size)
   }
 }
@@ -82,7 +71,6 @@ pub proof fn agrees_with_nat(number: [u64]) {
   if number.last() is some(last) {
     rest = number[..number.size - 1]
     agrees_with_nat(rest)
-    big.limb_place_value(rest.size)
     big.prefix_value_step(number, rest.size)
   }
 }
@@ -99,9 +87,7 @@ pub proof fn one_more_number(all: [u64], count: Int, next: [u64]) {
   require count >= 0, all.size == count * width
 
   claim number_in(all + next, count, width) == next
-  claim every i in 0..count { number_in(all + next, i, width) == number_in(all, i, width) } by {
-    mul_monotonic(i + 1, count, width)
-  }
+  claim every i in 0..count { number_in(all + next, i, width) == number_in(all, i, width) }
 }
 
 // A Nat's last limb isn't 0, so it's larger than any number of fewer words.
