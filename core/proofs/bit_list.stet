@@ -17,12 +17,6 @@ pub proof fn word_split(low: [Bool], high: [Bool], word: u64) {
   claim is_word_at(low, 0, word & mask(low.size)) and is_word_at(high, 0, word >> low.size)
 }
 
-pub proof fn masked(word: u64, width: Width) {
-  claim every k in 0..64 {
-    has_bit(word & mask(width), k) == (k < width and has_bit(word, k))
-  }
-}
-
 // Adds some bits to a list whose last word starts at `at`, and has `shift` bits so far.
 pub proof fn appended(bits: [Bool], at: Int, last: u64, more: [Bool], word: u64) {
   spec shift = bits.size - at

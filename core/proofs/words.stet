@@ -81,15 +81,6 @@ pub spec fn number_in(all: [u64], i: Int, width: Int) -> [u64] {
   if 0 <= start <= start + width <= all.size { all[start..start + width] } else { [] }
 }
 
-pub proof fn one_more_number(all: [u64], count: Int, next: [u64]) {
-  spec width = next.size
-
-  require count >= 0, all.size == count * width
-
-  claim number_in(all + next, count, width) == next
-  claim every i in 0..count { number_in(all + next, i, width) == number_in(all, i, width) }
-}
-
 // A Nat's last limb isn't 0, so it's larger than any number of fewer words.
 pub proof fn nat_needs_its_limbs(nat: big.Nat, other: [u64]) {
   claim value(nat.limbs) == nat.value()
