@@ -1,4 +1,5 @@
 import random
+import tasks
 import ./core/plain
 import ./core/samples
 
@@ -210,4 +211,17 @@ test "at the strictest limit that queues, every table is stored as round gives i
 test "more possible outcomes than shares are refused at once, even with no limit" {
   var rows = long_rows(Codec.new(3, [2], F64.infinity()))
   expect rows.push([1.0, 1.0, 1.0]) fails :too_many_possible
+}
+
+// The vector rounder tries hundreds of these totals in turn. A test counts CPU time in steps.
+test "queued rows are packed promptly when every total is offered" {
+  codec = Codec.new(2, List.filled_by(100_000, i => i + 1), 2e-5)
+  chances = [1.0, 0.0001]
+  var rows = long_rows(codec)
+  for _ in 1..lane_count { rows.push(chances) }
+  expect rows.queue.size == lane_count - 1
+
+  limits = tasks.Limits { cpu: :total(200ms) }
+  bytes = tasks.isolated(limits: limits, () => rows.to_bytes())
+  expect Rows.from_bytes(codec, bytes).get(rows.size() - 1)?.shares == codec.round(chances).shares
 }
