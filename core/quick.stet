@@ -335,11 +335,6 @@ inline fn QuickRounder.first_hopeful_levels(self, possible: Vector, slots: [Slot
 
 // A lane that has run out of totals gets 0.
 inline fn QuickRounder.totals_at(self, level: Vector) -> Vector {
-  var found = [F32(0); lane_count], position = F32(0)
-  for total in @totals {
-    found = lanes(k => if level[k] == position { total } else { found[k] })
-    position += 1.0
-  }
-
-  found
+  positions = whole_numbers(level)
+  lanes(k => @totals.get(positions[k]) else 0.0)
 }
