@@ -16,6 +16,13 @@ test "a bad setup is refused" {
 expect Codec.new(3, [64, 8, 64, 16], 0.1).totals == [8, 16, 64]
 expect Codec.new(8, [1024], 0.1, max_memory: 1_000_000).outcomes() == 8
 
+// The first takes 4.4 MB, and the second 1.3 MB.
+test "many outcomes and many totals count toward max_memory" {
+  (outcomes, totals, max_memory) =
+    each((3000, List.filled(1, 8), 2_000_000), (2, List.filled_by(20_000, i => i + 1), 1_000_000))
+  expect Codec.new(outcomes, totals, 0.1, max_memory) fails :counts_too_large
+}
+
 test "a bad table is refused" {
   codec = Codec.new(3, [2], 1.0)
   expect codec.round([]) fails :wrong_size(0)
