@@ -1,3 +1,4 @@
+import bytes
 import random
 import ./core/plain
 import ./core/samples
@@ -21,6 +22,17 @@ test "many outcomes and many totals count toward max_memory" {
   (outcomes, totals, max_memory) =
     each((3000, List.filled(1, 8), 2_000_000), (2, List.filled_by(20_000, i => i + 1), 1_000_000))
   expect Codec.new(outcomes, totals, 0.1, max_memory) fails :counts_too_large
+}
+
+test "no codec takes more than max_memory, and none is refused far below it" (seed: Int) {
+  var rng = random.new(seed)
+  outcome_bits = rng.below(10)
+  outcomes = 1 + rng.below(1 << outcome_bits)
+  largest = 1 + rng.below(1 << rng.below(15 - outcome_bits))
+  totals = List.filled_by(rng.below(2) * rng.below(largest), i => i + 1) + [largest]
+  size = bytes.memory_size(Codec.new(outcomes, totals, 0.1)) else panic("it can be measured")
+  expect Codec.new(outcomes, totals, 0.1, max_memory: size - 1) fails :counts_too_large
+  expect Codec.new(outcomes, totals, 0.1, max_memory: 8 * size).outcomes() == outcomes
 }
 
 test "a bad table is refused" {
