@@ -97,7 +97,12 @@ pub type Codec {
 const words_on_stack = 4
 const shares_on_stack = 32
 
-// max_loss is in bits of Kullback-Leibler divergence. max_memory limits the precomputed counts, in
+// Enough for a codec's own record, and for each total in its lists and the quick rounder's. A
+// total's bound is counted as a rank, and this has room for the one more word that it may need.
+const bytes_for_a_codec = 512
+const bytes_for_a_total = 64
+
+// max_loss is in bits of Kullback-Leibler divergence. max_memory limits the size of the codec, in
 // bytes, so that a mistyped total is refused and doesn't fill the machine's memory.
 pub fn Codec.new(outcomes: Int, totals: [Int], max_loss: F64, max_memory: Int = 1 << 30) -> Codec
     fails BadSetup {
@@ -117,8 +122,10 @@ pub fn Codec.new(outcomes: Int, totals: [Int], max_loss: F64, max_memory: Int = 
   offered = checked_totals(totals)
   largest = offered.last() else fail :no_totals
   size = Size.of(outcomes) else fail :counts_too_large
-  memory_left = max_memory.checked_sub(Rounder.bytes_needed(largest)) else fail :counts_too_large
-  ranker = Ranker.new(size, largest, memory_left) else fail :counts_too_large
+  other_bytes = bytes_for_a_codec + bytes_for_a_total * offered.size + Rounder.bytes_needed(largest)
+  memory_left = max_memory.checked_sub(other_bytes) else fail :counts_too_large
+  ranker =
+    Ranker.new(size, largest, memory_left, kept_ranks: offered.size) else fail :counts_too_large
   bounds = bounds_of(offered, ranker)
   index_width = max(bounds[offered.size].limbs.size, ranker.width())
   proof bounds_fit(bounds, index_width, size, offered)

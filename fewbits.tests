@@ -30,6 +30,15 @@ test "no codec takes more than max_memory, and none is refused far below it" (se
   outcomes = 1 + rng.below(1 << outcome_bits)
   largest = 1 + rng.below(1 << rng.below(15 - outcome_bits))
   totals = List.filled_by(rng.below(2) * rng.below(largest), i => i + 1) + [largest]
+  expect_memory_is_limited(outcomes, totals)
+}
+
+test "the room that the allocator adds to each list counts toward max_memory" {
+  (outcomes, total) = each((1, 15_520), (1, 1_000_000), (3000, 64), (1000, 200))
+  expect_memory_is_limited(outcomes, [total])
+}
+
+fn expect_memory_is_limited(outcomes: Int, totals: [Int]) {
   size = bytes.memory_size(Codec.new(outcomes, totals, 0.1)) else panic("it can be measured")
   expect Codec.new(outcomes, totals, 0.1, max_memory: size - 1) fails :counts_too_large
   expect Codec.new(outcomes, totals, 0.1, max_memory: 8 * size).outcomes() == outcomes

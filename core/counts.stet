@@ -2,6 +2,7 @@
 
 part guide, proofs/counts
 
+import ./memory { list_bytes }
 import ./numbering { ways }
 import ./tops { Top, is_top, top_of_long }
 import ./words { number_in, value }
@@ -31,14 +32,14 @@ fn Column.new(k: Size, size: Size, width: Size, take counts: List<u64>) -> Colum
   Column { k, size, width, counts, guide }
 }
 
-// Estimates a column's memory, given the size in bits of its last count. That's too high for all
-// but tiny columns. It decides which codecs are refused, so it doesn't follow changes to the guide.
-pub fn Column.bytes_needed(k: Size, largest_total: u32, bits: Size) -> i128 {
+// The most memory that a column takes, given the size in bits of its last count.
+pub fn Column.bytes_needed(k: Size, largest_total: u32, bits: Size) -> Int {
   size = Int(largest_total) + 2
-  count_words = i128(size) * bits.ceil_div(64)
-  guide_bytes = i128(4 * (bits + 1)) << min(u64(size / max(k, 1)).bit_width(), 10)
+  width = bits.ceil_div(64)
+  octaves = 64 * width + 1
+  guesses = (2 * (bits + 1)) << min(u64(size / max(k, 1)).bit_width(), 10)
   record_bytes = 256
-  8 * count_words + guide_bytes + record_bytes
+  list_bytes(8 * width, size) + list_bytes(8, octaves) + list_bytes(2, guesses) + record_bytes
 }
 
 // With no outcomes there's just one way, which uses no shares.

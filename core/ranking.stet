@@ -8,6 +8,7 @@ part proofs/ranking
 
 import big { Nat }
 import ./counts { Column }
+import ./memory { list_bytes }
 import ./numbering { arrangement_count, held_by, rank_of, rank_of_first, shares_of, ways }
 import ./tops { top_of }
 import ./words { capacity, value }
@@ -40,15 +41,20 @@ pub type Ranker {
   }
   claim every width in 1..=unrolled_width { is_end(@columns, width, @ends[width]) }
 
-// Returns none if the counts would take more than max_bytes.
-pub fn Ranker.new(outcomes: Size, largest_total: u32, max_bytes: Int) -> Ranker? {
+// Returns none if the counts, and some ranks that the caller keeps, would take more than max_bytes.
+pub fn Ranker.new(
+  outcomes: Size,
+  largest_total: u32,
+  max_bytes: Int,
+  kept_ranks: Size = 0,
+) -> Ranker? {
   require outcomes >= 1
 
   claim if result is some(ranker) {
     ranker.outcomes() == outcomes and ranker.largest_total() == largest_total
   }
 
-  widths = try column_widths(outcomes, largest_total, max_bytes)
+  widths = try column_widths(outcomes, largest_total, max_bytes, kept_ranks)
   var columns: List<Column> = [Column.for_no_outcomes(largest_total)]
   for k in 1..outcomes {
     invariant columns.size == k and are_columns(columns) and columns[0].size == largest_total + 2
@@ -69,7 +75,12 @@ pub fn Ranker.new(outcomes: Size, largest_total: u32, max_bytes: Int) -> Ranker?
 }
 
 // Measures each column by its last count, so that ones that are too large are never built.
-fn column_widths(outcomes: Size, largest_total: u32, max_bytes: Int) -> List<Size>? {
+fn column_widths(
+  outcomes: Size,
+  largest_total: u32,
+  max_bytes: Int,
+  kept_ranks: Size,
+) -> List<Size>? {
   claim if result is some(widths) {
     every width in widths { width <= max_width }
   }
@@ -77,7 +88,8 @@ fn column_widths(outcomes: Size, largest_total: u32, max_bytes: Int) -> List<Siz
   var widths = List<Size>(), last_count = Nat.from_u64(1), bytes = i128(0)
   for k in 1..=outcomes {
     bytes += Column.bytes_needed(k - 1, largest_total, last_count.bit_length())
-    if bytes > max_bytes or last_count.limbs.size > max_width { return none }
+    kept_bytes = list_bytes(8 * last_count.limbs.size, kept_ranks)
+    if bytes + kept_bytes > max_bytes or last_count.limbs.size > max_width { return none }
     widths.push(last_count.limbs.size)
 
     product = last_count.mul(Nat.from_u64(u64(largest_total + k)))

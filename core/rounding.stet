@@ -5,6 +5,7 @@
 // holds the most valuable shares. `place` takes all the shares that are worth more than an
 // estimated price, and then adds or removes the few by which that misses the total.
 
+import ./memory { list_bytes }
 import ./promises { keeps_order, keeps_possible, keeps_promises }
 
 // A loss below this many bits can't be told from float error, and counts as none.
@@ -137,7 +138,7 @@ pub fn Rounder.new(largest_total: u32) -> Rounder {
   }
 }
 
-pub fn Rounder.bytes_needed(largest_total: u32) -> Int { 16 * (Int(largest_total) + 1) }
+pub fn Rounder.bytes_needed(largest_total: u32) -> Int { 2 * list_bytes(8, Int(largest_total) + 1) }
 
 // Writes the shares of the total that lose the least.
 pub fn Rounder.place(self, source: Distribution, total: u32, edit shares: [u32]) {
