@@ -184,6 +184,10 @@ pub fn Codec.round(self, chances: [F64]) -> Rounded fails BadTable {
   }
 
   claim if succeeds { result.loss <= @max_loss }
+  claim if succeeds {
+    @is_measured(Distribution.of(chances), result.total, result.shares, result.loss)
+  }
+
   claim succeeds == @meets_limit(chances)
   claim never panics
   claim terminates
@@ -202,6 +206,14 @@ pub fn Codec.round_lossy(self, chances: [F64]) -> Rounded fails BadTable {
   }
 
   claim if succeeds { (result.loss <= @max_loss) == @meets_limit(chances) }
+  claim if succeeds {
+    @is_measured(Distribution.of(chances), result.total, result.shares, result.loss)
+  }
+
+  claim if succeeds and not @meets_limit(chances) {
+    @is_least_of_first(Distribution.of(chances), @totals.size, result.loss)
+  }
+
   claim never panics
   claim terminates
   claim if succeeds { @has_no_smaller_fit(Distribution.of(chances), result.total) }
@@ -417,6 +429,14 @@ fn Codec.fit(self, chances: [F64], edit shares: [u32]) -> Fit fails BadTable {
   claim succeeds == @can_round(chances)
   claim if succeeds { @is_fit(result, chances, shares) }
   claim if succeeds { @allows(result.loss) == @meets_limit(chances) }
+  claim if succeeds {
+    @is_measured(Distribution.of(chances), @totals[result.level], shares, result.loss)
+  }
+
+  claim if succeeds and not @allows(result.loss) {
+    @is_least_of_first(Distribution.of(chances), @totals.size, result.loss)
+  }
+
   claim never panics
   claim if succeeds {
     @has_no_smaller_fit(Distribution.of(chances), @totals[result.level])
@@ -455,6 +475,14 @@ fn Codec.closest_fit(self, source: Distribution, edit shares: [u32]) -> Fit fail
     @allows(result.loss) == @is_met_by_first(source, @totals.size)
   }
 
+  claim if succeeds {
+    @is_measured(source, @totals[result.level], shares, result.loss)
+  }
+
+  claim if succeeds and not @allows(result.loss) {
+    @is_least_of_first(source, @totals.size, result.loss)
+  }
+
   claim never panics
 
   var closest: Fit? = none
@@ -464,12 +492,20 @@ fn Codec.closest_fit(self, source: Distribution, edit shares: [u32]) -> Fit fail
       other.level < level and @totals[other.level] >= source.possible_outcomes
     }
 
+    invariant if closest is some(other) {
+      @loss_at(other.level, source) is some(loss)
+        and identical(loss, other.loss)
+        and @is_least_of_first(source, level, other.loss)
+    } else {
+      every earlier in 0..level { @totals[earlier] < source.possible_outcomes }
+    }
+
     if total < source.possible_outcomes { continue }
     fit = @fit_at(level, source, edit shares)
 
     // With this, not even a wrong `loss_floor` could get a good table refused.
     if @allows(fit.loss) { return fit }
-    if closest is some(other) and other.loss <= fit.loss { continue }
+    if closest is some(other) and not (fit.loss < other.loss) { continue }
     closest = fit
   }
 
@@ -483,6 +519,7 @@ fn Codec.fit_at(self, level: Size, source: Distribution, edit shares: [u32]) -> 
 
   claim @is_fit(result, source.weights, shares)
   claim @loss_at(level, source) is some(loss) and identical(loss, result.loss)
+  claim result.level == level and @is_measured(source, @totals[level], shares, result.loss)
   claim never panics
 
   // This shows a proof that the loss doesn't depend on what the shares were.

@@ -35,6 +35,27 @@ spec fn Codec.is_met_by_first(self, source: Distribution, levels: Size) -> Bool 
   any level in 0..levels { @loss_at(level, source) is some(loss) and loss <= @max_loss }
 }
 
+// The loss is what these very shares lose, and so do the exact rounder's own shares of the total.
+spec fn Codec.is_measured(
+  self,
+  source: Distribution,
+  total: u32,
+  shares: [u32],
+  loss: F64,
+) -> Bool {
+  shares.size == source.weights.size
+    and shares.sum() == total
+    and @rounder.covers(total)
+    and identical(loss, @rounder.loss(source, total, shares))
+    and any level, offered in @totals {
+      offered == total and @loss_at(level, source) is some(exact) and identical(exact, loss)
+    }
+}
+
+spec fn Codec.is_least_of_first(self, source: Distribution, levels: Size, loss: F64) -> Bool {
+  not any level in 0..levels { @loss_at(level, source) is some(other) and other < loss }
+}
+
 spec fn Codec.has_no_smaller_fit(self, source: Distribution, chosen: u32) -> Bool {
   every level, total in @totals { total >= chosen or @is_ruled_out(source, level) }
 }
