@@ -374,6 +374,9 @@ pub fn Rows.each_of<E>(self, wanted: [Int], visit: fn(Size, Table) fails E) fail
 
   claim if succeeds { Rows.hand_over.calls.size == wanted.size } except [visit]
   claim (fails MissingRow) == any row in wanted { not (0 <= row < @size()) }
+  claim before Rows.hand_over(_, _, _, _) {
+    every row in wanted { 0 <= row < @size() }
+  } except [visit]
 
   if wanted.first_where(row => not @has(row)) is some(row) { fail MissingRow { row } }
 
