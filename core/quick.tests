@@ -94,6 +94,33 @@ test "a close call between two outcomes is never answered wrongly" {
   }
 }
 
+// One share changes a price least here, so the margins for float error matter most.
+test "ties and close calls are never answered wrongly at the largest totals" {
+  total = u32(each(max_total / 4, max_total - 1, max_total))
+  var rng = random.new(total), answered = 0
+  rounder = Rounder.new(total)
+  for _ in 0..20 {
+    outcomes = 2 + rng.below(30)
+    tables = List.filled_by(lane_count, _ => samples.any_kind(edit rng, outcomes, total))
+    answered += expect_same_answers(rounder, [total], 0.01, tables)
+    for weights in tables { _ = expect_same_answer(rounder, [total], 0.01, weights) }
+  }
+
+  expect answered >= 100
+}
+
+test "any answer in a lane is the exact rounder's, among hundreds of totals" {
+  var rng = random.new(7), answered = 0
+  totals = List.filled_by(600, i => u32(i + 1))
+  rounder = Rounder.new(600)
+  for outcomes in 2..=9 {
+    tables = List.filled_by(lane_count, _ => samples.skewed(edit rng, outcomes))
+    answered += expect_same_answers(rounder, totals, 0.02, tables)
+  }
+
+  expect answered >= 110
+}
+
 test "a loss that's close to the limit is never answered wrongly" (seed: Int) {
   var rng = random.new(seed)
   rounder = Rounder.new(500)
