@@ -46,7 +46,9 @@ An index only has its meaning under the same outcomes and totals, so keep those 
 ## Choosing totals
 Loss is the Kullback-Leibler divergence of the shares from the probabilities, in bits. A very rare outcome takes a whole share, which costs about 1.44 / total bits. So a limit of 0.01 needs a total of about 150 for each such outcome.
 
-An index can be of any width, and those of up to 64 bits are fastest. The counts take under a megabyte for 8 outcomes at a total of 1,024. `Codec.new` refuses ones that would take over 1 GiB, unless you raise its `max_memory`.
+An index can be of any width, and those of up to 64 bits are fastest. The counts take under a megabyte for 8 outcomes at a total of 1,024. `Codec.new` refuses a codec that could take over 1 GiB, unless you raise its `max_memory`. Building one can briefly take more. Each `Rows` holds its own copy of the codec, so a few long ones take less memory than many short ones.
+
+Totals are tried in turn, so the time to round a table can grow in proportion to how many are offered.
 
 ## Size and speed
 These are from bench/main.stet, on five million made-up tables of each size, with a limit of 0.01 bits. Times are for each table, on one core of a shared server with AVX-512, and varied by up to a factor of two between runs.
@@ -74,17 +76,19 @@ The claims are on the calls themselves, and in laws.stet and proved.stet for sev
 - `push_shares` accepts what `pack_shares` does, and those very shares are read back.
 - A refused table changes nothing. An accepted one adds one row, and the earlier rows keep their shares. For the rows that are still queued, of which there are at most 15, it's only proved that they go on keeping the promises.
 - `get` finds exactly the rows that exist, and every table that's read adds up to its total.
-- `each` and `each_of` pass each row asked for, in order and with its own table, to the one line that calls your visitor. `each_of` fails with `MissingRow` exactly when a row doesn't exist.
+- `each` and `each_of` pass each row asked for, in order and with its own table, to the one line that calls your visitor. `each_of` itself fails with `MissingRow` exactly when a row doesn't exist, and then visits none. Your visitor's own failures pass through, even a `MissingRow`.
 - Saved rows always load under the same outcomes and totals, and are the rows that were saved, with the same exception for queued ones.
 - `from_bytes` accepts exactly the bytes that have the codec's header, a good checksum, a table in every row and nothing left over.
 
-**What's accepted.** Here a loss is what the exact rounder measures of its own shares.
+**What's accepted.** Here a loss is what the exact rounder measures, and a total's loss is that of the shares that it places for that total.
 - `round_lossy` accepts exactly the tables that have the right size, only finite chances that aren't negative, and at least one possible outcome but no more than the largest total.
-- `round` accepts exactly those of them for which some total's loss is within the limit, and reports such a loss. Each smaller total has too few shares, loses too much, or was skipped by a quick floor under its loss.
+- `round` accepts exactly those of them for which some total's loss is within the limit, and picks such a total. Each smaller total has too few shares, loses too much, or was skipped by a quick floor under its loss.
+- If no total meets the limit, none has a lower loss than the one that `round_lossy` picks.
+- Both report the loss of the very shares that they return.
 - `pack` and `push` accept all that `round` does, and nothing that `round_lossy` refuses.
 - `Codec.new` refuses every bad setup, and a good one only as too large.
 
-**No panics or endless loops.** `round`, `round_lossy`, `pack`, `pack_shares`, `unpack` and `from_bytes` always end, and never panic. That includes forged bytes with a good checksum, and `get`, `each` and `each_of` on rows that were just loaded. On any other rows those three, the pushes, `bit_size` and `to_bytes` always end too, and could only panic if a queued table turned out to be too lossy. None of this covers your visitor, or running out of memory.
+**No panics or endless loops.** `round`, `round_lossy`, `pack`, `pack_shares`, `unpack` and `from_bytes` always end, and never panic. That includes forged bytes with a good checksum, and `get`, `each` and `each_of` on rows that were just loaded. On any other rows those three, the pushes, `bit_size` and `to_bytes` always end too, and could only panic if a queued table turned out to be too lossy. None of this covers your visitor, or running out of memory. The vector rounders' steps grow no faster than the number of offered totals.
 
 ## What's checked at run time
 `Codec.new` checks the guides that it builds to search its counts, and that each count fits its words. It would panic if one didn't. The proofs cover every codec that it returns.
@@ -96,5 +100,5 @@ Most of these depend on logarithms, which the prover can't follow.
 - A queued table never turns out to be too lossy. The tests push the worst tables at the strictest limit that allows queueing.
 - The vector code answers nearly all ordinary tables itself.
 - The checksum catches damage, and another codec's rows have another header.
-- `Codec.new` doesn't panic, and accepts setups of ordinary sizes. The values of `bit_size` and `chances()` are right.
+- `Codec.new` doesn't panic, and accepts setups of ordinary sizes. A codec's measured size is within `max_memory`. The values of `bit_size` and `chances()` are right.
 - A program can import the package and prove itself. That's slow/importing.sh, which has to be run by hand from this folder.

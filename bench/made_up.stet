@@ -1,4 +1,4 @@
-// Made-up delivery tables, as TICKET.md describes them. Delivery is the first outcome.
+// Made-up delivery tables. Delivery is the first outcome.
 
 import random
 

@@ -1,6 +1,6 @@
-// Times a deliverability team's nightly job and the next day's lookups, as TICKET.md describes
-// them. Its arguments are the thousands of wide tables, of which the ticket has 1000, and how many
-// times to repeat the work. There are five narrow tables for each wide one.
+// Times a deliverability team's nightly job and the next day's lookups. Its arguments are the
+// thousands of wide tables, of which a night has 1000, and how many times to repeat the work. There
+// are five narrow tables for each wide one.
 
 import fewbits { Codec, Rows, Table }
 import random
