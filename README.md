@@ -88,7 +88,7 @@ The claims are on the calls themselves, and in laws.stet and proved.stet for sev
 - `pack` and `push` accept all that `round` does, and nothing that `round_lossy` refuses.
 - `Codec.new` refuses every bad setup, and a good one only as too large.
 
-**No panics or endless loops.** `round`, `round_lossy`, `pack`, `pack_shares`, `unpack` and `from_bytes` always end, and never panic. That includes forged bytes with a good checksum, and `get`, `each` and `each_of` on rows that were just loaded. On any other rows those three, the pushes, `bit_size` and `to_bytes` always end too, and could only panic if a queued table turned out to be too lossy. None of this covers your visitor, or running out of memory. The vector rounders' steps grow no faster than the number of offered totals.
+**No panics or endless loops.** `round`, `round_lossy`, `pack`, `pack_shares`, `unpack` and `from_bytes` always end, and never panic. That includes forged bytes with a good checksum, and `get`, `each` and `each_of` on rows that were just loaded. On any other rows those three, the pushes, `bit_size` and `to_bytes` always end too, and could only panic if a queued table turned out to be too lossy. None of this covers your visitor, or running out of memory.
 
 ## What's checked at run time
 `Codec.new` checks the guides that it builds to search its counts, and that each count fits its words. It would panic if one didn't. The proofs cover every codec that it returns.
@@ -98,7 +98,7 @@ Most of these depend on logarithms, which the prover can't follow.
 - The loss is measured correctly, no other placing loses less, and the floor never skips a total that meets the limit. These are compared with brute force, to within about 1e-12 bits.
 - `pack` and `push` give the very total and shares that `round` gives, and refuse what it finds too lossy. So it's also only tested that a stored table meets the loss limit, and that a queued row has the same shares once it's packed or saved. The rounders are compared on generated tables, ties and close calls, and by test/millions.sh. test/nightly.sh compares the saved bytes with those from before there was any vector code.
 - A queued table never turns out to be too lossy. The tests push the worst tables at the strictest limit that allows queueing.
-- The vector code answers nearly all ordinary tables itself.
+- The vector code answers nearly all ordinary tables itself, and no way to round takes time that grows faster than the number of offered totals.
 - The checksum catches damage, and another codec's rows have another header.
 - `Codec.new` doesn't panic, and accepts setups of ordinary sizes. A codec's measured size is within `max_memory`. The values of `bit_size` and `chances()` are right.
 - A program can import the package and prove itself. That's slow/importing.sh, which has to be run by hand from this folder.

@@ -225,3 +225,23 @@ test "queued rows are packed promptly when every total is offered" {
   bytes = tasks.isolated(limits: limits, () => rows.to_bytes())
   expect Rows.from_bytes(codec, bytes).get(rows.size() - 1)?.shares == codec.round(chances).shares
 }
+
+test "every way to round takes time in proportion to the totals offered, at worst" {
+  (outcomes, count) = (each(2, 3, 8), each(5000, 40_000))
+  codec =
+    Codec.new(outcomes, List.filled_by(count, i => i + 1), 2.0 * F64(outcomes - 1) / F64(count))
+  var rng = random.new(outcomes), rows = long_rows(codec)
+  tables = List.filled_by(lane_count - 1, _ => samples.skewed(edit rng, outcomes))
+  for chances in tables { rows.push(chances) }
+  expect rows.queue.size == tables.size
+
+  limits = tasks.Limits { cpu: :total(3us * outcomes * count) }
+  bytes = tasks.isolated(limits: limits, () => rows.to_bytes())
+  loaded = Rows.from_bytes(codec, bytes)
+  for i, chances in tables {
+    rounded = tasks.isolated(limits: limits, () => codec.round(chances))
+    index = tasks.isolated(limits: limits, () => codec.pack(chances))
+    expect codec.unpack(index).shares == rounded.shares
+    expect loaded.get(rows_before_queueing + i)?.shares == rounded.shares
+  }
+}

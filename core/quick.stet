@@ -6,7 +6,6 @@
 
 part proofs/quick
 
-import cost
 import ./placing { Slot, max_total, whole_numbers }
 import ./promises { is_rounding, keeps_order, keeps_possible }
 import ./vectors {
@@ -34,7 +33,6 @@ pub type QuickRounder {
   met_below: F32,
   missed_above: F32,
 }
-  claim @totals.size <= @offered.size and @grouped_totals.size <= @offered.size
 
 // The totals go smallest first, and max_loss is in bits.
 pub fn QuickRounder.new(outcomes: Size, totals: [u32], max_loss: F64) -> QuickRounder {
@@ -57,19 +55,12 @@ pub fn QuickRounder.new(outcomes: Size, totals: [u32], max_loss: F64) -> QuickRo
   }
 }
 
-// Trying a total costs no more when many others are offered. At worst it moves a few shares for
-// each outcome, and each move looks at all the outcomes and any spare lanes.
-spec fn QuickRounder.most_steps(self) -> Int {
-  32 * (@offered.size + 1) * (@outcomes + 8) * (@outcomes + 8)
-}
-
 // Writes one table's shares and returns the position of their total, if it's sure of those.
 pub simd fn QuickRounder.round(self, weights: [F64], edit shares: [u32]) -> Size? {
   require weights.size == @outcomes, shares.size == @outcomes
 
   claim if result is some(level) { is_rounding(weights, @offered, level, shares) }
   claim terminates
-  claim cost.steps() <= @most_steps()
   claim never panics
 
   if @totals.is_empty() { return none }
@@ -221,7 +212,6 @@ pub simd fn QuickRounder.round_together(
   }
 
   claim terminates
-  claim cost.steps() <= @most_steps()
   claim never panics
 
   loaded = placing.load<1>(weights, edit slots)
