@@ -1,20 +1,26 @@
 # Notes
 
 ## Open questions
-- **How is loss measured?** The spec doesn't say. Here it's the Kullback-Leibler divergence of the shares from the probabilities, in bits.
-- **What if no offered total meets the loss limit?** The table is refused, so that nothing is lost silently. A caller who would rather keep it calls `round_lossy`.
-- **Must probabilities add up to 1?** Here they needn't. They're taken in proportion to their sum, so counts and rounded percentages work, but a table with a mistyped number isn't noticed.
+- **Is "short by at most 1e-12 of the line" a fraction of the line?** Here it is, so a line of 0.02 is reached from 0.02 - 2e-14. As a fixed amount, it would let a rate of 0 reach any line up to 1e-12.
+- **May a new reason for a refusal break a caller's `match`?** Callers are to need no change, but rates need new reasons. `BadTable` and `BadSetup` each have one more case, so a `match` that lists all their cases with no `else` needs one more arm.
 
 ## Rules that must always hold
 1. Decoded shares add up exactly to their total.
 2. A possible outcome never becomes impossible, and an impossible one never gains a share.
 3. A likelier outcome never gets fewer shares than a less likely one in the same table.
-4. A table gets the smallest offered total that meets the loss limit, and no other placing of that total's shares loses less.
-5. I get back the shares that I stored: each arrangement has one index, and each index has one arrangement.
-6. Bad probabilities, an index that stands for nothing and damaged bytes are refused, and change nothing.
+4. However a table is rounded, stored, saved and read back, every watched rate is in the band of the chances that I gave.
+5. A table gets the smallest usable total that meets the loss limit, and no other placing of that total's shares that keeps rules 2 and 4 loses less. A total is unusable if it has no such placing, or if the best one breaks rule 3.
+6. I get back the shares that I stored: each arrangement has one index, and each index has one arrangement. Rates change neither.
+7. Bad probabilities, an index that stands for nothing and damaged bytes are refused. A refused table is refused when I give it, and no refusal changes anything.
+8. Saved rows load only under the same outcomes, totals, rates and lines.
+9. A codec with no rates gives the answers and saved bytes that it gave before there were rates.
 
 ## Other rules
-- If equally likely outcomes can't have equal shares, the earlier ones get one more.
+- If equally likely outcomes can't have equal shares, the earlier ones get one more, where the bands allow it.
 - Any probability above zero is possible, however small. Negative zero is zero.
 - A loss below 1e-12 bits counts as none, so that float error doesn't stop an exact fit from meeting a limit of 0.
 - Totals may be offered in any order, and one that's repeated counts once.
+- A table with more possible outcomes than the largest total has shares is refused as `:too_many_possible`, with rates too.
+- Of two rates that clash, the later in the list is at fault, and the refusal names the other too.
+- A rate may have all of the outcomes, and is then always in its top band.
+- The band of a `Table` that a caller built goes by the sum of its shares, whatever its `total` says. With no shares at all, it's 0.
