@@ -78,3 +78,34 @@ pub fn keeps_promises(weights: [F64], total: u32, shares: [u32]) -> Bool {
 
   true
 }
+
+// A float that isn't negative, as an exact multiple of the smallest one.
+fn exactly(number: F64) -> Nat {
+  (exponent, fraction) = (Int(number.abs().bits() >> 52), number.bits() & ((1 << 52) - 1))
+  if exponent == 0 { return Nat.from_u64(fraction) }
+  Nat.from_u64(fraction | (1 << 52)).shl(exponent - 1)
+}
+
+// Counts the lines for which part / sum >= line * (1 - 1e-12), with no rounding.
+pub fn band(outcomes: [Int], lines: [F64], weights: [F64]) -> Int {
+  var part = Nat.zero(), sum = Nat.zero()
+  for i, weight in weights {
+    sum = sum.add(exactly(weight))
+    if outcomes.has(i) { part = part.add(exactly(weight)) }
+  }
+
+  have = part.mul(exactly(1e12))
+  var reached = List<F64>()
+  for line in lines {
+    need = sum.mul(exactly(line)).mul(Nat.from_u64(999_999_999_999))
+    if have.compare(need) >= 0 and not reached.has(line) { reached.push(line) }
+  }
+
+  reached.size
+}
+
+// Whether two rates share an outcome, though neither's outcomes are a smaller part of the other's.
+pub fn clash(one: [Int], other: [Int]) -> Bool {
+  one.any(outcome => other.has(outcome))
+    and one.all(outcome => other.has(outcome)) == other.all(outcome => one.has(outcome))
+}

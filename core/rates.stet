@@ -1,0 +1,150 @@
+// The rates that a codec watches, and the band that each is in for a table.
+
+// Some outcomes' part of a table's sum, and its alarm lines. Order and repeats don't matter.
+pub data Rate { outcomes: List<Int>, lines: List<F64> }
+
+pub type Fault =
+  | no_outcomes
+  | no_lines
+  | missing_outcome(Int)
+  | bad_line(F64)
+  // An earlier rate shares an outcome, and neither is a smaller part of the other.
+  | overlaps(Size)
+
+Fault is Shown {
+  fn text(self) -> Text {
+    match self {
+      :no_outcomes => "it has no outcomes"
+      :no_lines => "it has no lines"
+      :missing_outcome(outcome) => "there's no outcome {outcome}"
+      :bad_line(line) => "the line {line} isn't strictly between 0 and 1"
+      :overlaps(other) => "it overlaps rate {other}, and neither is a smaller part of the other"
+    }
+  }
+}
+
+pub data BadRate { rate: Size, fault: Fault }
+
+// A value still reaches a line if it's short by this much of the line.
+const tolerance = 1e-12
+
+// Values and lines are compared at 2^64 times their size, since the tiniest floats have too few
+// bits for that tolerance.
+const magnification = 18446744073709551616.0
+
+// Weights with a larger sum are shrunk, so that no sum overflows, even once it's magnified.
+const largest_plain_sum = 1e280
+const shrinkage = 1.0 / (magnification * magnification)
+
+// A rate that has been checked. Its outcomes and its lines rise, with no repeats.
+pub type Watched {
+  // Its position in the caller's list.
+  pub readonly number: Size,
+  pub readonly outcomes: List<Int>,
+  pub readonly lines: List<F64>,
+}
+
+pub spec fn are_within(rates: [Watched], outcomes: Int) -> Bool {
+  every rate in rates { rate.is_within(outcomes) }
+}
+
+pub spec fn Watched.is_within(self, outcomes: Int) -> Bool {
+  every outcome in @outcomes { 0 <= outcome < outcomes }
+}
+
+// Returns the rates in an order that doesn't depend on the caller's, with each one before any that
+// it's inside.
+pub fn checked(given: [Rate], outcomes: Int) -> List<Watched> fails BadRate {
+  claim if succeeds { result.size == given.size and are_within(result, outcomes) }
+
+  var rates = List<Watched>()
+  for number, rate in given {
+    rates.push(Watched.new(number, rate, outcomes) catch fault {
+      fail BadRate { rate: number, fault }
+    })
+  }
+
+  rates.sort_by(rate => (rate.outcomes.size, rate.outcomes[..]))
+  if find_clash(rates) is some((one, other)) {
+    fail BadRate { rate: max(one, other), fault: :overlaps(min(one, other)) }
+  }
+
+  rates
+}
+
+fn Watched.new(number: Size, rate: Rate, outcomes: Int) -> Watched fails Fault {
+  if rate.outcomes.is_empty() { fail :no_outcomes }
+  if rate.lines.is_empty() { fail :no_lines }
+  for outcome in rate.outcomes {
+    if not (0 <= outcome < outcomes) { fail :missing_outcome(outcome) }
+  }
+
+  for line in rate.lines {
+    if not (0.0 < line < 1.0) { fail :bad_line(line) }
+  }
+
+  var members = rate.outcomes.sorted(), lines = rate.lines.sorted_by(line => line)
+  members.dedup()
+  members.shrink_to_fit()
+  lines.dedup()
+  lines.shrink_to_fit()
+  Watched { number, outcomes: members, lines }
+}
+
+// Returns the numbers of two rates that overlap, though neither is a smaller part of the other.
+// Going from the largest down, all of a rate's outcomes must have been last seen in the same one.
+fn find_clash(rates: [Watched]) -> (Size, Size)? {
+  var last_seen = Map<Int, Size>()
+  for at, rate in reverse rates {
+    seen_in = rate.outcomes.filter_map(outcome => last_seen.get(outcome))
+    if seen_in.min() is some(nearest) {
+      shared = seen_in.count(other => other == nearest)
+      is_inside = shared == rate.outcomes.size and shared < rates[nearest].outcomes.size
+      if not is_inside { return (rate.number, rates[nearest].number) }
+    }
+
+    for outcome in rate.outcomes { last_seen[outcome] = at }
+  }
+
+  none
+}
+
+// What's needed of a whole table to find a rate's value in it.
+pub type Whole { scale: F64, sum: F64 }
+
+pub fn Whole.of(weights: [F64]) -> Whole {
+  sum = weights.sum()
+  if sum <= largest_plain_sum { return Whole { scale: 1.0, sum } }
+  Whole { scale: shrinkage, sum: weights.sum(weight => weight * shrinkage) }
+}
+
+// Floats add up the shares of any total exactly.
+pub fn sum_of(shares: [u32]) -> F64 { shares.sum(share => F64(share)) }
+
+pub fn Watched.band_of_weights(self, weights: [F64], whole: Whole) -> Size {
+  proved require @is_within(weights.size)
+
+  @band(@outcomes.sum(outcome => weights[outcome] * whole.scale), whole.sum)
+}
+
+pub fn Watched.band_of_shares(self, shares: [u32], sum: F64) -> Size {
+  proved require @is_within(shares.size)
+
+  @band(@outcomes.sum(outcome => F64(shares[outcome])), sum)
+}
+
+fn Watched.band(self, part: F64, sum: F64) -> Size {
+  claim result <= @lines.size
+
+  @lines.partition_point(line => reaches(part, sum, line))
+}
+
+inline fn reaches(part: F64, sum: F64, line: F64) -> Bool {
+  part * magnification / sum >= line * magnification * (1.0 - tolerance)
+}
+
+// The fewest shares of a total that reach a line.
+pub fn shares_to_reach(line: F64, total: u32) -> Int {
+  below = (line * F64(total)).to_int_clamped(0, total)
+  if reaches(F64(below), F64(total), line) { below } else { below + 1 }
+}
