@@ -1,6 +1,7 @@
 // Slow, obvious versions of what the package does. They call none of its code.
 
 import big { Nat }
+import ./rates { Rate }
 
 // Lists every way to divide the total among the outcomes, in the order of their indexes: the last
 // outcome's share falls from the total to 0, and for each of those the others go the same way.
@@ -108,4 +109,30 @@ pub fn band(outcomes: [Int], lines: [F64], weights: [F64]) -> Int {
 pub fn clash(one: [Int], other: [Int]) -> Bool {
   one.any(outcome => other.has(outcome))
     and one.all(outcome => other.has(outcome)) == other.all(outcome => one.has(outcome))
+}
+
+pub fn bands(watched: [Rate], weights: [F64]) -> List<Int> {
+  watched.map(rate => band(rate.outcomes, rate.lines, weights))
+}
+
+pub fn bands_of_shares(watched: [Rate], shares: [u32]) -> List<Int> {
+  bands(watched, shares.map(share => F64(share)))
+}
+
+// Tries every placing of the total, and returns none if it's unusable. Of those that lose the same,
+// it takes the one with the most shares for the earliest outcomes.
+pub fn watched_shares(watched: [Rate], weights: [F64], total: u32) -> List<u32>? {
+  var placings = arrangements(weights.size, total)
+  placings.retain(shares => shares.map(share => share > 0) == weights.map(weight => weight > 0.0))
+  for rate in watched {
+    wanted = band(rate.outcomes, rate.lines, weights)
+    band_of_sum =
+      List.filled_by(total + 1, sum => band([0], rate.lines, [F64(sum), F64(total - sum)]))
+    outcomes = Set.of(rate.outcomes).keys()
+    placings.retain(shares => band_of_sum[outcomes.sum(i => Int(shares[i]))] == wanted)
+  }
+
+  least = try placings.map(shares => loss(weights, shares)).min()
+  best = try placings.filter(shares => loss(weights, shares) <= least + 1e-14).sorted().last()
+  if keeps_promises(weights, total, best) { best } else { none }
 }

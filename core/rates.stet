@@ -133,6 +133,10 @@ pub fn Watched.band_of_shares(self, shares: [u32], sum: F64) -> Size {
   @band(@outcomes.sum(outcome => F64(shares[outcome])), sum)
 }
 
+pub spec fn Watched.keeps_band(self, weights: [F64], shares: [u32]) -> Bool {
+  @band_of_shares(shares, sum_of(shares)) == @band_of_weights(weights, Whole.of(weights))
+}
+
 fn Watched.band(self, part: F64, sum: F64) -> Size {
   claim result <= @lines.size
 

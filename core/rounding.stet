@@ -251,6 +251,13 @@ fn Rounder.nearest_share(self, ideal: F64, total: u32) -> Int {
   min(below + Int(ideal * @gains[below] > log2_e), total)
 }
 
+// What one more share gains, for each unit of an outcome's chance.
+pub fn Rounder.unit_gain(self, share: u32) -> F64 {
+  proved require @covers(share)
+
+  @gains[share]
+}
+
 // What an outcome that has some shares gains from one more.
 fn Rounder.gain(self, source: Distribution, outcome: Size, share: u32) -> F64 {
   claim 0.0 <= result <= 2.0

@@ -1,6 +1,8 @@
 // Random tables for the tests. Each has at least one possible outcome.
 
 import random
+import ./plain
+import ./rates { Rate }
 
 // Weights that are spread over up to six orders of magnitude, with some zeros and some ties.
 pub fn skewed(edit rng: random.Rng, outcomes: Int) -> List<F64> {
@@ -73,4 +75,39 @@ pub fn any_kind(edit rng: random.Rng, outcomes: Int, total: u32) -> List<F64> {
     2 => counts(edit rng, outcomes)
     else => close_call(edit rng, outcomes, max(total, 2))
   }
+}
+
+// Small counts with none far ahead, so that even a small total has a choice to make.
+pub fn even(edit rng: random.Rng, outcomes: Int) -> List<F64> {
+  most = 2 + rng.below(12)
+  var weights = List.filled_by(outcomes, _ => F64(rng.below(most)))
+  weights[rng.below(outcomes)] += 1.0
+  weights
+}
+
+// Rates that nest. Most lines are at or near a rate's value in the table, where they get in the
+// way.
+pub fn rates_for(edit rng: random.Rng, weights: [F64]) -> List<Rate> {
+  largest = weights.max() else panic("a table has an outcome")
+  var chosen = List<Rate>()
+  for _ in 0..=rng.below(2 * weights.size) {
+    outcomes = List.filled_by(1 + rng.below(weights.size), _ => rng.below(weights.size))
+    if chosen.any(rate => plain.clash(rate.outcomes, outcomes)) { continue }
+
+    value = Set.of(outcomes).keys().sum(i => weights[i] / largest)
+      / weights.sum(weight => weight / largest)
+    lines = List.filled_by(1 + rng.below(3), _ => {
+      line = match rng.below(4) {
+        0 => value
+        1 => value * 1.001
+        else => value * (0.5 + rng.float())
+      }
+
+      if 0.0 < line < 1.0 { line } else { 0.5 }
+    })
+
+    chosen.push(Rate { outcomes, lines })
+  }
+
+  chosen
 }

@@ -1,0 +1,217 @@
+// Places shares so that every watched rate stays in its band.
+//
+// At one total, a band is a range of shares for a rate's outcomes to hold between them. Rates nest,
+// so they form a tree with the whole table at the top. Start from the shares that lose least, and
+// bring each rate into its range, inner ones first, by adding its most valuable shares or removing
+// its least valuable. Each further share is worth less than the one before, so every rate then
+// holds the best shares for their number. Last of all, the same brings the table back to its total.
+
+import ./promises { keeps_order, keeps_possible, keeps_promises }
+import ./rates { Watched, Whole, are_within, shares_to_reach, sum_of }
+import ./rounding { Distribution, Rounder }
+
+// A node of the tree is a position in `rates`, or one past those for the whole table.
+pub type Watchlist {
+  pub readonly outcomes: Size,
+  pub readonly rates: List<Watched>,
+
+  // The smallest node around each rate, and around each outcome. With no rates, both are empty.
+  parents: List<Size>,
+  holders: List<Size>,
+}
+  claim are_within(@rates, @outcomes)
+  claim @parents.size == @rates.size and (@rates.size == 0 or @holders.size == @outcomes)
+  claim every node, parent in @parents { node < parent }
+
+// The rates come from `rates.checked`.
+pub fn Watchlist.new(outcomes: Size, take watched: List<Watched>) -> Watchlist {
+  proved require are_within(watched, outcomes)
+
+  claim result.outcomes == outcomes and identical(result.rates, watched)
+
+  top = watched.size
+  var parents = List<Size>.filled(top, top)
+  var holders = List<Size>.filled(if top == 0 { 0 } else { outcomes }, top)
+  for node, rate in reverse watched {
+    for outcome in rate.outcomes { parents[node] = holders[outcome] }
+    for outcome in rate.outcomes { holders[outcome] = node }
+  }
+
+  Watchlist { outcomes, rates: watched, parents, holders }
+}
+
+pub inline fn Watchlist.is_empty(self) -> Bool { @rates.is_empty() }
+
+// Every rate is in the same band for the shares as for the weights.
+pub spec fn Watchlist.keeps_bands(self, weights: [F64], shares: [u32]) -> Bool {
+  every rate in @rates { rate.keeps_band(weights, shares) }
+}
+
+pub fn Watchlist.are_in_bands(self, weights: [F64], shares: [u32]) -> Bool {
+  proved require weights.size == @outcomes and shares.size == @outcomes
+
+  claim result == @keeps_bands(weights, shares)
+
+  (whole, sum) = (Whole.of(weights), sum_of(shares))
+  @rates.all(rate => rate.band_of_shares(shares, sum) == rate.band_of_weights(weights, whole))
+}
+
+// Writes the shares that lose least among those that keep every band. It returns false if there are
+// none, or if they give a likelier outcome fewer than a less likely one.
+pub fn Watchlist.place(
+  self,
+  rounder: Rounder,
+  source: Distribution,
+  total: u32,
+  edit shares: [u32],
+) -> Bool {
+  proved require source.weights.size == @outcomes and shares.size == @outcomes
+  proved require 1 <= source.possible_outcomes <= total and rounder.covers(total)
+
+  claim if result {
+    keeps_promises(source.weights, total, shares) and @keeps_bands(source.weights, shares)
+  }
+
+  claim if @is_empty() { result }
+  claim never panics
+
+  rounder.place(source, total, edit shares)
+  if @is_empty() or @are_in_bands(source.weights, shares) { return true }
+
+  unwatched = copy shares
+  @move_into_bands(rounder, source.weights, total, edit shares)
+    and is_still_in_order(source.weights, unwatched, shares)
+    // The ranges see to this, but a proof can't follow the floats that they come from.
+    and @are_in_bands(source.weights, shares)
+}
+
+// The shares that a node holds, and its range. It's open if a move may change what it holds.
+data Holding { least: Int, held: Int, most: Int, is_open: Bool = false }
+
+fn Holding.has_room(self, is_adding: Bool) -> Bool {
+  if is_adding { @held < @most } else { @held > @least }
+}
+
+fn Watchlist.move_into_bands(
+  self,
+  rounder: Rounder,
+  weights: [F64],
+  total: u32,
+  edit shares: [u32],
+) -> Bool {
+  whole = Whole.of(weights)
+  var inner = List<Holding>()
+  for node in 0..=@rates.size {
+    var least = Int(total), most = Int(total), held = i128(0)
+    if @rates.get(node) is some(rate) {
+      (least, most) = range_of(rate, rate.band_of_weights(weights, whole), total)
+      held = rate.outcomes.sum(outcome => i128(shares[outcome]))
+    } else {
+      held = shares.sum(share => i128(share))
+    }
+
+    if least > most { return false }
+    while held < least {
+      if not @move_one(rounder, weights, total, true, edit inner, edit shares) { return false }
+      held += 1
+    }
+
+    while held > most {
+      if not @move_one(rounder, weights, total, false, edit inner, edit shares) { return false }
+      held -= 1
+    }
+
+    inner.push(Holding { least, held: Int(held), most })
+  }
+
+  true
+}
+
+// The fewest and the most shares of a total that put a rate in a band.
+fn range_of(rate: Watched, band: Size, total: u32) -> (Int, Int) {
+  least = if band == 0 { 0 } else { shares_to_reach(rate.lines[band - 1], total) }
+  most = if band == rate.lines.size {
+    Int(total)
+  } else {
+    shares_to_reach(rate.lines[band], total) - 1
+  }
+
+  (least, most)
+}
+
+// Adds a share to the node that follows `inner`, or removes one, and keeps those in their ranges.
+// It returns false if that can't be done.
+fn Watchlist.move_one(
+  self,
+  rounder: Rounder,
+  weights: [F64],
+  total: u32,
+  is_adding: Bool,
+  edit inner: [Holding],
+  edit shares: [u32],
+) -> Bool {
+  for node in reverse 0..inner.size {
+    inner[node].is_open = inner[node].has_room(is_adding) and is_open(inner, @parents[node])
+  }
+
+  outcome = @best_to_move(rounder, weights, total, is_adding, inner, shares) else return false
+  step = if is_adding { 1 } else { -1 }
+  shares[outcome] = u32(shares[outcome] + step)
+  var node = @holders[outcome]
+  while node < inner.size {
+    inner[node].held += step
+    node = @parents[node]
+  }
+
+  true
+}
+
+fn is_open(inner: [Holding], node: Size) -> Bool {
+  node == inner.size or (node < inner.size and inner[node].is_open)
+}
+
+// Of two shares that gain the same, the likelier outcome's is worth more, and then the earlier's.
+fn Watchlist.best_to_move(
+  self,
+  rounder: Rounder,
+  weights: [F64],
+  total: u32,
+  is_adding: Bool,
+  inner: [Holding],
+  shares: [u32],
+) -> Size? {
+  var best: Size? = none, best_gain = 0.0, best_weight = 0.0
+  for i, share in shares {
+    can_move = if is_adding { 0 < share < total } else { share > 1 }
+    if not (can_move and is_open(inner, @holders[i])) { continue }
+
+    // Bands can force shares on outcomes whose chances are too small for a float, so this goes by
+    // the ratio of two weights.
+    gain = rounder.unit_gain(if is_adding { share } else { share - 1 })
+    scaled = weights[i] / best_weight * gain
+    is_worth_more = scaled > best_gain or (scaled == best_gain and weights[i] > best_weight)
+    if best is none or is_worth_more == is_adding {
+      best = i
+      (best_gain, best_weight) = (gain, weights[i])
+    }
+  }
+
+  best
+}
+
+// Only the outcomes whose shares have changed need comparing with the others.
+fn is_still_in_order(weights: [F64], before: [u32], shares: [u32]) -> Bool {
+  proved require keeps_order(weights, before) and shares.size == weights.size
+
+  claim result == keeps_order(weights, shares)
+
+  for i, share in shares {
+    if share == before[i] { continue }
+    for j, other in shares {
+      if (weights[i] > weights[j]) & (share < other) { return false }
+      if (weights[i] < weights[j]) & (share > other) { return false }
+    }
+  }
+
+  true
+}

@@ -1,0 +1,69 @@
+import random
+import ./plain
+import ./rates { Rate }
+import ./samples
+
+fn placed(watched: [Rate], weights: [F64], total: u32) -> List<u32>? {
+  require weights.all(rounding.is_weight), weights.any(weight => weight > 0.0)
+
+  list = Watchlist.new(weights.size, rates.checked(watched, weights.size))
+  var shares = List.filled(weights.size, u32(0))
+  is_usable = list.place(Rounder.new(total), Distribution.of(weights), total, edit shares)
+  if is_usable { shares } else { none }
+}
+
+test "a total is unusable if no number of its shares is in the band" {
+  narrow = [Rate { outcomes: [1], lines: [0.31, 0.39] }]
+  expect placed(narrow, [0.65, 0.35], 10) is none
+  expect placed(narrow, [0.65, 0.35], 3) == [2, 1]
+}
+
+test "a total is unusable if each rate has a range, but they can't add up to it" {
+  thirds = List.filled_by(3, i => Rate { outcomes: [i], lines: [0.33] })
+  expect placed(thirds, [1.0, 1.0, 1.0], 10) is none
+  expect placed(thirds, [1.0, 1.0, 1.0], 100) == [34, 33, 33]
+}
+
+test "an outcome that's all but impossible takes the shares that no other may" {
+  halves = List.filled_by(2, i => Rate { outcomes: [i], lines: [0.51] })
+  expect placed(halves, [1e300, 1e300, 0.0], 9) is none
+  thirds = List.filled_by(3, i => Rate { outcomes: [i], lines: [0.34] })
+  expect placed(thirds, [1e300, 1e300, 1e300, 0.0, 1e-300], 11) == [3, 3, 3, 0, 2]
+  fifths = List.filled_by(5, i => Rate { outcomes: [i], lines: [0.201] })
+  expect placed(fifths, [1.0, 1.0, 1.0, 1.0, 1.0, 5e-324, 5e-324], 24) == [4, 4, 4, 4, 4, 2, 2]
+}
+
+test "the shares, or the lack of any, are those from trying every placing" (seed: Int) {
+  var rng = random.new(seed)
+  outcomes = 1 + rng.below(5)
+  weights = if rng.below(2) == 0 {
+    samples.skewed(edit rng, outcomes)
+  } else {
+    samples.even(edit rng, outcomes)
+  }
+
+  watched = samples.rates_for(edit rng, weights)
+  total = u32(outcomes + rng.below(60 / outcomes))
+  expect placed(watched, weights, total) == plain.watched_shares(watched, weights, total)
+}
+
+test "larger tables keep their bands, and no move of one share that does loses less" (seed: Int) {
+  var rng = random.new(seed)
+  total = u32(12 + rng.below(2000))
+  weights = samples.any_kind(edit rng, 1 + rng.below(12), total)
+  watched = samples.rates_for(edit rng, weights)
+  shares = placed(watched, weights, total) else return
+  bands = plain.bands(watched, weights)
+  expect plain.keeps_promises(weights, total, shares)
+  expect plain.bands_of_shares(watched, shares) == bands
+  for from, share in shares {
+    if share <= 1 { continue }
+    for to in 0..shares.size {
+      var moved = copy shares
+      moved[from] -= 1
+      moved[to] += 1
+      expect plain.loss(weights, moved) >= plain.loss(weights, shares) - 1e-14
+        or plain.bands_of_shares(watched, moved) != bands
+    }
+  }
+}
