@@ -17,12 +17,27 @@ import ./core/queue { Queue }
 import ./core/quick { QuickRounder }
 import ./core/rank_list { RankList }
 import ./core/ranking { Ranker }
+import ./core/rates as watched
 import ./core/rounding { Distribution, Rounder }
 import ./core/vectors { lane_count }
+import ./core/watchlist { Watchlist }
 import ./core/words { value }
 
+// A rate to watch: the `outcomes` whose part of a table's sum it is, and its alarm `lines`. Its
+// band is the number of lines that it reaches.
+pub type Rate = watched.Rate
+
+// Why a rate can't be watched.
+pub type RateFault = watched.Fault
+
 // Why a codec can't be made.
-pub type BadSetup = no_outcomes | no_totals | bad_total(Int) | bad_loss_limit | counts_too_large
+pub type BadSetup =
+  | no_outcomes
+  | no_totals
+  | bad_total(Int)
+  | bad_loss_limit
+  | counts_too_large
+  | bad_rate(Size, RateFault)  // The rate's position in the list.
 
 BadSetup is Shown {
   fn text(self) -> Text {
@@ -31,7 +46,8 @@ BadSetup is Shown {
       :no_totals => "no total is offered"
       :bad_total(total) => "the total {total} isn't from 1 to {u32.max_value()}"
       :bad_loss_limit => "the loss limit is negative or isn't a number"
-      :counts_too_large => "the precomputed counts would take more than max_memory"
+      :counts_too_large => "the precomputed counts and any rates would take more than max_memory"
+      :bad_rate(rate, fault) => "rate {rate} can't be watched: {fault}"
     }
   }
 }
@@ -44,6 +60,7 @@ pub type BadTable =
   | too_many_possible  // Even the largest total can't give each possible outcome a share.
   | too_lossy(F64)     // The least that any offered total loses.
   | total_not_offered  // Shares that the caller chose don't add up to an offered total.
+  | no_usable_total    // No total has best shares that keep both the rates' bands and the order.
 
 BadTable is Shown {
   fn text(self) -> Text {
@@ -54,6 +71,8 @@ BadTable is Shown {
       :too_many_possible => "there are more possible outcomes than the largest total has shares"
       :too_lossy(loss) => "no offered total meets the loss limit, and the best loses {loss} bits"
       :total_not_offered => "the shares don't add up to an offered total"
+      :no_usable_total =>
+        "no offered total keeps the rates in their bands and the outcomes in order"
     }
   }
 }
@@ -75,6 +94,7 @@ pub type Codec {
   // The offered totals, smallest first.
   pub readonly totals: List<u32>,
   pub readonly max_loss: F64,
+  watchlist: Watchlist,
   rounder: Rounder,
   quick: QuickRounder,
   ranker: Ranker,
@@ -86,6 +106,7 @@ pub type Codec {
   index_width: Size,
 }
   claim @quick.offered == @totals and @quick.outcomes == @ranker.outcomes()
+  claim @watchlist.outcomes == @ranker.outcomes()
   claim are_rising(@totals) and @totals.size >= 1
   claim every total in @totals {
     1 <= total <= @ranker.largest_total() and @rounder.covers(total)
@@ -103,9 +124,15 @@ const bytes_for_a_codec = 512
 const bytes_for_a_total = 64
 
 // max_loss is in bits of Kullback-Leibler divergence. max_memory limits the size of the codec, in
-// bytes, so that a mistyped total is refused and doesn't fill the machine's memory.
-pub fn Codec.new(outcomes: Int, totals: [Int], max_loss: F64, max_memory: Int = 1 << 30) -> Codec
-    fails BadSetup {
+// bytes, so that a mistyped total is refused and doesn't fill the machine's memory. Rounding keeps
+// each of the rates in its band.
+pub fn Codec.new(
+  outcomes: Int,
+  totals: [Int],
+  max_loss: F64,
+  max_memory: Int = 1 << 30,
+  rates: [Rate] = [],
+) -> Codec fails BadSetup {
   claim if succeeds {
     result.outcomes() == outcomes and result.max_loss == max_loss
   }
@@ -114,15 +141,20 @@ pub fn Codec.new(outcomes: Int, totals: [Int], max_loss: F64, max_memory: Int = 
     every total: u32 { result.totals.has(total) == totals.has(Int(total)) }
   }
 
-  claim (succeeds or fails :counts_too_large) == is_good_setup(outcomes, totals, max_loss)
+  claim (succeeds or fails :counts_too_large)
+    == (is_good_setup(outcomes, totals, max_loss) and watched.checked(rates, outcomes) returns _)
 
   if outcomes < 1 { fail :no_outcomes }
   if max_loss.is_nan() or max_loss < 0.0 { fail :bad_loss_limit }
 
   offered = checked_totals(totals)
   largest = offered.last() else fail :no_totals
+  checked = watched.checked(rates, outcomes) catch bad { fail :bad_rate(bad.rate, bad.fault) }
   size = Size.of(outcomes) else fail :counts_too_large
-  other_bytes = bytes_for_a_codec + bytes_for_a_total * offered.size + Rounder.bytes_needed(largest)
+  other_bytes = bytes_for_a_codec
+    + bytes_for_a_total * offered.size
+    + Rounder.bytes_needed(largest)
+    + Watchlist.bytes_needed(size, checked)
   memory_left = max_memory.checked_sub(other_bytes) else fail :counts_too_large
   ranker =
     Ranker.new(size, largest, memory_left, kept_ranks: offered.size) else fail :counts_too_large
@@ -133,6 +165,7 @@ pub fn Codec.new(outcomes: Int, totals: [Int], max_loss: F64, max_memory: Int = 
   Codec {
     totals: offered,
     max_loss,
+    watchlist: Watchlist.new(size, checked),
     rounder: Rounder.new(largest),
     quick,
     ranker,
@@ -176,13 +209,14 @@ fn bounds_of(totals: [u32], ranker: Ranker) -> List<Nat> {
 
 pub fn Codec.outcomes(self) -> Size { @ranker.outcomes() }
 
-// Rounds to the smallest offered total that meets the loss limit. The chances are taken in
+// Rounds to the smallest usable total that meets the loss limit. The chances are taken in
 // proportion to their sum, so they can also be counts or percentages.
 pub fn Codec.round(self, chances: [F64]) -> Rounded fails BadTable {
   claim if succeeds {
     keeps_promises(chances, result.total, result.shares) and @totals.has(result.total)
   }
 
+  claim if succeeds { @keeps_bands(chances, result.shares) }
   claim if succeeds { result.loss <= @max_loss }
   claim if succeeds {
     @is_measured(Distribution.of(chances), result.total, result.shares, result.loss)
@@ -205,6 +239,7 @@ pub fn Codec.round_lossy(self, chances: [F64]) -> Rounded fails BadTable {
     keeps_promises(chances, result.total, result.shares) and @totals.has(result.total)
   }
 
+  claim if succeeds { @keeps_bands(chances, result.shares) }
   claim if succeeds { (result.loss <= @max_loss) == @meets_limit(chances) }
   claim if succeeds {
     @is_measured(Distribution.of(chances), result.total, result.shares, result.loss)
@@ -228,7 +263,9 @@ pub fn Codec.round_lossy(self, chances: [F64]) -> Rounded fails BadTable {
 pub fn Codec.pack(self, chances: [F64]) -> Nat fails BadTable {
   claim if @meets_limit(chances) { succeeds }
   claim if succeeds {
-    @table_of(result.value()) is some(stored) and is_faithful(stored, chances)
+    @table_of(result.value()) is some(stored)
+      and is_faithful(stored, chances)
+      and @keeps_bands(chances, stored.shares)
   }
 
   claim never panics
@@ -382,15 +419,16 @@ fn Codec.allows(self, loss: F64) -> Bool { loss <= @max_loss }
 
 // Whether the largest total meets the limit for every table. Rounding each chance up to a whole
 // number of `spread` shares takes no more than the total, and loses at most log2(total / spread).
+// That isn't so if a rate has to stay in its band.
 fn Codec.fits_every_table(self) -> Bool {
-  claim if result { @has_a_share_for_all() }
+  claim if result { @has_a_share_for_all() and @watchlist.is_empty() }
   claim never panics
 
   total = Int(@totals[@totals.size - 1])
   spread = total - @outcomes() + 1
 
   // The margin is for float error in measuring a loss.
-  spread >= 1 and @allows((F64(total) / F64(spread)).log2() + 1e-9)
+  @watchlist.is_empty() and spread >= 1 and @allows((F64(total) / F64(spread)).log2() + 1e-9)
 }
 
 fn Codec.level_of(self, shares: [u32]) -> Size fails BadTable {
@@ -407,11 +445,17 @@ fn Codec.round_into(self, chances: [F64], edit shares: [u32]) -> Size fails BadT
   require shares.size == @outcomes()
 
   claim if @meets_limit(chances) { succeeds }
-  claim if succeeds { is_rounding(chances, @totals, result, shares) }
+  claim if succeeds {
+    is_rounding(chances, @totals, result, shares) and @keeps_bands(chances, shares)
+  }
+
   claim never panics
   claim if @can_round(chances) { succeeds or fails :too_lossy(_) }
 
-  if chances.size == @outcomes() and @quick.round(chances, edit shares) is some(level) {
+  // Bands can only add to a total's loss, so an answer that ignores them stands if it keeps them.
+  if chances.size == @outcomes()
+      and @quick.round(chances, edit shares) is some(level)
+      and @watchlist.are_in_bands(chances, shares) {
     return level
   }
 
@@ -421,8 +465,8 @@ fn Codec.round_into(self, chances: [F64], edit shares: [u32]) -> Size fails BadT
 
 data Fit { level: Size, loss: F64 }
 
-// Writes the shares for the smallest total that meets the limit, or else for the one that loses
-// least.
+// Writes the shares for the smallest usable total that meets the limit, or else for the one that
+// loses least.
 fn Codec.fit(self, chances: [F64], edit shares: [u32]) -> Fit fails BadTable {
   require shares.size == @outcomes()
 
@@ -458,7 +502,7 @@ fn Codec.fit(self, chances: [F64], edit shares: [u32]) -> Fit fails BadTable {
       continue
     }
 
-    fit = @fit_at(level, source, edit shares)
+    fit = @fit_at(level, source, edit shares) else continue
     if @allows(fit.loss) { return fit }
   }
 
@@ -466,9 +510,9 @@ fn Codec.fit(self, chances: [F64], edit shares: [u32]) -> Fit fails BadTable {
 }
 
 fn Codec.closest_fit(self, source: Distribution, edit shares: [u32]) -> Fit fails BadTable {
-  require shares.size == source.weights.size, source.possible_outcomes >= 1
+  require shares.size == source.weights.size == @outcomes(), source.possible_outcomes >= 1
 
-  claim succeeds == any total in @totals { total >= source.possible_outcomes }
+  claim succeeds == @has_usable_total(source)
   claim if succeeds { @is_fit(result, source.weights, shares) }
 
   claim if succeeds {
@@ -497,11 +541,11 @@ fn Codec.closest_fit(self, source: Distribution, edit shares: [u32]) -> Fit fail
         and identical(loss, other.loss)
         and @is_least_of_first(source, level, other.loss)
     } else {
-      every earlier in 0..level { @totals[earlier] < source.possible_outcomes }
+      every earlier in 0..level { @loss_at(earlier, source) is none }
     }
 
     if total < source.possible_outcomes { continue }
-    fit = @fit_at(level, source, edit shares)
+    fit = @fit_at(level, source, edit shares) else continue
 
     // With this, not even a wrong `loss_floor` could get a good table refused.
     if @allows(fit.loss) { return fit }
@@ -509,23 +553,31 @@ fn Codec.closest_fit(self, source: Distribution, edit shares: [u32]) -> Fit fail
     closest = fit
   }
 
-  best = closest else fail :too_many_possible
-  @fit_at(best.level, source, edit shares)
+  if source.possible_outcomes > @totals[@totals.size - 1] { fail :too_many_possible }
+  best = closest else fail :no_usable_total
+  @fit_at(best.level, source, edit shares) else panic("the total was usable a moment ago")
 }
 
-fn Codec.fit_at(self, level: Size, source: Distribution, edit shares: [u32]) -> Fit {
-  require shares.size == source.weights.size
+// Returns none if the level's total is unusable.
+fn Codec.fit_at(self, level: Size, source: Distribution, edit shares: [u32]) -> Fit? {
+  require shares.size == source.weights.size == @outcomes()
   require level < @totals.size and 1 <= source.possible_outcomes <= @totals[level]
 
-  claim @is_fit(result, source.weights, shares)
-  claim @loss_at(level, source) is some(loss) and identical(loss, result.loss)
-  claim result.level == level and @is_measured(source, @totals[level], shares, result.loss)
+  claim (result is none) == (@loss_at(level, source) is none)
+  claim if result is some(fit) {
+    @is_fit(fit, source.weights, shares)
+      and @loss_at(level, source) is some(loss)
+      and identical(loss, fit.loss)
+      and fit.level == level
+      and @is_measured(source, @totals[level], shares, fit.loss)
+  }
+
   claim never panics
 
   // This shows a proof that the loss doesn't depend on what the shares were.
   shares.fill(0)
   prove shares == List.filled(source.weights.size, u32(0))
   total = @totals[level]
-  @rounder.place(source, total, edit shares)
+  if not @watchlist.place(@rounder, source, total, edit shares) { return none }
   Fit { level, loss: @rounder.loss(source, total, shares) }
 }

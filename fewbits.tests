@@ -38,10 +38,29 @@ test "the room that the allocator adds to each list counts toward max_memory" {
   expect_memory_is_limited(outcomes, [total])
 }
 
-fn expect_memory_is_limited(outcomes: Int, totals: [Int]) {
-  size = bytes.memory_size(Codec.new(outcomes, totals, 0.1)) else panic("it can be measured")
-  expect Codec.new(outcomes, totals, 0.1, max_memory: size - 1) fails :counts_too_large
-  expect Codec.new(outcomes, totals, 0.1, max_memory: 8 * size).outcomes() == outcomes
+test "rates and their lines count toward max_memory, but repeats don't" (seed: Int) {
+  var rng = random.new(seed)
+  outcomes = 1 + rng.below(1 << rng.below(7))
+  (is_chain, lines, repeats) = (rng.below(2) == 0, 1 + rng.below(1 << rng.below(9)), rng.below(300))
+  rates = List.filled_by(1 + rng.below(outcomes), last => Rate {
+    outcomes: List.filled_by(last + 1 + repeats, i => if is_chain { min(i, last) } else { last }),
+    lines: List.filled_by(lines + repeats, i => 1.0 / F64(2 + i % lines)),
+  })
+
+  expect_memory_is_limited(outcomes, [1], rates)
+}
+
+fn expect_memory_is_limited(outcomes: Int, totals: [Int], rates: [Rate] = []) {
+  size = bytes.memory_size(Codec.new(outcomes, totals, 0.1, rates: rates))
+    else panic("it can be measured")
+  expect Codec.new(
+    outcomes,
+    totals,
+    0.1,
+    max_memory: size - 1,
+    rates: rates,
+  ) fails :counts_too_large
+  expect Codec.new(outcomes, totals, 0.1, max_memory: 8 * size, rates: rates).outcomes() == outcomes
 }
 
 test "a bad table is refused" {

@@ -9,6 +9,12 @@ pub proof fn unpacked_keeps_promises(codec: Codec, chances: [F64]) {
   }
 }
 
+pub proof fn unpacked_keeps_bands(codec: Codec, chances: [F64]) {
+  claim if codec.pack(chances) returns index {
+    codec.keeps_bands(chances, codec.unpack(index).shares)
+  }
+}
+
 pub proof fn unpack_undoes_pack_shares(codec: Codec, shares: [u32]) {
   claim if codec.pack_shares(shares) returns index { codec.unpack(index).shares == shares }
 }

@@ -15,15 +15,23 @@ spec fn is_faithful(stored: SpecTable, chances: [F64]) -> Bool {
     and keeps_promises(chances, stored.total, stored.shares)
 }
 
-// What the exact rounder's shares of a level's total lose, if it has enough. It's for claims to
-// use.
+// Every watched rate is in the same band for the shares as for the chances.
+internal spec fn Codec.keeps_bands(self, chances: [F64], shares: [u32]) -> Bool {
+  @watchlist.keeps_bands(chances, shares)
+}
+
+// What the exact rounder's shares of a level's total lose, if it's usable. It's for claims to use.
 fn Codec.loss_at(self, level: Size, source: Distribution) -> F64? {
   total = @totals[level]
   if total < source.possible_outcomes { return none }
 
   var shares = List.filled(source.weights.size, u32(0))
-  @rounder.place(source, total, edit shares)
+  if not @watchlist.place(@rounder, source, total, edit shares) { return none }
   @rounder.loss(source, total, shares)
+}
+
+spec fn Codec.has_usable_total(self, source: Distribution) -> Bool {
+  any level in 0..@totals.size { @loss_at(level, source) is not none }
 }
 
 // The chances can be rounded, and for some offered total the loss is within the limit.
@@ -60,12 +68,14 @@ spec fn Codec.has_no_smaller_fit(self, source: Distribution, chosen: u32) -> Boo
   every level, total in @totals { total >= chosen or @is_ruled_out(source, level) }
 }
 
-// The level's total has too few shares, or its loss or the floor under that is over the limit.
+// The level's total has too few shares, or its loss or the floor under that is over the limit, or
+// rates make it unusable.
 spec fn Codec.is_ruled_out(self, source: Distribution, level: Size) -> Bool {
   total = @totals.get(level) else return true
   total < source.possible_outcomes
     or not (@rounder.loss_floor(source, total) <= @max_loss)
     or (@loss_at(level, source) is some(loss) and not (loss <= @max_loss))
+    or (not @watchlist.is_empty() and @loss_at(level, source) is none)
 }
 
 spec fn is_good_setup(outcomes: Int, totals: [Int], max_loss: F64) -> Bool {
@@ -81,16 +91,19 @@ spec fn Codec.is_arrangement(self, shares: [u32]) -> Bool {
 }
 
 // The chances are finite and not negative, some are possible, and a total has a share for each of
-// those.
+// those. If there are rates, a total is usable too.
 spec fn Codec.can_round(self, chances: [F64]) -> Bool {
   possible = chances.count(chance => chance > 0.0)
   chances.size == @outcomes()
     and chances.all(chance => chance.is_finite() and chance >= 0.0)
     and any total in @totals { 1 <= possible <= total }
+    and (@watchlist.is_empty() or @has_usable_total(Distribution.of(chances)))
 }
 
 spec fn Codec.is_fit(self, fit: Fit, chances: [F64], shares: [u32]) -> Bool {
-  fit.level < @totals.size and keeps_promises(chances, @totals[fit.level], shares)
+  fit.level < @totals.size
+    and keeps_promises(chances, @totals[fit.level], shares)
+    and @keeps_bands(chances, shares)
 }
 
 // The table has a share for each outcome, and they add up exactly to its total, which is an offered
@@ -151,7 +164,10 @@ spec fn Rows.queued(self, row: Int) -> [F64] {
 
 // The row holds the chances, in either form.
 internal spec fn Rows.is_row_for(self, row: Int, chances: [F64]) -> Bool {
-  if @packed(row) is some(stored) { return is_faithful(stored, chances) }
+  if @packed(row) is some(stored) {
+    return is_faithful(stored, chances) and @codec.keeps_bands(chances, stored.shares)
+  }
+
   @is_queued(row) and identical(@queued(row), chances)
 }
 

@@ -5,14 +5,17 @@ import ./fewbits { BadBytes, BadTable, Codec, MissingRow, Rows }
 
 pub type Change = push(List<F64>) | push_shares(List<u32>) | save_and_load
 
-// A pushed row reads back with the spec's three promises, whatever is done in between.
+// A pushed row reads back with the spec's three promises and every rate in its band, whatever is
+// done in between.
 pub fn pushed_row_keeps_promises(
   edit rows: Rows,
   chances: [F64],
   changes: [Change],
 ) -> fewbits.Table? fails BadTable {
   claim if succeeds {
-    result is some(found) and keeps_promises(chances, found.total, found.shares)
+    result is some(found)
+      and keeps_promises(chances, found.total, found.shares)
+      and rows.codec.keeps_bands(chances, found.shares)
   }
 
   row = rows.size()

@@ -64,6 +64,7 @@ pub fn checked(given: [Rate], outcomes: Int) -> List<Watched> fails BadRate {
     })
   }
 
+  rates.shrink_to_fit()
   rates.sort_by(rate => (rate.outcomes.size, rate.outcomes[..]))
   if find_clash(rates) is some((one, other)) {
     fail BadRate { rate: max(one, other), fault: :overlaps(min(one, other)) }

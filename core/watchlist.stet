@@ -6,6 +6,7 @@
 // its least valuable. Each further share is worth less than the one before, so every rate then
 // holds the best shares for their number. Last of all, the same brings the table back to its total.
 
+import ./memory { list_bytes }
 import ./promises { keeps_order, keeps_possible, keeps_promises }
 import ./rates { Watched, Whole, are_within, shares_to_reach, sum_of }
 import ./rounding { Distribution, Rounder }
@@ -40,17 +41,37 @@ pub fn Watchlist.new(outcomes: Size, take watched: List<Watched>) -> Watchlist {
   Watchlist { outcomes, rates: watched, parents, holders }
 }
 
+// A `Watched` is a number and two lists.
+const words_in_a_rate = 7
+
+pub fn Watchlist.bytes_needed(outcomes: Size, watched: [Watched]) -> Int {
+  if watched.is_empty() { return 0 }
+
+  bytes_for(words_in_a_rate * watched.size)
+    + bytes_for(watched.size)
+    + bytes_for(outcomes)
+    + watched.sum(rate => bytes_for(rate.outcomes.size) + bytes_for(rate.lines.size))
+}
+
+// Rates have many short lists. The allocator adds more than `list_bytes` allows to the very
+// shortest, and up to a half to those of about 1.4 KB.
+fn bytes_for(words: Size) -> Int { list_bytes(8, words) + min(32 + 2 * words, 512) }
+
 pub inline fn Watchlist.is_empty(self) -> Bool { @rates.is_empty() }
 
 // Every rate is in the same band for the shares as for the weights.
 pub spec fn Watchlist.keeps_bands(self, weights: [F64], shares: [u32]) -> Bool {
-  every rate in @rates { rate.keeps_band(weights, shares) }
+  every rate in @rates {
+    weights.size == @outcomes and shares.size == @outcomes and rate.keeps_band(weights, shares)
+  }
 }
 
-pub fn Watchlist.are_in_bands(self, weights: [F64], shares: [u32]) -> Bool {
+pub inline fn Watchlist.are_in_bands(self, weights: [F64], shares: [u32]) -> Bool {
   proved require weights.size == @outcomes and shares.size == @outcomes
 
   claim result == @keeps_bands(weights, shares)
+
+  if @is_empty() { return true }
 
   (whole, sum) = (Whole.of(weights), sum_of(shares))
   @rates.all(rate => rate.band_of_shares(shares, sum) == rate.band_of_weights(weights, whole))
@@ -76,7 +97,7 @@ pub fn Watchlist.place(
   claim never panics
 
   rounder.place(source, total, edit shares)
-  if @is_empty() or @are_in_bands(source.weights, shares) { return true }
+  if @are_in_bands(source.weights, shares) { return true }
 
   unwatched = copy shares
   @move_into_bands(rounder, source.weights, total, edit shares)

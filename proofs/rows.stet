@@ -29,6 +29,7 @@ spec fn Codec.can_pack(self, waiting: Queue) -> Bool {
   waiting.outcomes() == @outcomes()
     and waiting.ranks.size == @ranker.width()
     and @has_a_share_for_all()
+    and @watchlist.is_empty()
 }
 
 spec fn Codec.is_rounded(self, waiting: Queue, lane: vectors.Lane, level: Int) -> Bool {

@@ -1,0 +1,149 @@
+import big { Nat }
+import fewbits { Codec, Rate, Rows }
+import random
+import ../core/plain
+import ../core/samples
+import ./bounces { bounces, hard_bounces, watching }
+
+test "a bad rate is refused, and named" {
+  expect watching([bounces, Rate { outcomes: [], lines: [0.1] }]) fails :bad_rate(1, :no_outcomes)
+  expect watching([Rate { outcomes: [1], lines: [] }, bounces]) fails :bad_rate(0, :no_lines)
+  expect watching([Rate { outcomes: [1, 4], lines: [0.1] }]) fails :bad_rate(0, :missing_outcome(4))
+  expect watching([Rate { outcomes: [-1], lines: [0.1] }]) fails :bad_rate(0, :missing_outcome(-1))
+  for line in [0.0, -0.0, -0.5, 1.0, F64.infinity(), F64.nan()] {
+    expect watching([Rate { outcomes: [1], lines: [0.1, line] }]) fails :bad_rate(0, :bad_line(_))
+  }
+}
+
+test "rates may only share an outcome if one is a smaller part of the other" {
+  same = Rate { outcomes: [3, 2, 3], lines: [0.1] }
+  expect watching([bounces, same]) fails :bad_rate(1, :overlaps(0))
+
+  delayed_and_soft = Rate { outcomes: [1, 2], lines: [0.1] }
+  expect watching([hard_bounces, bounces, delayed_and_soft]) fails :bad_rate(2, :overlaps(1))
+  expect watching([bounces, hard_bounces, Rate { outcomes: [1], lines: [0.1] }]).outcomes() == 4
+}
+
+expect Codec.new(1 << 50, [8], 0.1, max_memory: 1 << 20, rates: [bounces]) fails :counts_too_large
+
+test "a rate that's on its line stays on or over it" {
+  codec = watching([bounces, hard_bounces])
+  chances = each([95.0, 3.0, 2.0, 0.0], [0.95, 0.03, 0.02, 0.0])
+  rounded = codec.round(chances)
+  expect rounded.total == 64 and rounded.shares == [60, 2, 2, 0]
+  expect rounded.loss.is_near(0.003509, 1e-6)
+  expect codec.pack(chances) == Nat.from_u64(48_742)
+
+  expect watching([]).round(chances).shares == [61, 2, 1, 0]
+  expect watching([]).pack(chances) == Nat.from_u64(48_806)
+  expect codec.pack_shares([61, 2, 1, 0]) == Nat.from_u64(48_806)
+
+  pair = Codec.new(2, [40, 100], 0.01, rates: [Rate { outcomes: [1], lines: [0.03] }])
+  expect pair.round([0.97, 0.03]).shares == [38, 2]
+}
+
+test "one rate inside another" {
+  codec = watching([bounces, hard_bounces])
+  expect codec.round([9000.0, 801.0, 98.0, 101.0]).shares == [230, 21, 2, 3]
+  expect codec.round([9000.0, 801.0, 101.0, 98.0]).shares == [230, 21, 3, 2]
+}
+
+test "a total is skipped if its best placing is out of order" {
+  chances = [9599.0, 201.0, 200.0, 0.0]
+  expect watching([bounces, hard_bounces]).round(chances).shares == [982, 21, 21, 0]
+  expect watching([bounces, hard_bounces], [64, 256]).round_lossy(chances) fails :no_usable_total
+}
+
+test "a tie goes to the earlier outcome, if the bands allow" {
+  expect watching([bounces, hard_bounces]).round([96.0, 2.0, 2.0, 0.0]).shares == [61, 1, 2, 0]
+
+  codec = watching([Rate { outcomes: [2, 3], lines: [0.02] }], [1024])
+  expect codec.round([98.0, 0.0, 1.0, 1.0]).shares == [1003, 0, 11, 10]
+}
+
+test "a table that's too lossy within its bands is only rounded on request" {
+  codec = watching([bounces, hard_bounces], [16, 64], 0.001)
+  chances = [95.0, 3.0, 2.0, 0.0]
+  expect answer(() => codec.round(chances).shares) is :refused(:too_lossy(loss))
+    and loss.is_near(0.003509, 1e-6)
+  expect codec.round_lossy(chances).shares == [60, 2, 2, 0]
+}
+
+test "a table with no usable total is refused at once, however many rows there are" {
+  codec = watching([bounces, hard_bounces], [16, 64], 1.0)
+  var rows = Rows.new(codec)
+  for _ in 0..1000 { rows.push([95.0, 3.0, 2.0, 0.0]) }
+
+  chances = [9500.0, 350.0, 120.0, 30.0]
+  expect rows.push(chances) fails :no_usable_total
+  expect codec.round(chances) fails :no_usable_total
+  expect codec.round_lossy(chances) fails :no_usable_total
+  expect codec.pack(chances) fails :no_usable_total
+
+  loaded = Rows.from_bytes(codec, rows.to_bytes())
+  expect rows.size() == 1000 and loaded.size() == 1000
+  for row in 0..1000 {
+    expect rows.get(row)?.shares == [60, 2, 2, 0] and loaded.get(row) == rows.get(row)
+  }
+}
+
+test "a table that's bad without rates is refused for the same reason with them" {
+  codec = watching([bounces], [3])
+  expect codec.pack([1.0]) fails :wrong_size(1)
+  expect codec.pack([1.0, 1.0, F64.nan(), 0.0]) fails :bad_chance(2)
+  expect codec.pack([0.0, 0.0, 0.0, 0.0]) fails :nothing_possible
+  expect codec.pack([1.0, 1.0, 1.0, 1.0]) fails :too_many_possible
+}
+
+test "the total is the smallest usable one that meets the limit, or else loses least" (seed: Int) {
+  var rng = random.new(seed)
+  (outcomes, limit) = (1 + rng.below(4), (-7.0 * rng.float()).exp())
+  chances = samples.even(edit rng, outcomes)
+  rates = samples.rates_for(edit rng, chances)
+  codec = Codec.new(outcomes, [1, 2, 3, 5, 8, 9, 14], limit, rates: rates)
+  usable = codec.totals.filter_map(total => plain.watched_shares(rates, chances, total))
+  if usable.is_empty() {
+    expect codec.round_lossy(chances) fails :no_usable_total
+  } else if usable.first_where(shares => plain.loss(chances, shares) <= limit) is some(first) {
+    expect codec.round(chances).shares == first
+  } else {
+    expect codec.round(chances) fails :too_lossy(_)
+    closest = codec.round_lossy(chances)
+    expect usable.has(closest.shares)
+    expect usable.all(shares => closest.loss <= plain.loss(chances, shares) + 2e-12)
+  }
+}
+
+test "pack and push store what round gives, in its true bands, or refuse as it does" (seed: Int) {
+  var rng = random.new(seed)
+  (outcomes, limit) = (1 + rng.below(30), (-8.0 * rng.float()).exp())
+  totals = [4, 9, 32, 33, 100, 300]
+  tables = List.filled_by(5, _ => samples.any_kind(edit rng, outcomes, u32(totals[rng.below(6)])))
+  rates = copy samples.rates_for(edit rng, tables[0]).first_items(1 + rng.below(4))
+  codec = Codec.new(outcomes, totals, limit, rates: rates)
+  var rows = Rows.new(codec)
+  for chances in tables {
+    expected = answer(() => codec.round(chances).shares)
+    expect answer(() => packed(codec, chances)) == expected
+    expect answer(() => pushed(edit rows, chances)) == expected
+    if expected is :given(shares) {
+      expect plain.bands_of_shares(rates, shares) == plain.bands(rates, chances)
+    }
+  }
+}
+
+fn packed(codec: Codec, chances: [F64]) -> List<u32> {
+  index = codec.pack(chances)
+  (codec.unpack(index) catch _ { panic("a packed index unpacks") }).shares
+}
+
+fn pushed(edit rows: Rows, chances: [F64]) -> List<u32> {
+  rows.push(chances)
+  (rows.get(rows.size() - 1) else panic("a row was added")).shares
+}
+
+type Answer = given(List<u32>) | refused(fewbits.BadTable)
+
+fn answer(round: fn() -> List<u32> fails fewbits.BadTable) -> Answer {
+  :given(round() catch problem { return :refused(problem) })
+}
