@@ -32,6 +32,7 @@ pub proof fn pack_shares_undoes_unpack(codec: Codec, index: Nat) {
 pub proof fn loading_undoes_saving(rows: Rows, bytes: [u8], codec: Codec) {
   require rows.to_bytes() returns _, rows.to_bytes() == bytes
   require codec.outcomes() == rows.codec.outcomes(), codec.totals == rows.codec.totals
+  require codec.watches_like(rows.codec)
 
   spec loaded = Rows.from_bytes(codec, bytes)
 

@@ -20,6 +20,11 @@ internal spec fn Codec.keeps_bands(self, chances: [F64], shares: [u32]) -> Bool 
   @watchlist.keeps_bands(chances, shares)
 }
 
+// Both watch the same rates and lines, in whatever order those were listed.
+pub spec fn Codec.watches_like(self, other: Codec) -> Bool {
+  @watchlist.words() == other.watchlist.words()
+}
+
 // What the exact rounder's shares of a level's total lose, if it's usable. It's for claims to use.
 fn Codec.loss_at(self, level: Size, source: Distribution) -> F64? {
   total = @totals[level]

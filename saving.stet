@@ -1,6 +1,7 @@
 // Turns Rows into bytes, and back. Numbers are little-endian, and bits go lowest first.
 //
 //   4 bytes     "FWB1"
+//   the rates   only if the codec watches some
 //   8 bytes     the number of outcomes
 //   4 bytes     the number of offered totals, and then 4 bytes for each, smallest first
 //   8 bytes     the number of rows
@@ -11,6 +12,11 @@
 // A bit list is its number of bits in 8 bytes, and then the bits, padded with zeros to a multiple
 // of 64. Nearly any bits are some table's rank, so without the checksum most damage would go
 // unnoticed.
+//
+// The rates are in words of 8 bytes. The first is 0, which no number of outcomes can be, and the
+// next is the number of rates. Each rate then has its number of outcomes, those outcomes, its
+// number of lines and those lines' bits. Outcomes and lines rise. The rates go by their number of
+// outcomes, and then by their first one.
 
 part of fewbits
 
@@ -24,7 +30,7 @@ BadBytes is Shown {
     match self {
       :not_rows => "these bytes aren't saved rows"
       :damaged => "the saved rows are damaged or incomplete"
-      :other_codec => "the rows were saved with other outcomes or totals"
+      :other_codec => "the rows were saved with other outcomes, totals or rates"
     }
   }
 }
@@ -44,8 +50,8 @@ pub fn Rows.to_bytes(self) -> List<u8> {
   output
 }
 
-// The codec needs the outcomes and totals that the rows were saved with. Its loss limit may differ,
-// and only applies to rows that are added later.
+// The codec needs the outcomes, totals and rates that the rows were saved with. Its loss limit may
+// differ, and only applies to rows that are added later.
 pub fn Rows.from_bytes(take codec: Codec, bytes: [u8]) -> Rows fails BadBytes {
   claim succeeds == (codec.content_of(bytes) is some(content) and codec.can_load(content))
   claim if succeeds {
@@ -105,15 +111,17 @@ spec fn Rows.is_saved_as(self, content: rank_list.Content) -> Bool {
 }
 
 fn Codec.header(self) -> List<u8> {
-  claim result == header_for(@outcomes(), @totals) and result.starts_with(signature)
+  claim result == header_for(@outcomes(), @totals, @watchlist.words())
+    and result.starts_with(signature)
   claim never panics
 
   proof @has_width(@totals.size - 1)
-  header_for(@outcomes(), @totals)
+  header_for(@outcomes(), @totals, @watchlist.words())
 }
 
-fn header_for(outcomes: Size, totals: [u32]) -> List<u8> {
+fn header_for(outcomes: Size, totals: [u32], rate_words: [u64]) -> List<u8> {
   var header = copy signature.bytes
+  for word in rate_words { header.put_le64(word) }
   header.put_le64(u64(outcomes))
   header.put_le32(u32(totals.size))
   header.put_le32s(totals, total => total)

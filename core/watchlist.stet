@@ -59,6 +59,21 @@ fn bytes_for(words: Size) -> Int { list_bytes(8, words) + min(32 + 2 * words, 51
 
 pub inline fn Watchlist.is_empty(self) -> Bool { @rates.is_empty() }
 
+// The rates and their lines as saved rows record them. saving.stet describes the format.
+pub fn Watchlist.words(self) -> List<u64> {
+  if @is_empty() { return [] }
+
+  var words: List<u64> = [0, u64(@rates.size)]
+  for rate in @rates {
+    words.push(u64(rate.outcomes.size))
+    for outcome in rate.outcomes { words.push(u64(outcome)) }
+    words.push(u64(rate.lines.size))
+    for line in rate.lines { words.push(line.bits()) }
+  }
+
+  words
+}
+
 // Every rate is in the same band for the shares as for the weights.
 pub spec fn Watchlist.keeps_bands(self, weights: [F64], shares: [u32]) -> Bool {
   every rate in @rates {

@@ -121,14 +121,14 @@ proof fn Rows.saves_with(self, queued: RankList) {
 }
 
 proof fn Codec.reads_like(self, other: Codec, bytes: [u8]) {
-  require @outcomes() == other.outcomes(), @totals == other.totals
+  require @outcomes() == other.outcomes(), @totals == other.totals, @watches_like(other)
 
   claim @widths() == other.widths() and @content_of(bytes) == other.content_of(bytes)
 }
 
 proof fn Rows.has_saved_rows(self, saved: Rows) {
   require @codec.outcomes() == saved.codec.outcomes(), @codec.totals == saved.codec.totals
-  require saved.is_saved_as(@ranks.content())
+  require @codec.watches_like(saved.codec), saved.is_saved_as(@ranks.content())
 
   claim @keeps_rows_of(saved)
 
