@@ -20,6 +20,17 @@ internal spec fn Codec.keeps_bands(self, chances: [F64], shares: [u32]) -> Bool 
   @watchlist.keeps_bands(chances, shares)
 }
 
+// These are none if there's no such rate, or the table has another size.
+internal spec fn Codec.band_of_chances(self, rate: Int, chances: [F64]) -> Size? {
+  if chances.size != @outcomes() { return none }
+  (try @watchlist.rate(rate)).band_of_weights(chances, watched.Whole.of(chances))
+}
+
+spec fn Codec.band_of_shares(self, rate: Int, shares: [u32]) -> Size? {
+  if shares.size != @outcomes() { return none }
+  (try @watchlist.rate(rate)).band_of_shares(shares, watched.sum_of(shares))
+}
+
 // Both watch the same rates and lines, in whatever order those were listed.
 pub spec fn Codec.watches_like(self, other: Codec) -> Bool {
   @watchlist.words() == other.watchlist.words()

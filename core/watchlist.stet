@@ -59,6 +59,11 @@ fn bytes_for(words: Size) -> Int { list_bytes(8, words) + min(32 + 2 * words, 51
 
 pub inline fn Watchlist.is_empty(self) -> Bool { @rates.is_empty() }
 
+// Finds a rate by its position in the caller's list.
+pub fn Watchlist.rate(self, number: Int) -> read Watched? {
+  @rates.first_where(rate => rate.number == number)
+}
+
 // The rates and their lines as saved rows record them. saving.stet describes the format.
 pub fn Watchlist.words(self) -> List<u64> {
   if @is_empty() { return [] }
