@@ -1,0 +1,82 @@
+// Measures what watching rates costs in bits and time, and checks that no alarm is raised or lost.
+// Its one argument is the number of tables of each size.
+
+import fewbits { Codec, Rate, Rows }
+import random
+import ./made_up
+
+type BadArgument {}
+type WrongBands { count: Int }
+
+BadArgument is Shown {
+  fn text(self) -> Text { "expected one argument, the number of tables" }
+}
+
+WrongBands is Shown {
+  fn text(self) -> Text { "{@count} tables have a watched rate in the wrong band" }
+}
+
+fn main() {
+  [argument] = Env.args() else fail BadArgument {}
+  count = argument.to_int() else fail BadArgument {}
+  if count < 1 { fail BadArgument {} }
+
+  compare(4, [16, 64, 256, 1024], count)
+  compare(8, [16, 64, 256, 1024], count)
+  compare(24, [64, 256, 1024, 4096], count)
+}
+
+// The outcomes after delivery and delay are bounces, and the later half of those are hard.
+fn compare(outcomes: Int, totals: [Int], count: Int) {
+  bounces = List.filled_by(outcomes - 2, i => i + 2)
+  rates = [
+    Rate { outcomes: bounces, lines: [0.02, 0.05] },
+    Rate { outcomes: bounces[bounces.size / 2..], lines: [0.01] },
+  ]
+  var rng = random.new(outcomes)
+  chances = made_up.tables(edit rng, outcomes, count)
+
+  Console.print("{count} tables of {outcomes} outcomes, without rates and then with them")
+  _ = store(Codec.new(outcomes, totals, 0.01), chances, rates)
+  (rows, wrong) = store(Codec.new(outcomes, totals, 0.01, rates: rates), chances, rates)
+  if wrong > 0 { fail WrongBands { count: wrong } }
+
+  start = Clock.monotonic()
+  alarms = rows.reaching(rate: 0, band: 1)
+  Console.print("  {alarms.size} rows reach 2%, found in {time_each(start, count)} a row")
+}
+
+// Returns the rows as they're loaded again, and how many have a rate in the wrong band.
+fn store(codec: Codec, chances: [F64], rates: [Rate]) -> (Rows, Int) {
+  outcomes = codec.outcomes()
+  count = chances.size / outcomes
+  var rows = Rows.new(codec), accepted = List.filled(count, -1)
+  start = Clock.monotonic()
+  for i in 0..count {
+    rows.push(chances.chunk(i, outcomes)) catch :no_usable_total | :too_lossy(_) { continue }
+    accepted[rows.size() - 1] = i
+  }
+
+  time = time_each(start, count)
+  loaded = Rows.from_bytes(codec, rows.to_bytes())
+  var wrong = 0
+  loaded.each((row, unpacked) => {
+    (given, stored) = (chances.chunk(accepted[row], outcomes), unpacked.chances())
+    if rates.any(rate => band(rate, given) != band(rate, stored)) { wrong += 1 }
+  })
+
+  bits = (F64(loaded.bit_size()) / F64(loaded.size())).to_fixed(2)
+  Console.print(
+    "  {bits} bits and {time} a table, {count - loaded.size()} refused, {wrong} in a wrong band"
+  )
+  (loaded, wrong)
+}
+
+fn band(rate: Rate, weights: [F64]) -> Int {
+  value = rate.outcomes.sum(outcome => weights[outcome]) / weights.sum()
+  rate.lines.count(line => line - value <= 1e-12 * line)
+}
+
+fn time_each(start: MonotonicTime, count: Int) -> Text {
+  "{((Clock.monotonic() - start).float_seconds() * 1e9 / F64(count)).to_fixed(0)} ns"
+}
