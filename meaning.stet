@@ -38,6 +38,8 @@ pub spec fn Codec.watches_like(self, other: Codec) -> Bool {
 
 // What the exact rounder's shares of a level's total lose, if it's usable. It's for claims to use.
 fn Codec.loss_at(self, level: Size, source: Distribution) -> F64? {
+  require source.weights.size == @outcomes(), source.possible_outcomes >= 1
+
   total = @totals[level]
   if total < source.possible_outcomes { return none }
 

@@ -59,6 +59,8 @@ pub fn checked(given: [Rate], outcomes: Int) -> List<Watched> fails BadRate {
 
   var rates = List<Watched>()
   for number, rate in given {
+    invariant rates.size == number and are_within(rates, outcomes)
+
     rates.push(Watched.new(number, rate, outcomes) catch fault {
       fail BadRate { rate: number, fault }
     })
@@ -74,6 +76,8 @@ pub fn checked(given: [Rate], outcomes: Int) -> List<Watched> fails BadRate {
 }
 
 fn Watched.new(number: Size, rate: Rate, outcomes: Int) -> Watched fails Fault {
+  claim if succeeds { result.is_within(outcomes) }
+
   if rate.outcomes.is_empty() { fail :no_outcomes }
   if rate.lines.is_empty() { fail :no_lines }
   for outcome in rate.outcomes {

@@ -34,7 +34,10 @@ pub fn Watchlist.new(outcomes: Size, take watched: List<Watched>) -> Watchlist {
   var parents = List<Size>.filled(top, top)
   var holders = List<Size>.filled(if top == 0 { 0 } else { outcomes }, top)
   for node, rate in reverse watched {
-    for outcome in rate.outcomes { parents[node] = holders[outcome] }
+    invariant every holder in holders { holder >= node }
+    invariant every inner, parent in parents { inner < parent }
+
+    if rate.outcomes.first() is some(outcome) { parents[node] = holders[outcome] }
     for outcome in rate.outcomes { holders[outcome] = node }
   }
 
@@ -129,8 +132,11 @@ pub fn Watchlist.place(
 // The shares that a node holds, and its range. It's open if a move may change what it holds.
 data Holding { least: Int, held: Int, most: Int, is_open: Bool = false }
 
-fn Holding.has_room(self, is_adding: Bool) -> Bool {
-  if is_adding { @held < @most } else { @held > @least }
+// What one move adds to a share.
+type Step = Int where -1 <= it <= 1
+
+fn Holding.has_room(self, step: Step) -> Bool {
+  if step > 0 { @held < @most } else { @held > @least }
 }
 
 fn Watchlist.move_into_bands(
@@ -140,32 +146,42 @@ fn Watchlist.move_into_bands(
   total: u32,
   edit shares: [u32],
 ) -> Bool {
+  proved require @can_move(rounder, weights, total, shares)
+
+  claim keeps_possible(weights, shares)
+  claim if result { shares.sum() == total }
+  claim never panics
+
   whole = Whole.of(weights)
   var inner = List<Holding>()
-  for node in 0..=@rates.size {
-    var least = Int(total), most = Int(total), held = i128(0)
-    if @rates.get(node) is some(rate) {
-      (least, most) = range_of(rate, rate.band_of_weights(weights, whole), total)
-      held = rate.outcomes.sum(outcome => i128(shares[outcome]))
-    } else {
-      held = shares.sum(share => i128(share))
-    }
+  for node, rate in @rates {
+    invariant inner.size == node and @can_move(rounder, weights, total, shares)
 
+    (least, most) = range_of(rate, rate.band_of_weights(weights, whole), total)
     if least > most { return false }
-    while held < least {
-      if not @move_one(rounder, weights, total, true, edit inner, edit shares) { return false }
-      held += 1
-    }
 
-    while held > most {
-      if not @move_one(rounder, weights, total, false, edit inner, edit shares) { return false }
-      held -= 1
-    }
-
-    inner.push(Holding { least, held: Int(held), most })
+    held = rate.outcomes.sum(outcome => i128(shares[outcome]))
+    goal = if held < least { least } else if held > most { most } else { Int(held) }
+    if not @move(rounder, weights, total, goal - held, edit inner, edit shares) { return false }
+    inner.push(Holding { least, held: goal, most })
   }
 
-  true
+  placed = shares.sum(share => i128(share))
+  @move(rounder, weights, total, total - placed, edit inner, edit shares)
+}
+
+spec fn Watchlist.can_move(
+  self,
+  rounder: Rounder,
+  weights: [F64],
+  total: u32,
+  shares: [u32],
+) -> Bool {
+  not @is_empty()
+    and shares.size == @outcomes
+    and rounder.covers(total)
+    and keeps_possible(weights, shares)
+    and every share in shares { share <= total }
 }
 
 // The fewest and the most shares of a total that put a rate in a band.
@@ -180,31 +196,74 @@ fn range_of(rate: Watched, band: Size, total: u32) -> (Int, Int) {
   (least, most)
 }
 
-// Adds a share to the node that follows `inner`, or removes one, and keeps those in their ranges.
-// It returns false if that can't be done.
-fn Watchlist.move_one(
+// Changes how many shares the node after `inner` holds, and keeps the earlier nodes in their
+// ranges. It returns false if that can't be done.
+fn Watchlist.move(
   self,
   rounder: Rounder,
   weights: [F64],
   total: u32,
-  is_adding: Bool,
+  change: i128,
   edit inner: [Holding],
   edit shares: [u32],
 ) -> Bool {
-  for node in reverse 0..inner.size {
-    inner[node].is_open = inner[node].has_room(is_adding) and is_open(inner, @parents[node])
-  }
+  proved require @can_move(rounder, weights, total, shares) and inner.size <= @rates.size
 
-  outcome = @best_to_move(rounder, weights, total, is_adding, inner, shares) else return false
-  step = if is_adding { 1 } else { -1 }
-  shares[outcome] = u32(shares[outcome] + step)
-  var node = @holders[outcome]
-  while node < inner.size {
-    inner[node].held += step
-    node = @parents[node]
+  claim @can_move(rounder, weights, total, shares)
+  claim if result { shares.sum() == (old shares).sum() + change }
+  claim never panics
+
+  var left = change
+  while left != 0 {
+    invariant @can_move(rounder, weights, total, shares)
+    invariant shares.sum() + left == (old shares).sum() + change
+    decreases max(left, -left)
+
+    step = if left > 0 { 1 } else { -1 }
+    @mark_open(step, edit inner)
+    outcome = @best_to_move(rounder, weights, total, step > 0, inner, shares) else return false
+    shares[outcome] = u32(shares[outcome] + step)
+    @count_move(@holders[outcome], step, edit inner)
+    left -= step
   }
 
   true
+}
+
+fn Watchlist.mark_open(self, step: Step, edit inner: [Holding]) {
+  proved require inner.size <= @rates.size
+
+  claim @are_marked(inner, step, 0)
+  claim never panics
+
+  for node in reverse 0..inner.size {
+    invariant @are_marked(inner, step, node)
+
+    inner[node].is_open = inner[node].has_room(step) and is_open(inner, @parents[node])
+  }
+}
+
+spec fn Watchlist.are_marked(self, inner: [Holding], step: Step, first: Size) -> Bool {
+  inner.size <= @rates.size and every node in first..inner.size {
+    if inner[node].is_open {
+      inner[node].has_room(step) and is_open(inner, @parents[node])
+    }
+  }
+}
+
+// Counts a share that has moved in an open node, and so in each one around that.
+fn Watchlist.count_move(self, first: Size, step: Step, edit inner: [Holding]) {
+  proved require @are_marked(inner, step, 0) and is_open(inner, first)
+
+  claim never panics
+
+  var node = first
+  while node < inner.size {
+    invariant @are_marked(inner, step, node) and is_open(inner, node)
+
+    inner[node].held += step
+    node = @parents[node]
+  }
 }
 
 fn is_open(inner: [Holding], node: Size) -> Bool {
@@ -221,10 +280,21 @@ fn Watchlist.best_to_move(
   inner: [Holding],
   shares: [u32],
 ) -> Size? {
+  proved require @can_move(rounder, weights, total, shares)
+
+  claim if result is some(i) {
+    i < shares.size and can_change(shares[i], total, is_adding) and is_open(inner, @holders[i])
+  }
+
+  claim never panics
+
   var best: Size? = none, best_gain = 0.0, best_weight = 0.0
   for i, share in shares {
-    can_move = if is_adding { 0 < share < total } else { share > 1 }
-    if not (can_move and is_open(inner, @holders[i])) { continue }
+    invariant if best is some(j) {
+      j < shares.size and can_change(shares[j], total, is_adding) and is_open(inner, @holders[j])
+    }
+
+    if not (can_change(share, total, is_adding) and is_open(inner, @holders[i])) { continue }
 
     // Bands can force shares on outcomes whose chances are too small for a float, so this goes by
     // the ratio of two weights.
@@ -240,6 +310,10 @@ fn Watchlist.best_to_move(
   best
 }
 
+fn can_change(share: u32, total: u32, is_adding: Bool) -> Bool {
+  if is_adding { 0 < share < total } else { share > 1 }
+}
+
 // Only the outcomes whose shares have changed need comparing with the others.
 fn is_still_in_order(weights: [F64], before: [u32], shares: [u32]) -> Bool {
   proved require keeps_order(weights, before) and shares.size == weights.size
@@ -247,6 +321,8 @@ fn is_still_in_order(weights: [F64], before: [u32], shares: [u32]) -> Bool {
   claim result == keeps_order(weights, shares)
 
   for i, share in shares {
+    invariant every k in 0..i { shares[k] == before[k] or is_in_order(weights, shares, k) }
+
     if share == before[i] { continue }
     for j, other in shares {
       if (weights[i] > weights[j]) & (share < other) { return false }
@@ -255,4 +331,11 @@ fn is_still_in_order(weights: [F64], before: [u32], shares: [u32]) -> Bool {
   }
 
   true
+}
+
+spec fn is_in_order(weights: [F64], shares: [u32], i: Size) -> Bool {
+  i < shares.size and shares.size == weights.size and every j, other in shares {
+    not (weights[i] > weights[j] and shares[i] < other)
+      and not (weights[i] < weights[j] and shares[i] > other)
+  }
 }
