@@ -33,15 +33,40 @@ pub fn Codec.band(self, rate: Int, unpacked: Table) -> Size fails BadQuery {
 
 // Returns the numbers, rising, of the rows where a rate is in this band or a higher one.
 pub fn Rows.reaching(self, rate: Int, band: Int) -> List<Int> fails BadQuery {
+  claim succeeds == (@codec.watchlist.rate(rate) is some(own) and 0 <= band <= own.lines.size)
+  claim if succeeds { @are_found(result, rate, band, @size()) }
+  claim never panics
+  claim terminates
+
   found = @codec.watchlist.rate(rate) else fail :missing_rate(rate)
   if not (0 <= band <= found.lines.size) { fail :missing_band(band) }
 
-  var numbers = List<Int>()
-  @each((row, unpacked) => {
-    if found.band_of_shares(unpacked.shares, watched.sum_of(unpacked.shares)) >= band {
-      numbers.push(row)
+  // There's a rate, so no row is queued.
+  var numbers = List<Int>(), batch = Batch.new(@codec.ranker, @ranks.size()), first: Size = 0
+  while first < @ranks.size() {
+    invariant first <= @ranks.size() and @are_found(numbers, rate, band, first)
+    invariant first % batch_size == 0 or first == @ranks.size()
+
+    @unpack_run(first, edit batch)
+    for i, unpacked in batch.tables {
+      invariant @are_found(numbers, rate, band, first + i)
+
+      own = found.band_of_shares(unpacked.shares, watched.sum_of(unpacked.shares))
+      prove @reaches(first + i, rate, band) == (own >= band)
+      if own >= band { numbers.push(first + i) }
     }
-  })
+
+    first += batch.tables.size
+  }
 
   numbers
+}
+
+// The numbers rise, and are just those of the rows before `end` that reach the band.
+spec fn Rows.are_found(self, numbers: [Int], rate: Int, band: Int, end: Int) -> Bool {
+  (every i in 1..numbers.size { numbers[i - 1] < numbers[i] })
+    and (every row in numbers { row < end and @reaches(row, rate, band) })
+    and every row in 0..end {
+      if @reaches(row, rate, band) { numbers.has(row) }
+    }
 }

@@ -141,8 +141,11 @@ pub fn Codec.new(
     every total: u32 { result.totals.has(total) == totals.has(Int(total)) }
   }
 
-  claim (succeeds or fails :counts_too_large)
-    == (is_good_setup(outcomes, totals, max_loss) and watched.checked(rates, outcomes) returns _)
+  claim if succeeds { watched.stand_for(result.watchlist.rates, rates) }
+  claim if succeeds or fails :counts_too_large { is_good_setup(outcomes, totals, max_loss, rates) }
+  claim if is_good_setup(outcomes, totals, max_loss, rates) {
+    succeeds or fails :counts_too_large or (rates.size > 0 and fails :bad_rate(_, :overlaps(_)))
+  }
 
   if outcomes < 1 { fail :no_outcomes }
   if max_loss.is_nan() or max_loss < 0.0 { fail :bad_loss_limit }

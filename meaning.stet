@@ -33,7 +33,8 @@ spec fn Codec.band_of_shares(self, rate: Int, shares: [u32]) -> Size? {
 
 // Both watch the same rates and lines, in whatever order those were listed.
 pub spec fn Codec.watches_like(self, other: Codec) -> Bool {
-  @watchlist.words() == other.watchlist.words()
+  if @watchlist.is_empty() { return other.watchlist.is_empty() }
+  not other.watchlist.is_empty() and @watchlist.words() == other.watchlist.words()
 }
 
 // What the exact rounder's shares of a level's total lose, if it's usable. It's for claims to use.
@@ -96,10 +97,12 @@ spec fn Codec.is_ruled_out(self, source: Distribution, level: Size) -> Bool {
     or (not @watchlist.is_empty() and @loss_at(level, source) is none)
 }
 
-spec fn is_good_setup(outcomes: Int, totals: [Int], max_loss: F64) -> Bool {
+// This leaves out whether two rates overlap.
+spec fn is_good_setup(outcomes: Int, totals: [Int], max_loss: F64, rates: [Rate]) -> Bool {
   outcomes >= 1
     and max_loss >= 0.0
     and totals.size >= 1
+    and (every rate in rates { rate.is_good(outcomes) })
     and every total in totals { 1 <= total <= u32.max_value() }
 }
 
@@ -187,6 +190,14 @@ internal spec fn Rows.is_row_for(self, row: Int, chances: [F64]) -> Bool {
   }
 
   @is_queued(row) and identical(@queued(row), chances)
+}
+
+// The row exists, and the rate is in this band there, or a higher one. Rows with rates are never
+// queued.
+internal spec fn Rows.reaches(self, row: Int, rate: Int, band: Int) -> Bool {
+  @packed(row) is some(stored)
+    and @codec.band_of_shares(rate, stored.shares) is some(own)
+    and own >= band
 }
 
 // What reading a row may return.

@@ -1,7 +1,7 @@
 // Programs that use the package as a caller would. They're here to be proved, and never run.
 
 import ./core/promises { keeps_promises }
-import ./fewbits { BadBytes, BadTable, Codec, MissingRow, Rows }
+import ./fewbits { BadBytes, BadQuery, BadTable, Codec, MissingRow, Rows }
 
 pub type Change = push(List<F64>) | push_shares(List<u32>) | save_and_load
 
@@ -29,6 +29,31 @@ pub fn pushed_row_keeps_promises(
   rows.get(row)
 }
 
+// No alarm is raised or lost: a pushed row is found exactly when its chances reached the band,
+// whatever is done in between.
+pub fn pushed_row_is_found(
+  edit rows: Rows,
+  chances: [F64],
+  changes: [Change],
+  rate: Int,
+  band: Int,
+) -> List<Int> fails BadTable | BadQuery {
+  claim if succeeds {
+    (old rows).codec.band_of_chances(rate, chances) is some(true_band)
+      and result.has((old rows).size()) == (true_band >= band)
+  }
+
+  row = rows.size()
+  rows.push(chances)
+  for change in changes {
+    invariant rows.is_row_for(row, chances) and identical(rows.codec, (old rows).codec)
+
+    apply(edit rows, change)
+  }
+
+  rows.reaching(rate, band)
+}
+
 // Pushed shares read back as they were, whatever is done in between.
 pub fn pushed_shares_come_back(edit rows: Rows, shares: [u32], changes: [Change]) -> fewbits.Table?
     fails BadTable {
@@ -46,7 +71,7 @@ pub fn pushed_shares_come_back(edit rows: Rows, shares: [u32], changes: [Change]
 }
 
 fn apply(edit rows: Rows, change: Change) {
-  claim rows.keeps_rows_of(old rows)
+  claim rows.keeps_rows_of(old rows) and identical(rows.codec, (old rows).codec)
 
   match change {
     :push(chances) => rows.push(chances) catch _ {}

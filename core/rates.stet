@@ -43,6 +43,34 @@ pub type Watched {
   pub readonly outcomes: List<Int>,
   pub readonly lines: List<F64>,
 }
+  claim every line in @lines { 0.0 < line < 1.0 }
+  claim every j, line in @lines {
+    every i in 0..j { @lines[i] < line }
+  }
+
+pub spec fn Rate.is_good(self, outcomes: Int) -> Bool {
+  @outcomes.size > 0
+    and @lines.size > 0
+    and (every outcome in @outcomes { 0 <= outcome < outcomes })
+    and every line in @lines { 0.0 < line < 1.0 }
+}
+
+pub spec fn Watched.stands_for(self, given: Rate) -> Bool {
+  (every outcome in @outcomes { given.outcomes.has(outcome) })
+    and (every outcome in given.outcomes { @outcomes.has(outcome) })
+    and (every line in @lines { given.lines.has(line) })
+    and every line in given.lines { @lines.has(line) }
+}
+
+// Each of the given rates is there under its own number, and there are no others.
+pub spec fn stand_for(rates: [Watched], given: [Rate]) -> Bool {
+  (every rate in rates {
+    rate.number < given.size and rate.stands_for(given[rate.number])
+  })
+    and every number in 0..given.size {
+      any rate in rates { rate.number == number }
+    }
+}
 
 pub spec fn are_within(rates: [Watched], outcomes: Int) -> Bool {
   every rate in rates { rate.is_within(outcomes) }
@@ -56,10 +84,21 @@ pub spec fn Watched.is_within(self, outcomes: Int) -> Bool {
 // it's inside.
 pub fn checked(given: [Rate], outcomes: Int) -> List<Watched> fails BadRate {
   claim if succeeds { result.size == given.size and are_within(result, outcomes) }
+  claim if succeeds {
+    stand_for(result, given) and every rate in given { rate.is_good(outcomes) }
+  }
+
+  claim if given.is_empty() { succeeds }
+  claim if every rate in given { rate.is_good(outcomes) } {
+    succeeds or fails BadRate { fault: :overlaps(_), .. }
+  }
 
   var rates = List<Watched>()
   for number, rate in given {
     invariant rates.size == number and are_within(rates, outcomes)
+    invariant every i, each in rates {
+      each.number == i and each.stands_for(given[i]) and given[i].is_good(outcomes)
+    }
 
     rates.push(Watched.new(number, rate, outcomes) catch fault {
       fail BadRate { rate: number, fault }
@@ -76,7 +115,10 @@ pub fn checked(given: [Rate], outcomes: Int) -> List<Watched> fails BadRate {
 }
 
 fn Watched.new(number: Size, rate: Rate, outcomes: Int) -> Watched fails Fault {
-  claim if succeeds { result.is_within(outcomes) }
+  claim succeeds == rate.is_good(outcomes)
+  claim if succeeds {
+    result.is_within(outcomes) and result.number == number and result.stands_for(rate)
+  }
 
   if rate.outcomes.is_empty() { fail :no_outcomes }
   if rate.lines.is_empty() { fail :no_lines }
@@ -144,16 +186,33 @@ pub spec fn Watched.keeps_band(self, weights: [F64], shares: [u32]) -> Bool {
 
 fn Watched.band(self, part: F64, sum: F64) -> Size {
   claim result <= @lines.size
+  claim every i, line in @lines { reaches(part, sum, line) == (i < result) }
+
+  prove every j, line in @lines {
+    every i in 0..j { least_value(@lines[i]) <= least_value(line) }
+  } by {
+    least_value_rises(@lines[i], line)
+  }
 
   @lines.partition_point(line => reaches(part, sum, line))
 }
 
 inline fn reaches(part: F64, sum: F64, line: F64) -> Bool {
-  part * magnification / sum >= line * magnification * (1.0 - tolerance)
+  part * magnification / sum >= least_value(line)
 }
+
+inline fn least_value(line: F64) -> F64 { line * magnification * (1.0 - tolerance) }
 
 // The fewest shares of a total that reach a line.
 pub fn shares_to_reach(line: F64, total: u32) -> Int {
   below = (line * F64(total)).to_int_clamped(0, total)
   if reaches(F64(below), F64(total), line) { below } else { below + 1 }
+}
+
+proof fn least_value_rises(low: F64, high: F64) {
+  require 0.0 < low < high < 1.0
+
+  claim least_value(low) <= least_value(high)
+
+  prove low * magnification <= high * magnification
 }

@@ -69,6 +69,10 @@ pub fn Watchlist.rate(self, number: Int) -> read Watched? {
 
 // The rates and their lines as saved rows record them. saving.stet describes the format.
 pub fn Watchlist.words(self) -> List<u64> {
+  claim result.is_empty() == @is_empty()
+  claim never panics
+  claim terminates
+
   if @is_empty() { return [] }
 
   var words: List<u64> = [0, u64(@rates.size)]

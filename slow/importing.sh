@@ -10,7 +10,7 @@ cd "$folder/user"
 stet add "$package" scope/fewbits
 rm -f src/*.tests
 cat > src/main.stet <<'END'
-import scope/fewbits { Codec, Rows }
+import scope/fewbits { Codec, Rate, Rows }
 
 fn main() {
   codec = Codec.new(outcomes: 4, totals: [16, 64, 256], max_loss: 0.01)
@@ -19,8 +19,16 @@ fn main() {
   rows.push_shares(codec.unpack(codec.pack([3.0, 1.0, 0.0, 0.0])).shares)
   loaded = Rows.from_bytes(codec, rows.to_bytes())
   loaded.each((_, found) => rows.each_of([1], (_, other) => Console.print("{found == other}")))
+
+  bounces = Rate { outcomes: [2, 3], lines: [0.02, 0.05] }
+  watching = Codec.new(outcomes: 4, totals: [16, 64, 256], max_loss: 0.01, rates: [bounces])
+  var watched = Rows.new(watching)
+  watched.push([95.0, 3.0, 2.0, 0.0])
+  alarms = watched.reaching(rate: 0, band: 1)
+  watched.each_of(alarms, (_, found) => Console.print("{watching.band(0, found)}"))
 }
 END
 stet prove
 test "$(stet run src/main.stet)" = "true
-true"
+true
+1"
