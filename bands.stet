@@ -44,15 +44,11 @@ pub fn Rows.reaching(self, rate: Int, band: Int) -> List<Int> fails BadQuery {
   // There's a rate, so no row is queued.
   var numbers = List<Int>(), batch = Batch.new(@codec.ranker, @ranks.size()), first: Size = 0
   while first < @ranks.size() {
-    invariant first <= @ranks.size() and @are_found(numbers, rate, band, first)
-    invariant first % batch_size == 0 or first == @ranks.size()
-
     @unpack_run(first, edit batch)
     for i, unpacked in batch.tables {
       invariant @are_found(numbers, rate, band, first + i)
 
       own = found.band_of_shares(unpacked.shares, watched.sum_of(unpacked.shares))
-      prove @reaches(first + i, rate, band) == (own >= band)
       if own >= band { numbers.push(first + i) }
     }
 

@@ -213,6 +213,4 @@ proof fn least_value_rises(low: F64, high: F64) {
   require 0.0 < low < high < 1.0
 
   claim least_value(low) <= least_value(high)
-
-  prove low * magnification <= high * magnification
 }

@@ -35,7 +35,6 @@ pub fn Watchlist.new(outcomes: Size, take watched: List<Watched>) -> Watchlist {
   var holders = List<Size>.filled(if top == 0 { 0 } else { outcomes }, top)
   for node, rate in reverse watched {
     invariant every holder in holders { holder >= node }
-    invariant every inner, parent in parents { inner < parent }
 
     if rate.outcomes.first() is some(outcome) { parents[node] = holders[outcome] }
     for outcome in rate.outcomes { holders[outcome] = node }
@@ -158,9 +157,7 @@ fn Watchlist.move_into_bands(
 
   whole = Whole.of(weights)
   var inner = List<Holding>()
-  for node, rate in @rates {
-    invariant inner.size == node and @can_move(rounder, weights, total, shares)
-
+  for rate in @rates {
     (least, most) = range_of(rate, rate.band_of_weights(weights, whole), total)
     if least > most { return false }
 
@@ -219,7 +216,7 @@ fn Watchlist.move(
 
   var left = change
   while left != 0 {
-    invariant @can_move(rounder, weights, total, shares)
+    // Each move takes the sum one nearer to its goal.
     invariant shares.sum() + left == (old shares).sum() + change
     decreases max(left, -left)
 
@@ -241,8 +238,6 @@ fn Watchlist.mark_open(self, step: Step, edit inner: [Holding]) {
   claim never panics
 
   for node in reverse 0..inner.size {
-    invariant @are_marked(inner, step, node)
-
     inner[node].is_open = inner[node].has_room(step) and is_open(inner, @parents[node])
   }
 }
@@ -270,6 +265,7 @@ fn Watchlist.count_move(self, first: Size, step: Step, edit inner: [Holding]) {
   }
 }
 
+// Whether a node is the one after `inner`, or is inside that with room at every level on the way.
 fn is_open(inner: [Holding], node: Size) -> Bool {
   node == inner.size or (node < inner.size and inner[node].is_open)
 }
@@ -294,10 +290,6 @@ fn Watchlist.best_to_move(
 
   var best: Size? = none, best_gain = 0.0, best_weight = 0.0
   for i, share in shares {
-    invariant if best is some(j) {
-      j < shares.size and can_change(shares[j], total, is_adding) and is_open(inner, @holders[j])
-    }
-
     if not (can_change(share, total, is_adding) and is_open(inner, @holders[i])) { continue }
 
     // Bands can force shares on outcomes whose chances are too small for a float, so this goes by

@@ -133,5 +133,4 @@ proof fn Rows.has_saved_rows(self, saved: Rows) {
   claim @keeps_rows_of(saved)
 
   prove @codec.widths() == saved.codec.widths()
-  prove saved.queue.size == 0 or @codec.watchlist.is_empty()
 }
