@@ -29,24 +29,64 @@ demo/main.stet is a longer example, which `stet build demo/main.stet` builds.
 ## Calls
 | Call | What it does |
 |-|-|
-| `Codec.new(outcomes, totals, max_loss)` | Precomputes the counts for tables of one size. Make one and keep it. |
-| `codec.round(chances)` | Returns the shares, total and loss for the smallest total that meets the limit. It fails with `:too_lossy` if none does. |
+| `Codec.new(outcomes, totals, max_loss)` | Precomputes the counts for tables of one size. Make one and keep it. It can also take `rates` to watch. |
+| `codec.round(chances)` | Returns the shares, total and loss for the smallest usable total that meets the limit. It fails with `:too_lossy` if none does. |
 | `codec.round_lossy(chances)` | The same, but if no total meets the limit it uses the one that loses least. |
 | `codec.pack(chances)`, `pack_shares(shares)` | Returns a table's index, as a `big.Nat`. Its `to_u64()` or `bytes()` suits a database column. |
 | `codec.unpack(index)` | Returns the `Table`, which has `total`, `shares` and `chances()`. |
 | `codec.index_count()` | Says how many indexes there are. |
+| `codec.band(rate, table)` | Says how many of its lines a watched rate reaches in an unpacked table. |
 | `rows.push(chances)`, `push_shares(shares)` | Adds a row, in the bits that its own total needs. Rows can't be changed or removed. |
 | `rows.get(row)` | Unpacks one row. |
 | `rows.each(visit)`, `each_of(wanted, visit)` | Unpacks all the rows, or a list of them. On many rows that's much faster than `get`. |
+| `rows.reaching(rate, band)` | Returns the numbers, rising, of the rows where a watched rate is in that band or a higher one. |
 | `rows.size()`, `bit_size()` | Count the rows, and their bits. |
 | `rows.to_bytes()`, `Rows.from_bytes(codec, bytes)` | Save and load, with a checksum. saving.stet describes the format. |
 
 An index only has its meaning under the same outcomes and totals, so keep those with your indexes. Saved rows record them, and refuse another codec.
 
+## Watching rates
+The loss limit alone can let a bounce rate of 1.9% read back as 2%, or one of 2% as 1.6%. Give the codec the rates that you act on, and rounding keeps each on the right side of its alarm lines.
+
+```stet
+import scope/fewbits { Codec, Rate, Rows }
+
+fn main() {
+  bounces = Rate { outcomes: [2, 3], lines: [0.02, 0.05] }
+  hard_bounces = Rate { outcomes: [3], lines: [0.01] }
+  codec = Codec.new(4, [16, 64, 256, 1024], max_loss: 0.01, rates: [bounces, hard_bounces])
+
+  var rows = Rows.new(codec)
+  rows.push([95.0, 3.0, 2.0, 0.0])         // 2% bounce. This is stored as 60, 2, 2, 0.
+  rows.push([9000.0, 801.0, 98.0, 101.0])  // 1.99%
+  rows.push([900.0, 50.0, 40.0, 10.0])     // 5%
+
+  throttled = rows.reaching(rate: 0, band: 1)  // Rows 0 and 2, which are in bands 1 and 2.
+  rows.each_of(throttled, (row, found) => Console.print("{row}: band {codec.band(0, found)}"))
+}
+```
+
+- A rate's value is its outcomes' part of the table's sum. It reaches a line if it's at or above it, or short by at most 1e-12 of the line. Its *band* is the number of lines that it reaches.
+- A rate goes by its position in `rates`, from 0. Two rates may share an outcome only if one's outcomes are a smaller part of the other's. `Codec.new` fails with `:bad_rate(position, fault)` for a rate that it can't watch.
+- For each total, rounding takes the placing that loses least among those that give shares to exactly the possible outcomes and keep every band. A total is *unusable* if there's no such placing, or if that one gives a likelier outcome fewer shares than a less likely one. A table with no usable total is refused with `:no_usable_total`, even by `round_lossy`. Offering a larger total usually helps.
+- **It doesn't look for a second best.** If a total's best placing is out of order, that total is skipped, even if another of its placings would keep every rule. So a table can get a larger total than it strictly needs, or be refused.
+- `pack_shares` and `push_shares` store their shares as they are. Rates don't change what an index means, and add no bits to a row beyond its total's.
+- Saved rows record their rates and lines, and load only under a codec that watches the same ones, in any order. Rows that were saved with no rates don't load with them.
+
+Here's what it costs, from bench/watched.stet, on a million made-up tables of each size, with a limit of 0.01 bits. It watches bounces and hard bounces at the lines above. Each pair is without rates, and then with them. Times are for each table, and are the best of four runs.
+
+| Outcomes | Totals | Bits packed | `push` | Tables in a wrong band | Tables refused | `reaching` |
+|-:|-|-:|-:|-:|-:|-:|
+| 4 | 16 to 1,024 | 21.9, 22.2 | 37, 190 ns | 6.8%, none | 0, 6 | 20 ns |
+| 8 | 16 to 1,024 | 50.5, 51.0 | 54, 200 ns | 7.6%, none | 0, 167 | 29 ns |
+| 24 | 64 to 4,096 | 151.3, 151.6 | 150, 400 ns | 1.7%, none | 0, 186 | 110 ns |
+
+The time grows with the rates and with the totals offered. With 46 nested rates on 24 outcomes, a `push` took 4 µs. So did one with two rates on 8 outcomes and every total from 1 to 1,024. Avoid having many of both: 14 rates with those 1,024 totals took 140 µs.
+
 ## Choosing totals
 Loss is the Kullback-Leibler divergence of the shares from the probabilities, in bits. A very rare outcome takes a whole share, which costs about 1.44 / total bits. So a limit of 0.01 needs a total of about 150 for each such outcome.
 
-An index can be of any width, and those of up to 64 bits are fastest. The counts take under a megabyte for 8 outcomes at a total of 1,024. `Codec.new` refuses a codec that could take over 1 GiB, unless you raise its `max_memory`. Building one can briefly take more. Each `Rows` holds its own copy of the codec, so a few long ones take less memory than many short ones.
+An index can be of any width, and those of up to 64 bits are fastest. The counts take under a megabyte for 8 outcomes at a total of 1,024. `Codec.new` refuses a codec that could take over 1 GiB with its rates, unless you raise its `max_memory`. Building one can briefly take more. Each `Rows` holds its own copy of the codec, so a few long ones take less memory than many short ones.
 
 Totals are tried in turn, so the time to round a table can grow in proportion to how many are offered.
 
@@ -61,7 +101,7 @@ These are from bench/main.stet, on five million made-up tables of each size, wit
 
 In memory, these rows take 1.25 bits more each, to find a row by its number.
 
-`push` is fastest when no table can be too lossy, which is when the limit is over log2(T / (T - outcomes + 1)) for the largest total T. After the first 256 rows it then queues tables, and rounds sixteen together. A queued row reads and saves like any other, but it's rounded again each time, so don't call `bit_size` after every `push`.
+`push` is fastest when no table can be too lossy, which is when there are no rates and the limit is over log2(T / (T - outcomes + 1)) for the largest total T. After the first 256 rows it then queues tables, and rounds sixteen together. A queued row reads and saves like any other, but it's rounded again each time, so don't call `bit_size` after every `push`.
 
 bench/nightly.stet times a whole night's work on six million tables: storing, saving, loading and looking up. With the arguments `1000 3`, it reports about 1.2 seconds.
 
@@ -70,6 +110,12 @@ The claims are on the calls themselves, and in laws.stet and proved.stet for sev
 
 **The spec's three promises** hold of the shares from `round` and `round_lossy`, of those that `unpack` gives for an index from `pack`, and of those that are read from a row that was added by `push`, after any further pushes, saves and loads. They add up exactly to an offered total. A possible outcome has a share, and an impossible one has none. A likelier outcome never has fewer than a less likely one. That covers all floats, and the vector code too. There each answer is checked, and a table that fails the check goes to the exact rounder.
 
+**Watched rates.**
+- All of those shares also have every watched rate in the band of the chances that were given. That's because the bands are checked on every call, and a total that failed the check would count as unusable. The order of shares that were moved for a band is checked too.
+- A codec watches the very outcomes and lines that it was given, each rate under its own position. A band counts exactly the lines that the rate's value reaches. The float arithmetic that finds a value and compares it with one line is only tested.
+- `reaching` returns exactly the rows that are in the band or higher, rising. So it finds a pushed row exactly when its chances reached that band, after any further pushes, saves and loads.
+- `band` and `reaching` refuse exactly a rate or band that doesn't exist, or a table of another size.
+
 **Indexes.** `unpack` accepts exactly the numbers below `index_count()`. `pack_shares` accepts exactly the shares that have the right size and an offered total. Each undoes the other.
 
 **Rows.**
@@ -77,18 +123,18 @@ The claims are on the calls themselves, and in laws.stet and proved.stet for sev
 - A refused table changes nothing. An accepted one adds one row, and the earlier rows keep their shares. For the rows that are still queued, of which there are at most 15, it's only proved that they go on keeping the promises.
 - `get` finds exactly the rows that exist, and every table that's read adds up to its total.
 - `each` and `each_of` pass each row asked for, in order and with its own table, to the one line that calls your visitor. `each_of` itself fails with `MissingRow` exactly when a row doesn't exist, and then visits none. Your visitor's own failures pass through, even a `MissingRow`.
-- Saved rows always load under the same outcomes and totals, and are the rows that were saved, with the same exception for queued ones.
+- Saved rows always load under the same outcomes, totals and record of rates, and are the rows that were saved, with the same exception for queued ones.
 - `from_bytes` accepts exactly the bytes that have the codec's header, a good checksum, a table in every row and nothing left over.
 
 **What's accepted.** Here a loss is what the exact rounder measures, and a total's loss is that of the shares that it places for that total.
-- `round_lossy` accepts exactly the tables that have the right size, only finite chances that aren't negative, and at least one possible outcome but no more than the largest total.
-- `round` accepts exactly those of them for which some total's loss is within the limit, and picks such a total. Each smaller total has too few shares, loses too much, or was skipped by a quick floor under its loss.
+- `round_lossy` accepts exactly the tables that have the right size, only finite chances that aren't negative, and at least one possible outcome but no more than the largest total. With rates, the rounder also has to find a total usable, and only such totals have a loss.
+- `round` accepts exactly those of them for which some total's loss is within the limit, and picks such a total. Each smaller total has too few shares, was found unusable, loses too much, or was skipped by a quick floor under its loss.
 - If no total meets the limit, none has a lower loss than the one that `round_lossy` picks.
 - Both report the loss of the very shares that they return.
 - `pack` and `push` accept all that `round` does, and nothing that `round_lossy` refuses.
-- `Codec.new` refuses every bad setup, and a good one only as too large.
+- `Codec.new` refuses every bad setup, and a good one only as too large. That leaves out whether two rates overlap, which is only tested.
 
-**No panics or endless loops.** `round`, `round_lossy`, `pack`, `pack_shares`, `unpack` and `from_bytes` always end, and never panic. That includes forged bytes with a good checksum, and `get`, `each` and `each_of` on rows that were just loaded. On any other rows those three, the pushes, `bit_size` and `to_bytes` always end too, and could only panic if a queued table turned out to be too lossy. None of this covers your visitor, or running out of memory.
+**No panics or endless loops.** `round`, `round_lossy`, `pack`, `pack_shares`, `unpack`, `band`, `reaching` and `from_bytes` always end, and never panic. That includes forged bytes with a good checksum, and `get`, `each` and `each_of` on rows that were just loaded. On any other rows those three, the pushes, `bit_size` and `to_bytes` always end too, and could only panic if a queued table turned out to be too lossy. None of this covers your visitor, or running out of memory.
 
 ## What's checked at run time
 `Codec.new` checks the guides that it builds to search its counts, and that each count fits its words. It would panic if one didn't. The proofs cover every codec that it returns.
@@ -96,6 +142,8 @@ The claims are on the calls themselves, and in laws.stet and proved.stet for sev
 ## What's only tested
 Most of these depend on logarithms, which the prover can't follow.
 - The loss is measured correctly, no other placing loses less, and the floor never skips a total that meets the limit. These are compared with brute force, to within about 1e-12 bits.
+- With rates, no other placing that keeps the bands loses less, a tie goes to the earlier outcome, and a total is only found unusable if it is. These are compared with brute force too. Bands are compared with exact arithmetic, and test/watched.sh checks those of three million tables.
+- Rates are refused as overlapping exactly when they do. The same rates have the same saved record in whatever order they're listed.
 - `pack` and `push` give the very total and shares that `round` gives, and refuse what it finds too lossy. So it's also only tested that a stored table meets the loss limit, and that a queued row has the same shares once it's packed or saved. The rounders are compared on generated tables, ties and close calls, and by test/millions.sh. test/nightly.sh compares the saved bytes with those from before there was any vector code.
 - A queued table never turns out to be too lossy. The tests push the worst tables at the strictest limit that allows queueing.
 - The vector code answers nearly all ordinary tables itself, and no way to round takes time that grows faster than the number of offered totals.
