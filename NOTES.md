@@ -1,8 +1,7 @@
 # Notes
 
 ## Open questions
-- **Is "short by at most 1e-12 of the line" a fraction of the line?** Here it is, so a line of 0.02 is reached from 0.02 - 2e-14. As a fixed amount, it would let a rate of 0 reach any line up to 1e-12.
-- **May a new reason for a refusal break a caller's `match`?** Callers are to need no change, but rates need new reasons. `BadTable` and `BadSetup` each have one more case, so a `match` that lists all their cases with no `else` needs one more arm.
+- **May shrinking look for a second best, when a total's best shares split a tie?** Equal stored shares may stand for unequal chances, so they have to stay equal, or rule 3 could break. Here such a total is skipped, as rule 5 has it. So 30, 30, 4, 0 stays at any limit, since its best shares of 16 are 8, 7, 1, 0, though 7, 7, 2, 0 would be safe.
 
 ## Rules that must always hold
 1. Decoded shares add up exactly to their total.
@@ -14,11 +13,14 @@
 7. Bad probabilities, an index that stands for nothing and damaged bytes are refused. A refused table is refused when I give it, and no refusal changes anything.
 8. Saved rows load only under the same outcomes, totals, rates and lines.
 9. A codec with no rates gives the answers and saved bytes that it gave before there were rates.
+10. Rules 1 to 4 hold of the chances that I first gave, however often a row is shrunk.
+11. A shrunk row keeps its number, never takes more bits than before, and loses no more than the limit, measured from its stored shares.
+12. The list that I shrink is left unchanged, also when the limit is refused.
 
 ## Other rules
-- If equally likely outcomes can't have equal shares, the earlier ones get one more, where the bands allow it.
+- If equally likely outcomes can't have equal shares, the earlier ones get one more, where the bands allow it. Shrinking never does that: it skips the total.
 - Any probability above zero is possible, however small. Negative zero is zero.
-- A loss below 1e-12 bits counts as none, so that float error doesn't stop an exact fit from meeting a limit of 0.
+- A loss below 1e-12 bits counts as none, so that float error doesn't stop an exact fit from meeting a limit of 0. That goes for shrinking too.
 - Totals may be offered in any order, and one that's repeated counts once.
 - A table with more possible outcomes than the largest total has shares is refused as `:too_many_possible`, with rates too.
 - Of two rates that clash, the later in the list is at fault, and the refusal names the other too.
