@@ -2,7 +2,7 @@
 
 pub module
 
-part rows, bands, saving, meaning, laws, proofs/indexes, proofs/rows
+part rows, bands, shrinking, saving, meaning, laws, proofs/indexes, proofs/rows
 
 import big { Nat }
 import crc

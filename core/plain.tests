@@ -136,3 +136,25 @@ pub fn watched_shares(watched: [Rate], weights: [F64], total: u32) -> List<u32>?
   best = try placings.filter(shares => loss(weights, shares) <= least + 1e-14).sorted().last()
   if keeps_promises(weights, total, best) { best } else { none }
 }
+
+// What stored shares shrink to, given the totals smallest first. A loss below 1e-12 counts as none.
+pub fn shrunk(watched: [Rate], totals: [u32], stored: [u32], limit: F64) -> List<u32> {
+  weights = stored.map(share => F64(share))
+  for total in totals.filter(total => total < stored.sum()) {
+    shares = watched_shares(watched, weights, total) else continue
+    lost = loss(weights, shares)
+    if (lost <= limit or lost < 1e-12) and not splits_a_tie(stored, shares) { return shares }
+  }
+
+  stored
+}
+
+fn splits_a_tie(stored: [u32], shares: [u32]) -> Bool {
+  for i, share in stored {
+    for j, other in stored {
+      if share == other and shares[i] != shares[j] { return true }
+    }
+  }
+
+  false
+}
