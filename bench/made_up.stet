@@ -1,5 +1,6 @@
 // Made-up delivery tables. Delivery is the first outcome.
 
+import fewbits { Rate }
 import random
 
 // Returns the tables end to end. About half are counts, and the others are probabilities.
@@ -12,6 +13,15 @@ pub fn tables(edit rng: random.Rng, outcomes: Int, count: Int) -> List<F64> {
   }
 
   all
+}
+
+// The outcomes after delivery and delay are bounces, and the later half of those are hard.
+pub fn bounce_rates(outcomes: Int) -> List<Rate> {
+  bounces = List.filled_by(outcomes - 2, i => i + 2)
+  [
+    Rate { outcomes: bounces, lines: [0.02, 0.05] },
+    Rate { outcomes: bounces[bounces.size / 2..], lines: [0.01] },
+  ]
 }
 
 // Delivery has 70 to 99.9 percent. A fifth of the other outcomes are impossible, and the rest are

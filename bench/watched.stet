@@ -26,13 +26,8 @@ fn main() {
   compare(24, [64, 256, 1024, 4096], count)
 }
 
-// The outcomes after delivery and delay are bounces, and the later half of those are hard.
 fn compare(outcomes: Int, totals: [Int], count: Int) {
-  bounces = List.filled_by(outcomes - 2, i => i + 2)
-  rates = [
-    Rate { outcomes: bounces, lines: [0.02, 0.05] },
-    Rate { outcomes: bounces[bounces.size / 2..], lines: [0.01] },
-  ]
+  rates = made_up.bounce_rates(outcomes)
   var rng = random.new(outcomes)
   chances = made_up.tables(edit rng, outcomes, count)
 
