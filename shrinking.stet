@@ -32,16 +32,22 @@ fn Codec.shrink_into(self, stored: Table, max_loss: F64, edit shares: [u32]) -> 
   own = @totals.find(stored.total) else panic("a stored table has an offered total")
   source = Distribution.of(stored.shares.map(share => F64(share)))
   for level, total in @totals[..own] {
-    if total < source.possible_outcomes or @rounder.loss_floor(source, total) > max_loss {
-      continue
-    }
-
+    if @is_hopeless(source, total, max_loss) { continue }
     fit = @fit_at(level, source, edit shares) else continue
     if fit.loss <= max_loss and are_still_tied(stored.shares, shares) { return level }
   }
 
   shares.copy_from(stored.shares)
   own
+}
+
+// Whether a total can be ruled out without placing its shares.
+inline fn Codec.is_hopeless(self, source: Distribution, total: u32, max_loss: F64) -> Bool {
+  proved require @rounder.covers(total)
+
+  total < source.possible_outcomes
+    or source.is_too_coarse(total, max_loss)
+    or @rounder.loss_floor(source, total) > max_loss
 }
 
 // Each outcome is only compared with the nearest earlier one that it was tied with.

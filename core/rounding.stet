@@ -224,6 +224,26 @@ pub fn Rounder.loss_floor(self, source: Distribution, total: u32) -> F64 {
   floor
 }
 
+// Whether the total surely loses more than a limit, since its shares have to be whole. That rules
+// out most totals when the limit is tight.
+//
+// An outcome whose ideal share is x misses that by at least its distance d from a whole number. Its
+// term in the sum above is then at least d² / (2x + 1) * log2(e) / total.
+pub fn Distribution.is_too_coarse(self, total: u32, max_loss: F64) -> Bool {
+  claim never panics
+
+  // The margin is for float error, here and in `loss`.
+  var room = (max_loss + 1e-9) * F64(total) / log2_e
+  for chance in @chances {
+    ideal = chance * F64(total)
+    miss = ideal - F64((ideal + 0.5).to_int_clamped(0, total))
+    room -= miss * miss / (2.0 * ideal + 1.0)
+    if room < 0.0 { return true }
+  }
+
+  false
+}
+
 // Each outcome that's too rare for a whole share gets one anyway, so the others divide the rest.
 fn Distribution.shares_per_chance(self, total: u32) -> F64 {
   claim 0.0 <= result <= F64.max_value()

@@ -80,6 +80,21 @@ test "the floor is never above the loss" (seed: Int) {
 
 expect Rounder.new(16).loss_floor(loaded([1.0, 1e-9]), 16) > 0.09
 
+test "a total is never too coarse for a limit that it meets" (seed: Int) {
+  var rng = random.new(seed)
+  rounder = Rounder.new(300)
+  weights = samples.any_kind(edit rng, 1 + rng.below(12), 300)
+  source = loaded(weights)
+  for _ in 0..30 {
+    total = u32(source.possible_outcomes + rng.below(1 << rng.below(9)))
+    loss = rounder.loss(source, total, rounder.shares_of(weights, total))
+    expect not source.is_too_coarse(total, loss)
+  }
+}
+
+// Its best shares lose 7.07e-5 bits.
+expect loaded([1.0, 1.0]).is_too_coarse(101, 7e-5)
+
 // In floats, 49 times 1/49 is less than 1.
 test "outcomes that all seem too rare for a share get one each" {
   expect rounded(List.filled(49, 1.0), 49) == List.filled(49, u32(1))

@@ -170,3 +170,11 @@ test "however often rows are shrunk, they keep the promises for their first chan
     rows = if rng.below(2) == 0 { smaller } else { reloaded(smaller) }
   }
 }
+
+test "a limit of 0 finds an exact fit among many totals, despite float error" (seed: Int) {
+  var rng = random.new(seed)
+  (prime, factor) = ([7, 97, 991][rng.below(3)], u32(2 + rng.below(9)))
+  fit = samples.shares(edit rng, 2, u32(prime - 1)) + [1]
+  codec = Codec.new(3, List.filled_by(100, i => i + 1) + [prime, prime * factor], 0.01)
+  expect shares_in(rows_of(codec, [fit.map(share => share * factor)]).shrunk(0.0)) == [fit]
+}
