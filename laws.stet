@@ -44,3 +44,15 @@ pub proof fn loading_undoes_saving(rows: Rows, bytes: [u8], codec: Codec) {
     and codec.can_load(content)
   loaded.has_saved_rows(rows)
 }
+
+// No row takes more bits once it's shrunk.
+pub proof fn shrinking_adds_no_bits(rows: Rows, max_loss: F64, row: Int, stored: Table) {
+  require rows.shrunk(max_loss) returns _, rows.get(row) == stored
+
+  claim rows.shrunk(max_loss).packed(row) is some(smaller)
+    and rows.codec.rank_bits(smaller.total) <= rows.codec.rank_bits(stored.total)
+
+  if rows.shrunk(max_loss).packed(row) is some(smaller) {
+    rows.codec.rank_bits_rise(smaller.total, stored.total)
+  }
+}

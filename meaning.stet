@@ -37,6 +37,14 @@ pub spec fn Codec.watches_like(self, other: Codec) -> Bool {
   not other.watchlist.is_empty() and @watchlist.words() == other.watchlist.words()
 }
 
+// The exact rounder's shares of a level's total, if it's usable. It's for claims to use.
+fn Codec.shares_at(self, level: Size, source: Distribution) -> List<u32>? {
+  require source.weights.size == @outcomes(), 1 <= source.possible_outcomes <= @totals[level]
+
+  var shares = List.filled(source.weights.size, u32(0))
+  if @watchlist.place(@rounder, source, @totals[level], edit shares) { shares } else { none }
+}
+
 // What the exact rounder's shares of a level's total lose, if it's usable. It's for claims to use.
 fn Codec.loss_at(self, level: Size, source: Distribution) -> F64? {
   require source.weights.size == @outcomes(), source.possible_outcomes >= 1
@@ -213,4 +221,73 @@ internal spec fn Rows.keeps_rows_of(self, other: Rows) -> Bool {
     and every row in other.ranks.size()..other.ranks.size() + other.queue.size {
       @is_row_for(row, other.queued(row))
     }
+}
+
+// A table stays, or moves to a smaller total within the limit, and no total below that would do.
+spec fn Codec.shrinks_to(self, stored: SpecTable, max_loss: F64, smaller: SpecTable) -> Bool {
+  opaque
+
+  if not (stored.shares.size == @outcomes() and stored.shares.sum() > 0) { return false }
+
+  source = Distribution.of_shares(stored.shares)
+  (smaller == stored or @can_move(stored, source, max_loss, smaller))
+    and every level, total in @totals {
+      total >= smaller.total or @is_passed_over(stored.shares, source, max_loss, level)
+    }
+}
+
+// The smaller table is the exact rounder's for its total, keeps every rule and meets the limit.
+spec fn Codec.can_move(
+  self,
+  stored: SpecTable,
+  source: Distribution,
+  max_loss: F64,
+  smaller: SpecTable,
+) -> Bool {
+  smaller.total < stored.total
+    and keeps_promises(source.weights, smaller.total, smaller.shares)
+    and @keeps_bands(source.weights, smaller.shares)
+    and keeps_ties(stored.shares, smaller.shares)
+    and @rounder.covers(smaller.total)
+    and @rounder.loss(source, smaller.total, smaller.shares) <= max_loss
+    and any level, total in @totals {
+      total == smaller.total
+        and total >= source.possible_outcomes
+        and @shares_at(level, source) is some(best)
+        and best == smaller.shares
+    }
+}
+
+// Outcomes with equal stored shares still have equal shares.
+spec fn keeps_ties(stored: [u32], shares: [u32]) -> Bool {
+  shares.size == stored.size and every i, share in stored {
+    every j, other in stored {
+      if share == other { shares[i] == shares[j] }
+    }
+  }
+}
+
+// The level's total has too few shares, or a floor under its loss is over the limit, or rates make
+// it unusable, or its best shares lose too much or split a tie.
+spec fn Codec.is_passed_over(
+  self,
+  stored: [u32],
+  source: Distribution,
+  max_loss: F64,
+  level: Size,
+) -> Bool {
+  total = @totals.get(level) else return true
+  if total < source.possible_outcomes
+      or source.is_too_coarse(total, max_loss)
+      or @rounder.loss_floor(source, total) > max_loss {
+    return true
+  }
+
+  best = @shares_at(level, source) else return not @watchlist.is_empty()
+  not (@rounder.loss(source, total, best) <= max_loss and keeps_ties(stored, best))
+}
+
+// The bits that a row's rank takes. Its level takes the same number whatever its total is.
+spec fn Codec.rank_bits(self, total: u32) -> Int {
+  rank_list.width_for(arrangement_count(@outcomes(), total))
 }

@@ -16,11 +16,31 @@ BadLimit is Shown {
 // That's measured from its stored shares, and not from the chances that it was pushed with. A row
 // stays as it is if no smaller total will do.
 pub fn Rows.shrunk(self, max_loss: F64) -> Rows fails BadLimit {
+  claim succeeds == (max_loss >= 0.0)
+  claim if succeeds { identical(result.codec, @codec) and result.size() == @size() }
+  claim if succeeds {
+    every row in 0..@size() {
+      @get(row) is some(stored)
+        and result.packed(row) is some(smaller)
+        and @codec.shrinks_to(spec_table(stored), max_loss, smaller)
+    }
+  }
+
+  claim never panics except [queued_table_is_too_lossy]
+  claim terminates
+
   if max_loss.is_nan() or max_loss < 0.0 { fail BadLimit {} }
 
   var ranks = @ranks.without_rows(), shares = @codec.blank_shares()
   for row in 0..@size() {
-    level = @codec.shrink_into(@get_any(row), max_loss, edit shares)
+    invariant @codec.can_read(ranks) and ranks.size() == row and shares.size == @codec.outcomes()
+    invariant every done in 0..row {
+      @get(done) is some(earlier)
+        and @codec.shrinks_to(spec_table(earlier), max_loss, @codec.table_in(ranks, done))
+    }
+
+    stored = @get(row) else panic("the row exists")
+    level = @codec.shrink_into(stored, max_loss, edit shares)
     @codec.pack_row(level, shares, edit ranks)
   }
 
@@ -29,9 +49,19 @@ pub fn Rows.shrunk(self, max_loss: F64) -> Rows fails BadLimit {
 
 // Writes the shares that a table shrinks to, and returns their level.
 fn Codec.shrink_into(self, stored: Table, max_loss: F64, edit shares: [u32]) -> Size {
+  proved require @is_whole(stored) and shares.size == @outcomes()
+
+  claim @is_at_level(result, shares)
+  claim @shrinks_to(spec_table(stored), max_loss, SpecTable { total: @totals[result], shares })
+  claim never panics
+
   own = @totals.find(stored.total) else panic("a stored table has an offered total")
-  source = Distribution.of(stored.shares.map(share => F64(share)))
+  source = Distribution.of_shares(stored.shares)
   for level, total in @totals[..own] {
+    invariant every earlier in 0..level {
+      @is_passed_over(stored.shares, source, max_loss, earlier)
+    }
+
     if @is_hopeless(source, total, max_loss) { continue }
     fit = @fit_at(level, source, edit shares) else continue
     if fit.loss <= max_loss and are_still_tied(stored.shares, shares) { return level }
@@ -52,7 +82,13 @@ inline fn Codec.is_hopeless(self, source: Distribution, total: u32, max_loss: F6
 
 // Each outcome is only compared with the nearest earlier one that it was tied with.
 fn are_still_tied(stored: [u32], shares: [u32]) -> Bool {
+  proved require shares.size == stored.size
+
+  claim result == keeps_ties(stored, shares)
+
   for i, share in stored {
+    invariant keeps_ties(stored[..i], shares[..i])
+
     tied = stored[..i].find_last_where(other => other == share) else continue
     if shares[tied] != shares[i] { return false }
   }

@@ -113,6 +113,15 @@ pub fn Distribution.of(weights: [F64]) -> Distribution {
   source
 }
 
+pub fn Distribution.of_shares(shares: [u32]) -> Distribution {
+  proved require shares.sum() > 0
+
+  claim identical(result.weights, shares.map(share => F64(share))) and result.possible_outcomes >= 1
+  claim never panics
+
+  Distribution.of(shares.map(share => F64(share)))
+}
+
 // No share gains more than one bit, apart from float error.
 type Gain = F64 where 0.0 <= it <= 2.0
 
