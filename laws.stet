@@ -56,3 +56,14 @@ pub proof fn shrinking_adds_no_bits(rows: Rows, max_loss: F64, row: Int, stored:
     rows.codec.rank_bits_rise(smaller.total, stored.total)
   }
 }
+
+// A shrunk row keeps the promises and the bands for the chances that were first given.
+pub proof fn shrinking_keeps_promises(rows: Rows, max_loss: F64, row: Int, chances: [F64]) {
+  require rows.shrunk(max_loss) returns _, rows.is_row_for(row, chances)
+
+  claim rows.shrunk(max_loss).is_row_for(row, chances)
+
+  if rows.get(row) is some(stored) and rows.shrunk(max_loss).packed(row) is some(smaller) {
+    rows.codec.stays_faithful(chances, spec_table(stored), max_loss, smaller)
+  }
+}

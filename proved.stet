@@ -3,7 +3,7 @@
 import ./core/promises { keeps_promises }
 import ./fewbits { BadBytes, BadQuery, BadTable, Codec, MissingRow, Rows }
 
-pub type Change = push(List<F64>) | push_shares(List<u32>) | save_and_load
+pub type Change = push(List<F64>) | push_shares(List<u32>) | save_and_load | shrink(F64)
 
 // A pushed row reads back with the spec's three promises and every rate in its band, whatever is
 // done in between.
@@ -54,9 +54,11 @@ pub fn pushed_row_is_found(
   rows.reaching(rate, band)
 }
 
-// Pushed shares read back as they were, whatever is done in between.
+// Pushed shares read back as they were, whatever is done in between, unless they're shrunk.
 pub fn pushed_shares_come_back(edit rows: Rows, shares: [u32], changes: [Change]) -> fewbits.Table?
     fails BadTable {
+  require not changes.any(change => change is :shrink(_))
+
   claim if succeeds { result is some(found) and found.shares == shares }
 
   row = rows.size()
@@ -71,7 +73,13 @@ pub fn pushed_shares_come_back(edit rows: Rows, shares: [u32], changes: [Change]
 }
 
 fn apply(edit rows: Rows, change: Change) {
-  claim rows.keeps_rows_of(old rows) and identical(rows.codec, (old rows).codec)
+  claim identical(rows.codec, (old rows).codec)
+  claim change is :shrink(_) or rows.keeps_rows_of(old rows)
+  claim every row: Int {
+    every chances: List<F64> {
+      if (old rows).is_row_for(row, chances) { rows.is_row_for(row, chances) }
+    }
+  }
 
   match change {
     :push(chances) => rows.push(chances) catch _ {}
@@ -80,6 +88,18 @@ fn apply(edit rows: Rows, change: Change) {
       bytes = rows.to_bytes()
       proof fewbits.loading_undoes_saving(rows, bytes, rows.codec)
       rows = Rows.from_bytes(rows.codec, bytes) catch _ { panic("saved rows load") }
+    }
+    :shrink(max_loss) => {
+      smaller = rows.shrunk(max_loss) catch _ { return }
+      prove every row: Int {
+        every chances: List<F64> {
+          if rows.is_row_for(row, chances) { smaller.is_row_for(row, chances) }
+        }
+      } by {
+        fewbits.shrinking_keeps_promises(rows, max_loss, row, chances)
+      }
+
+      rows = smaller
     }
   }
 }

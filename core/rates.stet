@@ -171,13 +171,25 @@ pub fn sum_of(shares: [u32]) -> F64 { shares.sum(share => F64(share)) }
 pub fn Watched.band_of_weights(self, weights: [F64], whole: Whole) -> Size {
   proved require @is_within(weights.size)
 
-  @band(@outcomes.sum(outcome => weights[outcome] * whole.scale), whole.sum)
+  @band(part_of_weights(@outcomes, weights, whole), whole.sum)
 }
 
 pub fn Watched.band_of_shares(self, shares: [u32], sum: F64) -> Size {
   proved require @is_within(shares.size)
 
-  @band(@outcomes.sum(outcome => F64(shares[outcome])), sum)
+  @band(part_of_shares(@outcomes, shares), sum)
+}
+
+fn part_of_weights(outcomes: [Int], weights: [F64], whole: Whole) -> F64 {
+  proved require every outcome in outcomes { 0 <= outcome < weights.size }
+
+  outcomes.sum(outcome => weights[outcome] * whole.scale)
+}
+
+fn part_of_shares(outcomes: [Int], shares: [u32]) -> F64 {
+  proved require every outcome in outcomes { 0 <= outcome < shares.size }
+
+  outcomes.sum(outcome => F64(shares[outcome]))
 }
 
 pub spec fn Watched.keeps_band(self, weights: [F64], shares: [u32]) -> Bool {
@@ -213,4 +225,55 @@ proof fn least_value_rises(low: F64, high: F64) {
   require 0.0 < low < high < 1.0
 
   claim least_value(low) <= least_value(high)
+}
+
+// Shares are in the same band when they're taken as weights.
+pub proof fn Watched.shares_keep_own_band(self, shares: [u32]) {
+  require @is_within(shares.size), shares.size <= 1 << 48
+
+  spec weights = shares.map(share => F64(share))
+
+  claim @keeps_band(weights, shares)
+
+  shares_have_plain_sum(shares)
+  prove identical(Whole.of(weights).scale, 1.0)
+  prove identical(Whole.of(weights).sum, sum_of(shares))
+  whole = Whole.of(weights)
+  parts_are_the_same(@outcomes, shares, whole)
+  own = part_of_weights(@outcomes, weights, whole)
+  other = part_of_shares(@outcomes, shares)
+  prove identical(own, other)
+  prove @band_of_weights(weights, whole) == @band(own, whole.sum)
+  prove @band_of_shares(shares, sum_of(shares)) == @band(other, sum_of(shares))
+}
+
+// A share is too small to change a float as large as this bound.
+proof fn shares_have_plain_sum(shares: [u32]) {
+  decreases shares.size
+
+  claim 0.0 <= shares.sum(share => F64(share)) <= 1e30
+  claim identical(shares.map(share => F64(share)).sum(), shares.sum(share => F64(share)))
+
+  if shares.last() is some(last) {
+    shares_have_plain_sum(shares[..shares.size - 1])
+    before = shares[..shares.size - 1].sum(share => F64(share))
+    prove identical(shares.sum(share => F64(share)), before + F64(last))
+    prove 0.0 <= before + F64(last) <= 1e30
+  }
+}
+
+proof fn parts_are_the_same(outcomes: [Int], shares: [u32], whole: Whole) {
+  require identical(whole.scale, 1.0)
+  require every outcome in outcomes { 0 <= outcome < shares.size }
+  decreases outcomes.size
+
+  spec weights = shares.map(share => F64(share))
+
+  claim identical(part_of_weights(outcomes, weights, whole), part_of_shares(outcomes, shares))
+
+  if outcomes.last() is some(last) {
+    parts_are_the_same(outcomes[..outcomes.size - 1], shares, whole)
+    prove identical(F64(shares[last]) * 1.0, F64(shares[last]))
+    prove identical(weights[last] * whole.scale, F64(shares[last]))
+  }
 }

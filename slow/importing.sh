@@ -26,9 +26,11 @@ fn main() {
   watched.push([95.0, 3.0, 2.0, 0.0])
   alarms = watched.reaching(rate: 0, band: 1)
   watched.each_of(alarms, (_, found) => Console.print("{watching.band(0, found)}"))
+  watched.shrunk(max_loss: 1.0).each((_, found) => Console.print("{found.shares}"))
 }
 END
 stet prove
 test "$(stet run src/main.stet)" = "true
 true
-1"
+1
+[60, 2, 2, 0]"
