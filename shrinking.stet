@@ -87,8 +87,6 @@ fn are_still_tied(stored: [u32], shares: [u32]) -> Bool {
   claim result == keeps_ties(stored, shares)
 
   for i, share in stored {
-    invariant keeps_ties(stored[..i], shares[..i])
-
     tied = stored[..i].find_last_where(other => other == share) else continue
     if shares[tied] != shares[i] { return false }
   }

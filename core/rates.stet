@@ -236,15 +236,7 @@ pub proof fn Watched.shares_keep_own_band(self, shares: [u32]) {
   claim @keeps_band(weights, shares)
 
   shares_have_plain_sum(shares)
-  prove identical(Whole.of(weights).scale, 1.0)
-  prove identical(Whole.of(weights).sum, sum_of(shares))
-  whole = Whole.of(weights)
-  parts_are_the_same(@outcomes, shares, whole)
-  own = part_of_weights(@outcomes, weights, whole)
-  other = part_of_shares(@outcomes, shares)
-  prove identical(own, other)
-  prove @band_of_weights(weights, whole) == @band(own, whole.sum)
-  prove @band_of_shares(shares, sum_of(shares)) == @band(other, sum_of(shares))
+  parts_are_the_same(@outcomes, shares, Whole.of(weights))
 }
 
 // A share is too small to change a float as large as this bound.
@@ -254,12 +246,7 @@ proof fn shares_have_plain_sum(shares: [u32]) {
   claim 0.0 <= shares.sum(share => F64(share)) <= 1e30
   claim identical(shares.map(share => F64(share)).sum(), shares.sum(share => F64(share)))
 
-  if shares.last() is some(last) {
-    shares_have_plain_sum(shares[..shares.size - 1])
-    before = shares[..shares.size - 1].sum(share => F64(share))
-    prove identical(shares.sum(share => F64(share)), before + F64(last))
-    prove 0.0 <= before + F64(last) <= 1e30
-  }
+  if shares.size > 0 { shares_have_plain_sum(shares[..shares.size - 1]) }
 }
 
 proof fn parts_are_the_same(outcomes: [Int], shares: [u32], whole: Whole) {
@@ -274,6 +261,5 @@ proof fn parts_are_the_same(outcomes: [Int], shares: [u32], whole: Whole) {
   if outcomes.last() is some(last) {
     parts_are_the_same(outcomes[..outcomes.size - 1], shares, whole)
     prove identical(F64(shares[last]) * 1.0, F64(shares[last]))
-    prove identical(weights[last] * whole.scale, F64(shares[last]))
   }
 }
