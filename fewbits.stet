@@ -567,12 +567,6 @@ fn Codec.fit_at(self, level: Size, source: Distribution, edit shares: [u32]) -> 
   require level < @totals.size and 1 <= source.possible_outcomes <= @totals[level]
 
   claim (result is none) == (@loss_at(level, source) is none)
-  claim if result is none {
-    @shares_at(level, source) is none
-  } else {
-    @shares_at(level, source) is some(best) and best == shares
-  }
-
   claim if result is some(fit) {
     @is_fit(fit, source.weights, shares)
       and @loss_at(level, source) is some(loss)

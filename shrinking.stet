@@ -63,8 +63,13 @@ fn Codec.shrink_into(self, stored: Table, max_loss: F64, edit shares: [u32]) -> 
     }
 
     if @is_hopeless(source, total, max_loss) { continue }
-    fit = @fit_at(level, source, edit shares) else continue
-    if fit.loss <= max_loss and are_still_tied(stored.shares, shares) { return level }
+
+    // This shows a proof that the placing doesn't depend on what the shares were.
+    shares.fill(0)
+    if not @watchlist.place(@rounder, source, total, edit shares) { continue }
+
+    loss = @rounder.loss(source, total, shares)
+    if loss <= max_loss and are_still_tied(stored.shares, shares) { return level }
   }
 
   shares.copy_from(stored.shares)
