@@ -40,6 +40,7 @@ demo/main.stet is a longer example, which `stet build demo/main.stet` builds.
 | `rows.get(row)` | Unpacks one row. |
 | `rows.each(visit)`, `each_of(wanted, visit)` | Unpacks all the rows, or a list of them. On many rows that's much faster than `get`. |
 | `rows.reaching(rate, band)` | Returns the numbers, rising, of the rows where a watched rate is in that band or a higher one. |
+| `rows.shrunk(max_loss)` | Returns a new list, with each row at the smallest total that will do within that further loss. |
 | `rows.size()`, `bit_size()` | Count the rows, and their bits. |
 | `rows.to_bytes()`, `Rows.from_bytes(codec, bytes)` | Save and load, with a checksum. saving.stet describes the format. |
 
@@ -83,6 +84,43 @@ Here's what it costs, from bench/watched.stet, on a million made-up tables of ea
 
 The time grows with the rates and with the totals offered. With 46 nested rates on 24 outcomes, a `push` took 4 µs. So did one with two rates on 8 outcomes and every total from 1 to 1,024. Avoid having many of both: 14 rates with those 1,024 totals took 140 µs.
 
+## Shrinking old rows
+`rows.shrunk(max_loss)` makes a smaller list from the stored rows alone, with the same codec and row numbers. The old list is unchanged. Each row moves to the smallest offered total that will do, with the shares that lose least. The spec's three promises and every watched band still hold of the chances that you first gave.
+
+```stet
+import scope/fewbits { Codec, Rows }
+
+fn main() {
+  var rows = Rows.new(Codec.new(4, [16, 64, 256, 1024], max_loss: 0.01))
+  rows.push([0.9, 0.0999, 0.0, 0.0001])  // This is stored as 230, 25, 0, 1.
+
+  archive = rows.shrunk(max_loss: 0.01)
+  archive.each((_, found) => Console.print("{found.shares}"))  // [57, 6, 0, 1]
+}
+```
+
+**The limit doesn't bound the loss from the chances that you first gave.** It's measured from a row's stored shares to its new ones. Above, 57, 6, 0, 1 loses 0.0093 bits from the stored shares, but 0.022 from the chances, which is more than both limits together. Shrinking that again at 0.05 gives 14, 1, 0, 1, which loses 0.046 bits from 57, 6, 0, 1, and 0.103 from the chances.
+
+**A row stays exactly as it is** if it already has the smallest total, or if each smaller total is ruled out for one of these reasons. No row is ever refused.
+- The total has fewer shares than the row has possible outcomes.
+- Its best shares lose more than the limit. A loss below 1e-12 bits counts as none.
+- Watched rates make it unusable, as described above.
+- Its best shares would split a tie. **Outcomes with equal stored shares stay equal,** since the row no longer says which of them was likelier. That goes for rows from `push_shares` too.
+
+Here too it doesn't look for a second best. So 30, 30, 4, 0 stays even at a limit of infinity, because its best shares of 16 are 8, 7, 1, 0. It doesn't try 7, 7, 2, 0.
+
+A limit that's negative or isn't a number fails with `BadLimit`. Any other is allowed, from 0 to infinity. Rows that you add afterward have the codec's own limit.
+
+These are from bench/shrinking.stet, which stores a million made-up tables of each size at 0.01 bits, and shrinks them at 0.05. Each pair is without rates, and then with the two above. Times are for each row, and are the best of four runs.
+
+| Outcomes | Totals | Bits before | Bits after | Saved | `shrunk` |
+|-:|-|-:|-:|-:|-:|
+| 4 | 16 to 1,024 | 21.9, 22.2 | 16.6, 19.9 | 24%, 11% | 240, 240 ns |
+| 8 | 16 to 1,024 | 50.5, 51.0 | 37.7, 42.0 | 25%, 18% | 470, 380 ns |
+| 24 | 64 to 4,096 | 151.3, 151.6 | 111.3, 113.1 | 26%, 25% | 1.5, 1.6 µs |
+
+The time grows with the totals offered, the rates and the outcomes. With 8 outcomes and every total from 1 to 1,024, a row took up to 22 µs, depending on the limit. With three totals, one of 100 outcomes took up to 40 µs, and one of 500 up to 430 µs, mostly to unpack and pack it.
+
 ## Choosing totals
 Loss is the Kullback-Leibler divergence of the shares from the probabilities, in bits. A very rare outcome takes a whole share, which costs about 1.44 / total bits. So a limit of 0.01 needs a total of about 150 for each such outcome.
 
@@ -108,12 +146,12 @@ bench/nightly.stet times a whole night's work on six million tables: storing, sa
 ## What's proved
 The claims are on the calls themselves, and in laws.stet and proved.stet for several calls together. meaning.stet defines their words. A program that imports the package proves some of them again, which takes about a minute the first time.
 
-**The spec's three promises** hold of the shares from `round` and `round_lossy`, of those that `unpack` gives for an index from `pack`, and of those that are read from a row that was added by `push`, after any further pushes, saves and loads. They add up exactly to an offered total. A possible outcome has a share, and an impossible one has none. A likelier outcome never has fewer than a less likely one. That covers all floats, and the vector code too. There each answer is checked, and a table that fails the check goes to the exact rounder.
+**The spec's three promises** hold of the shares from `round` and `round_lossy`, of those that `unpack` gives for an index from `pack`, and of those that are read from a row that was added by `push`, after any further pushes, saves, loads and shrinking. They add up exactly to an offered total. A possible outcome has a share, and an impossible one has none. A likelier outcome never has fewer than a less likely one. That covers all floats, and the vector code too. There each answer is checked, and a table that fails the check goes to the exact rounder.
 
 **Watched rates.**
 - All of those shares also have every watched rate in the band of the chances that were given. That's because the bands are checked on every call, and a total that failed the check would count as unusable. The order of shares that were moved for a band is checked too.
 - A codec watches the very outcomes and lines that it was given, each rate under its own position. A band counts exactly the lines that the rate's value reaches. The float arithmetic that finds a value and compares it with one line is only tested.
-- `reaching` returns exactly the rows that are in the band or higher, rising. So it finds a pushed row exactly when its chances reached that band, after any further pushes, saves and loads.
+- `reaching` returns exactly the rows that are in the band or higher, rising. So it finds a pushed row exactly when its chances reached that band, after any further pushes, saves, loads and shrinking.
 - `band` and `reaching` refuse exactly a rate or band that doesn't exist, or a table of another size.
 
 **Indexes.** `unpack` accepts exactly the numbers below `index_count()`. `pack_shares` accepts exactly the shares that have the right size and an offered total. Each undoes the other.
@@ -126,6 +164,12 @@ The claims are on the calls themselves, and in laws.stet and proved.stet for sev
 - Saved rows always load under the same outcomes, totals and record of rates, and are the rows that were saved, with the same exception for queued ones.
 - `from_bytes` accepts exactly the bytes that have the codec's header, a good checksum, a table in every row and nothing left over.
 
+**Shrinking.**
+- `shrunk` refuses exactly a limit that's negative or isn't a number. The new list has the same codec and as many rows. The old one can't change, since the call only reads it.
+- Under its own number, each row has either the very shares that `get` gave, or the exact rounder's shares of a smaller total. Its rank never takes more bits than before.
+- A row that moves loses no more than the limit, as the exact rounder measures that from its stored shares, and its equal shares stay equal. Both are checked on every call, and a total that fails is skipped.
+- Each total below the one that a row ends with is ruled out for one of the four reasons above, or was skipped by a quick floor under its loss.
+
 **What's accepted.** Here a loss is what the exact rounder measures, and a total's loss is that of the shares that it places for that total.
 - `round_lossy` accepts exactly the tables that have the right size, only finite chances that aren't negative, and at least one possible outcome but no more than the largest total. With rates, the rounder also has to find a total usable, and only such totals have a loss.
 - `round` accepts exactly those of them for which some total's loss is within the limit, and picks such a total. Each smaller total has too few shares, was found unusable, loses too much, or was skipped by a quick floor under its loss.
@@ -134,7 +178,7 @@ The claims are on the calls themselves, and in laws.stet and proved.stet for sev
 - `pack` and `push` accept all that `round` does, and nothing that `round_lossy` refuses.
 - `Codec.new` refuses every bad setup, and a good one only as too large. That leaves out whether two rates overlap, which is only tested.
 
-**No panics or endless loops.** `round`, `round_lossy`, `pack`, `pack_shares`, `unpack`, `band`, `reaching` and `from_bytes` always end, and never panic. That includes forged bytes with a good checksum, and `get`, `each` and `each_of` on rows that were just loaded. On any other rows those three, the pushes, `bit_size` and `to_bytes` always end too, and could only panic if a queued table turned out to be too lossy. None of this covers your visitor, or running out of memory.
+**No panics or endless loops.** `round`, `round_lossy`, `pack`, `pack_shares`, `unpack`, `band`, `reaching` and `from_bytes` always end, and never panic. That includes forged bytes with a good checksum, and `get`, `each` and `each_of` on rows that were just loaded. On any other rows those three, the pushes, `shrunk`, `bit_size` and `to_bytes` always end too, and could only panic if a queued table turned out to be too lossy. None of this covers your visitor, or running out of memory.
 
 ## What's checked at run time
 `Codec.new` checks the guides that it builds to search its counts, and that each count fits its words. It would panic if one didn't. The proofs cover every codec that it returns.
@@ -143,6 +187,7 @@ The claims are on the calls themselves, and in laws.stet and proved.stet for sev
 Most of these depend on logarithms, which the prover can't follow.
 - The loss is measured correctly, no other placing loses less, and the floor never skips a total that meets the limit. These are compared with brute force, to within about 1e-12 bits.
 - With rates, no other placing that keeps the bands loses less, a tie goes to the earlier outcome, and a total is only found unusable if it is. These are compared with brute force too. Bands are compared with exact arithmetic, and test/watched.sh checks those of three million tables.
+- A shrunk row's shares lose least, and neither of the floors that shrinking uses skips a total that would do. Shrinking is compared with brute force, and test/shrinking.sh checks the promises, bands and loss of six million shrunk rows.
 - Rates are refused as overlapping exactly when they do. The same rates have the same saved record in whatever order they're listed.
 - `pack` and `push` give the very total and shares that `round` gives, and refuse what it finds too lossy. So it's also only tested that a stored table meets the loss limit, and that a queued row has the same shares once it's packed or saved. The rounders are compared on generated tables, ties and close calls, and by test/millions.sh. test/nightly.sh compares the saved bytes with those from before there was any vector code.
 - A queued table never turns out to be too lossy. The tests push the worst tables at the strictest limit that allows queueing.

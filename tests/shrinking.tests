@@ -69,6 +69,11 @@ test "a second shrinking measures from the first one's shares" {
   expect plain.loss(rare_bounce, [14, 1, 0, 1]).is_near(0.103, 1e-3)
 }
 
+test "the loss from the first chances can be more than both limits together" {
+  expect three_rows().shrunk(0.01).get(0) is some(found)
+    and plain.loss(rare_bounce, found.shares).is_near(0.022, 1e-4)
+}
+
 test "queued rows are shrunk too, and so is an empty list" {
   count = each(0, 1000)
   var rows = Rows.new(watching([]))
