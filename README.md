@@ -144,7 +144,7 @@ In memory, these rows take 1.25 bits more each, to find a row by its number.
 bench/nightly.stet times a whole night's work on six million tables: storing, saving, loading and looking up. With the arguments `1000 3`, it reports about 1.2 seconds.
 
 ## What's proved
-The claims are on the calls themselves, and in laws.stet and proved.stet for several calls together. meaning.stet defines their words. A program that imports the package proves some of them again, which takes about a minute the first time.
+The claims are on the calls themselves, and in laws.stet and proved.stet for several calls together. meaning.stet defines their words. A program that imports the package proves some of them again, which takes a minute or two the first time.
 
 **The spec's three promises** hold of the shares from `round` and `round_lossy`, of those that `unpack` gives for an index from `pack`, and of those that are read from a row that was added by `push`, after any further pushes, saves, loads and shrinking. They add up exactly to an offered total. A possible outcome has a share, and an impossible one has none. A likelier outcome never has fewer than a less likely one. That covers all floats, and the vector code too. There each answer is checked, and a table that fails the check goes to the exact rounder.
 

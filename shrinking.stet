@@ -57,23 +57,52 @@ fn Codec.shrink_into(self, stored: Table, max_loss: F64, edit shares: [u32]) -> 
 
   own = @totals.find(stored.total) else panic("a stored table has an offered total")
   source = Distribution.of_shares(stored.shares)
-  for level, total in @totals[..own] {
+  for level in 0..own {
     invariant every earlier in 0..level {
       @is_passed_over(stored.shares, source, max_loss, earlier)
     }
 
-    if @is_hopeless(source, total, max_loss) { continue }
-
-    // This shows a proof that the placing doesn't depend on what the shares were.
-    shares.fill(0)
-    if not @watchlist.place(@rounder, source, total, edit shares) { continue }
-
-    loss = @rounder.loss(source, total, shares)
-    if loss <= max_loss and are_still_tied(stored.shares, shares) { return level }
+    if @shrink_at(level, stored, source, max_loss, edit shares) { return level }
   }
 
   shares.copy_from(stored.shares)
   own
+}
+
+// Writes the best shares of a smaller total, and returns whether they will do.
+inline fn Codec.shrink_at(
+  self,
+  level: Size,
+  stored: Table,
+  source: Distribution,
+  max_loss: F64,
+  edit shares: [u32],
+) -> Bool {
+  proved require shares.size == stored.shares.size == source.weights.size == @outcomes()
+  proved require level < @totals.size and @totals[level] < stored.total
+  proved require source.possible_outcomes >= 1
+
+  claim if result {
+    @is_at_level(level, shares) and @can_move(spec_table(stored), source, max_loss, SpecTable {
+      total: @totals[level],
+      shares,
+    })
+  }
+
+  claim result or @is_passed_over(stored.shares, source, max_loss, level)
+  claim never panics
+
+  total = @totals[level]
+  if @is_hopeless(source, total, max_loss) { return false }
+
+  shares.fill(0)
+
+  // This shows a proof that the placing doesn't depend on what the shares were.
+  prove shares == List.filled(source.weights.size, u32(0))
+
+  @watchlist.place(@rounder, source, total, edit shares)
+    and @rounder.loss(source, total, shares) <= max_loss
+    and are_still_tied(stored.shares, shares)
 }
 
 // Whether a total can be ruled out without placing its shares.
