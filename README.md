@@ -146,36 +146,44 @@ bench/nightly.stet times a whole night's work on six million tables: storing, sa
 ## What's proved
 The claims are on the calls themselves, and in laws.stet and proved.stet for several calls together. meaning.stet defines their words. A program that imports the package proves some of them again, which takes a minute or two the first time.
 
-**The spec's three promises** hold of the shares from `round` and `round_lossy`, of those that `unpack` gives for an index from `pack`, and of those that are read from a row that was added by `push`, after any further pushes, saves, loads and shrinking. They add up exactly to an offered total. A possible outcome has a share, and an impossible one has none. A likelier outcome never has fewer than a less likely one. That covers all floats, and the vector code too. There each answer is checked, and a table that fails the check goes to the exact rounder.
+**The spec's three promises** hold for any chances that are accepted.
+- The shares add up exactly to an offered total.
+- A possible outcome has a share, and an impossible one has none.
+- A likelier outcome never has fewer shares than a less likely one.
+
+That covers the shares from `round` and `round_lossy`, from `pack` and then `unpack`, and from a row that `push` added, after any further pushes, saves, loads and shrinking. `pack` and `push` try fast vector code first. Its answer is checked on every call, and if the check fails they use `round`'s own code.
 
 **Watched rates.**
-- All of those shares also have every watched rate in the band of the chances that were given. That's because the bands are checked on every call, and a total that failed the check would count as unusable. The order of shares that were moved for a band is checked too.
-- A codec watches the very outcomes and lines that it was given, each rate under its own position. A band counts exactly the lines that the rate's value reaches. The float arithmetic that finds a value and compares it with one line is only tested.
+- All of those shares keep every watched rate in the band of the chances that you gave. The bands are checked on every call, as is the order of shares that were moved for a band. A total that fails counts as unusable.
+- A codec watches the very outcomes and lines that it was given. A band counts exactly the lines that the rate's value reaches.
 - `reaching` returns exactly the rows that are in the band or higher, rising. So it finds a pushed row exactly when its chances reached that band, after any further pushes, saves, loads and shrinking.
-- `band` and `reaching` refuse exactly a rate or band that doesn't exist, or a table of another size.
+- `band` and `reaching` refuse exactly a rate that they don't find, a band that doesn't exist, or a table of another size.
+- Two jobs behind these rules are only tested: finding the rate at the position that you ask for, and the float arithmetic that compares its value with a line.
 
 **Indexes.** `unpack` accepts exactly the numbers below `index_count()`. `pack_shares` accepts exactly the shares that have the right size and an offered total. Each undoes the other.
 
 **Rows.**
-- `push_shares` accepts what `pack_shares` does, and those very shares are read back.
-- A refused table changes nothing. An accepted one adds one row, and the earlier rows keep their shares. For the rows that are still queued, of which there are at most 15, it's only proved that they go on keeping the promises.
+- `push_shares` accepts what `pack_shares` does, and those very shares are read back, unless you shrink them.
+- A refused table changes nothing. An accepted one adds one row, and the earlier rows keep their shares. Up to 15 of the last rows may still be queued for rounding, and for those only the three promises are proved.
 - `get` finds exactly the rows that exist, and every table that's read adds up to its total.
-- `each` and `each_of` pass each row asked for, in order and with its own table, to the one line that calls your visitor. `each_of` itself fails with `MissingRow` exactly when a row doesn't exist, and then visits none. Your visitor's own failures pass through, even a `MissingRow`.
-- Saved rows always load under the same outcomes, totals and record of rates, and are the rows that were saved, with the same exception for queued ones.
+- `each` and `each_of` go through the rows asked for, in order and each with its own table. The last step, of calling your visitor, is only tested. `each_of` itself fails with `MissingRow` exactly when a row doesn't exist, and then visits none. Your visitor's own failures pass through, even a `MissingRow`.
+- Saved rows always load under the same outcomes, totals and list of rates, and are the rows that were saved, with the same exception for queued ones.
 - `from_bytes` accepts exactly the bytes that have the codec's header, a good checksum, a table in every row and nothing left over.
+
+**The next two lists share a gap.** It's only tested that loss is measured correctly, that the shares chosen for a total lose least, and that no total is wrongly skipped. A total is *skipped* if rates make it unusable, or if a *floor*, which is a quick low estimate of its loss, is over the limit. So it isn't proved that you get the smallest total that would do, that any row shrinks, or that a codec with rates accepts any chances.
 
 **Shrinking.**
 - `shrunk` refuses exactly a limit that's negative or isn't a number. The new list has the same codec and as many rows. The old one can't change, since the call only reads it.
-- Under its own number, each row has either the very shares that `get` gave, or the exact rounder's shares of a smaller total. Its rank never takes more bits than before.
-- A row that moves loses no more than the limit, as the exact rounder measures that from its stored shares, and its equal shares stay equal. Both are checked on every call, and a total that fails is skipped.
-- Each total below the one that a row ends with is ruled out for one of the four reasons above, or was skipped by a quick floor under its loss.
+- Each row keeps its number and never takes more bits than before. It either keeps its very shares, or has them rounded to a smaller total.
+- A row that moves loses no more than the limit, measured from its stored shares, and its equal shares stay equal. Both are checked on every call, and a total that fails isn't used.
+- Each total below the one that a row ends with has too few shares, loses too much, splits a tie or was skipped.
 
-**What's accepted.** Here a loss is what the exact rounder measures, and a total's loss is that of the shares that it places for that total.
-- `round_lossy` accepts exactly the tables that have the right size, only finite chances that aren't negative, and at least one possible outcome but no more than the largest total. With rates, the rounder also has to find a total usable, and only such totals have a loss.
-- `round` accepts exactly those of them for which some total's loss is within the limit, and picks such a total. Each smaller total has too few shares, was found unusable, loses too much, or was skipped by a quick floor under its loss.
-- If no total meets the limit, none has a lower loss than the one that `round_lossy` picks.
+**What's accepted.**
+- `round_lossy` accepts exactly the *well-formed* tables. Those have the right size, only finite chances that aren't negative, and at least one possible outcome but no more than the largest total. With rates, it also has to find a usable total.
+- `round` accepts exactly the well-formed tables for which a total that it finds usable meets the limit, and picks such a total. Each smaller total has too few shares, loses too much or was skipped.
+- If no total meets the limit, `round_lossy` picks the one that loses least, of those that it finds usable.
 - Both report the loss of the very shares that they return.
-- `pack` and `push` accept all that `round` does, and nothing that `round_lossy` refuses.
+- `pack` and `push` accept all that `round` does, and only well-formed tables. It's only tested that they refuse one that's too lossy or has no usable total.
 - `Codec.new` refuses every bad setup, and a good one only as too large. That leaves out whether two rates overlap, which is only tested.
 
 **No panics or endless loops.** `round`, `round_lossy`, `pack`, `pack_shares`, `unpack`, `band`, `reaching` and `from_bytes` always end, and never panic. That includes forged bytes with a good checksum, and `get`, `each` and `each_of` on rows that were just loaded. On any other rows those three, the pushes, `shrunk`, `bit_size` and `to_bytes` always end too, and could only panic if a queued table turned out to be too lossy. None of this covers your visitor, or running out of memory.
@@ -189,7 +197,7 @@ Most of these depend on logarithms, which the prover can't follow.
 - With rates, no other placing that keeps the bands loses less, a tie goes to the earlier outcome, and a total is only found unusable if it is. These are compared with brute force too. Bands are compared with exact arithmetic, and test/watched.sh checks those of three million tables.
 - A shrunk row's shares lose least, and neither of the floors that shrinking uses skips a total that would do. Shrinking is compared with brute force, and test/shrinking.sh checks the promises, bands and loss of six million shrunk rows.
 - Rates are refused as overlapping exactly when they do. The same rates have the same saved record in whatever order they're listed.
-- `pack` and `push` give the very total and shares that `round` gives, and refuse what it finds too lossy. So it's also only tested that a stored table meets the loss limit, and that a queued row has the same shares once it's packed or saved. The rounders are compared on generated tables, ties and close calls, and by test/millions.sh. test/nightly.sh compares the saved bytes with those from before there was any vector code.
+- `pack` and `push` give the very total and shares that `round` gives, and refuse what it refuses. So it's also only tested that a stored table meets the loss limit, and that a queued row has the same shares once it's packed or saved. The rounders are compared on generated tables, ties and close calls, and by test/millions.sh. test/nightly.sh compares the saved bytes with those from before there was any vector code.
 - A queued table never turns out to be too lossy. The tests push the worst tables at the strictest limit that allows queueing.
 - The vector code answers nearly all ordinary tables itself, and no way to round takes time that grows faster than the number of offered totals.
 - The checksum catches damage, and another codec's rows have another header.
