@@ -39,3 +39,21 @@ In a scratch copy I made three slips together, and all 759 claims were still pro
 - `band` and `reaching` look up the rate at the wrong position.
 - With one rate, every total is found unusable. `round_lossy` then refuses 3, 1 while `pack` accepts it, which README.md called impossible.
 - `shrunk` skips every total, so that no row gets smaller.
+
+## 2027-01-08, second review, at 52098bc
+I found no new bug. The code hasn't changed since the review above, so its bug is still open.
+
+### For the owner to decide
+README.md names each of these gaps, and the review above didn't list them.
+- **Offering one more total can change what stored indexes mean, without warning.** With the totals 16, 64, 256 and 1,024, the counts 95, 3, 2, 0 pack as 48806, which is 61, 2, 1, 0. Offer 32 as well, and 48806 unpacks as 41, 14, 6, 3. Adding 4,096, above the others, left it alone. Saved rows refuse another codec, but a database column of indexes can't.
+- **Many totals can be slow with no rates too.** This is with 8 outcomes and every total from 1 to 1,024. Refusing a table as too lossy, at 0.0001 bits, took 120 µs. At 0.01 bits, pushing 9000 and seven chances of 2.3e-308, which is about the smallest normal float, took 470 µs, or 8 minutes for a million at that pace. With 1e-9 in their place it took 23 µs, for the same shares. With the totals 16, 64, 256 and 1,024 and chances of 1e-9, it took 0.08 µs.
+- **A list's own copy of the codec costs time, and README.md only mentions the memory.** With 24 outcomes and totals of up to 1,048,576, `shrunk` took half a second on a list of one row, or of 1,000, and 5.5 s on a million. So shrinking many short lists is far slower than shrinking one long one. With totals of up to 4,096, one row took 1.5 ms.
+
+### What I tried
+- `pack`, `push` and saved rows against `round`, on 5.5 million tables, with limits on a table's very loss and from 1e-15 to 3e-5 either side. They had up to 150 outcomes, or totals on both sides of 2^20, and sums at the edges of what the vector code takes. Half ran without AVX-512. None differed.
+- The same 39,600 tables in four builds: with AVX-512, without it, for development and for JavaScript. Their saved bytes, before and after shrinking, had the same hash.
+- 9,000 tables through a Python host, under random trees of rates on up to 70 outcomes, with lines on the value, beside it, and next to 0 and 1. Scaling the chances, reordering the rates, adding an impossible outcome and offering each total alone all gave the answers that they should. Bands matched exact fractions, and no move of one share that kept the bands lost less, before or after shrinking.
+- 185,000 setups: every total to 4,200 for up to 32 outcomes, every total to 300 for up to 200, totals around each doubling of 65,535, and a million outcomes. None panicked, and extreme shares came back from indexes and saved bytes. Building four of about the largest codecs stayed under 1 GiB.
+- 200 million rows, which saved as 4.9 GB. All loaded and read back right.
+- The time of `push` and `shrunk` on 960 mixes of totals, outcomes, limits, rates and kinds of table.
+- An importing program that nests visits, stops one early, copies a list with queued rows, and shrinks one list in eight tasks. Its answers were right, and `stet prove` and `stet prove deps` passed there. So did `stet release` on the package, without its scripts.
