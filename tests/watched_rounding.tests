@@ -48,10 +48,54 @@ test "one rate inside another" {
   expect codec.round([9000.0, 801.0, 101.0, 98.0]).shares == [230, 21, 3, 2]
 }
 
-test "a total is skipped if its best placing is out of order" {
+test "a total whose best placing is out of order is skipped, unless it's the largest" {
   chances = [9599.0, 201.0, 200.0, 0.0]
   expect watching([bounces, hard_bounces]).round(chances).shares == [982, 21, 21, 0]
-  expect watching([bounces, hard_bounces], [64, 256]).round_lossy(chances) fails :no_usable_total
+
+  rounded = watching([bounces, hard_bounces], [64, 256]).round(chances)
+  expect rounded.shares == [244, 6, 6, 0] and rounded.loss.is_near(0.0007779, 1e-7)
+
+  one_line = Rate { outcomes: [2, 3], lines: [0.02] }
+  expect watching([one_line], [16, 64, 256]).round(chances) == rounded
+
+  larger = watching([bounces, hard_bounces], [16, 64, 256, 1024, 4096])
+  expect larger.round(on_the_line).shares == [3975, 40, 40, 41]
+}
+
+// Its best placing of 1,024 is 994, 10, 9, 11.
+const on_the_line = [9705.0, 97.0, 98.0, 100.0]
+
+test "one share of the largest total moves to restore the order, and the alarm is kept" {
+  codec = watching([bounces, hard_bounces])
+  rounded = codec.round(on_the_line)
+  expect rounded.shares == [995, 9, 9, 11] and rounded.loss.is_near(0.0001856, 1e-7)
+  expect codec.pack(on_the_line) == Nat.from_u64(177_181_543)
+
+  var rows = Rows.new(codec)
+  rows.push(on_the_line)
+  loaded = Rows.from_bytes(codec, rows.to_bytes())
+  expect loaded.reaching(rate: 1, band: 1) == [0]
+  expect loaded.shrunk(0.05).get(0)?.shares == [249, 2, 2, 3]
+}
+
+test "the share that moves goes to the earlier of two equally likely outcomes" {
+  rates = [Rate { ..bounces, outcomes: [3, 4] }, Rate { ..hard_bounces, outcomes: [4] }]
+  codec = Codec.new(5, [16, 64, 256, 1024], 0.01, rates: rates)
+  expect codec.round([9705.0, 9705.0, 194.0, 196.0, 200.0]).shares == [498, 497, 9, 9, 11]
+}
+
+test "the limit still applies once a share has moved" {
+  codec = watching([bounces, hard_bounces], limit: 0.0001)
+  expect answer(() => codec.round(on_the_line).shares) is :refused(:too_lossy(loss))
+    and loss.is_near(0.0001856, 1e-7)
+  expect codec.pack(on_the_line) fails :too_lossy(_)
+  expect codec.round_lossy(on_the_line).shares == [995, 9, 9, 11]
+}
+
+// Its best placing of 256 is 240, 5, 5, 6.
+test "the largest total is unusable if its order would take two moves" {
+  codec = watching([Rate { outcomes: [3], lines: [0.02] }], [64, 256])
+  expect codec.round_lossy([9398.0, 201.0, 201.0, 200.0]) fails :no_usable_total
 }
 
 test "a tie goes to the earlier outcome, if the bands allow" {
