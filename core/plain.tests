@@ -119,9 +119,8 @@ pub fn bands_of_shares(watched: [Rate], shares: [u32]) -> List<Int> {
   bands(watched, shares.map(share => F64(share)))
 }
 
-// Tries every placing of the total, and returns none if it's unusable. Of those that lose the same,
-// it takes the one with the most shares for the earliest outcomes.
-pub fn watched_shares(watched: [Rate], weights: [F64], total: u32) -> List<u32>? {
+// Every placing of the total that gives shares to just the possible outcomes, and keeps every band.
+fn placings_in_bands(watched: [Rate], weights: [F64], total: u32) -> List<List<u32>> {
   var placings = arrangements(weights.size, total)
   placings.retain(shares => shares.map(share => share > 0) == weights.map(weight => weight > 0.0))
   for rate in watched {
@@ -132,9 +131,41 @@ pub fn watched_shares(watched: [Rate], weights: [F64], total: u32) -> List<u32>?
     placings.retain(shares => band_of_sum[outcomes.sum(i => Int(shares[i]))] == wanted)
   }
 
+  placings
+}
+
+// Of placings that lose the same, this takes the one with the most shares for the earliest outcomes.
+fn best_of(placings: [List<u32>], weights: [F64]) -> List<u32>? {
   least = try placings.map(shares => loss(weights, shares)).min()
-  best = try placings.filter(shares => loss(weights, shares) <= least + 1e-14).sorted().last()
+  placings.filter(shares => loss(weights, shares) <= least + 1e-14).sorted().last()
+}
+
+// Tries every placing of a total that isn't the largest, and returns none if it's unusable.
+pub fn watched_shares(watched: [Rate], weights: [F64], total: u32) -> List<u32>? {
+  best = try best_of(placings_in_bands(watched, weights, total), weights)
   if keeps_promises(weights, total, best) { best } else { none }
+}
+
+// The same for the largest total, whose shares may be one move away from its best placing.
+pub fn largest_shares(watched: [Rate], weights: [F64], total: u32) -> List<u32>? {
+  var placings = placings_in_bands(watched, weights, total)
+  best = try best_of(placings, weights)
+  placings.retain(shares => moves_between(best, shares) <= 1)
+  best_of(placings.filter(shares => keeps_promises(weights, total, shares)), weights)
+}
+
+fn moves_between(one: [u32], other: [u32]) -> Int {
+  var moves = 0
+  for i, share in one { moves += max(Int(share) - Int(other[i]), 0) }
+  moves
+}
+
+// The shares of each usable total, given the totals smallest first.
+pub fn usable_shares(watched: [Rate], weights: [F64], totals: [u32]) -> List<List<u32>> {
+  totals.filter_map(total => {
+    if total == totals.last() { return largest_shares(watched, weights, total) }
+    watched_shares(watched, weights, total)
+  })
 }
 
 // What stored shares shrink to, given the totals smallest first. A loss below 1e-12 counts as none.

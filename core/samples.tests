@@ -85,6 +85,15 @@ pub fn even(edit rng: random.Rng, outcomes: Int) -> List<F64> {
   weights
 }
 
+// Counts that are mostly equal or nearly so, which a band easily puts out of order.
+pub fn crowded(edit rng: random.Rng, outcomes: Int) -> List<F64> {
+  List.filled_by(outcomes, i => match rng.below(8) {
+    0 if i > 0 => 0.0
+    1 | 2 => 331.0
+    else => F64(100 + rng.below(4))
+  })
+}
+
 // Rates that nest. Most lines are at or near a rate's value in the table, where they get in the
 // way.
 pub fn rates_for(edit rng: random.Rng, weights: [F64]) -> List<Rate> {

@@ -145,7 +145,7 @@ test "the total is the smallest usable one that meets the limit, or else loses l
   chances = samples.even(edit rng, outcomes)
   rates = samples.rates_for(edit rng, chances)
   codec = Codec.new(outcomes, [1, 2, 3, 5, 8, 9, 14], limit, rates: rates)
-  usable = codec.totals.filter_map(total => plain.watched_shares(rates, chances, total))
+  usable = plain.usable_shares(rates, chances, codec.totals)
   if usable.is_empty() {
     expect codec.round_lossy(chances) fails :no_usable_total
   } else if usable.first_where(shares => plain.loss(chances, shares) <= limit) is some(first) {
@@ -155,6 +155,29 @@ test "the total is the smallest usable one that meets the limit, or else loses l
     closest = codec.round_lossy(chances)
     expect usable.has(closest.shares)
     expect usable.all(shares => closest.loss <= plain.loss(chances, shares) + 2e-12)
+  }
+}
+
+test "a table near its lines gets the shares from trying every placing and move" (seed: Int) {
+  var rng = random.new(seed)
+  for _ in 0..6 {
+    outcomes = 3 + rng.below(3)
+    chances = samples.crowded(edit rng, outcomes)
+    rates = copy samples.rates_for(edit rng, chances).first_items(2)
+    totals = List.filled_by(2, _ => outcomes + rng.below(30 / outcomes))
+    codec = Codec.new(outcomes, totals, F64.infinity(), rates: rates)
+    usable = plain.usable_shares(rates, chances, codec.totals)
+    expected: Answer = if usable.is_empty() {
+      :refused(:no_usable_total)
+    } else {
+      :given(usable[0])
+    }
+
+    var rows = Rows.new(codec)
+    expect answer(() => codec.round(chances).shares) == expected
+    expect answer(() => codec.round_lossy(chances).shares) == expected
+    expect answer(() => packed(codec, chances)) == expected
+    expect answer(() => pushed(edit rows, chances)) == expected
   }
 }
 
