@@ -1,14 +1,14 @@
 # Notes
 
 ## Open questions
-- **May shrinking look for a second best, when a total's best shares split a tie?** Equal stored shares may stand for unequal chances, so they have to stay equal, or rule 3 could break. Here such a total is skipped, as rule 5 has it. So 30, 30, 4, 0 stays at any limit, since its best shares of 16 are 8, 7, 1, 0, though 7, 7, 2, 0 would be safe.
+None.
 
 ## Rules that must always hold
 1. Decoded shares add up exactly to their total.
 2. A possible outcome never becomes impossible, and an impossible one never gains a share.
 3. A likelier outcome never gets fewer shares than a less likely one in the same table.
 4. However a table is rounded, stored, saved and read back, every watched rate is in the band of the chances that I gave.
-5. A table gets the smallest usable total that meets the loss limit, and no other placing of that total's shares that keeps rules 2 and 4 loses less. A total is unusable if it has no such placing, or if the best one breaks rule 3.
+5. A table gets the smallest usable total that meets the loss limit, and no other placing of that total's shares that keeps rules 2 and 4 loses less. A total is unusable if it has no such placing, or if the best one breaks rule 3. There's one exception: if the largest total's best placing breaks rule 3, it takes the move of one share that loses least, of those that keep rules 2 to 4, and is only unusable if there's none.
 6. I get back the shares that I stored: each arrangement has one index, and each index has one arrangement. Rates change neither.
 7. Bad probabilities, an index that stands for nothing and damaged bytes are refused. A refused table is refused when I give it, and no refusal changes anything.
 8. Saved rows load only under the same outcomes, totals, rates and lines.
@@ -18,7 +18,7 @@
 12. The list that I shrink is left unchanged, also when the limit is refused.
 
 ## Other rules
-- If equally likely outcomes can't have equal shares, the earlier ones get one more, where the bands allow it. Shrinking never does that: it skips the total.
+- If equally likely outcomes can't have equal shares, the earlier ones get one more, where the bands allow it. That goes for the share that moves under rule 5 too. Shrinking never splits a tie: it skips the total, and doesn't look for a second best.
 - Any probability above zero is possible, however small. Negative zero is zero.
 - A loss below 1e-12 bits counts as none, so that float error doesn't stop an exact fit from meeting a limit of 0. That goes for shrinking too.
 - Totals may be offered in any order, and one that's repeated counts once.

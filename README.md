@@ -70,7 +70,8 @@ fn main() {
 - A rate's value is its outcomes' part of the table's sum. It reaches a line if it's at or above it, or short by at most 1e-12 of the line. Its *band* is the number of lines that it reaches.
 - A rate goes by its position in `rates`, from 0. Two rates may share an outcome only if one's outcomes are a smaller part of the other's. `Codec.new` fails with `:bad_rate(position, fault)` for a rate that it can't watch.
 - For each total, rounding takes the placing that loses least among those that give shares to exactly the possible outcomes and keep every band. A total is *unusable* if there's no such placing, or if that one gives a likelier outcome fewer shares than a less likely one. A table with no usable total is refused with `:no_usable_total`, even by `round_lossy`. Offering a larger total usually helps.
-- **It doesn't look for a second best.** If a total's best placing is out of order, that total is skipped, even if another of its placings would keep every rule. So a table can get a larger total than it strictly needs, or be refused.
+- **Only the largest total settles for a second best.** If its best placing is out of order, one share moves from one outcome to another. Of the moves that leave the possible outcomes, every band and the order right, it takes the one that loses least. Between equally likely outcomes, the earlier ends with more, where the bands allow. The loss limit then applies as usual. With the codec above, the best placing for 9705, 97, 98, 100 is 994, 10, 9, 11, and it's stored as 995, 9, 9, 11.
+- **No more than one share moves, and none at a smaller total.** Otherwise the total stays unusable, even if another of its placings would keep every rule. So a table can still get a larger total than it strictly needs, or be refused. With the totals 64 and 256, and only the last outcome watched, at 0.02, the counts 9398, 201, 201, 200 are refused, since 240, 5, 5, 6 would need two moves.
 - `pack_shares` and `push_shares` store their shares as they are. Rates don't change what an index means, and add no bits to a row beyond its total's.
 - Saved rows record their rates and lines, and load only under a codec that watches the same ones, in any order. Rows that were saved with no rates don't load with them.
 
@@ -107,7 +108,7 @@ fn main() {
 - Watched rates make it unusable, as described above.
 - Its best shares would split a tie. **Outcomes with equal stored shares stay equal,** since the row no longer says which of them was likelier. That goes for rows from `push_shares` too.
 
-Here too it doesn't look for a second best. So 30, 30, 4, 0 stays even at a limit of infinity, because its best shares of 16 are 8, 7, 1, 0. It doesn't try 7, 7, 2, 0.
+Shrinking never looks for a second best. So 30, 30, 4, 0 stays even at a limit of infinity, because its best shares of 16 are 8, 7, 1, 0. It doesn't try 7, 7, 2, 0.
 
 A limit that's negative or isn't a number fails with `BadLimit`. Any other is allowed, from 0 to infinity. Rows that you add afterward have the codec's own limit.
 

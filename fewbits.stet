@@ -60,7 +60,7 @@ pub type BadTable =
   | too_many_possible  // Even the largest total can't give each possible outcome a share.
   | too_lossy(F64)     // The least that any offered total loses.
   | total_not_offered  // Shares that the caller chose don't add up to an offered total.
-  | no_usable_total    // No total has best shares that keep both the rates' bands and the order.
+  | no_usable_total    // No total has shares that rounding may use and that keep every rule.
 
 BadTable is Shown {
   fn text(self) -> Text {
@@ -581,6 +581,9 @@ fn Codec.fit_at(self, level: Size, source: Distribution, edit shares: [u32]) -> 
   shares.fill(0)
   prove shares == List.filled(source.weights.size, u32(0))
   total = @totals[level]
-  if not @watchlist.place(@rounder, source, total, edit shares) { return none }
+  if not @watchlist.place(@rounder, source, total, edit shares, @may_reorder(level)) { return none }
   Fit { level, loss: @rounder.loss(source, total, shares) }
 }
+
+// The largest total is a table's last chance, so only it settles for a second best.
+fn Codec.may_reorder(self, level: Size) -> Bool { level == @totals.size - 1 }

@@ -37,7 +37,7 @@ pub spec fn Codec.watches_like(self, other: Codec) -> Bool {
   not other.watchlist.is_empty() and @watchlist.words() == other.watchlist.words()
 }
 
-// The exact rounder's shares of a level's total, if it's usable. It's for claims to use.
+// The best shares of a level's total, if shrinking finds it usable. It's for claims to use.
 fn Codec.shares_at(self, level: Size, source: Distribution) -> List<u32>? {
   require source.weights.size == @outcomes(), 1 <= source.possible_outcomes <= @totals[level]
 
@@ -53,7 +53,7 @@ fn Codec.loss_at(self, level: Size, source: Distribution) -> F64? {
   if total < source.possible_outcomes { return none }
 
   var shares = List.filled(source.weights.size, u32(0))
-  if not @watchlist.place(@rounder, source, total, edit shares) { return none }
+  if not @watchlist.place(@rounder, source, total, edit shares, @may_reorder(level)) { return none }
   @rounder.loss(source, total, shares)
 }
 

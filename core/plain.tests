@@ -134,7 +134,8 @@ fn placings_in_bands(watched: [Rate], weights: [F64], total: u32) -> List<List<u
   placings
 }
 
-// Of placings that lose the same, this takes the one with the most shares for the earliest outcomes.
+// Of placings that lose the same, this takes the one with the most shares for the earliest
+// outcomes.
 fn best_of(placings: [List<u32>], weights: [F64]) -> List<u32>? {
   least = try placings.map(shares => loss(weights, shares)).min()
   placings.filter(shares => loss(weights, shares) <= least + 1e-14).sorted().last()

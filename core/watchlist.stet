@@ -6,6 +6,8 @@
 // its least valuable. Each further share is worth less than the one before, so every rate then
 // holds the best shares for their number. Last of all, the same brings the table back to its total.
 
+part reordering
+
 import ./memory { list_bytes }
 import ./promises { keeps_order, keeps_possible, keeps_promises }
 import ./rates { Watched, Whole, are_within, shares_to_reach, sum_of }
@@ -104,13 +106,15 @@ pub inline fn Watchlist.are_in_bands(self, weights: [F64], shares: [u32]) -> Boo
 }
 
 // Writes the shares that lose least among those that keep every band. It returns false if there are
-// none, or if they give a likelier outcome fewer than a less likely one.
+// none, or if they give a likelier outcome fewer than a less likely one. With `may_reorder`, it
+// first tries to mend that by moving one share.
 pub fn Watchlist.place(
   self,
   rounder: Rounder,
   source: Distribution,
   total: u32,
   edit shares: [u32],
+  may_reorder: Bool = false,
 ) -> Bool {
   proved require source.weights.size == @outcomes and shares.size == @outcomes
   proved require 1 <= source.possible_outcomes <= total and rounder.covers(total)
@@ -126,10 +130,14 @@ pub fn Watchlist.place(
   if @are_in_bands(source.weights, shares) { return true }
 
   unwatched = copy shares
-  @move_into_bands(rounder, source.weights, total, edit shares)
-    and is_still_in_order(source.weights, unwatched, shares)
-    // The ranges see to this, but a proof can't follow the floats that they come from.
-    and @are_in_bands(source.weights, shares)
+  if not @move_into_bands(rounder, source.weights, total, edit shares) { return false }
+  if find_disorder(source.weights, unwatched, shares) is some(disorder) {
+    return may_reorder
+      and @reorder(rounder, source.weights, total, unwatched, disorder, edit shares)
+  }
+
+  // The ranges see to this, but a proof can't follow the floats that they come from.
+  @are_in_bands(source.weights, shares)
 }
 
 // The shares that a node holds, and its range. It's open if a move may change what it holds.
@@ -270,7 +278,27 @@ fn is_open(inner: [Holding], node: Size) -> Bool {
   node == inner.size or (node < inner.size and inner[node].is_open)
 }
 
+// One share of an outcome is worth its weight times its gain.
+data Worth { outcome: Size, weight: F64, gain: F64 }
+
+// The worth of the share that follows some others.
+inline fn Worth.of(rounder: Rounder, weights: [F64], outcome: Size, others: u32) -> Worth {
+  proved require outcome < weights.size and rounder.covers(others)
+
+  Worth { outcome, weight: weights[outcome], gain: rounder.unit_gain(others) }
+}
+
+// Bands can force shares on outcomes whose chances are too small for a float, so worths are
+// compared by the ratio of two weights.
+inline fn Worth.per(self, weight: F64) -> F64 { @weight / weight * @gain }
+
 // Of two shares that gain the same, the likelier outcome's is worth more, and then the earlier's.
+inline fn Worth.exceeds(self, other: Worth) -> Bool {
+  scaled = @per(other.weight)
+  if scaled != other.gain { return scaled > other.gain }
+  if @weight != other.weight { @weight > other.weight } else { @outcome < other.outcome }
+}
+
 fn Watchlist.best_to_move(
   self,
   rounder: Rounder,
@@ -288,45 +316,42 @@ fn Watchlist.best_to_move(
 
   claim never panics
 
-  var best: Size? = none, best_gain = 0.0, best_weight = 0.0
+  var best: Worth? = none
   for i, share in shares {
     if not (can_change(share, total, is_adding) and is_open(inner, @holders[i])) { continue }
 
-    // Bands can force shares on outcomes whose chances are too small for a float, so this goes by
-    // the ratio of two weights.
-    gain = rounder.unit_gain(if is_adding { share } else { share - 1 })
-    scaled = weights[i] / best_weight * gain
-    is_worth_more = scaled > best_gain or (scaled == best_gain and weights[i] > best_weight)
-    if best is none or is_worth_more == is_adding {
-      best = i
-      (best_gain, best_weight) = (gain, weights[i])
-    }
+    worth = Worth.of(rounder, weights, i, if is_adding { share } else { share - 1 })
+    if best is some(other) and worth.exceeds(other) != is_adding { continue }
+    best = worth
   }
 
-  best
+  best?.outcome
 }
 
 fn can_change(share: u32, total: u32, is_adding: Bool) -> Bool {
   if is_adding { 0 < share < total } else { share > 1 }
 }
 
+// Two outcomes, of which the likelier has fewer shares.
+data Disorder { likelier: Size, rarer: Size }
+
 // Only the outcomes whose shares have changed need comparing with the others.
-fn is_still_in_order(weights: [F64], before: [u32], shares: [u32]) -> Bool {
+fn find_disorder(weights: [F64], before: [u32], shares: [u32]) -> Disorder? {
   proved require keeps_order(weights, before) and shares.size == weights.size
 
-  claim result == keeps_order(weights, shares)
+  claim (result is none) == keeps_order(weights, shares)
 
   for i, share in shares {
     invariant every k in 0..i { shares[k] == before[k] or is_in_order(weights, shares, k) }
 
     if share == before[i] { continue }
     for j, other in shares {
-      if (weights[i] > weights[j]) & (share < other) { return false }
-      if (weights[i] < weights[j]) & (share > other) { return false }
+      if (weights[i] > weights[j]) & (share < other) { return Disorder { likelier: i, rarer: j } }
+      if (weights[i] < weights[j]) & (share > other) { return Disorder { likelier: j, rarer: i } }
     }
   }
 
-  true
+  none
 }
 
 spec fn is_in_order(weights: [F64], shares: [u32], i: Size) -> Bool {
