@@ -1,0 +1,75 @@
+// Times the tables that are hardest when every total from 1 to 1,024 is offered, and fails if a
+// million would take over 20 seconds. Its one argument is the number of tables for each job.
+
+import fewbits { Codec, Rate, Rows }
+
+const most_micros = 20.0
+
+// A job's time is that of its best run, since the machine may be busy.
+const runs = 10
+
+type BadArgument {}
+type TooSlow {}
+
+BadArgument is Shown {
+  fn text(self) -> Text {
+    "expected one argument, the number of tables, of at least {runs}"
+  }
+}
+
+TooSlow is Shown {
+  fn text(self) -> Text { "a job took over {most_micros} µs a table" }
+}
+
+fn main() {
+  [argument] = Env.args() else fail BadArgument {}
+  count = argument.to_int() else fail BadArgument {}
+  if count < runs { fail BadArgument {} }
+
+  complaints = Rate { outcomes: [7], lines: [0.001] }
+  others = Rate { outcomes: [0, 1, 2, 3, 4, 5, 6], lines: [0.999] }
+  counts = List.filled_by(count / runs, i => {
+    [F64(9000 + i % 1000), 350.0, 60.0, 40.0, 25.0, 12.0, 8.0, F64(1 + i % 9)]
+  })
+
+  times = [
+    measure("a line at 0.1%", codec_for(1024, 0.01, [complaints]), counts),
+    measure("a line at 99.9%", codec_for(1024, 0.01, [others]), counts),
+    measure("no usable total", codec_for(1000, 0.01, [complaints]), counts),
+  ]
+  if times.any(time => time > most_micros) { fail TooSlow {} }
+}
+
+fn codec_for(largest: Int, limit: F64, rates: [Rate]) -> Codec {
+  Codec.new(8, List.filled_by(largest, i => i + 1), limit, rates: rates)
+}
+
+// Adds the tables and shrinks those that were accepted. It returns the longer of the two times.
+fn measure(title: Str, codec: Codec, tables: [[F64; 8]]) -> F64 {
+  var rows = Rows.new(codec), bits = 0
+  pushing = micros_each(tables.size, () => {
+    rows = Rows.new(codec)
+    for chances in tables {
+      rows.push(chances) catch :no_usable_total | :too_lossy(_) {}
+    }
+  })
+
+  shrinking = micros_each(tables.size, () => { bits = rows.shrunk(0.05).bit_size() })
+  Console.print("{title}: {rows.size()} of {tables.size} added, in {pushing.to_fixed(1)} µs each")
+  if rows.size() > 0 {
+    Console.print("  shrunk to {bits} bits, in {shrinking.to_fixed(1)} µs each")
+  }
+
+  max(pushing, shrinking)
+}
+
+fn micros_each<E>(count: Int, job: fn() fails E) -> F64 fails E {
+  var best = F64.infinity()
+  for _ in 0..runs {
+    start = Clock.monotonic()
+    job()
+    best = min(best, (Clock.monotonic() - start).float_seconds())
+  }
+
+  best * 1e6 / F64(count)
+}
