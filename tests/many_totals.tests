@@ -1,6 +1,9 @@
 // Codecs that offer every total. test/many_totals.sh has their real times.
 
 import fewbits { Codec, Rate, Rows }
+import random
+import tasks
+import ../core/samples
 
 const complaints = Rate { outcomes: [7], lines: [0.001] }
 
@@ -27,4 +30,42 @@ test "a low line takes the first total that has room under it" {
 test "a high line takes the first total that has room over it" {
   codec = codec_for([Rate { outcomes: [0, 1, 2, 3, 4, 5, 6], lines: [0.999] }])
   expect codec.unpack(codec.pack(counts(0))).shares == [947, 37, 6, 4, 3, 1, 1, 1]
+}
+
+// A test counts CPU time in steps. Placing every total of one table takes over five times this.
+const time_for_a_table = 300us
+
+fn expect_prompt(codec: Codec, tables: [List<F64>]) {
+  limits = tasks.Limits { cpu: :total(time_for_a_table * tables.size) }
+  rows = tasks.isolated(limits: limits, () => {
+    var added = Rows.new(codec)
+    for chances in tables {
+      added.push(chances) catch :no_usable_total | :too_lossy(_) {}
+    }
+
+    added
+  })
+
+  expect tasks.isolated(limits: limits, () => rows.shrunk(0.05)).size() == rows.size()
+  tasks.isolated(limits: limits, () => {
+    for chances in tables {
+      _ = codec.round_lossy(chances) catch :no_usable_total { continue }
+    }
+  })
+}
+
+test "a line near 0 or 1 takes little time, whether or not any total has room" (seed: Int) {
+  var rng = random.new(seed)
+  (line, rare) = (1.0 / F64(200 + rng.below(1500)), 1 + rng.below(3))
+  rate = if rng.below(2) == 0 {
+    Rate { outcomes: List.filled_by(rare, i => 7 - i), lines: [line] }
+  } else {
+    Rate { outcomes: List.filled_by(8 - rare, i => i), lines: [1.0 - line] }
+  }
+
+  tables = List.filled_by(200, _ => {
+    samples.skewed(edit rng, 8 - rare) + List.filled_by(rare, _ => line * rng.float() / F64(rare))
+  })
+
+  expect_prompt(codec_for([rate]), tables)
 }
