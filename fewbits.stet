@@ -496,14 +496,13 @@ fn Codec.fit(self, chances: [F64], edit shares: [u32]) -> Fit fails BadTable {
 
   if not chances.any(chance => chance > 0.0) { fail :nothing_possible }
   source = Distribution.of(chances)
+  least_total = @watchlist.least_total(source)
 
   // A larger total can lose more than a smaller one, so a binary search wouldn't do.
   for level, total in @totals {
     invariant every earlier in 0..level { @is_ruled_out(source, earlier) }
 
-    if total < source.possible_outcomes or not @allows(@rounder.loss_floor(source, total)) {
-      continue
-    }
+    if total < least_total or not @allows(@rounder.loss_floor(source, total)) { continue }
 
     fit = @fit_at(level, source, edit shares) else continue
     if @allows(fit.loss) { return fit }
@@ -532,11 +531,12 @@ fn Codec.closest_fit(self, source: Distribution, edit shares: [u32]) -> Fit fail
 
   claim never panics
 
+  least_total = @watchlist.least_total(source)
   var closest: Fit? = none
   for level, total in @totals {
     invariant not @is_met_by_first(source, level)
     invariant if closest is some(other) {
-      other.level < level and @totals[other.level] >= source.possible_outcomes
+      other.level < level and @totals[other.level] >= least_total
     }
 
     invariant if closest is some(other) {
@@ -547,7 +547,7 @@ fn Codec.closest_fit(self, source: Distribution, edit shares: [u32]) -> Fit fail
       every earlier in 0..level { @loss_at(earlier, source) is none }
     }
 
-    if total < source.possible_outcomes { continue }
+    if total < least_total { continue }
     fit = @fit_at(level, source, edit shares) else continue
 
     // With this, not even a wrong `loss_floor` could get a good table refused.
@@ -564,7 +564,8 @@ fn Codec.closest_fit(self, source: Distribution, edit shares: [u32]) -> Fit fail
 // Returns none if the level's total is unusable.
 fn Codec.fit_at(self, level: Size, source: Distribution, edit shares: [u32]) -> Fit? {
   require shares.size == source.weights.size == @outcomes()
-  require level < @totals.size and 1 <= source.possible_outcomes <= @totals[level]
+  require level < @totals.size and source.possible_outcomes >= 1
+  proved require @totals[level] >= @watchlist.least_total(source)
 
   claim (result is none) == (@loss_at(level, source) is none)
   claim if result is some(fit) {

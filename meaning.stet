@@ -50,7 +50,7 @@ fn Codec.loss_at(self, level: Size, source: Distribution) -> F64? {
   require source.weights.size == @outcomes(), source.possible_outcomes >= 1
 
   total = @totals[level]
-  if total < source.possible_outcomes { return none }
+  if total < @watchlist.least_total(source) { return none }
 
   var shares = List.filled(source.weights.size, u32(0))
   if not @watchlist.place(@rounder, source, total, edit shares, @may_reorder(level)) { return none }
@@ -277,7 +277,7 @@ spec fn Codec.is_passed_over(
   level: Size,
 ) -> Bool {
   total = @totals.get(level) else return true
-  if total < source.possible_outcomes
+  if total < @watchlist.least_total(source)
       or source.is_too_coarse(total, max_loss)
       or @rounder.loss_floor(source, total) > max_loss {
     return true

@@ -57,11 +57,13 @@ fn Codec.shrink_into(self, stored: Table, max_loss: F64, edit shares: [u32]) -> 
 
   own = @totals.find(stored.total) else panic("a stored table has an offered total")
   source = Distribution.of_shares(stored.shares)
+  least_total = @watchlist.least_total(source)
   for level in 0..own {
     invariant every earlier in 0..level {
       @is_passed_over(stored.shares, source, max_loss, earlier)
     }
 
+    if @totals[level] < least_total { continue }
     if @shrink_at(level, stored, source, max_loss, edit shares) { return level }
   }
 

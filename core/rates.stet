@@ -221,6 +221,20 @@ pub fn shares_to_reach(line: F64, total: u32) -> Int {
   if reaches(F64(below), F64(total), line) { below } else { below + 1 }
 }
 
+// No smaller total can put a rate in a band, if it takes this many shares for its own outcomes and
+// leaves that many for the others. It errs low, to allow for the tolerance and for float error.
+pub fn Watched.least_total(self, band: Size, inside: Size, outside: Int) -> Int {
+  claim never panics
+
+  var least = 0.0
+  if @lines.get(band) is some(above) { least = F64(inside) / above }
+  if @lines.get(band - 1) is some(below) {
+    least = max(least, F64(outside) / (1.0 - below + 2.0 * tolerance))
+  }
+
+  least.to_int_clamped()
+}
+
 proof fn least_value_rises(low: F64, high: F64) {
   require 0.0 < low < high < 1.0
 

@@ -105,6 +105,28 @@ pub inline fn Watchlist.are_in_bands(self, weights: [F64], shares: [u32]) -> Boo
   @rates.all(rate => rate.band_of_shares(shares, sum) == rate.band_of_weights(weights, whole))
 }
 
+// Every smaller total is unusable. Each possible outcome needs a share, and in a small total those
+// alone can put a rate on the wrong side of a line.
+pub fn Watchlist.least_total(self, source: Distribution) -> Int {
+  proved require source.weights.size == @outcomes
+
+  claim result >= source.possible_outcomes
+  claim if @is_empty() { result == source.possible_outcomes }
+  claim never panics
+
+  var least: Int = source.possible_outcomes
+  if @is_empty() { return least }
+
+  whole = Whole.of(source.weights)
+  for rate in @rates {
+    band = rate.band_of_weights(source.weights, whole)
+    inside = rate.outcomes.count(outcome => source.weights[outcome] > 0.0)
+    least = max(least, rate.least_total(band, inside, source.possible_outcomes - inside))
+  }
+
+  least
+}
+
 // Writes the shares that lose least among those that keep every band. It returns false if there are
 // none, or if they give a likelier outcome fewer than a less likely one. With `may_reorder`, it
 // first tries to mend that by moving one share.

@@ -67,3 +67,26 @@ test "larger tables keep their bands, and no move of one share that does loses l
     }
   }
 }
+
+test "no total below the least can keep the bands" (seed: Int) {
+  var rng = random.new(seed)
+  weights = samples.any_kind(edit rng, 1 + rng.below(8), 300)
+  watched = samples.rates_for(edit rng, weights)
+  list = Watchlist.new(weights.size, rates.checked(watched, weights.size))
+  (source, rounder) = (Distribution.of(weights), Rounder.new(300))
+  var shares = List.filled(weights.size, u32(0))
+  for total in source.possible_outcomes..min(list.least_total(source), 300) {
+    expect not list.place(rounder, source, u32(total), edit shares, may_reorder: true)
+  }
+}
+
+test "the least total is never too large and hardly too small, on a line or within its tolerance" {
+  (total, nudge) = (each(3, 49, 1000, 3_000_000), each(-2e-12, 0.0, 0.9e-12))
+  low = Rate { outcomes: [1], lines: [(1.0 + 2e-12 + nudge.abs()) / F64(total)] }
+  high = Rate { outcomes: [0], lines: [F64(total - 1) / F64(total) * (1.0 + nudge)] }
+  for rate in [low, high] {
+    least = Watchlist.new(2, rates.checked([rate], 2)).least_total(Distribution.of([1.0, 1e-30]))
+    expect plain.bands_of_shares([rate], [u32(total - 1), 1]) == plain.bands([rate], [1.0, 1e-30])
+    expect total - 1 - total / 10_000 <= least <= total
+  }
+}
