@@ -36,9 +36,17 @@ fn main() {
     measure("a line at 0.1%", codec_for(1024, 0.01, [complaints]), counts),
     measure("a line at 99.9%", codec_for(1024, 0.01, [others]), counts),
     measure("no usable total", codec_for(1000, 0.01, [complaints]), counts),
+    measure("too lossy", codec_for(1024, 0.0001, []), counts),
+    measure(
+      "tiny chances",
+      codec_for(1024, 0.01, []),
+      List.filled(counts.size, lopsided(2.3e-308)),
+    ),
   ]
   if times.any(time => time > most_micros) { fail TooSlow {} }
 }
+
+fn lopsided(rare: F64) -> [F64; 8] { [9000.0, rare, rare, rare, rare, rare, rare, rare] }
 
 fn codec_for(largest: Int, limit: F64, rates: [Rate]) -> Codec {
   Codec.new(8, List.filled_by(largest, i => i + 1), limit, rates: rates)

@@ -32,6 +32,21 @@ test "a high line takes the first total that has room over it" {
   expect codec.unpack(codec.pack(counts(0))).shares == [947, 37, 6, 4, 3, 1, 1, 1]
 }
 
+test "a refusal gives the least loss of all the totals" {
+  _ = codec_for([], 0.0001).pack(counts(0)) catch :too_lossy(least) {
+    expect least.is_near(0.001054, 1e-6)
+    return
+  }
+
+  panic("it should be refused")
+}
+
+test "rare outcomes take a share each, however tiny they are" {
+  var rows = Rows.new(codec_for([]))
+  rows.push([9000.0] + List.filled(7, each(1e-9, 2.3e-308, 5e-324)))
+  expect rows.get(0)?.shares == [1007, 1, 1, 1, 1, 1, 1, 1]
+}
+
 // A test counts CPU time in steps. Placing every total of one table takes over five times this.
 const time_for_a_table = 300us
 
