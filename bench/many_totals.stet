@@ -8,6 +8,9 @@ const most_micros = 20.0
 // A job's time is that of its best run, since the machine may be busy.
 const runs = 10
 
+// Fewer pushes than this might all be queued, and none rounded.
+const queue_size = 16
+
 type BadArgument {}
 type TooSlow {}
 
@@ -42,6 +45,9 @@ fn main() {
       codec_for(1024, 0.01, []),
       List.filled(counts.size, lopsided(2.3e-308)),
     ),
+    measure_sizes("with no rates", codec_for(1024, 0.01, []), counts[0]),
+    measure_sizes("at a tight limit", codec_for(1024, 0.0001, []), counts[0]),
+    measure_sizes("with a line", codec_for(1024, 0.01, [complaints]), counts[0]),
   ]
   if times.any(time => time > most_micros) { fail TooSlow {} }
 }
@@ -69,6 +75,27 @@ fn measure(title: Str, codec: Codec, tables: [[F64; 8]]) -> F64 {
   }
 
   max(pushing, shrinking)
+}
+
+// A processor is far slower on the tiniest floats, and that only shows in real time. So this
+// returns the longest that a table takes when it, or just its rare chances, are of any size.
+fn measure_sizes(title: Str, codec: Codec, counts: [F64]) -> F64 {
+  var longest = 0.0, rows = Rows.new(codec)
+  for exponent in -1074..=1000 by 6 {
+    size = F64(1).ldexp(exponent)
+    for chances in [copy lopsided(size)[..], counts.map(count => count * size)] {
+      time = micros_each(queue_size, () => {
+        for _ in 0..queue_size {
+          rows.push(chances) catch :no_usable_total | :too_lossy(_) {}
+        }
+      })
+
+      longest = max(longest, time)
+    }
+  }
+
+  Console.print("chances of any size, {title}: at most {longest.to_fixed(1)} µs each")
+  longest
 }
 
 fn micros_each<E>(count: Int, job: fn() fails E) -> F64 fails E {

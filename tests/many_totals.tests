@@ -84,3 +84,13 @@ test "a line near 0 or 1 takes little time, whether or not any total has room" (
 
   expect_prompt(codec_for([rate]), tables)
 }
+
+test "any limit takes little time, whether or not a total meets it" (seed: Int) {
+  var rng = random.new(seed)
+  limit = if rng.below(8) == 0 { 0.0 } else { (-4.0 - 9.0 * rng.float()).exp() }
+  rates: List<Rate> = if rng.below(2) == 0 { [] } else { [complaints] }
+  expect_prompt(
+    codec_for(rates, limit),
+    List.filled_by(100, _ => samples.any_kind(edit rng, 8, 5000)),
+  )
+}
