@@ -11,8 +11,9 @@ import ./promises { keeps_order, keeps_possible, keeps_promises }
 // A loss below this many bits can't be told from float error, and counts as none.
 const negligible_loss = 1e-12
 
-// This keeps the logarithm of a chance of 0 finite, and is far too small to change a loss.
-const tiny_chance = 1e-300
+// A smaller chance counts as 0, since arithmetic on the tiniest floats is very slow. It's far too
+// small to change a loss, or to earn a second share. Adding it keeps the logarithm of 0 finite.
+const tiny_chance = 1e-100
 
 const log2_e = 1.4426950408889634
 
@@ -91,14 +92,18 @@ pub fn Distribution.load(edit self, weights: [F64]) {
   }
 
   for i in 0..weights.size {
-    invariant every j in 0..i { @chances[j] == weights[j] / largest * scale }
+    invariant every j in 0..i { @chances[j] == zero_if_tiny(weights[j] / largest * scale) }
     invariant every j in i..weights.size { @chances[j] == weights[j] / largest }
 
-    chance = @chances[i] * scale
+    chance = zero_if_tiny(@chances[i] * scale)
     @chances[i] = chance
     @log_terms[i] = chance * (chance + tiny_chance).log2()
     @least_shares[i] = F64(Int(weights[i] > 0.0))
   }
+}
+
+inline fn zero_if_tiny(chance: F64) -> F64 {
+  if chance < tiny_chance { 0.0 } else { chance }
 }
 
 pub fn Distribution.of(weights: [F64]) -> Distribution {
