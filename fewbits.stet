@@ -496,19 +496,41 @@ fn Codec.fit(self, chances: [F64], edit shares: [u32]) -> Fit fails BadTable {
 
   if not chances.any(chance => chance > 0.0) { fail :nothing_possible }
   source = Distribution.of(chances)
-  least_total = @watchlist.least_total(source)
 
-  // A larger total can lose more than a smaller one, so a binary search wouldn't do.
-  for level, total in @totals {
+  // A larger total can lose more than a smaller one, so the rest are tried in turn.
+  first = @first_hopeful_level(source, @max_loss, @totals.size)
+  for level in first..@totals.size {
     invariant every earlier in 0..level { @is_ruled_out(source, earlier) }
 
-    if total < least_total or not @allows(@rounder.loss_floor(source, total)) { continue }
-
+    // Among a few totals, the first hopeful one usually meets the limit.
+    if level > first and source.is_too_coarse(@totals[level], @max_loss) { continue }
     fit = @fit_at(level, source, edit shares) else continue
     if @allows(fit.loss) { return fit }
   }
 
   @closest_fit(source, edit shares)
+}
+
+// Skips the levels before `end` that have too few shares, or whose rare outcomes alone would lose
+// too much. If that's true of a total, it's true of all the smaller ones.
+fn Codec.first_hopeful_level(self, source: Distribution, max_loss: F64, end: Size) -> Size {
+  proved require source.weights.size == @outcomes() and end <= @totals.size
+
+  claim result <= end
+  claim every level in 0..result { @is_hopeless(source, max_loss, level) }
+  claim every level in result..end { @totals[level] >= @watchlist.least_total(source) }
+  claim never panics
+
+  least_total = @watchlist.least_total(source)
+  count_leading(@totals[..end], total => {
+    total < least_total or @rounder.loss_floor(source, total) > max_loss
+  })
+}
+
+// Each step of a binary search waits for the last, so a few totals are faster to try in turn.
+inline fn count_leading(totals: [u32], is_skipped: fn(u32) -> Bool) -> Size {
+  if totals.size > 8 { return totals.partition_point(is_skipped) }
+  totals.find_where(total => not is_skipped(total)) else totals.size
 }
 
 fn Codec.closest_fit(self, source: Distribution, edit shares: [u32]) -> Fit fails BadTable {

@@ -95,12 +95,22 @@ spec fn Codec.has_no_smaller_fit(self, source: Distribution, chosen: u32) -> Boo
   every level, total in @totals { total >= chosen or @is_ruled_out(source, level) }
 }
 
-// The level's total has too few shares, or its loss or the floor under that is over the limit, or
-// rates make it unusable.
+// The level's total has too few shares for the possible outcomes and the bands, or the floor that
+// its rare outcomes set is over the limit, there or at a larger total.
+spec fn Codec.is_hopeless(self, source: Distribution, max_loss: F64, level: Size) -> Bool {
+  opaque
+
+  total = @totals.get(level) else return true
+  total < @watchlist.least_total(source)
+    or any larger in level..@totals.size { @rounder.loss_floor(source, @totals[larger]) > max_loss }
+}
+
+// The level's total is hopeless or too coarse, or its loss is over the limit, or rates make it
+// unusable.
 spec fn Codec.is_ruled_out(self, source: Distribution, level: Size) -> Bool {
   total = @totals.get(level) else return true
-  total < source.possible_outcomes
-    or not (@rounder.loss_floor(source, total) <= @max_loss)
+  @is_hopeless(source, @max_loss, level)
+    or source.is_too_coarse(total, @max_loss)
     or (@loss_at(level, source) is some(loss) and not (loss <= @max_loss))
     or (not @watchlist.is_empty() and @loss_at(level, source) is none)
 }
@@ -267,8 +277,8 @@ spec fn keeps_ties(stored: [u32], shares: [u32]) -> Bool {
   }
 }
 
-// The level's total has too few shares, or a floor under its loss is over the limit, or rates make
-// it unusable, or its best shares lose too much or split a tie.
+// The level's total is hopeless or too coarse, or rates make it unusable, or its best shares lose
+// too much or split a tie.
 spec fn Codec.is_passed_over(
   self,
   stored: [u32],
@@ -277,11 +287,7 @@ spec fn Codec.is_passed_over(
   level: Size,
 ) -> Bool {
   total = @totals.get(level) else return true
-  if total < @watchlist.least_total(source)
-      or source.is_too_coarse(total, max_loss)
-      or @rounder.loss_floor(source, total) > max_loss {
-    return true
-  }
+  if @is_hopeless(source, max_loss, level) or source.is_too_coarse(total, max_loss) { return true }
 
   best = @shares_at(level, source) else return not @watchlist.is_empty()
   not (@rounder.loss(source, total, best) <= max_loss and keeps_ties(stored, best))

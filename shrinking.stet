@@ -57,13 +57,11 @@ fn Codec.shrink_into(self, stored: Table, max_loss: F64, edit shares: [u32]) -> 
 
   own = @totals.find(stored.total) else panic("a stored table has an offered total")
   source = Distribution.of_shares(stored.shares)
-  least_total = @watchlist.least_total(source)
-  for level in 0..own {
+  for level in @first_hopeful_level(source, max_loss, own)..own {
     invariant every earlier in 0..level {
       @is_passed_over(stored.shares, source, max_loss, earlier)
     }
 
-    if @totals[level] < least_total { continue }
     if @shrink_at(level, stored, source, max_loss, edit shares) { return level }
   }
 
@@ -82,7 +80,7 @@ inline fn Codec.shrink_at(
 ) -> Bool {
   proved require shares.size == stored.shares.size == source.weights.size == @outcomes()
   proved require level < @totals.size and @totals[level] < stored.total
-  proved require source.possible_outcomes >= 1
+  proved require 1 <= source.possible_outcomes <= @totals[level]
 
   claim if result {
     @is_at_level(level, shares) and @can_move(spec_table(stored), source, max_loss, SpecTable {
@@ -95,7 +93,7 @@ inline fn Codec.shrink_at(
   claim never panics
 
   total = @totals[level]
-  if @is_hopeless(source, total, max_loss) { return false }
+  if source.is_too_coarse(total, max_loss) { return false }
 
   shares.fill(0)
 
@@ -105,15 +103,6 @@ inline fn Codec.shrink_at(
   @watchlist.place(@rounder, source, total, edit shares)
     and @rounder.loss(source, total, shares) <= max_loss
     and are_still_tied(stored.shares, shares)
-}
-
-// Whether a total can be ruled out without placing its shares.
-inline fn Codec.is_hopeless(self, source: Distribution, total: u32, max_loss: F64) -> Bool {
-  proved require @rounder.covers(total)
-
-  total < source.possible_outcomes
-    or source.is_too_coarse(total, max_loss)
-    or @rounder.loss_floor(source, total) > max_loss
 }
 
 // Each outcome is only compared with the nearest earlier one that it was tied with.

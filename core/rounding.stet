@@ -214,8 +214,8 @@ pub fn Rounder.loss(self, source: Distribution, total: u32, shares: [u32]) -> F6
   if loss < negligible_loss { 0.0 } else { loss }
 }
 
-// Returns a loss that no shares of the total can get below, in much less time than placing them
-// takes.
+// Returns a loss that no shares of the total, or of a smaller one, can get below. It takes much
+// less time than placing them.
 //
 // Since p and q both add up to 1, the loss is also the sum of p * log2(p / q) + (q - p) * log2(e).
 // No term of that is negative, and each grows as q moves away from p. So an outcome that's too rare

@@ -65,15 +65,16 @@ test "huge, tiny and nearly equal weights keep the promises" (seed: Int) {
   }
 }
 
-test "the floor is never above the loss" (seed: Int) {
+test "the floor is never above the loss of its total, or of a smaller one" (seed: Int) {
   var rng = random.new(seed)
   rounder = Rounder.new(60)
   outcomes = 1 + rng.below(12)
   for weights in [samples.skewed(edit rng, outcomes), samples.awkward(edit rng, outcomes)] {
     source = loaded(weights)
+    var least = F64.infinity()
     for total in u32(source.possible_outcomes)..=60 {
-      loss = rounder.loss(source, total, rounder.shares_of(weights, total))
-      expect rounder.loss_floor(source, total) <= loss
+      least = min(least, rounder.loss(source, total, rounder.shares_of(weights, total)))
+      expect rounder.loss_floor(source, total) <= least
     }
   }
 }
