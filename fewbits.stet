@@ -553,29 +553,20 @@ fn Codec.closest_fit(self, source: Distribution, edit shares: [u32]) -> Fit fail
 
   claim never panics
 
+  // Large totals tend to lose least, so starting with those lets a floor rule out most of the rest.
   least_total = @watchlist.least_total(source)
-  var closest: Fit? = none
-  for level, total in @totals {
-    invariant not @is_met_by_first(source, level)
-    invariant if closest is some(other) {
-      other.level < level and @totals[other.level] >= least_total
+  var closest: Fit? = none, left = @totals.size
+  while left > 0 and @totals[left - 1] >= least_total {
+    left -= 1
+    if @fit_at(left, source, edit shares) is some(fit) {
+      // With this, not even a wrong floor in `fit` could get a good table refused.
+      if @allows(fit.loss) { return fit }
+      if not (closest is some(other) and other.loss < fit.loss) { closest = fit }
     }
 
-    invariant if closest is some(other) {
-      @loss_at(other.level, source) is some(loss)
-        and identical(loss, other.loss)
-        and @is_least_of_first(source, level, other.loss)
-    } else {
-      every earlier in 0..level { @loss_at(earlier, source) is none }
+    if closest is some(other) {
+      left = @rounder.count_hopeful(source, @totals[..left], other.loss)
     }
-
-    if total < least_total { continue }
-    fit = @fit_at(level, source, edit shares) else continue
-
-    // With this, not even a wrong `loss_floor` could get a good table refused.
-    if @allows(fit.loss) { return fit }
-    if closest is some(other) and not (fit.loss < other.loss) { continue }
-    closest = fit
   }
 
   if source.possible_outcomes > @totals[@totals.size - 1] { fail :too_many_possible }

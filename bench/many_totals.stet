@@ -80,20 +80,27 @@ fn measure(title: Str, codec: Codec, tables: [[F64; 8]]) -> F64 {
 // A processor is far slower on the tiniest floats, and that only shows in real time. So this
 // returns the longest that a table takes when it, or just its rare chances, are of any size.
 fn measure_sizes(title: Str, codec: Codec, counts: [F64]) -> F64 {
-  var longest = 0.0, rows = Rows.new(codec)
+  var tables = List<List<F64>>()
   for exponent in -1074..=1000 by 6 {
     size = F64(1).ldexp(exponent)
-    for chances in [copy lopsided(size)[..], counts.map(count => count * size)] {
-      time = micros_each(queue_size, () => {
-        for _ in 0..queue_size {
-          rows.push(chances) catch :no_usable_total | :too_lossy(_) {}
-        }
-      })
+    tables.push(lopsided(size)[..])
+    tables.push(counts.map(count => count * size))
+  }
 
-      longest = max(longest, time)
+  // A table's runs are far apart, so that one busy moment can't slow them all.
+  var times = List.filled(tables.size, F64.infinity()), rows = Rows.new(codec)
+  for _ in 0..runs {
+    for i, chances in tables {
+      start = Clock.monotonic()
+      for _ in 0..queue_size {
+        rows.push(chances) catch :no_usable_total | :too_lossy(_) {}
+      }
+
+      times[i] = min(times[i], micros_since(start) / F64(queue_size))
     }
   }
 
+  longest = times.max() else panic("there are tables")
   Console.print("chances of any size, {title}: at most {longest.to_fixed(1)} µs each")
   longest
 }
@@ -103,8 +110,10 @@ fn micros_each<E>(count: Int, job: fn() fails E) -> F64 fails E {
   for _ in 0..runs {
     start = Clock.monotonic()
     job()
-    best = min(best, (Clock.monotonic() - start).float_seconds())
+    best = min(best, micros_since(start))
   }
 
-  best * 1e6 / F64(count)
+  best / F64(count)
 }
+
+fn micros_since(start: MonotonicTime) -> F64 { (Clock.monotonic() - start).float_seconds() * 1e6 }

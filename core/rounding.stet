@@ -5,8 +5,11 @@
 // holds the most valuable shares. `place` takes all the shares that are worth more than an
 // estimated price, and then adds or removes the few by which that misses the total.
 
+part floor
+
 import ./memory { list_bytes }
 import ./promises { keeps_order, keeps_possible, keeps_promises }
+import ./vectors { lesser }
 
 // A loss below this many bits can't be told from float error, and counts as none.
 const negligible_loss = 1e-12

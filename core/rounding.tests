@@ -96,6 +96,18 @@ test "a total is never too coarse for a limit that it meets" (seed: Int) {
 // Its best shares lose 7.07e-5 bits.
 expect loaded([1.0, 1.0]).is_too_coarse(101, 7e-5)
 
+test "a floor that's made near one total is under the loss of every other" (seed: Int) {
+  var rng = random.new(seed)
+  rounder = Rounder.new(100)
+  weights = samples.any_kind(edit rng, 1 + rng.below(12), 100)
+  source = loaded(weights)
+  floor = rounder.floor_near(source, u32(1 + rng.below(99)))
+  for total in u32(source.possible_outcomes)..=100 {
+    expect rounder.floor_at(floor, total)
+      <= rounder.loss(source, total, rounder.shares_of(weights, total))
+  }
+}
+
 // In floats, 49 times 1/49 is less than 1.
 test "outcomes that all seem too rare for a share get one each" {
   expect rounded(List.filled(49, 1.0), 49) == List.filled(49, u32(1))

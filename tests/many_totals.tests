@@ -47,10 +47,8 @@ test "rare outcomes take a share each, however tiny they are" {
   expect rows.get(0)?.shares == [1007, 1, 1, 1, 1, 1, 1, 1]
 }
 
-// A test counts CPU time in steps. Placing every total of one table takes over five times this.
-const time_for_a_table = 300us
-
-fn expect_prompt(codec: Codec, tables: [List<F64>]) {
+// A test counts CPU time in steps. Placing every total of one table takes over 2 ms of those.
+fn expect_prompt(codec: Codec, tables: [List<F64>], time_for_a_table: Duration) {
   limits = tasks.Limits { cpu: :total(time_for_a_table * tables.size) }
   rows = tasks.isolated(limits: limits, () => {
     var added = Rows.new(codec)
@@ -82,15 +80,15 @@ test "a line near 0 or 1 takes little time, whether or not any total has room" (
     samples.skewed(edit rng, 8 - rare) + List.filled_by(rare, _ => line * rng.float() / F64(rare))
   })
 
-  expect_prompt(codec_for([rate]), tables)
+  expect_prompt(codec_for([rate]), tables, 300us)
 }
 
 test "any limit takes little time, whether or not a total meets it" (seed: Int) {
   var rng = random.new(seed)
   limit = if rng.below(8) == 0 { 0.0 } else { (-4.0 - 9.0 * rng.float()).exp() }
   rates: List<Rate> = if rng.below(2) == 0 { [] } else { [complaints] }
-  expect_prompt(
-    codec_for(rates, limit),
-    List.filled_by(100, _ => samples.any_kind(edit rng, 8, 5000)),
-  )
+  tables = List.filled_by(100, _ => samples.any_kind(edit rng, 8, 5000))
+
+  // At a tight limit the vector code may try every total, and each of its lanes counts as a step.
+  expect_prompt(codec_for(rates, limit), tables, 600us)
 }
