@@ -88,6 +88,13 @@ test "a table that misses the limit is only rounded on request" {
   expect closest.loss.is_near(0.000144, 1e-6)
 }
 
+test "lossy rounding spends no bits on a total that loses the same" {
+  rounded = Codec.new(4, [16, 32, 64], 0.001).round_lossy([3.0, 66.0, 42.0, 21.0])
+  expect rounded.shares == [1, 16, 10, 5] and rounded.loss.is_near(0.001965, 1e-6)
+  expect Codec.new(2, [128, 512], 0.0).round_lossy([25.0, 1.0]).shares == [123, 5]
+  expect Codec.new(2, [16, 64, 256, 1024], 1e-6).round_lossy([2.0, 99.0]).shares == [5, 251]
+}
+
 test "the total is the smallest at which any arrangement meets the limit" (seed: Int) {
   var rng = random.new(seed)
   limit = (-7.0 * rng.float()).exp()
