@@ -95,6 +95,16 @@ test "lossy rounding spends no bits on a total that loses the same" {
   expect Codec.new(2, [16, 64, 256, 1024], 1e-6).round_lossy([2.0, 99.0]).shares == [5, 251]
 }
 
+test "lossy shares are never a multiple of a smaller offered total's" (seed: Int) {
+  var rng = random.new(seed)
+  codec = Codec.new(2 + rng.below(3), List.filled_by(60, i => i + 1), 0.0)
+  for _ in 0..10 {
+    shares =
+      codec.round_lossy(List.filled_by(codec.outcomes(), _ => F64(1 + rng.below(200)))).shares
+    for factor in u32(2)..=60 { expect shares.any(share => share % factor != 0) }
+  }
+}
+
 test "the total is the smallest at which any arrangement meets the limit" (seed: Int) {
   var rng = random.new(seed)
   limit = (-7.0 * rng.float()).exp()
@@ -127,7 +137,8 @@ test "among many totals, the answer is that from placing every one" (seed: Int) 
     return
   }
 
-  expect codec.round_lossy(chances) == usable.first_where(each => each.loss <= max(limit, least))
+  most = if least <= limit { limit } else { least + 1e-12 }
+  expect codec.round_lossy(chances) == usable.first_where(each => each.loss <= most)
   if least > limit {
     expect outcome(() => codec.pack(chances)) == :refused(:too_lossy(least))
     expect outcome(() => codec.pack_shares(codec.round(chances).shares))

@@ -153,7 +153,9 @@ test "the total is the smallest usable one that meets the limit, or else loses l
   } else {
     expect codec.round(chances) fails :too_lossy(_)
     closest = codec.round_lossy(chances)
-    expect usable.has(closest.shares)
+    least = usable.map(shares => plain.loss(chances, shares)).min() else panic("one is usable")
+    expect closest.shares
+      == usable.first_where(shares => plain.loss(chances, shares) <= least + 1e-12)
     expect usable.all(shares => closest.loss <= plain.loss(chances, shares) + 2e-12)
   }
 }
