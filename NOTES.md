@@ -12,15 +12,17 @@ None.
 6. I get back the shares that I stored: each arrangement has one index, and each index has one arrangement. Rates change neither.
 7. Bad probabilities, an index that stands for nothing and damaged bytes are refused. A refused table is refused when I give it, and no refusal changes anything.
 8. Saved rows load only under the same outcomes, totals, rates and lines.
-9. A codec with no rates gives the answers and saved bytes that it gave before there were rates.
+9. A codec with no rates gives the answers and saved bytes that it gave before there were rates, except that lossy rounding follows rule 13.
 10. Rules 1 to 4 hold of the chances that I first gave, however often a row is shrunk.
 11. A shrunk row keeps its number, never takes more bits than before, and loses no more than the limit, measured from its stored shares.
 12. The list that I shrink is left unchanged, also when the limit is refused.
+13. When no total meets the limit, lossy rounding takes the smallest usable one whose loss is within 1e-12 bits of the least.
 
 ## Other rules
 - If equally likely outcomes can't have equal shares, the earlier ones get one more, where the bands allow it. That goes for the share that moves under rule 5 too. Shrinking never splits a tie: it skips the total, and doesn't look for a second best.
 - Any probability above zero is possible, however small. Negative zero is zero.
 - A loss below 1e-12 bits counts as none, so that float error doesn't stop an exact fit from meeting a limit of 0. That goes for shrinking too.
+- A refusal as too lossy gives the very least loss, which can be up to 1e-12 bits under what lossy rounding's shares lose.
 - Totals may be offered in any order, and one that's repeated counts once.
 - A table with more possible outcomes than the largest total has shares is refused as `:too_many_possible`, with rates too.
 - Of two rates that clash, the later in the list is at fault, and the refusal names the other too.

@@ -31,7 +31,7 @@ demo/main.stet is a longer example, which `stet build demo/main.stet` builds.
 |-|-|
 | `Codec.new(outcomes, totals, max_loss)` | Precomputes the counts for tables of one size. Make one and keep it. It can also take `rates` to watch. |
 | `codec.round(chances)` | Returns the shares, total and loss for the smallest usable total that meets the limit. It fails with `:too_lossy` if none does. |
-| `codec.round_lossy(chances)` | The same, but if no total meets the limit it uses the one that loses least. |
+| `codec.round_lossy(chances)` | The same, but if no total meets the limit it uses the smallest usable one whose loss is within 1e-12 bits of the least. |
 | `codec.pack(chances)`, `pack_shares(shares)` | Returns a table's index, as a `big.Nat`. Its `to_u64()` or `bytes()` suits a database column. |
 | `codec.unpack(index)` | Returns the `Table`, which has `total`, `shares` and `chances()`. |
 | `codec.index_count()` | Says how many indexes there are. |

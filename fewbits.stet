@@ -18,8 +18,8 @@ import ./core/quick { QuickRounder }
 import ./core/rank_list { RankList }
 import ./core/ranking { Ranker }
 import ./core/rates as watched
-import ./core/rounding { Distribution, Rounder }
-import ./core/vectors { lane_count }
+import ./core/rounding { Distribution, Rounder, negligible_loss }
+import ./core/vectors { lane_count, lesser }
 import ./core/watchlist { Watchlist }
 import ./core/words { value }
 
@@ -229,13 +229,17 @@ pub fn Codec.round(self, chances: [F64]) -> Rounded fails BadTable {
   claim never panics
   claim terminates
   claim if @can_round(chances) { succeeds or fails :too_lossy(_) }
+  claim if fails :too_lossy(least) { @is_least_from(Distribution.of(chances), 0, least) }
   claim if succeeds { @has_no_smaller_fit(Distribution.of(chances), result.total) }
 
-  rounded = @round_lossy(chances)
-  if @allows(rounded.loss) { rounded } else { fail :too_lossy(rounded.loss) }
+  var shares = @blank_shares()
+  fit = @fit(chances, edit shares)
+  if not @allows(fit.loss) { fail :too_lossy(fit.least_loss) }
+  Rounded { total: @totals[fit.level], shares, loss: fit.loss }
 }
 
-// This is like `round`, but if no total meets the limit, it uses the one that loses least.
+// This is like `round`, but if no total meets the limit, it uses the smallest usable one whose loss
+// is within 1e-12 bits of the least.
 pub fn Codec.round_lossy(self, chances: [F64]) -> Rounded fails BadTable {
   claim succeeds == @can_round(chances)
   claim if succeeds {
@@ -249,7 +253,9 @@ pub fn Codec.round_lossy(self, chances: [F64]) -> Rounded fails BadTable {
   }
 
   claim if succeeds and not @meets_limit(chances) {
-    @is_least_of_first(Distribution.of(chances), @totals.size, result.loss)
+    any least: F64 {
+      @is_closest(Distribution.of(chances), result.total, result.loss, least)
+    }
   }
 
   claim never panics
@@ -463,13 +469,14 @@ fn Codec.round_into(self, chances: [F64], edit shares: [u32]) -> Size fails BadT
   }
 
   fit = @fit(chances, edit shares)
-  if @allows(fit.loss) { fit.level } else { fail :too_lossy(fit.loss) }
+  if @allows(fit.loss) { fit.level } else { fail :too_lossy(fit.least_loss) }
 }
 
-data Fit { level: Size, loss: F64 }
+// If no total meets the limit, a larger one may lose a little less than the one that's chosen.
+data Fit { level: Size, loss: F64, least_loss: F64 }
 
-// Writes the shares for the smallest usable total that meets the limit, or else for the one that
-// loses least.
+// Writes the shares for the smallest usable total that meets the limit, or else for the smallest
+// that loses about the least.
 fn Codec.fit(self, chances: [F64], edit shares: [u32]) -> Fit fails BadTable {
   require shares.size == @outcomes()
 
@@ -481,7 +488,7 @@ fn Codec.fit(self, chances: [F64], edit shares: [u32]) -> Fit fails BadTable {
   }
 
   claim if succeeds and not @allows(result.loss) {
-    @is_least_of_first(Distribution.of(chances), @totals.size, result.loss)
+    @is_closest(Distribution.of(chances), @totals[result.level], result.loss, result.least_loss)
   }
 
   claim never panics
@@ -548,7 +555,7 @@ fn Codec.closest_fit(self, source: Distribution, edit shares: [u32]) -> Fit fail
   }
 
   claim if succeeds and not @allows(result.loss) {
-    @is_least_of_first(source, @totals.size, result.loss)
+    @is_closest(source, @totals[result.level], result.loss, result.least_loss)
   }
 
   claim never panics
@@ -561,17 +568,19 @@ fn Codec.closest_fit(self, source: Distribution, edit shares: [u32]) -> Fit fail
     if @fit_at(left, source, edit shares) is some(fit) {
       // With this, not even a wrong floor in `fit` could get a good table refused.
       if @allows(fit.loss) { return fit }
-      if not (closest is some(other) and other.loss < fit.loss) { closest = fit }
+      least_loss = lesser(fit.loss, closest?.least_loss else fit.loss)
+      if not (fit.loss > least_loss + negligible_loss) { closest = Fit { ..fit, least_loss } }
     }
 
     if closest is some(other) {
-      left = @rounder.count_hopeful(source, @totals[..left], other.loss)
+      left = @rounder.count_hopeful(source, @totals[..left], other.least_loss + negligible_loss)
     }
   }
 
   if source.possible_outcomes > @totals[@totals.size - 1] { fail :too_many_possible }
   best = closest else fail :no_usable_total
-  @fit_at(best.level, source, edit shares) else panic("the total was usable a moment ago")
+  _ = @fit_at(best.level, source, edit shares) else panic("the total was usable a moment ago")
+  best
 }
 
 // Returns none if the level's total is unusable.
@@ -596,7 +605,8 @@ fn Codec.fit_at(self, level: Size, source: Distribution, edit shares: [u32]) -> 
   prove shares == List.filled(source.weights.size, u32(0))
   total = @totals[level]
   if not @watchlist.place(@rounder, source, total, edit shares, @may_reorder(level)) { return none }
-  Fit { level, loss: @rounder.loss(source, total, shares) }
+  loss = @rounder.loss(source, total, shares)
+  Fit { level, loss, least_loss: loss }
 }
 
 // The largest total is a table's last chance, so only it settles for a second best.

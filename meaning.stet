@@ -87,8 +87,29 @@ spec fn Codec.is_measured(
     }
 }
 
-spec fn Codec.is_least_of_first(self, source: Distribution, levels: Size, loss: F64) -> Bool {
-  not any level in 0..levels { @loss_at(level, source) is some(other) and other < loss }
+// Of the usable totals from this level up, one has this very loss, and none has less.
+spec fn Codec.is_least_from(self, source: Distribution, first: Size, least: F64) -> Bool {
+  (any level in first..@totals.size {
+    @loss_at(level, source) is some(loss) and identical(loss, least)
+  })
+    and not any level in first..@totals.size {
+      @loss_at(level, source) is some(loss) and loss < least
+    }
+}
+
+// The chosen total's loss is within 1e-12 bits of the least, and no smaller usable total's is.
+spec fn Codec.is_closest(self, source: Distribution, chosen: u32, loss: F64, least: F64) -> Bool {
+  @is_least_from(source, 0, least)
+    and not (loss > least + 1e-12)
+    and every level, total in @totals {
+      total >= chosen or @loses_more(level, source, least + 1e-12)
+    }
+}
+
+// The level's total is unusable, or loses more than a limit.
+spec fn Codec.loses_more(self, level: Size, source: Distribution, limit: F64) -> Bool {
+  loss = @loss_at(level, source) else return true
+  loss > limit
 }
 
 spec fn Codec.has_no_smaller_fit(self, source: Distribution, chosen: u32) -> Bool {

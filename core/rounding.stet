@@ -12,7 +12,7 @@ import ./promises { keeps_order, keeps_possible, keeps_promises }
 import ./vectors { lesser }
 
 // A loss below this many bits can't be told from float error, and counts as none.
-const negligible_loss = 1e-12
+pub const negligible_loss = 1e-12
 
 // A smaller chance counts as 0, since arithmetic on the tiniest floats is very slow. It's far too
 // small to change a loss, or to earn a second share. Adding it keeps the logarithm of 0 finite.
