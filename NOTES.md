@@ -17,6 +17,7 @@ None.
 11. A shrunk row keeps its number, never takes more bits than before, and loses no more than the limit, measured from its stored shares.
 12. The list that I shrink is left unchanged, also when the limit is refused.
 13. When no total meets the limit, lossy rounding takes the smallest usable one whose loss is within 1e-12 bits of the least.
+14. My indexes keep their meaning when I add only totals above the largest.
 
 ## Other rules
 - If equally likely outcomes can't have equal shares, the earlier ones get one more, where the bands allow it. That goes for the share that moves under rule 5 too. Shrinking never splits a tie: it skips the total, and doesn't look for a second best.

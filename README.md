@@ -44,7 +44,7 @@ demo/main.stet is a longer example, which `stet build demo/main.stet` builds.
 | `rows.size()`, `bit_size()` | Count the rows, and their bits. |
 | `rows.to_bytes()`, `Rows.from_bytes(codec, bytes)` | Save and load, with a checksum. saving.stet describes the format. |
 
-An index only has its meaning under the same outcomes and totals, so keep those with your indexes. Saved rows record them, and refuse another codec.
+An index doesn't say which outcomes and totals made it, so keep those with your indexes. Saved rows record them, and refuse another codec. See [Offering more totals](#offering-more-totals) before you change them.
 
 ## Watching rates
 The loss limit alone can let a bounce rate of 1.9% read back as 2%, or one of 2% as 1.6%. Give the codec the rates that you act on, and rounding keeps each on the right side of its alarm lines.
@@ -69,7 +69,7 @@ fn main() {
 
 - A rate's value is its outcomes' part of the table's sum. It reaches a line if it's at or above it, or short by at most 1e-12 of the line. Its *band* is the number of lines that it reaches.
 - A rate goes by its position in `rates`, from 0. Two rates may share an outcome only if one's outcomes are a smaller part of the other's. `Codec.new` fails with `:bad_rate(position, fault)` for a rate that it can't watch.
-- For each total, rounding takes the placing that loses least among those that give shares to exactly the possible outcomes and keep every band. A total is *unusable* if there's no such placing, or if that one gives a likelier outcome fewer shares than a less likely one. A table with no usable total is refused with `:no_usable_total`, even by `round_lossy`. Offering a larger total usually helps.
+- For each total, rounding takes the placing that loses least among those that give shares to exactly the possible outcomes and keep every band. A total is *unusable* if there's no such placing, or if that one gives a likelier outcome fewer shares than a less likely one. A table with no usable total is refused with `:no_usable_total`, even by `round_lossy`. Offering a larger total usually helps. One above the largest leaves every stored index's meaning alone, but [any other can silently change it](#offering-more-totals).
 - **Only the largest total settles for a second best.** If its best placing is out of order, one share moves from one outcome to another. Of the moves that leave the possible outcomes, every band and the order right, it takes the one that loses least. Between equally likely outcomes, the earlier ends with more, where the bands allow. The loss limit then applies as usual. With the codec above, the best placing for 9705, 97, 98, 100 is 994, 10, 9, 11, and it's stored as 995, 9, 9, 11.
 - **No more than one share moves, and none at a smaller total.** Otherwise the total stays unusable, even if another of its placings would keep every rule. So a table can still get a larger total than it strictly needs, or be refused. With the totals 64 and 256, and only the last outcome watched, at 0.02, the counts 9398, 201, 201, 200 are refused, since 240, 5, 5, 6 would need two moves.
 - `pack_shares` and `push_shares` store their shares as they are. Rates don't change what an index means, and add no bits to a row beyond its total's.
@@ -129,6 +129,13 @@ An index can be of any width, and those of up to 64 bits are fastest. The counts
 
 Totals are tried in turn, so the time to round a table can grow in proportion to how many are offered.
 
+## Offering more totals
+If tables are refused, offer a larger total. **Adding only totals above the largest leaves every index's meaning alone.** With four outcomes and the totals 16, 64, 256 and 1,024, the index 48806 is 61, 2, 1, 0, and it still is with 4,096 offered too.
+
+**Adding a smaller total can silently change what stored indexes mean.** With 32 in place of that 4,096, the same index unpacks as 41, 14, 6, 3, and nothing can tell that it's wrong. To make such a change, unpack each index with the old codec, and give its shares to the new one's `pack_shares`.
+
+Saved rows refuse any other totals, even larger ones. Load them with the old codec, and copy them to a new list with `push_shares`.
+
 ## Size and speed
 These are from bench/main.stet, on five million made-up tables of each size, with a limit of 0.01 bits. Times are for each table, on one core of a shared server with AVX-512, and varied by up to a factor of two between runs.
 
@@ -161,7 +168,7 @@ That covers the shares from `round` and `round_lossy`, from `pack` and then `unp
 - `band` and `reaching` refuse exactly a rate that they don't find, a band that doesn't exist, or a table of another size.
 - Two jobs behind these rules are only tested: finding the rate at the position that you ask for, and the float arithmetic that compares its value with a line.
 
-**Indexes.** `unpack` accepts exactly the numbers below `index_count()`. `pack_shares` accepts exactly the shares that have the right size and an offered total. Each undoes the other.
+**Indexes.** `unpack` accepts exactly the numbers below `index_count()`. `pack_shares` accepts exactly the shares that have the right size and an offered total. Each undoes the other. An index unpacks to the same table under a codec that has the same outcomes and adds only totals above the largest.
 
 **Rows.**
 - `push_shares` accepts what `pack_shares` does, and those very shares are read back, unless you shrink them.

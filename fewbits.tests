@@ -209,6 +209,24 @@ test "the indexes, worked by hand" {
   expect codec.unpack(Nat.from_limbs([0, 1])) fails BadIndex {}
 }
 
+test "an index keeps its meaning when a larger total is offered, but not a smaller one" {
+  totals: List<Int> = [16, 64, 256, 1024]
+  usual = Codec.new(4, totals, 0.01)
+  (above, between) = (Codec.new(4, totals + [4096], 0.01), Codec.new(4, totals + [32], 0.01))
+  for codec in [usual, above] {
+    expect codec.unpack(Nat.from_u64(48_806)).shares == [61, 2, 1, 0]
+    expect codec.unpack(Nat.from_u64(182_918_507)).shares == [1024, 0, 0, 0]
+  }
+
+  expect between.unpack(Nat.from_u64(48_806)).shares == [41, 14, 6, 3]
+
+  var rows = Rows.new(usual)
+  rows.push_shares([61, 2, 1, 0])
+  for codec in [above, between] {
+    expect Rows.from_bytes(codec, rows.to_bytes()) fails :other_codec
+  }
+}
+
 test "shares have to fit the codec" {
   codec = Codec.new(2, [4], 0.0)
   expect codec.pack_shares([4]) fails :wrong_size(1)

@@ -28,6 +28,17 @@ pub proof fn pack_shares_undoes_unpack(codec: Codec, index: Nat) {
   }
 }
 
+// Adding only totals above the largest leaves every index's meaning alone, whatever the two codecs'
+// limits and rates are.
+pub proof fn larger_totals_keep_indexes(codec: Codec, wider: Codec, index: Nat) {
+  require wider.outcomes() == codec.outcomes(), wider.totals.size >= codec.totals.size
+  require wider.totals[..codec.totals.size] == codec.totals
+
+  claim if codec.unpack(index) returns unpacked { wider.unpack(index) == unpacked } by {
+    codec.has_same_table(wider, index.value())
+  }
+}
+
 // Saved rows always load, under any loss limit, and are the rows that were saved.
 pub proof fn loading_undoes_saving(rows: Rows, bytes: [u8], codec: Codec) {
   require rows.to_bytes() returns _, rows.to_bytes() == bytes

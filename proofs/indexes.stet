@@ -57,3 +57,24 @@ proof fn Codec.one_index_for_a_table(self, a: Int, b: Int) {
   numbering.no_gaps(@outcomes(), @totals[level_a], a - @first_index(level_a))
   numbering.no_gaps(@outcomes(), @totals[level_a], b - @first_index(level_a))
 }
+
+proof fn later_totals_are_ignored(outcomes: Int, totals: [u32], more: [u32], level: Int) {
+  require 0 <= level <= totals.size <= more.size, more[..totals.size] == totals
+  decreases level
+
+  claim first_index(outcomes, more, level) == first_index(outcomes, totals, level)
+
+  if level > 0 { later_totals_are_ignored(outcomes, totals, more, level - 1) }
+}
+
+proof fn Codec.has_same_table(self, wider: Codec, index: Int) {
+  require wider.outcomes() == @outcomes(), wider.totals.size >= @totals.size
+  require wider.totals[..@totals.size] == @totals, 0 <= index, @table_of(index) is not none
+
+  claim wider.table_of(index) == @table_of(index)
+
+  level = range_list(0, @totals.size).find_where(each => index < @first_index(each + 1)) else 0
+  prove @first_index(level) <= index
+  later_totals_are_ignored(@outcomes(), @totals, wider.totals, level)
+  wider.index_is_in_level(level, index - @first_index(level))
+}
