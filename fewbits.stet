@@ -480,7 +480,7 @@ data Fit { level: Size, loss: F64, least_loss: F64 }
 fn Codec.fit(self, chances: [F64], edit shares: [u32]) -> Fit fails BadTable {
   require shares.size == @outcomes()
 
-  claim succeeds == @can_round(chances)
+  claim succeeds == @can_round(chances) and not (fails :too_lossy(_))
   claim if succeeds { @is_fit(result, chances, shares) }
   claim if succeeds { @allows(result.loss) == @meets_limit(chances) }
   claim if succeeds {
@@ -543,12 +543,10 @@ inline fn count_leading(totals: [u32], is_skipped: fn(u32) -> Bool) -> Size {
 fn Codec.closest_fit(self, source: Distribution, edit shares: [u32]) -> Fit fails BadTable {
   require shares.size == source.weights.size == @outcomes(), source.possible_outcomes >= 1
 
-  claim succeeds == @has_usable_total(source)
+  claim succeeds == @has_usable_total(source) and not (fails :too_lossy(_))
   claim if succeeds { @is_fit(result, source.weights, shares) }
 
-  claim if succeeds {
-    @allows(result.loss) == @is_met_by_first(source, @totals.size)
-  }
+  claim if succeeds { @allows(result.loss) == @is_met_from(source, 0) }
 
   claim if succeeds {
     @is_measured(source, @totals[result.level], shares, result.loss)
@@ -564,6 +562,18 @@ fn Codec.closest_fit(self, source: Distribution, edit shares: [u32]) -> Fit fail
   least_total = @watchlist.least_total(source)
   var closest: Fit? = none, left = @totals.size
   while left > 0 and @totals[left - 1] >= least_total {
+    invariant if closest is some(other) {
+      left <= other.level < @totals.size
+        and @loss_at(other.level, source) is some(loss)
+        and identical(loss, other.loss)
+        and not (@allows(other.loss) or @allows(other.least_loss))
+        and @is_closest_from(source, left, @totals[other.level], other.loss, other.least_loss)
+    } else {
+      every level in left..@totals.size { @loss_at(level, source) is none }
+    }
+
+    invariant not @is_met_from(source, left)
+
     left -= 1
     if @fit_at(left, source, edit shares) is some(fit) {
       // With this, not even a wrong floor in `fit` could get a good table refused.
@@ -573,7 +583,7 @@ fn Codec.closest_fit(self, source: Distribution, edit shares: [u32]) -> Fit fail
     }
 
     if closest is some(other) {
-      left = @rounder.count_hopeful(source, @totals[..left], other.least_loss + negligible_loss)
+      left = @count_hopeful(source, left, other.least_loss + negligible_loss)
     }
   }
 
@@ -581,6 +591,17 @@ fn Codec.closest_fit(self, source: Distribution, edit shares: [u32]) -> Fit fail
   best = closest else fail :no_usable_total
   _ = @fit_at(best.level, source, edit shares) else panic("the total was usable a moment ago")
   best
+}
+
+// Drops the last of the levels before `end` while they surely lose more than a limit.
+fn Codec.count_hopeful(self, source: Distribution, end: Size, limit: F64) -> Size {
+  proved require source.weights.size == @outcomes() and source.possible_outcomes >= 1
+  proved require end < @totals.size
+
+  claim result <= end and every level in result..end { @loses_more(level, source, limit) }
+  claim never panics
+
+  @rounder.count_hopeful(source, @totals[..end], limit)
 }
 
 // Returns none if the level's total is unusable.

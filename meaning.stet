@@ -63,11 +63,11 @@ spec fn Codec.has_usable_total(self, source: Distribution) -> Bool {
 
 // The chances can be rounded, and for some offered total the loss is within the limit.
 spec fn Codec.meets_limit(self, chances: [F64]) -> Bool {
-  @can_round(chances) and @is_met_by_first(Distribution.of(chances), @totals.size)
+  @can_round(chances) and @is_met_from(Distribution.of(chances), 0)
 }
 
-spec fn Codec.is_met_by_first(self, source: Distribution, levels: Size) -> Bool {
-  any level in 0..levels { @loss_at(level, source) is some(loss) and loss <= @max_loss }
+spec fn Codec.is_met_from(self, source: Distribution, first: Size) -> Bool {
+  any level in first..@totals.size { @loss_at(level, source) is some(loss) and loss <= @max_loss }
 }
 
 // The loss is what these very shares lose, and so do the exact rounder's own shares of the total.
@@ -99,10 +99,23 @@ spec fn Codec.is_least_from(self, source: Distribution, first: Size, least: F64)
 
 // The chosen total's loss is within 1e-12 bits of the least, and no smaller usable total's is.
 spec fn Codec.is_closest(self, source: Distribution, chosen: u32, loss: F64, least: F64) -> Bool {
-  @is_least_from(source, 0, least)
+  opaque
+
+  @is_closest_from(source, 0, chosen, loss, least)
+}
+
+spec fn Codec.is_closest_from(
+  self,
+  source: Distribution,
+  first: Size,
+  chosen: u32,
+  loss: F64,
+  least: F64,
+) -> Bool {
+  @is_least_from(source, first, least)
     and not (loss > least + 1e-12)
-    and every level, total in @totals {
-      total >= chosen or @loses_more(level, source, least + 1e-12)
+    and every level in first..@totals.size {
+      @totals[level] >= chosen or @loses_more(level, source, least + 1e-12)
     }
 }
 

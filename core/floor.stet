@@ -24,16 +24,31 @@ inline fn Rounder.floor_at(self, floor: Floor, total: u32) -> F64 {
 
 pub spec fn Rounder.is_below_largest(self, total: u32) -> Bool { 1 <= total < @logs.size - 1 }
 
+pub spec fn Rounder.always_loses_more(self, source: Distribution, total: u32, limit: F64) -> Bool {
+  opaque
+
+  every shares: List<u32> {
+    if @covers(total) and shares.sum() == total and keeps_possible(source.weights, shares) {
+      @loss(source, total, shares) > limit
+    }
+  }
+}
+
 // Drops totals from the end of a list while they surely lose more than a limit, and returns how
 // many are left.
 pub fn Rounder.count_hopeful(self, source: Distribution, totals: [u32], limit: F64) -> Size {
   proved require every total in totals { @is_below_largest(total) }
 
   claim result <= totals.size
+  claim every i in result..totals.size { @always_loses_more(source, totals[i], limit) }
   claim never panics
+
+  if not source.has_small_log_terms() { return totals.size }
 
   var left = totals.size
   while left > 0 {
+    invariant every i in left..totals.size { @always_loses_more(source, totals[i], limit) }
+
     floor = @floor_near(source, totals[left - 1])
     last =
       totals[..left].find_last_where(total => not (@floor_at(floor, total) > limit)) else return 0
@@ -44,18 +59,25 @@ pub fn Rounder.count_hopeful(self, source: Distribution, totals: [u32], limit: F
   left
 }
 
+// This is always so, but a proof can't follow a logarithm, and needs it to bound float error.
+fn Distribution.has_small_log_terms(self) -> Bool { @log_terms.all(term => term.abs() <= 1.0) }
+
 // Returns a floor that's close for this total and its neighbors.
 fn Rounder.floor_near(self, source: Distribution, near: u32) -> Floor {
-  proved require @is_below_largest(near)
+  proved require @is_below_largest(near) and source.has_small_log_terms()
 
+  claim @is_floor(result, source)
   claim never panics
 
   var floor = Floor { base: 0.0, chance_sum: 0.0, price: price_near(near) }
   for i, chance in source.chances {
+    invariant identical(floor, @floor_of_first(source, near, i))
+
     floor.base += @floor_term(source, near, i)
     floor.chance_sum += chance
   }
 
+  proof @floor_holds(source, near)
   floor
 }
 

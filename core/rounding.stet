@@ -5,7 +5,7 @@
 // holds the most valuable shares. `place` takes all the shares that are worth more than an
 // estimated price, and then adds or removes the few by which that misses the total.
 
-part floor
+part floor, proofs/floor
 
 import ./memory { list_bytes }
 import ./promises { keeps_order, keeps_possible, keeps_promises }
@@ -40,6 +40,7 @@ pub type Distribution {
   claim every weight in @weights { is_weight(weight) }
   claim @possible_outcomes == @weights.count(weight => weight > 0.0)
   claim every chance in @chances { 0.0 <= chance <= 1.0 }
+  claim every i, weight in @weights { @least_shares[i] == F64(Int(weight > 0.0)) }
   claim every i, weight in @weights {
     every j, other in @weights {
       if weight > other { @chances[i] >= @chances[j] }
@@ -80,7 +81,7 @@ pub fn Distribution.load(edit self, weights: [F64]) {
   }
 
   for i, weight in weights {
-    invariant every j in 0..i { @chances[j] == weights[j] / largest }
+    invariant every j in 0..i { identical(@chances[j], weights[j] / largest) }
     invariant sum >= 0.0 and every j in 0..i { @chances[j] <= sum }
 
     @chances[i] = weight / largest
@@ -90,13 +91,26 @@ pub fn Distribution.load(edit self, weights: [F64]) {
   prove any j in 0..weights.size { @chances[j] == 1.0 }
   scale = 1.0 / sum
   prove 0.0 <= scale <= 1.0
-  prove every weight in weights { 0.0 <= weight / largest * scale <= 1.0 } by {
+  prove every weight in weights { 0.0 <= chance_of(weight, largest, scale) <= 1.0 } by {
     scaled_is_chance(weight, largest, scale)
   }
 
+  prove every weight in weights {
+    every other in weights {
+      if weight > other {
+        chance_of(weight, largest, scale) >= chance_of(other, largest, scale)
+      }
+    }
+  } by {
+    scaling_keeps_order(other, weight, largest, scale)
+  }
+
   for i in 0..weights.size {
-    invariant every j in 0..i { @chances[j] == zero_if_tiny(weights[j] / largest * scale) }
-    invariant every j in i..weights.size { @chances[j] == weights[j] / largest }
+    invariant every j in 0..i {
+      identical(@chances[j], chance_of(weights[j], largest, scale))
+    }
+
+    invariant every j in i..weights.size { identical(@chances[j], weights[j] / largest) }
 
     chance = zero_if_tiny(@chances[i] * scale)
     @chances[i] = chance
@@ -141,13 +155,35 @@ pub type Rounder {
   gains: List<Gain>,
 }
   claim @gains.size > 0 and @gains[0] == 0.0 and @logs.size == @gains.size
+  claim @logs.size <= 1 << 32 and @logs[0] == 0.0 and every log in @logs { is_log(log) }
+  claim every s in 1..@logs.size - 1 { is_log_step(@logs, s) }
+
+// The most that float error changes the difference of two logarithms by.
+const log_error = 2e-14
+
+inline fn is_log(log: F64) -> Bool { 0.0 <= log <= 32.0 }
+
+// From s to s + 1, the logarithm rises by an amount that's between its slopes at those two.
+inline fn is_log_step(logs: [F64], s: Int) -> Bool {
+  proved require 1 <= s < logs.size - 1
+
+  log2_e / F64(s + 1) - log_error <= logs[s + 1] - logs[s] <= log2_e / F64(s) + log_error
+}
 
 pub spec fn Rounder.covers(self, total: u32) -> Bool { total < @gains.size }
 
 pub fn Rounder.new(largest_total: u32) -> Rounder {
   size = Int(largest_total) + 1
+  logs = List.filled_by(size, s => if s == 0 { 0.0 } else { F64(s).log2() })
+
+  // A proof can't follow a logarithm, so this checks what floor.stet relies on.
+  if not logs.all(is_log) { panic("a logarithm is out of range") }
+  for s in 1..size - 1 {
+    if not is_log_step(logs, s) { panic("a logarithm is inexact") }
+  }
+
   Rounder {
-    logs: List.filled_by(size, s => if s == 0 { 0.0 } else { F64(s).log2() }),
+    logs,
     gains: List.filled_by(
       size,
       s => Gain(if s == 0 { 0.0 } else { (1.0 / F64(s)).log1p() * log2_e }),
@@ -206,11 +242,16 @@ pub fn Rounder.loss(self, source: Distribution, total: u32, shares: [u32]) -> F6
   require shares.size == source.weights.size
   proved require @covers(total) and shares.sum() == total
 
+  spec sum = @loss_of_first(source, total, shares, shares.size)
+
+  claim identical(result, if sum < negligible_loss { 0.0 } else { sum })
   claim never panics
 
   log_total = @logs[total]
   var loss = 0.0
   for i, share in shares {
+    invariant identical(loss, @loss_of_first(source, total, shares, i))
+
     loss += source.log_terms[i] + source.chances[i] * (log_total - @logs[share])
   }
 
@@ -392,10 +433,25 @@ proof fn one_can_spare(weights: [F64], shares: [u32]) {
   if shares[last] <= 1 { one_can_spare(weights[..last], shares[..last]) }
 }
 
+spec fn chance_of(weight: F64, largest: F64, scale: F64) -> F64 {
+  opaque
+
+  zero_if_tiny(weight / largest * scale)
+}
+
+proof fn scaling_keeps_order(low: F64, high: F64, largest: F64, scale: F64) {
+  require 0.0 <= low <= high <= largest, 0.0 < largest <= F64.max_value(), 0.0 <= scale <= 1.0
+
+  claim chance_of(low, largest, scale) <= chance_of(high, largest, scale)
+
+  prove 0.0 <= low / largest <= high / largest <= 1.0
+  prove low / largest * scale <= high / largest * scale
+}
+
 proof fn scaled_is_chance(weight: F64, largest: F64, scale: F64) {
   require 0.0 <= weight <= largest, 0.0 < largest <= F64.max_value(), 0.0 <= scale <= 1.0
 
-  claim 0.0 <= weight / largest * scale <= 1.0
+  claim 0.0 <= chance_of(weight, largest, scale) <= 1.0
 
   prove 0.0 <= weight / largest <= 1.0
 }
