@@ -2,7 +2,8 @@
 
 pub module
 
-part rows, bands, shrinking, saving, meaning, laws, proofs/indexes, proofs/rows, proofs/shrinking
+part rows, bands, shrinking, saving, meaning, laws
+part proofs/closest, proofs/indexes, proofs/rows, proofs/shrinking
 
 import big { Nat }
 import crc
@@ -254,7 +255,7 @@ pub fn Codec.round_lossy(self, chances: [F64]) -> Rounded fails BadTable {
 
   claim if succeeds and not @meets_limit(chances) {
     any least: F64 {
-      @is_closest(Distribution.of(chances), result.total, result.loss, least)
+      @is_closest_from(Distribution.of(chances), 0, result.total, result.loss, least)
     }
   }
 
@@ -488,7 +489,13 @@ fn Codec.fit(self, chances: [F64], edit shares: [u32]) -> Fit fails BadTable {
   }
 
   claim if succeeds and not @allows(result.loss) {
-    @is_closest(Distribution.of(chances), @totals[result.level], result.loss, result.least_loss)
+    @is_closest_from(
+      Distribution.of(chances),
+      0,
+      @totals[result.level],
+      result.loss,
+      result.least_loss,
+    )
   }
 
   claim never panics
@@ -503,8 +510,26 @@ fn Codec.fit(self, chances: [F64], edit shares: [u32]) -> Fit fails BadTable {
 
   if not chances.any(chance => chance > 0.0) { fail :nothing_possible }
   source = Distribution.of(chances)
+  @first_fit(source, edit shares) else @closest_fit(source, edit shares)
+}
 
-  // A larger total can lose more than a smaller one, so the rest are tried in turn.
+// Writes the shares for the smallest total that meets the limit, if it finds one.
+fn Codec.first_fit(self, source: Distribution, edit shares: [u32]) -> Fit? {
+  require shares.size == source.weights.size == @outcomes(), source.possible_outcomes >= 1
+
+  claim if result is some(fit) {
+    @is_fit(fit, source.weights, shares)
+      and @is_tried(source, fit)
+      and @allows(fit.loss)
+      and @is_measured(source, @totals[fit.level], shares, fit.loss)
+      and @has_no_smaller_fit(source, @totals[fit.level])
+  } else {
+    every level in 0..@totals.size { @is_ruled_out(source, level) }
+  }
+
+  claim never panics
+
+  // A larger total can lose more than a smaller one, so the hopeful ones are tried in turn.
   first = @first_hopeful_level(source, @max_loss, @totals.size)
   for level in first..@totals.size {
     invariant every earlier in 0..level { @is_ruled_out(source, earlier) }
@@ -515,7 +540,7 @@ fn Codec.fit(self, chances: [F64], edit shares: [u32]) -> Fit fails BadTable {
     if @allows(fit.loss) { return fit }
   }
 
-  @closest_fit(source, edit shares)
+  none
 }
 
 // Skips the levels before `end` that have too few shares, or whose rare outcomes alone would lose
@@ -544,6 +569,8 @@ fn Codec.closest_fit(self, source: Distribution, edit shares: [u32]) -> Fit fail
   require shares.size == source.weights.size == @outcomes(), source.possible_outcomes >= 1
 
   claim succeeds == @has_usable_total(source) and not (fails :too_lossy(_))
+  claim succeeds == (source.possible_outcomes <= @totals[@totals.size - 1])
+    or (fails and not @watchlist.is_empty())
   claim if succeeds { @is_fit(result, source.weights, shares) }
 
   claim if succeeds { @allows(result.loss) == @is_met_from(source, 0) }
@@ -553,55 +580,67 @@ fn Codec.closest_fit(self, source: Distribution, edit shares: [u32]) -> Fit fail
   }
 
   claim if succeeds and not @allows(result.loss) {
-    @is_closest(source, @totals[result.level], result.loss, result.least_loss)
+    @is_closest_from(source, 0, @totals[result.level], result.loss, result.least_loss)
   }
 
   claim never panics
 
-  // Large totals tend to lose least, so starting with those lets a floor rule out most of the rest.
+  if source.possible_outcomes > @totals[@totals.size - 1] { fail :too_many_possible }
+  closest = @find_closest(source, edit shares) else fail :no_usable_total
+  fit = @fit_at(closest.level, source, edit shares) else panic("the total was usable a moment ago")
+  Fit { ..fit, least_loss: closest.least_loss }
+}
+
+// Large totals tend to lose least, so starting with those lets a floor rule out most of the rest.
+fn Codec.find_closest(self, source: Distribution, edit scratch: [u32]) -> Fit? {
+  require scratch.size == source.weights.size == @outcomes(), source.possible_outcomes >= 1
+
+  claim @is_searched(source, 0, result)
+    or (result is some(fit) and @is_tried(source, fit) and @allows(fit.loss))
+  claim never panics
+
   least_total = @watchlist.least_total(source)
   var closest: Fit? = none, left = @totals.size
   while left > 0 and @totals[left - 1] >= least_total {
-    invariant if closest is some(other) {
-      left <= other.level < @totals.size
-        and @loss_at(other.level, source) is some(loss)
-        and identical(loss, other.loss)
-        and not (@allows(other.loss) or @allows(other.least_loss))
-        and @is_closest_from(source, left, @totals[other.level], other.loss, other.least_loss)
-    } else {
-      every level in left..@totals.size { @loss_at(level, source) is none }
-    }
-
-    invariant not @is_met_from(source, left)
+    invariant @is_searched(source, left, closest)
 
     left -= 1
-    if @fit_at(left, source, edit shares) is some(fit) {
+    if @fit_at(left, source, edit scratch) is some(fit) {
       // With this, not even a wrong floor in `fit` could get a good table refused.
       if @allows(fit.loss) { return fit }
-      least_loss = lesser(fit.loss, closest?.least_loss else fit.loss)
-      if not (fit.loss > least_loss + negligible_loss) { closest = Fit { ..fit, least_loss } }
+
+      proof @search_takes_fit(source, fit, closest)
+      closest = fit.or_larger(closest)
+    } else {
+      proof @search_passes_unusable(source, left, left + 1, closest)
     }
 
-    if closest is some(other) {
-      left = @count_hopeful(source, left, other.least_loss + negligible_loss)
-    }
+    if closest is some(best) { left = @skip_lossier(source, best, left) }
   }
 
-  if source.possible_outcomes > @totals[@totals.size - 1] { fail :too_many_possible }
-  best = closest else fail :no_usable_total
-  _ = @fit_at(best.level, source, edit shares) else panic("the total was usable a moment ago")
-  best
+  proof @search_passes_unusable(source, 0, left, closest)
+  closest
 }
 
-// Drops the last of the levels before `end` while they surely lose more than a limit.
-fn Codec.count_hopeful(self, source: Distribution, end: Size, limit: F64) -> Size {
-  proved require source.weights.size == @outcomes() and source.possible_outcomes >= 1
-  proved require end < @totals.size
+// A larger total's fit is only preferred if this one loses clearly more than the least.
+fn Fit.or_larger(self, larger: Fit?) -> Fit {
+  other = larger else return self
+  if @loss > other.least_loss + negligible_loss { return other }
+  Fit { ..self, least_loss: lesser(@loss, other.least_loss) }
+}
 
-  claim result <= end and every level in result..end { @loses_more(level, source, limit) }
+// Drops the last of the levels before `end` while they surely can't replace the closest fit, and
+// returns how many are left.
+fn Codec.skip_lossier(self, source: Distribution, closest: Fit, end: Size) -> Size {
+  proved require source.weights.size == @outcomes() and source.possible_outcomes >= 1
+  proved require end < @totals.size and @is_searched(source, end, closest)
+
+  claim result <= end and @is_searched(source, result, closest)
   claim never panics
 
-  @rounder.count_hopeful(source, @totals[..end], limit)
+  left = @rounder.count_hopeful(source, @totals[..end], closest.least_loss + negligible_loss)
+  proof @search_passes_lossy(source, left, end, closest)
+  left
 }
 
 // Returns none if the level's total is unusable.
@@ -615,6 +654,7 @@ fn Codec.fit_at(self, level: Size, source: Distribution, edit shares: [u32]) -> 
     @is_fit(fit, source.weights, shares)
       and @loss_at(level, source) is some(loss)
       and identical(loss, fit.loss)
+      and identical(loss, fit.least_loss)
       and fit.level == level
       and @is_measured(source, @totals[level], shares, fit.loss)
   }

@@ -39,7 +39,10 @@ pub spec fn Codec.watches_like(self, other: Codec) -> Bool {
 
 // The best shares of a level's total, if shrinking finds it usable. It's for claims to use.
 fn Codec.shares_at(self, level: Size, source: Distribution) -> List<u32>? {
-  require source.weights.size == @outcomes(), 1 <= source.possible_outcomes <= @totals[level]
+  require source.weights.size == @outcomes(), level < @totals.size
+  require 1 <= source.possible_outcomes <= @totals[level]
+
+  claim if @watchlist.is_empty() { result is not none }
 
   var shares = List.filled(source.weights.size, u32(0))
   if @watchlist.place(@rounder, source, @totals[level], edit shares) { shares } else { none }
@@ -47,7 +50,11 @@ fn Codec.shares_at(self, level: Size, source: Distribution) -> List<u32>? {
 
 // What the exact rounder's shares of a level's total lose, if it's usable. It's for claims to use.
 fn Codec.loss_at(self, level: Size, source: Distribution) -> F64? {
-  require source.weights.size == @outcomes(), source.possible_outcomes >= 1
+  require source.weights.size == @outcomes(), source.possible_outcomes >= 1, level < @totals.size
+
+  claim if @watchlist.is_empty() {
+    (result is none) == (@totals[level] < source.possible_outcomes)
+  }
 
   total = @totals[level]
   if total < @watchlist.least_total(source) { return none }
@@ -97,13 +104,8 @@ spec fn Codec.is_least_from(self, source: Distribution, first: Size, least: F64)
     }
 }
 
-// The chosen total's loss is within 1e-12 bits of the least, and no smaller usable total's is.
-spec fn Codec.is_closest(self, source: Distribution, chosen: u32, loss: F64, least: F64) -> Bool {
-  opaque
-
-  @is_closest_from(source, 0, chosen, loss, least)
-}
-
+// From this level up, the chosen total's loss is within 1e-12 bits of the least, and no smaller
+// usable total's is.
 spec fn Codec.is_closest_from(
   self,
   source: Distribution,
@@ -142,6 +144,8 @@ spec fn Codec.is_hopeless(self, source: Distribution, max_loss: F64, level: Size
 // The level's total is hopeless or too coarse, or its loss is over the limit, or rates make it
 // unusable.
 spec fn Codec.is_ruled_out(self, source: Distribution, level: Size) -> Bool {
+  opaque
+
   total = @totals.get(level) else return true
   @is_hopeless(source, @max_loss, level)
     or source.is_too_coarse(total, @max_loss)
@@ -320,6 +324,8 @@ spec fn Codec.is_passed_over(
   max_loss: F64,
   level: Size,
 ) -> Bool {
+  opaque
+
   total = @totals.get(level) else return true
   if @is_hopeless(source, max_loss, level) or source.is_too_coarse(total, max_loss) { return true }
 
