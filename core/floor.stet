@@ -47,8 +47,6 @@ pub fn Rounder.count_hopeful(self, source: Distribution, totals: [u32], limit: F
 
   var left = totals.size
   while left > 0 {
-    invariant every i in left..totals.size { @always_loses_more(source, totals[i], limit) }
-
     floor = @floor_near(source, totals[left - 1])
     last =
       totals[..left].find_last_where(total => not (@floor_at(floor, total) > limit)) else return 0

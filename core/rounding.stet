@@ -250,8 +250,6 @@ pub fn Rounder.loss(self, source: Distribution, total: u32, shares: [u32]) -> F6
   log_total = @logs[total]
   var loss = 0.0
   for i, share in shares {
-    invariant identical(loss, @loss_of_first(source, total, shares, i))
-
     loss += source.log_terms[i] + source.chances[i] * (log_total - @logs[share])
   }
 

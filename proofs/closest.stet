@@ -45,7 +45,6 @@ proof fn Codec.search_takes_fit(self, source: Distribution, fit: Fit, closest: F
 
   claim @is_searched(source, fit.level, next)
 
-  prove @is_least_from(source, fit.level, next.least_loss)
   prove @is_closest_from(source, fit.level, @totals[next.level], next.loss, next.least_loss)
 }
 

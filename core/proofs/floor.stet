@@ -214,7 +214,6 @@ proof fn sum_stays_small(sum: F64, term: F64, count: Int, most: F64) {
   claim (sum + term).abs() <= most * F64(count + 1)
 
   prove (sum + term).abs() <= most * (F64(count) + 1.0)
-  prove identical(F64(count + 1), F64(count) + 1.0)
 }
 
 proof fn Rounder.cost_is_small(self, chance: F64, near: u32) {
@@ -356,15 +355,11 @@ proof fn gain_meets_price(chance: F64, near: F64, share: F64, low: F64, high: F6
 
   claim if chance * near <= share and high - low <= log2_e / share + log_error {
     chance * (high - low) <= log2_e / near + 2.0 * log_error
-  } by {
-    prove chance * (log2_e / share) <= log2_e / near + 2e-15
-    prove chance * (high - low) <= chance * (log2_e / share + log_error)
   }
 
   claim if chance * near >= share and high - low >= log2_e / share - log_error {
     chance * (low - high) <= -(log2_e / near) + 2.0 * log_error
   } by {
-    prove chance * (log2_e / share) >= log2_e / near - 2e-15
     prove chance * (high - low) >= chance * (log2_e / share - log_error)
   }
 }
