@@ -4,52 +4,63 @@ part of watchlist
 
 data Move { from: Size, to: Size }
 
-// Makes the move that loses least, of those that leave the promises and the bands right. It returns
-// false if there's none.
-fn Watchlist.reorder(
+// Finds the move that loses least, of those that leave the promises and the bands right.
+fn Watchlist.best_move(
   self,
   rounder: Rounder,
   weights: [F64],
   total: u32,
-  unwatched: [u32],
+  shares: [u32],
   disorder: Disorder,
-  edit shares: [u32],
-) -> Bool {
+) -> Move? {
   proved require @can_move(rounder, weights, total, shares) and shares.sum() == total
-  proved require keeps_order(weights, unwatched)
 
-  claim if result {
-    keeps_promises(weights, total, shares) and @keeps_bands(weights, shares)
-  }
-
+  claim if result is some(move) { move.is_possible(shares) }
   claim never panics
 
-  placed = copy shares
-  var best: Move? = none
-  for other in 0..placed.size {
+  rarest_first = sorted_outcomes(weights)
+  var best: Move? = none, moved = copy shares
+  for other in 0..shares.size {
     // A move can only help if it takes from the rarer outcome, or gives to the likelier.
     for move in [
       Move { from: disorder.rarer, to: other },
       Move { from: other, to: disorder.likelier },
     ] {
-      invariant if best is some(made) {
-        made.is_possible(placed)
-          and keeps_promises(weights, total, shares)
-          and @keeps_bands(weights, shares)
-      }
+      if not move.is_possible(shares) { continue }
+      if best is some(found) and not move.loses_less(found, rounder, weights, shares) { continue }
 
-      if not move.is_possible(placed) { continue }
-      if best is some(made) and not move.loses_less(made, rounder, weights, placed) { continue }
-
-      moved = move.made_in(placed)
-      if find_disorder(weights, unwatched, moved) is none and @are_in_bands(weights, moved) {
-        shares.copy_from(moved)
-        best = move
-      }
+      moved.copy_from(shares)
+      move.make(edit moved)
+      if are_rising(rarest_first, moved) and @are_in_bands(weights, moved) { best = move }
     }
   }
 
-  best is not none
+  best
+}
+
+// Returns each outcome with its weight, the rarest first.
+fn sorted_outcomes(weights: [F64]) -> List<(Size, F64)> {
+  claim every (outcome, _) in result { outcome < weights.size }
+  claim never panics
+
+  var outcomes = List<(Size, F64)>()
+  for outcome, weight in weights { outcomes.push((outcome, weight)) }
+  outcomes.sort_by(((_, weight)) => weight)
+  outcomes
+}
+
+// Whether the shares are in order. Unlike `find_disorder`, this takes just one pass.
+fn are_rising(rarest_first: [(Size, F64)], shares: [u32]) -> Bool {
+  proved require every (outcome, _) in rarest_first { outcome < shares.size }
+
+  var last_weight = 0.0, most = u32(0), most_of_rarer = u32(0)
+  for (outcome, weight) in rarest_first {
+    if weight > last_weight { (last_weight, most_of_rarer) = (weight, most) }
+    if shares[outcome] < most_of_rarer { return false }
+    most = max(most, shares[outcome])
+  }
+
+  true
 }
 
 // Whether the same outcomes would have shares afterward.
@@ -61,17 +72,15 @@ fn Move.is_possible(self, shares: [u32]) -> Bool {
     and taker > 0
 }
 
-fn Move.made_in(self, shares: [u32]) -> List<u32> {
+fn Move.make(self, edit shares: [u32]) {
   proved require @is_possible(shares) and shares.sum() <= u32.max_value()
 
-  claim result.size == shares.size and result.sum() == shares.sum()
-  claim every i, share in shares { (result[i] > 0) == (share > 0) }
+  claim shares.sum() == (old shares).sum()
+  claim every i, share in old shares { (shares[i] > 0) == (share > 0) }
   claim never panics
 
-  var moved = copy shares
-  moved[@from] -= 1
-  moved[@to] += 1
-  moved
+  shares[@from] -= 1
+  shares[@to] += 1
 }
 
 // If two moves have an end in common, only their other ends are compared. So a tie goes to the

@@ -154,8 +154,12 @@ pub fn Watchlist.place(
   unwatched = copy shares
   if not @move_into_bands(rounder, source.weights, total, edit shares) { return false }
   if find_disorder(source.weights, unwatched, shares) is some(disorder) {
-    return may_reorder
-      and @reorder(rounder, source.weights, total, unwatched, disorder, edit shares)
+    if not may_reorder { return false }
+    move = @best_move(rounder, source.weights, total, shares, disorder) else return false
+    move.make(edit shares)
+
+    // The search isn't proved, so its answer is checked.
+    if find_disorder(source.weights, unwatched, shares) is not none { return false }
   }
 
   // The ranges see to this, but a proof can't follow the floats that they come from.

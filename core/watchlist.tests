@@ -1,14 +1,16 @@
 import random
+import tasks
 import ./plain
 import ./rates { Rate }
 import ./samples
 
-fn placed(watched: [Rate], weights: [F64], total: u32) -> List<u32>? {
+fn placed(watched: [Rate], weights: [F64], total: u32, may_reorder: Bool = false) -> List<u32>? {
   require weights.all(rounding.is_weight), weights.any(weight => weight > 0.0)
 
   list = Watchlist.new(weights.size, rates.checked(watched, weights.size))
   var shares = List.filled(weights.size, u32(0))
-  is_usable = list.place(Rounder.new(total), Distribution.of(weights), total, edit shares)
+  is_usable =
+    list.place(Rounder.new(total), Distribution.of(weights), total, edit shares, may_reorder)
   if is_usable { shares } else { none }
 }
 
@@ -89,4 +91,32 @@ test "the least total is never too large and hardly too small, on a line or with
     expect plain.bands_of_shares([rate], [u32(total - 1), 1]) == plain.bands([rate], [1.0, 1e-30])
     expect total - 1 - total / 10_000 <= least <= total
   }
+}
+
+// Few tables need a move, so this only gives those to the slow model.
+test "the move that restores the order is that from trying every one" (seed: Int) {
+  var rng = random.new(seed)
+  for _ in 0..100 {
+    weights = samples.crowded(edit rng, 4 + rng.below(2))
+    watched = copy samples.rates_for(edit rng, weights).first_items(2)
+    total = u32(weights.size + 2 + rng.below(8))
+    if placed(watched, weights, total) is none
+        and placed(watched, weights, total, may_reorder: true) is some(shares) {
+      expect shares == plain.largest_shares(watched, weights, total)
+    }
+  }
+}
+
+// The first rate changes hundreds of shares, and the second then puts the last outcomes out of
+// order. A test counts CPU time in steps.
+test "looking for a move takes time in proportion to the square of the outcomes" {
+  weights = List.filled(397, 140.0) + [103.0, 102.0, 101.0]
+  watched = [
+    Rate { outcomes: List.filled_by(200, i => i), lines: [0.502] },
+    Rate { outcomes: [399], lines: [101.0 / weights.sum()] },
+  ]
+
+  limits = tasks.Limits { cpu: :total(1us * weights.size * weights.size / 8) }
+  expect tasks.isolated(limits: limits, () => placed(watched, weights, 600, may_reorder: true))
+    is none
 }
