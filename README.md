@@ -79,11 +79,11 @@ Here's what it costs, from bench/watched.stet, on a million made-up tables of ea
 
 | Outcomes | Totals | Bits packed | `push` | Tables in a wrong band | Tables refused | `reaching` |
 |-:|-|-:|-:|-:|-:|-:|
-| 4 | 16 to 1,024 | 21.9, 22.2 | 37, 190 ns | 6.8%, none | 0, 6 | 20 ns |
-| 8 | 16 to 1,024 | 50.5, 51.0 | 54, 200 ns | 7.6%, none | 0, 167 | 29 ns |
-| 24 | 64 to 4,096 | 151.3, 151.6 | 150, 400 ns | 1.7%, none | 0, 186 | 110 ns |
+| 4 | 16 to 1,024 | 21.9, 22.2 | 37, 190 ns | 6.8%, none | 0, 0 | 20 ns |
+| 8 | 16 to 1,024 | 50.5, 51.0 | 54, 200 ns | 7.6%, none | 0, 22 | 29 ns |
+| 24 | 64 to 4,096 | 151.3, 151.6 | 150, 400 ns | 1.7%, none | 0, 32 | 110 ns |
 
-The time grows with the rates and with the totals offered. With 46 nested rates on 24 outcomes, a `push` took 4 µs. So did one with two rates on 8 outcomes and every total from 1 to 1,024. Avoid having many of both: 14 rates with those 1,024 totals took 140 µs.
+The time grows with the rates and with the totals offered. With 46 nested rates on 24 outcomes, a `push` took 4 µs. [Choosing totals](#choosing-totals) has the times for many totals.
 
 ## Shrinking old rows
 `rows.shrunk(max_loss)` makes a smaller list from the stored rows alone, with the same codec and row numbers. The old list is unchanged. Each row moves to the smallest offered total that will do, with the shares that lose least. The spec's three promises and every watched band still hold of the chances that you first gave.
@@ -120,14 +120,25 @@ These are from bench/shrinking.stet, which stores a million made-up tables of ea
 | 8 | 16 to 1,024 | 50.5, 51.0 | 37.7, 42.0 | 25%, 18% | 470, 380 ns |
 | 24 | 64 to 4,096 | 151.3, 151.6 | 111.3, 113.1 | 26%, 25% | 1.5, 1.6 µs |
 
-The time grows with the totals offered, the rates and the outcomes. With 8 outcomes and every total from 1 to 1,024, a row took up to 22 µs, depending on the limit. With three totals, one of 100 outcomes took up to 40 µs, and one of 500 up to 430 µs, mostly to unpack and pack it.
+The time grows with the totals offered, the rates and the outcomes. With 8 outcomes and every total from 1 to 1,024, a row took up to 8 µs, depending on the limit, and 15 µs with 14 rates. With three totals, one of 100 outcomes took up to 40 µs, and one of 500 up to 430 µs, mostly to unpack and pack it.
 
 ## Choosing totals
 Loss is the Kullback-Leibler divergence of the shares from the probabilities, in bits. A very rare outcome takes a whole share, which costs about 1.44 / total bits. So a limit of 0.01 needs a total of about 150 for each such outcome.
 
 An index can be of any width, and those of up to 64 bits are fastest. The counts take under a megabyte for 8 outcomes at a total of 1,024. `Codec.new` refuses a codec that could take over 1 GiB with its rates, unless you raise its `max_memory`. Building one can briefly take more. Each `Rows` holds its own copy of the codec, so a few long ones take less memory than many short ones.
 
-Totals are tried in turn, so the time to round a table can grow in proportion to how many are offered.
+The time to round a table can grow in proportion to how many totals are offered, though most are ruled out without placing their shares. These times are for each table, from bench/many_totals.stet, with 8 outcomes and every total from 1 to 1,024. Unless a row says otherwise, the counts are like 9000, 350, 60, 40, 25, 12, 8, 1 and the limit is 0.01 bits.
+
+| Tables | `push` | `shrunk` at 0.05 |
+|-|-:|-:|
+| The last outcome is watched at 0.1%, or the others at 99.9% | 1.5 µs | 0.5 µs |
+| The same at 0.1%, but refused, since the totals stop at 1,000 | 1.5 µs | |
+| No rates, and refused as too lossy at 0.0001 bits | 9 µs | |
+| No rates, and 9000 with seven chances of 2.3e-308 | 4 µs | 1 µs |
+
+With those totals, pushing a made-up delivery table took 3 µs with two rates, and 12 µs with 14. Two kinds of table are slower:
+- One with no rare outcomes took about 25 µs at a limit of 0.000005 bits or less, where many totals lose nearly the same.
+- A total that has room for the bands is only found unusable by placing its shares, which takes about 0.2 µs. So a table that's out of order at most totals took 190 µs. That was 9900, 0, 0, 0, 0, 48, 49, 0.1, with the last two outcomes watched at 0.5%.
 
 ## Offering more totals
 If tables are refused, offer a larger total. **Adding only totals above the largest leaves every index's meaning alone.** With four outcomes and the totals 16, 64, 256 and 1,024, the index 48806 is 61, 2, 1, 0, and it still is with 4,096 offered too.
@@ -162,7 +173,7 @@ The claims are on the calls themselves, and in laws.stet and proved.stet for sev
 That covers the shares from `round` and `round_lossy`, from `pack` and then `unpack`, and from a row that `push` added, after any further pushes, saves, loads and shrinking. `pack` and `push` try fast vector code first. Its answer is checked on every call, and if the check fails they use `round`'s own code.
 
 **Watched rates.**
-- All of those shares keep every watched rate in the band of the chances that you gave. The bands are checked on every call, as is the order of shares that were moved for a band. A total that fails counts as unusable.
+- All of those shares keep every watched rate in the band of the chances that you gave. The bands are checked on every call, as is the order of shares that were moved, for a band or to restore that order. A total that fails counts as unusable.
 - A codec watches the very outcomes and lines that it was given. A band counts exactly the lines that the rate's value reaches.
 - `reaching` returns exactly the rows that are in the band or higher, rising. So it finds a pushed row exactly when its chances reached that band, after any further pushes, saves, loads and shrinking.
 - `band` and `reaching` refuse exactly a rate that they don't find, a band that doesn't exist, or a table of another size.
@@ -178,7 +189,7 @@ That covers the shares from `round` and `round_lossy`, from `pack` and then `unp
 - Saved rows always load under the same outcomes, totals and list of rates, and are the rows that were saved, with the same exception for queued ones.
 - `from_bytes` accepts exactly the bytes that have the codec's header, a good checksum, a table in every row and nothing left over.
 
-**The next two lists share a gap.** It's only tested that loss is measured correctly, that the shares chosen for a total lose least, and that no total is wrongly skipped. A total is *skipped* if rates make it unusable, or if a *floor*, which is a quick low estimate of its loss, is over the limit. So it isn't proved that you get the smallest total that would do, that any row shrinks, or that a codec with rates accepts any chances.
+**The next two lists share a gap.** It's only tested that loss is measured correctly, that the shares chosen for a total lose least, and that no total is wrongly skipped. A total is *skipped* if rates make it unusable, or if one of two *quick floors*, which are low estimates of its loss, is over the limit. So it isn't proved that you get the smallest total that would do, that any row shrinks, or that a codec with rates accepts any chances.
 
 **Shrinking.**
 - `shrunk` refuses exactly a limit that's negative or isn't a number. The new list has the same codec and as many rows. The old one can't change, since the call only reads it.
@@ -189,7 +200,7 @@ That covers the shares from `round` and `round_lossy`, from `pack` and then `unp
 **What's accepted.**
 - `round_lossy` accepts exactly the *well-formed* tables. Those have the right size, only finite chances that aren't negative, and at least one possible outcome but no more than the largest total. With rates, it also has to find a usable total.
 - `round` accepts exactly the well-formed tables for which a total that it finds usable meets the limit, and picks such a total. Each smaller total has too few shares, loses too much or was skipped.
-- If no total meets the limit, `round_lossy` picks the one that loses least, of those that it finds usable.
+- If no total meets the limit, `round` reports the least loss of those that it finds usable, and `round_lossy` picks the smallest of them that's within 1e-12 bits of that. This search passes over most totals by a third floor, which is proved never to be above a measured loss.
 - Both report the loss of the very shares that they return.
 - `pack` and `push` accept all that `round` does, and only well-formed tables. It's only tested that they refuse one that's too lossy or has no usable total.
 - `Codec.new` refuses every bad setup, and a good one only as too large. That leaves out whether two rates overlap, which is only tested.
@@ -197,17 +208,17 @@ That covers the shares from `round` and `round_lossy`, from `pack` and then `unp
 **No panics or endless loops.** `round`, `round_lossy`, `pack`, `pack_shares`, `unpack`, `band`, `reaching` and `from_bytes` always end, and never panic. That includes forged bytes with a good checksum, and `get`, `each` and `each_of` on rows that were just loaded. On any other rows those three, the pushes, `shrunk`, `bit_size` and `to_bytes` always end too, and could only panic if a queued table turned out to be too lossy. None of this covers your visitor, or running out of memory.
 
 ## What's checked at run time
-`Codec.new` checks the guides that it builds to search its counts, and that each count fits its words. It would panic if one didn't. The proofs cover every codec that it returns.
+`Codec.new` checks the guides that it builds to search its counts, that each count fits its words, and that its logarithms rise as they should. It would panic if a check failed. The proofs cover every codec that it returns.
 
 ## What's only tested
 Most of these depend on logarithms, which the prover can't follow.
-- The loss is measured correctly, no other placing loses less, and the floor never skips a total that meets the limit. These are compared with brute force, to within about 1e-12 bits.
-- With rates, no other placing that keeps the bands loses less, a tie goes to the earlier outcome, and a total is only found unusable if it is. These are compared with brute force too. Bands are compared with exact arithmetic, and test/watched.sh checks those of three million tables.
-- A shrunk row's shares lose least, and neither of the floors that shrinking uses skips a total that would do. Shrinking is compared with brute force, and test/shrinking.sh checks the promises, bands and loss of six million shrunk rows.
+- The loss is measured correctly, no other placing loses less, and neither quick floor skips a total that meets the limit. These are compared with brute force, to within about 1e-12 bits.
+- With rates, no other placing that keeps the bands loses less than a total's best, the largest total makes the best move if it needs one, a tie goes to the earlier outcome, and a total is only found unusable if it is. These are compared with brute force too. Bands are compared with exact arithmetic, and test/watched.sh checks those of three million tables.
+- A shrunk row's shares lose least, and neither quick floor skips a total that would do. Shrinking is compared with brute force, and test/shrinking.sh checks the promises, bands and loss of six million shrunk rows.
 - Rates are refused as overlapping exactly when they do. The same rates have the same saved record in whatever order they're listed.
 - `pack` and `push` give the very total and shares that `round` gives, and refuse what it refuses. So it's also only tested that a stored table meets the loss limit, and that a queued row has the same shares once it's packed or saved. The rounders are compared on generated tables, ties and close calls, and by test/millions.sh. test/nightly.sh compares the saved bytes with those from before there was any vector code.
 - A queued table never turns out to be too lossy. The tests push the worst tables at the strictest limit that allows queueing.
-- The vector code answers nearly all ordinary tables itself, and no way to round takes time that grows faster than the number of offered totals.
+- The vector code answers nearly all ordinary tables itself, and no way to round takes time that grows faster than the number of offered totals. test/many_totals.sh checks that the jobs in the table under Choosing totals take at most 20 µs a table, and tries chances of every size.
 - The checksum catches damage, and another codec's rows have another header.
 - `Codec.new` doesn't panic, and accepts setups of ordinary sizes. A codec's measured size is within `max_memory`. The values of `bit_size` and `chances()` are right.
 - A program can import the package and prove itself. That's slow/importing.sh, which has to be run by hand from this folder.
