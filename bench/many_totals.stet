@@ -1,12 +1,13 @@
-// Times the tables that are hardest when every total from 1 to 1,024 is offered, and fails if a
+// Times some hard kinds of table when every total from 1 to 1,024 is offered, and fails if a
 // million would take over 20 seconds. Its one argument is the number of tables for each job.
 
 import fewbits { Codec, Rate, Rows }
 
 const most_micros = 20.0
 
-// A job's time is that of its best run, since the machine may be busy.
-const runs = 10
+// A job is done in runs of this many tables. Its time is that of the best, since the machine may be
+// busy, and a short run can finish without being interrupted.
+const run_size = 500
 
 // Fewer pushes than this might all be queued, and none rounded.
 const queue_size = 16
@@ -16,7 +17,7 @@ type TooSlow {}
 
 BadArgument is Shown {
   fn text(self) -> Text {
-    "expected one argument, the number of tables, of at least {runs}"
+    "expected one argument, the number of tables, of at least {run_size}"
   }
 }
 
@@ -27,23 +28,25 @@ TooSlow is Shown {
 fn main() {
   [argument] = Env.args() else fail BadArgument {}
   count = argument.to_int() else fail BadArgument {}
-  if count < runs { fail BadArgument {} }
+  if count < run_size { fail BadArgument {} }
 
   complaints = Rate { outcomes: [7], lines: [0.001] }
   others = Rate { outcomes: [0, 1, 2, 3, 4, 5, 6], lines: [0.999] }
-  counts = List.filled_by(count / runs, i => {
+  runs = count / run_size
+  counts = List.filled_by(run_size, i => {
     [F64(9000 + i % 1000), 350.0, 60.0, 40.0, 25.0, 12.0, 8.0, F64(1 + i % 9)]
   })
 
   times = [
-    measure("a line at 0.1%", codec_for(1024, 0.01, [complaints]), counts),
-    measure("a line at 99.9%", codec_for(1024, 0.01, [others]), counts),
-    measure("no usable total", codec_for(1000, 0.01, [complaints]), counts),
-    measure("too lossy", codec_for(1024, 0.0001, []), counts),
+    measure("a line at 0.1%", codec_for(1024, 0.01, [complaints]), counts, runs),
+    measure("a line at 99.9%", codec_for(1024, 0.01, [others]), counts, runs),
+    measure("no usable total", codec_for(1000, 0.01, [complaints]), counts, runs),
+    measure("too lossy", codec_for(1024, 0.0001, []), counts, runs),
     measure(
       "tiny chances",
       codec_for(1024, 0.01, []),
       List.filled(counts.size, lopsided(2.3e-308)),
+      runs,
     ),
     measure_sizes("with no rates", codec_for(1024, 0.01, []), counts[0]),
     measure_sizes("at a tight limit", codec_for(1024, 0.0001, []), counts[0]),
@@ -59,16 +62,16 @@ fn codec_for(largest: Int, limit: F64, rates: [Rate]) -> Codec {
 }
 
 // Adds the tables and shrinks those that were accepted. It returns the longer of the two times.
-fn measure(title: Str, codec: Codec, tables: [[F64; 8]]) -> F64 {
+fn measure(title: Str, codec: Codec, tables: [[F64; 8]], runs: Int) -> F64 {
   var rows = Rows.new(codec), bits = 0
-  pushing = micros_each(tables.size, () => {
+  pushing = micros_each(tables.size, runs, () => {
     rows = Rows.new(codec)
     for chances in tables {
       rows.push(chances) catch :no_usable_total | :too_lossy(_) {}
     }
   })
 
-  shrinking = micros_each(tables.size, () => { bits = rows.shrunk(0.05).bit_size() })
+  shrinking = micros_each(tables.size, runs, () => { bits = rows.shrunk(0.05).bit_size() })
   Console.print("{title}: {rows.size()} of {tables.size} added, in {pushing.to_fixed(1)} µs each")
   if rows.size() > 0 {
     Console.print("  shrunk to {bits} bits, in {shrinking.to_fixed(1)} µs each")
@@ -89,7 +92,7 @@ fn measure_sizes(title: Str, codec: Codec, counts: [F64]) -> F64 {
 
   // A table's runs are far apart, so that one busy moment can't slow them all.
   var times = List.filled(tables.size, F64.infinity()), rows = Rows.new(codec)
-  for _ in 0..runs {
+  for _ in 0..10 {
     for i, chances in tables {
       start = Clock.monotonic()
       for _ in 0..queue_size {
@@ -105,7 +108,7 @@ fn measure_sizes(title: Str, codec: Codec, counts: [F64]) -> F64 {
   longest
 }
 
-fn micros_each<E>(count: Int, job: fn() fails E) -> F64 fails E {
+fn micros_each<E>(count: Int, runs: Int, job: fn() fails E) -> F64 fails E {
   var best = F64.infinity()
   for _ in 0..runs {
     start = Clock.monotonic()
