@@ -163,7 +163,7 @@ In memory, these rows take 1.25 bits more each, to find a row by its number.
 bench/nightly.stet times a whole night's work on six million tables: storing, saving, loading and looking up. With the arguments `1000 3`, it reports about 1.2 seconds.
 
 ## What's proved
-The claims are on the calls themselves, and in laws.stet and proved.stet for several calls together. meaning.stet defines their words. A program that imports the package proves some of them again, which takes a minute or two the first time.
+The claims are on the calls themselves, and in laws.stet and proved.stet for several calls together. meaning.stet defines their words. A program that imports the package proves some of them again, which takes about three minutes the first time.
 
 **The spec's three promises** hold for any chances that are accepted.
 - The shares add up exactly to an offered total.
