@@ -2,6 +2,7 @@ import bytes
 import random
 import ./core/plain
 import ./core/samples
+import ./tests/helpers { answer }
 
 test "a bad setup is refused" {
   expect Codec.new(each(0, -1), [8], 0.1) fails :no_outcomes
@@ -140,8 +141,8 @@ test "among many totals, the answer is that from placing every one" (seed: Int) 
   most = if least <= limit { limit } else { least + 1e-12 }
   expect codec.round_lossy(chances) == usable.first_where(each => each.loss <= most)
   if least > limit {
-    expect outcome(() => codec.pack(chances)) == :refused(:too_lossy(least))
-    expect outcome(() => codec.pack_shares(codec.round(chances).shares))
+    expect answer(() => codec.pack(chances)) == :refused(:too_lossy(least))
+    expect answer(() => codec.pack_shares(codec.round(chances).shares))
       == :refused(:too_lossy(least))
   }
 }
@@ -267,15 +268,9 @@ test "pack gives the index of what round gives, or refuses as it does" (seed: In
   codec = Codec.new(1 + rng.below(30), [4, 9, 32, 33, 100, 300], limit)
   for _ in 0..20 {
     chances = samples.any_kind(edit rng, codec.outcomes(), codec.totals[rng.below(6)])
-    expect outcome(() => codec.pack(chances))
-      == outcome(() => codec.pack_shares(codec.round(chances).shares))
+    expect answer(() => codec.pack(chances))
+      == answer(() => codec.pack_shares(codec.round(chances).shares))
   }
-}
-
-type Outcome = packed(Nat) | refused(BadTable)
-
-fn outcome(pack: fn() -> Nat fails BadTable) -> Outcome {
-  :packed(pack() catch problem { return :refused(problem) })
 }
 
 // With 34 outcomes, each of these totals' ranks fits in one word, but not all of their indexes do.

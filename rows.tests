@@ -2,16 +2,7 @@ import random
 import tasks
 import ./core/plain
 import ./core/samples
-
-fn Rows.tables(self) -> List<Table> {
-  var tables = List<Table>()
-  @each((row, unpacked) => {
-    expect row == tables.size
-    tables.push(unpacked)
-  })
-
-  tables
-}
+import ./tests/helpers { tables_in }
 
 test "rows agree with a plain list of rounded tables" (seed: Int) {
   var rng = random.new(seed)
@@ -32,7 +23,7 @@ test "rows agree with a plain list of rounded tables" (seed: Int) {
       and plain.keeps_promises(chances, last.total, last.shares)
   }
 
-  expect rows.size() == model.size and rows.tables() == model
+  expect rows.size() == model.size and tables_in(rows) == model
   for row, expected in model { expect rows.get(row) == expected }
   expect rows.get(-1) is none and rows.get(model.size) is none
 }
@@ -46,7 +37,7 @@ test "a row takes the bits of its own total, and a refused one takes none" {
   expect rows.push_shares([1, 1]) fails :total_not_offered
   rows.push([0.999, 0.001])
   expect rows.bit_size() == 3 + 1 + 10
-  expect rows.tables().map(unpacked => unpacked.shares) == [[1, 2], [999, 1]]
+  expect tables_in(rows).map(unpacked => unpacked.shares) == [[1, 2], [999, 1]]
 }
 
 test "rows come back in any order, at the edges of a batch" {
@@ -59,7 +50,7 @@ test "rows come back in any order, at the edges of a batch" {
   )
   var rows = Rows.new(codec)
   for shares in model { rows.push_shares(shares) }
-  expect rows.tables().map(unpacked => unpacked.shares) == model
+  expect tables_in(rows).map(unpacked => unpacked.shares) == model
 
   wanted = List.filled_by(size, _ => rng.below(size))
   var visited = List<Int>()
@@ -110,8 +101,8 @@ test "queued rows read and save like those that were rounded one at a time" (see
     expect rows.size() == plain_rows.size() and rows.get(rows.size() - 1)?.shares == shares
   }
 
-  tables = plain_rows.tables()
-  expect rows.tables() == tables and rows.get(tables.size) is none
+  tables = tables_in(plain_rows)
+  expect tables_in(rows) == tables and rows.get(tables.size) is none
   expect rows.bit_size() == plain_rows.bit_size() and rows.to_bytes() == plain_rows.to_bytes()
 
   wanted = List.filled_by(70, _ => rng.below(tables.size))

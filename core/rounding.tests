@@ -2,17 +2,11 @@ import random
 import ./plain
 import ./samples
 
-fn loaded(weights: [F64]) -> Distribution {
+fn Rounder.shares_of(self, weights: [F64], total: u32) -> List<u32> {
   require weights.all(is_weight), weights.any(weight => weight > 0.0)
 
-  var source = Distribution.new(weights.size)
-  source.load(weights)
-  source
-}
-
-fn Rounder.shares_of(self, weights: [F64], total: u32) -> List<u32> {
   var shares = List.filled(weights.size, u32(0))
-  @place(loaded(weights), total, edit shares)
+  @place(Distribution.of(weights), total, edit shares)
   shares
 }
 
@@ -53,7 +47,7 @@ test "the loss is that of placing one share at a time" (seed: Int) {
   expected = plain.loss(weights, plain.greedy_shares(weights, total))
   expect plain.keeps_promises(weights, total, shares)
   expect plain.loss(weights, shares).is_near(expected, 1e-12)
-  expect Rounder.new(total).loss(loaded(weights), total, shares).is_near(expected, 2e-12)
+  expect Rounder.new(total).loss(Distribution.of(weights), total, shares).is_near(expected, 2e-12)
 }
 
 test "huge, tiny and nearly equal weights keep the promises" (seed: Int) {
@@ -70,7 +64,7 @@ test "the floor is never above the loss of its total, or of a smaller one" (seed
   rounder = Rounder.new(60)
   outcomes = 1 + rng.below(12)
   for weights in [samples.skewed(edit rng, outcomes), samples.awkward(edit rng, outcomes)] {
-    source = loaded(weights)
+    source = Distribution.of(weights)
     var least = F64.infinity()
     for total in u32(source.possible_outcomes)..=60 {
       least = min(least, rounder.loss(source, total, rounder.shares_of(weights, total)))
@@ -79,13 +73,13 @@ test "the floor is never above the loss of its total, or of a smaller one" (seed
   }
 }
 
-expect Rounder.new(16).loss_floor(loaded([1.0, 1e-9]), 16) > 0.09
+expect Rounder.new(16).loss_floor(Distribution.of([1.0, 1e-9]), 16) > 0.09
 
 test "a total is never too coarse for a limit that it meets" (seed: Int) {
   var rng = random.new(seed)
   rounder = Rounder.new(300)
   weights = samples.any_kind(edit rng, 1 + rng.below(12), 300)
-  source = loaded(weights)
+  source = Distribution.of(weights)
   for _ in 0..30 {
     total = u32(source.possible_outcomes + rng.below(1 << rng.below(9)))
     loss = rounder.loss(source, total, rounder.shares_of(weights, total))
@@ -94,13 +88,13 @@ test "a total is never too coarse for a limit that it meets" (seed: Int) {
 }
 
 // Its best shares lose 7.07e-5 bits.
-expect loaded([1.0, 1.0]).is_too_coarse(101, 7e-5)
+expect Distribution.of([1.0, 1.0]).is_too_coarse(101, 7e-5)
 
 test "a floor that's made near one total is under the loss of every other" (seed: Int) {
   var rng = random.new(seed)
   rounder = Rounder.new(100)
   weights = samples.any_kind(edit rng, 1 + rng.below(12), 100)
-  source = loaded(weights)
+  source = Distribution.of(weights)
   floor = rounder.floor_near(source, u32(1 + rng.below(99)))
   for total in u32(source.possible_outcomes)..=100 {
     expect rounder.floor_at(floor, total)

@@ -3,6 +3,7 @@ import random
 import ../core/plain
 import ../core/samples
 import ./bounces { bounces, hard_bounces, watching }
+import ./helpers { tables_in }
 
 const rare_bounce = [0.9, 0.0999, 0.0, 0.0001]
 
@@ -20,11 +21,7 @@ fn rows_of(codec: Codec, tables: [List<u32>]) -> Rows {
   rows
 }
 
-fn shares_in(rows: Rows) -> List<List<u32>> {
-  var tables = List<List<u32>>()
-  rows.each((_, found) => tables.push(found.shares))
-  tables
-}
+fn shares_in(rows: Rows) -> List<List<u32>> { tables_in(rows).map(found => found.shares) }
 
 fn reloaded(rows: Rows) -> Rows { Rows.from_bytes(rows.codec, rows.to_bytes()) }
 

@@ -4,6 +4,7 @@ import random
 import ../core/plain
 import ../core/samples
 import ./bounces { bounces, hard_bounces, watching }
+import ./helpers { Answer, answer }
 
 test "a bad rate is refused, and named" {
   expect watching([bounces, Rate { outcomes: [], lines: [0.1] }]) fails :bad_rate(1, :no_outcomes)
@@ -169,7 +170,7 @@ test "a table near its lines gets the shares from trying every placing and move"
     totals = List.filled_by(2, _ => outcomes + rng.below(30 / outcomes))
     codec = Codec.new(outcomes, totals, F64.infinity(), rates: rates)
     usable = plain.usable_shares(rates, chances, codec.totals)
-    expected: Answer = if usable.is_empty() {
+    expected: Answer<List<u32>> = if usable.is_empty() {
       :refused(:no_usable_total)
     } else {
       :given(usable[0])
@@ -209,10 +210,4 @@ fn packed(codec: Codec, chances: [F64]) -> List<u32> {
 fn pushed(edit rows: Rows, chances: [F64]) -> List<u32> {
   rows.push(chances)
   (rows.get(rows.size() - 1) else panic("a row was added")).shares
-}
-
-type Answer = given(List<u32>) | refused(fewbits.BadTable)
-
-fn answer(round: fn() -> List<u32> fails fewbits.BadTable) -> Answer {
-  :given(round() catch problem { return :refused(problem) })
 }
