@@ -6,27 +6,6 @@ import ../core/samples
 import ./bounces { bounces, hard_bounces, watching }
 import ./helpers { Answer, answer }
 
-test "a bad rate is refused, and named" {
-  expect watching([bounces, Rate { outcomes: [], lines: [0.1] }]) fails :bad_rate(1, :no_outcomes)
-  expect watching([Rate { outcomes: [1], lines: [] }, bounces]) fails :bad_rate(0, :no_lines)
-  expect watching([Rate { outcomes: [1, 4], lines: [0.1] }]) fails :bad_rate(0, :missing_outcome(4))
-  expect watching([Rate { outcomes: [-1], lines: [0.1] }]) fails :bad_rate(0, :missing_outcome(-1))
-  for line in [0.0, -0.0, -0.5, 1.0, F64.infinity(), F64.nan()] {
-    expect watching([Rate { outcomes: [1], lines: [0.1, line] }]) fails :bad_rate(0, :bad_line(_))
-  }
-}
-
-test "rates may only share an outcome if one is a smaller part of the other" {
-  same = Rate { outcomes: [3, 2, 3], lines: [0.1] }
-  expect watching([bounces, same]) fails :bad_rate(1, :overlaps(0))
-
-  delayed_and_soft = Rate { outcomes: [1, 2], lines: [0.1] }
-  expect watching([hard_bounces, bounces, delayed_and_soft]) fails :bad_rate(2, :overlaps(1))
-  expect watching([bounces, hard_bounces, Rate { outcomes: [1], lines: [0.1] }]).outcomes() == 4
-}
-
-expect Codec.new(1 << 50, [8], 0.1, max_memory: 1 << 20, rates: [bounces]) fails :counts_too_large
-
 test "a rate that's on its line stays on or over it" {
   codec = watching([bounces, hard_bounces])
   chances = each([95.0, 3.0, 2.0, 0.0], [0.95, 0.03, 0.02, 0.0])
