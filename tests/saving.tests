@@ -1,5 +1,7 @@
+import crc
+import fewbits { BadBytes, Codec, Rows }
 import random
-import ./core/samples
+import ../core/samples
 
 fn random_rows(edit rng: random.Rng, codec: Codec, size: Int) -> Rows {
   var rows = Rows.new(codec)
@@ -12,6 +14,12 @@ fn random_rows(edit rng: random.Rng, codec: Codec, size: Int) -> Rows {
 }
 
 fn with_checksum(body: [u8]) -> List<u8> { concat([body, crc.crc32(0, body).le_bytes()]) }
+
+// An empty list is saved as the header, three counts of 8 bytes each, and the checksum.
+fn header_of(codec: Codec) -> List<u8> {
+  bytes = Rows.new(codec).to_bytes()
+  bytes[..bytes.size - 4].strip_suffix([u8(0); 24]) else panic("an empty list's counts are 0")
+}
 
 test "the format, worked by hand" {
   var rows = Rows.new(Codec.new(2, [3, 1000], 0.0))
@@ -67,7 +75,7 @@ test "damage under a correct checksum is refused, or else gives whole tables tha
   bytes = random_rows(edit rng, codec, 10).to_bytes()
   body = bytes[..bytes.size - 4]
   expect refusal(codec, with_checksum(bytes)) == :damaged
-  for at in codec.header().size..body.size {
+  for at in header_of(codec).size..body.size {
     expect refusal(codec, with_checksum(body[..at])) == :damaged
     for bit in 0..8 {
       forged = with_checksum(flipped(body, 8 * at + bit))
@@ -81,7 +89,7 @@ test "damage under a correct checksum is refused, or else gives whole tables tha
 
 test "a few bytes can't stand for a vast number of rows" {
   codec = Codec.new(1, [1], 0.0)
-  var body = codec.header()
+  var body = header_of(codec)
   for number in [u64(1) << 50, 0, 0] { body.put_le64(number) }
   expect refusal(codec, with_checksum(body)) == :damaged
 }
