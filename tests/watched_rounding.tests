@@ -119,7 +119,7 @@ test "a table that's bad without rates is refused for the same reason with them"
   expect codec.pack([1.0, 1.0, 1.0, 1.0]) fails :too_many_possible
 }
 
-test "the total is the smallest usable one that meets the limit, or else loses least" (seed: Int) {
+test "the total is the smallest usable within the limit, or 1e-12 of the least loss" (seed: Int) {
   var rng = random.new(seed)
   (outcomes, limit) = (1 + rng.below(4), (-7.0 * rng.float()).exp())
   chances = samples.even(edit rng, outcomes)
@@ -136,7 +136,7 @@ test "the total is the smallest usable one that meets the limit, or else loses l
     least = usable.map(shares => plain.loss(chances, shares)).min() else panic("one is usable")
     expect closest.shares
       == usable.first_where(shares => plain.loss(chances, shares) <= least + 1e-12)
-    expect usable.all(shares => closest.loss <= plain.loss(chances, shares) + 2e-12)
+    expect closest.loss.is_near(plain.loss(chances, closest.shares), 1e-12)
   }
 }
 
