@@ -44,6 +44,19 @@ test "an index keeps its meaning when a larger total is offered, but not a small
   }
 }
 
+test "shares move to a codec with other totals" {
+  shares = Codec.new(4, [16, 64, 256, 1024], 0.01).unpack(Nat.from_u64(48_806)).shares
+  expect shares == [61, 2, 1, 0]
+
+  other = Codec.new(4, [16, 32, 64, 256, 1024], 0.01)
+  expect other.pack_shares(shares) == Nat.from_u64(55_351)
+  expect other.unpack(Nat.from_u64(55_351)).shares == shares
+
+  var rows = Rows.new(other)
+  rows.push_shares(shares)
+  expect Rows.from_bytes(other, rows.to_bytes()).get(0)?.shares == shares
+}
+
 test "shares have to fit the codec" {
   codec = Codec.new(2, [4], 0.0)
   expect codec.pack_shares([4]) fails :wrong_size(1)

@@ -1,5 +1,6 @@
 // Codecs that offer every total. test/many_totals.sh has their real times.
 
+import big { Nat }
 import fewbits { Codec, Rate, Rows }
 import random
 import tasks
@@ -30,6 +31,20 @@ test "a low line takes the first total that has room under it" {
 test "a high line takes the first total that has room over it" {
   codec = codec_for([Rate { outcomes: [0, 1, 2, 3, 4, 5, 6], lines: [0.999] }])
   expect codec.unpack(codec.pack(counts(0))).shares == [947, 37, 6, 4, 3, 1, 1, 1]
+}
+
+test "a table that's out of order at most totals is still stored and shrunk" {
+  codec = codec_for([Rate { outcomes: [6, 7], lines: [0.005] }])
+  chances = [9900.0, 0.0, 0.0, 0.0, 0.0, 48.0, 49.0, 0.1]
+  expect codec.round(chances).loss.is_near(0.001636, 1e-6)
+  expect "{codec.pack(chances)}" == "31051446484745540678"
+
+  var rows = Rows.new(codec)
+  rows.push(chances)
+  expect rows.get(0)?.shares == [1015, 0, 0, 0, 0, 4, 4, 1] and rows.bit_size() == 68
+
+  smaller = rows.shrunk(0.05)
+  expect smaller.get(0)?.shares == [596, 0, 0, 0, 0, 2, 2, 1] and smaller.bit_size() == 63
 }
 
 test "a refusal gives the least loss of all the totals" {

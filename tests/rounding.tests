@@ -1,4 +1,5 @@
-import fewbits { Codec, Rounded }
+import big { Nat }
+import fewbits { Codec, Rounded, Rows }
 import random
 import ../core/plain
 import ../core/samples
@@ -18,6 +19,19 @@ test "an exact fit meets a limit of 0, even if a larger total doesn't" {
   codec = Codec.new(3, [8, 10, 16], 0.0)
   expect codec.round([0.7, 0.2, 0.1]) == Rounded { total: 10, shares: [7, 2, 1], loss: 0.0 }
   expect codec.round([700.0, 200.0, 100.0]).shares == [7, 2, 1]
+}
+
+// Up to eight totals are tried in turn, and more by binary search.
+test "eight totals and nine give the same shares" {
+  (smallest, index) = each((8, 412_954), (4, 412_989))
+  codec = Codec.new(4, [smallest, 8, 16, 32, 64, 128, 256, 512, 1024], 0.01)
+  counts = [9120.0, 610.0, 255.0, 15.0]
+  expect codec.round(counts).shares == [116, 8, 3, 1]
+  expect codec.pack(counts) == Nat.from_u64(u64(index))
+
+  var rows = Rows.new(codec)
+  rows.push(counts)
+  expect rows.shrunk(0.05).get(0)?.shares == [28, 2, 1, 1]
 }
 
 test "a table that misses the limit is only rounded on request" {

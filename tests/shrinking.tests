@@ -58,6 +58,13 @@ test "a limit of 0 moves only the rows that lose nothing" {
   expect shares_in(rows.shrunk(0.02)) == [[12, 3, 1, 0], [12, 3, 1, 0]]
 }
 
+// At 8, 8 the first row loses about 6.6e-13 bits, and the second about 1.5e-12.
+test "a loss below 1e-12 bits counts as none" {
+  codec = Codec.new(2, [16, 4_194_304], 0.01)
+  rows = rows_of(codec, [[2_097_154, 2_097_150], [2_097_155, 2_097_149]])
+  expect shares_in(rows.shrunk(0.0)) == [[8, 8], [2_097_155, 2_097_149]]
+}
+
 test "a second shrinking measures from the first one's shares" {
   once = three_rows().shrunk(0.05)
   expect once.get(0)?.shares == [57, 6, 0, 1]

@@ -28,6 +28,19 @@ test "one rate inside another" {
   expect codec.round([9000.0, 801.0, 101.0, 98.0]).shares == [230, 21, 3, 2]
 }
 
+test "a rate of all the outcomes changes no shares, and is always in its top band" {
+  codec = watching([Rate { outcomes: [0, 1, 2, 3], lines: [0.5, 0.999] }])
+  counts = [95.0, 3.0, 2.0, 0.0]
+  expect codec.round(counts).shares == [61, 2, 1, 0]
+  expect codec.pack(counts) == Nat.from_u64(48_806)
+
+  var rows = Rows.new(codec)
+  rows.push(counts)
+  smaller = rows.shrunk(0.1)
+  expect smaller.get(0)?.shares == [14, 1, 1, 0]
+  expect rows.reaching(rate: 0, band: 2) == [0] and smaller.reaching(rate: 0, band: 2) == [0]
+}
+
 test "a total whose best placing is out of order is skipped, unless it's the largest" {
   chances = [9599.0, 201.0, 200.0, 0.0]
   expect watching([bounces, hard_bounces]).round(chances).shares == [982, 21, 21, 0]
@@ -76,6 +89,13 @@ test "the limit still applies once a share has moved" {
 test "the largest total is unusable if its order would take two moves" {
   codec = watching([Rate { outcomes: [3], lines: [0.02] }], [64, 256])
   expect codec.round_lossy([9398.0, 201.0, 201.0, 200.0]) fails :no_usable_total
+}
+
+test "offering a larger total ends that refusal" {
+  codec = watching([Rate { outcomes: [3], lines: [0.02] }], [64, 256, 1024])
+  counts = [9398.0, 201.0, 201.0, 200.0]
+  expect codec.round(counts).shares == [961, 21, 21, 21]
+  expect codec.pack(counts) == Nat.from_u64(172_068_238)
 }
 
 test "a tie goes to the earlier outcome, if the bands allow" {
