@@ -2,7 +2,7 @@
 
 pub module
 
-part rows, bands, shrinking, saving, meaning, laws
+part setup, indexes, rows, bands, shrinking, saving, meaning, laws
 part proofs/closest, proofs/indexes, proofs/rows, proofs/shrinking
 
 import big { Nat }
@@ -31,28 +31,6 @@ pub type Rate = watched.Rate
 // Why a rate can't be watched.
 pub type RateFault = watched.Fault
 
-// Why a codec can't be made.
-pub type BadSetup =
-  | no_outcomes
-  | no_totals
-  | bad_total(Int)
-  | bad_loss_limit
-  | counts_too_large
-  | bad_rate(Size, RateFault)  // The rate's position in the list.
-
-BadSetup is Shown {
-  fn text(self) -> Text {
-    match self {
-      :no_outcomes => "a table needs at least one outcome"
-      :no_totals => "no total is offered"
-      :bad_total(total) => "the total {total} isn't from 1 to {u32.max_value()}"
-      :bad_loss_limit => "the loss limit is negative or isn't a number"
-      :counts_too_large => "the precomputed counts and any rates would take more than max_memory"
-      :bad_rate(rate, fault) => "rate {rate} can't be watched: {fault}"
-    }
-  }
-}
-
 // Why a table is refused.
 pub type BadTable =
   | wrong_size(Size)  // The number of outcomes that it has.
@@ -76,12 +54,6 @@ BadTable is Shown {
         "no offered total keeps the rates in their bands and the outcomes in order"
     }
   }
-}
-
-pub type BadIndex {}
-
-BadIndex is Shown {
-  fn text(self) -> Text { "no table has that index" }
 }
 
 // A table as it's unpacked: its `total`, the `shares` that add up to that, and their `chances()`.
@@ -118,98 +90,6 @@ pub type Codec {
 // An index of up to this many words is worked on without allocating, as are this many shares.
 const words_on_stack = 4
 const shares_on_stack = 32
-
-// Enough for a codec's own record, and for each total in its lists and the quick rounder's. A
-// total's bound is counted as a rank, and this has room for the one more word that it may need.
-const bytes_for_a_codec = 512
-const bytes_for_a_total = 64
-
-// max_loss is in bits of Kullback-Leibler divergence. max_memory limits the size of the codec, in
-// bytes, so that a mistyped total is refused and doesn't fill the machine's memory. Rounding keeps
-// each of the rates in its band.
-pub fn Codec.new(
-  outcomes: Int,
-  totals: [Int],
-  max_loss: F64,
-  max_memory: Int = 1 << 30,
-  rates: [Rate] = [],
-) -> Codec fails BadSetup {
-  claim if succeeds {
-    result.outcomes() == outcomes and result.max_loss == max_loss
-  }
-
-  claim if succeeds {
-    every total: u32 { result.totals.has(total) == totals.has(Int(total)) }
-  }
-
-  claim if succeeds { watched.stand_for(result.watchlist.rates, rates) }
-  claim if succeeds or fails :counts_too_large { is_good_setup(outcomes, totals, max_loss, rates) }
-  claim if is_good_setup(outcomes, totals, max_loss, rates) {
-    succeeds or fails :counts_too_large or (rates.size > 0 and fails :bad_rate(_, :overlaps(_)))
-  }
-
-  if outcomes < 1 { fail :no_outcomes }
-  if max_loss.is_nan() or max_loss < 0.0 { fail :bad_loss_limit }
-
-  offered = checked_totals(totals)
-  largest = offered.last() else fail :no_totals
-  checked = watched.checked(rates, outcomes) catch bad { fail :bad_rate(bad.rate, bad.fault) }
-  size = Size.of(outcomes) else fail :counts_too_large
-  other_bytes = bytes_for_a_codec
-    + bytes_for_a_total * offered.size
-    + Rounder.bytes_needed(largest)
-    + Watchlist.bytes_needed(size, checked)
-  memory_left = max_memory.checked_sub(other_bytes) else fail :counts_too_large
-  ranker =
-    Ranker.new(size, largest, memory_left, kept_ranks: offered.size) else fail :counts_too_large
-  bounds = bounds_of(offered, ranker)
-  index_width = max(bounds[offered.size].limbs.size, ranker.width())
-  proof bounds_fit(bounds, index_width, size, offered)
-  quick = QuickRounder.new(size, offered, max_loss)
-  Codec {
-    totals: offered,
-    max_loss,
-    watchlist: Watchlist.new(size, checked),
-    rounder: Rounder.new(largest),
-    quick,
-    ranker,
-    bounds: words.end_to_end(bounds, index_width),
-    index_width,
-  }
-}
-
-// Returns each total once, smallest first.
-fn checked_totals(totals: [Int]) -> List<u32> fails BadSetup {
-  claim if succeeds {
-    every total: u32 { result.has(total) == totals.has(Int(total)) }
-  }
-
-  claim if succeeds { are_rising(result) and not result.has(0) }
-
-  var offered = List<u32>()
-  for i, total in totals {
-    invariant every other: u32 { offered.has(other) == totals[..i].has(Int(other)) }
-
-    if not (1 <= total <= u32.max_value()) { fail :bad_total(total) }
-    offered.push(u32(total))
-  }
-
-  offered.sort()
-  offered.dedup()
-  offered
-}
-
-fn bounds_of(totals: [u32], ranker: Ranker) -> List<Nat> {
-  claim result.size == totals.size + 1
-  claim every level, bound in result {
-    bound.value() == first_index(ranker.outcomes(), totals, level)
-  }
-
-  var bounds: List<Nat> = [Nat.zero()]
-  for level, total in totals { bounds.push(bounds[level].add(ranker.arrangements(total))) }
-
-  bounds
-}
 
 pub fn Codec.outcomes(self) -> Size { @ranker.outcomes() }
 
@@ -287,117 +167,6 @@ pub fn Codec.pack(self, chances: [F64]) -> Nat fails BadTable {
   })
 }
 
-// Returns the index of shares that are already whole.
-pub fn Codec.pack_shares(self, shares: [u32]) -> Nat fails BadTable {
-  claim succeeds == @is_arrangement(shares)
-  claim if succeeds {
-    @table_of(result.value()) is some(stored) and stored.shares == shares
-  }
-
-  claim never panics
-  claim terminates
-
-  @index_of(@level_of(shares), shares)
-}
-
-fn Codec.index_of(self, level: Size, shares: [u32]) -> Nat {
-  proved require @is_at_level(level, shares)
-
-  claim @table_of(result.value()) == SpecTable { total: @totals[level], shares }
-  claim never panics
-
-  proof {
-    numbering.no_repeats(shares, @totals[level])
-    @index_is_in_level(level, rank_of(shares))
-  }
-
-  with_scratch([u64(0); words_on_stack], @index_width, (edit index) => {
-    @write_index(level, shares, edit index)
-    Nat.from_limbs(index)
-  })
-}
-
-inline fn Codec.write_index(self, level: Size, shares: [u32], edit index: [u64]) {
-  proved require @is_at_level(level, shares)
-  proved require index.size == @index_width and every word in index { word == 0 }
-
-  claim big.limbs_value(index) == @first_index(level) + rank_of(shares)
-  claim never panics
-
-  proof {
-    numbering.no_repeats(shares, @totals[level])
-    indexes_rise(@outcomes(), @totals, level + 1, @totals.size)
-  }
-
-  @ranker.rank(shares, edit index[..@ranker.width()])
-  proof words.same_words_same_value(index, index[..@ranker.width()])
-  words.add(edit index, @bound(level))
-  proof words.agrees_with_nat(index)
-}
-
-// The index has to come from a codec with the same outcomes and totals, or it means another table.
-pub fn Codec.unpack(self, index: Nat) -> Table fails BadIndex {
-  claim succeeds == (index.value() < @index_count().value())
-  claim if succeeds {
-    @is_whole(result) and @table_of(index.value()) == spec_table(result)
-  }
-
-  claim never panics
-  claim terminates
-
-  proof words.nat_needs_its_limbs(index, @bound(@totals.size))
-  if index.limbs.size > @index_width { fail BadIndex {} }
-
-  with_scratch([u64(0); words_on_stack], @index_width, (edit rank) => {
-    for i, limb in index.limbs { rank[i] = limb }
-    proof words.same_words_same_value(rank, index.limbs)
-    if not words.is_less(rank, @bound(@totals.size)) { fail BadIndex {} }
-
-    level = @find_level(rank)
-    words.subtract(edit rank, @bound(level))
-    proof @index_is_in_level(level, value(rank))
-    @table_at(level, edit rank)
-  })
-}
-
-// This search takes no branch on the index.
-inline fn Codec.find_level(self, index: [u64]) -> Size {
-  proved require index.size == @index_width and value(index) < @first_index(@totals.size)
-
-  claim result < @totals.size and @first_index(result) <= value(index) < @first_index(result + 1)
-  claim never panics
-
-  var level: Size = 0, span = @totals.size
-  while span > 1 {
-    invariant span >= 1 and level + span <= @totals.size
-    invariant @first_index(level) <= value(index) < @first_index(level + span)
-
-    proof indexes_rise(@outcomes(), @totals, level + span / 2, level + span - span / 2)
-    level += (span / 2) * Int(not words.is_less(index, @bound(level + span / 2)))
-    span -= span / 2
-  }
-
-  level
-}
-
-// Every number below this is the index of exactly one table.
-pub fn Codec.index_count(self) -> Nat {
-  claim result.value() == @first_index(@totals.size)
-  claim never panics
-
-  proof words.agrees_with_nat(@bound(@totals.size))
-  Nat.from_limbs(@bound(@totals.size))
-}
-
-fn Codec.bound(self, level: Size) -> [u64] {
-  proved require level <= @totals.size
-
-  claim result.size == @index_width and value(result) == @first_index(level)
-  claim never panics
-
-  @bounds.chunk(level, @index_width)
-}
-
 // Lends the first items of an array, or a list that's filled like it if it's too small.
 inline fn with_scratch<T: Plain, n, R, E>(
   blank: [T; n],
@@ -408,19 +177,6 @@ inline fn with_scratch<T: Plain, n, R, E>(
   if size > n { many.grow_to(size, blank[0]) }
   edit scratch = if size > n { many[..] } else { few[..size] }
   use(edit scratch)
-}
-
-inline fn Codec.table_at(self, level: Size, edit rank: [u64]) -> Table {
-  proved require level < @totals.size and rank.size >= @ranker.width()
-  proved require value(rank) < arrangement_count(@outcomes(), @totals[level])
-
-  claim @is_whole(result) and spec_table(result) == @ranked_table(level, value(old rank))
-  claim never panics
-
-  proof numbering.no_gaps(@outcomes(), @totals[level], value(rank))
-  var shares = @blank_shares()
-  @ranker.unrank(@totals[level], edit rank, edit shares)
-  Table { total: @totals[level], shares }
 }
 
 fn Codec.blank_shares(self) -> List<u32> { List.filled(@outcomes(), u32(0)) }
@@ -439,15 +195,6 @@ fn Codec.fits_every_table(self) -> Bool {
 
   // The margin is for float error in measuring a loss.
   @watchlist.is_empty() and spread >= 1 and @allows((F64(total) / F64(spread)).log2() + 1e-9)
-}
-
-fn Codec.level_of(self, shares: [u32]) -> Size fails BadTable {
-  claim succeeds == @is_arrangement(shares)
-  claim if succeeds { result < @totals.size and shares.sum() == @totals[result] }
-
-  if shares.size != @outcomes() { fail :wrong_size(shares.size) }
-  sum = shares.sum(share => i128(share))
-  @totals.find_where(total => total == sum) else fail :total_not_offered
 }
 
 // Writes the shares that `round` gives, and returns their level.
