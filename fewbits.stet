@@ -114,8 +114,7 @@ pub fn Codec.round(self, chances: [F64]) -> Rounded fails BadTable {
   claim if succeeds { @has_no_smaller_fit(Distribution.of(chances), result.total) }
 
   var shares = @blank_shares()
-  fit = @fit(chances, edit shares)
-  if not @allows(fit.loss) { fail :too_lossy(fit.least_loss) }
+  fit = @fit_or_refuse(@checked_table(chances), edit shares)
   Rounded { total: @totals[fit.level], shares, loss: fit.loss }
 }
 
@@ -144,7 +143,10 @@ pub fn Codec.round_lossy(self, chances: [F64]) -> Rounded fails BadTable {
   claim if succeeds { @has_no_smaller_fit(Distribution.of(chances), result.total) }
 
   var shares = @blank_shares()
-  fit = @fit(chances, edit shares)
+  source = @checked_table(chances)
+  fit = @search_within_limit(source, edit shares)
+    else @search_closest(source, edit shares)?.fit
+    else fail :no_usable_total
   Rounded { total: @totals[fit.level], shares, loss: fit.loss }
 }
 
@@ -165,6 +167,27 @@ pub fn Codec.pack(self, chances: [F64]) -> Nat fails BadTable {
     level = @round_into(chances, edit shares)
     @index_of(level, shares)
   })
+}
+
+// Checks a caller's chances, and prepares them for rounding.
+fn Codec.checked_table(self, chances: [F64]) -> Distribution fails BadTable {
+  claim succeeds == @is_well_formed(chances) and not (fails :too_lossy(_))
+  claim if succeeds {
+    identical(result, Distribution.of(chances)) and @can_search(result)
+  }
+
+  claim if succeeds and @watchlist.is_empty() { @has_usable_total(result) }
+  claim never panics
+
+  if chances.size != @outcomes() { fail :wrong_size(chances.size) }
+  for i, chance in chances {
+    if not rounding.is_weight(chance) { fail :bad_chance(i) }
+  }
+
+  if not chances.any(chance => chance > 0.0) { fail :nothing_possible }
+  source = Distribution.of(chances)
+  if source.possible_outcomes > @totals[@totals.size - 1] { fail :too_many_possible }
+  source
 }
 
 // Lends the first items of an array, or a list that's filled like it if it's too small.

@@ -168,19 +168,38 @@ spec fn Codec.is_arrangement(self, shares: [u32]) -> Bool {
 }
 
 // The chances are finite and not negative, some are possible, and a total has a share for each of
-// those. If there are rates, a total is usable too.
-spec fn Codec.can_round(self, chances: [F64]) -> Bool {
+// those.
+spec fn Codec.is_well_formed(self, chances: [F64]) -> Bool {
   possible = chances.count(chance => chance > 0.0)
   chances.size == @outcomes()
     and chances.all(chance => chance.is_finite() and chance >= 0.0)
     and any total in @totals { 1 <= possible <= total }
+}
+
+// If there are rates, a total has to be usable too.
+spec fn Codec.can_round(self, chances: [F64]) -> Bool {
+  @is_well_formed(chances)
     and (@watchlist.is_empty() or @has_usable_total(Distribution.of(chances)))
 }
 
-spec fn Codec.is_fit(self, fit: Fit, chances: [F64], shares: [u32]) -> Bool {
+spec fn Codec.can_search(self, source: Distribution) -> Bool {
+  source.weights.size == @outcomes() and source.possible_outcomes >= 1
+}
+
+// The fit's total is usable, and has that very loss.
+spec fn Codec.is_tried(self, source: Distribution, fit: Fit) -> Bool {
   fit.level < @totals.size
-    and keeps_promises(chances, @totals[fit.level], shares)
-    and @keeps_bands(chances, shares)
+    and @totals[fit.level] >= @watchlist.least_total(source)
+    and @loss_at(fit.level, source) is some(loss)
+    and identical(loss, fit.loss)
+}
+
+// The shares are of the fit's total, keep every rule, and lose what it says.
+spec fn Codec.is_fit(self, fit: Fit, source: Distribution, shares: [u32]) -> Bool {
+  @is_tried(source, fit)
+    and keeps_promises(source.weights, @totals[fit.level], shares)
+    and @keeps_bands(source.weights, shares)
+    and @is_measured(source, @totals[fit.level], shares, fit.loss)
 }
 
 // The table has a share for each outcome, and they add up exactly to its total, which is an offered

@@ -1,6 +1,19 @@
-// Chooses the total that a table is rounded to.
+// Chooses the total that a table is rounded to. There are three searches, which run in this order.
+//
+// - The quick search, in core/quick.stet, is vector code that answers most tables. It gives no
+//   loss, so `round` and `round_lossy` don't use it.
+// - The limit search goes up the totals, and stops at the first usable one that meets the limit.
+// - The closest search only runs if none does. It goes down the totals, to find the least loss and
+//   the smallest usable total that's within 1e-12 bits of it.
 
 part of fewbits
+
+// A usable total's level, and what its shares lose.
+data Fit { level: Size, loss: F64 }
+
+// What the closest search has found so far. The least loss may be a larger total's, and is then a
+// little under the fit's own.
+data Closest { fit: Fit, least_loss: F64 }
 
 // Writes the shares that `round` gives, and returns their level.
 fn Codec.round_into(self, chances: [F64], edit shares: [u32]) -> Size fails BadTable {
@@ -21,59 +34,33 @@ fn Codec.round_into(self, chances: [F64], edit shares: [u32]) -> Size fails BadT
     return level
   }
 
-  fit = @fit(chances, edit shares)
-  if @allows(fit.loss) { fit.level } else { fail :too_lossy(fit.least_loss) }
+  @fit_or_refuse(@checked_table(chances), edit shares).level
 }
 
-// If no total meets the limit, a larger one may lose a little less than the one that's chosen.
-data Fit { level: Size, loss: F64, least_loss: F64 }
+// Writes the shares of the smallest usable total that meets the limit, or says why there's none.
+fn Codec.fit_or_refuse(self, source: Distribution, edit shares: [u32]) -> Fit fails BadTable {
+  proved require @can_search(source) and shares.size == @outcomes()
 
-// Writes the shares for the smallest usable total that meets the limit, or else for the smallest
-// that loses about the least.
-fn Codec.fit(self, chances: [F64], edit shares: [u32]) -> Fit fails BadTable {
-  require shares.size == @outcomes()
-
-  claim succeeds == @can_round(chances) and not (fails :too_lossy(_))
-  claim if succeeds { @is_fit(result, chances, shares) }
-  claim if succeeds { @allows(result.loss) == @meets_limit(chances) }
-  claim if succeeds {
-    @is_measured(Distribution.of(chances), @totals[result.level], shares, result.loss)
-  }
-
-  claim if succeeds and not @allows(result.loss) {
-    @is_closest_from(
-      Distribution.of(chances),
-      0,
-      @totals[result.level],
-      result.loss,
-      result.least_loss,
-    )
-  }
-
+  claim succeeds == @is_met_from(source, 0)
+  claim if succeeds { @is_fit(result, source, shares) and @allows(result.loss) }
+  claim if succeeds { @has_no_smaller_fit(source, @totals[result.level]) }
+  claim if @has_usable_total(source) { succeeds or fails :too_lossy(_) }
+  claim if fails :too_lossy(least) { @is_least_from(source, 0, least) }
   claim never panics
-  claim if succeeds {
-    @has_no_smaller_fit(Distribution.of(chances), @totals[result.level])
-  }
 
-  if chances.size != @outcomes() { fail :wrong_size(chances.size) }
-  for i, chance in chances {
-    if not rounding.is_weight(chance) { fail :bad_chance(i) }
-  }
+  if @search_within_limit(source, edit shares) is some(fit) { return fit }
 
-  if not chances.any(chance => chance > 0.0) { fail :nothing_possible }
-  source = Distribution.of(chances)
-  @first_fit(source, edit shares) else @closest_fit(source, edit shares)
+  closest = @search_closest(source, edit shares) else fail :no_usable_total
+  if @allows(closest.fit.loss) { closest.fit } else { fail :too_lossy(closest.least_loss) }
 }
 
-// Writes the shares for the smallest total that meets the limit, if it finds one.
-fn Codec.first_fit(self, source: Distribution, edit shares: [u32]) -> Fit? {
-  require shares.size == source.weights.size == @outcomes(), source.possible_outcomes >= 1
+// The limit search. It writes the shares of the total that it finds.
+fn Codec.search_within_limit(self, source: Distribution, edit shares: [u32]) -> Fit? {
+  proved require @can_search(source) and shares.size == @outcomes()
 
   claim if result is some(fit) {
-    @is_fit(fit, source.weights, shares)
-      and @is_tried(source, fit)
+    @is_fit(fit, source, shares)
       and @allows(fit.loss)
-      and @is_measured(source, @totals[fit.level], shares, fit.loss)
       and @has_no_smaller_fit(source, @totals[fit.level])
   } else {
     every level in 0..@totals.size { @is_ruled_out(source, level) }
@@ -88,7 +75,7 @@ fn Codec.first_fit(self, source: Distribution, edit shares: [u32]) -> Fit? {
 
     // Among a few totals, the first hopeful one usually meets the limit.
     if level > first and source.is_too_coarse(@totals[level], @max_loss) { continue }
-    fit = @fit_at(level, source, edit shares) else continue
+    fit = @try_total(level, source, edit shares) else continue
     if @allows(fit.loss) { return fit }
   }
 
@@ -117,52 +104,48 @@ inline fn count_leading(totals: [u32], is_skipped: fn(u32) -> Bool) -> Size {
   totals.find_where(total => not is_skipped(total)) else totals.size
 }
 
-fn Codec.closest_fit(self, source: Distribution, edit shares: [u32]) -> Fit fails BadTable {
-  require shares.size == source.weights.size == @outcomes(), source.possible_outcomes >= 1
+// The closest search. It writes the shares of the total that it finds, or returns none if no total
+// is usable.
+fn Codec.search_closest(self, source: Distribution, edit shares: [u32]) -> Closest? {
+  proved require @can_search(source) and shares.size == @outcomes()
 
-  claim succeeds == @has_usable_total(source) and not (fails :too_lossy(_))
-  claim succeeds == (source.possible_outcomes <= @totals[@totals.size - 1])
-    or (fails and not @watchlist.is_empty())
-  claim if succeeds { @is_fit(result, source.weights, shares) }
-
-  claim if succeeds { @allows(result.loss) == @is_met_from(source, 0) }
-
-  claim if succeeds {
-    @is_measured(source, @totals[result.level], shares, result.loss)
-  }
-
-  claim if succeeds and not @allows(result.loss) {
-    @is_closest_from(source, 0, @totals[result.level], result.loss, result.least_loss)
+  claim (result is not none) == @has_usable_total(source)
+  claim if result is some(closest) { @is_fit(closest.fit, source, shares) }
+  claim if result is some(closest) { @allows(closest.fit.loss) == @is_met_from(source, 0) }
+  claim if result is some(closest) and not @allows(closest.fit.loss) {
+    @is_closest_from(source, 0, @totals[closest.fit.level], closest.fit.loss, closest.least_loss)
   }
 
   claim never panics
 
-  if source.possible_outcomes > @totals[@totals.size - 1] { fail :too_many_possible }
-  closest = @find_closest(source, edit shares) else fail :no_usable_total
-  fit = @fit_at(closest.level, source, edit shares) else panic("the total was usable a moment ago")
-  Fit { ..fit, least_loss: closest.least_loss }
+  closest = try @compare_totals(source, edit shares)
+
+  // The comparison leaves the shares of whichever total it tried last.
+  _ = @try_total(closest.fit.level, source, edit shares)
+    else panic("the total was usable a moment ago")
+  closest
 }
 
 // Large totals tend to lose least, so starting with those lets a floor rule out most of the rest.
-fn Codec.find_closest(self, source: Distribution, edit scratch: [u32]) -> Fit? {
-  require scratch.size == source.weights.size == @outcomes(), source.possible_outcomes >= 1
+fn Codec.compare_totals(self, source: Distribution, edit scratch: [u32]) -> Closest? {
+  proved require @can_search(source) and scratch.size == @outcomes()
 
   claim @is_searched(source, 0, result)
-    or (result is some(fit) and @is_tried(source, fit) and @allows(fit.loss))
+    or (result is some(found) and @is_tried(source, found.fit) and @allows(found.fit.loss))
   claim never panics
 
   least_total = @watchlist.least_total(source)
-  var closest: Fit? = none, left = @totals.size
+  var closest: Closest? = none, left = @totals.size
   while left > 0 and @totals[left - 1] >= least_total {
     invariant @is_searched(source, left, closest)
 
     left -= 1
-    if @fit_at(left, source, edit scratch) is some(fit) {
-      // With this, not even a wrong floor in `fit` could get a good table refused.
-      if @allows(fit.loss) { return fit }
+    if @try_total(left, source, edit scratch) is some(fit) {
+      // With this, a good table isn't refused even if the limit search wrongly skipped its total.
+      if @allows(fit.loss) { return Closest.of(fit, none) }
 
       proof @search_takes_fit(source, fit, closest)
-      closest = fit.or_larger(closest)
+      closest = Closest.of(fit, closest)
     } else {
       proof @search_passes_unusable(source, left, left + 1, closest)
     }
@@ -174,18 +157,18 @@ fn Codec.find_closest(self, source: Distribution, edit scratch: [u32]) -> Fit? {
   closest
 }
 
-// A larger total's fit is only preferred if this one loses clearly more than the least.
-fn Fit.or_larger(self, larger: Fit?) -> Fit {
-  other = larger else return self
-  if @loss > other.least_loss + negligible_loss { return other }
-  Fit { ..self, least_loss: lesser(@loss, other.least_loss) }
+// Compares a fit with the closest of the larger totals. That's only preferred if the fit loses
+// clearly more than the least.
+fn Closest.of(fit: Fit, larger: Closest?) -> Closest {
+  other = larger else return Closest { fit, least_loss: fit.loss }
+  if fit.loss > other.least_loss + negligible_loss { return other }
+  Closest { fit, least_loss: lesser(fit.loss, other.least_loss) }
 }
 
 // Drops the last of the levels before `end` while they surely can't replace the closest fit, and
 // returns how many are left.
-fn Codec.skip_lossier(self, source: Distribution, closest: Fit, end: Size) -> Size {
-  proved require source.weights.size == @outcomes() and source.possible_outcomes >= 1
-  proved require end < @totals.size and @is_searched(source, end, closest)
+fn Codec.skip_lossier(self, source: Distribution, closest: Closest, end: Size) -> Size {
+  proved require @can_search(source) and end < @totals.size and @is_searched(source, end, closest)
 
   claim result <= end and @is_searched(source, result, closest)
   claim never panics
@@ -195,22 +178,13 @@ fn Codec.skip_lossier(self, source: Distribution, closest: Fit, end: Size) -> Si
   left
 }
 
-// Returns none if the level's total is unusable.
-fn Codec.fit_at(self, level: Size, source: Distribution, edit shares: [u32]) -> Fit? {
-  require shares.size == source.weights.size == @outcomes()
-  require level < @totals.size and source.possible_outcomes >= 1
-  proved require @totals[level] >= @watchlist.least_total(source)
+// Writes the shares of one level's total and measures their loss, or returns none if it's unusable.
+fn Codec.try_total(self, level: Size, source: Distribution, edit shares: [u32]) -> Fit? {
+  proved require @can_search(source) and shares.size == @outcomes()
+  proved require level < @totals.size and @totals[level] >= @watchlist.least_total(source)
 
   claim (result is none) == (@loss_at(level, source) is none)
-  claim if result is some(fit) {
-    @is_fit(fit, source.weights, shares)
-      and @loss_at(level, source) is some(loss)
-      and identical(loss, fit.loss)
-      and identical(loss, fit.least_loss)
-      and fit.level == level
-      and @is_measured(source, @totals[level], shares, fit.loss)
-  }
-
+  claim if result is some(fit) { fit.level == level and @is_fit(fit, source, shares) }
   claim never panics
 
   // This shows a proof that the loss doesn't depend on what the shares were.
@@ -218,8 +192,7 @@ fn Codec.fit_at(self, level: Size, source: Distribution, edit shares: [u32]) -> 
   prove shares == List.filled(source.weights.size, u32(0))
   total = @totals[level]
   if not @watchlist.place(@rounder, source, total, edit shares, @may_reorder(level)) { return none }
-  loss = @rounder.loss(source, total, shares)
-  Fit { level, loss, least_loss: loss }
+  Fit { level, loss: @rounder.loss(source, total, shares) }
 }
 
 // The largest total is a table's last chance, so only it settles for a second best.

@@ -2,24 +2,15 @@
 
 part of fewbits
 
-// The fit's total is usable, and has that very loss.
-spec fn Codec.is_tried(self, source: Distribution, fit: Fit) -> Bool {
-  fit.level < @totals.size
-    and @totals[fit.level] >= @watchlist.least_total(source)
-    and @loss_at(fit.level, source) is some(loss)
-    and identical(loss, fit.loss)
-}
-
-// No total from this level up meets the limit, and the fit is the closest of them, if any is
-// usable.
-spec fn Codec.is_searched(self, source: Distribution, first: Size, closest: Fit?) -> Bool {
+// No total from this level up meets the limit, and this is the closest of them, if any is usable.
+spec fn Codec.is_searched(self, source: Distribution, first: Size, closest: Closest?) -> Bool {
   opaque
 
-  fit = closest else return every level in first..@totals.size { @loss_at(level, source) is none }
-  first <= fit.level
-    and @is_tried(source, fit)
+  found = closest else return every level in first..@totals.size { @loss_at(level, source) is none }
+  first <= found.fit.level
+    and @is_tried(source, found.fit)
     and not @is_met_from(source, first)
-    and @is_closest_from(source, first, @totals[fit.level], fit.loss, fit.least_loss)
+    and @is_closest_from(source, first, @totals[found.fit.level], found.fit.loss, found.least_loss)
 }
 
 proof fn Codec.search_passes_unusable(
@@ -27,7 +18,7 @@ proof fn Codec.search_passes_unusable(
   source: Distribution,
   first: Size,
   end: Size,
-  closest: Fit?,
+  closest: Closest?,
 ) {
   require source.weights.size == @outcomes(), source.possible_outcomes >= 1
   require first <= end <= @totals.size, @is_searched(source, end, closest)
@@ -36,16 +27,16 @@ proof fn Codec.search_passes_unusable(
   claim @is_searched(source, first, closest)
 }
 
-proof fn Codec.search_takes_fit(self, source: Distribution, fit: Fit, closest: Fit?) {
+proof fn Codec.search_takes_fit(self, source: Distribution, fit: Fit, closest: Closest?) {
   require source.weights.size == @outcomes(), source.possible_outcomes >= 1
-  require @is_tried(source, fit), identical(fit.least_loss, fit.loss), not @allows(fit.loss)
+  require @is_tried(source, fit), not @allows(fit.loss)
   require @is_searched(source, fit.level + 1, closest)
 
-  spec next = fit.or_larger(closest)
+  spec next = Closest.of(fit, closest)
 
   claim @is_searched(source, fit.level, next)
 
-  prove @is_closest_from(source, fit.level, @totals[next.level], next.loss, next.least_loss)
+  prove @is_closest_from(source, fit.level, @totals[next.fit.level], next.fit.loss, next.least_loss)
 }
 
 proof fn Codec.search_passes_lossy(
@@ -53,7 +44,7 @@ proof fn Codec.search_passes_lossy(
   source: Distribution,
   first: Size,
   end: Size,
-  closest: Fit,
+  closest: Closest,
 ) {
   require source.weights.size == @outcomes(), source.possible_outcomes >= 1
   require first <= end <= @totals.size, @is_searched(source, end, closest)
