@@ -297,14 +297,14 @@ spec fn Codec.shrinks_to(self, stored: SpecTable, max_loss: F64, smaller: SpecTa
   if not (stored.shares.size == @outcomes() and stored.shares.sum() > 0) { return false }
 
   source = Distribution.of_shares(stored.shares)
-  (smaller == stored or @can_move(stored, source, max_loss, smaller))
+  (smaller == stored or @can_shrink_to(stored, source, max_loss, smaller))
     and every level, total in @totals {
       total >= smaller.total or @is_passed_over(stored.shares, source, max_loss, level)
     }
 }
 
 // The smaller table is the exact rounder's for its total, keeps every rule and meets the limit.
-spec fn Codec.can_move(
+spec fn Codec.can_shrink_to(
   self,
   stored: SpecTable,
   source: Distribution,

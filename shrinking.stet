@@ -83,7 +83,7 @@ inline fn Codec.shrink_at(
   proved require 1 <= source.possible_outcomes <= @totals[level]
 
   claim if result {
-    @is_at_level(level, shares) and @can_move(spec_table(stored), source, max_loss, SpecTable {
+    @is_at_level(level, shares) and @can_shrink_to(spec_table(stored), source, max_loss, SpecTable {
       total: @totals[level],
       shares,
     })

@@ -13,7 +13,7 @@ fn Watchlist.best_move(
   shares: [u32],
   disorder: Disorder,
 ) -> Move? {
-  proved require @can_move(rounder, weights, total, shares) and shares.sum() == total
+  proved require @can_adjust(rounder, weights, total, shares) and shares.sum() == total
 
   claim if result is some(move) { move.is_possible(shares) }
   claim never panics
@@ -31,7 +31,7 @@ fn Watchlist.best_move(
 
       moved.copy_from(shares)
       move.make(edit moved)
-      if are_rising(rarest_first, moved) and @are_in_bands(weights, moved) { best = move }
+      if are_in_order(rarest_first, moved) and @are_in_bands(weights, moved) { best = move }
     }
   }
 
@@ -50,7 +50,7 @@ fn sorted_outcomes(weights: [F64]) -> List<(Size, F64)> {
 }
 
 // Whether the shares are in order. Unlike `find_disorder`, this takes just one pass.
-fn are_rising(rarest_first: [(Size, F64)], shares: [u32]) -> Bool {
+fn are_in_order(rarest_first: [(Size, F64)], shares: [u32]) -> Bool {
   proved require every (outcome, _) in rarest_first { outcome < shares.size }
 
   var last_weight = 0.0, most = u32(0), most_of_rarer = u32(0)

@@ -2,7 +2,7 @@
 //
 // At one total, a band is a range of shares for a rate's outcomes to hold between them. Rates nest,
 // so they form a tree with the whole table at the top. Start from the shares that lose least, and
-// bring each rate into its range, inner ones first, by adding its most valuable shares or removing
+// adjust each rate into its range, inner ones first, by adding its most valuable shares or removing
 // its least valuable. Each further share is worth less than the one before, so every rate then
 // holds the best shares for their number. Last of all, the same brings the table back to its total.
 
@@ -152,7 +152,7 @@ pub fn Watchlist.place(
   if @are_in_bands(source.weights, shares) { return true }
 
   unwatched = copy shares
-  if not @move_into_bands(rounder, source.weights, total, edit shares) { return false }
+  if not @adjust_into_bands(rounder, source.weights, total, edit shares) { return false }
   if find_disorder(source.weights, unwatched, shares) is some(disorder) {
     if not may_reorder { return false }
     move = @best_move(rounder, source.weights, total, shares, disorder) else return false
@@ -166,24 +166,24 @@ pub fn Watchlist.place(
   @are_in_bands(source.weights, shares)
 }
 
-// The shares that a node holds, and its range. It's open if a move may change what it holds.
+// The shares that a node holds, and its range. It's open if a step may change what it holds.
 data Holding { least: Int, held: Int, most: Int, is_open: Bool = false }
 
-// What one move adds to a share.
+// Each step of an adjustment adds one share, or removes one.
 type Step = Int where -1 <= it <= 1
 
 fn Holding.has_room(self, step: Step) -> Bool {
   if step > 0 { @held < @most } else { @held > @least }
 }
 
-fn Watchlist.move_into_bands(
+fn Watchlist.adjust_into_bands(
   self,
   rounder: Rounder,
   weights: [F64],
   total: u32,
   edit shares: [u32],
 ) -> Bool {
-  proved require @can_move(rounder, weights, total, shares)
+  proved require @can_adjust(rounder, weights, total, shares)
 
   claim keeps_possible(weights, shares)
   claim if result { shares.sum() == total }
@@ -197,15 +197,18 @@ fn Watchlist.move_into_bands(
 
     held = rate.outcomes.sum(outcome => i128(shares[outcome]))
     goal = if held < least { least } else if held > most { most } else { Int(held) }
-    if not @move(rounder, weights, total, goal - held, edit inner, edit shares) { return false }
+    if not @adjust_node(rounder, weights, total, goal - held, edit inner, edit shares) {
+      return false
+    }
+
     inner.push(Holding { least, held: goal, most })
   }
 
   placed = shares.sum(share => i128(share))
-  @move(rounder, weights, total, total - placed, edit inner, edit shares)
+  @adjust_node(rounder, weights, total, total - placed, edit inner, edit shares)
 }
 
-spec fn Watchlist.can_move(
+spec fn Watchlist.can_adjust(
   self,
   rounder: Rounder,
   weights: [F64],
@@ -233,7 +236,7 @@ fn range_of(rate: Watched, band: Size, total: u32) -> (Int, Int) {
 
 // Changes how many shares the node after `inner` holds, and keeps the earlier nodes in their
 // ranges. It returns false if that can't be done.
-fn Watchlist.move(
+fn Watchlist.adjust_node(
   self,
   rounder: Rounder,
   weights: [F64],
@@ -242,23 +245,23 @@ fn Watchlist.move(
   edit inner: [Holding],
   edit shares: [u32],
 ) -> Bool {
-  proved require @can_move(rounder, weights, total, shares) and inner.size <= @rates.size
+  proved require @can_adjust(rounder, weights, total, shares) and inner.size <= @rates.size
 
-  claim @can_move(rounder, weights, total, shares)
+  claim @can_adjust(rounder, weights, total, shares)
   claim if result { shares.sum() == (old shares).sum() + change }
   claim never panics
 
   var left = change
   while left != 0 {
-    // Each move takes the sum one nearer to its goal.
+    // Each step takes the sum one nearer to its goal.
     invariant shares.sum() + left == (old shares).sum() + change
     decreases max(left, -left)
 
     step = if left > 0 { 1 } else { -1 }
     @mark_open(step, edit inner)
-    outcome = @best_to_move(rounder, weights, total, step > 0, inner, shares) else return false
+    outcome = @best_to_adjust(rounder, weights, total, step > 0, inner, shares) else return false
     shares[outcome] = u32(shares[outcome] + step)
-    @count_move(@holders[outcome], step, edit inner)
+    @count_step(@holders[outcome], step, edit inner)
     left -= step
   }
 
@@ -284,8 +287,8 @@ spec fn Watchlist.are_marked(self, inner: [Holding], step: Step, first: Size) ->
   }
 }
 
-// Counts a share that has moved in an open node, and so in each one around that.
-fn Watchlist.count_move(self, first: Size, step: Step, edit inner: [Holding]) {
+// Counts a share that was added or removed in an open node, and so in each one around that.
+fn Watchlist.count_step(self, first: Size, step: Step, edit inner: [Holding]) {
   proved require @are_marked(inner, step, 0) and is_open(inner, first)
 
   claim never panics
@@ -325,7 +328,7 @@ inline fn Worth.exceeds(self, other: Worth) -> Bool {
   if @weight != other.weight { @weight > other.weight } else { @outcome < other.outcome }
 }
 
-fn Watchlist.best_to_move(
+fn Watchlist.best_to_adjust(
   self,
   rounder: Rounder,
   weights: [F64],
@@ -334,7 +337,7 @@ fn Watchlist.best_to_move(
   inner: [Holding],
   shares: [u32],
 ) -> Size? {
-  proved require @can_move(rounder, weights, total, shares)
+  proved require @can_adjust(rounder, weights, total, shares)
 
   claim if result is some(i) {
     i < shares.size and can_change(shares[i], total, is_adding) and is_open(inner, @holders[i])
