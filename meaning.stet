@@ -45,7 +45,11 @@ fn Codec.shares_at(self, level: Size, source: Distribution) -> List<u32>? {
   claim if @watchlist.is_empty() { result is not none }
 
   var shares = List.filled(source.weights.size, u32(0))
-  if @watchlist.place(@rounder, source, @totals[level], edit shares) { shares } else { none }
+  if @watchlist.place(@rounder, source, @totals[level], edit shares) is :usable {
+    shares
+  } else {
+    none
+  }
 }
 
 // What the exact rounder's shares of a level's total lose, if it's usable. It's for claims to use.
@@ -60,7 +64,7 @@ fn Codec.loss_at(self, level: Size, source: Distribution) -> F64? {
   if total < @watchlist.least_total(source) { return none }
 
   var shares = List.filled(source.weights.size, u32(0))
-  if not @watchlist.place(@rounder, source, total, edit shares, @may_reorder(level)) { return none }
+  if not @place_for_rounding(level, source, edit shares) { return none }
   @rounder.loss(source, total, shares)
 }
 

@@ -190,13 +190,36 @@ fn Codec.try_total(self, level: Size, source: Distribution, edit shares: [u32]) 
   // This shows a proof that the loss doesn't depend on what the shares were.
   shares.fill(0)
   prove shares == List.filled(source.weights.size, u32(0))
-  total = @totals[level]
-  if not @watchlist.place(@rounder, source, total, edit shares, @may_reorder(level)) { return none }
-  Fit { level, loss: @rounder.loss(source, total, shares) }
+  if not @place_for_rounding(level, source, edit shares) { return none }
+  Fit { level, loss: @rounder.loss(source, @totals[level], shares) }
 }
 
-// The largest total is a table's last chance, so only it settles for a second best.
-fn Codec.may_reorder(self, level: Size) -> Bool { level == @totals.size - 1 }
+// Writes the shares that rounding gives a level's total, and returns whether it's usable.
+inline fn Codec.place_for_rounding(
+  self,
+  level: Size,
+  source: Distribution,
+  edit shares: [u32],
+) -> Bool {
+  proved require @can_search(source) and shares.size == @outcomes()
+  proved require level < @totals.size and @totals[level] >= source.possible_outcomes
+
+  claim if result {
+    keeps_promises(source.weights, @totals[level], shares) and @keeps_bands(source.weights, shares)
+  }
+
+  claim if @watchlist.is_empty() { result }
+  claim never panics
+
+  total = @totals[level]
+  match @watchlist.place(@rounder, source, total, edit shares) {
+    :usable => true
+    :out_of_bands => false
+    // The largest total is a table's last chance, so only it settles for a second best.
+    :out_of_order(disorder) => level == @totals.size - 1
+      and @watchlist.restore_order(@rounder, source, total, disorder, edit shares)
+  }
+}
 
 fn Codec.allows(self, loss: F64) -> Bool { loss <= @max_loss }
 

@@ -34,13 +34,11 @@ fn Codec.place_every_total(self, chances: [F64]) -> List<Rounded> {
   source = Distribution.of(chances)
   var usable = List<Rounded>(), shares = @blank_shares()
   for total in @totals.filter(total => total >= source.possible_outcomes) {
-    if @watchlist.place(
-      @rounder,
-      source,
-      total,
-      edit shares,
-      may_reorder: total == @totals.last(),
-    ) {
+    placing = @watchlist.place(@rounder, source, total, edit shares)
+    is_mended = total == @totals.last()
+      and placing is :out_of_order(disorder)
+      and @watchlist.restore_order(@rounder, source, total, disorder, edit shares)
+    if placing is :usable or is_mended {
       usable.push(Rounded { total, shares, loss: @rounder.loss(source, total, shares) })
     }
   }

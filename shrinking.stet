@@ -100,7 +100,8 @@ inline fn Codec.shrink_at(
   // This shows a proof that the placing doesn't depend on what the shares were.
   prove shares == List.filled(source.weights.size, u32(0))
 
-  @watchlist.place(@rounder, source, total, edit shares)
+  // The row can stay as it is, so shrinking never settles for a second best by moving a share.
+  @watchlist.place(@rounder, source, total, edit shares) is :usable
     and @rounder.loss(source, total, shares) <= max_loss
     and are_still_tied(stored.shares, shares)
 }

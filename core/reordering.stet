@@ -2,7 +2,30 @@
 
 part of watchlist
 
+// One share passes from one outcome to another.
 data Move { from: Size, to: Size }
+
+// Mends shares that `place` found out of order, and returns false if no single move can.
+pub fn Watchlist.restore_order(
+  self,
+  rounder: Rounder,
+  source: Distribution,
+  total: u32,
+  disorder: Disorder,
+  edit shares: [u32],
+) -> Bool {
+  proved require @can_adjust(rounder, source.weights, total, shares) and shares.sum() == total
+
+  claim if result {
+    keeps_promises(source.weights, total, shares) and @keeps_bands(source.weights, shares)
+  }
+
+  claim never panics
+
+  move = @best_move(rounder, source.weights, total, shares, disorder) else return false
+  move.make(edit shares)
+  true
+}
 
 // Finds the move that loses least, of those that leave the promises and the bands right.
 fn Watchlist.best_move(
@@ -14,8 +37,14 @@ fn Watchlist.best_move(
   disorder: Disorder,
 ) -> Move? {
   proved require @can_adjust(rounder, weights, total, shares) and shares.sum() == total
+  proved require every weight in weights { weight >= 0.0 }
 
-  claim if result is some(move) { move.is_possible(shares) }
+  claim if result is some(move) {
+    move.is_possible(shares)
+      and keeps_order(weights, move.applied_to(shares))
+      and @keeps_bands(weights, move.applied_to(shares))
+  }
+
   claim never panics
 
   rarest_first = sorted_outcomes(weights)
@@ -40,7 +69,14 @@ fn Watchlist.best_move(
 
 // Returns each outcome with its weight, the rarest first.
 fn sorted_outcomes(weights: [F64]) -> List<(Size, F64)> {
+  proved require every weight in weights { weight >= 0.0 }
+
   claim every (outcome, _) in result { outcome < weights.size }
+  claim every i, weight in weights {
+    any (outcome, listed) in result { outcome == i and identical(listed, weight) }
+  }
+
+  claim is_rarest_first(result)
   claim never panics
 
   var outcomes = List<(Size, F64)>()
@@ -52,9 +88,17 @@ fn sorted_outcomes(weights: [F64]) -> List<(Size, F64)> {
 // Whether the shares are in order. Unlike `find_disorder`, this takes just one pass.
 fn are_in_order(rarest_first: [(Size, F64)], shares: [u32]) -> Bool {
   proved require every (outcome, _) in rarest_first { outcome < shares.size }
+  proved require is_rarest_first(rarest_first)
+
+  claim if result { keeps_order_among(rarest_first, shares) }
 
   var last_weight = 0.0, most = u32(0), most_of_rarer = u32(0)
-  for (outcome, weight) in rarest_first {
+  for i, (outcome, weight) in rarest_first {
+    invariant keeps_order_among(rarest_first[..i], shares)
+    invariant every (earlier, its_weight) in rarest_first[..i] {
+      shares[earlier] <= most and (its_weight >= last_weight or shares[earlier] <= most_of_rarer)
+    }
+
     if weight > last_weight { (last_weight, most_of_rarer) = (weight, most) }
     if shares[outcome] < most_of_rarer { return false }
     most = max(most, shares[outcome])
@@ -75,7 +119,7 @@ fn Move.is_possible(self, shares: [u32]) -> Bool {
 fn Move.make(self, edit shares: [u32]) {
   proved require @is_possible(shares) and shares.sum() <= u32.max_value()
 
-  claim shares.sum() == (old shares).sum()
+  claim shares == @applied_to(old shares) and shares.sum() == (old shares).sum()
   claim every i, share in old shares { (shares[i] > 0) == (share > 0) }
   claim never panics
 

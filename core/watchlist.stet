@@ -6,7 +6,7 @@
 // its least valuable. Each further share is worth less than the one before, so every rate then
 // holds the best shares for their number. Last of all, the same brings the table back to its total.
 
-part reordering
+part reordering, proofs/reordering
 
 import ./memory { list_bytes }
 import ./promises { keeps_order, keeps_possible, keeps_promises }
@@ -127,43 +127,45 @@ pub fn Watchlist.least_total(self, source: Distribution) -> Int {
   least
 }
 
-// Writes the shares that lose least among those that keep every band. It returns false if there are
-// none, or if they give a likelier outcome fewer than a less likely one. With `may_reorder`, it
-// first tries to mend that by moving one share.
+// How placing a total's shares ended.
+pub type Placing =
+  | usable
+  | out_of_bands            // No shares of the total keep every band.
+  | out_of_order(Disorder)  // The best that do give a likelier outcome fewer than a rarer one.
+
+// Writes the shares that lose least among those that keep every band.
 pub fn Watchlist.place(
   self,
   rounder: Rounder,
   source: Distribution,
   total: u32,
   edit shares: [u32],
-  may_reorder: Bool = false,
-) -> Bool {
+) -> Placing {
   proved require source.weights.size == @outcomes and shares.size == @outcomes
   proved require 1 <= source.possible_outcomes <= total and rounder.covers(total)
 
-  claim if result {
+  claim if result is :usable {
     keeps_promises(source.weights, total, shares) and @keeps_bands(source.weights, shares)
   }
 
-  claim if @is_empty() { result }
+  claim if result is :out_of_order(_) {
+    keeps_possible(source.weights, shares) and shares.sum() == total
+  }
+
+  claim if @is_empty() { result is :usable }
   claim never panics
 
   rounder.place(source, total, edit shares)
-  if @are_in_bands(source.weights, shares) { return true }
+  if @are_in_bands(source.weights, shares) { return :usable }
 
   unwatched = copy shares
-  if not @adjust_into_bands(rounder, source.weights, total, edit shares) { return false }
+  if not @adjust_into_bands(rounder, source.weights, total, edit shares) { return :out_of_bands }
   if find_disorder(source.weights, unwatched, shares) is some(disorder) {
-    if not may_reorder { return false }
-    move = @best_move(rounder, source.weights, total, shares, disorder) else return false
-    move.make(edit shares)
-
-    // The search isn't proved, so its answer is checked.
-    if find_disorder(source.weights, unwatched, shares) is not none { return false }
+    return :out_of_order(disorder)
   }
 
   // The ranges see to this, but a proof can't follow the floats that they come from.
-  @are_in_bands(source.weights, shares)
+  if @are_in_bands(source.weights, shares) { :usable } else { :out_of_bands }
 }
 
 // The shares that a node holds, and its range. It's open if a step may change what it holds.
@@ -362,7 +364,7 @@ fn can_change(share: u32, total: u32, is_adding: Bool) -> Bool {
 }
 
 // Two outcomes, of which the likelier has fewer shares.
-data Disorder { likelier: Size, rarer: Size }
+pub type Disorder { likelier: Size, rarer: Size }
 
 // Only the outcomes whose shares have changed need comparing with the others.
 fn find_disorder(weights: [F64], before: [u32], shares: [u32]) -> Disorder? {

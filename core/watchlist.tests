@@ -4,13 +4,19 @@ import ./plain
 import ./rates { Rate }
 import ./samples
 
-fn placed(watched: [Rate], weights: [F64], total: u32, may_reorder: Bool = false) -> List<u32>? {
+fn placed(watched: [Rate], weights: [F64], total: u32, with_move: Bool = false) -> List<u32>? {
   require weights.all(rounding.is_weight), weights.any(weight => weight > 0.0)
 
   list = Watchlist.new(weights.size, rates.checked(watched, weights.size))
   var shares = List.filled(weights.size, u32(0))
-  is_usable =
-    list.place(Rounder.new(total), Distribution.of(weights), total, edit shares, may_reorder)
+  (rounder, source) = (Rounder.new(total), Distribution.of(weights))
+  is_usable = match list.place(rounder, source, total, edit shares) {
+    :usable => true
+    :out_of_bands => false
+    :out_of_order(disorder) =>
+      with_move and list.restore_order(rounder, source, total, disorder, edit shares)
+  }
+
   if is_usable { shares } else { none }
 }
 
@@ -78,7 +84,7 @@ test "no total below the least can keep the bands" (seed: Int) {
   (source, rounder) = (Distribution.of(weights), Rounder.new(300))
   var shares = List.filled(weights.size, u32(0))
   for total in source.possible_outcomes..min(list.least_total(source), 300) {
-    expect not list.place(rounder, source, u32(total), edit shares, may_reorder: true)
+    expect list.place(rounder, source, u32(total), edit shares) is :out_of_bands
   }
 }
 
@@ -101,7 +107,7 @@ test "the move that restores the order is that from trying every one" (seed: Int
     watched = copy samples.rates_for(edit rng, weights).first_items(2)
     total = u32(weights.size + 2 + rng.below(8))
     if placed(watched, weights, total) is none
-        and placed(watched, weights, total, may_reorder: true) is some(shares) {
+        and placed(watched, weights, total, with_move: true) is some(shares) {
       expect shares == plain.largest_shares(watched, weights, total)
     }
   }
@@ -117,6 +123,6 @@ test "looking for a move takes time in proportion to the square of the outcomes"
   ]
 
   limits = tasks.Limits { cpu: :total(1us * weights.size * weights.size / 8) }
-  expect tasks.isolated(limits: limits, () => placed(watched, weights, 600, may_reorder: true))
+  expect tasks.isolated(limits: limits, () => placed(watched, weights, 600, with_move: true))
     is none
 }
