@@ -141,8 +141,9 @@ spec fn Codec.is_hopeless(self, source: Distribution, max_loss: F64, level: Size
   opaque
 
   total = @totals.get(level) else return true
-  total < @watchlist.least_total(source)
-    or any larger in level..@totals.size { @rounder.loss_floor(source, @totals[larger]) > max_loss }
+  total < @watchlist.least_total(source) or any larger in level..@totals.size {
+    @rounder.rarity_floor(source, @totals[larger]) > max_loss
+  }
 }
 
 // The level's total is hopeless or too coarse, or its loss is over the limit, or rates make it
@@ -152,7 +153,7 @@ spec fn Codec.is_ruled_out(self, source: Distribution, level: Size) -> Bool {
 
   total = @totals.get(level) else return true
   @is_hopeless(source, @max_loss, level)
-    or source.is_too_coarse(total, @max_loss)
+    or source.grain_floor_exceeds(total, @max_loss)
     or (@loss_at(level, source) is some(loss) and not (loss <= @max_loss))
     or (not @watchlist.is_empty() and @loss_at(level, source) is none)
 }
@@ -350,7 +351,9 @@ spec fn Codec.is_passed_over(
   opaque
 
   total = @totals.get(level) else return true
-  if @is_hopeless(source, max_loss, level) or source.is_too_coarse(total, max_loss) { return true }
+  if @is_hopeless(source, max_loss, level) or source.grain_floor_exceeds(total, max_loss) {
+    return true
+  }
 
   best = @shares_at(level, source) else return not @watchlist.is_empty()
   not (@rounder.loss(source, total, best) <= max_loss and keeps_ties(stored, best))

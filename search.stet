@@ -74,7 +74,7 @@ fn Codec.search_within_limit(self, source: Distribution, edit shares: [u32]) -> 
     invariant every earlier in 0..level { @is_ruled_out(source, earlier) }
 
     // Among a few totals, the first hopeful one usually meets the limit.
-    if level > first and source.is_too_coarse(@totals[level], @max_loss) { continue }
+    if level > first and source.grain_floor_exceeds(@totals[level], @max_loss) { continue }
     fit = @try_total(level, source, edit shares) else continue
     if @allows(fit.loss) { return fit }
   }
@@ -94,7 +94,7 @@ fn Codec.first_hopeful_level(self, source: Distribution, max_loss: F64, end: Siz
 
   least_total = @watchlist.least_total(source)
   count_leading(@totals[..end], total => {
-    total < least_total or @rounder.loss_floor(source, total) > max_loss
+    total < least_total or @rounder.rarity_floor(source, total) > max_loss
   })
 }
 
@@ -173,7 +173,7 @@ fn Codec.skip_lossier(self, source: Distribution, closest: Closest, end: Size) -
   claim result <= end and @is_searched(source, result, closest)
   claim never panics
 
-  left = @rounder.count_hopeful(source, @totals[..end], closest.least_loss + negligible_loss)
+  left = @rounder.trim_by_price_floor(source, @totals[..end], closest.least_loss + negligible_loss)
   proof @search_passes_lossy(source, left, end, closest)
   left
 }

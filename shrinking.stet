@@ -93,7 +93,7 @@ inline fn Codec.shrink_at(
   claim never panics
 
   total = @totals[level]
-  if source.is_too_coarse(total, max_loss) { return false }
+  if source.grain_floor_exceeds(total, max_loss) { return false }
 
   shares.fill(0)
 

@@ -130,8 +130,8 @@ inline fn scaled(weight: F32, scale: F32, least_share: F32) -> F32 {
 
 inline fn inverse_square(chance: F32) -> F32 { 1.0 / (chance * chance) }
 
-// Returns the total times a loss that no shares can get below, as `Rounder.loss_floor` explains.
-pub inline fn scaled_floor<group>(total: Vector, slots: [Slot]) -> Vector {
+// Returns the total times a loss that no shares can get below, as `Rounder.rarity_floor` explains.
+pub inline fn scaled_rarity_floor<group>(total: Vector, slots: [Slot]) -> Vector {
   var floor = zeros
   for slot in slots {
     floor = lanes(k => {

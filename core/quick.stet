@@ -105,7 +105,7 @@ inline fn QuickRounder.round_in(
   loaded = placing.load<group>(spread, edit slots)
   possible = loaded.possible
   for turn, total in @grouped_totals {
-    floor = placing.scaled_floor<group>(total, slots)
+    floor = placing.scaled_rarity_floor<group>(total, slots)
     hopeful = lanes(k => {
       if (possible[k] <= total[k]) & (floor[k] <= @missed_above * total[k]) { 1.0 } else { 0.0 }
     })
@@ -313,7 +313,7 @@ inline fn QuickRounder.first_hopeful_levels(self, possible: Vector, slots: [Slot
   var level = [F32(0); lane_count]
   for i in 0..@totals.size - 1 {
     total = @totals[i]
-    floor = placing.scaled_floor<1>([total; lane_count], slots)
+    floor = placing.scaled_rarity_floor<1>([total; lane_count], slots)
     skipped =
       lanes(k => if (possible[k] > total) | (floor[k] > @missed_above * total) { 1.0 } else { 0.0 })
     level = lanes(k => level[k] + skipped[k])

@@ -5,7 +5,7 @@
 // holds the most valuable shares. `place` takes all the shares that are worth more than an
 // estimated price, and then adds or removes the few by which that misses the total.
 
-part floor, proofs/floor
+part floors, proofs/price_floor
 
 import ./memory { list_bytes }
 import ./promises { keeps_order, keeps_possible, keeps_promises }
@@ -176,7 +176,7 @@ pub fn Rounder.new(largest_total: u32) -> Rounder {
   size = Int(largest_total) + 1
   logs = List.filled_by(size, s => if s == 0 { 0.0 } else { F64(s).log2() })
 
-  // A proof can't follow a logarithm, so this checks what floor.stet relies on.
+  // A proof can't follow a logarithm, so this checks what the price floor relies on.
   if not logs.all(is_log) { panic("a logarithm is out of range") }
   for s in 1..size - 1 {
     if not is_log_step(logs, s) { panic("a logarithm is inexact") }
@@ -254,50 +254,6 @@ pub fn Rounder.loss(self, source: Distribution, total: u32, shares: [u32]) -> F6
   }
 
   if loss < negligible_loss { 0.0 } else { loss }
-}
-
-// Returns a loss that no shares of the total, or of a smaller one, can get below. It takes much
-// less time than placing them.
-//
-// Since p and q both add up to 1, the loss is also the sum of p * log2(p / q) + (q - p) * log2(e).
-// No term of that is negative, and each grows as q moves away from p. So an outcome that's too rare
-// for a whole share costs at least what it does with one.
-pub fn Rounder.loss_floor(self, source: Distribution, total: u32) -> F64 {
-  proved require @covers(total)
-
-  claim never panics
-
-  (log_total, one_share) = (@logs[total], 1.0 / F64(total))
-
-  // Starting below zero leaves room for float error, here and in `loss`.
-  var floor = -1e-9
-  for i, chance in source.chances {
-    excess = source.least_shares[i] * one_share - chance
-    term = source.log_terms[i] + chance * log_total + excess * log2_e
-    floor += term * F64(Int(excess > 0.0))
-  }
-
-  floor
-}
-
-// Whether the total surely loses more than a limit, since its shares have to be whole. That rules
-// out most totals when the limit is tight.
-//
-// An outcome whose ideal share is x misses that by at least its distance d from a whole number. Its
-// term in the sum above is then at least d² / (2x + 1) * log2(e) / total.
-pub fn Distribution.is_too_coarse(self, total: u32, max_loss: F64) -> Bool {
-  claim never panics
-
-  // The margin is for float error, here and in `loss`.
-  var room = (max_loss + 1e-9) * F64(total) / log2_e
-  for chance in @chances {
-    ideal = chance * F64(total)
-    miss = ideal - F64((ideal + 0.5).to_int_clamped(0, total))
-    room -= miss * miss / (2.0 * ideal + 1.0)
-    if room < 0.0 { return true }
-  }
-
-  false
 }
 
 // Each outcome that's too rare for a whole share gets one anyway, so the others divide the rest.

@@ -59,7 +59,7 @@ test "huge, tiny and nearly equal weights keep the promises" (seed: Int) {
   }
 }
 
-test "the floor is never above the loss of its total, or of a smaller one" (seed: Int) {
+test "the rarity floor is never above the loss of its total, or of a smaller one" (seed: Int) {
   var rng = random.new(seed)
   rounder = Rounder.new(60)
   outcomes = 1 + rng.below(12)
@@ -68,14 +68,14 @@ test "the floor is never above the loss of its total, or of a smaller one" (seed
     var least = F64.infinity()
     for total in u32(source.possible_outcomes)..=60 {
       least = min(least, rounder.loss(source, total, rounder.shares_of(weights, total)))
-      expect rounder.loss_floor(source, total) <= least
+      expect rounder.rarity_floor(source, total) <= least
     }
   }
 }
 
-expect Rounder.new(16).loss_floor(Distribution.of([1.0, 1e-9]), 16) > 0.09
+expect Rounder.new(16).rarity_floor(Distribution.of([1.0, 1e-9]), 16) > 0.09
 
-test "a total is never too coarse for a limit that it meets" (seed: Int) {
+test "the grain floor never exceeds a limit that its total meets" (seed: Int) {
   var rng = random.new(seed)
   rounder = Rounder.new(300)
   weights = samples.any_kind(edit rng, 1 + rng.below(12), 300)
@@ -83,21 +83,21 @@ test "a total is never too coarse for a limit that it meets" (seed: Int) {
   for _ in 0..30 {
     total = u32(source.possible_outcomes + rng.below(1 << rng.below(9)))
     loss = rounder.loss(source, total, rounder.shares_of(weights, total))
-    expect not source.is_too_coarse(total, loss)
+    expect not source.grain_floor_exceeds(total, loss)
   }
 }
 
 // Its best shares lose 7.07e-5 bits.
-expect Distribution.of([1.0, 1.0]).is_too_coarse(101, 7e-5)
+expect Distribution.of([1.0, 1.0]).grain_floor_exceeds(101, 7e-5)
 
-test "a floor that's made near one total is under the loss of every other" (seed: Int) {
+test "a price floor that's made near one total is under the loss of every other" (seed: Int) {
   var rng = random.new(seed)
   rounder = Rounder.new(100)
   weights = samples.any_kind(edit rng, 1 + rng.below(12), 100)
   source = Distribution.of(weights)
-  floor = rounder.floor_near(source, u32(1 + rng.below(99)))
+  floor = rounder.price_floor_near(source, u32(1 + rng.below(99)))
   for total in u32(source.possible_outcomes)..=100 {
-    expect rounder.floor_at(floor, total)
+    expect rounder.price_floor_at(floor, total)
       <= rounder.loss(source, total, rounder.shares_of(weights, total))
   }
 }

@@ -1,4 +1,4 @@
-// Why no loss is under a `Floor`, even with float error.
+// Why no loss is under a `PriceFloor`, even with float error.
 //
 // The prover can't follow a logarithm, so this only uses what `Rounder.new` checks of its table.
 // That's enough to show that each share past an outcome's ideal one gains less than its price, and
@@ -12,13 +12,13 @@ const step_error = 1e-13
 const cost_error = 2e-13
 
 // No shares of any total lose less than the floor says.
-spec fn Rounder.is_floor(self, floor: Floor, source: Distribution) -> Bool {
+spec fn Rounder.is_floor(self, floor: PriceFloor, source: Distribution) -> Bool {
   opaque
 
   every total: u32 {
     every shares: List<u32> {
       if @covers(total) and shares.sum() == total and keeps_possible(source.weights, shares) {
-        @floor_at(floor, total) <= @loss(source, total, shares)
+        @price_floor_at(floor, total) <= @loss(source, total, shares)
       }
     }
   }
@@ -43,18 +43,18 @@ spec fn Rounder.loss_of_first(
     + (source.log_terms[last] + source.chances[last] * (@logs[total] - @logs[share]))
 }
 
-// The same for `Rounder.floor_near`.
-spec fn Rounder.floor_of_first(self, source: Distribution, near: u32, count: Int) -> Floor {
+// The same for `Rounder.price_floor_near`.
+spec fn Rounder.floor_of_first(self, source: Distribution, near: u32, count: Int) -> PriceFloor {
   decreases max(count, 0)
 
   claim identical(result.price, price_near(near))
 
   if not (1 <= count <= source.weights.size and @is_below_largest(near)) {
-    return Floor { base: 0.0, chance_sum: 0.0, price: price_near(near) }
+    return PriceFloor { base: 0.0, chance_sum: 0.0, price: price_near(near) }
   }
 
   earlier = @floor_of_first(source, near, count - 1)
-  Floor {
+  PriceFloor {
     base: earlier.base + @floor_term(source, near, count - 1),
     chance_sum: earlier.chance_sum + source.chances[count - 1],
     price: earlier.price,
@@ -71,7 +71,7 @@ proof fn Rounder.floor_holds(self, source: Distribution, near: u32) {
   prove every total: u32 {
     every shares: List<u32> {
       if @covers(total) and shares.sum() == total and keeps_possible(source.weights, shares) {
-        @floor_at(floor, total) <= @loss(source, total, shares)
+        @price_floor_at(floor, total) <= @loss(source, total, shares)
       }
     }
   } by {
@@ -122,7 +122,7 @@ proof fn Rounder.floor_holds_for_first(
 }
 
 proof fn margin_covers_error(
-  floor: Floor,
+  floor: PriceFloor,
   loss: F64,
   log_total: F64,
   held: F64,
@@ -139,7 +139,7 @@ proof fn margin_covers_error(
   require cost <= floor.price * share - chance * log_share + cost_error * size
   require floor.at(log_total, held) <= loss
 
-  spec next = Floor {
+  spec next = PriceFloor {
     base: floor.base + (log_term + cost - floor_margin * size),
     chance_sum: floor.chance_sum + chance,
     price: floor.price,
@@ -163,7 +163,7 @@ proof fn gap_is_enough(floor: F64, loss: F64) {
   claim is_under(floor, loss)
 }
 
-spec fn are_small(floor: Floor, loss: F64, count: F64) -> Bool {
+spec fn are_small(floor: PriceFloor, loss: F64, count: F64) -> Bool {
   loss.abs() <= 40.0 * count
     and floor.base.abs() <= 500.0 * count
     and 0.0 <= floor.chance_sum <= 2.0 * count
