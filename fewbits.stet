@@ -2,7 +2,7 @@
 
 pub module
 
-part setup, search, indexes, rows, bands, shrinking, saving, meaning, laws
+part setup, search, shortcuts, indexes, rows, bands, shrinking, saving, meaning, laws
 part proofs/closest, proofs/indexes, proofs/rows, proofs/shrinking
 
 import big { Nat }

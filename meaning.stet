@@ -132,12 +132,12 @@ spec fn Codec.loses_more(self, level: Size, source: Distribution, limit: F64) ->
 }
 
 spec fn Codec.has_no_smaller_fit(self, source: Distribution, chosen: u32) -> Bool {
-  every level, total in @totals { total >= chosen or @is_ruled_out(source, level) }
+  every level, total in @totals { total >= chosen or @limit_search_rejects(source, level) }
 }
 
-// The level's total has too few shares for the possible outcomes and the bands, or the floor that
-// its rare outcomes set is over the limit, there or at a larger total.
-spec fn Codec.is_hopeless(self, source: Distribution, max_loss: F64, level: Size) -> Bool {
+// The level's total has no room for the possible outcomes and the bands, or the rarity floor is
+// over the limit, there or at a larger total.
+spec fn Codec.is_too_small(self, source: Distribution, max_loss: F64, level: Size) -> Bool {
   opaque
 
   total = @totals.get(level) else return true
@@ -146,13 +146,13 @@ spec fn Codec.is_hopeless(self, source: Distribution, max_loss: F64, level: Size
   }
 }
 
-// The level's total is hopeless or too coarse, or its loss is over the limit, or rates make it
-// unusable.
-spec fn Codec.is_ruled_out(self, source: Distribution, level: Size) -> Bool {
+// The level's total is too small, or its grain floor or its loss is over the limit, or rates make
+// it unusable.
+spec fn Codec.limit_search_rejects(self, source: Distribution, level: Size) -> Bool {
   opaque
 
   total = @totals.get(level) else return true
-  @is_hopeless(source, @max_loss, level)
+  @is_too_small(source, @max_loss, level)
     or source.grain_floor_exceeds(total, @max_loss)
     or (@loss_at(level, source) is some(loss) and not (loss <= @max_loss))
     or (not @watchlist.is_empty() and @loss_at(level, source) is none)
@@ -304,7 +304,7 @@ spec fn Codec.shrinks_to(self, stored: SpecTable, max_loss: F64, smaller: SpecTa
   source = Distribution.of_shares(stored.shares)
   (smaller == stored or @can_shrink_to(stored, source, max_loss, smaller))
     and every level, total in @totals {
-      total >= smaller.total or @is_passed_over(stored.shares, source, max_loss, level)
+      total >= smaller.total or @shrinking_rejects(stored.shares, source, max_loss, level)
     }
 }
 
@@ -339,9 +339,9 @@ spec fn keeps_ties(stored: [u32], shares: [u32]) -> Bool {
   }
 }
 
-// The level's total is hopeless or too coarse, or rates make it unusable, or its best shares lose
-// too much or split a tie.
-spec fn Codec.is_passed_over(
+// The level's total is too small, or its grain floor is over the limit, or rates make it unusable,
+// or its best shares lose too much or split a tie.
+spec fn Codec.shrinking_rejects(
   self,
   stored: [u32],
   source: Distribution,
@@ -351,7 +351,7 @@ spec fn Codec.is_passed_over(
   opaque
 
   total = @totals.get(level) else return true
-  if @is_hopeless(source, max_loss, level) or source.grain_floor_exceeds(total, max_loss) {
+  if @is_too_small(source, max_loss, level) or source.grain_floor_exceeds(total, max_loss) {
     return true
   }
 

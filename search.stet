@@ -5,6 +5,8 @@
 // - The limit search goes up the totals, and stops at the first usable one that meets the limit.
 // - The closest search only runs if none does. It goes down the totals, to find the least loss and
 //   the smallest usable total that's within 1e-12 bits of it.
+//
+// shortcuts.stet says which totals each of them skips.
 
 part of fewbits
 
@@ -63,45 +65,23 @@ fn Codec.search_within_limit(self, source: Distribution, edit shares: [u32]) -> 
       and @allows(fit.loss)
       and @has_no_smaller_fit(source, @totals[fit.level])
   } else {
-    every level in 0..@totals.size { @is_ruled_out(source, level) }
+    every level in 0..@totals.size { @limit_search_rejects(source, level) }
   }
 
   claim never panics
 
-  // A larger total can lose more than a smaller one, so the hopeful ones are tried in turn.
-  first = @first_hopeful_level(source, @max_loss, @totals.size)
+  // A larger total can lose more than a smaller one, so the rest are tried in turn.
+  first = @count_too_small(source, @max_loss, @totals.size)
   for level in first..@totals.size {
-    invariant every earlier in 0..level { @is_ruled_out(source, earlier) }
+    invariant every earlier in 0..level { @limit_search_rejects(source, earlier) }
 
-    // Among a few totals, the first hopeful one usually meets the limit.
+    // Among a few totals, the first that isn't too small usually meets the limit.
     if level > first and source.grain_floor_exceeds(@totals[level], @max_loss) { continue }
     fit = @try_total(level, source, edit shares) else continue
     if @allows(fit.loss) { return fit }
   }
 
   none
-}
-
-// Skips the levels before `end` that have too few shares, or whose rare outcomes alone would lose
-// too much. If that's true of a total, it's true of all the smaller ones.
-fn Codec.first_hopeful_level(self, source: Distribution, max_loss: F64, end: Size) -> Size {
-  proved require source.weights.size == @outcomes() and end <= @totals.size
-
-  claim result <= end
-  claim every level in 0..result { @is_hopeless(source, max_loss, level) }
-  claim every level in result..end { @totals[level] >= @watchlist.least_total(source) }
-  claim never panics
-
-  least_total = @watchlist.least_total(source)
-  count_leading(@totals[..end], total => {
-    total < least_total or @rounder.rarity_floor(source, total) > max_loss
-  })
-}
-
-// Each step of a binary search waits for the last, so a few totals are faster to try in turn.
-inline fn count_leading(totals: [u32], is_skipped: fn(u32) -> Bool) -> Size {
-  if totals.size > 8 { return totals.partition_point(is_skipped) }
-  totals.find_where(total => not is_skipped(total)) else totals.size
 }
 
 // The closest search. It writes the shares of the total that it finds, or returns none if no total
@@ -126,7 +106,7 @@ fn Codec.search_closest(self, source: Distribution, edit shares: [u32]) -> Close
   closest
 }
 
-// Large totals tend to lose least, so starting with those lets a floor rule out most of the rest.
+// Large totals tend to lose least, so starting there lets the price floor skip most of the rest.
 fn Codec.compare_totals(self, source: Distribution, edit scratch: [u32]) -> Closest? {
   proved require @can_search(source) and scratch.size == @outcomes()
 
@@ -147,13 +127,13 @@ fn Codec.compare_totals(self, source: Distribution, edit scratch: [u32]) -> Clos
       proof @search_takes_fit(source, fit, closest)
       closest = Closest.of(fit, closest)
     } else {
-      proof @search_passes_unusable(source, left, left + 1, closest)
+      proof @search_rejects_unusable(source, left, left + 1, closest)
     }
 
     if closest is some(best) { left = @skip_lossier(source, best, left) }
   }
 
-  proof @search_passes_unusable(source, 0, left, closest)
+  proof @search_rejects_unusable(source, 0, left, closest)
   closest
 }
 
@@ -163,19 +143,6 @@ fn Closest.of(fit: Fit, larger: Closest?) -> Closest {
   other = larger else return Closest { fit, least_loss: fit.loss }
   if fit.loss > other.least_loss + negligible_loss { return other }
   Closest { fit, least_loss: lesser(fit.loss, other.least_loss) }
-}
-
-// Drops the last of the levels before `end` while they surely can't replace the closest fit, and
-// returns how many are left.
-fn Codec.skip_lossier(self, source: Distribution, closest: Closest, end: Size) -> Size {
-  proved require @can_search(source) and end < @totals.size and @is_searched(source, end, closest)
-
-  claim result <= end and @is_searched(source, result, closest)
-  claim never panics
-
-  left = @rounder.trim_by_price_floor(source, @totals[..end], closest.least_loss + negligible_loss)
-  proof @search_passes_lossy(source, left, end, closest)
-  left
 }
 
 // Writes the shares of one level's total and measures their loss, or returns none if it's unusable.

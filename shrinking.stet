@@ -57,9 +57,9 @@ fn Codec.shrink_into(self, stored: Table, max_loss: F64, edit shares: [u32]) -> 
 
   own = @totals.find(stored.total) else panic("a stored table has an offered total")
   source = Distribution.of_shares(stored.shares)
-  for level in @first_hopeful_level(source, max_loss, own)..own {
+  for level in @count_too_small(source, max_loss, own)..own {
     invariant every earlier in 0..level {
-      @is_passed_over(stored.shares, source, max_loss, earlier)
+      @shrinking_rejects(stored.shares, source, max_loss, earlier)
     }
 
     if @shrink_at(level, stored, source, max_loss, edit shares) { return level }
@@ -89,7 +89,7 @@ inline fn Codec.shrink_at(
     })
   }
 
-  claim result or @is_passed_over(stored.shares, source, max_loss, level)
+  claim result or @shrinking_rejects(stored.shares, source, max_loss, level)
   claim never panics
 
   total = @totals[level]

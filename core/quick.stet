@@ -106,20 +106,20 @@ inline fn QuickRounder.round_in(
   possible = loaded.possible
   for turn, total in @grouped_totals {
     floor = placing.scaled_rarity_floor<group>(total, slots)
-    hopeful = lanes(k => {
+    large_enough = lanes(k => {
       if (possible[k] <= total[k]) & (floor[k] <= @missed_above * total[k]) { 1.0 } else { 0.0 }
     })
 
-    wanted = lanes_where(k => hopeful[k] > 0.0)
+    wanted = lanes_where(k => large_enough[k] > 0.0)
     if wanted == 0 { continue }
 
-    unfinished = placing.place<group>(total, edit slots, k => hopeful[k] > 0.0)
+    unfinished = placing.place<group>(total, edit slots, k => large_enough[k] > 0.0)
     loss = placing.loss<group>(total, slots)
     best = without(without(wanted, unfinished), placing.in_doubt<group>(spread, slots, wanted))
     open = wanted & (~best | lanes_where(k => loss[k] <= @missed_above))
     if open == 0 { continue }
 
-    // The smallest total that isn't ruled out has to be a sure one.
+    // The smallest total that isn't rejected has to be a sure one.
     position = open.trailing_zeros() / group
     lane = group * position
     is_sure = is_set(best, lane) & (loss[lane] < @met_below)
@@ -216,7 +216,7 @@ pub simd fn QuickRounder.round_together(
 
   loaded = placing.load<1>(weights, edit slots)
   possible = loaded.possible
-  var level = @first_hopeful_levels(possible, slots), sure = u16(0)
+  var level = @count_too_small(possible, slots), sure = u16(0)
   for _ in 0..@totals.size {
     invariant placing.is_priced(weights, loaded.sum, slots)
     invariant every k in 0..lane_count {
@@ -307,9 +307,9 @@ inline fn QuickRounder.complete_lanes(
   both(good, lanes_where(k => (sum[k] == total[k]) & (total[k] > 0)))
 }
 
-// Skips the totals that have too few shares, or whose rare outcomes alone would lose too much. If
-// that's true of a total, it's true of all the smaller ones.
-inline fn QuickRounder.first_hopeful_levels(self, possible: Vector, slots: [Slot]) -> Vector {
+// Counts each lane's totals, apart from the largest, that have too few shares or a rarity floor
+// over the limit. They come first, so this is the level at which its search starts.
+inline fn QuickRounder.count_too_small(self, possible: Vector, slots: [Slot]) -> Vector {
   var level = [F32(0); lane_count]
   for i in 0..@totals.size - 1 {
     total = @totals[i]

@@ -13,7 +13,7 @@ spec fn Codec.is_searched(self, source: Distribution, first: Size, closest: Clos
     and @is_closest_from(source, first, @totals[found.fit.level], found.fit.loss, found.least_loss)
 }
 
-proof fn Codec.search_passes_unusable(
+proof fn Codec.search_rejects_unusable(
   self,
   source: Distribution,
   first: Size,
@@ -39,7 +39,7 @@ proof fn Codec.search_takes_fit(self, source: Distribution, fit: Fit, closest: C
   prove @is_closest_from(source, fit.level, @totals[next.fit.level], next.fit.loss, next.least_loss)
 }
 
-proof fn Codec.search_passes_lossy(
+proof fn Codec.search_skips_lossier(
   self,
   source: Distribution,
   first: Size,

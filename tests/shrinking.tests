@@ -119,7 +119,7 @@ test "equal shares stay equal, since either outcome may have been the likelier" 
   expect rows.shrunk(F64.infinity()).to_bytes() == rows.to_bytes()
 }
 
-test "a total that would split a tie, or has too few shares, is passed over for the next" {
+test "a total that would split a tie, or has too few shares, is rejected for the next" {
   rows = rows_of(watching([], [2, 16, 64, 256]), [[120, 16, 120, 0], [0, 128, 0, 128]])
   expect shares_in(rows.shrunk(F64.infinity())) == [[30, 4, 30, 0], [0, 1, 0, 1]]
 }

@@ -41,7 +41,7 @@ test "a rate of all the outcomes changes no shares, and is always in its top ban
   expect rows.reaching(rate: 0, band: 2) == [0] and smaller.reaching(rate: 0, band: 2) == [0]
 }
 
-test "a total whose best placing is out of order is skipped, unless it's the largest" {
+test "a total whose best placing is out of order is rejected, unless it's the largest" {
   chances = [9599.0, 201.0, 200.0, 0.0]
   expect watching([bounces, hard_bounces]).round(chances).shares == [982, 21, 21, 0]
 
