@@ -8,8 +8,8 @@ data Answer { level: Size, shares: List<u32>, loss: F64 }
 fn exact_answer(rounder: Rounder, totals: [u32], limit: F64, weights: [F64]) -> Answer? {
   if not weights.all(rounding.is_weight) or not weights.any(weight => weight > 0.0) { return none }
 
-  var source = Distribution.new(weights.size), shares = List.filled(weights.size, u32(0))
-  source.load(weights)
+  source = Distribution.of(weights)
+  var shares = List.filled(weights.size, u32(0))
   for level, total in totals {
     if total < source.possible_outcomes { continue }
     rounder.place(source, total, edit shares)

@@ -20,7 +20,7 @@ const tiny_chance = 1e-100
 
 const log2_e = 1.4426950408889634
 
-// One table, prepared for rounding to several totals. It can be loaded again without allocating.
+// One table, prepared for rounding to several totals.
 pub type Distribution {
   // The caller's numbers. Scaling can make two of them equal, or a tiny one zero, so it's these
   // that say which outcomes are possible, and which of two is likelier.
@@ -49,27 +49,15 @@ pub type Distribution {
 
 pub fn is_weight(number: F64) -> Bool { 0.0 <= number <= F64.max_value() }
 
-pub fn Distribution.new(outcomes: Size) -> Distribution {
-  zeros = List.filled(outcomes, 0.0)
-  Distribution {
-    weights: zeros,
-    chances: zeros,
-    log_terms: zeros,
-    least_shares: zeros,
-    possible_outcomes: 0,
-  }
-}
-
-pub fn Distribution.load(edit self, weights: [F64]) {
-  require weights.size == @weights.size
+pub fn Distribution.of(weights: [F64]) -> Distribution {
   proved require every weight in weights { is_weight(weight) }
   proved require any weight in weights { weight > 0.0 }
 
-  claim identical(@weights[..], weights)
+  claim identical(result.weights[..], weights)
   claim never panics
 
-  @weights.copy_from(weights)
-  @possible_outcomes = weights.count(weight => weight > 0.0)
+  var chances = List.filled(weights.size, 0.0)
+  var log_terms = copy chances, least_shares = copy chances
 
   // Dividing by the largest first keeps the sum and its inverse finite.
   var largest = 0.0, sum = 0.0
@@ -81,14 +69,14 @@ pub fn Distribution.load(edit self, weights: [F64]) {
   }
 
   for i, weight in weights {
-    invariant every j in 0..i { identical(@chances[j], weights[j] / largest) }
-    invariant sum >= 0.0 and every j in 0..i { @chances[j] <= sum }
+    invariant every j in 0..i { identical(chances[j], weights[j] / largest) }
+    invariant sum >= 0.0 and every j in 0..i { chances[j] <= sum }
 
-    @chances[i] = weight / largest
-    sum += @chances[i]
+    chances[i] = weight / largest
+    sum += chances[i]
   }
 
-  prove any j in 0..weights.size { @chances[j] == 1.0 }
+  prove any j in 0..weights.size { chances[j] == 1.0 }
   scale = 1.0 / sum
   prove 0.0 <= scale <= 1.0
   prove every weight in weights { 0.0 <= chance_of(weight, largest, scale) <= 1.0 } by {
@@ -106,33 +94,22 @@ pub fn Distribution.load(edit self, weights: [F64]) {
   }
 
   for i in 0..weights.size {
-    invariant every j in 0..i {
-      identical(@chances[j], chance_of(weights[j], largest, scale))
-    }
+    invariant every j in 0..i { identical(chances[j], chance_of(weights[j], largest, scale)) }
 
-    invariant every j in i..weights.size { identical(@chances[j], weights[j] / largest) }
+    invariant every j in i..weights.size { identical(chances[j], weights[j] / largest) }
 
-    chance = zero_if_tiny(@chances[i] * scale)
-    @chances[i] = chance
-    @log_terms[i] = chance * (chance + tiny_chance).log2()
-    @least_shares[i] = F64(Int(weights[i] > 0.0))
+    chance = zero_if_tiny(chances[i] * scale)
+    chances[i] = chance
+    log_terms[i] = chance * (chance + tiny_chance).log2()
+    least_shares[i] = F64(Int(weights[i] > 0.0))
   }
+
+  possible_outcomes = weights.count(weight => weight > 0.0)
+  Distribution { weights, chances, log_terms, least_shares, possible_outcomes }
 }
 
 inline fn zero_if_tiny(chance: F64) -> F64 {
   if chance < tiny_chance { 0.0 } else { chance }
-}
-
-pub fn Distribution.of(weights: [F64]) -> Distribution {
-  proved require every weight in weights { is_weight(weight) }
-  proved require any weight in weights { weight > 0.0 }
-
-  claim identical(result.weights[..], weights)
-  claim never panics
-
-  var source = Distribution.new(weights.size)
-  source.load(weights)
-  source
 }
 
 pub fn Distribution.of_shares(shares: [u32]) -> Distribution {
