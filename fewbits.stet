@@ -37,7 +37,7 @@ pub type BadTable =
   | bad_chance(Size)  // The position of one that's negative, infinite or not a number.
   | nothing_possible
   | too_many_possible  // Even the largest total can't give each possible outcome a share.
-  | too_lossy(F64)     // The least that any offered total loses.
+  | too_lossy(F64)     // The least that any usable total loses.
   | total_not_offered  // Shares that the caller chose don't add up to an offered total.
   | no_usable_total    // No total has shares that rounding may use and that keep every rule.
 

@@ -66,7 +66,8 @@ inline fn Codec.write_index(self, level: Size, shares: [u32], edit index: [u64])
   proof words.agrees_with_nat(index)
 }
 
-// The index has to come from a codec with the same outcomes and totals, or it means another table.
+// The index has to come from a codec with the same outcomes and totals, though this one may add
+// totals above that one's largest. Otherwise it can mean another table.
 pub fn Codec.unpack(self, index: Nat) -> Table fails BadIndex {
   claim succeeds == (index.value() < @index_count().value())
   claim if succeeds {

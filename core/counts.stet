@@ -36,10 +36,8 @@ fn Column.new(k: Size, size: Size, width: Size, take counts: List<u64>) -> Colum
 pub fn Column.bytes_needed(k: Size, largest_total: u32, bits: Size) -> Int {
   size = Int(largest_total) + 2
   width = bits.ceil_div(64)
-  octaves = 64 * width + 1
-  guesses = (2 * (bits + 1)) << min(u64(size / max(k, 1)).bit_width(), 10)
   record_bytes = 256
-  list_bytes(8 * width, size) + list_bytes(8, octaves) + list_bytes(2, guesses) + record_bytes
+  list_bytes(8 * width, size) + Guide.bytes_needed(k, size, bits) + record_bytes
 }
 
 // With no outcomes there's just one way, which uses no shares.

@@ -26,6 +26,9 @@ pub type Guess = u16 where it >= 1
 // A rank's bucket is its leading word, shifted right, plus the base.
 data Octave { base: u32, shift: u32 where it < 64 }
 
+const bytes_in_a_guess = 2
+const bytes_in_an_octave = 8
+
 inline fn Octave.bucket(self, top: Top) -> u64 { (top.leading >> @shift) + u64(@base) }
 
 fn Guide.new(k: Size, size: Size, width: Size, counts: [u64]) -> Guide {
@@ -73,6 +76,17 @@ fn Guide.new(k: Size, size: Size, width: Size, counts: [u64]) -> Guide {
 
   guesses.shrink_to_fit()
   Guide { octaves, guesses, dropped_bits, is_direct }
+}
+
+// The most memory that a guide's lists take, given the size in bits of the last count.
+fn Guide.bytes_needed(k: Size, size: Size, bits: Size) -> Int {
+  octaves = 64 * bits.ceil_div(64) + 1
+
+  // Each of those bits has an octave of up to 2^precision guesses, and padding can take as many as
+  // one more. Below `max_precision`, this allows a bit more precision than `Guide.new` can need.
+  precision = min(u64(size / max(k, 1)).bit_width() + 1, max_precision)
+  guesses = (bits + 1) << precision
+  list_bytes(bytes_in_an_octave, octaves) + list_bytes(bytes_in_a_guess, guesses)
 }
 
 fn guess_for(s: Size, dropped_bits: Int) -> Guess { u16(((s - 1) >> dropped_bits) + 1) }

@@ -210,13 +210,19 @@ pub inline fn RankList.find_each(self, rows: [Int], edit places: [Place]) {
   }
 }
 
+// A guess at a rank's start can be off either way, so a fetch reaches a word before it. It reaches
+// further after it, since the rank's own bits follow its start. The two ends are less than a cache
+// line's 512 bits apart, so all that's between them is fetched too.
+const bits_fetched_before = 64
+const bits_fetched_after = 160
+
 // Starts to fetch a row's rank before it's been found.
 pub inline fn RankList.prefetch_near(self, row: Size) {
   claim never panics
 
   likely = @rows.likely_start(row) else return
-  @ranks.prefetch(likely - 64)
-  @ranks.prefetch(likely + 160)
+  @ranks.prefetch(likely - bits_fetched_before)
+  @ranks.prefetch(likely + bits_fetched_after)
 }
 
 pub spec fn RankList.are_places(self, places: [Place], rows: [Int]) -> Bool {

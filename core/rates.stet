@@ -32,9 +32,9 @@ const tolerance = 1e-12
 // bits for that tolerance.
 const magnification = 18446744073709551616.0
 
-// Weights with a larger sum are shrunk, so that no sum overflows, even once it's magnified.
+// Weights with a larger sum are scaled down, so that no sum overflows, even once it's magnified.
 const largest_plain_sum = 1e280
-const shrinkage = 1.0 / (magnification * magnification)
+const huge_sum_scale = 1.0 / (magnification * magnification)
 
 // A rate that has been checked. Its outcomes and its lines rise, with no repeats.
 pub type Watched {
@@ -162,7 +162,7 @@ pub type Whole { scale: F64, sum: F64 }
 pub fn Whole.of(weights: [F64]) -> Whole {
   sum = weights.sum()
   if sum <= largest_plain_sum { return Whole { scale: 1.0, sum } }
-  Whole { scale: shrinkage, sum: weights.sum(weight => weight * shrinkage) }
+  Whole { scale: huge_sum_scale, sum: weights.sum(weight => weight * huge_sum_scale) }
 }
 
 // Floats add up the shares of any total exactly.
