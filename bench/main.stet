@@ -3,13 +3,10 @@
 
 import fewbits { Codec, Rows, Table }
 import random
+import ./arguments
+import ./stopwatch { Stopwatch }
 
-type BadArgument {}
 type BrokenPromise { outcomes: Int, row: Int }
-
-BadArgument is Shown {
-  fn text(self) -> Text { "expected one argument, the number of tables" }
-}
 
 BrokenPromise is Shown {
   fn text(self) -> Text {
@@ -18,10 +15,7 @@ BrokenPromise is Shown {
 }
 
 fn main() {
-  [argument] = Env.args() else fail BadArgument {}
-  count = argument.to_int() else fail BadArgument {}
-  if count < 1 { fail BadArgument {} }
-
+  count = arguments.table_count()
   measure(Codec.new(4, [16, 64, 256, 1024], 0.01), count)
   measure(Codec.new(8, [16, 64, 256, 1024], 0.01), count)
   measure(Codec.new(24, [64, 256, 1024, 4096], 0.01), count)
@@ -34,21 +28,21 @@ fn measure(codec: Codec, count: Int) {
   picks = List.filled_by(count, _ => rng.below(count))
 
   Console.print("{count} tables of {outcomes} outcomes")
-  timed("push", count, () => {
+  print_time("push", count, () => {
     for row in 0..count { rows.push(chances.chunk(row, outcomes)) }
   })
 
   bytes = rows.to_bytes()
-  timed("from_bytes", count, () => { rows = Rows.from_bytes(codec, bytes) })
+  print_time("from_bytes", count, () => { rows = Rows.from_bytes(codec, bytes) })
 
   // The sum is printed, so that the compiler can't drop the work.
   var delivered = 0
-  timed("each", count, () => rows.each((_, unpacked) => { delivered += unpacked.shares[0] }))
-  timed("each_of", count, () => rows.each_of(picks, (_, unpacked) => {
+  print_time("each", count, () => rows.each((_, unpacked) => { delivered += unpacked.shares[0] }))
+  print_time("each_of", count, () => rows.each_of(picks, (_, unpacked) => {
     delivered += unpacked.shares[0]
   }))
 
-  timed("get", count, () => {
+  print_time("get", count, () => {
     for row in picks {
       delivered += (rows.get(row) else panic("a row is missing")).shares[0]
     }
@@ -68,11 +62,12 @@ fn measure(codec: Codec, count: Int) {
   )
 }
 
-fn timed<E>(name: Str, count: Int, work: fn() fails E) fails E {
-  start = Clock.monotonic()
-  work()
-  nanoseconds = (Clock.monotonic() - start).float_seconds() * 1e9 / F64(count)
-  Console.print("  {name.pad_end(10)} {nanoseconds.to_fixed(1).pad_start(7)} ns a table")
+fn print_time<E>(name: Str, count: Int, job: fn() fails E) fails E {
+  var watch = Stopwatch.new()
+  watch.time(job)
+  Console.print(
+    "  {name.pad_end(10)} {watch.nanos_each(count).to_fixed(1).pad_start(7)} ns a table"
+  )
 }
 
 // Most mail is delivered. A fifth of the other outcomes are impossible, and the rest are from 5 to

@@ -2,6 +2,8 @@
 // million would take over 20 seconds. Its one argument is the number of tables for each job.
 
 import fewbits { Codec, Rate, Rows }
+import ./arguments
+import ./stopwatch { Stopwatch }
 
 const most_micros = 20.0
 
@@ -12,24 +14,14 @@ const run_size = 500
 // Fewer pushes than this might all be queued, and none rounded.
 const queue_size = 16
 
-type BadArgument {}
 type TooSlow {}
-
-BadArgument is Shown {
-  fn text(self) -> Text {
-    "expected one argument, the number of tables, of at least {run_size}"
-  }
-}
 
 TooSlow is Shown {
   fn text(self) -> Text { "a job took over {most_micros} µs a table" }
 }
 
 fn main() {
-  [argument] = Env.args() else fail BadArgument {}
-  count = argument.to_int() else fail BadArgument {}
-  if count < run_size { fail BadArgument {} }
-
+  count = arguments.table_count(least: run_size)
   complaints = Rate { outcomes: [7], lines: [0.001] }
   others = Rate { outcomes: [0, 1, 2, 3, 4, 5, 6], lines: [0.999] }
   runs = count / run_size
@@ -63,15 +55,19 @@ fn codec_for(largest: Int, limit: F64, rates: [Rate]) -> Codec {
 
 // Adds the tables and shrinks those that were accepted. It returns the longer of the two times.
 fn measure(title: Str, codec: Codec, tables: [[F64; 8]], runs: Int) -> F64 {
-  var rows = Rows.new(codec), bits = 0
-  pushing = micros_each(tables.size, runs, () => {
-    rows = Rows.new(codec)
-    for chances in tables {
-      rows.push(chances) catch :no_usable_total | :too_lossy(_) {}
-    }
-  })
+  var rows = Rows.new(codec), bits = 0, pushes = Stopwatch.new(), shrinks = Stopwatch.new()
+  for _ in 0..runs {
+    pushes.time(() => {
+      rows = Rows.new(codec)
+      for chances in tables {
+        rows.push(chances) catch :no_usable_total | :too_lossy(_) {}
+      }
+    })
+  }
 
-  shrinking = micros_each(tables.size, runs, () => { bits = rows.shrunk(0.05).bit_size() })
+  for _ in 0..runs { bits = shrinks.time(() => rows.shrunk(0.05).bit_size()) }
+
+  (pushing, shrinking) = (pushes.micros_each(tables.size), shrinks.micros_each(tables.size))
   Console.print("{title}: {rows.size()} of {tables.size} added, in {pushing.to_fixed(1)} µs each")
   if rows.size() > 0 {
     Console.print("  shrunk to {bits} bits, in {shrinking.to_fixed(1)} µs each")
@@ -91,32 +87,18 @@ fn measure_sizes(title: Str, codec: Codec, counts: [F64]) -> F64 {
   }
 
   // A table's runs are far apart, so that one busy moment can't slow them all.
-  var times = List.filled(tables.size, F64.infinity()), rows = Rows.new(codec)
+  var watches = List.filled(tables.size, Stopwatch.new()), rows = Rows.new(codec)
   for _ in 0..10 {
     for i, chances in tables {
-      start = Clock.monotonic()
-      for _ in 0..queue_size {
-        rows.push(chances) catch :no_usable_total | :too_lossy(_) {}
-      }
-
-      times[i] = min(times[i], micros_since(start) / F64(queue_size))
+      watches[i].time(() => {
+        for _ in 0..queue_size {
+          rows.push(chances) catch :no_usable_total | :too_lossy(_) {}
+        }
+      })
     }
   }
 
-  longest = times.max() else panic("there are tables")
+  longest = watches.map(watch => watch.micros_each(queue_size)).max() else panic("there are tables")
   Console.print("chances of any size, {title}: at most {longest.to_fixed(1)} µs each")
   longest
 }
-
-fn micros_each<E>(count: Int, runs: Int, job: fn() fails E) -> F64 fails E {
-  var best = F64.infinity()
-  for _ in 0..runs {
-    start = Clock.monotonic()
-    job()
-    best = min(best, micros_since(start))
-  }
-
-  best / F64(count)
-}
-
-fn micros_since(start: MonotonicTime) -> F64 { (Clock.monotonic() - start).float_seconds() * 1e6 }

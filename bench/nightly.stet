@@ -4,24 +4,15 @@
 
 import fewbits { Codec, Rows, Table }
 import random
+import ./arguments
 import ./made_up
-
-type BadArguments {}
-
-BadArguments is Shown {
-  fn text(self) -> Text {
-    "expected the thousands of wide tables, and the number of repeats"
-  }
-}
+import ./stopwatch { Stopwatch }
 
 const lookups_in_a_list = 1000
 
 fn main() {
-  [first, second] = Env.args() else fail BadArguments {}
-  thousands = first.to_int() else fail BadArguments {}
-  repeats = second.to_int() else fail BadArguments {}
-  if thousands < 1 or repeats < 1 { fail BadArguments {} }
-
+  counts = arguments.counts(["the thousands of wide tables", "the number of repeats"])
+  (thousands, repeats) = (counts[0], counts[1])
   narrow = measure(8, [16, 64, 256, 1024], 5000 * thousands, repeats)
   wide = measure(24, [64, 256, 1024, 4096], 1000 * thousands, repeats)
   Console.print("all of it takes {(1000.0 * (narrow + wide)).to_fixed(0)} ms")
@@ -101,25 +92,20 @@ fn Tally.add(edit self, found: Table) {
   @last_bounce += found.shares[found.shares.size - 1]
 }
 
-// Each part's number of calls, and its best time in seconds.
-type Times { best: Map<Text, (Int, F64)> = Map() }
+// Each part's number of calls, and its time.
+type Times { parts: Map<Text, (Int, Stopwatch)> = Map() }
 
-fn Times.of<T, E>(edit self, name: Str, calls: Int, work: fn() -> T fails E) -> T fails E {
-  start = Clock.monotonic()
-  answer = work()
-  seconds = (Clock.monotonic() - start).float_seconds()
-  edit best = @best.get_or_insert(name, (calls, seconds))
-  best.1 = min(best.1, seconds)
-  answer
+fn Times.of<T, E>(edit self, name: Str, calls: Int, job: fn() -> T fails E) -> T fails E {
+  @parts.get_or_insert(name, (calls, Stopwatch.new())).1.time(job)
 }
 
 // Logs each part, and returns their sum.
 fn Times.report(self) -> F64 {
   var sum = 0.0
-  for name, (calls, seconds) in @best {
-    (ms, ns) = ((1e3 * seconds).to_fixed(1), (1e9 * seconds / F64(calls)).to_fixed(1))
+  for name, (calls, watch) in @parts {
+    (ms, ns) = ((1e3 * watch.seconds).to_fixed(1), watch.nanos_each(calls).to_fixed(1))
     Console.print("  {name.pad_end(12)} {ms.pad_start(7)} ms {ns.pad_start(10)} ns each")
-    sum += seconds
+    sum += watch.seconds
   }
 
   sum

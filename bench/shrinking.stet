@@ -3,16 +3,13 @@
 
 import fewbits { Codec, Rate, Rows }
 import random
+import ./arguments
 import ./made_up
+import ./stopwatch { Stopwatch }
 
 const extra_loss = 0.05
 
-type BadArgument {}
 type WrongRow { row: Int }
-
-BadArgument is Shown {
-  fn text(self) -> Text { "expected one argument, the number of tables" }
-}
 
 WrongRow is Shown {
   fn text(self) -> Text {
@@ -21,10 +18,7 @@ WrongRow is Shown {
 }
 
 fn main() {
-  [argument] = Env.args() else fail BadArgument {}
-  count = argument.to_int() else fail BadArgument {}
-  if count < 1 { fail BadArgument {} }
-
+  count = arguments.table_count()
   compare(4, [16, 64, 256, 1024], count)
   compare(8, [16, 64, 256, 1024], count)
   compare(24, [64, 256, 1024, 4096], count)
@@ -47,9 +41,9 @@ fn measure(outcomes: Int, totals: [Int], rates: [Rate], chances: [F64]) {
     accepted.extend(given)
   }
 
-  start = Clock.monotonic()
-  smaller = rows.shrunk(extra_loss)
-  time = (Clock.monotonic() - start).float_seconds() * 1e9 / F64(rows.size())
+  var watch = Stopwatch.new()
+  smaller = watch.time(() => rows.shrunk(extra_loss))
+  time = watch.nanos_each(rows.size())
   Console.print("  {bits_each(rows)} to {bits_each(smaller)} bits, in {time.to_fixed(0)} ns a row")
 
   loaded = Rows.from_bytes(codec, smaller.to_bytes())

@@ -3,24 +3,18 @@
 
 import fewbits { Codec, Rate, Rows }
 import random
+import ./arguments
 import ./made_up
+import ./stopwatch { Stopwatch }
 
-type BadArgument {}
 type WrongBands { count: Int }
-
-BadArgument is Shown {
-  fn text(self) -> Text { "expected one argument, the number of tables" }
-}
 
 WrongBands is Shown {
   fn text(self) -> Text { "{@count} tables have a watched rate in the wrong band" }
 }
 
 fn main() {
-  [argument] = Env.args() else fail BadArgument {}
-  count = argument.to_int() else fail BadArgument {}
-  if count < 1 { fail BadArgument {} }
-
+  count = arguments.table_count()
   compare(4, [16, 64, 256, 1024], count)
   compare(8, [16, 64, 256, 1024], count)
   compare(24, [64, 256, 1024, 4096], count)
@@ -36,23 +30,25 @@ fn compare(outcomes: Int, totals: [Int], count: Int) {
   (rows, wrong) = store(Codec.new(outcomes, totals, 0.01, rates: rates), chances, rates)
   if wrong > 0 { fail WrongBands { count: wrong } }
 
-  start = Clock.monotonic()
-  alarms = rows.reaching(rate: 0, band: 1)
-  Console.print("  {alarms.size} rows reach 2%, found in {time_each(start, count)} a row")
+  var watch = Stopwatch.new()
+  alarms = watch.time(() => rows.reaching(rate: 0, band: 1))
+  time = watch.nanos_each(count).to_fixed(0)
+  Console.print("  {alarms.size} rows reach 2%, found in {time} ns a row")
 }
 
 // Returns the rows as they're loaded again, and how many have a rate in the wrong band.
 fn store(codec: Codec, chances: [F64], rates: [Rate]) -> (Rows, Int) {
   outcomes = codec.outcomes()
   count = chances.size / outcomes
-  var rows = Rows.new(codec), accepted = List.filled(count, -1)
-  start = Clock.monotonic()
-  for i in 0..count {
-    rows.push(chances.chunk(i, outcomes)) catch :no_usable_total | :too_lossy(_) { continue }
-    accepted[rows.size() - 1] = i
-  }
+  var rows = Rows.new(codec), accepted = List.filled(count, -1), watch = Stopwatch.new()
+  watch.time(() => {
+    for i in 0..count {
+      rows.push(chances.chunk(i, outcomes)) catch :no_usable_total | :too_lossy(_) { continue }
+      accepted[rows.size() - 1] = i
+    }
+  })
 
-  time = time_each(start, count)
+  time = watch.nanos_each(count).to_fixed(0)
   loaded = Rows.from_bytes(codec, rows.to_bytes())
   var wrong = 0
   loaded.each((row, unpacked) => {
@@ -62,7 +58,7 @@ fn store(codec: Codec, chances: [F64], rates: [Rate]) -> (Rows, Int) {
 
   bits = (F64(loaded.bit_size()) / F64(loaded.size())).to_fixed(2)
   Console.print(
-    "  {bits} bits and {time} a table, {count - loaded.size()} refused, {wrong} in a wrong band"
+    "  {bits} bits and {time} ns a table, {count - loaded.size()} refused, {wrong} in a wrong band"
   )
   (loaded, wrong)
 }
@@ -70,8 +66,4 @@ fn store(codec: Codec, chances: [F64], rates: [Rate]) -> (Rows, Int) {
 fn band(rate: Rate, weights: [F64]) -> Int {
   value = rate.outcomes.sum(outcome => weights[outcome]) / weights.sum()
   rate.lines.count(line => line - value <= 1e-12 * line)
-}
-
-fn time_each(start: MonotonicTime, count: Int) -> Text {
-  "{((Clock.monotonic() - start).float_seconds() * 1e9 / F64(count)).to_fixed(0)} ns"
 }
