@@ -1,4 +1,7 @@
 // Made-up delivery tables. Delivery is the first outcome.
+//
+// There are two kinds, and neither can stand in for the other. README.md's sizes and
+// test/nightly.expected depend on the very tables that each one draws.
 
 import fewbits { Rate }
 import random
@@ -13,6 +16,16 @@ pub fn tables(edit rng: random.Rng, outcomes: Int, count: Int) -> List<F64> {
   }
 
   all
+}
+
+// Returns simpler tables, which bench/main.stet uses. Delivery always weighs 1, and the others are
+// spread as in `draw_chances`. None is turned into counts, so they have fewer zeros and take more
+// bits.
+pub fn weight_tables(edit rng: random.Rng, outcomes: Int, count: Int) -> List<F64> {
+  List.filled_by(count * outcomes, i => {
+    if i % outcomes == 0 { return 1.0 }
+    if rng.below(5) == 0 { 0.0 } else { 0.2 * (-9.9 * rng.float()).exp() }
+  })
 }
 
 // The outcomes after delivery and delay are bounces, and the later half of those are hard.

@@ -4,6 +4,8 @@
 import fewbits { Codec, Rows, Table }
 import random
 import ./arguments
+import ./checks { keeps_promises }
+import ./made_up
 import ./stopwatch { Stopwatch }
 
 type BrokenPromise { outcomes: Int, row: Int }
@@ -24,7 +26,7 @@ fn main() {
 fn measure(codec: Codec, count: Int) {
   outcomes = codec.outcomes()
   var rng = random.new(1), rows = Rows.new(codec)
-  chances = made_up_tables(edit rng, outcomes, count)
+  chances = made_up.weight_tables(edit rng, outcomes, count)
   picks = List.filled_by(count, _ => rng.below(count))
 
   Console.print("{count} tables of {outcomes} outcomes")
@@ -68,25 +70,4 @@ fn print_time<E>(name: Str, count: Int, job: fn() fails E) fails E {
   Console.print(
     "  {name.pad_end(10)} {watch.nanos_each(count).to_fixed(1).pad_start(7)} ns a table"
   )
-}
-
-// Most mail is delivered. A fifth of the other outcomes are impossible, and the rest are from 5 to
-// 100,000 times rarer than delivery.
-fn made_up_tables(edit rng: random.Rng, outcomes: Int, count: Int) -> List<F64> {
-  List.filled_by(count * outcomes, i => {
-    if i % outcomes == 0 { return 1.0 }
-    if rng.below(5) == 0 { 0.0 } else { 0.2 * (-9.9 * rng.float()).exp() }
-  })
-}
-
-fn keeps_promises(chances: [F64], unpacked: Table) -> Bool {
-  shares = unpacked.shares
-  for i, chance in chances {
-    if (chance > 0.0) != (shares[i] > 0) { return false }
-    for j, other in chances {
-      if (chance > other) & (shares[i] < shares[j]) { return false }
-    }
-  }
-
-  shares.sum() == unpacked.total
 }

@@ -4,6 +4,7 @@
 import fewbits { Codec, Rate, Rows }
 import random
 import ./arguments
+import ./checks { keeps_promises }
 import ./made_up
 import ./stopwatch { Stopwatch }
 
@@ -49,24 +50,13 @@ fn measure(outcomes: Int, totals: [Int], rates: [Rate], chances: [F64]) {
   loaded = Rows.from_bytes(codec, smaller.to_bytes())
   rows.each((row, stored) => {
     found = loaded.get(row) else fail WrongRow { row }
-    is_right = keeps_promises(accepted.chunk(row, outcomes), found.shares)
+    is_right = keeps_promises(accepted.chunk(row, outcomes), found)
       and loss(stored.chances(), found.chances()) <= extra_loss
     if not is_right { fail WrongRow { row } }
     for rate in 0..rates.size {
       if codec.band(rate, found) != codec.band(rate, stored) { fail WrongRow { row } }
     }
   })
-}
-
-fn keeps_promises(chances: [F64], shares: [u32]) -> Bool {
-  for i, chance in chances {
-    if (chance > 0.0) != (shares[i] > 0) { return false }
-    for j, other in chances {
-      if (chance > other) & (shares[i] < shares[j]) { return false }
-    }
-  }
-
-  true
 }
 
 fn loss(before: [F64], after: [F64]) -> F64 {
