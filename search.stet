@@ -146,7 +146,7 @@ fn Closest.of(fit: Fit, larger: Closest?) -> Closest {
 }
 
 // Writes the shares of one level's total and measures their loss, or returns none if it's unusable.
-fn Codec.try_total(self, level: Size, source: Distribution, edit shares: [u32]) -> Fit? {
+inline fn Codec.try_total(self, level: Size, source: Distribution, edit shares: [u32]) -> Fit? {
   proved require @can_search(source) and shares.size == @outcomes()
   proved require level < @totals.size and @totals[level] >= @watchlist.least_total(source)
 
