@@ -113,8 +113,9 @@ pub fn Codec.round(self, chances: [F64]) -> Rounded fails BadTable {
   claim if fails :too_lossy(least) { @is_least_from(Distribution.of(chances), 0, least) }
   claim if succeeds { @has_no_smaller_fit(Distribution.of(chances), result.total) }
 
+  @check_table(chances)
   var shares = @blank_shares()
-  fit = @fit_or_refuse(@checked_table(chances), edit shares)
+  fit = @fit_or_refuse(Distribution.of(chances), edit shares)
   Rounded { total: @totals[fit.level], shares, loss: fit.loss }
 }
 
@@ -142,8 +143,9 @@ pub fn Codec.round_lossy(self, chances: [F64]) -> Rounded fails BadTable {
   claim terminates
   claim if succeeds { @has_no_smaller_fit(Distribution.of(chances), result.total) }
 
+  @check_table(chances)
   var shares = @blank_shares()
-  source = @checked_table(chances)
+  source = Distribution.of(chances)
   fit = @search_within_limit(source, edit shares)
     else @search_closest(source, edit shares)?.fit
     else fail :no_usable_total
@@ -169,14 +171,9 @@ pub fn Codec.pack(self, chances: [F64]) -> Nat fails BadTable {
   })
 }
 
-// Checks a caller's chances, and prepares them for rounding.
-fn Codec.checked_table(self, chances: [F64]) -> Distribution fails BadTable {
+// Refuses chances that no total could hold, whatever the limit and the rates are.
+fn Codec.check_table(self, chances: [F64]) fails BadTable {
   claim succeeds == @is_well_formed(chances) and not (fails :too_lossy(_))
-  claim if succeeds {
-    identical(result, Distribution.of(chances)) and @can_search(result)
-  }
-
-  claim if succeeds and @watchlist.is_empty() { @has_usable_total(result) }
   claim never panics
 
   if chances.size != @outcomes() { fail :wrong_size(chances.size) }
@@ -185,9 +182,7 @@ fn Codec.checked_table(self, chances: [F64]) -> Distribution fails BadTable {
   }
 
   if not chances.any(chance => chance > 0.0) { fail :nothing_possible }
-  source = Distribution.of(chances)
-  if source.possible_outcomes > @totals[@totals.size - 1] { fail :too_many_possible }
-  source
+  if chances.count(chance => chance > 0.0) > @totals[@totals.size - 1] { fail :too_many_possible }
 }
 
 // Lends the first items of an array, or a list that's filled like it if it's too small.

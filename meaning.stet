@@ -187,24 +187,17 @@ spec fn Codec.can_round(self, chances: [F64]) -> Bool {
     and (@watchlist.is_empty() or @has_usable_total(Distribution.of(chances)))
 }
 
+// What a search needs of a well-formed table.
 spec fn Codec.can_search(self, source: Distribution) -> Bool {
-  source.weights.size == @outcomes() and source.possible_outcomes >= 1
+  source.weights.size == @outcomes() and 1 <= source.possible_outcomes <= @totals[@totals.size - 1]
 }
 
-// The fit's total is usable, and has that very loss.
-spec fn Codec.is_tried(self, source: Distribution, fit: Fit) -> Bool {
+// This leaves the loss to `is_measured`. An importer's proof can't tell that `loss_at` returns, so
+// it couldn't take the promises from a claim that also called that.
+spec fn Codec.is_fit(self, fit: Fit, chances: [F64], shares: [u32]) -> Bool {
   fit.level < @totals.size
-    and @totals[fit.level] >= @watchlist.least_total(source)
-    and @loss_at(fit.level, source) is some(loss)
-    and identical(loss, fit.loss)
-}
-
-// The shares are of the fit's total, keep every rule, and lose what it says.
-spec fn Codec.is_fit(self, fit: Fit, source: Distribution, shares: [u32]) -> Bool {
-  @is_tried(source, fit)
-    and keeps_promises(source.weights, @totals[fit.level], shares)
-    and @keeps_bands(source.weights, shares)
-    and @is_measured(source, @totals[fit.level], shares, fit.loss)
+    and keeps_promises(chances, @totals[fit.level], shares)
+    and @keeps_bands(chances, shares)
 }
 
 // The table has a share for each outcome, and they add up exactly to its total, which is an offered

@@ -36,7 +36,8 @@ fn Codec.round_into(self, chances: [F64], edit shares: [u32]) -> Size fails BadT
     return level
   }
 
-  @fit_or_refuse(@checked_table(chances), edit shares).level
+  @check_table(chances)
+  @fit_or_refuse(Distribution.of(chances), edit shares).level
 }
 
 // Writes the shares of the smallest usable total that meets the limit, or says why there's none.
@@ -44,9 +45,16 @@ fn Codec.fit_or_refuse(self, source: Distribution, edit shares: [u32]) -> Fit fa
   proved require @can_search(source) and shares.size == @outcomes()
 
   claim succeeds == @is_met_from(source, 0)
-  claim if succeeds { @is_fit(result, source, shares) and @allows(result.loss) }
+  claim if succeeds {
+    @is_fit(result, source.weights, shares) and @allows(result.loss)
+  }
+
+  claim if succeeds {
+    @is_measured(source, @totals[result.level], shares, result.loss)
+  }
+
   claim if succeeds { @has_no_smaller_fit(source, @totals[result.level]) }
-  claim if @has_usable_total(source) { succeeds or fails :too_lossy(_) }
+  claim if @watchlist.is_empty() or @has_usable_total(source) { succeeds or fails :too_lossy(_) }
   claim if fails :too_lossy(least) { @is_least_from(source, 0, least) }
   claim never panics
 
@@ -60,9 +68,10 @@ fn Codec.fit_or_refuse(self, source: Distribution, edit shares: [u32]) -> Fit fa
 fn Codec.search_within_limit(self, source: Distribution, edit shares: [u32]) -> Fit? {
   proved require @can_search(source) and shares.size == @outcomes()
 
+  claim if result is some(fit) { @is_fit(fit, source.weights, shares) and @allows(fit.loss) }
   claim if result is some(fit) {
-    @is_fit(fit, source, shares)
-      and @allows(fit.loss)
+    @is_tried(source, fit)
+      and @is_measured(source, @totals[fit.level], shares, fit.loss)
       and @has_no_smaller_fit(source, @totals[fit.level])
   } else {
     every level in 0..@totals.size { @limit_search_rejects(source, level) }
@@ -90,12 +99,13 @@ fn Codec.search_closest(self, source: Distribution, edit shares: [u32]) -> Close
   proved require @can_search(source) and shares.size == @outcomes()
 
   claim (result is not none) == @has_usable_total(source)
-  claim if result is some(closest) { @is_fit(closest.fit, source, shares) }
-  claim if result is some(closest) { @allows(closest.fit.loss) == @is_met_from(source, 0) }
-  claim if result is some(closest) and not @allows(closest.fit.loss) {
-    @is_closest_from(source, 0, @totals[closest.fit.level], closest.fit.loss, closest.least_loss)
+  claim if @watchlist.is_empty() { result is not none }
+  claim if result is some(closest) { @is_fit(closest.fit, source.weights, shares) }
+  claim if result is some(closest) {
+    @is_measured(source, @totals[closest.fit.level], shares, closest.fit.loss)
   }
 
+  claim if result is some(closest) { @is_final(source, closest) }
   claim never panics
 
   closest = try @compare_totals(source, edit shares)
@@ -110,14 +120,16 @@ fn Codec.search_closest(self, source: Distribution, edit shares: [u32]) -> Close
 fn Codec.compare_totals(self, source: Distribution, edit scratch: [u32]) -> Closest? {
   proved require @can_search(source) and scratch.size == @outcomes()
 
-  claim @is_searched(source, 0, result)
-    or (result is some(found) and @is_tried(source, found.fit) and @allows(found.fit.loss))
+  claim (result is not none) == @has_usable_total(source)
+  claim if result is some(found) { @is_final(source, found) }
+  claim if @watchlist.is_empty() { result is not none }
   claim never panics
 
   least_total = @watchlist.least_total(source)
   var closest: Closest? = none, left = @totals.size
   while left > 0 and @totals[left - 1] >= least_total {
     invariant @is_searched(source, left, closest)
+    invariant if @watchlist.is_empty() and left < @totals.size { closest is not none }
 
     left -= 1
     if @try_total(left, source, edit scratch) is some(fit) {
@@ -133,7 +145,11 @@ fn Codec.compare_totals(self, source: Distribution, edit scratch: [u32]) -> Clos
     if closest is some(best) { left = @skip_lossier(source, best, left) }
   }
 
-  proof @search_rejects_unusable(source, 0, left, closest)
+  proof {
+    @search_rejects_unusable(source, 0, left, closest)
+    @search_ends(source, closest)
+  }
+
   closest
 }
 
@@ -151,7 +167,12 @@ inline fn Codec.try_total(self, level: Size, source: Distribution, edit shares: 
   proved require level < @totals.size and @totals[level] >= @watchlist.least_total(source)
 
   claim (result is none) == (@loss_at(level, source) is none)
-  claim if result is some(fit) { fit.level == level and @is_fit(fit, source, shares) }
+  claim if @watchlist.is_empty() { result is not none }
+  claim if result is some(fit) { fit.level == level and @is_fit(fit, source.weights, shares) }
+  claim if result is some(fit) {
+    @is_tried(source, fit) and @is_measured(source, @totals[level], shares, fit.loss)
+  }
+
   claim never panics
 
   // This shows a proof that the loss doesn't depend on what the shares were.
