@@ -128,6 +128,7 @@ fn Codec.compare_totals(self, source: Distribution, edit scratch: [u32]) -> Clos
   least_total = @watchlist.least_total(source)
   var closest: Closest? = none, left = @totals.size
   while left > 0 and @totals[left - 1] >= least_total {
+    // The levels from `left` up are done, and with no rates the first of them was usable.
     invariant @is_searched(source, left, closest)
     invariant if @watchlist.is_empty() and left < @totals.size { closest is not none }
 
@@ -145,6 +146,7 @@ fn Codec.compare_totals(self, source: Distribution, edit scratch: [u32]) -> Clos
     if closest is some(best) { left = @skip_lossier(source, best, left) }
   }
 
+  // The totals that are left have no room, so what has been found is the answer for them all.
   proof {
     @search_rejects_unusable(source, 0, left, closest)
     @search_ends(source, closest)

@@ -24,6 +24,7 @@
 //   Proved   yes, in core/proofs/price_floor.stet.
 //
 // A total is "too small" if either of the first two skips it. The floors are in core/floors.stet.
+// What the quick search skips is only tested, by comparing its answers with `round`'s.
 
 part of fewbits
 
