@@ -200,7 +200,7 @@ With those totals, pushing a made-up delivery table took 3 µs with two rates, a
 **Each list of rows holds its own copy of the codec, which costs both memory and time.** With 24 outcomes and a total of 1,048,576, shrinking a list of just one row took about half a second. So keep a few long lists, and not many short ones.
 
 ## What's proved
-The compiler proves these statements for every input. Their claims are on the calls themselves, and in laws.stet and proved.stet for several calls together. meaning.stet defines the claims' words.
+The compiler proves these statements for every input, apart from the gaps that they name. Their claims are on the calls themselves, and in laws.stet and proved.stet for several calls together. meaning.stet defines the claims' words.
 
 **The three promises** at the top of this page hold for any chances that are accepted. That covers the shares from `round` and `round_lossy`, from `pack` and then `unpack`, and from a row that `push` added, after any further pushes, saves, loads and shrinking. `pack` and `push` try fast vector code first. Its answer is checked on every call, and if the check fails they use `round`'s own code.
 
